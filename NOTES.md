@@ -1,0 +1,17 @@
+# Notes
+
+## Open questions about the spec
+- **What makes a member burdened?** The spec doesn't say, and the bus can't see a worker's load. So a member's burden is the number of messages that the group has handed to it, less those that it has acknowledged.
+- **Should a message go to another member if its worker dies?** The spec says exactly one copy, and a second try could make two. So nothing is sent again, and what a worker hadn't finished is lost with it.
+- **May the members of one group listen to different subjects?** Then one key, used on two subjects, couldn't always stay with one member. So a group's first member sets its subjects, and a member that asks for others is refused.
+- **What about a subscriber that can't keep up?** Reaching it with everything would take unlimited memory, or make all publishers wait for it. So one that falls far behind is disconnected, and is told why.
+- **Who may connect?** The spec has no accounts, so anyone who can reach the port may do everything.
+
+## Rules that must always hold
+1. Every lone subscriber gets each message that matches, once, in the order it was published, and gets no other.
+2. Each matching group gets exactly one copy of a message.
+3. A message with no key goes to the least burdened member of a group.
+4. Messages with the same key stay with the same member while the group's membership is unchanged.
+5. A question that nobody subscribes to is reported as unheard at once.
+6. An asker gets every reply that is accepted, none is accepted from the deadline on, and then the asker is told that the question has closed.
+7. A slow or dead client never holds up the others, and no client silently misses a message while it stays connected.
