@@ -1,10 +1,13 @@
 // The state that all connections share, and what each command does to it. Nothing here waits or
 // touches a socket: whatever a client should be sent goes in its outbox.
-import shared_state { SharedState, Table, Tx, Visitor }
+import shared_state { KeyQueue, SharedState, Table, Tx, Visitor }
 import tasks
 import ./command { Command }
-import ./event { Event, Farewell }
+import ./event { Event, Farewell, Refusal }
+import ./interests { Interests }
+import ./message { Message }
 import ./outbox { Outbox }
+import ./subject { Subject }
 
 pub shared port Shared = SharedState<Bus>
 
@@ -13,16 +16,25 @@ pub type ClientId = Int
 
 type Client {
   outbox: Outbox = Outbox(),
+  subjects: KeyQueue<Subject> = KeyQueue(),
   // Once this is set the client's commands are ignored, and nothing more goes in its outbox.
   is_leaving: Bool = false,
 }
 
-pub type Bus { clients: Table<ClientId, Client> = Table(), last_client: ClientId = 0 }
+pub type Bus {
+  clients: Table<ClientId, Client> = Table(),
+  listeners: Interests<ClientId> = Interests(),
+  last_client: ClientId = 0,
+}
 
-fn Client.visit_tables(edit self, edit visitor: Visitor) { @outbox.visit_tables(edit visitor) }
+fn Client.visit_tables(edit self, edit visitor: Visitor) {
+  @outbox.visit_tables(edit visitor)
+  @subjects.visit(edit visitor)
+}
 
 fn Bus.visit_tables(edit self, edit visitor: Visitor) {
   @clients.visit_with_rows(edit visitor, Client.visit_tables)
+  @listeners.visit_tables(edit visitor)
 }
 
 pub fn new() -> SharedState<Bus> { shared_state.new(Bus {}, Bus.visit_tables) }
@@ -47,6 +59,8 @@ pub fn Bus.dismiss(edit self, edit tx: Tx, id: ClientId, farewell: Farewell?) {
   client.is_leaving = true
   if farewell is some(why) { client.outbox.add(:bye(why)) }
   tx.wake_all(output_signal(id))
+
+  while client.subjects.pop_front() is some(topic) { @listeners.remove(topic, id) }
 }
 
 // Forgets a client whose connection has ended. It's safe to repeat, since a cleanup may run twice.
@@ -80,12 +94,42 @@ pub fn Bus.take_output(edit self, id: ClientId) -> Batch {
 
 // Commands
 
-// Carries out a client's command, and puts the one response to it in that client's outbox.
-pub fn Bus.run(edit self, edit tx: Tx, id: ClientId, command: Command) {
+// Carries out a client's command, and puts the response in that client's outbox. If it fails, the
+// caller passes the reason to `refuse`.
+pub fn Bus.run(edit self, edit tx: Tx, id: ClientId, command: Command) fails Refusal {
   if @clients.at(id).is_leaving { return }
   response: Event = match command {
     :ping => :pong
+    :subscribe(topic) => @subscribe(id, topic)
+    :unsubscribe(topic) => @unsubscribe(id, topic)
+    :publish(sent) => @publish(edit tx, sent)
   }
 
   @tell(edit tx, id, response)
+}
+
+pub fn Bus.refuse(edit self, edit tx: Tx, id: ClientId, why: Refusal) {
+  if not @clients.at(id).is_leaving { @tell(edit tx, id, :error(why)) }
+}
+
+fn Bus.subscribe(edit self, id: ClientId, topic: Subject) -> Event {
+  edit subjects = @clients.at_to_edit(id).subjects
+  if subjects.has(topic) { return :ok }
+  subjects.push_back(topic)
+  @listeners.add(topic, id)
+  :ok
+}
+
+fn Bus.unsubscribe(edit self, id: ClientId, topic: Subject) -> Event {
+  edit subjects = @clients.at_to_edit(id).subjects
+  if not subjects.has(topic) { fail Refusal.not_subscribed }
+  subjects.remove(topic)
+  @listeners.remove(topic, id)
+  :ok
+}
+
+fn Bus.publish(edit self, edit tx: Tx, sent: Frozen<Message>) -> Event {
+  listeners = @listeners.matching(sent.subject)
+  for listener in listeners { @tell(edit tx, listener, :message(sent)) }
+  :sent(listeners.size)
 }

@@ -1,14 +1,45 @@
 // The lines that a client sends.
+import ./event { Refusal }
+import ./message { Body, Message, max_body_size }
+import ./subject { Subject }
 
-pub const max_line_size = 1024
+// This leaves room for the fields that come before a body.
+pub const max_line_size = max_body_size + 1024
 
-pub type Command = ping
+pub type Command = ping | subscribe(Subject) | unsubscribe(Subject) | publish(Frozen<Message>)
 
-// Returns none for a line that isn't a command.
-pub fn parse(line: [u8]) -> Command? {
-  (verb, rest) = (try line.utf8()).cut(' ')
-  match verb {
-    "ping" if rest is none => :ping
-    else => none
+// A line that doesn't have the shape of any command. One that does, but has a bad value in one of
+// its fields, is only a Refusal.
+pub data NotACommand {}
+
+// What's left of a line, whose fields are separated by single spaces.
+type Fields { rest: Str? }
+
+fn Fields.next(edit self) -> Str fails NotACommand {
+  (field, rest) = (@rest else fail NotACommand {}).cut(' ')
+  @rest = rest
+  field
+}
+
+fn Fields.subject(edit self) -> Subject { Subject.of(@next()) else fail Refusal.bad_subject }
+
+// A body is all the rest of the line, and may be left out.
+fn Fields.body(edit self) -> Body { Body.of(@rest.take() else "") else fail Refusal.bad_body }
+
+fn Fields.message(edit self) -> Frozen<Message> {
+  Frozen.of(Message { subject: @subject(), body: @body() })
+}
+
+pub fn parse(line: [u8]) -> Command fails NotACommand | Refusal {
+  var fields = Fields { rest: line.utf8() else fail NotACommand {} }
+  command: Command = match fields.next() {
+    "ping" => :ping
+    "sub" => :subscribe(fields.subject())
+    "unsub" => :unsubscribe(fields.subject())
+    "pub" => :publish(fields.message())
+    else => fail NotACommand {}
   }
+
+  if fields.rest is not none { fail NotACommand {} }
+  command
 }

@@ -1,14 +1,38 @@
 // The lines that the server sends.
+import ./message { Message }
+
+// Why a command wasn't carried out. It has changed nothing, and the connection stays open.
+pub type Refusal = bad_subject | bad_body | not_subscribed
 
 // Why the server ends a connection.
 pub type Farewell = bad_command | too_long | stalled | full | shutting_down
 
-pub type Event = pong | bye(Farewell)
+pub type Event =
+  // Each command gets one of these responses.
+  | pong
+  | ok
+  | sent(copies: Size)
+  | error(Refusal)
+  // These may come at any time.
+  | message(Frozen<Message>)
+  | bye(Farewell)
 
-// Returns the event's line, without its line ending.
-pub fn Event.line(self) -> Text {
+// An event's line is its head, and then a space and its body if it has one.
+pub fn Event.head(self) -> Text {
   match self {
     :pong => "pong"
+    :ok => "ok"
+    :sent(copies) => "sent {copies}"
+    :error(why) => "error {why.name}"
+    :message(sent) => "msg {sent.subject}"
     :bye(why) => "bye {why.name}"
+  }
+}
+
+// This is kept apart from the head, since it may be large and all of a message's copies share it.
+pub fn Event.body(self) -> Str {
+  match self {
+    :message(sent) => sent.body
+    :pong | :ok | :sent(_) | :error(_) | :bye(_) => ""
   }
 }

@@ -2,6 +2,7 @@
 // race can be repeated.
 import tasks
 import server/scenarios { checkpoint, close, send_sigterm, wait, write_bytes }
+import ./message { max_body_size }
 
 with scenarios
 
@@ -55,5 +56,61 @@ test "a shutdown says goodbye, and doesn't wait for an idle client" {
     elapsed_ms = checkpoint().at - since.at
     expect elapsed_ms < 1000
     expect send_last("a", "") == "bye shutting_down\n"
+  })
+}
+
+// Lone subscribers
+
+test "a message reaches every subscriber to its subject, and nobody else" {
+  with_server(() => {
+    expect send("a", "sub orders.new\nsub orders.new\n") == "ok\nok\n"
+    expect send("b", "sub orders.new\n") == "ok\n"
+    expect send("c", "sub orders\n") == "ok\n"
+    expect send("shop", "pub orders.new two pears\npub orders.new\n") == "sent 2\nsent 2\n"
+    expect receive("a") == "msg orders.new two pears\nmsg orders.new\n"
+    expect receive("b") == "msg orders.new two pears\nmsg orders.new\n"
+    expect receive("c") == ""
+  })
+}
+
+test "a subscription ends with unsub, or with its connection" {
+  with_server(() => {
+    expect send("a", "sub news\npub news 1\n") == "ok\nmsg news 1\nsent 1\n"
+    expect send("b", "sub news\n") == "ok\n"
+    expect send("a", "unsub news\nunsub news\n") == "ok\nerror not_subscribed\n"
+    close("b")
+    wait(100ms)
+    expect send("a", "pub news 2\n") == "sent 0\n"
+  })
+}
+
+test "a refused command leaves the connection open" {
+  with_server(() => {
+    expect send("a", "pub a..b x\nping\n") == "error bad_subject\npong\n"
+  })
+}
+
+test "the largest body is delivered whole, and a longer line ends the connection" {
+  with_server(() => {
+    body = "x".repeat(max_body_size)
+    expect send("a", "sub big\npub big {body}\n") == "ok\nmsg big {body}\nsent 1\n"
+    expect send_last("a", "pub big {body}{"x".repeat(1024)}\n") == "bye too_long\n"
+  })
+}
+
+// `simulate` runs this many times. With `only: []`, just the order of the server's tasks changes.
+test "when publishers race, subscribers see one order that keeps each publisher's own" {
+  with_server(() => {
+    for name in ["a", "b"] { expect send(name, "sub news\n") == "ok\n" }
+    _ = simulate(only: [], () => {
+      tasks.map_index(3, i => send("writer-{i}", "pub news {i}a\npub news {i}b\n"))
+    })
+
+    seen = receive("a")
+    expect receive("b") == seen
+    for i in 0..3 {
+      own = seen.lines().filter(line => line.starts_with("msg news {i}"))
+      expect own.join(", ") == "msg news {i}a, msg news {i}b"
+    }
   })
 }

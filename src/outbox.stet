@@ -2,7 +2,7 @@
 import shared_state { Queue, Visitor }
 import ./event { Event }
 
-const batch_size = 1000
+const batch_size = 64 << 10
 
 pub type Outbox { events: Queue<Event> = Queue() }
 
@@ -14,9 +14,16 @@ pub fn Outbox.is_empty(self) -> Bool { @events.is_empty() }
 
 pub fn Outbox.add(edit self, take event: Event) { @events.push_back(event) }
 
+// Roughly how many bytes an event takes up, in memory or as a line.
+fn size_of(event: Event) -> Size { 64 + event.body().size }
+
 // Removes the oldest events, about as many as suit one write.
 pub fn Outbox.take_batch(edit self) -> List<Event> {
-  var batch = List<Event>()
-  while batch.size < batch_size and @events.pop_front() is some(event) { batch.push(event) }
+  var batch = List<Event>(), size = 0
+  while size < batch_size and @events.pop_front() is some(event) {
+    size += size_of(event)
+    batch.push(event)
+  }
+
   batch
 }

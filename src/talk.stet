@@ -7,11 +7,14 @@ import shared_state
 import tasks
 import server/listener { EndReason }
 import ./bus { ClientId, Shared }
-import ./command { max_line_size }
-import ./event { Event, Farewell }
+import ./command { NotACommand, max_line_size }
+import ./event { Event, Farewell, Refusal }
 
 // How long a client may pause in the middle of a line, or go without reading what it's sent.
 const stall_timeout = 60s
+
+// A larger body is written from where it is, and not copied for each client that it goes to.
+const max_copied_body_size = 16 << 10
 
 pub const options: listener.Options = listener.Options {
   idle_timeout: forever,  // A subscriber may only listen. TCP keepalive drops a dead one.
@@ -52,11 +55,19 @@ fn loop_over_commands(edit connection: listener.Connection, id: ClientId) -> Far
   loop {
     connection.mark_idle()
     line = connection.read_line(max_line_size)
-
-    // A bad line ends the connection, since the client may be speaking some other protocol.
-    request = command.parse(line) else return :bad_command
-    shared_state.change(Shared, (state, tx) => state.run(edit tx, id, request))
+    run_line(id, line) catch e {
+      match e {
+        // This ends the connection, since the client may be speaking some other protocol.
+        NotACommand(_) => return :bad_command
+        Refusal(why) => shared_state.change(Shared, (state, tx) => state.refuse(edit tx, id, why))
+      }
+    }
   }
+}
+
+fn run_line(id: ClientId, line: [u8]) fails NotACommand | Refusal {
+  request = command.parse(line)
+  shared_state.change(Shared, (state, tx) => state.run(edit tx, id, request))
 }
 
 table farewell_for(reason: EndReason) -> Farewell? {
@@ -71,7 +82,7 @@ table farewell_for(reason: EndReason) -> Farewell? {
 fn write_events(socket: net.ConnId, id: ClientId) fails EndReason {
   loop {
     batch = shared_state.change(Shared, (state, _) => state.take_output(id))
-    write(socket, batch.events)
+    write_lines(socket, batch.events)
     if batch.is_last { return Net.shutdown(socket) }
     _ = bus.output_signal(id).wait_until(() => has_output(id))
     if tasks.is_canceled() { fail :aborted }
@@ -80,9 +91,26 @@ fn write_events(socket: net.ConnId, id: ClientId) fails EndReason {
 
 fn has_output(id: ClientId) -> Bool { shared_state.read(Shared, state => state.has_output(id)) }
 
-fn write(socket: net.ConnId, events: [Event]) fails EndReason {
+fn write_lines(socket: net.ConnId, events: [Event]) fails EndReason {
   var text = ""
-  for event in events { text.add("{event.line()}\n") }
+  for event in events {
+    body = event.body()
+    text.add(event.head())
+    if not body.is_empty() { text.push(' ') }
+    if body.size <= max_copied_body_size {
+      text.add(body)
+    } else {
+      write(socket, replace(edit text, ""))
+      write(socket, body)
+    }
+
+    text.push('\n')
+  }
+
+  if not text.is_empty() { write(socket, text) }
+}
+
+fn write(socket: net.ConnId, text: Str) fails EndReason {
   if tasks.idle_write_timeout(stall_timeout, () => Net.write(socket, text)) is not :sent {
     fail :aborted
   }
@@ -90,5 +118,5 @@ fn write(socket: net.ConnId, events: [Event]) fails EndReason {
 
 // The listener calls this if it turns a client away, or if handle_connection doesn't return.
 pub fn send_goodbye(socket: net.Conn, reason: EndReason) {
-  if farewell_for(reason) is some(why) { _ = Net.write(socket, "{Event.bye(why).line()}\n") }
+  if farewell_for(reason) is some(why) { _ = Net.write(socket, "{Event.bye(why).head()}\n") }
 }

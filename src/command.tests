@@ -1,0 +1,13 @@
+test "a body is the rest of the line, exactly" {
+  body = each("", "x", " two  spaces ", "tab\there", "é")
+  expect parse("pub a {body}") is :publish(sent) and sent.body == body
+}
+
+expect parse("pub a") is :publish(sent) and sent.body == ""
+
+expect parse(each("", "PING", " ping", "ping x", "sub", "sub a b", "pub")) fails NotACommand {}
+expect parse(concat(["pub a ", [0xff]])) fails NotACommand {}
+
+expect parse(each("sub ", "unsub a..b", "pub  a", "pub a.* x")) fails Refusal.bad_subject
+expect parse("pub a x\ry") fails Refusal.bad_body
+expect parse("pub a {"x".repeat(max_body_size + 1)}") fails Refusal.bad_body
