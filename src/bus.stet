@@ -7,7 +7,7 @@ import ./event { Event, Farewell, Refusal }
 import ./interests { Interests }
 import ./message { Message }
 import ./outbox { Outbox }
-import ./subject { Subject }
+import ./subject { Pattern }
 
 pub shared port Shared = SharedState<Bus>
 
@@ -16,7 +16,7 @@ pub type ClientId = Int
 
 type Client {
   outbox: Outbox = Outbox(),
-  subjects: KeyQueue<Subject> = KeyQueue(),
+  patterns: KeyQueue<Pattern> = KeyQueue(),
   // Once this is set the client's commands are ignored, and nothing more goes in its outbox.
   is_leaving: Bool = false,
 }
@@ -29,7 +29,7 @@ pub type Bus {
 
 fn Client.visit_tables(edit self, edit visitor: Visitor) {
   @outbox.visit_tables(edit visitor)
-  @subjects.visit(edit visitor)
+  @patterns.visit(edit visitor)
 }
 
 fn Bus.visit_tables(edit self, edit visitor: Visitor) {
@@ -60,7 +60,7 @@ pub fn Bus.dismiss(edit self, edit tx: Tx, id: ClientId, farewell: Farewell?) {
   if farewell is some(why) { client.outbox.add(:bye(why)) }
   tx.wake_all(output_signal(id))
 
-  while client.subjects.pop_front() is some(topic) { @listeners.remove(topic, id) }
+  while client.patterns.pop_front() is some(pattern) { @listeners.remove(pattern, id) }
 }
 
 // Forgets a client whose connection has ended. It's safe to repeat, since a cleanup may run twice.
@@ -100,8 +100,8 @@ pub fn Bus.run(edit self, edit tx: Tx, id: ClientId, command: Command) fails Ref
   if @clients.at(id).is_leaving { return }
   response: Event = match command {
     :ping => :pong
-    :subscribe(topic) => @subscribe(id, topic)
-    :unsubscribe(topic) => @unsubscribe(id, topic)
+    :subscribe(pattern) => @subscribe(id, pattern)
+    :unsubscribe(pattern) => @unsubscribe(id, pattern)
     :publish(sent) => @publish(edit tx, sent)
   }
 
@@ -112,19 +112,17 @@ pub fn Bus.refuse(edit self, edit tx: Tx, id: ClientId, why: Refusal) {
   if not @clients.at(id).is_leaving { @tell(edit tx, id, :error(why)) }
 }
 
-fn Bus.subscribe(edit self, id: ClientId, topic: Subject) -> Event {
-  edit subjects = @clients.at_to_edit(id).subjects
-  if subjects.has(topic) { return :ok }
-  subjects.push_back(topic)
-  @listeners.add(topic, id)
+fn Bus.subscribe(edit self, id: ClientId, pattern: Pattern) -> Event {
+  @clients.at_to_edit(id).patterns.push_back(pattern)
+  @listeners.add(pattern, id)
   :ok
 }
 
-fn Bus.unsubscribe(edit self, id: ClientId, topic: Subject) -> Event {
-  edit subjects = @clients.at_to_edit(id).subjects
-  if not subjects.has(topic) { fail Refusal.not_subscribed }
-  subjects.remove(topic)
-  @listeners.remove(topic, id)
+fn Bus.unsubscribe(edit self, id: ClientId, pattern: Pattern) -> Event {
+  edit patterns = @clients.at_to_edit(id).patterns
+  if not patterns.has(pattern) { fail Refusal.not_subscribed }
+  patterns.remove(pattern)
+  @listeners.remove(pattern, id)
   :ok
 }
 

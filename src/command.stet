@@ -1,12 +1,12 @@
 // The lines that a client sends.
 import ./event { Refusal }
 import ./message { Body, Message, max_body_size }
-import ./subject { Subject }
+import ./subject { Pattern, Subject }
 
 // This leaves room for the fields that come before a body.
 pub const max_line_size = max_body_size + 1024
 
-pub type Command = ping | subscribe(Subject) | unsubscribe(Subject) | publish(Frozen<Message>)
+pub type Command = ping | subscribe(Pattern) | unsubscribe(Pattern) | publish(Frozen<Message>)
 
 // A line that doesn't have the shape of any command. One that does, but has a bad value in one of
 // its fields, is only a Refusal.
@@ -23,6 +23,8 @@ fn Fields.next(edit self) -> Str fails NotACommand {
 
 fn Fields.subject(edit self) -> Subject { Subject.of(@next()) else fail Refusal.bad_subject }
 
+fn Fields.pattern(edit self) -> Pattern { Pattern.of(@next()) else fail Refusal.bad_pattern }
+
 // A body is all the rest of the line, and may be left out.
 fn Fields.body(edit self) -> Body { Body.of(@rest.take() else "") else fail Refusal.bad_body }
 
@@ -34,8 +36,8 @@ pub fn parse(line: [u8]) -> Command fails NotACommand | Refusal {
   var fields = Fields { rest: line.utf8() else fail NotACommand {} }
   command: Command = match fields.next() {
     "ping" => :ping
-    "sub" => :subscribe(fields.subject())
-    "unsub" => :unsubscribe(fields.subject())
+    "sub" => :subscribe(fields.pattern())
+    "unsub" => :unsubscribe(fields.pattern())
     "pub" => :publish(fields.message())
     else => fail NotACommand {}
   }

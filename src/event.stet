@@ -2,7 +2,7 @@
 import ./message { Message }
 
 // Why a command wasn't carried out. It has changed nothing, and the connection stays open.
-pub type Refusal = bad_subject | bad_body | not_subscribed
+pub type Refusal = bad_subject | bad_pattern | bad_body | not_subscribed
 
 // Why the server ends a connection.
 pub type Farewell = bad_command | too_long | stalled | full | shutting_down

@@ -73,6 +73,20 @@ test "a message reaches every subscriber to its subject, and nobody else" {
   })
 }
 
+test "wildcards match, and overlapping patterns give one copy" {
+  with_server(() => {
+    expect send("auditor", "sub >\nsub orders.*\n") == "ok\nok\n"
+    expect send("eu", "sub *.eu.>\n") == "ok\n"
+    expect send("shop", "pub orders.eu 1\npub orders.eu.paid 2\n") == "sent 1\nsent 2\n"
+    expect receive("auditor") == "msg orders.eu 1\nmsg orders.eu.paid 2\n"
+    expect receive("eu") == "msg orders.eu.paid 2\n"
+
+    expect send("auditor", "unsub >\n") == "ok\n"
+    expect send("shop", "pub orders.us 3\npub refunds 4\n") == "sent 1\nsent 0\n"
+    expect receive("auditor") == "msg orders.us 3\n"
+  })
+}
+
 test "a subscription ends with unsub, or with its connection" {
   with_server(() => {
     expect send("a", "sub news\npub news 1\n") == "ok\nmsg news 1\nsent 1\n"
