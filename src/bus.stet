@@ -4,10 +4,11 @@ import shared_state { KeyQueue, SharedState, Table, Tx, Visitor }
 import tasks
 import ./command { Command }
 import ./event { Event, Farewell, Refusal }
+import ./group { Group }
 import ./interests { Interests }
 import ./message { Message }
 import ./outbox { Outbox }
-import ./subject { Pattern }
+import ./subject { Name, Pattern }
 
 pub shared port Shared = SharedState<Bus>
 
@@ -16,25 +17,31 @@ pub type ClientId = Int
 
 type Client {
   outbox: Outbox = Outbox(),
-  patterns: KeyQueue<Pattern> = KeyQueue(),
+  patterns: KeyQueue<Pattern> = KeyQueue(),  // what it subscribes to alone
+  groups: KeyQueue<Name> = KeyQueue(),
   // Once this is set the client's commands are ignored, and nothing more goes in its outbox.
   is_leaving: Bool = false,
 }
 
 pub type Bus {
   clients: Table<ClientId, Client> = Table(),
-  listeners: Interests<ClientId> = Interests(),
+  groups: Table<Name, Group> = Table(),
+  lone_interests: Interests<ClientId> = Interests(),
+  group_interests: Interests<Name> = Interests(),
   last_client: ClientId = 0,
 }
 
 fn Client.visit_tables(edit self, edit visitor: Visitor) {
   @outbox.visit_tables(edit visitor)
   @patterns.visit(edit visitor)
+  @groups.visit(edit visitor)
 }
 
 fn Bus.visit_tables(edit self, edit visitor: Visitor) {
   @clients.visit_with_rows(edit visitor, Client.visit_tables)
-  @listeners.visit_tables(edit visitor)
+  @groups.visit(edit visitor)
+  @lone_interests.visit_tables(edit visitor)
+  @group_interests.visit_tables(edit visitor)
 }
 
 pub fn new() -> SharedState<Bus> { shared_state.new(Bus {}, Bus.visit_tables) }
@@ -60,7 +67,10 @@ pub fn Bus.dismiss(edit self, edit tx: Tx, id: ClientId, farewell: Farewell?) {
   if farewell is some(why) { client.outbox.add(:bye(why)) }
   tx.wake_all(output_signal(id))
 
-  while client.patterns.pop_front() is some(pattern) { @listeners.remove(pattern, id) }
+  patterns = client.patterns.keys()
+  groups = client.groups.keys()
+  for pattern in patterns { @unsubscribe(id, pattern) }
+  for name in groups { @leave(id, name) }
 }
 
 // Forgets a client whose connection has ended. It's safe to repeat, since a cleanup may run twice.
@@ -98,13 +108,7 @@ pub fn Bus.take_output(edit self, id: ClientId) -> Batch {
 // caller passes the reason to `refuse`.
 pub fn Bus.run(edit self, edit tx: Tx, id: ClientId, command: Command) fails Refusal {
   if @clients.at(id).is_leaving { return }
-  response: Event = match command {
-    :ping => :pong
-    :subscribe(pattern) => @subscribe(id, pattern)
-    :unsubscribe(pattern) => @unsubscribe(id, pattern)
-    :publish(sent) => @publish(edit tx, sent)
-  }
-
+  response = @carry_out(edit tx, id, command)
   @tell(edit tx, id, response)
 }
 
@@ -112,22 +116,82 @@ pub fn Bus.refuse(edit self, edit tx: Tx, id: ClientId, why: Refusal) {
   if not @clients.at(id).is_leaving { @tell(edit tx, id, :error(why)) }
 }
 
-fn Bus.subscribe(edit self, id: ClientId, pattern: Pattern) -> Event {
+fn Bus.carry_out(edit self, edit tx: Tx, id: ClientId, command: Command) -> Event fails Refusal {
+  match command {
+    :ping => return :pong
+    :publish(sent) => return :sent(@publish(edit tx, sent))
+    :subscribe(pattern) => @subscribe(id, pattern)
+    :unsubscribe(pattern) => {
+      if not @clients.at(id).patterns.has(pattern) { fail :not_subscribed }
+      @unsubscribe(id, pattern)
+    }
+    :join(name, patterns) => @join(id, name, patterns)
+    :leave(name) => {
+      if not @is_member(id, name) { fail :not_a_member }
+      @leave(id, name)
+    }
+    :acknowledge(name) => {
+      if not @is_member(id, name) { fail :not_a_member }
+      if not @groups.at_to_edit(name).acknowledge(id) { fail :nothing_to_ack }
+    }
+  }
+
+  :ok
+}
+
+// Subscriptions
+
+fn Bus.subscribe(edit self, id: ClientId, pattern: Pattern) {
   @clients.at_to_edit(id).patterns.push_back(pattern)
-  @listeners.add(pattern, id)
-  :ok
+  @lone_interests.add(pattern, id)
 }
 
-fn Bus.unsubscribe(edit self, id: ClientId, pattern: Pattern) -> Event {
-  edit patterns = @clients.at_to_edit(id).patterns
-  if not patterns.has(pattern) { fail Refusal.not_subscribed }
-  patterns.remove(pattern)
-  @listeners.remove(pattern, id)
-  :ok
+fn Bus.unsubscribe(edit self, id: ClientId, pattern: Pattern) {
+  @clients.at_to_edit(id).patterns.remove(pattern)
+  @lone_interests.remove(pattern, id)
 }
 
-fn Bus.publish(edit self, edit tx: Tx, sent: Frozen<Message>) -> Event {
-  listeners = @listeners.matching(sent.subject)
-  for listener in listeners { @tell(edit tx, listener, :message(sent)) }
-  :sent(listeners.size)
+fn Bus.is_member(self, id: ClientId, name: Name) -> Bool { @clients.at(id).groups.has(name) }
+
+fn Bus.join(edit self, id: ClientId, name: Name, patterns: Set<Pattern>) fails Refusal {
+  if edit @groups.get_to_edit(name) is some(team) {
+    if team.patterns.value != patterns { fail :patterns_differ }
+    team.join(id)
+  } else {
+    @groups.put(name, Group.new(copy patterns, founder: id))
+    for pattern in patterns { @group_interests.add(pattern, name) }
+  }
+
+  @clients.at_to_edit(id).groups.push_back(name)
+}
+
+fn Bus.leave(edit self, id: ClientId, name: Name) {
+  @clients.at_to_edit(id).groups.remove(name)
+  edit team = @groups.at_to_edit(name)
+  if team.members.size > 1 { return team.leave(id) }
+  for pattern in team.patterns.value { @group_interests.remove(pattern, name) }
+  @groups.remove(name)
+}
+
+// Messages
+
+// Who gets one copy of a message, and for which group, if any.
+data Recipient { client: ClientId, group: Name? }
+
+// Decides who gets a message, and adds it to the burdens of the members that are chosen.
+fn Bus.route(edit self, sent: Message) -> List<Recipient> {
+  var recipients =
+    @lone_interests.matching(sent.subject).map(client => Recipient { client, group: none })
+  for name in @group_interests.matching(sent.subject) {
+    recipients.push(Recipient { client: @groups.at_to_edit(name).assign(), group: name })
+  }
+
+  recipients
+}
+
+// Returns the number of copies.
+fn Bus.publish(edit self, edit tx: Tx, sent: Frozen<Message>) -> Size {
+  recipients = @route(sent.value)
+  for each in recipients { @tell(edit tx, each.client, :message(each.group, sent)) }
+  recipients.size
 }

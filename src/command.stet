@@ -1,12 +1,19 @@
 // The lines that a client sends.
 import ./event { Refusal }
 import ./message { Body, Message, max_body_size }
-import ./subject { Pattern, Subject }
+import ./subject { Name, Pattern, Subject }
 
 // This leaves room for the fields that come before a body.
 pub const max_line_size = max_body_size + 1024
 
-pub type Command = ping | subscribe(Pattern) | unsubscribe(Pattern) | publish(Frozen<Message>)
+pub type Command =
+  | ping
+  | subscribe(Pattern)
+  | unsubscribe(Pattern)
+  | join(group: Name, patterns: Set<Pattern>)
+  | leave(group: Name)
+  | acknowledge(group: Name)
+  | publish(Frozen<Message>)
 
 // A line that doesn't have the shape of any command. One that does, but has a bad value in one of
 // its fields, is only a Refusal.
@@ -25,6 +32,17 @@ fn Fields.subject(edit self) -> Subject { Subject.of(@next()) else fail Refusal.
 
 fn Fields.pattern(edit self) -> Pattern { Pattern.of(@next()) else fail Refusal.bad_pattern }
 
+// Reads one or more, to the end of the line.
+fn Fields.patterns(edit self) -> Set<Pattern> {
+  var patterns = Set<Pattern>()
+  loop {
+    patterns.add(@pattern())
+    if @rest is none { return patterns }
+  }
+}
+
+fn Fields.group(edit self) -> Name { Name.of(@next()) else fail Refusal.bad_group }
+
 // A body is all the rest of the line, and may be left out.
 fn Fields.body(edit self) -> Body { Body.of(@rest.take() else "") else fail Refusal.bad_body }
 
@@ -38,6 +56,9 @@ pub fn parse(line: [u8]) -> Command fails NotACommand | Refusal {
     "ping" => :ping
     "sub" => :subscribe(fields.pattern())
     "unsub" => :unsubscribe(fields.pattern())
+    "join" => :join(fields.group(), fields.patterns())
+    "leave" => :leave(fields.group())
+    "ack" => :acknowledge(fields.group())
     "pub" => :publish(fields.message())
     else => fail NotACommand {}
   }

@@ -1,8 +1,17 @@
 // The lines that the server sends.
 import ./message { Message }
+import ./subject { Name }
 
 // Why a command wasn't carried out. It has changed nothing, and the connection stays open.
-pub type Refusal = bad_subject | bad_pattern | bad_body | not_subscribed
+pub type Refusal =
+  | bad_subject
+  | bad_pattern
+  | bad_group
+  | bad_body
+  | not_subscribed
+  | not_a_member
+  | patterns_differ
+  | nothing_to_ack
 
 // Why the server ends a connection.
 pub type Farewell = bad_command | too_long | stalled | full | shutting_down
@@ -14,7 +23,7 @@ pub type Event =
   | sent(copies: Size)
   | error(Refusal)
   // These may come at any time.
-  | message(Frozen<Message>)
+  | message(group: Name?, Frozen<Message>)
   | bye(Farewell)
 
 // An event's line is its head, and then a space and its body if it has one.
@@ -24,7 +33,7 @@ pub fn Event.head(self) -> Text {
     :ok => "ok"
     :sent(copies) => "sent {copies}"
     :error(why) => "error {why.name}"
-    :message(sent) => "msg {sent.subject}"
+    :message(group, sent) => "msg {group else "-"} {sent.subject}"
     :bye(why) => "bye {why.name}"
   }
 }
@@ -32,7 +41,7 @@ pub fn Event.head(self) -> Text {
 // This is kept apart from the head, since it may be large and all of a message's copies share it.
 pub fn Event.body(self) -> Str {
   match self {
-    :message(sent) => sent.body
+    :message(_, sent) => sent.body
     :pong | :ok | :sent(_) | :error(_) | :bye(_) => ""
   }
 }

@@ -67,8 +67,8 @@ test "a message reaches every subscriber to its subject, and nobody else" {
     expect send("b", "sub orders.new\n") == "ok\n"
     expect send("c", "sub orders\n") == "ok\n"
     expect send("shop", "pub orders.new two pears\npub orders.new\n") == "sent 2\nsent 2\n"
-    expect receive("a") == "msg orders.new two pears\nmsg orders.new\n"
-    expect receive("b") == "msg orders.new two pears\nmsg orders.new\n"
+    expect receive("a") == "msg - orders.new two pears\nmsg - orders.new\n"
+    expect receive("b") == "msg - orders.new two pears\nmsg - orders.new\n"
     expect receive("c") == ""
   })
 }
@@ -78,18 +78,18 @@ test "wildcards match, and overlapping patterns give one copy" {
     expect send("auditor", "sub >\nsub orders.*\n") == "ok\nok\n"
     expect send("eu", "sub *.eu.>\n") == "ok\n"
     expect send("shop", "pub orders.eu 1\npub orders.eu.paid 2\n") == "sent 1\nsent 2\n"
-    expect receive("auditor") == "msg orders.eu 1\nmsg orders.eu.paid 2\n"
-    expect receive("eu") == "msg orders.eu.paid 2\n"
+    expect receive("auditor") == "msg - orders.eu 1\nmsg - orders.eu.paid 2\n"
+    expect receive("eu") == "msg - orders.eu.paid 2\n"
 
     expect send("auditor", "unsub >\n") == "ok\n"
     expect send("shop", "pub orders.us 3\npub refunds 4\n") == "sent 1\nsent 0\n"
-    expect receive("auditor") == "msg orders.us 3\n"
+    expect receive("auditor") == "msg - orders.us 3\n"
   })
 }
 
 test "a subscription ends with unsub, or with its connection" {
   with_server(() => {
-    expect send("a", "sub news\npub news 1\n") == "ok\nmsg news 1\nsent 1\n"
+    expect send("a", "sub news\npub news 1\n") == "ok\nmsg - news 1\nsent 1\n"
     expect send("b", "sub news\n") == "ok\n"
     expect send("a", "unsub news\nunsub news\n") == "ok\nerror not_subscribed\n"
     close("b")
@@ -107,7 +107,7 @@ test "a refused command leaves the connection open" {
 test "the largest body is delivered whole, and a longer line ends the connection" {
   with_server(() => {
     body = "x".repeat(max_body_size)
-    expect send("a", "sub big\npub big {body}\n") == "ok\nmsg big {body}\nsent 1\n"
+    expect send("a", "sub big\npub big {body}\n") == "ok\nmsg - big {body}\nsent 1\n"
     expect send_last("a", "pub big {body}{"x".repeat(1024)}\n") == "bye too_long\n"
   })
 }
@@ -123,8 +123,68 @@ test "when publishers race, subscribers see one order that keeps each publisher'
     seen = receive("a")
     expect receive("b") == seen
     for i in 0..3 {
-      own = seen.lines().filter(line => line.starts_with("msg news {i}"))
-      expect own.join(", ") == "msg news {i}a, msg news {i}b"
+      own = seen.lines().filter(line => line.starts_with("msg - news {i}"))
+      expect own.join(", ") == "msg - news {i}a, msg - news {i}b"
     }
+  })
+}
+
+// Groups
+
+test "each matching group gets one copy, and an auditor sees everything" {
+  with_server(() => {
+    for name in ["a", "b"] {
+      expect send(name, "join packers orders.* orders.new\n") == "ok\n"
+    }
+
+    expect send("b", "join billing orders.>\njoin other refunds\n") == "ok\nok\n"
+    expect send("auditor", "sub >\n") == "ok\n"
+
+    expect send("shop", "pub orders.new 1\n") == "sent 3\n"
+    expect receive("a") == "msg packers orders.new 1\n"
+    expect receive("b") == "msg billing orders.new 1\n"
+    expect receive("auditor") == "msg - orders.new 1\n"
+  })
+}
+
+test "work goes to the member that has acknowledged its own" {
+  with_server(() => {
+    for name in ["stuck", "quick"] { expect send(name, "join g jobs\n") == "ok\n" }
+    expect send("shop", "pub jobs 0\n") == "sent 1\n"
+    for n in 1..4 {
+      expect send("shop", "pub jobs {n}\n") == "sent 1\n"
+      expect send("quick", "ack g\n") == "msg g jobs {n}\nok\n"
+    }
+
+    expect send("quick", "ack g\n") == "error nothing_to_ack\n"
+    expect send("shop", "ack g\nleave g\n") == "error not_a_member\nerror not_a_member\n"
+    expect receive("stuck") == "msg g jobs 0\n"
+  })
+}
+
+test "a group keeps its patterns until its last member has gone" {
+  with_server(() => {
+    expect send("a", "join g x y\njoin g x y\n") == "ok\nok\n"
+    expect send("b", "join g x\njoin g y x\n") == "error patterns_differ\nok\n"
+    close("a")
+    wait(100ms)
+    expect send("b", "pub x 1\nleave g\npub x 2\n") == "msg g x 1\nsent 1\nok\nsent 0\n"
+    expect send("b", "join g z\npub y 3\npub z 4\n") == "ok\nsent 0\nmsg g z 4\nsent 1\n"
+  })
+}
+
+test "a group gets each message once, while publishers race and members come and go" {
+  with_server(() => {
+    for name in ["stays", "goes"] { expect send(name, "join g jobs\n") == "ok\n" }
+    scripts = [
+      ("goes", "leave g\n"),
+      ("comes", "join g jobs\n"),
+      ("shop-1", "pub jobs 1\npub jobs 2\n"),
+      ("shop-2", "pub jobs 3\npub jobs 4\n"),
+    ]
+    replies = simulate(only: [], () => tasks.map(scripts, ((name, text)) => send(name, text)))
+
+    seen = replies.join("") + receive("stays") + receive("goes") + receive("comes")
+    for n in 1..=4 { expect seen.count("msg g jobs {n}\n") == 1 }
   })
 }

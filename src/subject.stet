@@ -1,4 +1,4 @@
-// Subjects, such as `orders.eu.paid`, and the patterns that match them.
+// Subjects, such as `orders.eu.paid`, the patterns that match them, and other names.
 
 pub const max_name_size = 255
 pub const max_words = 32
@@ -7,6 +7,9 @@ pub const max_words = 32
 fn is_name(text: Str) -> Bool {
   1 <= text.size <= max_name_size and text != "-" and text.bytes.all(b => b > ' ' and b != 0x7f)
 }
+
+// A group's name.
+pub type Name = Text where is_name(it)
 
 fn is_plain_word(word: Str) -> Bool { not (word.is_empty() or word.has('*') or word.has('>')) }
 

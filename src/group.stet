@@ -1,0 +1,74 @@
+// A worker group: who is in it, how burdened each member is, and who gets the next message.
+import ./subject { Pattern }
+
+pub data Member {
+  id: Int,
+  burden: Size = 0,    // how many messages it has been handed and hasn't acknowledged
+  last_turn: Int = 0,  // when it was last handed one, by the group's count of turns
+}
+
+pub type Group {
+  pub readonly patterns: Frozen<Set<Pattern>>,
+  pub readonly members: List<Member>,
+  turns: Int = 0,
+}
+  // There's always someone to take a message, and nobody is in the group twice.
+  claim @members.size > 0
+  claim every i in 0..@members.size {
+    every j in 0..i { @members[i].id != @members[j].id }
+  }
+
+pub fn Group.new(take patterns: Set<Pattern>, founder: Int) -> Group {
+  Group { patterns: Frozen.of(patterns), members: [Member { id: founder }] }
+}
+
+pub fn Group.has(self, id: Int) -> Bool { @members.any(member => member.id == id) }
+
+// Does nothing if the client is a member already.
+pub fn Group.join(edit self, id: Int) {
+  claim @members == if (old self).has(id) { old @members } else { old @members + [Member { id }] }
+
+  if not @has(id) { @members.push(Member { id }) }
+}
+
+// When its last member leaves, drop the whole group instead.
+pub fn Group.leave(edit self, id: Int) {
+  require @members.size > 1
+  claim @members == (old @members).filter(member => member.id != id)
+
+  @members.retain(member => member.id != id)
+}
+
+// Chooses the member that gets a message, and adds the message to its burden.
+pub fn Group.assign(edit self) -> Int {
+  claim any chosen in old @members {
+    chosen.id == result and every other in old @members { chosen.burden <= other.burden }
+  }
+
+  claim is_burden_changed(old @members, @members, result, 1)
+
+  // Members that are equally burdened take turns.
+  at = @members.find_min_by(member => (member.burden, member.last_turn)) else never
+  @turns += 1
+  @members[at].burden += 1
+  @members[at].last_turn = @turns
+  @members[at].id
+}
+
+// Takes one message off a member's burden. Returns false if it has none.
+pub fn Group.acknowledge(edit self, id: Int) -> Bool {
+  claim result == any member in old @members { member.id == id and member.burden > 0 }
+  claim is_burden_changed(old @members, @members, id, if result { -1 } else { 0 })
+
+  at = @members.find_where(member => member.id == id and member.burden > 0) else return false
+  @members[at].burden -= 1
+  true
+}
+
+// The members are the same, and no burden has changed but that of `id`, which went up by `change`.
+spec fn is_burden_changed(before: [Member], after: [Member], id: Int, change: Int) -> Bool {
+  after.size == before.size and every at, was in before {
+    after[at].id == was.id
+      and after[at].burden == was.burden + if was.id == id { change } else { 0 }
+  }
+}

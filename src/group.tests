@@ -1,0 +1,21 @@
+fn group_of(size: Int) -> Group {
+  var group = Group.new(Set(), 1)
+  for id in 2..=size { group.join(id) }
+  group
+}
+
+test "members that keep up take turns" {
+  var group = group_of(3)
+  for turn in 0..9 {
+    chosen = group.assign()
+    expect chosen == turn % 3 + 1
+    expect group.acknowledge(chosen)
+  }
+}
+
+test "a new member gets all the work until it's as burdened as the rest" {
+  var group = group_of(1)
+  for _ in 0..3 { expect group.assign() == 1 }
+  group.join(2)
+  for wanted in [2, 2, 2, 1, 2] { expect group.assign() == wanted }
+}
