@@ -183,7 +183,7 @@ fn Bus.route(edit self, sent: Message) -> List<Recipient> {
   var recipients =
     @lone_interests.matching(sent.subject).map(client => Recipient { client, group: none })
   for name in @group_interests.matching(sent.subject) {
-    recipients.push(Recipient { client: @groups.at_to_edit(name).assign(), group: name })
+    recipients.push(Recipient { client: @groups.at_to_edit(name).assign(sent.key), group: name })
   }
 
   recipients

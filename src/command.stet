@@ -43,11 +43,18 @@ fn Fields.patterns(edit self) -> Set<Pattern> {
 
 fn Fields.group(edit self) -> Name { Name.of(@next()) else fail Refusal.bad_group }
 
+fn Fields.key(edit self) -> Name? {
+  field = @next()
+  if field == "-" { return none }
+  key = Name.of(field) else fail Refusal.bad_key
+  key
+}
+
 // A body is all the rest of the line, and may be left out.
 fn Fields.body(edit self) -> Body { Body.of(@rest.take() else "") else fail Refusal.bad_body }
 
 fn Fields.message(edit self) -> Frozen<Message> {
-  Frozen.of(Message { subject: @subject(), body: @body() })
+  Frozen.of(Message { subject: @subject(), key: @key(), body: @body() })
 }
 
 pub fn parse(line: [u8]) -> Command fails NotACommand | Refusal {

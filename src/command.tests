@@ -1,16 +1,21 @@
 test "a body is the rest of the line, exactly" {
   body = each("", "x", " two  spaces ", "tab\there", "é")
-  expect parse("pub a {body}") is :publish(sent) and sent.body == body
+  expect parse("pub a - {body}") is :publish(sent) and sent.body == body
 }
 
-expect parse("pub a") is :publish(sent) and sent.body == ""
+expect parse("pub a -") is :publish(sent) and sent.key is none and sent.body == ""
+expect parse("pub a ann x") is :publish(sent) and sent.key == "ann" and sent.body == "x"
 
-expect parse(each("", "PING", " ping", "ping x", "sub", "sub a b", "pub")) fails NotACommand {}
+expect parse(
+  each("", "PING", " ping", "ping x", "sub", "sub a b", "pub", "pub a")
+) fails NotACommand {}
+
 expect parse(each("join", "join g", "leave", "ack g 1")) fails NotACommand {}
-expect parse(concat(["pub a ", [0xff]])) fails NotACommand {}
+expect parse(concat(["pub a - ", [0xff]])) fails NotACommand {}
 
 expect parse(each("sub ", "unsub a..b", "sub >.a")) fails Refusal.bad_pattern
-expect parse(each("pub  a", "pub a.* x")) fails Refusal.bad_subject
+expect parse(each("pub  a", "pub a.* - x")) fails Refusal.bad_subject
 expect parse(each("join - a", "leave ", "ack a\tb")) fails Refusal.bad_group
-expect parse("pub a x\ry") fails Refusal.bad_body
-expect parse("pub a {"x".repeat(max_body_size + 1)}") fails Refusal.bad_body
+expect parse("pub a  x") fails Refusal.bad_key
+expect parse("pub a - x\ry") fails Refusal.bad_body
+expect parse("pub a - {"x".repeat(max_body_size + 1)}") fails Refusal.bad_body

@@ -7,6 +7,7 @@ pub type Refusal =
   | bad_subject
   | bad_pattern
   | bad_group
+  | bad_key
   | bad_body
   | not_subscribed
   | not_a_member
@@ -33,7 +34,7 @@ pub fn Event.head(self) -> Text {
     :ok => "ok"
     :sent(copies) => "sent {copies}"
     :error(why) => "error {why.name}"
-    :message(group, sent) => "msg {group else "-"} {sent.subject}"
+    :message(group, sent) => "msg {group else "-"} {sent.subject} {sent.key else "-"}"
     :bye(why) => "bye {why.name}"
   }
 }

@@ -1,5 +1,7 @@
 // A worker group: who is in it, how burdened each member is, and who gets the next message.
-import ./subject { Pattern }
+import splitmix
+import xxh
+import ./subject { Name, Pattern }
 
 pub data Member {
   id: Int,
@@ -40,20 +42,34 @@ pub fn Group.leave(edit self, id: Int) {
 }
 
 // Chooses the member that gets a message, and adds the message to its burden.
-pub fn Group.assign(edit self) -> Int {
-  claim any chosen in old @members {
-    chosen.id == result and every other in old @members { chosen.burden <= other.burden }
-  }
-
+pub fn Group.assign(edit self, key: Name?) -> Int {
+  claim (old self).has(result)
+  claim if key is some(name) { result == (old self).holder_of(name) }
+  claim if key is none { is_least_burdened(old @members, result) }
   claim is_burden_changed(old @members, @members, result, 1)
 
-  // Members that are equally burdened take turns.
-  at = @members.find_min_by(member => (member.burden, member.last_turn)) else never
+  at = if key is some(name) { @find_holder(name) } else { @find_least_burdened() }
   @turns += 1
   @members[at].burden += 1
   @members[at].last_turn = @turns
   @members[at].id
 }
+
+// Members that are equally burdened take turns.
+fn Group.find_least_burdened(self) -> Int {
+  @members.find_min_by(member => (member.burden, member.last_turn)) else never
+}
+
+// This is rendezvous hashing: each member draws a fixed number for each key, and the lowest wins.
+// So keys take no memory, and few of them move when the membership changes.
+fn Group.find_holder(self, key: Name) -> Int {
+  hash = xxh.xxh64(key)
+  @members.find_min_by(member => (draw(hash, member.id), member.id)) else never
+}
+
+fn draw(key_hash: u64, id: Int) -> u64 { splitmix.mix(key_hash ^ splitmix.mix(u64.wrap(id))) }
+
+pub fn Group.holder_of(self, key: Name) -> Int { @members[@find_holder(key)].id }
 
 // Takes one message off a member's burden. Returns false if it has none.
 pub fn Group.acknowledge(edit self, id: Int) -> Bool {
@@ -71,4 +87,18 @@ spec fn is_burden_changed(before: [Member], after: [Member], id: Int, change: In
     after[at].id == was.id
       and after[at].burden == was.burden + if was.id == id { change } else { 0 }
   }
+}
+
+spec fn is_least_burdened(members: [Member], id: Int) -> Bool {
+  any chosen in members {
+    chosen.id == id and every other in members { chosen.burden <= other.burden }
+  }
+}
+
+// However burdens have changed, a key stays with its member unless that member has left or a new
+// one has taken the key. So it never moves while the membership is unchanged.
+pub proof fn key_stays(before: Group, after: Group, key: Name) {
+  require after.has(before.holder_of(key)), before.has(after.holder_of(key))
+
+  claim after.holder_of(key) == before.holder_of(key)
 }

@@ -66,9 +66,9 @@ test "a message reaches every subscriber to its subject, and nobody else" {
     expect send("a", "sub orders.new\nsub orders.new\n") == "ok\nok\n"
     expect send("b", "sub orders.new\n") == "ok\n"
     expect send("c", "sub orders\n") == "ok\n"
-    expect send("shop", "pub orders.new two pears\npub orders.new\n") == "sent 2\nsent 2\n"
-    expect receive("a") == "msg - orders.new two pears\nmsg - orders.new\n"
-    expect receive("b") == "msg - orders.new two pears\nmsg - orders.new\n"
+    expect send("shop", "pub orders.new - two pears\npub orders.new -\n") == "sent 2\nsent 2\n"
+    expect receive("a") == "msg - orders.new - two pears\nmsg - orders.new -\n"
+    expect receive("b") == "msg - orders.new - two pears\nmsg - orders.new -\n"
     expect receive("c") == ""
   })
 }
@@ -77,38 +77,38 @@ test "wildcards match, and overlapping patterns give one copy" {
   with_server(() => {
     expect send("auditor", "sub >\nsub orders.*\n") == "ok\nok\n"
     expect send("eu", "sub *.eu.>\n") == "ok\n"
-    expect send("shop", "pub orders.eu 1\npub orders.eu.paid 2\n") == "sent 1\nsent 2\n"
-    expect receive("auditor") == "msg - orders.eu 1\nmsg - orders.eu.paid 2\n"
-    expect receive("eu") == "msg - orders.eu.paid 2\n"
+    expect send("shop", "pub orders.eu - 1\npub orders.eu.paid - 2\n") == "sent 1\nsent 2\n"
+    expect receive("auditor") == "msg - orders.eu - 1\nmsg - orders.eu.paid - 2\n"
+    expect receive("eu") == "msg - orders.eu.paid - 2\n"
 
     expect send("auditor", "unsub >\n") == "ok\n"
-    expect send("shop", "pub orders.us 3\npub refunds 4\n") == "sent 1\nsent 0\n"
-    expect receive("auditor") == "msg - orders.us 3\n"
+    expect send("shop", "pub orders.us - 3\npub refunds - 4\n") == "sent 1\nsent 0\n"
+    expect receive("auditor") == "msg - orders.us - 3\n"
   })
 }
 
 test "a subscription ends with unsub, or with its connection" {
   with_server(() => {
-    expect send("a", "sub news\npub news 1\n") == "ok\nmsg - news 1\nsent 1\n"
+    expect send("a", "sub news\npub news - 1\n") == "ok\nmsg - news - 1\nsent 1\n"
     expect send("b", "sub news\n") == "ok\n"
     expect send("a", "unsub news\nunsub news\n") == "ok\nerror not_subscribed\n"
     close("b")
     wait(100ms)
-    expect send("a", "pub news 2\n") == "sent 0\n"
+    expect send("a", "pub news - 2\n") == "sent 0\n"
   })
 }
 
 test "a refused command leaves the connection open" {
   with_server(() => {
-    expect send("a", "pub a..b x\nping\n") == "error bad_subject\npong\n"
+    expect send("a", "pub a..b - x\nping\n") == "error bad_subject\npong\n"
   })
 }
 
 test "the largest body is delivered whole, and a longer line ends the connection" {
   with_server(() => {
     body = "x".repeat(max_body_size)
-    expect send("a", "sub big\npub big {body}\n") == "ok\nmsg - big {body}\nsent 1\n"
-    expect send_last("a", "pub big {body}{"x".repeat(1024)}\n") == "bye too_long\n"
+    expect send("a", "sub big\npub big - {body}\n") == "ok\nmsg - big - {body}\nsent 1\n"
+    expect send_last("a", "pub big - {body}{"x".repeat(1024)}\n") == "bye too_long\n"
   })
 }
 
@@ -117,14 +117,14 @@ test "when publishers race, subscribers see one order that keeps each publisher'
   with_server(() => {
     for name in ["a", "b"] { expect send(name, "sub news\n") == "ok\n" }
     _ = simulate(only: [], () => {
-      tasks.map_index(3, i => send("writer-{i}", "pub news {i}a\npub news {i}b\n"))
+      tasks.map_index(3, i => send("writer-{i}", "pub news - {i}a\npub news - {i}b\n"))
     })
 
     seen = receive("a")
     expect receive("b") == seen
     for i in 0..3 {
-      own = seen.lines().filter(line => line.starts_with("msg - news {i}"))
-      expect own.join(", ") == "msg - news {i}a, msg - news {i}b"
+      own = seen.lines().filter(line => line.starts_with("msg - news - {i}"))
+      expect own.join(", ") == "msg - news - {i}a, msg - news - {i}b"
     }
   })
 }
@@ -140,25 +140,25 @@ test "each matching group gets one copy, and an auditor sees everything" {
     expect send("b", "join billing orders.>\njoin other refunds\n") == "ok\nok\n"
     expect send("auditor", "sub >\n") == "ok\n"
 
-    expect send("shop", "pub orders.new 1\n") == "sent 3\n"
-    expect receive("a") == "msg packers orders.new 1\n"
-    expect receive("b") == "msg billing orders.new 1\n"
-    expect receive("auditor") == "msg - orders.new 1\n"
+    expect send("shop", "pub orders.new - 1\n") == "sent 3\n"
+    expect receive("a") == "msg packers orders.new - 1\n"
+    expect receive("b") == "msg billing orders.new - 1\n"
+    expect receive("auditor") == "msg - orders.new - 1\n"
   })
 }
 
 test "work goes to the member that has acknowledged its own" {
   with_server(() => {
     for name in ["stuck", "quick"] { expect send(name, "join g jobs\n") == "ok\n" }
-    expect send("shop", "pub jobs 0\n") == "sent 1\n"
+    expect send("shop", "pub jobs - 0\n") == "sent 1\n"
     for n in 1..4 {
-      expect send("shop", "pub jobs {n}\n") == "sent 1\n"
-      expect send("quick", "ack g\n") == "msg g jobs {n}\nok\n"
+      expect send("shop", "pub jobs - {n}\n") == "sent 1\n"
+      expect send("quick", "ack g\n") == "msg g jobs - {n}\nok\n"
     }
 
     expect send("quick", "ack g\n") == "error nothing_to_ack\n"
     expect send("shop", "ack g\nleave g\n") == "error not_a_member\nerror not_a_member\n"
-    expect receive("stuck") == "msg g jobs 0\n"
+    expect receive("stuck") == "msg g jobs - 0\n"
   })
 }
 
@@ -168,8 +168,8 @@ test "a group keeps its patterns until its last member has gone" {
     expect send("b", "join g x\njoin g y x\n") == "error patterns_differ\nok\n"
     close("a")
     wait(100ms)
-    expect send("b", "pub x 1\nleave g\npub x 2\n") == "msg g x 1\nsent 1\nok\nsent 0\n"
-    expect send("b", "join g z\npub y 3\npub z 4\n") == "ok\nsent 0\nmsg g z 4\nsent 1\n"
+    expect send("b", "pub x - 1\nleave g\npub x - 2\n") == "msg g x - 1\nsent 1\nok\nsent 0\n"
+    expect send("b", "join g z\npub y - 3\npub z - 4\n") == "ok\nsent 0\nmsg g z - 4\nsent 1\n"
   })
 }
 
@@ -179,12 +179,35 @@ test "a group gets each message once, while publishers race and members come and
     scripts = [
       ("goes", "leave g\n"),
       ("comes", "join g jobs\n"),
-      ("shop-1", "pub jobs 1\npub jobs 2\n"),
-      ("shop-2", "pub jobs 3\npub jobs 4\n"),
+      ("shop-1", "pub jobs - 1\npub jobs - 2\n"),
+      ("shop-2", "pub jobs - 3\npub jobs - 4\n"),
     ]
     replies = simulate(only: [], () => tasks.map(scripts, ((name, text)) => send(name, text)))
 
     seen = replies.join("") + receive("stays") + receive("goes") + receive("comes")
-    for n in 1..=4 { expect seen.count("msg g jobs {n}\n") == 1 }
+    for n in 1..=4 { expect seen.count("msg g jobs - {n}\n") == 1 }
+  })
+}
+
+// Keys
+
+test "a key stays with one member across subjects, however burdened it gets" {
+  with_server(() => {
+    workers = ["a", "b", "c"]
+    for name in workers { expect send(name, "join g orders.*\n") == "ok\n" }
+    expect send("shop", "pub orders.new ann 1\npub orders.paid ann 2\n".repeat(5)).count("sent 1")
+      == 10
+
+    all = "msg g orders.new ann 1\nmsg g orders.paid ann 2\n".repeat(5)
+    expect workers.map(name => receive(name)).sorted().join("|") == "||{all}"
+  })
+}
+
+test "messages with a key count toward a member's burden" {
+  with_server(() => {
+    for name in ["a", "b"] { expect send(name, "join g jobs\n") == "ok\n" }
+    _ = send("shop", "pub jobs ann\npub jobs ann\npub jobs -\npub jobs -\n")
+    seen = [receive("a"), receive("b")].sorted()
+    expect seen == ["msg g jobs -\n".repeat(2), "msg g jobs ann\n".repeat(2)]
   })
 }

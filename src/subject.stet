@@ -8,7 +8,7 @@ fn is_name(text: Str) -> Bool {
   1 <= text.size <= max_name_size and text != "-" and text.bytes.all(b => b > ' ' and b != 0x7f)
 }
 
-// A group's name.
+// A group's name, or a message's key.
 pub type Name = Text where is_name(it)
 
 fn is_plain_word(word: Str) -> Bool { not (word.is_empty() or word.has('*') or word.has('>')) }
