@@ -1,13 +1,14 @@
 // The state that all connections share, and what each command does to it. Nothing here waits or
 // touches a socket: whatever a client should be sent goes in its outbox.
-import shared_state { KeyQueue, SharedState, Table, Tx, Visitor }
+import shared_state { KeyQueue, PriorityQueue, SharedState, Table, Tx, Visitor }
 import tasks
 import ./command { Command }
-import ./event { Event, Farewell, Refusal }
+import ./event { Event, Farewell, QuestionId, Refusal }
 import ./group { Group }
 import ./interests { Interests }
-import ./message { Message }
+import ./message { Body, Message }
 import ./outbox { Outbox }
+import ./question { Question }
 import ./subject { Name, Pattern }
 
 pub shared port Shared = SharedState<Bus>
@@ -19,6 +20,7 @@ type Client {
   outbox: Outbox = Outbox(),
   patterns: KeyQueue<Pattern> = KeyQueue(),  // what it subscribes to alone
   groups: KeyQueue<Name> = KeyQueue(),
+  deadlines: PriorityQueue<(MonotonicTime, QuestionId)> = PriorityQueue(),  // of its open questions
   // Once this is set the client's commands are ignored, and nothing more goes in its outbox.
   is_leaving: Bool = false,
 }
@@ -28,13 +30,16 @@ pub type Bus {
   groups: Table<Name, Group> = Table(),
   lone_interests: Interests<ClientId> = Interests(),
   group_interests: Interests<Name> = Interests(),
+  questions: Table<QuestionId, Question> = Table(),
   last_client: ClientId = 0,
+  last_question: QuestionId = 0,
 }
 
 fn Client.visit_tables(edit self, edit visitor: Visitor) {
   @outbox.visit_tables(edit visitor)
   @patterns.visit(edit visitor)
   @groups.visit(edit visitor)
+  @deadlines.visit(edit visitor)
 }
 
 fn Bus.visit_tables(edit self, edit visitor: Visitor) {
@@ -42,6 +47,7 @@ fn Bus.visit_tables(edit self, edit visitor: Visitor) {
   @groups.visit(edit visitor)
   @lone_interests.visit_tables(edit visitor)
   @group_interests.visit_tables(edit visitor)
+  @questions.visit_with_rows(edit visitor, Question.visit_tables)
 }
 
 pub fn new() -> SharedState<Bus> { shared_state.new(Bus {}, Bus.visit_tables) }
@@ -67,6 +73,7 @@ pub fn Bus.dismiss(edit self, edit tx: Tx, id: ClientId, farewell: Farewell?) {
   if farewell is some(why) { client.outbox.add(:bye(why)) }
   tx.wake_all(output_signal(id))
 
+  while client.deadlines.pop() is some((_, number)) { @questions.remove(number) }
   patterns = client.patterns.keys()
   groups = client.groups.keys()
   for pattern in patterns { @unsubscribe(id, pattern) }
@@ -82,8 +89,12 @@ pub fn Bus.disconnect(edit self, edit tx: Tx, id: ClientId) {
 
 // Output
 
-// The next events to send to a client. If `is_last` is set, its connection ends after them.
-pub data Batch { events: List<Event>, is_last: Bool }
+// The next events to send to a client.
+pub data Batch {
+  events: List<Event>,
+  is_last: Bool,                  // whether its connection ends after these
+  next_deadline: MonotonicTime?,  // when to call `take_output` again, even if there's no output
+}
 
 fn Bus.tell(edit self, edit tx: Tx, id: ClientId, take event: Event) {
   edit outbox = @clients.at_to_edit(id).outbox
@@ -96,19 +107,25 @@ pub fn Bus.has_output(self, id: ClientId) -> Bool {
   client.is_leaving or not client.outbox.is_empty()
 }
 
-pub fn Bus.take_output(edit self, id: ClientId) -> Batch {
+pub fn Bus.take_output(edit self, id: ClientId, now: MonotonicTime) -> Batch {
+  @close_questions(id, now)
   edit client = @clients.at_to_edit(id)
   events = client.outbox.take_batch()
-  Batch { events, is_last: client.is_leaving and client.outbox.is_empty() }
+  Batch {
+    events,
+    is_last: client.is_leaving and client.outbox.is_empty(),
+    next_deadline: client.deadlines.first()?.0,
+  }
 }
 
 // Commands
 
 // Carries out a client's command, and puts the response in that client's outbox. If it fails, the
 // caller passes the reason to `refuse`.
-pub fn Bus.run(edit self, edit tx: Tx, id: ClientId, command: Command) fails Refusal {
+pub fn Bus.run(edit self, edit tx: Tx, id: ClientId, command: Command, now: MonotonicTime)
+    fails Refusal {
   if @clients.at(id).is_leaving { return }
-  response = @carry_out(edit tx, id, command)
+  response = @carry_out(edit tx, id, command, now)
   @tell(edit tx, id, response)
 }
 
@@ -116,10 +133,18 @@ pub fn Bus.refuse(edit self, edit tx: Tx, id: ClientId, why: Refusal) {
   if not @clients.at(id).is_leaving { @tell(edit tx, id, :error(why)) }
 }
 
-fn Bus.carry_out(edit self, edit tx: Tx, id: ClientId, command: Command) -> Event fails Refusal {
+fn Bus.carry_out(
+  edit self,
+  edit tx: Tx,
+  id: ClientId,
+  command: Command,
+  now: MonotonicTime,
+) -> Event fails Refusal {
   match command {
     :ping => return :pong
     :publish(sent) => return :sent(@publish(edit tx, sent))
+    :ask(timeout, sent) => return @ask(edit tx, id, sent, deadline: now + timeout)
+    :reply(number, body) => @reply(edit tx, id, number, body, now)
     :subscribe(pattern) => @subscribe(id, pattern)
     :unsubscribe(pattern) => {
       if not @clients.at(id).patterns.has(pattern) { fail :not_subscribed }
@@ -194,4 +219,51 @@ fn Bus.publish(edit self, edit tx: Tx, sent: Frozen<Message>) -> Size {
   recipients = @route(sent.value)
   for each in recipients { @tell(edit tx, each.client, :message(each.group, sent)) }
   recipients.size
+}
+
+// Questions
+
+fn Bus.ask(
+  edit self,
+  edit tx: Tx,
+  id: ClientId,
+  sent: Frozen<Message>,
+  deadline: MonotonicTime,
+) -> Event {
+  recipients = @route(sent.value)
+  if recipients.is_empty() { return :unheard }
+
+  @last_question += 1
+  number = @last_question
+  @questions.put(number, Question.new(id, deadline, recipients.map(each => each.client)))
+  @clients.at_to_edit(id).deadlines.push((deadline, number))
+  for each in recipients {
+    @tell(edit tx, each.client, :question(number, each.group, sent))
+  }
+
+  :asked(number, recipients.size)
+}
+
+fn Bus.reply(
+  edit self,
+  edit tx: Tx,
+  id: ClientId,
+  number: QuestionId,
+  body: Frozen<Body>,
+  now: MonotonicTime,
+) fails Refusal {
+  edit asked = @questions.get_to_edit(number) else fail :question_closed
+  asked.accept_reply(id, now)
+  @tell(edit tx, asked.asker, :answer(number, body))
+}
+
+// Closes a client's questions whose deadlines have come. This may happen late if the client is slow
+// to read, but a Question refuses late replies by itself.
+fn Bus.close_questions(edit self, id: ClientId, now: MonotonicTime) {
+  edit client = @clients.at_to_edit(id)
+  while client.deadlines.first() is some((deadline, number)) and deadline <= now {
+    client.outbox.add(:closed(number, @questions.at(number).reply_count))
+    @questions.remove(number)
+    _ = client.deadlines.pop()
+  }
 }

@@ -1,10 +1,12 @@
 // The lines that a client sends.
-import ./event { Refusal }
+import ./event { QuestionId, Refusal }
 import ./message { Body, Message, max_body_size }
 import ./subject { Name, Pattern, Subject }
 
 // This leaves room for the fields that come before a body.
 pub const max_line_size = max_body_size + 1024
+
+const max_timeout = 24h
 
 pub type Command =
   | ping
@@ -14,6 +16,8 @@ pub type Command =
   | leave(group: Name)
   | acknowledge(group: Name)
   | publish(Frozen<Message>)
+  | ask(timeout: Duration, Frozen<Message>)
+  | reply(QuestionId, Frozen<Body>)
 
 // A line that doesn't have the shape of any command. One that does, but has a bad value in one of
 // its fields, is only a Refusal.
@@ -50,6 +54,16 @@ fn Fields.key(edit self) -> Name? {
   key
 }
 
+fn Fields.number(edit self) -> Int {
+  Int.of(@next().to_u64() else fail Refusal.bad_number) else fail Refusal.bad_number
+}
+
+fn Fields.timeout(edit self) -> Duration {
+  timeout = Duration.from_ms(@number())
+  if not 1ms <= timeout <= max_timeout { fail Refusal.bad_number }
+  timeout
+}
+
 // A body is all the rest of the line, and may be left out.
 fn Fields.body(edit self) -> Body { Body.of(@rest.take() else "") else fail Refusal.bad_body }
 
@@ -67,6 +81,8 @@ pub fn parse(line: [u8]) -> Command fails NotACommand | Refusal {
     "leave" => :leave(fields.group())
     "ack" => :acknowledge(fields.group())
     "pub" => :publish(fields.message())
+    "ask" => :ask(fields.timeout(), fields.message())
+    "reply" => :reply(fields.number(), Frozen.of(fields.body()))
     else => fail NotACommand {}
   }
 

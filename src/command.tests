@@ -19,3 +19,11 @@ expect parse(each("join - a", "leave ", "ack a\tb")) fails Refusal.bad_group
 expect parse("pub a  x") fails Refusal.bad_key
 expect parse("pub a - x\ry") fails Refusal.bad_body
 expect parse("pub a - {"x".repeat(max_body_size + 1)}") fails Refusal.bad_body
+
+expect parse("ask 86400000 a -") is :ask(timeout, _) and timeout == 24h
+
+expect parse(
+  "ask {each("0", "-1", "+1", "1s", "86400001", "9".repeat(18), "9".repeat(19))} a -"
+) fails Refusal.bad_number
+
+expect parse("reply x yes") fails Refusal.bad_number

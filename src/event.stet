@@ -1,6 +1,9 @@
 // The lines that the server sends.
-import ./message { Message }
+import ./message { Body, Message }
 import ./subject { Name }
+
+// The server numbers the questions, and never uses a number again.
+pub type QuestionId = Int
 
 // Why a command wasn't carried out. It has changed nothing, and the connection stays open.
 pub type Refusal =
@@ -9,10 +12,14 @@ pub type Refusal =
   | bad_group
   | bad_key
   | bad_body
+  | bad_number
   | not_subscribed
   | not_a_member
   | patterns_differ
   | nothing_to_ack
+  | question_closed
+  | not_asked
+  | already_replied
 
 // Why the server ends a connection.
 pub type Farewell = bad_command | too_long | stalled | full | shutting_down
@@ -22,9 +29,14 @@ pub type Event =
   | pong
   | ok
   | sent(copies: Size)
+  | asked(QuestionId, copies: Size)
+  | unheard
   | error(Refusal)
   // These may come at any time.
   | message(group: Name?, Frozen<Message>)
+  | question(QuestionId, group: Name?, Frozen<Message>)
+  | answer(QuestionId, Frozen<Body>)
+  | closed(QuestionId, replies: Size)
   | bye(Farewell)
 
 // An event's line is its head, and then a space and its body if it has one.
@@ -33,16 +45,26 @@ pub fn Event.head(self) -> Text {
     :pong => "pong"
     :ok => "ok"
     :sent(copies) => "sent {copies}"
+    :asked(number, copies) => "asked {number} {copies}"
+    :unheard => "unheard"
     :error(why) => "error {why.name}"
-    :message(group, sent) => "msg {group else "-"} {sent.subject} {sent.key else "-"}"
+    :message(group, sent) => "msg {address(group, sent)}"
+    :question(number, group, sent) => "question {number} {address(group, sent)}"
+    :answer(number, _) => "answer {number}"
+    :closed(number, replies) => "closed {number} {replies}"
     :bye(why) => "bye {why.name}"
   }
+}
+
+fn address(group: Name?, sent: Frozen<Message>) -> Text {
+  "{group else "-"} {sent.subject} {sent.key else "-"}"
 }
 
 // This is kept apart from the head, since it may be large and all of a message's copies share it.
 pub fn Event.body(self) -> Str {
   match self {
-    :message(_, sent) => sent.body
-    :pong | :ok | :sent(_) | :error(_) | :bye(_) => ""
+    :message(_, sent) | :question(_, _, sent) => sent.body
+    :answer(_, body) => body.value
+    :pong | :ok | :sent(_) | :asked(_, _) | :unheard | :error(_) | :closed(_, _) | :bye(_) => ""
   }
 }

@@ -1,5 +1,6 @@
 // These tests run the real main on a simulated network and clock, so a wait takes no time and a
 // race can be repeated.
+import sim
 import tasks
 import server/scenarios { checkpoint, close, send_sigterm, wait, write_bytes }
 import ./message { max_body_size }
@@ -209,5 +210,78 @@ test "messages with a key count toward a member's burden" {
     _ = send("shop", "pub jobs ann\npub jobs ann\npub jobs -\npub jobs -\n")
     seen = [receive("a"), receive("b")].sorted()
     expect seen == ["msg g jobs -\n".repeat(2), "msg g jobs ann\n".repeat(2)]
+  })
+}
+
+// Questions
+
+test "a question gathers replies until its deadline" {
+  with_server(() => {
+    for name in ["a", "b"] { expect send(name, "sub stock.*\n") == "ok\n" }
+    for name in ["c", "d"] { expect send(name, "join g stock.>\n") == "ok\n" }
+
+    expect send("asker", "ask 5000 stock.pears - how many?\n") == "asked 1 3\n"
+    expect send("a", "reply 1 a few\n") == "question 1 - stock.pears - how many?\nok\n"
+    expect send("c", "reply 1\nack g\n") == "question 1 g stock.pears - how many?\nok\nok\n"
+    expect receive("asker") == "answer 1 a few\nanswer 1\n"
+
+    wait(4s)
+    expect receive("asker") == ""
+    wait(1s)
+    expect receive("asker") == "closed 1 2\n"
+    expect send("b", "reply 1 late\n").ends_with("\nerror question_closed\n")
+    expect receive("asker") == "" and receive("d") == ""
+  })
+}
+
+test "a question that nobody subscribes to is unheard at once" {
+  with_server(() => {
+    expect send("a", "sub other\njoin g stock\nleave g\n") == "ok\nok\nok\n"
+    expect send("asker", "ask 5000 stock - anyone?\n") == "unheard\n"
+    wait(10s)
+    expect receive("asker") == ""
+  })
+}
+
+test "a client may reply once for each copy that it was sent" {
+  with_server(() => {
+    expect send("a", "sub q\njoin g q\n") == "ok\nok\n"
+    expect send("asker", "ask 5000 q -\n") == "asked 1 2\n"
+    expect send("late", "sub q\nreply 1 x\n") == "ok\nerror not_asked\n"
+    expect receive("a") == "question 1 - q -\nquestion 1 g q -\n"
+    expect send("a", "reply 1 x\nreply 1 y\nreply 1 z\n") == "ok\nok\nerror already_replied\n"
+    expect receive("asker") == "answer 1 x\nanswer 1 y\n"
+  })
+}
+
+test "questions close in the order of their deadlines, or when their asker leaves" {
+  with_server(() => {
+    expect send("a", "sub q\n") == "ok\n"
+    expect send("asker", "ask 9000 q -\nask 2000 q -\nask 1000 q -\n").count("asked") == 3
+    wait(3s)
+    expect receive("asker") == "closed 3 0\nclosed 2 0\n"
+    close("asker")
+    wait(100ms)
+    expect send("a", "reply 1 x\n").ends_with("\nerror question_closed\n")
+  })
+}
+
+test "replies that race the deadline reach the asker exactly if they were accepted" {
+  with_server(() => {
+    for i in 0..3 { expect send("replier-{i}", "sub q\n") == "ok\n" }
+    expect send("asker", "ask 1000 q -\n") == "asked 1 3\n"
+    responses = simulate(only: [], () => tasks.map_index(3, i => {
+      _ = tasks.sleep(800ms + 50ms * i + 1ms * Sim.below(100))
+      send("replier-{i}", "reply 1 from {i}\n")
+    }))
+
+    wait(1s)
+    seen = receive("asker")
+    accepted = responses.map(text => text.ends_with("ok\n"))
+    for i in 0..3 {
+      expect seen.count("answer 1 from {i}\n") == if accepted[i] { 1 } else { 0 }
+    }
+
+    expect seen.ends_with("closed 1 {accepted.count(each => each)}\n")
   })
 }

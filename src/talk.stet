@@ -67,7 +67,7 @@ fn loop_over_commands(edit connection: listener.Connection, id: ClientId) -> Far
 
 fn run_line(id: ClientId, line: [u8]) fails NotACommand | Refusal {
   request = command.parse(line)
-  shared_state.change(Shared, (state, tx) => state.run(edit tx, id, request))
+  shared_state.change(Shared, (state, tx) => state.run(edit tx, id, request, Clock.monotonic()))
 }
 
 table farewell_for(reason: EndReason) -> Farewell? {
@@ -81,10 +81,12 @@ table farewell_for(reason: EndReason) -> Farewell? {
 // Sends the client's events as they come, until it has been dismissed and sent the last of them.
 fn write_events(socket: net.ConnId, id: ClientId) fails EndReason {
   loop {
-    batch = shared_state.change(Shared, (state, _) => state.take_output(id))
+    batch = shared_state.change(Shared, (state, _) => state.take_output(id, Clock.monotonic()))
     write_lines(socket, batch.events)
     if batch.is_last { return Net.shutdown(socket) }
-    _ = bus.output_signal(id).wait_until(() => has_output(id))
+
+    timeout = if batch.next_deadline is some(due) { due - Clock.monotonic() } else { forever }
+    _ = bus.output_signal(id).wait_until(timeout, () => has_output(id))
     if tasks.is_canceled() { fail :aborted }
   }
 }

@@ -1,0 +1,33 @@
+// A question that is collecting replies.
+import shared_state { Table, Visitor }
+import ./event { Refusal }
+
+pub type Question {
+  pub readonly asker: Int,
+  pub readonly deadline: MonotonicTime,
+  pub readonly reply_count: Size = 0,
+  // For each client that heard the question, how many of its copies it has yet to reply to.
+  unanswered: Table<Int, Size> = Table(),
+}
+
+// `hearers` has a client's id once for each copy that it was sent.
+pub fn Question.new(asker: Int, deadline: MonotonicTime, hearers: [Int]) -> Question {
+  var question = Question { asker, deadline }
+  for id in hearers { question.unanswered.get_or_insert(id, 0) += 1 }
+  question
+}
+
+pub fn Question.visit_tables(edit self, edit visitor: Visitor) { @unanswered.visit(edit visitor) }
+
+// Counts a reply from a client, or fails if the reply mustn't reach the asker.
+pub fn Question.accept_reply(edit self, id: Int, now: MonotonicTime) fails Refusal {
+  claim (fails :question_closed) == (now >= @deadline)
+  claim @deadline == old @deadline and @asker == old @asker
+  claim @reply_count == old @reply_count + if succeeds { 1 } else { 0 }
+
+  if now >= @deadline { fail :question_closed }
+  edit copies = @unanswered.get_to_edit(id) else fail :not_asked
+  if copies == 0 { fail :already_replied }
+  copies -= 1
+  @reply_count += 1
+}
