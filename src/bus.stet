@@ -13,6 +13,9 @@ import ./subject { Name, Pattern }
 
 pub shared port Shared = SharedState<Bus>
 
+// What one client may take up. Tests pass smaller ones.
+pub data Quotas { outbox_size: Size = 32 << 20 }
+
 // Identifies a connection. An id is never used again.
 pub type ClientId = Int
 
@@ -26,6 +29,7 @@ type Client {
 }
 
 pub type Bus {
+  quotas: Quotas = Quotas {},
   clients: Table<ClientId, Client> = Table(),
   groups: Table<Name, Group> = Table(),
   lone_interests: Interests<ClientId> = Interests(),
@@ -33,6 +37,7 @@ pub type Bus {
   questions: Table<QuestionId, Question> = Table(),
   last_client: ClientId = 0,
   last_question: QuestionId = 0,
+  too_slow: Set<ClientId> = Set(),  // whose outboxes the current command has filled
 }
 
 fn Client.visit_tables(edit self, edit visitor: Visitor) {
@@ -100,6 +105,14 @@ fn Bus.tell(edit self, edit tx: Tx, id: ClientId, take event: Event) {
   edit outbox = @clients.at_to_edit(id).outbox
   if outbox.is_empty() { tx.wake_all(output_signal(id)) }
   outbox.add(event)
+  if outbox.size > @quotas.outbox_size { @too_slow.add(id) }
+}
+
+// Ends a command. Slow clients are only dismissed now, so that each gets every copy that the
+// command routed to it, and nothing after its `bye`.
+fn Bus.respond(edit self, edit tx: Tx, id: ClientId, take response: Event) {
+  @tell(edit tx, id, response)
+  for slow in replace(edit @too_slow, Set()) { @dismiss(edit tx, slow, :too_slow) }
 }
 
 pub fn Bus.has_output(self, id: ClientId) -> Bool {
@@ -126,11 +139,11 @@ pub fn Bus.run(edit self, edit tx: Tx, id: ClientId, command: Command, now: Mono
     fails Refusal {
   if @clients.at(id).is_leaving { return }
   response = @carry_out(edit tx, id, command, now)
-  @tell(edit tx, id, response)
+  @respond(edit tx, id, response)
 }
 
 pub fn Bus.refuse(edit self, edit tx: Tx, id: ClientId, why: Refusal) {
-  if not @clients.at(id).is_leaving { @tell(edit tx, id, :error(why)) }
+  if not @clients.at(id).is_leaving { @respond(edit tx, id, :error(why)) }
 }
 
 fn Bus.carry_out(

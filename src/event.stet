@@ -22,7 +22,7 @@ pub type Refusal =
   | already_replied
 
 // Why the server ends a connection.
-pub type Farewell = bad_command | too_long | stalled | full | shutting_down
+pub type Farewell = bad_command | too_long | too_slow | stalled | full | shutting_down
 
 pub type Event =
   // Each command gets one of these responses.
@@ -67,4 +67,16 @@ pub fn Event.body(self) -> Str {
     :answer(_, body) => body.value
     :pong | :ok | :sent(_) | :asked(_, _) | :unheard | :error(_) | :closed(_, _) | :bye(_) => ""
   }
+}
+
+// Roughly how many bytes an event takes up, in memory or as a line.
+pub fn Event.size(self) -> Size {
+  names_size = match self {
+    :message(group, sent) | :question(_, group, sent) => {
+      (group?.size else 0) + sent.subject.size + (sent.key?.size else 0)
+    }
+    else => 0
+  }
+
+  64 + names_size + @body().size
 }

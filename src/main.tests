@@ -2,7 +2,7 @@
 // race can be repeated.
 import sim
 import tasks
-import server/scenarios { checkpoint, close, send_sigterm, wait, write_bytes }
+import server/scenarios { checkpoint, close, send_sigterm, wait, write_bytes, write_bytes_until }
 import ./message { max_body_size }
 
 with scenarios
@@ -283,5 +283,47 @@ test "replies that race the deadline reach the asker exactly if they were accept
     }
 
     expect seen.ends_with("closed 1 {accepted.count(each => each)}\n")
+  })
+}
+
+// Slow clients
+
+fn large_line(n: Int) -> Text { "big - {n} {"x".repeat(max_body_size - 10)}\n" }
+
+test "a client that falls far behind is told so, and the others carry on" {
+  set_time_limit(120s)
+  with_server(() => {
+    expect send("slow", "join g big\n") == "ok\n"
+
+    // The first is being written, and the next 32 fill the outbox.
+    for n in 0..33 { expect send("shop", "pub {large_line(n)}") == "sent 1\n" }
+    expect send("shop", "pub big - unwanted\n") == "sent 0\n"
+
+    rest = write_bytes_until("slow", "ping\n", 10s, reply => reply.is_closed())
+    expected = List.filled_by(33, n => "msg g {large_line(n)}").join("") + "bye too_slow\n"
+    expect rest.is_closed() and rest.bytes() == expected
+  })
+}
+
+test "a client that reads nothing for a minute is dropped" {
+  with_server(() => {
+    expect send("stuck", "sub big\n") == "ok\n"
+    expect send("shop", "pub {large_line(0)}") == "sent 1\n"
+    wait(50s)
+    expect send("shop", "pub big -\n") == "sent 1\n"
+    wait(20s)
+    expect send("shop", "pub big -\n") == "sent 0\n"
+  })
+}
+
+test "a shutdown doesn't wait long for a client that isn't reading" {
+  with_server(() => {
+    expect send("stuck", "sub big\n") == "ok\n"
+    expect send("shop", "pub {large_line(0)}") == "sent 1\n"
+    since = checkpoint()
+    send_sigterm()
+    expect since.exit_codes() == [0]
+    elapsed_ms = checkpoint().at - since.at
+    expect elapsed_ms < 8000
   })
 }

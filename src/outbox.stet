@@ -4,7 +4,10 @@ import ./event { Event }
 
 const batch_size = 64 << 10
 
-pub type Outbox { events: Queue<Event> = Queue() }
+pub type Outbox {
+  events: Queue<Event> = Queue(),
+  pub readonly size: Size = 0,  // the sum of the events' sizes
+}
 
 pub fn Outbox.new() -> Outbox { Outbox {} }
 
@@ -12,18 +15,19 @@ pub fn Outbox.visit_tables(edit self, edit visitor: Visitor) { @events.visit(edi
 
 pub fn Outbox.is_empty(self) -> Bool { @events.is_empty() }
 
-pub fn Outbox.add(edit self, take event: Event) { @events.push_back(event) }
-
-// Roughly how many bytes an event takes up, in memory or as a line.
-fn size_of(event: Event) -> Size { 64 + event.body().size }
+pub fn Outbox.add(edit self, take event: Event) {
+  @size += event.size()
+  @events.push_back(event)
+}
 
 // Removes the oldest events, about as many as suit one write.
 pub fn Outbox.take_batch(edit self) -> List<Event> {
   var batch = List<Event>(), size = 0
   while size < batch_size and @events.pop_front() is some(event) {
-    size += size_of(event)
+    size += event.size()
     batch.push(event)
   }
 
+  @size -= size
   batch
 }
