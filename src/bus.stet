@@ -14,7 +14,11 @@ import ./subject { Name, Pattern }
 pub shared port Shared = SharedState<Bus>
 
 // What one client may take up. Tests pass smaller ones.
-pub data Quotas { outbox_size: Size = 32 << 20 }
+pub data Quotas {
+  outbox_size: Size = 32 << 20,
+  patterns: Size = 10_000,  // counting those of its groups
+  open_questions: Size = 10_000,
+}
 
 // Identifies a connection. An id is never used again.
 pub type ClientId = Int
@@ -23,6 +27,7 @@ type Client {
   outbox: Outbox = Outbox(),
   patterns: KeyQueue<Pattern> = KeyQueue(),  // what it subscribes to alone
   groups: KeyQueue<Name> = KeyQueue(),
+  group_pattern_count: Size = 0,
   deadlines: PriorityQueue<(MonotonicTime, QuestionId)> = PriorityQueue(),  // of its open questions
   // Once this is set the client's commands are ignored, and nothing more goes in its outbox.
   is_leaving: Bool = false,
@@ -179,7 +184,16 @@ fn Bus.carry_out(
 
 // Subscriptions
 
-fn Bus.subscribe(edit self, id: ClientId, pattern: Pattern) {
+fn Bus.check_room_for_patterns(self, id: ClientId, more: Size) fails Refusal {
+  client = @clients.at(id)
+  if client.patterns.size() + client.group_pattern_count + more > @quotas.patterns {
+    fail :over_quota
+  }
+}
+
+fn Bus.subscribe(edit self, id: ClientId, pattern: Pattern) fails Refusal {
+  if @clients.at(id).patterns.has(pattern) { return }
+  @check_room_for_patterns(id, 1)
   @clients.at_to_edit(id).patterns.push_back(pattern)
   @lone_interests.add(pattern, id)
 }
@@ -192,20 +206,28 @@ fn Bus.unsubscribe(edit self, id: ClientId, pattern: Pattern) {
 fn Bus.is_member(self, id: ClientId, name: Name) -> Bool { @clients.at(id).groups.has(name) }
 
 fn Bus.join(edit self, id: ClientId, name: Name, patterns: Set<Pattern>) fails Refusal {
+  if @groups.get(name) is some(team) and team.patterns.value != patterns { fail :patterns_differ }
+  if @is_member(id, name) { return }
+  @check_room_for_patterns(id, patterns.size)
+
   if edit @groups.get_to_edit(name) is some(team) {
-    if team.patterns.value != patterns { fail :patterns_differ }
     team.join(id)
   } else {
     @groups.put(name, Group.new(copy patterns, founder: id))
     for pattern in patterns { @group_interests.add(pattern, name) }
   }
 
-  @clients.at_to_edit(id).groups.push_back(name)
+  edit client = @clients.at_to_edit(id)
+  client.groups.push_back(name)
+  client.group_pattern_count += patterns.size
 }
 
 fn Bus.leave(edit self, id: ClientId, name: Name) {
-  @clients.at_to_edit(id).groups.remove(name)
+  edit client = @clients.at_to_edit(id)
   edit team = @groups.at_to_edit(name)
+  client.groups.remove(name)
+  client.group_pattern_count -= team.patterns.size
+
   if team.members.size > 1 { return team.leave(id) }
   for pattern in team.patterns.value { @group_interests.remove(pattern, name) }
   @groups.remove(name)
@@ -243,6 +265,7 @@ fn Bus.ask(
   sent: Frozen<Message>,
   deadline: MonotonicTime,
 ) -> Event {
+  if @clients.at(id).deadlines.size() >= @quotas.open_questions { fail Refusal.over_quota }
   recipients = @route(sent.value)
   if recipients.is_empty() { return :unheard }
 

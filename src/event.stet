@@ -20,6 +20,8 @@ pub type Refusal =
   | question_closed
   | not_asked
   | already_replied
+  | over_quota
+  | out_of_memory
 
 // Why the server ends a connection.
 pub type Farewell = bad_command | too_long | too_slow | stalled | full | shutting_down

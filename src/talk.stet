@@ -5,6 +5,7 @@
 import net
 import shared_state
 import tasks
+import server/config
 import server/listener { EndReason }
 import ./bus { ClientId, Shared }
 import ./command { NotACommand, max_line_size }
@@ -67,6 +68,10 @@ fn loop_over_commands(edit connection: listener.Connection, id: ClientId) -> Far
 
 fn run_line(id: ClientId, line: [u8]) fails NotACommand | Refusal {
   request = command.parse(line)
+  if request.adds_data() and not config.has_memory_for_growth(3 * max_line_size) {
+    fail Refusal.out_of_memory
+  }
+
   shared_state.change(Shared, (state, tx) => state.run(edit tx, id, request, Clock.monotonic()))
 }
 
