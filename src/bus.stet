@@ -3,13 +3,14 @@
 import shared_state { KeyQueue, PriorityQueue, SharedState, Table, Tx, Visitor }
 import tasks
 import ./command { Command }
+import ./copies { Recipient }
 import ./event { Event, Farewell, QuestionId, Refusal }
 import ./group { Group }
 import ./interests { Interests }
 import ./message { Body, Message }
 import ./outbox { Outbox }
 import ./question { Question }
-import ./subject { Name, Pattern }
+import ./subject { Name, Pattern, Subject }
 
 pub shared port Shared = SharedState<Bus>
 
@@ -235,18 +236,11 @@ fn Bus.leave(edit self, id: ClientId, name: Name) {
 
 // Messages
 
-// Who gets one copy of a message, and for which group, if any.
-data Recipient { client: ClientId, group: Name? }
-
 // Decides who gets a message, and adds it to the burdens of the members that are chosen.
 fn Bus.route(edit self, sent: Message) -> List<Recipient> {
-  var recipients =
-    @lone_interests.matching(sent.subject).map(client => Recipient { client, group: none })
-  for name in @group_interests.matching(sent.subject) {
-    recipients.push(Recipient { client: @groups.at_to_edit(name).assign(sent.key), group: name })
-  }
-
-  recipients
+  listeners = @lone_interests.matching(sent.subject)
+  names = @group_interests.matching(sent.subject)
+  copies.share_out(listeners, names, sent.key, edit @groups)
 }
 
 // Returns the number of copies.
@@ -258,6 +252,10 @@ fn Bus.publish(edit self, edit tx: Tx, sent: Frozen<Message>) -> Size {
 
 // Questions
 
+spec fn Bus.has_no_subscribers(self, topic: Subject) -> Bool {
+  @lone_interests.matching(topic).is_empty() and @group_interests.matching(topic).is_empty()
+}
+
 fn Bus.ask(
   edit self,
   edit tx: Tx,
@@ -265,6 +263,10 @@ fn Bus.ask(
   sent: Frozen<Message>,
   deadline: MonotonicTime,
 ) -> Event {
+  claim if succeeds {
+    (result is :unheard) == (old self).has_no_subscribers(sent.subject)
+  }
+
   if @clients.at(id).deadlines.size() >= @quotas.open_questions { fail Refusal.over_quota }
   recipients = @route(sent.value)
   if recipients.is_empty() { return :unheard }

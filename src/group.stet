@@ -96,9 +96,17 @@ spec fn is_least_burdened(members: [Member], id: Int) -> Bool {
 }
 
 // However burdens have changed, a key stays with its member unless that member has left or a new
-// one has taken the key. So it never moves while the membership is unchanged.
+// one has taken the key.
 pub proof fn key_stays(before: Group, after: Group, key: Name) {
   require after.has(before.holder_of(key)), before.has(after.holder_of(key))
+
+  claim after.holder_of(key) == before.holder_of(key)
+}
+
+// So a key never moves while the membership is unchanged.
+pub proof fn same_members_hold_the_same_keys(before: Group, after: Group, key: Name) {
+  require every member in before.members { after.has(member.id) }
+  require every member in after.members { before.has(member.id) }
 
   claim after.holder_of(key) == before.holder_of(key)
 }
