@@ -23,7 +23,9 @@ pub const options: listener.Options = listener.Options {
   shutdown_timeout: 8s,
   files_per_connection: 0,
   memory_per_connection: 128 << 10,
-  limits: tasks.Limits { cpu: :per_slice(10s), memory: (1 << 20) + 16 * max_line_size },
+  // A connection has no memory limit of its own, since that would count its changes to the bus. One
+  // of those may reach every client, or remove all of a client's patterns.
+  limits: tasks.Limits { cpu: :per_slice(10s) },
 }
 
 // However the connection ends, even in a panic, its Session is dropped, and that runs the cleanup.

@@ -1,0 +1,156 @@
+#!/usr/bin/env python3
+# Checks the built server for what a simulation can't show: real sockets, the largest sizes and load.
+# It's given the program's path in PROGRAM, and a free port in PORT.
+import os
+import socket
+import subprocess
+import time
+
+PORT = int(os.environ["PORT"])
+MAX_BODY = 1 << 20
+
+
+class Client:
+    def __init__(self, *commands):
+        self.socket = socket.create_connection(("127.0.0.1", PORT), timeout=30)
+        self.lines = self.socket.makefile("rb")
+        for command in commands:
+            self.send(command)
+            self.expect("ok")
+
+    def send(self, *lines):
+        self.socket.sendall("".join(line + "\n" for line in lines).encode())
+
+    def read(self):
+        line = self.lines.readline()
+        assert line.endswith(b"\n"), "the connection ended"
+        return line[:-1].decode()
+
+    def expect(self, *lines):
+        for wanted in lines:
+            line = self.read()
+            assert line == wanted, f"got {line[:80]!r}, and not {wanted[:80]!r}"
+
+    def expect_end(self):
+        assert self.lines.read() == b""
+
+
+def many_clients_answer_the_largest_question():
+    clients = [Client("sub census.*") for _ in range(300)]
+    asker = Client()
+    key, body = "k" * 255, "q" * MAX_BODY
+    subject = "census." + "s" * 248
+    asker.send(f"ask 86400000 {subject} {key} {body}")
+    asker.expect("asked 1 300")
+    for client in clients:
+        client.expect(f"question 1 - {subject} {key} {body}")
+        client.send("reply 1 " + body)
+        client.expect("ok")
+        asker.expect("answer 1 " + body)
+
+
+def a_deadline_passes_in_real_time():
+    client = Client("sub clock")
+    start = time.monotonic()
+    client.send("ask 300 clock -")
+    client.expect("question 2 - clock -", "asked 2 1", "closed 2 0")
+    assert time.monotonic() - start >= 0.299
+
+
+def workers_share_a_flood_while_an_auditor_watches():
+    count = 100_000
+    workers = [Client("join flooded flood.>") for _ in range(4)]
+    auditor, publisher = Client("sub flood.>"), Client()
+    jobs = [f"flood.job key-{n % 100} {n}" for n in range(count)]
+    publisher.send(*("pub " + job for job in jobs))
+    publisher.expect(*["sent 2"] * count)
+    auditor.expect(*("msg - " + job for job in jobs))
+
+    seen, holders = [], {}
+    for worker in workers:
+        worker.send("ping")
+        for line in iter(worker.read, "pong"):
+            _, _, _, key, number = line.split()
+            assert holders.setdefault(key, worker) is worker
+            seen.append(int(number))
+    assert sorted(seen) == list(range(count))
+
+
+# The worker's socket is full in both directions unless the server reads while it waits to write.
+def a_worker_with_a_backlog_can_still_send():
+    worker, publisher = Client("join busy backlog"), Client()
+    body = "b" * MAX_BODY
+    for _ in range(24):
+        publisher.send("pub backlog - " + body)
+        publisher.expect("sent 1")
+    worker.send(*["pub results - " + body] * 24)
+    worker.expect(*["msg busy backlog - " + body] * 24, *["sent 0"] * 24)
+
+
+def a_slow_client_gets_every_copy_that_was_counted_and_then_a_goodbye():
+    slow, publisher = Client("sub slow"), Client()
+    body, copies = "s" * MAX_BODY, 0
+    for n in range(100):
+        publisher.send(f"pub slow {n} {body}")
+        copies += int(publisher.read().removeprefix("sent "))
+    assert 32 <= copies < 100
+    slow.expect(*(f"msg - slow {n} {body}" for n in range(copies)), "bye too_slow")
+    slow.expect_end()
+
+
+def the_quotas_can_be_filled_and_are_freed():
+    client, listener = Client(), Client("sub quota")
+    client.send(*(f"sub {n:05}" + ".wwwwwww" * 31 for n in range(10_001)))
+    client.expect(*["ok"] * 10_000, "error over_quota")
+    client.send(*["ask 60000 quota -"] * 10_001)
+    client.expect(*(f"asked {n + 3} 1" for n in range(10_000)), "error over_quota")
+    client.send("goodbye")
+    client.expect("bye bad_command")
+    listener.send("reply 3", "pub 00000" + ".wwwwwww" * 31 + " -")
+    listener.expect(*(f"question {n + 3} - quota -" for n in range(10_000)))
+    listener.expect("error question_closed", "sent 0")
+
+
+def a_client_that_stops_sending_still_gets_its_responses():
+    client = Client()
+    client.send(*["ping"] * 50_000)
+    client.socket.shutdown(socket.SHUT_WR)
+    client.expect(*["pong"] * 50_000)
+    client.expect_end()
+
+
+def a_shutdown_sends_what_was_accepted(server):
+    listener, publisher = Client("sub last"), Client()
+    body = "z" * MAX_BODY
+    publisher.send(*["pub last - " + body] * 20)
+    publisher.expect(*["sent 1"] * 20)
+    server.terminate()
+    publisher.expect("bye shutting_down")
+    listener.expect(*["msg - last - " + body] * 20, "bye shutting_down")
+    listener.expect_end()
+    assert server.wait(20) == 0
+
+
+def main():
+    command = [os.environ["PROGRAM"], "--listen", f"127.0.0.1:{PORT}"]
+    server = subprocess.Popen(command, stdout=subprocess.PIPE)
+    try:
+        assert server.stdout.readline().startswith(b"listening on")
+        for check in [
+            many_clients_answer_the_largest_question,
+            a_deadline_passes_in_real_time,
+            workers_share_a_flood_while_an_auditor_watches,
+            a_worker_with_a_backlog_can_still_send,
+            a_slow_client_gets_every_copy_that_was_counted_and_then_a_goodbye,
+            the_quotas_can_be_filled_and_are_freed,
+            a_client_that_stops_sending_still_gets_its_responses,
+        ]:
+            start = time.monotonic()
+            check()
+            print(f"{check.__name__}: {time.monotonic() - start:.1f} s")
+        a_shutdown_sends_what_was_accepted(server)
+    finally:
+        server.kill()
+
+
+main()
