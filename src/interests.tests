@@ -22,27 +22,35 @@ test "every short pattern matches just the subjects that it should" {
 data Step { adds: Bool, pattern: u8, subscriber: Bool }
 
 test "adding and removing agrees with a plain list, and leaves nothing behind" (steps: List<Step>) {
-  var tree = Interests<Bool>(), plain = List<(Pattern, Bool)>()
+  var index = Interests<Bool>(), plain = List<(Pattern, Bool)>()
   for Step { adds, pattern: number, subscriber } in steps {
     pattern = patterns[Int(number) % patterns.size]
     plain.retain(entry => entry != (pattern, subscriber))
     if adds {
-      tree.add(pattern, subscriber)
+      index.add(pattern, subscriber)
       plain.push((pattern, subscriber))
     } else {
-      tree.remove(pattern, subscriber)
+      index.remove(pattern, subscriber)
     }
   }
 
   loop {
     for topic in topics {
       wanted = plain.filter(entry => model.matches(entry.0, topic))
-      expect tree.matching(topic) == Set.of(wanted.map(entry => entry.1))
+      expect index.matching(topic) == Set.of(wanted.map(entry => entry.1))
     }
 
     (pattern, subscriber) = plain.pop() else break
-    tree.remove(pattern, subscriber)
+    index.remove(pattern, subscriber)
   }
 
-  expect tree.is_empty()
+  expect index.is_empty()
+}
+
+test "a wildcard works as the last of the most words" {
+  start = "a.".repeat(31)
+  var wanted = Interests<Int>()
+  wanted.add(Pattern.of(start + each("*", ">")) else panic("it's a pattern"), 1)
+  expect wanted.matching(Subject.of(start + "z") else panic("it's a subject")) == Set.of([1])
+  expect wanted.matching(Subject.of("b" + start + "z") else panic("it's a subject")).is_empty()
 }
