@@ -17,6 +17,10 @@ const stall_timeout = 60s
 // A larger body is written from where it is, and not copied for each client that it goes to.
 const max_copied_body_size = 16 << 10
 
+// This much is kept free, so that a full bus can still read the longest line, and can still remove
+// a client that has filled its quotas. That change needs about 20 MiB for its draft.
+const spare_memory = (24 << 20) + 3 * max_line_size
+
 pub const options: listener.Options = listener.Options {
   idle_timeout: forever,  // A subscriber may only listen. TCP keepalive drops a dead one.
   read_timeout: stall_timeout,
@@ -70,7 +74,7 @@ fn loop_over_commands(edit connection: listener.Connection, id: ClientId) -> Far
 
 fn run_line(id: ClientId, line: [u8]) fails NotACommand | Refusal {
   request = command.parse(line)
-  if request.adds_data() and not config.has_memory_for_growth(3 * max_line_size) {
+  if request.adds_data() and not config.has_memory_for_growth(spare_memory) {
     fail Refusal.out_of_memory
   }
 

@@ -119,6 +119,25 @@ def a_client_that_stops_sending_still_gets_its_responses():
     client.expect_end()
 
 
+def a_full_bus_refuses_work_until_clients_leave():
+    hoarders, responses = [], set()
+    while "error out_of_memory" not in responses:
+        assert len(hoarders) < 50, "the bus never filled"
+        client = Client()
+        names = [f"{len(hoarders):02}-{n:04}" + ".wwwwwww" * 31 for n in range(10_000)]
+        client.send(*(f"join {name} {name}" for name in names))
+        responses = {client.read() for _ in names}
+        hoarders.append(client)
+    assert responses <= {"ok", "error out_of_memory"}
+
+    for client in hoarders:
+        client.send("goodbye")
+        client.expect("bye bad_command")
+    publisher = Client()
+    publisher.send("pub 00-0000" + ".wwwwwww" * 31 + " -")
+    publisher.expect("sent 0")
+
+
 def a_shutdown_sends_what_was_accepted(server):
     listener, publisher = Client("sub last"), Client()
     body = "z" * MAX_BODY
@@ -133,7 +152,7 @@ def a_shutdown_sends_what_was_accepted(server):
 
 def main():
     command = [os.environ["PROGRAM"], "--listen", f"127.0.0.1:{PORT}"]
-    server = subprocess.Popen(command, stdout=subprocess.PIPE)
+    server = subprocess.Popen(command, stdout=subprocess.PIPE, env={**os.environ, "STET_MEMORY": "128M"})
     try:
         assert server.stdout.readline().startswith(b"listening on")
         for check in [
@@ -144,6 +163,7 @@ def main():
             a_slow_client_gets_every_copy_that_was_counted_and_then_a_goodbye,
             the_quotas_can_be_filled_and_are_freed,
             a_client_that_stops_sending_still_gets_its_responses,
+            a_full_bus_refuses_work_until_clients_leave,
         ]:
             start = time.monotonic()
             check()
