@@ -15,3 +15,14 @@
 5. A question that nobody subscribes to is reported as unheard at once.
 6. An asker gets every reply that is accepted, none is accepted from the deadline on, and then the asker is told that the question has closed.
 7. A slow or dead client never holds up the others, and no client silently misses a message while it stays connected.
+
+## Other rules that a user would notice
+- A connection gets one lone copy of a message however many of its patterns match, and one more for each group that chooses it. That includes its own messages.
+- Repeating a `sub` or a `join` is accepted, and changes nothing.
+- Nothing is kept for later. A message that nobody subscribes to gets `sent 0` and is gone, and a group ends when its last member leaves.
+- `sent` counts the copies that were queued, and doesn't say that they've arrived. A connection that ends loses the rest of its queue, unless the client is still reading.
+- Burden is counted for each group separately. A member starts at zero, even if it has been in the group before, and a `reply` doesn't stand for an `ack`.
+- Which member holds a key depends on the connections, so a worker that reconnects may get different keys.
+- A question is routed like any message, so an auditor counts as hearing it. It stays open until its deadline, even if everyone has replied.
+- A client that closes its sending side, or is sent `bye`, has left. It still gets what was queued for it, but its later commands are ignored, and its open questions end with no `closed` line.
+- A line with an unknown command, the wrong number of fields or invalid UTF-8 ends the connection.

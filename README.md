@@ -1,6 +1,97 @@
 # Service bus with groups
 
-A subject bus that copies each message to every ordinary listener and one member of each worker group, and gathers replies to broadcast questions.
+A subject bus over TCP. It copies each message to every ordinary listener and to one member of each worker group, and gathers the replies to broadcast questions.
 
     stet build
     tmp/main --listen 127.0.0.1:4300
+
+It keeps everything in memory, and has no sign-in or TLS, so listen only where you trust whoever can connect. To cap its memory, set `STET_MEMORY` to `128M` or more. SIGTERM gives clients five seconds to receive what they're owed.
+
+## An example
+The protocol is lines of text, so any line client, such as `nc`, will do. Here are three connections, with `>` before what each sends and `<` before what it receives.
+
+    auditor > sub >
+    auditor < ok
+    worker  > join packers orders.*
+    worker  < ok
+    shop    > pub orders.new customer-7 two pears
+    shop    < sent 2
+    auditor < msg - orders.new customer-7 two pears
+    worker  < msg packers orders.new customer-7 two pears
+    worker  > ack packers
+    worker  < ok
+    shop    > ask 10000 orders.count - how many today?
+    shop    < asked 1 2
+    auditor < question 1 - orders.count - how many today?
+    worker  < question 1 packers orders.count - how many today?
+    worker  > reply 1 just one
+    worker  < ok
+    shop    < answer 1 just one
+    worker  > ack packers
+    worker  < ok
+    shop    < closed 1 1
+
+## The protocol
+A line is UTF-8, ends with LF or CR LF, and has single spaces between its fields. Each command gets one response, in order, so a client can send many without waiting.
+
+| Command | Response | What it does |
+|-|-|-|
+| `sub PATTERN` | `ok` | Subscribes alone. |
+| `unsub PATTERN` | `ok` | Ends that subscription. |
+| `join GROUP PATTERN...` | `ok` | Joins a group. All its members have to give the same patterns. |
+| `leave GROUP` | `ok` | Leaves a group. |
+| `ack GROUP` | `ok` | Says that you've finished one `msg` or `question` from that group. |
+| `pub SUBJECT KEY BODY` | `sent COPIES` | Publishes a message. |
+| `ask MS SUBJECT KEY BODY` | `asked ID COPIES` or `unheard` | Publishes a question, and collects replies for MS milliseconds. |
+| `reply ID BODY` | `ok` | Replies to a question, at most once for each copy that you got. |
+| `ping` | `pong` | Does nothing. |
+
+These lines may come at any time:
+
+| Line | Meaning |
+|-|-|
+| `msg GROUP SUBJECT KEY BODY` | A message. GROUP is `-` if you get it as a lone subscriber. |
+| `question ID GROUP SUBJECT KEY BODY` | The same, for a question. |
+| `answer ID BODY` | A reply to your question. |
+| `closed ID REPLIES` | Your question's deadline has passed, and no more answers will come. |
+| `bye REASON` | The connection is ending, because of `bad_command`, `too_long`, `too_slow`, `stalled`, `full` or `shutting_down`. |
+
+- A **subject** is words joined by dots. In a **pattern**, the word `*` matches any one word, and a last word of `>` matches one or more.
+- A **key** is `-` for none. A message with no key goes to the member with the fewest unacknowledged messages, and members that tie take turns. One with a key goes to the member that holds that key, however burdened it is.
+- A **body** is the rest of the line, and may be empty. It can't hold a CR or an LF, so send binary data in base64.
+
+A command that's refused changes nothing, and its response is `error REASON`:
+
+| Reason | Cause |
+|-|-|
+| `bad_subject`, `bad_pattern`, `bad_group`, `bad_key`, `bad_body`, `bad_number` | That field isn't valid, or is over its limit. |
+| `not_subscribed`, `not_a_member`, `nothing_to_ack` | There's nothing to end or to acknowledge. |
+| `patterns_differ` | The group exists, and has other patterns. |
+| `question_closed`, `not_asked`, `already_replied` | The question isn't open, or you have no copy of it left to reply to. |
+| `over_quota`, `out_of_memory` | You, or the whole bus, can't hold any more for now. |
+
+## Limits
+| What | Limit |
+|-|-|
+| A subject, pattern, group name or key | 255 bytes, with no space or ASCII control character. A subject or pattern has up to 32 words. |
+| A body | 1 MiB. A whole line may be 1 KiB more, or else `bye too_long`. |
+| A question's time | 1 ms to 24 hours |
+| One client's patterns, counting its groups' | 10,000 |
+| One client's open questions | 10,000 |
+| Output waiting for one client | About 32 MiB. Past that it's taken off the bus, and sent what was waiting and then `bye too_slow`. |
+| A client that stops reading, or stops in the middle of a line | Dropped after 60 seconds |
+
+## What's proved, and what's only tested
+Proved, for every input:
+- Once a message's subscribers have been found, one copy is allotted to each lone subscriber and one to each group, and there are no others. A question is unheard exactly when none are found.
+- A group always has a member, and chooses one of its members for each message. With no key, no member is less burdened than that one.
+- A group chooses the same member for a key whenever it has the same members, whatever their burdens. A key only moves if its member has left or a new member takes it.
+- Choosing a member adds one to its burden, and an acknowledgment takes one off. Neither changes the membership, or anyone else's burden.
+- An open question refuses a reply as too late exactly from its deadline on.
+
+Only tested:
+- Finding the subscribers that match a subject, keeping the groups up to date as clients come and go, putting the copies in outboxes, who may reply, and closing questions. These are compared with a plain model, on random steps.
+- Reading and writing lines, the order of messages, racing clients, slow clients and shutdown, on a simulated network.
+- The largest sizes, floods and running out of memory, on the built program.
+
+Sizes and the form of each field are checked as a line is read.
