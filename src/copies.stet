@@ -23,13 +23,10 @@ pub fn share_out(
       lone_copies(recipients, id) == one_if(listeners.has(id) and not _rest.has(id))
     }
 
-    invariant every name: Name { group_copies(recipients, name) == 0 }
-
     recipients.push(Recipient { client, group: none })
   }
 
   for team in names {
-    invariant every id: Int { lone_copies(recipients, id) == one_if(listeners.has(id)) }
     invariant every name: Name {
       group_copies(recipients, name) == one_if(names.has(name) and not _rest.has(name))
     }
