@@ -83,14 +83,14 @@ A command that's refused changes nothing, and its response is `error REASON`:
 
 ## What's proved, and what's only tested
 Proved, for every input:
-- Once a message's subscribers have been found, one copy is allotted to each lone subscriber and one to each group, and there are no others. A question is unheard exactly when none are found.
+- Once a message's subscribers have been found, one copy is allotted to each lone subscriber and one to each group, and there are no others. A question that isn't refused is unheard exactly when none are found.
 - A group always has a member, and chooses one of its members for each message. With no key, no member is less burdened than that one.
 - A group chooses the same member for a key whenever it has the same members, whatever their burdens. A key only moves if its member has left or a new member takes it.
 - Choosing a member adds one to its burden, and an acknowledgment takes one off. Neither changes the membership, or anyone else's burden.
 - An open question refuses a reply as too late exactly from its deadline on.
 
 Only tested:
-- Finding the subscribers that match a subject, keeping the groups up to date as clients come and go, putting the copies in outboxes, who may reply, and closing questions. These are compared with a plain model, on random steps.
+- Finding the subscribers that match a subject, keeping the groups up to date as clients come and go, queuing each copy for the right client, who may reply, and closing questions. These are compared with a plain model, on random steps.
 - Reading and writing lines, the order of messages, racing clients, slow clients and shutdown, on a simulated network.
 - The largest sizes, floods and running out of memory, on the built program.
 
