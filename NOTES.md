@@ -12,7 +12,7 @@
 2. Each matching group gets exactly one copy of a message.
 3. A message with no key goes to the least burdened member of a group.
 4. Messages with the same key stay with the same member while the group's membership is unchanged.
-5. A question that nobody subscribes to is reported as unheard at once.
+5. A question that nobody subscribes to is reported as unheard at once, even if its asker is at its quota or the bus is full.
 6. An asker gets every reply that is accepted, none is accepted from the deadline on, and then the asker is told that the question has closed.
 7. A slow or dead client never holds up the others, and no client silently misses a message while it stays connected.
 

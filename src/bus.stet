@@ -140,11 +140,17 @@ pub fn Bus.take_output(edit self, id: ClientId, now: MonotonicTime) -> Batch {
 // Commands
 
 // Carries out a client's command, and puts the response in that client's outbox. If it fails, the
-// caller passes the reason to `refuse`.
-pub fn Bus.run(edit self, edit tx: Tx, id: ClientId, command: Command, now: MonotonicTime)
-    fails Refusal {
+// caller passes the reason to `refuse`. `has_room` says whether there's memory for more data.
+pub fn Bus.run(
+  edit self,
+  edit tx: Tx,
+  id: ClientId,
+  command: Command,
+  now: MonotonicTime,
+  has_room: Bool,
+) fails Refusal {
   if @clients.at(id).is_leaving { return }
-  response = @carry_out(edit tx, id, command, now)
+  response = @carry_out(edit tx, id, command, now, has_room)
   @respond(edit tx, id, response)
 }
 
@@ -158,7 +164,16 @@ fn Bus.carry_out(
   id: ClientId,
   command: Command,
   now: MonotonicTime,
+  has_room: Bool,
 ) -> Event fails Refusal {
+  claim if command is :ask(_, sent) {
+    (succeeds and result is :unheard) == (old self).has_no_subscribers(sent.subject)
+  }
+
+  // This comes before any refusal, since a question that nobody hears takes up nothing.
+  if command is :ask(_, sent) and not @has_subscribers(sent.subject) { return :unheard }
+  if command.adds_data() and not has_room { fail :out_of_memory }
+
   match command {
     :ping => return :pong
     :publish(sent) => return :sent(@publish(edit tx, sent))
@@ -256,6 +271,10 @@ spec fn Bus.has_no_subscribers(self, topic: Subject) -> Bool {
   @lone_interests.matching(topic).is_empty() and @group_interests.matching(topic).is_empty()
 }
 
+fn Bus.has_subscribers(self, topic: Subject) -> Bool {
+  not (@lone_interests.matching(topic).is_empty() and @group_interests.matching(topic).is_empty())
+}
+
 fn Bus.ask(
   edit self,
   edit tx: Tx,
@@ -263,14 +282,8 @@ fn Bus.ask(
   sent: Frozen<Message>,
   deadline: MonotonicTime,
 ) -> Event {
-  claim if succeeds {
-    (result is :unheard) == (old self).has_no_subscribers(sent.subject)
-  }
-
   if @clients.at(id).deadlines.size() >= @quotas.open_questions { fail Refusal.over_quota }
   recipients = @route(sent.value)
-  if recipients.is_empty() { return :unheard }
-
   @last_question += 1
   number = @last_question
   @questions.put(number, Question.new(id, deadline, recipients.map(each => each.client)))

@@ -3,10 +3,10 @@ import ./command
 import ./model
 
 // Runs a line as a connection would.
-fn Bus.run_line(edit self, id: ClientId, line: Str, now: MonotonicTime) {
+fn Bus.run_line(edit self, id: ClientId, line: Str, now: MonotonicTime, has_room: Bool = true) {
   var tx = Tx.for_test()
   request = command.parse(line) catch e { panic("the test has a bad line") }
-  @run(edit tx, id, request, now) catch why { @refuse(edit tx, id, why) }
+  @run(edit tx, id, request, now, has_room) catch why { @refuse(edit tx, id, why) }
 }
 
 // Empties a client's outbox.
@@ -20,8 +20,8 @@ fn Bus.take_lines(edit self, id: ClientId, now: MonotonicTime) -> List<Text> {
 }
 
 // Runs each line, and then returns all that the client has been sent.
-fn Bus.talk(edit self, id: ClientId, lines: [Str]) -> Text {
-  for line in lines { @run_line(id, line, Clock.monotonic()) }
+fn Bus.talk(edit self, id: ClientId, lines: [Str], has_room: Bool = true) -> Text {
+  for line in lines { @run_line(id, line, Clock.monotonic(), has_room) }
   @take_lines(id, Clock.monotonic()).join(", ")
 }
 
@@ -43,6 +43,15 @@ test "the quota on questions counts only those that are open" {
   _ = tasks.sleep(10ms)
   expect state.talk(asker, []) == "closed 1 0"
   expect state.talk(asker, ["ask 10 q -"]) == "asked 2 1"
+}
+
+test "a question is unheard even if its asker is at its quota, or the bus is full" {
+  var state = Bus { quotas: Quotas { open_questions: 1 } }
+  asker = state.connect()
+  expect state.talk(state.connect(), ["sub q"]) == "ok"
+  expect state.talk(asker, ["ask 10 q -", "ask 10 other -"]) == "asked 1 1, unheard"
+  expect state.talk(asker, ["ask 10 q -", "ask 10 other -"], has_room: false)
+    == "error out_of_memory, unheard"
 }
 
 test "a client that one message makes too slow still gets all of its copies, and its response" {

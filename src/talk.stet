@@ -74,11 +74,10 @@ fn loop_over_commands(edit connection: listener.Connection, id: ClientId) -> Far
 
 fn run_line(id: ClientId, line: [u8]) fails NotACommand | Refusal {
   request = command.parse(line)
-  if request.adds_data() and not config.has_memory_for_growth(spare_memory) {
-    fail Refusal.out_of_memory
-  }
-
-  shared_state.change(Shared, (state, tx) => state.run(edit tx, id, request, Clock.monotonic()))
+  has_room = config.has_memory_for_growth(spare_memory)
+  shared_state.change(Shared, (state, tx) => {
+    state.run(edit tx, id, request, Clock.monotonic(), has_room)
+  })
 }
 
 table farewell_for(reason: EndReason) -> Farewell? {

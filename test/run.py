@@ -104,8 +104,8 @@ def the_quotas_can_be_filled_and_are_freed():
     client.expect(*["ok"] * 10_000, "error over_quota")
     client.send(*["ask 60000 quota -"] * 10_001)
     client.expect(*(f"asked {n + 3} 1" for n in range(10_000)), "error over_quota")
-    client.send("goodbye")
-    client.expect("bye bad_command")
+    client.send("ask 60000 nobody -", "goodbye")
+    client.expect("unheard", "bye bad_command")
     listener.send("reply 3", "pub 00000" + ".wwwwwww" * 31 + " -")
     listener.expect(*(f"question {n + 3} - quota -" for n in range(10_000)))
     listener.expect("error question_closed", "sent 0")
@@ -129,6 +129,8 @@ def a_full_bus_refuses_work_until_clients_leave():
         responses = {client.read() for _ in names}
         hoarders.append(client)
     assert responses <= {"ok", "error out_of_memory"}
+    client.send("ask 60000 nobody -")
+    client.expect("unheard")
 
     for client in hoarders:
         client.send("goodbye")
