@@ -4,7 +4,7 @@
 - **What makes a member burdened?** The spec doesn't say, and the bus can't see a worker's load. So a member's burden is the number of messages that the group has handed to it, less those that it has acknowledged.
 - **Should a message go to another member if its worker dies?** The spec says exactly one copy, and a second try could make two. So nothing is sent again, and what a worker hadn't finished is lost with it.
 - **May the members of one group listen to different subjects?** Then one key, used on two subjects, couldn't always stay with one member. So a group's first member sets its subjects, and a member that asks for others is refused.
-- **What about a subscriber that can't keep up?** Reaching it with everything would take unlimited memory, or make all publishers wait for it. So one that falls far behind is disconnected, and is told why.
+- **What about a subscriber that can't keep up?** Reaching it with everything would take unlimited memory, or make all publishers wait for it. So one that falls far behind is disconnected, and is told why. When memory is short, that may be any client whose socket is full, and it then loses its backlog. One that's stuck in the middle of a line can't be told, so it may be reset.
 - **Who may connect?** The spec has no accounts, so anyone who can reach the port may do everything.
 
 ## Rules that must always hold
@@ -20,9 +20,9 @@
 - A connection gets one lone copy of a message however many of its patterns match, and one more for each group that chooses it. That includes its own messages.
 - Repeating a `sub` or a `join` is accepted, and changes nothing.
 - Nothing is kept for later. A message that nobody subscribes to gets `sent 0` and is gone, and a group ends when its last member leaves.
-- `sent` counts the copies that were queued, and doesn't say that they've arrived. A connection that ends loses the rest of its queue, unless the client is still reading.
+- `sent` counts the copies that were queued, and doesn't say that they've arrived. A connection that ends loses the rest of its queue, unless the client is still reading and memory isn't short.
 - Burden is counted for each group separately. A member starts at zero, even if it has been in the group before, and a `reply` doesn't stand for an `ack`.
 - Which member holds a key depends on the connections, so a worker that reconnects may get different keys.
 - A question is routed like any message, so an auditor counts as hearing it. It stays open until its deadline, even if everyone has replied.
-- A client that closes its sending side, or is sent `bye`, has left. It still gets what was queued for it, but its later commands are ignored, and its open questions end with no `closed` line.
+- A client that closes its sending side, or is sent `bye`, has left. It still gets what was queued for it, unless it's cut off for memory, but its later commands are ignored, and its open questions end with no `closed` line.
 - A line with an unknown command, the wrong number of fields or invalid UTF-8 ends the connection.

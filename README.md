@@ -79,6 +79,7 @@ A command that's refused changes nothing, and its response is `error REASON`:
 | One client's patterns, counting its groups' | 10,000 |
 | One client's open questions | 10,000 |
 | Output waiting for one client | About 32 MiB. Past that it's taken off the bus, and sent what was waiting and then `bye too_slow`. |
+| Output waiting for all clients | What fits in memory. Before any command gets `out_of_memory`, the clients whose sockets have filled and that haven't caught up are cut off, furthest behind first. Each loses what was waiting, and is sent `bye too_slow`. If the line that it's being sent has to be freed too, it's reset instead. |
 | A client that stops reading, or stops in the middle of a line | Dropped after 60 seconds |
 
 ## What's proved, and what's only tested

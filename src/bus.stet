@@ -26,6 +26,7 @@ pub type ClientId = Int
 
 type Client {
   outbox: Outbox = Outbox(),
+  batch_size: Size = 0,  // of the events that it's being sent now, which have left its outbox
   patterns: KeyQueue<Pattern> = KeyQueue(),  // what it subscribes to alone
   groups: KeyQueue<Name> = KeyQueue(),
   group_pattern_count: Size = 0,
@@ -44,6 +45,8 @@ pub type Bus {
   last_client: ClientId = 0,
   last_question: QuestionId = 0,
   too_slow: Set<ClientId> = Set(),  // whose outboxes the current command has filled
+  // Clients whose sockets have filled, and that haven't caught up since.
+  laggards: KeyQueue<ClientId> = KeyQueue(),
 }
 
 fn Client.visit_tables(edit self, edit visitor: Visitor) {
@@ -59,6 +62,7 @@ fn Bus.visit_tables(edit self, edit visitor: Visitor) {
   @lone_interests.visit_tables(edit visitor)
   @group_interests.visit_tables(edit visitor)
   @questions.visit_with_rows(edit visitor, Question.visit_tables)
+  @laggards.visit(edit visitor)
 }
 
 pub fn new() -> SharedState<Bus> { shared_state.new(Bus {}, Bus.visit_tables) }
@@ -95,6 +99,7 @@ pub fn Bus.dismiss(edit self, edit tx: Tx, id: ClientId, farewell: Farewell?) {
 pub fn Bus.disconnect(edit self, edit tx: Tx, id: ClientId) {
   if not @clients.has(id) { return }
   @dismiss(edit tx, id, none)
+  @laggards.remove(id)
   @clients.remove(id)
 }
 
@@ -121,20 +126,60 @@ fn Bus.respond(edit self, edit tx: Tx, id: ClientId, take response: Event) {
   for slow in replace(edit @too_slow, Set()) { @dismiss(edit tx, slow, :too_slow) }
 }
 
+// Whether it's time to call `take_output`. A laggard has to, since that's how it catches up.
 pub fn Bus.has_output(self, id: ClientId) -> Bool {
   client = @clients.at(id)
-  client.is_leaving or not client.outbox.is_empty()
+  client.is_leaving or not client.outbox.is_empty() or @laggards.has(id)
 }
 
 pub fn Bus.take_output(edit self, id: ClientId, now: MonotonicTime) -> Batch {
   @close_questions(id, now)
   edit client = @clients.at_to_edit(id)
+  size_before = client.outbox.size
   events = client.outbox.take_batch()
+  client.batch_size = size_before - client.outbox.size
+  if events.is_empty() { @laggards.remove(id) }
   Batch {
     events,
     is_last: client.is_leaving and client.outbox.is_empty(),
     next_deadline: client.deadlines.first()?.0,
   }
+}
+
+// Laggards, which give up their memory before anyone else is refused
+
+pub type Remedy =
+  | drop_backlog  // The client gets the rest of its batch, and then `bye too_slow`.
+  | hang_up       // That frees its batch too, but can only end the connection with a reset.
+
+const hung_up = tasks.Notify.new()
+
+// What's woken when a client's write has to be abandoned.
+pub fn hang_up_signal(id: ClientId) -> tasks.Notify { hung_up.derive(id) }
+
+// Call this when a write to the client has to wait.
+pub fn Bus.fall_behind(edit self, id: ClientId) { @laggards.push_back(id) }
+
+// The ways to free memory, starting with the client that holds the most.
+pub fn Bus.remedies(self) -> List<(ClientId, Remedy)> {
+  var ranked = List<(Int, ClientId, Remedy)>()
+  for id in @laggards.keys() {
+    client = @clients.at(id)
+    ranked.push((client.outbox.size + client.batch_size, id, :drop_backlog))
+    ranked.push((client.batch_size, id, :hang_up))
+  }
+
+  ranked.sorted_by(each => -each.0).map(each => (each.1, each.2))
+}
+
+// Does nothing if the client has caught up or gone since the remedy was listed.
+pub fn Bus.apply(edit self, edit tx: Tx, id: ClientId, remedy: Remedy) {
+  if not @laggards.has(id) { return }
+  @dismiss(edit tx, id, none)
+  edit outbox = @clients.at_to_edit(id).outbox
+  outbox = Outbox()
+  outbox.add(:bye(:too_slow))
+  if remedy is :hang_up { tx.wake_all(hang_up_signal(id)) }
 }
 
 // Commands

@@ -63,6 +63,34 @@ test "a client that one message makes too slow still gets all of its copies, and
     == "msg - x - {body}, msg g x - {body}, sent 2, bye too_slow"
 }
 
+test "the laggard that holds the most is cut off first, and one that keeps up never is" {
+  var state = Bus {}, tx = Tx.for_test()
+  (far, near, healthy) = (state.connect(), state.connect(), state.connect())
+  for (id, topic, count) in [(far, "far", 4), (near, "near", 2), (healthy, "healthy", 9)] {
+    expect state.talk(id, ["sub {topic}"]) == "ok"
+    body = "b".repeat(100_000 * count)
+    for _ in 0..count {
+      expect state.talk(state.connect(), ["pub {topic} - {body}"]) == "sent 1"
+    }
+
+    expect state.take_output(id, Clock.monotonic()).events.size == 1
+  }
+
+  state.fall_behind(near)
+  state.fall_behind(far)
+  expect state.remedies()
+    == [(far, :drop_backlog), (near, :drop_backlog), (far, :hang_up), (near, :hang_up)]
+
+  state.apply(edit tx, far, :drop_backlog)
+  expect state.talk(far, ["ping"]) == "bye too_slow"
+
+  // This one catches up just in time.
+  expect state.talk(near, []).starts_with("msg - near")
+  state.apply(edit tx, near, :drop_backlog)
+  expect state.talk(near, ["ping", "pub far -"]) == "pong, sent 0"
+  expect state.remedies().is_empty()
+}
+
 // A model of the whole bus, written from the rules in NOTES.md. There are few of each thing, so
 // that random steps often meet.
 

@@ -73,11 +73,24 @@ fn loop_over_commands(edit connection: listener.Connection, id: ClientId) -> Far
 }
 
 fn run_line(id: ClientId, line: [u8]) fails NotACommand | Refusal {
+  has_room = make_room()  // Any line takes some, if only for its response.
   request = command.parse(line)
-  has_room = config.has_memory_for_growth(spare_memory)
   shared_state.change(Shared, (state, tx) => {
     state.run(edit tx, id, request, Clock.monotonic(), has_room)
   })
+}
+
+// Cuts off laggards for as long as memory is short. Returns false if that isn't enough.
+fn make_room() -> Bool {
+  if config.has_memory_for_growth(spare_memory) { return true }
+  for (id, remedy) in shared_state.read(Shared, state => state.remedies()) {
+    shared_state.change(Shared, (state, tx) => state.apply(edit tx, id, remedy))
+    if remedy is :hang_up { _ = tasks.sleep(0s) }  // Its writer has to run, to drop the batch.
+    shared_state.change(Shared, (_, _) => {})      // What one change removes is freed by the next.
+    if config.has_memory_for_growth(spare_memory) { return true }
+  }
+
+  false
 }
 
 table farewell_for(reason: EndReason) -> Farewell? {
@@ -92,8 +105,9 @@ table farewell_for(reason: EndReason) -> Farewell? {
 fn write_events(socket: net.ConnId, id: ClientId) fails EndReason {
   loop {
     batch = shared_state.change(Shared, (state, _) => state.take_output(id, Clock.monotonic()))
-    write_lines(socket, batch.events)
+    write_lines(socket, id, batch.events)
     if batch.is_last { return Net.shutdown(socket) }
+    _ = tasks.yield_now()  // A write only waits if the socket is full.
 
     timeout = if batch.next_deadline is some(due) { due - Clock.monotonic() } else { forever }
     _ = bus.output_signal(id).wait_until(timeout, () => has_output(id))
@@ -103,7 +117,7 @@ fn write_events(socket: net.ConnId, id: ClientId) fails EndReason {
 
 fn has_output(id: ClientId) -> Bool { shared_state.read(Shared, state => state.has_output(id)) }
 
-fn write_lines(socket: net.ConnId, events: [Event]) fails EndReason {
+fn write_lines(socket: net.ConnId, id: ClientId, events: [Event]) fails EndReason {
   var text = ""
   for event in events {
     body = event.body()
@@ -112,20 +126,26 @@ fn write_lines(socket: net.ConnId, events: [Event]) fails EndReason {
     if body.size <= max_copied_body_size {
       text.add(body)
     } else {
-      write(socket, replace(edit text, ""))
-      write(socket, body)
+      write(socket, id, replace(edit text, ""))
+      write(socket, id, body)
     }
 
     text.push('\n')
   }
 
-  if not text.is_empty() { write(socket, text) }
+  if not text.is_empty() { write(socket, id, text) }
 }
 
-fn write(socket: net.ConnId, text: Str) fails EndReason {
-  if tasks.idle_write_timeout(stall_timeout, () => Net.write(socket, text)) is not :sent {
-    fail :aborted
-  }
+fn write(socket: net.ConnId, id: ClientId, bytes: [u8]) fails EndReason {
+  :sent(size) = Net.write_some(socket, bytes) else fail :aborted
+  if size == bytes.size { return }
+
+  shared_state.change(Shared, (state, _) => state.fall_behind(id))
+  outcome = tasks.cancel_on_wake(bus.hang_up_signal(id), () => {
+    tasks.idle_write_timeout(stall_timeout, () => Net.write(socket, bytes[size..]))
+  })
+
+  if outcome is not :sent { fail :aborted }
 }
 
 // The listener calls this if it turns a client away, or if handle_connection doesn't return.

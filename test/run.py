@@ -1,6 +1,7 @@
 #!/usr/bin/env python3
 # Checks the built server for what a simulation can't show: real sockets, the largest sizes and load.
 # It's given the program's path in PROGRAM, and a free port in PORT.
+import contextlib
 import os
 import socket
 import subprocess
@@ -11,8 +12,13 @@ MAX_BODY = 1 << 20
 
 
 class Client:
-    def __init__(self, *commands):
-        self.socket = socket.create_connection(("127.0.0.1", PORT), timeout=30)
+    def __init__(self, *commands, has_small_window=False):
+        self.socket = socket.socket()
+        self.socket.settimeout(30)
+        if has_small_window:  # Then less of its backlog fits in the system's buffers.
+            self.socket.setsockopt(socket.SOL_SOCKET, socket.SO_RCVBUF, 4096)
+            self.socket.setsockopt(socket.IPPROTO_TCP, socket.TCP_MAXSEG, 1024)
+        self.socket.connect(("127.0.0.1", PORT))
         self.lines = self.socket.makefile("rb")
         for command in commands:
             self.send(command)
@@ -152,11 +158,96 @@ def a_shutdown_sends_what_was_accepted(server):
     assert server.wait(20) == 0
 
 
-def main():
+# In each of the next checks, slow clients stay under their own limits, but would fill the memory
+# together.
+
+
+def expect_service(healthy):
+    healthy.send("pub good - hi")
+    healthy.expect("msg - good - hi", "sent 1")
+
+
+def slow_clients_are_cut_off_before_a_healthy_one_is_refused():
+    slow = [Client(f"sub slow.{n}", has_small_window=True) for n in range(3)]
+    healthy, publisher = Client("sub good"), Client()
+    body, copies = "s" * 1000, [0] * len(slow)
+    for start in range(0, 25_000, 100):
+        for n in range(len(slow)):
+            publisher.send(*(f"pub slow.{n} {start + at} {body}" for at in range(100)))
+            responses = [publisher.read() for _ in range(100)]
+            assert set(responses) <= {"sent 0", "sent 1"}, set(responses)
+            copies[n] += responses.count("sent 1")
+        expect_service(healthy)
+
+    # Each gets its messages with no gap, until it has them all or is told that it was cut off.
+    assert min(copies) < 25_000
+    for n, client in enumerate(slow):
+        client.send("ping")
+        lines = []
+        while (line := client.read()).startswith("msg"):
+            lines.append(line)
+        assert lines == [f"msg - slow.{n} {at} {body}" for at in range(len(lines))]
+        assert (line, len(lines)) == ("pong", 25_000) or line == "bye too_slow"
+
+
+# Their outboxes all grow at the same message, and no memory is freed until the last one has gone.
+def many_slow_clients_that_share_a_backlog_are_cut_off():
+    slow = [Client(f"sub slow.{n % 8}", has_small_window=True) for n in range(400)]
+    healthy, publisher = Client("sub good"), Client()
+    for _ in range(1000):
+        publisher.send(*(f"pub slow.{n % 8} - " + "s" * 1000 for n in range(100)))
+        copies = [int(publisher.read().removeprefix("sent ")) for _ in range(100)]
+        expect_service(healthy)
+    assert sum(copies[-8:]) < len(slow)
+
+
+# These have nothing queued. The memory is in the one message that each is being sent.
+def clients_stuck_in_a_large_message_are_reset():
+    stuck = [Client(f"sub stuck.{n}", has_small_window=True) for n in range(150)]
+    healthy, publisher = Client("sub good"), Client()
+    for n in range(len(stuck)):
+        publisher.send(f"pub stuck.{n} - " + "s" * MAX_BODY)
+        publisher.expect("sent 1")
+        expect_service(healthy)
+
+    whole = 0
+    for n, client in enumerate(stuck):
+        with contextlib.suppress(ConnectionResetError):
+            client.expect(f"msg - stuck.{n} - " + "s" * MAX_BODY)
+            whole += 1
+    assert 20 <= whole < len(stuck), whole
+
+
+def clients_that_leave_their_responses_unread_are_cut_off():
+    healthy = Client("sub good")
+    deaf = [Client(has_small_window=True) for _ in range(8)]
+    for _ in range(40):
+        for client in deaf:
+            client.send(*["ping"] * 10_000)
+        time.sleep(0.05)  # They get no response to wait for.
+        expect_service(healthy)
+
+
+@contextlib.contextmanager
+def new_server():
     command = [os.environ["PROGRAM"], "--listen", f"127.0.0.1:{PORT}"]
     server = subprocess.Popen(command, stdout=subprocess.PIPE, env={**os.environ, "STET_MEMORY": "128M"})
     try:
         assert server.stdout.readline().startswith(b"listening on")
+        yield server
+    finally:
+        server.kill()
+        server.wait()
+
+
+def run(check):
+    start = time.monotonic()
+    check()
+    print(f"{check.__name__}: {time.monotonic() - start:.1f} s")
+
+
+def main():
+    with new_server() as server:
         for check in [
             many_clients_answer_the_largest_question,
             a_deadline_passes_in_real_time,
@@ -167,12 +258,17 @@ def main():
             a_client_that_stops_sending_still_gets_its_responses,
             a_full_bus_refuses_work_until_clients_leave,
         ]:
-            start = time.monotonic()
-            check()
-            print(f"{check.__name__}: {time.monotonic() - start:.1f} s")
+            run(check)
         a_shutdown_sends_what_was_accepted(server)
-    finally:
-        server.kill()
+
+    for check in [
+        slow_clients_are_cut_off_before_a_healthy_one_is_refused,
+        many_slow_clients_that_share_a_backlog_are_cut_off,
+        clients_stuck_in_a_large_message_are_reset,
+        clients_that_leave_their_responses_unread_are_cut_off,
+    ]:
+        with new_server():
+            run(check)
 
 
 main()
