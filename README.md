@@ -34,6 +34,8 @@ The protocol is lines of text, so any line client, such as `nc`, will do. Here a
 ## The protocol
 A line is UTF-8, ends with LF or CR LF, and has single spaces between its fields. Each command gets one response, in order, so a client can send many without waiting.
 
+**Read your responses before you close.** If you close a socket that has responses coming, your own system resets it, and throws away the commands that it hadn't yet sent. The bus runs the ones that reached it, but only a response tells you which those were. So wait for the last response, or shut down just your sending side and read until the connection ends. Unread responses also count toward your limit on waiting output.
+
 | Command | Response | What it does |
 |-|-|-|
 | `sub PATTERN` | `ok` | Subscribes alone. |

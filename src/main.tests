@@ -316,6 +316,16 @@ test "a client that reads nothing for a minute is dropped" {
   })
 }
 
+test "a member that dies in the middle of a message leaves its group at once" {
+  with_server(() => {
+    expect send("dies", "join g big\n") == "ok\n"
+    for n in 0..2 { expect send("shop", "pub {large_line(n)}") == "sent 1\n" }
+    close("dies")
+    wait(100ms)
+    expect send("shop", "pub big -\n") == "sent 0\n"
+  })
+}
+
 test "a shutdown doesn't wait long for a client that isn't reading" {
   with_server(() => {
     expect send("stuck", "sub big\n") == "ok\n"

@@ -136,8 +136,10 @@ fn write_lines(socket: net.ConnId, id: ClientId, events: [Event]) fails EndReaso
   if not text.is_empty() { write(socket, id, text) }
 }
 
+// If the client has gone, this drops the bytes. Failing would stop the reader, which may still have
+// commands that arrived in time. It ends the connection itself once it has run them.
 fn write(socket: net.ConnId, id: ClientId, bytes: [u8]) fails EndReason {
-  :sent(size) = Net.write_some(socket, bytes) else fail :aborted
+  :sent(size) = Net.write_some(socket, bytes) else return
   if size == bytes.size { return }
 
   shared_state.change(Shared, (state, _) => state.fall_behind(id))
@@ -145,7 +147,7 @@ fn write(socket: net.ConnId, id: ClientId, bytes: [u8]) fails EndReason {
     tasks.idle_write_timeout(stall_timeout, () => Net.write(socket, bytes[size..]))
   })
 
-  if outcome is not :sent { fail :aborted }
+  if outcome is not (:sent | :closed) { fail :aborted }
 }
 
 // The listener calls this if it turns a client away, or if handle_connection doesn't return.

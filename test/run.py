@@ -125,6 +125,26 @@ def a_client_that_stops_sending_still_gets_its_responses():
     client.expect_end()
 
 
+# These few lines fit in the server's socket, so they've arrived by the time the client closes.
+def commands_that_arrived_are_run_even_if_the_client_has_gone():
+    listener, publisher = Client("sub gone"), Client()
+    publisher.send(*(f"pub gone - {n}" for n in range(3000)))
+    publisher.lines.close()
+    publisher.socket.close()
+    listener.expect(*(f"msg - gone - {n}" for n in range(3000)))
+
+
+# This is how README.md tells a publisher to finish.
+def a_publisher_that_reads_to_the_end_loses_nothing():
+    listener, publisher = Client("sub finished"), Client()
+    jobs = [f"finished - {n} " + "f" * 100 for n in range(10_000)]
+    publisher.send(*("pub " + job for job in jobs))
+    publisher.socket.shutdown(socket.SHUT_WR)
+    publisher.expect(*["sent 1"] * len(jobs))
+    publisher.expect_end()
+    listener.expect(*("msg - " + job for job in jobs))
+
+
 def a_full_bus_refuses_work_until_clients_leave():
     hoarders, responses = [], set()
     while "error out_of_memory" not in responses:
@@ -256,6 +276,8 @@ def main():
             a_slow_client_gets_every_copy_that_was_counted_and_then_a_goodbye,
             the_quotas_can_be_filled_and_are_freed,
             a_client_that_stops_sending_still_gets_its_responses,
+            commands_that_arrived_are_run_even_if_the_client_has_gone,
+            a_publisher_that_reads_to_the_end_loses_nothing,
             a_full_bus_refuses_work_until_clients_leave,
         ]:
             run(check)
