@@ -9,13 +9,15 @@ fn Bus.run_line(edit self, id: ClientId, line: Str, now: MonotonicTime, has_room
   @run(edit tx, id, request, now, has_room) catch why { @refuse(edit tx, id, why) }
 }
 
+fn line_of(sent: Event) -> Text { "{sent.head()} {sent.body()}".trim_end() }
+
 // Empties a client's outbox.
 fn Bus.take_lines(edit self, id: ClientId, now: MonotonicTime) -> List<Text> {
   var lines = List<Text>()
   loop {
     events = @take_output(id, now).events
     if events.is_empty() { return lines }
-    for each in events { lines.push("{each.head()} {each.body()}".trim_end()) }
+    for each in events { lines.push(line_of(each)) }
   }
 }
 
@@ -98,67 +100,102 @@ type Who = ann | bo | cy
 type Team = g | h
 type MessageKey = unkeyed | k1 | k2
 
-table Wanted | text: Str {
-  exact      | "a.x"
-  star       | "a.*"
-  everything | ">"
+type Word = a | b
+type Slot = a | b | star
+
+// A pattern or a subject of one to three words.
+data Wanted { first: Slot?, second: Slot?, last: Slot, has_tail: Bool }
+data Topic { first: Word?, second: Word?, last: Word }
+
+fn Wanted.text(self) -> Text {
+  var words = [@first, @second, @last].filter_map(slot => slot).map(slot => "{slot.name}")
+  if @has_tail { words[words.size - 1] = ">" }
+  words.join(".").replace("star", "*")
 }
 
-table Topic | text: Str {
-  ax        | "a.x"
-  ay        | "a.y"
-  b         | "b"
+fn Topic.text(self) -> Text {
+  [@first, @second, @last].filter_map(word => word).map(word => word.name).join(".")
 }
 
+// Some of these refer to what's already there, since a random pattern would seldom hit it.
 type Action =
   | sub(Wanted)
   | unsub(Wanted)
-  | join(Team, Wanted)
+  | unsub_oldest
+  | join(Team, Wanted, Wanted?, Wanted?)
+  | join_the_others(Team)
   | leave(Team)
   | ack(Team)
   | publish(Topic, MessageKey)
   | ask(Topic, MessageKey, is_long: Bool)
   | reply(to_latest: Bool)
-  | reconnect
+  | trouble(Trouble)
 
-data Worker { who: Who, team: Team, wanted: Wanted, burden: Int = 0 }
+type Trouble = reconnect | stop_reading | start_reading | be_cut_off | fill_memory
+
+const small_quotas = Quotas { outbox_size: 400, patterns: 4, open_questions: 2 }
+
+data Worker { who: Who, team: Team, wanted: Set<Text>, burden: Int = 0 }
 data Asked { number: Int, asker: Who, deadline: Int, heard: List<Who>, replied: List<Who> = [] }
 
 // A line that a client was sent.
 type Heard = (Who, Text)
 
+data Connection { backlog: List<Text> = [], is_reading: Bool = true, has_left: Bool = false }
+
 type Model {
-  listeners: List<(Who, Wanted)> = [],
+  connections: Map<Who, Connection> = Map.of(Who.all, who => (who, Connection {})),
+  listeners: List<(Who, Text)> = [],
   workers: List<Worker> = [],
   holders: Map<(Team, MessageKey), Who> = Map(),
   open: List<Asked> = [],
   last_number: Int = 0,
   now: Int = 0,
-  due: List<Heard> = [],  // what the current step should have sent, besides its response
+  full_until: Int = 0,
+  due: List<Heard> = [],  // what the current step should have queued, besides its response
 }
 
 fn key_field(key: MessageKey) -> Str {
   if key is :unkeyed { "-" } else { key.name }
 }
 
+// No two are the same, so a line that's repeated or out of order shows.
+fn Model.body(self) -> Text { "body-{@now}" }
+
+fn Model.has_room(self) -> Bool { @now >= @full_until }
+
 fn Model.remove_workers(edit self, leaves: fn(Worker) -> Bool) {
   for gone in @workers.filter(leaves) { @holders.retain((place, _) => place.0 != gone.team) }
   @workers.retain(worker => not leaves(worker))
 }
 
+fn Model.remove(edit self, who: Who) {
+  @connections[who].has_left = true
+  @listeners.retain(each => each.0 != who)
+  @remove_workers(each => each.who == who)
+  @open.retain(each => each.asker != who)
+  for edit asked in @open { asked.heard.retain(each => each != who) }
+}
+
+fn Model.listeners_to(self, topic: Topic) -> List<Who> {
+  Who.all.filter(
+    who => @listeners.any(each => each.0 == who and model.matches(each.1, topic.text()))
+  )
+}
+
+fn Model.workers_on(self, topic: Topic) -> List<Worker> {
+  @workers.filter(each => each.wanted.any(pattern => model.matches(pattern, topic.text())))
+}
+
 // Returns who should have had a copy. The rules may leave a group a choice of members, so this
 // looks in `seen` for the one that was chosen, and tests that it was allowed.
 fn Model.deliver(edit self, verb: Str, topic: Topic, key: MessageKey, seen: [Heard]) -> List<Who> {
-  tail = "{topic.text} {key_field(key)} body"
-  var heard = Who.all.filter(who => {
-    @listeners.any(each => each.0 == who and model.matches(each.1.text, topic.text))
-  })
-
+  tail = "{topic.text()} {key_field(key)} {@body()}"
+  var heard = @listeners_to(topic)
   for who in heard { @due.push((who, "{verb} - {tail}")) }
 
   for team in Team.all {
-    members =
-      @workers.filter(each => each.team == team and model.matches(each.wanted.text, topic.text))
+    members = @workers_on(topic).filter(each => each.team == team)
     if members.is_empty() { continue }
     line = "{verb} {team.name} {tail}"
     chosen =
@@ -184,33 +221,69 @@ fn Model.number_to_answer(self, to_latest: Bool) -> Int {
   if to_latest { @last_number } else { @open.first()?.number else 1 }
 }
 
-fn Model.line_for(self, action: Action) -> Text? {
+// The patterns that an action names.
+fn Model.patterns_in(self, who: Who, action: Action) -> List<Text> {
   match action {
-    :sub(wanted) => "sub {wanted.text}"
-    :unsub(wanted) => "unsub {wanted.text}"
-    :join(team, wanted) => "join {team.name} {wanted.text}"
-    :leave(team) => "leave {team.name}"
-    :ack(team) => "ack {team.name}"
-    :publish(topic, key) => "pub {topic.text} {key_field(key)} body"
-    :ask(topic, key, is_long) =>
-      "ask {if is_long { 20 } else { 2 }} {topic.text} {key_field(key)} body"
-    :reply(to_latest) => "reply {@number_to_answer(to_latest)} body"
-    :reconnect => none
+    :sub(wanted) | :unsub(wanted) => [wanted.text()]
+    :unsub_oldest => [@listeners.first_where(each => each.0 == who)?.1 else ">"]
+    :join(_, first, second, third) => {
+      [first.text()] + [second, third].filter_map(each => each?.text())
+    }
+    :join_the_others(team) => {
+      other = @workers.first_where(each => each.team == team) else return [">"]
+      other.wanted.keys().reversed()
+    }
+    else => []
   }
 }
 
-// Takes a step, and returns the response to it.
-fn Model.act(edit self, who: Who, action: Action, seen: [Heard]) -> Text? {
+fn Model.line_for(self, who: Who, action: Action) -> Text? {
+  patterns = @patterns_in(who, action).join(" ")
   match action {
-    :sub(wanted) => _ = @listeners.push_unique((who, wanted))
-    :unsub(wanted) => {
-      if not @listeners.has((who, wanted)) { return "error not_subscribed" }
-      @listeners.retain(each => each != (who, wanted))
+    :sub(_) => "sub {patterns}"
+    :unsub(_) | :unsub_oldest => "unsub {patterns}"
+    :join(team, _, _, _) | :join_the_others(team) => "join {team.name} {patterns}"
+    :leave(team) => "leave {team.name}"
+    :ack(team) => "ack {team.name}"
+    :publish(topic, key) => "pub {topic.text()} {key_field(key)} {@body()}"
+    :ask(topic, key, is_long) =>
+      "ask {if is_long { 20 } else { 2 }} {topic.text()} {key_field(key)} {@body()}"
+    :reply(to_latest) => "reply {@number_to_answer(to_latest)} {@body()}"
+    :trouble(_) => none
+  }
+}
+
+fn Model.is_over_quota(self, who: Who, more_patterns: Int) -> Bool {
+  in_groups = @workers.filter(each => each.who == who).sum(each => each.wanted.size)
+  @listeners.count(each => each.0 == who) + in_groups + more_patterns > small_quotas.patterns
+}
+
+// Carries out a command, and returns the response to it.
+fn Model.respond(edit self, who: Who, action: Action, seen: [Heard]) -> Text {
+  if action is :ask(topic, _, _) and @listeners_to(topic).size + @workers_on(topic).size == 0 {
+    return "unheard"
+  }
+
+  gives_back = action is :unsub(_) | :unsub_oldest | :leave(_) | :ack(_)
+  if not (gives_back or @has_room()) { return "error out_of_memory" }
+
+  patterns = @patterns_in(who, action)
+  match action {
+    :sub(_) => {
+      if @listeners.has((who, patterns[0])) { return "ok" }
+      if @is_over_quota(who, 1) { return "error over_quota" }
+      @listeners.push((who, patterns[0]))
     }
-    :join(team, wanted) => {
+    :unsub(_) | :unsub_oldest => {
+      at = @listeners.find((who, patterns[0])) else return "error not_subscribed"
+      @listeners.remove(at)
+    }
+    :join(team, _, _, _) | :join_the_others(team) => {
+      wanted = Set.of(patterns)
       members = @workers.filter(each => each.team == team)
       if members.any(each => each.wanted != wanted) { return "error patterns_differ" }
       if members.any(each => each.who == who) { return "ok" }
+      if @is_over_quota(who, wanted.size) { return "error over_quota" }
       @workers.push(Worker { who, team, wanted })
       @holders.retain((place, _) => place.0 != team)
     }
@@ -229,49 +302,89 @@ fn Model.act(edit self, who: Who, action: Action, seen: [Heard]) -> Text? {
     }
     :publish(topic, key) => return "sent {@deliver("msg", topic, key, seen).size}"
     :ask(topic, key, is_long) => {
-      number = @last_number + 1
+      if @open.count(each => each.asker == who) >= small_quotas.open_questions {
+        return "error over_quota"
+      }
+
+      @last_number += 1
+      number = @last_number
       heard = @deliver("question {number}", topic, key, seen)
-      if heard.is_empty() { return "unheard" }
-      @last_number = number
       @open.push(Asked { number, asker: who, deadline: @now + if is_long { 20 } else { 2 }, heard })
       return "asked {number} {heard.size}"
     }
     :reply(to_latest) => {
       number = @number_to_answer(to_latest)
+      body = @body()
       edit asked = @open.first_where(each => each.number == number and @now < each.deadline)
         else return "error question_closed"
       copies = asked.heard.count(each => each == who)
       if copies == 0 { return "error not_asked" }
       if asked.replied.count(each => each == who) == copies { return "error already_replied" }
       asked.replied.push(who)
-      @due.push((asked.asker, "answer {number} body"))
+      @due.push((asked.asker, "answer {number} {body}"))
     }
-    :reconnect => {
-      @listeners.retain(each => each.0 != who)
-      @remove_workers(each => each.who == who)
-      @open.retain(each => each.asker != who)
-      for edit asked in @open { asked.heard.retain(each => each != who) }
-      return none
-    }
+    :trouble(_) => panic("that isn't a command")
   }
 
   "ok"
 }
 
-fn Model.close_questions(edit self) {
-  for asked in @open.filter(each => each.deadline <= @now) {
-    @due.push((asked.asker, "closed {asked.number} {asked.replied.size}"))
+// What a line counts for in a backlog: a fixed amount, and the names and body that clients gave.
+fn weight(line: Str) -> Int {
+  given = match line.words().list() {
+    ["msg", group, topic, key, body] | ["question", _, group, topic, key, body] => {
+      [group, topic, key, body].filter(field => field != "-").sum(field => field.size)
+    }
+    ["answer", _, body] => body.size
+    else => 0
   }
 
-  @open.retain(each => each.deadline > @now)
+  64 + given
 }
 
 fn in_order(lines: [Heard]) -> List<Text> { lines.map(((who, line)) => "{who}: {line}").sorted() }
 
+// Takes a command, and tests that `seen`, which is what the bus queued for it, is what was due.
+fn Model.command(edit self, who: Who, action: Action, seen: [Heard]) {
+  if not @connections[who].has_left {
+    response = @respond(who, action, seen)
+    @due.push((who, response))
+  }
+
+  for each in Who.all {
+    lines = @due.filter(line => line.0 == each).map(line => line.1)
+    if lines.is_empty() { continue }
+    if (@connections[each].backlog + lines).sum(line => weight(line)) > small_quotas.outbox_size {
+      @due.push((each, "bye too_slow"))
+      @remove(each)
+    }
+  }
+
+  expect in_order(seen) == in_order(replace(edit @due, []))
+  for (each, line) in seen { @connections[each].backlog.push(line) }
+}
+
+// Returns all that a client should get when it reads.
+fn Model.read(edit self, who: Who) -> List<Text> {
+  closing = @open.filter(each => each.asker == who and each.deadline <= @now)
+  @open.retain(each => not closing.has(each))
+  replace(edit @connections[who].backlog, []) + closing
+    .sorted_by(each => each.deadline)
+    .map(each => "closed {each.number} {each.replied.size}")
+}
+
+// What's in a client's outbox, without taking it.
+fn Bus.waiting_lines(self, id: ClientId) -> List<Text> {
+  var outbox = copy @clients.at(id).outbox, lines = List<Text>()
+  while not outbox.is_empty() { lines += outbox.take_batch().map(each => line_of(each)) }
+  lines
+}
+
 test "the bus agrees with the model, and is empty once everyone has gone" (
-  runs: [List<(Who, Action)>; 8],
+  runs: [List<(Who, Action)>; 16],
 ) {
-  var state = Bus {}, tx = Tx.for_test(), plain = Model {}
+  set_time_limit(120s)
+  var state = Bus { quotas: small_quotas }, tx = Tx.for_test(), plain = Model {}
   var ids = Map.of(Who.all, who => (who, state.connect()))
   start = Clock.monotonic()
 
@@ -279,20 +392,49 @@ test "the bus agrees with the model, and is empty once everyone has gone" (
   for (who, action) in runs.flat_map(steps => steps) {
     plain.now += 1
     now = start + Duration.from_ms(plain.now)
-    if plain.line_for(action) is some(line) {
-      state.run_line(ids[who], line, now)
-    } else {
-      state.disconnect(edit tx, ids[who])
-      ids[who] = state.connect()
+    if plain.line_for(who, action) is some(line) {
+      state.run_line(ids[who], line, now, plain.has_room())
+      seen = Who.all.flat_map(each => {
+        already = plain.connections[each].backlog.size
+        state.waiting_lines(ids[each])[already..].map(added => (each, added))
+      })
+
+      plain.command(who, action, seen)
     }
 
-    seen = Who.all.flat_map(each => state.take_lines(ids[each], now).map(line => (each, line)))
-    if plain.act(who, action, seen) is some(response) { plain.due.push((who, response)) }
-    plain.close_questions()
-    expect in_order(seen) == in_order(replace(edit plain.due, []))
+    if action is :trouble(trouble) {
+      match trouble {
+        :stop_reading => plain.connections[who].is_reading = false
+        :start_reading => plain.connections[who].is_reading = true
+        :fill_memory => plain.full_until = plain.now + 4
+        :be_cut_off => {
+          state.fall_behind(ids[who])
+          state.apply(edit tx, ids[who], :drop_backlog)
+          plain.remove(who)
+          plain.connections[who].backlog = ["bye too_slow"]
+        }
+        :reconnect => {
+          state.disconnect(edit tx, ids[who])
+          ids[who] = state.connect()
+          plain.remove(who)
+          plain.connections[who] = Connection {}
+        }
+      }
+    }
+
+    for each in Who.all.filter(each => plain.connections[each].is_reading) {
+      expect state.take_lines(ids[each], now) == plain.read(each)
+      expect state.take_output(ids[each], now).is_last == plain.connections[each].has_left
+      if plain.connections[each].has_left {
+        state.disconnect(edit tx, ids[each])
+        ids[each] = state.connect()
+        plain.connections[each] = Connection {}
+      }
+    }
   }
 
   for _, id in ids { state.disconnect(edit tx, id) }
   expect state.clients.is_empty() and state.groups.is_empty() and state.questions.is_empty()
   expect state.lone_interests.is_empty() and state.group_interests.is_empty()
+  expect state.laggards.is_empty()
 }
