@@ -3,75 +3,181 @@
 // Only one pattern of each shape can match a subject. So finding a subject's subscribers takes one
 // lookup for each shape that's in use, however many patterns there are. A tree of words would do
 // too, but with a row for each word it's too costly to remove a large client in one change.
-import shared_state { KeyQueue, Table, Visitor }
-import ./subject { Pattern, Subject }
+import shared_state { Table, Visitor }
+import ./key_set { KeySet, has_no_rows, keys_of }
+import ./shape { Shape, shape_of }
+import ./subject { Pattern, Subject, matches }
 
 pub type Interests<S: Key + Copy + Owned> {
-  subscribers: Table<Text, KeyQueue<S>> = Table(),  // by pattern
-  shapes: Table<Shape, Size> = Table(),             // how many of those patterns have each shape
+  subscribers: Table<Shape, Table<Text, KeySet<S>>> = Table(),  // by shape, and then by pattern
 }
-
-// Where a pattern has its wildcards.
-data Shape {
-  size: Size,      // how many words it has, not counting a `>`
-  stars: u64,      // bit n is set if word n is `*`
-  has_tail: Bool,  // whether it ends with `>`
-}
-
-fn shape_of(pattern: Pattern) -> Shape {
-  var shape = Shape { size: 0, stars: 0, has_tail: false }
-  for word in pattern.split('.') {
-    if word == ">" { return Shape { ..shape, has_tail: true } }
-    if word == "*" { shape.stars |= 1 << shape.size }
-    shape.size += 1
+  claim every form: Shape {
+    every text: Text {
+      every who: S {
+        if is_listed(@subscribers, form, text, who) {
+          any pattern: Pattern { pattern == text and shape_of(pattern) == form }
+        }
+      }
+    }
   }
 
-  shape
+spec fn is_listed<S: Key + Copy + Owned>(
+  subscribers: Table<Shape, Table<Text, KeySet<S>>>,
+  form: Shape,
+  text: Text,
+  who: S,
+) -> Bool {
+  subscribers.get(form) is some(patterns) and has_entry(patterns, text, who)
 }
 
-// Returns the pattern of this shape that matches a subject's words, if there is one.
-fn Shape.pattern_for(self, words: [Str]) -> Text? {
-  fits = if @has_tail { words.size > @size } else { words.size == @size }
-  if not fits { return none }
-  var parts = List.filled_by(@size, at => if ((@stars >> at) & 1) == 1 { "*" } else { words[at] })
-  if @has_tail { parts.push(">") }
-  parts.join(".")
+spec fn has_entry<S: Key + Copy + Owned>(
+  patterns: Table<Text, KeySet<S>>,
+  text: Text,
+  who: S,
+) -> Bool {
+  patterns.get(text) is some(all) and all.has(who)
 }
 
-pub fn Interests.new<S: Key + Copy + Owned>() -> Interests<S> { Interests {} }
+pub spec fn Interests.has(self, pattern: Pattern, who: S) -> Bool {
+  is_listed(@subscribers, shape_of(pattern), pattern, who)
+}
+
+pub fn Interests.new<S: Key + Copy + Owned>() -> Interests<S> {
+  claim every pattern: Pattern {
+    every who: S { not result.has(pattern, who) }
+  }
+
+  Interests {}
+}
 
 pub fn Interests.visit_tables(edit self, edit visitor: Visitor) {
-  @subscribers.visit_with_rows(edit visitor, KeyQueue.visit)
-  @shapes.visit(edit visitor)
+  claim every pattern: Pattern {
+    every who: S { @has(pattern, who) == (old self).has(pattern, who) }
+  }
+
+  @subscribers.visit_with_rows(edit visitor, visit_patterns)
 }
 
-pub fn Interests.is_empty(self) -> Bool { @subscribers.is_empty() and @shapes.is_empty() }
+fn visit_patterns<S: Key + Copy + Owned>(
+  edit patterns: Table<Text, KeySet<S>>,
+  edit visitor: Visitor,
+) {
+  claim every text: Text {
+    every who: S {
+      has_entry(patterns, text, who) == has_entry(old patterns, text, who)
+    }
+  }
 
-// Does nothing if the subscriber has this pattern already.
-pub fn Interests.add(edit self, pattern: Pattern, subscriber: S) {
-  if not @subscribers.has(pattern) { @shapes.get_or_insert(shape_of(pattern), 0) += 1 }
-  @subscribers.get_or_insert(pattern, KeyQueue()).push_back(subscriber)
+  patterns.visit_with_rows(edit visitor, KeySet.visit)
 }
 
-// Does nothing if the subscriber doesn't have this pattern.
-pub fn Interests.remove(edit self, pattern: Pattern, subscriber: S) {
-  edit others = @subscribers.get_to_edit(pattern) else return
+pub fn Interests.is_empty(self) -> Bool { @subscribers.is_empty() }
+
+pub fn Interests.add(edit self, added: Pattern, subscriber: S) {
+  claim every pattern: Pattern {
+    every who: S {
+      @has(pattern, who)
+        == ((pattern == added and who == subscriber) or (old self).has(pattern, who))
+    }
+  }
+
+  @subscribers
+    .get_or_insert(shape_of(added), Table())
+    .get_or_insert(added, KeySet())
+    .add(subscriber)
+}
+
+pub fn Interests.remove(edit self, removed: Pattern, subscriber: S) {
+  claim every pattern: Pattern {
+    every who: S {
+      @has(pattern, who)
+        == (not (pattern == removed and who == subscriber) and (old self).has(pattern, who))
+    }
+  }
+
+  form = shape_of(removed)
+  edit patterns = @subscribers.get_to_edit(form) else return
+  edit others = patterns.get_to_edit(removed) else return
   others.remove(subscriber)
-  if not others.is_empty() { return }
-
-  @subscribers.remove(pattern)
-  shape = shape_of(pattern)
-  if @shapes.at(shape) == 1 { @shapes.remove(shape) } else { @shapes.at_to_edit(shape) -= 1 }
+  if others.is_empty() { patterns.remove(removed) }
+  if has_no_rows(patterns) { @subscribers.remove(form) }
 }
 
 // Returns each subscriber that has a pattern which matches, however many of them it has.
 pub fn Interests.matching(self, topic: Subject) -> Set<S> {
+  claim every who: S {
+    result.has(who) == any pattern: Pattern { @has(pattern, who) and matches(pattern, topic) }
+  }
+
   words = topic.split('.').list()
   var found = Set<S>()
-  for shape in @shapes.keys() {
-    pattern = shape.pattern_for(words) else continue
-    if @subscribers.get(pattern) is some(each) { found.extend(each.keys()) }
+  forms = keys_of(@subscribers)
+  for at, form in forms {
+    invariant every who: S {
+      if found.has(who) {
+        any pattern: Pattern { @has(pattern, who) and matches(pattern, topic) }
+      }
+    }
+
+    invariant every who: S {
+      every pattern: Pattern {
+        if @has(pattern, who) and matches(pattern, topic) and forms[..at].has(shape_of(pattern)) {
+          found.has(who)
+        }
+      }
+    }
+
+    found.extend(@matching_with_shape(form, words))
+  }
+
+  prove every who: S {
+    every pattern: Pattern {
+      if @has(pattern, who) { forms.has(shape_of(pattern)) }
+    }
   }
 
   found
+}
+
+fn Interests.matching_with_shape(self, form: Shape, words: [Str]) -> List<S> {
+  proved require words.size > 0, every word in words { not word.has('.') }
+  claim every who: S {
+    if result.has(who) {
+      any pattern: Pattern {
+        @has(pattern, who) and subject.words_match(pattern.parts('.'), words)
+      }
+    }
+  }
+
+  claim every who: S {
+    every pattern: Pattern {
+      if @has(pattern, who)
+          and shape_of(pattern) == form
+          and subject.words_match(pattern.parts('.'), words) {
+        result.has(who)
+      }
+    }
+  }
+
+  text = form.pattern_for(words) else return []
+  all = @subscribers.at(form).get(text) else return []
+  prove every who: S {
+    if all.has(who) { is_listed(@subscribers, form, text, who) }
+  }
+
+  prove every pattern: Pattern {
+    if pattern == text and shape_of(pattern) == form {
+      subject.words_match(pattern.parts('.'), words) and every who: S {
+        if all.has(who) { @has(pattern, who) }
+      }
+    }
+  }
+
+  prove every who: S {
+    if all.has(who) {
+      any pattern: Pattern { pattern == text and shape_of(pattern) == form }
+    }
+  }
+
+  all.keys()
 }
