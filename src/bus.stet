@@ -3,14 +3,11 @@
 import shared_state { KeyQueue, PriorityQueue, SharedState, Table, Tx, Visitor }
 import tasks
 import ./command { Command }
-import ./copies { Recipient }
 import ./event { Event, Farewell, QuestionId, Refusal }
-import ./group { Group }
-import ./interests { Interests }
 import ./message { Body, Message }
 import ./outbox { Outbox }
 import ./question { Question }
-import ./subject { Name, Pattern, Subject }
+import ./subscriptions { Subscriptions }
 
 pub shared port Shared = SharedState<Bus>
 
@@ -27,9 +24,6 @@ pub type ClientId = Int
 type Client {
   outbox: Outbox = Outbox(),
   batch_size: Size = 0,  // of the events that it's being sent now, which have left its outbox
-  patterns: KeyQueue<Pattern> = KeyQueue(),  // what it subscribes to alone
-  groups: KeyQueue<Name> = KeyQueue(),
-  group_pattern_count: Size = 0,
   deadlines: PriorityQueue<(MonotonicTime, QuestionId)> = PriorityQueue(),  // of its open questions
   // Once this is set the client's commands are ignored, and nothing more goes in its outbox.
   is_leaving: Bool = false,
@@ -38,9 +32,7 @@ type Client {
 pub type Bus {
   quotas: Quotas = Quotas {},
   clients: Table<ClientId, Client> = Table(),
-  groups: Table<Name, Group> = Table(),
-  lone_interests: Interests<ClientId> = Interests(),
-  group_interests: Interests<Name> = Interests(),
+  subscriptions: Subscriptions = Subscriptions(),
   questions: Table<QuestionId, Question> = Table(),
   last_client: ClientId = 0,
   last_question: QuestionId = 0,
@@ -51,16 +43,12 @@ pub type Bus {
 
 fn Client.visit_tables(edit self, edit visitor: Visitor) {
   @outbox.visit_tables(edit visitor)
-  @patterns.visit(edit visitor)
-  @groups.visit(edit visitor)
   @deadlines.visit(edit visitor)
 }
 
 fn Bus.visit_tables(edit self, edit visitor: Visitor) {
   @clients.visit_with_rows(edit visitor, Client.visit_tables)
-  @groups.visit(edit visitor)
-  @lone_interests.visit_tables(edit visitor)
-  @group_interests.visit_tables(edit visitor)
+  @subscriptions.visit_tables(edit visitor)
   @questions.visit_with_rows(edit visitor, Question.visit_tables)
   @laggards.visit(edit visitor)
 }
@@ -89,10 +77,7 @@ pub fn Bus.dismiss(edit self, edit tx: Tx, id: ClientId, farewell: Farewell?) {
   tx.wake_all(output_signal(id))
 
   while client.deadlines.pop() is some((_, number)) { @questions.remove(number) }
-  patterns = client.patterns.keys()
-  groups = client.groups.keys()
-  for pattern in patterns { @unsubscribe(id, pattern) }
-  for name in groups { @leave(id, name) }
+  @subscriptions.remove(id)
 }
 
 // Forgets a client whose connection has ended. It's safe to repeat, since a cleanup may run twice.
@@ -212,113 +197,56 @@ fn Bus.carry_out(
   has_room: Bool,
 ) -> Event fails Refusal {
   claim if command is :ask(_, sent) {
-    (succeeds and result is :unheard) == (old self).has_no_subscribers(sent.subject)
+    (succeeds and result is :unheard) == (old @subscriptions).nobody_wants(sent.subject)
   }
 
-  // This comes before any refusal, since a question that nobody hears takes up nothing.
-  if command is :ask(_, sent) and not @has_subscribers(sent.subject) { return :unheard }
-  if command.adds_data() and not has_room { fail :out_of_memory }
+  if @shortage(id, command, has_room) is some(why) {
+    // A question that nobody hears takes up nothing.
+    if command is :ask(_, sent) and @subscriptions.is_unheard(sent.subject) { return :unheard }
+    fail why
+  }
 
   match command {
     :ping => return :pong
     :publish(sent) => return :sent(@publish(edit tx, sent))
     :ask(timeout, sent) => return @ask(edit tx, id, sent, deadline: now + timeout)
     :reply(number, body) => @reply(edit tx, id, number, body, now)
-    :subscribe(pattern) => @subscribe(id, pattern)
+    :subscribe(pattern) => @subscriptions.subscribe(id, pattern, @quotas.patterns)
     :unsubscribe(pattern) => {
-      if not @clients.at(id).patterns.has(pattern) { fail :not_subscribed }
-      @unsubscribe(id, pattern)
+      if not @subscriptions.is_subscribed(id, pattern) { fail :not_subscribed }
+      @subscriptions.unsubscribe(id, pattern)
     }
-    :join(name, patterns) => @join(id, name, patterns)
+    :join(name, patterns) => @subscriptions.join(id, name, patterns, @quotas.patterns)
     :leave(name) => {
-      if not @is_member(id, name) { fail :not_a_member }
-      @leave(id, name)
+      if not @subscriptions.is_member(id, name) { fail :not_a_member }
+      @subscriptions.leave(id, name)
     }
-    :acknowledge(name) => {
-      if not @is_member(id, name) { fail :not_a_member }
-      if not @groups.at_to_edit(name).acknowledge(id) { fail :nothing_to_ack }
-    }
+    :acknowledge(name) => @subscriptions.acknowledge(id, name)
   }
 
   :ok
 }
 
-// Subscriptions
-
-fn Bus.check_room_for_patterns(self, id: ClientId, more: Size) fails Refusal {
-  client = @clients.at(id)
-  if client.patterns.size() + client.group_pattern_count + more > @quotas.patterns {
-    fail :over_quota
-  }
-}
-
-fn Bus.subscribe(edit self, id: ClientId, pattern: Pattern) fails Refusal {
-  if @clients.at(id).patterns.has(pattern) { return }
-  @check_room_for_patterns(id, 1)
-  @clients.at_to_edit(id).patterns.push_back(pattern)
-  @lone_interests.add(pattern, id)
-}
-
-fn Bus.unsubscribe(edit self, id: ClientId, pattern: Pattern) {
-  @clients.at_to_edit(id).patterns.remove(pattern)
-  @lone_interests.remove(pattern, id)
-}
-
-fn Bus.is_member(self, id: ClientId, name: Name) -> Bool { @clients.at(id).groups.has(name) }
-
-fn Bus.join(edit self, id: ClientId, name: Name, patterns: Set<Pattern>) fails Refusal {
-  if @groups.get(name) is some(team) and team.patterns.value != patterns { fail :patterns_differ }
-  if @is_member(id, name) { return }
-  @check_room_for_patterns(id, patterns.size)
-
-  if edit @groups.get_to_edit(name) is some(team) {
-    team.join(id)
-  } else {
-    @groups.put(name, Group.new(copy patterns, founder: id))
-    for pattern in patterns { @group_interests.add(pattern, name) }
+// Why there's no room for a command, if there isn't.
+fn Bus.shortage(self, id: ClientId, command: Command, has_room: Bool) -> Refusal? {
+  if command.adds_data() and not has_room { return :out_of_memory }
+  if command is :ask(_, _) and @clients.at(id).deadlines.size() >= @quotas.open_questions {
+    return :over_quota
   }
 
-  edit client = @clients.at_to_edit(id)
-  client.groups.push_back(name)
-  client.group_pattern_count += patterns.size
-}
-
-fn Bus.leave(edit self, id: ClientId, name: Name) {
-  edit client = @clients.at_to_edit(id)
-  edit team = @groups.at_to_edit(name)
-  client.groups.remove(name)
-  client.group_pattern_count -= team.patterns.size
-
-  if team.members.size > 1 { return team.leave(id) }
-  for pattern in team.patterns.value { @group_interests.remove(pattern, name) }
-  @groups.remove(name)
+  none
 }
 
 // Messages
 
-// Decides who gets a message, and adds it to the burdens of the members that are chosen.
-fn Bus.route(edit self, sent: Message) -> List<Recipient> {
-  listeners = @lone_interests.matching(sent.subject)
-  names = @group_interests.matching(sent.subject)
-  copies.share_out(listeners, names, sent.key, edit @groups)
-}
-
 // Returns the number of copies.
 fn Bus.publish(edit self, edit tx: Tx, sent: Frozen<Message>) -> Size {
-  recipients = @route(sent.value)
+  recipients = @subscriptions.route(sent.subject, sent.key)
   for each in recipients { @tell(edit tx, each.client, :message(each.group, sent)) }
   recipients.size
 }
 
 // Questions
-
-spec fn Bus.has_no_subscribers(self, topic: Subject) -> Bool {
-  @lone_interests.matching(topic).is_empty() and @group_interests.matching(topic).is_empty()
-}
-
-fn Bus.has_subscribers(self, topic: Subject) -> Bool {
-  not (@lone_interests.matching(topic).is_empty() and @group_interests.matching(topic).is_empty())
-}
 
 fn Bus.ask(
   edit self,
@@ -327,8 +255,9 @@ fn Bus.ask(
   sent: Frozen<Message>,
   deadline: MonotonicTime,
 ) -> Event {
-  if @clients.at(id).deadlines.size() >= @quotas.open_questions { fail Refusal.over_quota }
-  recipients = @route(sent.value)
+  recipients = @subscriptions.route(sent.subject, sent.key)
+  if recipients.is_empty() { return :unheard }
+
   @last_question += 1
   number = @last_question
   @questions.put(number, Question.new(id, deadline, recipients.map(each => each.client)))

@@ -434,7 +434,6 @@ test "the bus agrees with the model, and is empty once everyone has gone" (
   }
 
   for _, id in ids { state.disconnect(edit tx, id) }
-  expect state.clients.is_empty() and state.groups.is_empty() and state.questions.is_empty()
-  expect state.lone_interests.is_empty() and state.group_interests.is_empty()
-  expect state.laggards.is_empty()
+  expect state.clients.is_empty() and state.subscriptions.is_empty()
+  expect state.questions.is_empty() and state.laggards.is_empty()
 }

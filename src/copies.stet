@@ -16,6 +16,7 @@ pub fn share_out(
   claim result.size == listeners.size + names.size
   claim every id: Int { lone_copies(result, id) == one_if(listeners.has(id)) }
   claim every name: Name { group_copies(result, name) == one_if(names.has(name)) }
+  claim every name: Name { is_same_group((old groups).get(name), groups.get(name)) }
 
   var recipients = List<Recipient>()
   for client in listeners {
@@ -27,6 +28,7 @@ pub fn share_out(
   }
 
   for team in names {
+    invariant every name: Name { is_same_group((old groups).get(name), groups.get(name)) }
     invariant every name: Name {
       group_copies(recipients, name) == one_if(names.has(name) and not _rest.has(name))
     }
@@ -47,4 +49,13 @@ spec fn lone_copies(recipients: [Recipient], id: Int) -> Int {
 
 spec fn group_copies(recipients: [Recipient], name: Name) -> Int {
   recipients.count(each => each.group == name)
+}
+
+spec fn is_same_group(before: Group?, after: Group?) -> Bool {
+  match (before, after) {
+    (some(was), some(now)) => identical(now.patterns, was.patterns)
+      and every id: Int { now.has(id) == was.has(id) }
+    (none, none) => true
+    else => false
+  }
 }

@@ -29,6 +29,7 @@ pub fn Group.has(self, id: Int) -> Bool { @members.any(member => member.id == id
 // Does nothing if the client is a member already.
 pub fn Group.join(edit self, id: Int) {
   claim @members == if (old self).has(id) { old @members } else { old @members + [Member { id }] }
+  claim every other: Int { @has(other) == (other == id or (old self).has(other)) }
 
   if not @has(id) { @members.push(Member { id }) }
 }
@@ -37,6 +38,7 @@ pub fn Group.join(edit self, id: Int) {
 pub fn Group.leave(edit self, id: Int) {
   require @members.size > 1
   claim @members == (old @members).filter(member => member.id != id)
+  claim every other: Int { @has(other) == (other != id and (old self).has(other)) }
 
   @members.retain(member => member.id != id)
 }
@@ -47,6 +49,7 @@ pub fn Group.assign(edit self, key: Name?) -> Int {
   claim if key is some(name) { result == (old self).holder_of(name) }
   claim if key is none { is_least_burdened(old @members, result) }
   claim is_burden_changed(old @members, @members, result, 1)
+  claim every other: Int { @has(other) == (old self).has(other) }
 
   at = if key is some(name) { @find_holder(name) } else { @find_least_burdened() }
   @turns += 1
@@ -75,6 +78,7 @@ pub fn Group.holder_of(self, key: Name) -> Int { @members[@find_holder(key)].id 
 pub fn Group.acknowledge(edit self, id: Int) -> Bool {
   claim result == any member in old @members { member.id == id and member.burden > 0 }
   claim is_burden_changed(old @members, @members, id, if result { -1 } else { 0 })
+  claim every other: Int { @has(other) == (old self).has(other) }
 
   at = @members.find_where(member => member.id == id and member.burden > 0) else return false
   @members[at].burden -= 1

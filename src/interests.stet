@@ -39,6 +39,7 @@ spec fn has_entry<S: Key + Copy + Owned>(
 }
 
 pub spec fn Interests.has(self, pattern: Pattern, who: S) -> Bool {
+  opaque
   is_listed(@subscribers, shape_of(pattern), pattern, who)
 }
 
@@ -101,6 +102,48 @@ pub fn Interests.remove(edit self, removed: Pattern, subscriber: S) {
   others.remove(subscriber)
   if others.is_empty() { patterns.remove(removed) }
   if has_no_rows(patterns) { @subscribers.remove(form) }
+}
+
+pub fn Interests.add_all(edit self, added: Set<Pattern>, subscriber: S) {
+  claim every pattern: Pattern {
+    every who: S {
+      @has(pattern, who)
+        == ((added.has(pattern) and who == subscriber) or (old self).has(pattern, who))
+    }
+  }
+
+  for each in added {
+    invariant every pattern: Pattern {
+      every who: S {
+        @has(pattern, who)
+          == ((added.has(pattern) and not _rest.has(pattern) and who == subscriber)
+            or (old self).has(pattern, who))
+      }
+    }
+
+    @add(each, subscriber)
+  }
+}
+
+pub fn Interests.remove_all(edit self, removed: Set<Pattern>, subscriber: S) {
+  claim every pattern: Pattern {
+    every who: S {
+      @has(pattern, who)
+        == (not (removed.has(pattern) and who == subscriber) and (old self).has(pattern, who))
+    }
+  }
+
+  for each in removed {
+    invariant every pattern: Pattern {
+      every who: S {
+        @has(pattern, who)
+          == (not (removed.has(pattern) and not _rest.has(pattern) and who == subscriber)
+            and (old self).has(pattern, who))
+      }
+    }
+
+    @remove(each, subscriber)
+  }
 }
 
 // Returns each subscriber that has a pattern which matches, however many of them it has.

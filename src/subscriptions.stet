@@ -1,0 +1,320 @@
+// Who subscribes to what, alone or in a group.
+//
+// Each fact is kept twice: by client, to take it off the bus, and by pattern or group, to route a
+// message. The claims below the type say that the two always agree.
+import shared_state { Table, Visitor }
+import ./copies { Recipient }
+import ./event { Refusal }
+import ./group { Group }
+import ./interests { Interests }
+import ./key_set { KeySet }
+import ./subject { Name, Pattern, Subject, matches }
+
+// One client's own lists.
+type Subscriber {
+  patterns: KeySet<Pattern> = KeySet(),  // what it subscribes to alone
+  groups: KeySet<Name> = KeySet(),
+  group_pattern_count: Size = 0,
+}
+
+pub type Subscriptions {
+  subscribers: Table<Int, Subscriber> = Table(),
+  pub readonly groups: Table<Name, Group> = Table(),
+  lone_interests: Interests<Int> = Interests(),
+  group_interests: Interests<Name> = Interests(),
+}
+  claim every id: Int {
+    every pattern: Pattern {
+      @lone_interests.has(pattern, id) == lists_pattern(@subscribers, id, pattern)
+    }
+  }
+  claim every id: Int {
+    every name: Name {
+      has_member(@groups, name, id) == lists_group(@subscribers, id, name)
+    }
+  }
+  claim every name: Name {
+    every pattern: Pattern {
+      @group_interests.has(pattern, name) == has_pattern(@groups, name, pattern)
+    }
+  }
+
+fn lists_pattern(subscribers: Table<Int, Subscriber>, id: Int, pattern: Pattern) -> Bool {
+  subscribers.get(id) is some(own) and own.patterns.has(pattern)
+}
+
+fn lists_group(subscribers: Table<Int, Subscriber>, id: Int, name: Name) -> Bool {
+  subscribers.get(id) is some(own) and own.groups.has(name)
+}
+
+spec fn has_member(groups: Table<Name, Group>, name: Name, id: Int) -> Bool {
+  groups.get(name) is some(team) and team.has(id)
+}
+
+spec fn has_pattern(groups: Table<Name, Group>, name: Name, pattern: Pattern) -> Bool {
+  groups.get(name) is some(team) and team.patterns.has(pattern)
+}
+
+pub fn Subscriptions.new() -> Subscriptions { Subscriptions {} }
+
+fn Subscriber.visit_tables(edit self, edit visitor: Visitor) {
+  claim every pattern: Pattern { @patterns.has(pattern) == (old @patterns).has(pattern) }
+  claim every name: Name { @groups.has(name) == (old @groups).has(name) }
+
+  @patterns.visit(edit visitor)
+  @groups.visit(edit visitor)
+}
+
+fn visit_subscribers(edit subscribers: Table<Int, Subscriber>, edit visitor: Visitor) {
+  claim every id: Int {
+    every pattern: Pattern {
+      lists_pattern(subscribers, id, pattern) == lists_pattern(old subscribers, id, pattern)
+    }
+  }
+
+  claim every id: Int {
+    every name: Name {
+      lists_group(subscribers, id, name) == lists_group(old subscribers, id, name)
+    }
+  }
+
+  subscribers.visit_with_rows(edit visitor, Subscriber.visit_tables)
+}
+
+pub fn Subscriptions.visit_tables(edit self, edit visitor: Visitor) {
+  claim keeps_patterns(old self, self) and keeps_members(old self, self)
+
+  visit_subscribers(edit @subscribers, edit visitor)
+  @groups.visit(edit visitor)
+  @lone_interests.visit_tables(edit visitor)
+  @group_interests.visit_tables(edit visitor)
+}
+
+pub fn Subscriptions.is_empty(self) -> Bool {
+  @subscribers.is_empty()
+    and @groups.is_empty()
+    and @lone_interests.is_empty()
+    and @group_interests.is_empty()
+}
+
+pub fn Subscriptions.is_subscribed(self, id: Int, pattern: Pattern) -> Bool {
+  lists_pattern(@subscribers, id, pattern)
+}
+
+pub fn Subscriptions.is_member(self, id: Int, name: Name) -> Bool {
+  lists_group(@subscribers, id, name)
+}
+
+pub spec fn keeps_patterns(before: Subscriptions, after: Subscriptions) -> Bool {
+  every id: Int {
+    every pattern: Pattern {
+      after.is_subscribed(id, pattern) == before.is_subscribed(id, pattern)
+    }
+  }
+}
+
+pub spec fn keeps_members(before: Subscriptions, after: Subscriptions) -> Bool {
+  every id: Int {
+    every name: Name { after.is_member(id, name) == before.is_member(id, name) }
+  }
+}
+
+// Counts those of its groups too.
+fn Subscriptions.pattern_count(self, id: Int) -> Int {
+  own = @subscribers.get(id) else return 0
+  own.patterns.size() + own.group_pattern_count
+}
+
+// Alone
+
+pub fn Subscriptions.subscribe(edit self, client: Int, added: Pattern, quota: Size) fails Refusal {
+  claim succeeds
+    == ((old self).is_subscribed(client, added) or (old self).pattern_count(client) < quota)
+  claim every id: Int {
+    every pattern: Pattern {
+      @is_subscribed(id, pattern)
+        == ((old self).is_subscribed(id, pattern)
+          or (succeeds and id == client and pattern == added))
+    }
+  }
+
+  claim keeps_members(old self, self) and identical(@groups, old @groups)
+
+  if @is_subscribed(client, added) { return }
+  if @pattern_count(client) >= quota { fail :over_quota }
+  @subscribers.get_or_insert(client, Subscriber {}).patterns.add(added)
+  @lone_interests.add(added, client)
+}
+
+pub fn Subscriptions.unsubscribe(edit self, client: Int, removed: Pattern) {
+  claim every id: Int {
+    every pattern: Pattern {
+      @is_subscribed(id, pattern)
+        == ((old self).is_subscribed(id, pattern) and not (id == client and pattern == removed))
+    }
+  }
+
+  claim keeps_members(old self, self) and identical(@groups, old @groups)
+
+  edit own = @subscribers.get_to_edit(client) else return
+  own.patterns.remove(removed)
+  @lone_interests.remove(removed, client)
+}
+
+// In a group
+
+pub fn Subscriptions.join(edit self, client: Int, joined: Name, patterns: Set<Pattern>, quota: Size)
+    fails Refusal {
+  claim every id: Int {
+    every name: Name {
+      @is_member(id, name)
+        == ((old self).is_member(id, name) or (succeeds and id == client and name == joined))
+    }
+  }
+
+  claim if succeeds {
+    every pattern: Pattern {
+      has_pattern(@groups, joined, pattern) == patterns.has(pattern)
+    }
+  }
+
+  claim keeps_patterns(old self, self) and keeps_other_groups(old self, self, joined)
+
+  if @groups.get(joined) is some(team) and team.patterns.value != patterns { fail :patterns_differ }
+  if @is_member(client, joined) { return }
+  if @pattern_count(client) + patterns.size > quota { fail :over_quota }
+
+  if edit @groups.get_to_edit(joined) is some(team) {
+    team.join(client)
+  } else {
+    @groups.put(joined, Group.new(copy patterns, founder: client))
+    @group_interests.add_all(patterns, joined)
+  }
+
+  edit own = @subscribers.get_or_insert(client, Subscriber {})
+  own.groups.add(joined)
+  own.group_pattern_count += patterns.size
+}
+
+pub fn Subscriptions.leave(edit self, client: Int, left: Name) {
+  claim every id: Int {
+    every name: Name {
+      @is_member(id, name)
+        == ((old self).is_member(id, name) and not (id == client and name == left))
+    }
+  }
+
+  claim keeps_patterns(old self, self) and keeps_other_groups(old self, self, left)
+
+  if not @is_member(client, left) { return }
+  edit own = @subscribers.at_to_edit(client)
+  edit team = @groups.at_to_edit(left)
+  own.groups.remove(left)
+  own.group_pattern_count -= team.patterns.size
+
+  if team.members.size > 1 { return team.leave(client) }
+  @group_interests.remove_all(team.patterns.value, left)
+  @groups.remove(left)
+}
+
+pub fn Subscriptions.acknowledge(edit self, client: Int, name: Name) fails Refusal {
+  claim keeps_patterns(old self, self) and keeps_members(old self, self)
+  claim keeps_other_groups(old self, self, name)
+
+  if not @is_member(client, name) { fail :not_a_member }
+  if not @groups.at_to_edit(name).acknowledge(client) { fail :nothing_to_ack }
+}
+
+spec fn keeps_other_groups(before: Subscriptions, after: Subscriptions, changed: Name) -> Bool {
+  every name: Name {
+    name == changed or identical(after.groups.get(name), before.groups.get(name))
+  }
+}
+
+// Ends all of a client's subscriptions, and nobody else's.
+pub fn Subscriptions.remove(edit self, client: Int) {
+  claim every id: Int {
+    every pattern: Pattern {
+      @is_subscribed(id, pattern) == (id != client and (old self).is_subscribed(id, pattern))
+    }
+  }
+
+  claim every id: Int {
+    every name: Name {
+      @is_member(id, name) == (id != client and (old self).is_member(id, name))
+    }
+  }
+
+  own = @subscribers.get(client) else return
+  patterns = own.patterns.keys()
+  names = own.groups.keys()
+  for at, removed in patterns {
+    invariant keeps_members(old self, self)
+    invariant every id: Int {
+      every pattern: Pattern {
+        @is_subscribed(id, pattern)
+          == ((old self).is_subscribed(id, pattern)
+            and not (id == client and patterns[..at].has(pattern)))
+      }
+    }
+
+    @unsubscribe(client, removed)
+  }
+
+  spec before = self
+  for at, left in names {
+    invariant keeps_patterns(before, self)
+    invariant every id: Int {
+      every name: Name {
+        @is_member(id, name)
+          == (before.is_member(id, name) and not (id == client and names[..at].has(name)))
+      }
+    }
+
+    @leave(client, left)
+  }
+
+  @subscribers.remove(client)
+}
+
+// Messages
+
+// Whether one of the client's own patterns matches.
+pub spec fn Subscriptions.client_wants(self, id: Int, topic: Subject) -> Bool {
+  any pattern: Pattern { @is_subscribed(id, pattern) and matches(pattern, topic) }
+}
+
+pub spec fn Subscriptions.group_wants(self, name: Name, topic: Subject) -> Bool {
+  any pattern: Pattern {
+    has_pattern(@groups, name, pattern) and matches(pattern, topic)
+  }
+}
+
+pub spec fn Subscriptions.nobody_wants(self, topic: Subject) -> Bool {
+  (every id: Int { not @client_wants(id, topic) })
+    and every name: Name { not @group_wants(name, topic) }
+}
+
+fn Subscriptions.audience(self, topic: Subject) -> (Set<Int>, Set<Name>) {
+  claim every id: Int { result.0.has(id) == @client_wants(id, topic) }
+  claim every name: Name { result.1.has(name) == @group_wants(name, topic) }
+  claim (result.0.is_empty() and result.1.is_empty()) == @nobody_wants(topic)
+
+  (@lone_interests.matching(topic), @group_interests.matching(topic))
+}
+
+pub fn Subscriptions.is_unheard(self, topic: Subject) -> Bool {
+  claim result == @nobody_wants(topic)
+
+  (listeners, names) = @audience(topic)
+  listeners.is_empty() and names.is_empty()
+}
+
+// Decides who gets a message, and adds it to the burdens of the members that are chosen.
+pub fn Subscriptions.route(edit self, topic: Subject, key: Name?) -> List<Recipient> {
+  claim result.is_empty() == (old self).nobody_wants(topic)
+  claim keeps_patterns(old self, self) and keeps_members(old self, self)
+
+  (listeners, names) = @audience(topic)
+  copies.share_out(listeners, names, key, edit @groups)
+}
