@@ -17,9 +17,14 @@ pub fn share_out(
   claim every id: Int { lone_copies(result, id) == one_if(listeners.has(id)) }
   claim every name: Name { group_copies(result, name) == one_if(names.has(name)) }
   claim every name: Name { is_same_group((old groups).get(name), groups.get(name)) }
+  claim every each in result { went_to_the_right_member(each, key, old groups, groups) }
+  claim every name: Name {
+    names.has(name) or identical(groups.get(name), (old groups).get(name))
+  }
 
   var recipients = List<Recipient>()
   for client in listeners {
+    invariant every each in recipients { each.group is none }
     invariant every id: Int {
       lone_copies(recipients, id) == one_if(listeners.has(id) and not _rest.has(id))
     }
@@ -28,6 +33,16 @@ pub fn share_out(
   }
 
   for team in names {
+    invariant every each in recipients { went_to_the_right_member(each, key, old groups, groups) }
+    invariant every each in recipients {
+      if each.group is some(name) { not _rest.has(name) }
+    }
+
+    invariant every name: Name {
+      (names.has(name) and not _rest.has(name))
+        or identical(groups.get(name), (old groups).get(name))
+    }
+
     invariant every name: Name { is_same_group((old groups).get(name), groups.get(name)) }
     invariant every name: Name {
       group_copies(recipients, name) == one_if(names.has(name) and not _rest.has(name))
@@ -39,15 +54,28 @@ pub fn share_out(
   recipients
 }
 
-spec fn one_if(is_wanted: Bool) -> Int {
+// If the copy is for a group, then the member that gets it is the one that the group should choose.
+pub spec fn went_to_the_right_member(
+  each: Recipient,
+  key: Name?,
+  before: Table<Name, Group>,
+  after: Table<Name, Group>,
+) -> Bool {
+  name = each.group else return true
+  before.get(name) is some(was)
+    and after.get(name) is some(now)
+    and group.is_assigned(was, now, key, each.client)
+}
+
+pub spec fn one_if(is_wanted: Bool) -> Int {
   if is_wanted { 1 } else { 0 }
 }
 
-spec fn lone_copies(recipients: [Recipient], id: Int) -> Int {
+pub spec fn lone_copies(recipients: [Recipient], id: Int) -> Int {
   recipients.count(each => each.group is none and each.client == id)
 }
 
-spec fn group_copies(recipients: [Recipient], name: Name) -> Int {
+pub spec fn group_copies(recipients: [Recipient], name: Name) -> Int {
   recipients.count(each => each.group == name)
 }
 

@@ -45,10 +45,7 @@ pub fn Group.leave(edit self, id: Int) {
 
 // Chooses the member that gets a message, and adds the message to its burden.
 pub fn Group.assign(edit self, key: Name?) -> Int {
-  claim (old self).has(result)
-  claim if key is some(name) { result == (old self).holder_of(name) }
-  claim if key is none { is_least_burdened(old @members, result) }
-  claim is_burden_changed(old @members, @members, result, 1)
+  claim is_assigned(old self, self, key, result)
   claim every other: Int { @has(other) == (old self).has(other) }
 
   at = if key is some(name) { @find_holder(name) } else { @find_least_burdened() }
@@ -85,8 +82,19 @@ pub fn Group.acknowledge(edit self, id: Int) -> Bool {
   true
 }
 
+// `id` is the member that should get a message, and the message was added to its burden alone.
+pub spec fn is_assigned(before: Group, after: Group, key: Name?, id: Int) -> Bool {
+  is_right_member = if key is some(name) {
+    id == before.holder_of(name)
+  } else {
+    is_least_burdened(before.members, id)
+  }
+
+  before.has(id) and is_right_member and is_burden_changed(before.members, after.members, id, 1)
+}
+
 // The members are the same, and no burden has changed but that of `id`, which went up by `change`.
-spec fn is_burden_changed(before: [Member], after: [Member], id: Int, change: Int) -> Bool {
+pub spec fn is_burden_changed(before: [Member], after: [Member], id: Int, change: Int) -> Bool {
   after.size == before.size and every at, was in before {
     after[at].id == was.id
       and after[at].burden == was.burden + if was.id == id { change } else { 0 }

@@ -3,7 +3,7 @@
 // Each fact is kept twice: by client, to take it off the bus, and by pattern or group, to route a
 // message. The claims below the type say that the two always agree.
 import shared_state { Table, Visitor }
-import ./copies { Recipient }
+import ./copies { Recipient, group_copies, lone_copies, one_if, went_to_the_right_member }
 import ./event { Refusal }
 import ./group { Group }
 import ./interests { Interests }
@@ -38,6 +38,8 @@ pub type Subscriptions {
       @group_interests.has(pattern, name) == has_pattern(@groups, name, pattern)
     }
   }
+  // A group's patterns last as long as it does.
+  claim every method { keeps_group_patterns(old @groups, @groups) }
 
 fn lists_pattern(subscribers: Table<Int, Subscriber>, id: Int, pattern: Pattern) -> Bool {
   subscribers.get(id) is some(own) and own.patterns.has(pattern)
@@ -53,6 +55,14 @@ spec fn has_member(groups: Table<Name, Group>, name: Name, id: Int) -> Bool {
 
 spec fn has_pattern(groups: Table<Name, Group>, name: Name, pattern: Pattern) -> Bool {
   groups.get(name) is some(team) and team.patterns.has(pattern)
+}
+
+spec fn keeps_group_patterns(before: Table<Name, Group>, after: Table<Name, Group>) -> Bool {
+  every name: Name {
+    if before.get(name) is some(was) and after.get(name) is some(now) {
+      identical(now.patterns, was.patterns)
+    }
+  }
 }
 
 pub fn Subscriptions.new() -> Subscriptions { Subscriptions {} }
@@ -165,6 +175,10 @@ pub fn Subscriptions.unsubscribe(edit self, client: Int, removed: Pattern) {
 
 pub fn Subscriptions.join(edit self, client: Int, joined: Name, patterns: Set<Pattern>, quota: Size)
     fails Refusal {
+  claim (fails :patterns_differ)
+    == ((old @groups).get(joined) is some(team) and team.patterns.value != patterns)
+  claim if fails :over_quota { (old self).pattern_count(client) + patterns.size > quota }
+  claim succeeds or fails :patterns_differ or fails :over_quota
   claim every id: Int {
     every name: Name {
       @is_member(id, name)
@@ -205,6 +219,7 @@ pub fn Subscriptions.leave(edit self, client: Int, left: Name) {
   }
 
   claim keeps_patterns(old self, self) and keeps_other_groups(old self, self, left)
+  claim if @groups.has(left) { (old @groups).has(left) }
 
   if not @is_member(client, left) { return }
   edit own = @subscribers.at_to_edit(client)
@@ -220,6 +235,9 @@ pub fn Subscriptions.leave(edit self, client: Int, left: Name) {
 pub fn Subscriptions.acknowledge(edit self, client: Int, name: Name) fails Refusal {
   claim keeps_patterns(old self, self) and keeps_members(old self, self)
   claim keeps_other_groups(old self, self, name)
+  claim if (old @groups).get(name) is some(was) and @groups.get(name) is some(now) {
+    group.is_burden_changed(was.members, now.members, client, if succeeds { -1 } else { 0 })
+  }
 
   if not @is_member(client, name) { fail :not_a_member }
   if not @groups.at_to_edit(name).acknowledge(client) { fail :nothing_to_ack }
@@ -249,7 +267,7 @@ pub fn Subscriptions.remove(edit self, client: Int) {
   patterns = own.patterns.keys()
   names = own.groups.keys()
   for at, removed in patterns {
-    invariant keeps_members(old self, self)
+    invariant keeps_members(old self, self) and identical(@groups, old @groups)
     invariant every id: Int {
       every pattern: Pattern {
         @is_subscribed(id, pattern)
@@ -263,7 +281,11 @@ pub fn Subscriptions.remove(edit self, client: Int) {
 
   spec before = self
   for at, left in names {
-    invariant keeps_patterns(before, self)
+    invariant keeps_patterns(before, self) and keeps_group_patterns(before.groups, @groups)
+    invariant every name: Name {
+      if @groups.has(name) { before.groups.has(name) }
+    }
+
     invariant every id: Int {
       every name: Name {
         @is_member(id, name)
@@ -310,8 +332,31 @@ pub fn Subscriptions.is_unheard(self, topic: Subject) -> Bool {
   listeners.is_empty() and names.is_empty()
 }
 
+// Rules 1 to 4 of NOTES.md: who gets the copies of one message, and whose burdens grow.
+pub spec fn is_routed(
+  before: Subscriptions,
+  after: Subscriptions,
+  topic: Subject,
+  key: Name?,
+  recipients: [Recipient],
+) -> Bool {
+  (every id: Int {
+    lone_copies(recipients, id) == one_if(before.client_wants(id, topic))
+  })
+    and (every name: Name {
+      group_copies(recipients, name) == one_if(before.group_wants(name, topic))
+    })
+    and (every each in recipients {
+      went_to_the_right_member(each, key, before.groups, after.groups)
+    })
+    and every name: Name {
+      before.group_wants(name, topic) or identical(after.groups.get(name), before.groups.get(name))
+    }
+}
+
 // Decides who gets a message, and adds it to the burdens of the members that are chosen.
 pub fn Subscriptions.route(edit self, topic: Subject, key: Name?) -> List<Recipient> {
+  claim is_routed(old self, self, topic, key, result)
   claim result.is_empty() == (old self).nobody_wants(topic)
   claim keeps_patterns(old self, self) and keeps_members(old self, self)
 
