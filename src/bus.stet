@@ -3,10 +3,12 @@
 import shared_state { KeyQueue, PriorityQueue, SharedState, Table, Tx, Visitor }
 import tasks
 import ./command { Command }
+import ./copies { Recipient }
 import ./event { Event, Farewell, QuestionId, Refusal }
 import ./message { Body, Message }
 import ./outbox { Outbox }
 import ./question { Question }
+import ./subject { Name }
 import ./subscriptions { Subscriptions }
 
 pub shared port Shared = SharedState<Bus>
@@ -21,10 +23,12 @@ pub data Quotas {
 // Identifies a connection. An id is never used again.
 pub type ClientId = Int
 
+type Deadlines = PriorityQueue<(MonotonicTime, QuestionId)>
+
 type Client {
   outbox: Outbox = Outbox(),
   batch_size: Size = 0,  // of the events that it's being sent now, which have left its outbox
-  deadlines: PriorityQueue<(MonotonicTime, QuestionId)> = PriorityQueue(),  // of its open questions
+  deadlines: Deadlines = PriorityQueue(),  // of its open questions
   // Once this is set the client's commands are ignored, and nothing more goes in its outbox.
   is_leaving: Bool = false,
 }
@@ -40,14 +44,59 @@ pub type Bus {
   // Clients whose sockets have filled, and that haven't caught up since.
   laggards: KeyQueue<ClientId> = KeyQueue(),
 }
+  // A new client inherits nothing, and one that has left is sent no more copies.
+  claim every id: ClientId {
+    if @clients.has(id) { id <= @last_client }
+  }
+  claim every id: ClientId {
+    if @subscriptions.includes(id) { is_present(@clients, id) }
+  }
+  // Nothing that's queued is lost or overtaken. The exceptions have claims of their own.
+  claim every method except [take_output, disconnect, apply] {
+    only_adds_output(old @clients, @clients)
+  }
+
+spec fn is_present(clients: Table<ClientId, Client>, id: ClientId) -> Bool {
+  clients.get(id) is some(client) and not client.is_leaving
+}
+
+// What a client has yet to be sent.
+spec fn waiting(clients: Table<ClientId, Client>, id: ClientId) -> [Event] {
+  client = clients.get(id) else return []
+  client.outbox.waiting()
+}
+
+spec fn only_adds_output(before: Table<ClientId, Client>, after: Table<ClientId, Client>) -> Bool {
+  every id: ClientId { waiting(before, id).is_prefix_of(waiting(after, id)) }
+}
+
+spec fn keeps_other_output(
+  before: Table<ClientId, Client>,
+  after: Table<ClientId, Client>,
+  changed: ClientId,
+) -> Bool {
+  every id: ClientId {
+    id == changed or identical(waiting(after, id), waiting(before, id))
+  }
+}
 
 fn Client.visit_tables(edit self, edit visitor: Visitor) {
+  claim @is_leaving == old @is_leaving and identical(@outbox.waiting(), (old @outbox).waiting())
+
   @outbox.visit_tables(edit visitor)
   @deadlines.visit(edit visitor)
 }
 
+fn visit_clients(edit clients: Table<ClientId, Client>, edit visitor: Visitor) {
+  claim every id: ClientId { clients.has(id) == (old clients).has(id) }
+  claim every id: ClientId { is_present(clients, id) == is_present(old clients, id) }
+  claim every id: ClientId { identical(waiting(clients, id), waiting(old clients, id)) }
+
+  clients.visit_with_rows(edit visitor, Client.visit_tables)
+}
+
 fn Bus.visit_tables(edit self, edit visitor: Visitor) {
-  @clients.visit_with_rows(edit visitor, Client.visit_tables)
+  visit_clients(edit @clients, edit visitor)
   @subscriptions.visit_tables(edit visitor)
   @questions.visit_with_rows(edit visitor, Question.visit_tables)
   @laggards.visit(edit visitor)
@@ -63,6 +112,9 @@ pub fn output_signal(id: ClientId) -> tasks.Notify { output_added.derive(id) }
 // Connections
 
 pub fn Bus.connect(edit self) -> ClientId {
+  claim is_present(@clients, result) and waiting(@clients, result).is_empty()
+  claim not @subscriptions.includes(result)
+
   @last_client += 1
   @clients.put(@last_client, Client {})
   @last_client
@@ -70,18 +122,22 @@ pub fn Bus.connect(edit self) -> ClientId {
 
 // Takes a client off the bus, but keeps what it has yet to be sent. Only the first call counts.
 pub fn Bus.dismiss(edit self, edit tx: Tx, id: ClientId, farewell: Farewell?) {
+  claim not is_present(@clients, id) and keeps_other_output(old @clients, @clients, id)
+
   edit client = @clients.at_to_edit(id)
   if client.is_leaving { return }
   client.is_leaving = true
   if farewell is some(why) { client.outbox.add(:bye(why)) }
   tx.wake_all(output_signal(id))
 
-  while client.deadlines.pop() is some((_, number)) { @questions.remove(number) }
+  forget_questions(edit client.deadlines, edit @questions)
   @subscriptions.remove(id)
 }
 
 // Forgets a client whose connection has ended. It's safe to repeat, since a cleanup may run twice.
 pub fn Bus.disconnect(edit self, edit tx: Tx, id: ClientId) {
+  claim not @clients.has(id) and keeps_other_output(old @clients, @clients, id)
+
   if not @clients.has(id) { return }
   @dismiss(edit tx, id, none)
   @laggards.remove(id)
@@ -98,6 +154,9 @@ pub data Batch {
 }
 
 fn Bus.tell(edit self, edit tx: Tx, id: ClientId, take event: Event) {
+  claim identical(waiting(@clients, id), waiting(old @clients, id) + [old event])
+  claim keeps_other_output(old @clients, @clients, id)
+
   edit outbox = @clients.at_to_edit(id).outbox
   if outbox.is_empty() { tx.wake_all(output_signal(id)) }
   outbox.add(event)
@@ -108,7 +167,11 @@ fn Bus.tell(edit self, edit tx: Tx, id: ClientId, take event: Event) {
 // command routed to it, and nothing after its `bye`.
 fn Bus.respond(edit self, edit tx: Tx, id: ClientId, take response: Event) {
   @tell(edit tx, id, response)
-  for slow in replace(edit @too_slow, Set()) { @dismiss(edit tx, slow, :too_slow) }
+  for slow in replace(edit @too_slow, Set()) {
+    invariant only_adds_output(old @clients, @clients)
+
+    @dismiss(edit tx, slow, :too_slow)
+  }
 }
 
 // Whether it's time to call `take_output`. A laggard has to, since that's how it catches up.
@@ -118,6 +181,10 @@ pub fn Bus.has_output(self, id: ClientId) -> Bool {
 }
 
 pub fn Bus.take_output(edit self, id: ClientId, now: MonotonicTime) -> Batch {
+  claim waiting(old @clients, id).is_prefix_of(result.events + waiting(@clients, id))
+  claim if result.events.is_empty() or result.is_last { waiting(@clients, id).is_empty() }
+  claim keeps_other_output(old @clients, @clients, id)
+
   @close_questions(id, now)
   edit client = @clients.at_to_edit(id)
   size_before = client.outbox.size
@@ -159,6 +226,15 @@ pub fn Bus.remedies(self) -> List<(ClientId, Remedy)> {
 
 // Does nothing if the client has caught up or gone since the remedy was listed.
 pub fn Bus.apply(edit self, edit tx: Tx, id: ClientId, remedy: Remedy) {
+  // Only a laggard loses anything, and it's taken off the bus and told so.
+  claim if (old @laggards).has(id) {
+    not is_present(@clients, id) and waiting(@clients, id) == [Event.bye(:too_slow)]
+  } else {
+    identical(self, old self)
+  }
+
+  claim keeps_other_output(old @clients, @clients, id)
+
   if not @laggards.has(id) { return }
   @dismiss(edit tx, id, none)
   edit outbox = @clients.at_to_edit(id).outbox
@@ -196,8 +272,37 @@ fn Bus.carry_out(
   now: MonotonicTime,
   has_room: Bool,
 ) -> Event fails Refusal {
+  proved require is_present(@clients, id)
   claim if command is :ask(_, sent) {
     (succeeds and result is :unheard) == (old @subscriptions).nobody_wants(sent.subject)
+  }
+
+  claim if command is :publish(sent) and has_room {
+    succeeds and result is :sent(count) and any recipients: List<Recipient> {
+      recipients.size == count and is_delivered(old self, self, sent, none, recipients)
+    }
+  }
+
+  claim if command is :ask(_, sent) and succeeds and result is :asked(number, count) {
+    any recipients: List<Recipient> {
+      recipients.size == count and is_delivered(old self, self, sent, number, recipients)
+    }
+  }
+
+  claim if command is :ask(_, _)
+      and has_room
+      and (old @clients).at(id).deadlines.size() < @quotas.open_questions {
+    succeeds and result is :asked(_, _) | :unheard
+  }
+
+  claim if succeeds {
+    match command {
+      :subscribe(pattern) => @subscriptions.is_subscribed(id, pattern)
+      :unsubscribe(pattern) => not @subscriptions.is_subscribed(id, pattern)
+      :join(name, _) => @subscriptions.is_member(id, name)
+      :leave(name) => not @subscriptions.is_member(id, name)
+      else => true
+    }
   }
 
   if @shortage(id, command, has_room) is some(why) {
@@ -208,7 +313,7 @@ fn Bus.carry_out(
 
   match command {
     :ping => return :pong
-    :publish(sent) => return :sent(@publish(edit tx, sent))
+    :publish(sent) => return :sent(@deliver(edit tx, sent, none).size)
     :ask(timeout, sent) => return @ask(edit tx, id, sent, deadline: now + timeout)
     :reply(number, body) => @reply(edit tx, id, number, body, now)
     :subscribe(pattern) => @subscriptions.subscribe(id, pattern, @quotas.patterns)
@@ -239,11 +344,60 @@ fn Bus.shortage(self, id: ClientId, command: Command, has_room: Bool) -> Refusal
 
 // Messages
 
-// Returns the number of copies.
-fn Bus.publish(edit self, edit tx: Tx, sent: Frozen<Message>) -> Size {
+// Queues the copies of a message, or of the question with this number.
+fn Bus.deliver(
+  edit self,
+  edit tx: Tx,
+  sent: Frozen<Message>,
+  number: QuestionId?,
+) -> List<Recipient> {
+  claim is_delivered(old self, self, sent, number, result)
+  claim every each in result { is_present(old @clients, each.client) }
+  claim result.is_empty() == (old @subscriptions).nobody_wants(sent.subject)
+
   recipients = @subscriptions.route(sent.subject, sent.key)
-  for each in recipients { @tell(edit tx, each.client, :message(each.group, sent)) }
-  recipients.size
+  spec routed = @subscriptions
+  for at, each in recipients {
+    invariant identical(@subscriptions, routed)
+    invariant has_queued(old @clients, @clients, sent, number, recipients[..at])
+
+    @tell(edit tx, each.client, copy_of(sent, number, each.group))
+  }
+
+  recipients
+}
+
+fn copy_of(sent: Frozen<Message>, number: QuestionId?, group: Name?) -> Event {
+  if number is some(asked) { :question(asked, group, sent) } else { :message(group, sent) }
+}
+
+spec fn is_delivered(
+  before: Bus,
+  after: Bus,
+  sent: Frozen<Message>,
+  number: QuestionId?,
+  recipients: [Recipient],
+) -> Bool {
+  subscriptions.is_routed(
+    before.subscriptions, after.subscriptions, sent.subject, sent.key, recipients,
+  ) and has_queued(before.clients, after.clients, sent, number, recipients)
+}
+
+// Each client's own copies, and nothing else, have been added to the end of its outbox.
+spec fn has_queued(
+  before: Table<ClientId, Client>,
+  after: Table<ClientId, Client>,
+  sent: Frozen<Message>,
+  number: QuestionId?,
+  recipients: [Recipient],
+) -> Bool {
+  every id: ClientId {
+    own = recipients.filter(each => each.client == id)
+    identical(
+      waiting(after, id),
+      waiting(before, id) + own.map(each => copy_of(sent, number, each.group)),
+    )
+  }
 }
 
 // Questions
@@ -255,17 +409,19 @@ fn Bus.ask(
   sent: Frozen<Message>,
   deadline: MonotonicTime,
 ) -> Event {
-  recipients = @subscriptions.route(sent.subject, sent.key)
+  claim (result is :unheard) == (old @subscriptions).nobody_wants(sent.subject)
+  claim result is :unheard
+    or result is :asked(number, count) and any recipients: List<Recipient> {
+      recipients.size == count and is_delivered(old self, self, sent, number, recipients)
+    }
+
+  number = @last_question + 1
+  recipients = @deliver(edit tx, sent, number)
   if recipients.is_empty() { return :unheard }
 
-  @last_question += 1
-  number = @last_question
+  @last_question = number
   @questions.put(number, Question.new(id, deadline, recipients.map(each => each.client)))
   @clients.at_to_edit(id).deadlines.push((deadline, number))
-  for each in recipients {
-    @tell(edit tx, each.client, :question(number, each.group, sent))
-  }
-
   :asked(number, recipients.size)
 }
 
@@ -285,10 +441,19 @@ fn Bus.reply(
 // Closes a client's questions whose deadlines have come. This may happen late if the client is slow
 // to read, but a Question refuses late replies by itself.
 fn Bus.close_questions(edit self, id: ClientId, now: MonotonicTime) {
+  claim keeps_other_output(old @clients, @clients, id)
+
   edit client = @clients.at_to_edit(id)
   while client.deadlines.first() is some((deadline, number)) and deadline <= now {
+    invariant waiting(old @clients, id).is_prefix_of(client.outbox.waiting())
+    invariant client.is_leaving == (old @clients).at(id).is_leaving
+
     client.outbox.add(:closed(number, @questions.at(number).reply_count))
     @questions.remove(number)
     _ = client.deadlines.pop()
   }
+}
+
+fn forget_questions(edit deadlines: Deadlines, edit questions: Table<QuestionId, Question>) {
+  while deadlines.pop() is some((_, number)) { questions.remove(number) }
 }

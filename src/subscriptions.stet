@@ -65,7 +65,11 @@ spec fn keeps_group_patterns(before: Table<Name, Group>, after: Table<Name, Grou
   }
 }
 
-pub fn Subscriptions.new() -> Subscriptions { Subscriptions {} }
+pub fn Subscriptions.new() -> Subscriptions {
+  claim every id: Int { not result.includes(id) }
+
+  Subscriptions {}
+}
 
 fn Subscriber.visit_tables(edit self, edit visitor: Visitor) {
   claim every pattern: Pattern { @patterns.has(pattern) == (old @patterns).has(pattern) }
@@ -113,6 +117,11 @@ pub fn Subscriptions.is_subscribed(self, id: Int, pattern: Pattern) -> Bool {
 
 pub fn Subscriptions.is_member(self, id: Int, name: Name) -> Bool {
   lists_group(@subscribers, id, name)
+}
+
+// Whether a client has any subscription at all.
+pub spec fn Subscriptions.includes(self, id: Int) -> Bool {
+  (any pattern: Pattern { @is_subscribed(id, pattern) }) or any name: Name { @is_member(id, name) }
 }
 
 pub spec fn keeps_patterns(before: Subscriptions, after: Subscriptions) -> Bool {
