@@ -415,6 +415,10 @@ fn Bus.ask(
       recipients.size == count and is_delivered(old self, self, sent, number, recipients)
     }
 
+  claim if result is :asked(number, _) {
+    @questions.get(number) is some(asked) and asked.asker == id and asked.deadline == deadline
+  }
+
   number = @last_question + 1
   recipients = @deliver(edit tx, sent, number)
   if recipients.is_empty() { return :unheard }
@@ -433,6 +437,19 @@ fn Bus.reply(
   body: Frozen<Body>,
   now: MonotonicTime,
 ) fails Refusal {
+  claim succeeds
+    == ((old @questions).get(number) is some(asked)
+      and now < asked.deadline
+      and asked.replies_left(id) > 0)
+  claim if succeeds and (old @questions).get(number) is some(asked) {
+    identical(
+      waiting(@clients, asked.asker),
+      waiting(old @clients, asked.asker) + [Event.answer(number, body)],
+    ) and keeps_other_output(old @clients, @clients, asked.asker)
+  } else {
+    identical(@clients, old @clients)
+  }
+
   edit asked = @questions.get_to_edit(number) else fail :question_closed
   asked.accept_reply(id, now)
   @tell(edit tx, asked.asker, :answer(number, body))

@@ -286,6 +286,20 @@ test "replies that race the deadline reach the asker exactly if they were accept
   })
 }
 
+test "an asker that isn't reading still gets its answers and then the close, and none that's late" {
+  with_server(() => {
+    for name in ["prompt", "late"] { expect send(name, "sub q\n") == "ok\n" }
+    expect send("asker", "sub big\nask 2000 q -\n") == "ok\nasked 1 2\n"
+    expect send("shop", "pub {large_line(0)}") == "sent 1\n"
+    expect send("prompt", "reply 1 yes\n") == "question 1 - q -\nok\n"
+    wait(3s)
+    expect send("late", "reply 1 no\n") == "question 1 - q -\nerror question_closed\n"
+
+    seen = write_bytes_until("asker", "", 10s, reply => reply.bytes().contains("closed"))
+    expect seen.bytes() == "msg - {large_line(0)}answer 1 yes\nclosed 1 1\n"
+  })
+}
+
 // Slow clients
 
 fn large_line(n: Int) -> Text { "big - {n} {"x".repeat(max_body_size - 10)}\n" }

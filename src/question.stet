@@ -12,16 +12,32 @@ pub type Question {
 
 // `hearers` has a client's id once for each copy that it was sent.
 pub fn Question.new(asker: Int, deadline: MonotonicTime, hearers: [Int]) -> Question {
-  var question = Question { asker, deadline }
-  for id in hearers { question.unanswered.get_or_insert(id, 0) += 1 }
-  question
+  claim result.asker == asker and result.deadline == deadline and result.reply_count == 0
+  claim every id: Int { result.replies_left(id) == hearers.count_of(id) }
+
+  var unanswered = Table<Int, Size>()
+  for at, hearer in hearers {
+    invariant every id: Int { (unanswered.get(id) else 0) == hearers[..at].count_of(id) }
+
+    unanswered.get_or_insert(hearer, 0) += 1
+  }
+
+  Question { asker, deadline, unanswered }
 }
+
+pub spec fn Question.replies_left(self, id: Int) -> Int { @unanswered.get(id) else 0 }
 
 pub fn Question.visit_tables(edit self, edit visitor: Visitor) { @unanswered.visit(edit visitor) }
 
 // Counts a reply from a client, or fails if the reply mustn't reach the asker.
 pub fn Question.accept_reply(edit self, id: Int, now: MonotonicTime) fails Refusal {
   claim (fails :question_closed) == (now >= @deadline)
+  claim succeeds == (now < @deadline and (old self).replies_left(id) > 0)
+  claim every other: Int {
+    @replies_left(other)
+      == (old self).replies_left(other) - if succeeds and other == id { 1 } else { 0 }
+  }
+
   claim @deadline == old @deadline and @asker == old @asker
   claim @reply_count == old @reply_count + if succeeds { 1 } else { 0 }
 
