@@ -176,6 +176,8 @@ fn Bus.respond(edit self, edit tx: Tx, id: ClientId, take response: Event) {
 
 // Whether it's time to call `take_output`. A laggard has to, since that's how it catches up.
 pub fn Bus.has_output(self, id: ClientId) -> Bool {
+  claim result or waiting(@clients, id).is_empty()
+
   client = @clients.at(id)
   client.is_leaving or not client.outbox.is_empty() or @laggards.has(id)
 }

@@ -146,6 +146,14 @@ def a_publisher_that_reads_to_the_end_loses_nothing():
 
 
 def a_full_bus_refuses_work_until_clients_leave():
+    # This client's socket fills, but it catches up, so there's no reason to cut it off.
+    recovered = Client("sub recovered", has_small_window=True)
+    message = "- " + "r" * MAX_BODY
+    publisher = Client()
+    publisher.send(*["pub recovered " + message] * 8)
+    publisher.expect(*["sent 1"] * 8)
+    recovered.expect(*["msg - recovered " + message] * 8)
+
     hoarders, responses = [], set()
     while "error out_of_memory" not in responses:
         assert len(hoarders) < 50, "the bus never filled"
@@ -155,8 +163,8 @@ def a_full_bus_refuses_work_until_clients_leave():
         responses = {client.read() for _ in names}
         hoarders.append(client)
     assert responses <= {"ok", "error out_of_memory"}
-    client.send("ask 60000 nobody -")
-    client.expect("unheard")
+    recovered.send("ask 60000 nobody -")
+    recovered.expect("unheard")
 
     for client in hoarders:
         client.send("goodbye")
