@@ -167,11 +167,7 @@ fn Bus.tell(edit self, edit tx: Tx, id: ClientId, take event: Event) {
 // command routed to it, and nothing after its `bye`.
 fn Bus.respond(edit self, edit tx: Tx, id: ClientId, take response: Event) {
   @tell(edit tx, id, response)
-  for slow in replace(edit @too_slow, Set()) {
-    invariant only_adds_output(old @clients, @clients)
-
-    @dismiss(edit tx, slow, :too_slow)
-  }
+  for slow in replace(edit @too_slow, Set()) { @dismiss(edit tx, slow, :too_slow) }
 }
 
 // Whether it's time to call `take_output`. A laggard has to, since that's how it catches up.

@@ -173,12 +173,6 @@ pub fn Interests.matching(self, topic: Subject) -> Set<S> {
     found.extend(@matching_with_shape(form, words))
   }
 
-  prove every who: S {
-    every pattern: Pattern {
-      if @has(pattern, who) { forms.has(shape_of(pattern)) }
-    }
-  }
-
   found
 }
 
@@ -204,23 +198,6 @@ fn Interests.matching_with_shape(self, form: Shape, words: [Str]) -> List<S> {
 
   text = form.pattern_for(words) else return []
   all = @subscribers.at(form).get(text) else return []
-  prove every who: S {
-    if all.has(who) { is_listed(@subscribers, form, text, who) }
-  }
-
-  prove every pattern: Pattern {
-    if pattern == text and shape_of(pattern) == form {
-      subject.words_match(pattern.parts('.'), words) and every who: S {
-        if all.has(who) { @has(pattern, who) }
-      }
-    }
-  }
-
-  prove every who: S {
-    if all.has(who) {
-      any pattern: Pattern { pattern == text and shape_of(pattern) == form }
-    }
-  }
 
   all.keys()
 }

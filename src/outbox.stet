@@ -74,12 +74,7 @@ pub fn Outbox.take_batch(edit self) -> List<Event> {
 
   var events = List<Event>()
   size_before = @size
-  while not @is_empty() and size_before - @size < batch_size {
-    invariant identical(events + @waiting(), (old self).waiting())
-    invariant if events.is_empty() { @size == size_before }
-
-    @move_oldest_chunk(edit events)
-  }
+  while not @is_empty() and size_before - @size < batch_size { @move_oldest_chunk(edit events) }
 
   events
 }

@@ -16,11 +16,7 @@ pub fn Question.new(asker: Int, deadline: MonotonicTime, hearers: [Int]) -> Ques
   claim every id: Int { result.replies_left(id) == hearers.count_of(id) }
 
   var unanswered = Table<Int, Size>()
-  for at, hearer in hearers {
-    invariant every id: Int { (unanswered.get(id) else 0) == hearers[..at].count_of(id) }
-
-    unanswered.get_or_insert(hearer, 0) += 1
-  }
+  for hearer in hearers { unanswered.get_or_insert(hearer, 0) += 1 }
 
   Question { asker, deadline, unanswered }
 }

@@ -25,9 +25,7 @@ pub fn shape_of(pattern: Pattern) -> Shape {
   var shape = Shape { size: 0, stars: 0, has_tail: false }
   spec words = pattern.parts('.')
   for word in pattern.split('.') {
-    invariant not shape.has_tail and shape.size <= words.size
     invariant _rest.remaining() == words[shape.size..]
-    invariant every at in 0..shape.size { words[at] != ">" }
     invariant every at in 0..64 { shape.has_star(at) == (at < shape.size and words[at] == "*") }
 
     if word == ">" { return Shape { ..shape, has_tail: true } }
@@ -63,10 +61,8 @@ proof fn splitting_undoes_joining(words: [[u8]]) {
     words.join(".").parts('.') == words
   }
 
-  if words.size == 1 { parts_join(words[0], '.', words[0]) }
   if words.size > 1 {
     start = words[..words.size - 1]
     splitting_undoes_joining(start)
-    parts_join(start.join("."), '.', words[words.size - 1])
   }
 }

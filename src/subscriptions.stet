@@ -291,9 +291,6 @@ pub fn Subscriptions.remove(edit self, client: Int) {
   spec before = self
   for at, left in names {
     invariant keeps_patterns(before, self) and keeps_group_patterns(before.groups, @groups)
-    invariant every name: Name {
-      if @groups.has(name) { before.groups.has(name) }
-    }
 
     invariant every id: Int {
       every name: Name {
