@@ -40,7 +40,7 @@ pub type Bus {
   questions: Table<QuestionId, Question> = Table(),
   last_client: ClientId = 0,
   last_question: QuestionId = 0,
-  too_slow: Set<ClientId> = Set(),  // whose outboxes the current command has filled
+  too_slow: KeyQueue<ClientId> = KeyQueue(),  // whose outboxes the last command filled
   // Clients whose sockets have filled, and that haven't caught up since.
   laggards: KeyQueue<ClientId> = KeyQueue(),
 }
@@ -99,6 +99,7 @@ fn Bus.visit_tables(edit self, edit visitor: Visitor) {
   visit_clients(edit @clients, edit visitor)
   @subscriptions.visit_tables(edit visitor)
   @questions.visit_with_rows(edit visitor, Question.visit_tables)
+  @too_slow.visit(edit visitor)
   @laggards.visit(edit visitor)
 }
 
@@ -140,6 +141,7 @@ pub fn Bus.disconnect(edit self, edit tx: Tx, id: ClientId) {
 
   if not @clients.has(id) { return }
   @dismiss(edit tx, id, none)
+  @too_slow.remove(id)
   @laggards.remove(id)
   @clients.remove(id)
 }
@@ -160,14 +162,16 @@ fn Bus.tell(edit self, edit tx: Tx, id: ClientId, take event: Event) {
   edit outbox = @clients.at_to_edit(id).outbox
   if outbox.is_empty() { tx.wake_all(output_signal(id)) }
   outbox.add(event)
-  if outbox.size > @quotas.outbox_size { @too_slow.add(id) }
+  if outbox.size > @quotas.outbox_size { @too_slow.push_back(id) }
 }
 
-// Ends a command. Slow clients are only dismissed now, so that each gets every copy that the
-// command routed to it, and nothing after its `bye`.
-fn Bus.respond(edit self, edit tx: Tx, id: ClientId, take response: Event) {
-  @tell(edit tx, id, response)
-  for slow in replace(edit @too_slow, Set()) { @dismiss(edit tx, slow, :too_slow) }
+pub fn Bus.has_slow_client(self) -> Bool { not @too_slow.is_empty() }
+
+// After each command, call this for as long as `has_slow_client`. So each gets every copy that the
+// command routed to it, and nothing after its `bye`. It takes one at a time, since there may only
+// be memory for one client's removal in a change.
+pub fn Bus.dismiss_slow_client(edit self, edit tx: Tx) {
+  if @too_slow.pop_front() is some(id) { @dismiss(edit tx, id, :too_slow) }
 }
 
 // Whether it's time to call `take_output`. A laggard has to, since that's how it catches up.
@@ -255,11 +259,11 @@ pub fn Bus.run(
 ) fails Refusal {
   if @clients.at(id).is_leaving { return }
   response = @carry_out(edit tx, id, command, now, has_room)
-  @respond(edit tx, id, response)
+  @tell(edit tx, id, response)
 }
 
 pub fn Bus.refuse(edit self, edit tx: Tx, id: ClientId, why: Refusal) {
-  if not @clients.at(id).is_leaving { @respond(edit tx, id, :error(why)) }
+  if not @clients.at(id).is_leaving { @tell(edit tx, id, :error(why)) }
 }
 
 fn Bus.carry_out(

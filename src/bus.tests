@@ -7,6 +7,7 @@ fn Bus.run_line(edit self, id: ClientId, line: Str, now: MonotonicTime, has_room
   var tx = Tx.for_test()
   request = command.parse(line) catch e { panic("the test has a bad line") }
   @run(edit tx, id, request, now, has_room) catch why { @refuse(edit tx, id, why) }
+  while @has_slow_client() { @dismiss_slow_client(edit tx) }
 }
 
 fn line_of(sent: Event) -> Text { "{sent.head()} {sent.body()}".trim_end() }

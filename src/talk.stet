@@ -3,11 +3,11 @@
 // A single task would stop reading whenever a write had to wait. A worker with a backlog then
 // couldn't report its progress, and once it blocked on a write too, each would wait for the other.
 import net
-import shared_state
+import shared_state { Tx }
 import tasks
 import server/config
 import server/listener { EndReason }
-import ./bus { ClientId, Shared }
+import ./bus { Bus, ClientId, Shared }
 import ./command { NotACommand, max_line_size }
 import ./event { Event, Farewell, Refusal }
 
@@ -66,7 +66,7 @@ fn loop_over_commands(edit connection: listener.Connection, id: ClientId) -> Far
       match e {
         // This ends the connection, since the client may be speaking some other protocol.
         NotACommand(_) => return :bad_command
-        Refusal(why) => shared_state.change(Shared, (state, tx) => state.refuse(edit tx, id, why))
+        Refusal(why) => respond((edit state, edit tx) => state.refuse(edit tx, id, why))
       }
     }
   }
@@ -75,9 +75,24 @@ fn loop_over_commands(edit connection: listener.Connection, id: ClientId) -> Far
 fn run_line(id: ClientId, line: [u8]) fails NotACommand | Refusal {
   has_room = make_room()  // Any line takes some, if only for its response.
   request = command.parse(line)
-  shared_state.change(Shared, (state, tx) => {
-    state.run(edit tx, id, request, Clock.monotonic(), has_room)
+  now = Clock.monotonic()
+  respond((edit state, edit tx) => state.run(edit tx, id, request, now, has_room))
+}
+
+// Makes a command's change, and dismisses the clients that it made too slow. This never waits, so
+// no other command comes in between.
+fn respond<E>(change: pure fn(edit Bus, edit Tx) fails E) fails E {
+  var has_slow_client = shared_state.change(Shared, (state, tx) => {
+    change(edit state, edit tx)
+    state.has_slow_client()
   })
+
+  while has_slow_client {
+    has_slow_client = shared_state.change(Shared, (state, tx) => {
+      state.dismiss_slow_client(edit tx)
+      state.has_slow_client()
+    })
+  }
 }
 
 // Cuts off laggards for as long as memory is short. Returns false if that isn't enough.

@@ -256,10 +256,24 @@ def clients_that_leave_their_responses_unread_are_cut_off():
         expect_service(healthy)
 
 
+# There isn't the memory to remove all of these clients' patterns in one change.
+def large_clients_that_become_too_slow_together_are_all_dismissed():
+    slow = [Client("sub all", has_small_window=True) for _ in range(15)]
+    for at, client in enumerate(slow):
+        names = [f"{at:02}-{n:04}" + ".wwwwwww" * 31 for n in range(9_999)]
+        client.send(*(f"join {name} {name}" for name in names))
+        client.expect(*["ok"] * len(names))
+
+    publisher = Client()
+    for response in ["sent 15"] * 33 + ["sent 0"]:
+        publisher.send("pub all - " + "a" * MAX_BODY)
+        publisher.expect(response)
+
+
 @contextlib.contextmanager
-def new_server():
+def new_server(memory="128M"):
     command = [os.environ["PROGRAM"], "--listen", f"127.0.0.1:{PORT}"]
-    server = subprocess.Popen(command, stdout=subprocess.PIPE, env={**os.environ, "STET_MEMORY": "128M"})
+    server = subprocess.Popen(command, stdout=subprocess.PIPE, env={**os.environ, "STET_MEMORY": memory})
     try:
         assert server.stdout.readline().startswith(b"listening on")
         yield server
@@ -299,6 +313,9 @@ def main():
     ]:
         with new_server():
             run(check)
+
+    with new_server(memory="512M"):
+        run(large_clients_that_become_too_slow_together_are_all_dismissed)
 
 
 main()
