@@ -370,6 +370,13 @@ fn Bus.deliver(
 }
 
 fn copy_of(sent: Frozen<Message>, number: QuestionId?, group: Name?) -> Event {
+  // The claims of `deliver` use this too, so they wouldn't notice a slip here.
+  claim match result {
+    :message(via, carried) => number is none and via == group and carried == sent
+    :question(asked, via, carried) => number == asked and via == group and carried == sent
+    else => false
+  }
+
   if number is some(asked) { :question(asked, group, sent) } else { :message(group, sent) }
 }
 

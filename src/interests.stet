@@ -6,11 +6,12 @@
 import shared_state { Table, Visitor }
 import ./key_set { KeySet, has_no_rows, keys_of }
 import ./shape { Shape, shape_of }
-import ./subject { Pattern, Subject, matches }
+import ./subject { Pattern, Subject, matches, words_match }
 
 pub type Interests<S: Key + Copy + Owned> {
   subscribers: Table<Shape, Table<Text, KeySet<S>>> = Table(),  // by shape, and then by pattern
 }
+  // Only patterns are listed, each under its own shape.
   claim every form: Shape {
     every text: Text {
       every who: S {
@@ -176,12 +177,13 @@ pub fn Interests.matching(self, topic: Subject) -> Set<S> {
   found
 }
 
+// The same for the patterns of one shape, given the subject's words.
 fn Interests.matching_with_shape(self, form: Shape, words: [Str]) -> List<S> {
   proved require words.size > 0, every word in words { not word.has('.') }
   claim every who: S {
     if result.has(who) {
       any pattern: Pattern {
-        @has(pattern, who) and subject.words_match(pattern.parts('.'), words)
+        @has(pattern, who) and words_match(pattern.parts('.'), words)
       }
     }
   }
@@ -190,7 +192,7 @@ fn Interests.matching_with_shape(self, form: Shape, words: [Str]) -> List<S> {
     every pattern: Pattern {
       if @has(pattern, who)
           and shape_of(pattern) == form
-          and subject.words_match(pattern.parts('.'), words) {
+          and words_match(pattern.parts('.'), words) {
         result.has(who)
       }
     }
@@ -198,6 +200,5 @@ fn Interests.matching_with_shape(self, form: Shape, words: [Str]) -> List<S> {
 
   text = form.pattern_for(words) else return []
   all = @subscribers.at(form).get(text) else return []
-
   all.keys()
 }

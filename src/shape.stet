@@ -1,5 +1,5 @@
 // Where a pattern has its wildcards. Only one pattern of each shape can match a subject.
-import ./subject { Pattern, Subject, matches }
+import ./subject { Pattern, words_match }
 
 pub data Shape {
   size: Size,      // how many words it has, not counting a `>`
@@ -40,7 +40,7 @@ pub fn shape_of(pattern: Pattern) -> Shape {
 pub fn Shape.pattern_for(self, words: [Str]) -> Text? {
   claim every pattern: Pattern {
     if @describes(pattern) and words.size > 0 and every word in words { not word.has('.') } {
-      (result == pattern) == subject.words_match(pattern.parts('.'), words)
+      (result == pattern) == words_match(pattern.parts('.'), words)
     }
   }
 
