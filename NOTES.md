@@ -5,6 +5,7 @@
 - **Should a message go to another member if its worker dies?** The spec says exactly one copy, and a second try could make two. So nothing is sent again, and what a worker hadn't finished is lost with it.
 - **May the members of one group listen to different subjects?** Then one key, used on two subjects, couldn't always stay with one member. So a group's first member sets its subjects, and a member that asks for others is refused.
 - **What about a subscriber that can't keep up?** Reaching it with everything would take unlimited memory, or make all publishers wait for it. So one that falls far behind is disconnected, and is told why. When memory is short, that may be any client whose socket is full, and it then loses its backlog. One that's stuck in the middle of a line can't be told, so it may be reset.
+- **Should subscriptions be able to fill the bus?** The quotas are for each client, so a few that use all of theirs can fill a small bus with patterns or open questions. They aren't slow, so they aren't cut off, and everyone gets `out_of_memory` until they give some up.
 - **Who may connect?** The spec has no accounts, so anyone who can reach the port may do everything.
 
 ## Rules that must always hold
@@ -18,7 +19,7 @@
 
 ## Other rules that a user would notice
 - A connection gets one lone copy of a message however many of its patterns match, and one more for each group that chooses it. That includes its own messages.
-- Repeating a `sub` or a `join` is accepted, and changes nothing.
+- Repeating a `sub` or a `join` is accepted, unless the bus is full, and changes nothing.
 - Nothing is kept for later. A message that nobody subscribes to gets `sent 0` and is gone, and a group ends when its last member leaves.
 - `sent` counts the copies that were queued, and doesn't say that they've arrived. A connection that ends loses the rest of its queue, unless the client is still reading and memory isn't short.
 - Burden is counted for each group separately. A member starts at zero, even if it has been in the group before, and a `reply` doesn't stand for an `ack`.

@@ -70,7 +70,7 @@ A command that's refused changes nothing, and its response is `error REASON`:
 | `not_subscribed`, `not_a_member`, `nothing_to_ack` | There's nothing to end or to acknowledge. |
 | `patterns_differ` | The group exists, and has other patterns. |
 | `question_closed`, `not_asked`, `already_replied` | The question isn't open, or you have no copy of it left to reply to. |
-| `over_quota`, `out_of_memory` | You, or the whole bus, can't hold any more for now. |
+| `over_quota`, `out_of_memory` | You, or the whole bus, can't hold any more for now. A question that nobody subscribes to still gets `unheard`. |
 
 ## Limits
 | What | Limit |
@@ -85,16 +85,21 @@ A command that's refused changes nothing, and its response is `error REASON`:
 | A client that stops reading, or stops in the middle of a line | Dropped after 60 seconds |
 
 ## What's proved, and what's only tested
-Proved, for every input:
-- Once a message's subscribers have been found, one copy is allotted to each lone subscriber and one to each group, and there are no others. A question that isn't refused is unheard exactly when none are found.
-- A group always has a member, and chooses one of its members for each message. With no key, no member is less burdened than that one.
-- A group chooses the same member for a key whenever it has the same members, whatever their burdens. A key only moves if its member has left or a new member takes it.
-- Choosing a member adds one to its burden, and an acknowledgment takes one off. Neither changes the membership, or anyone else's burden.
-- An open question refuses a reply as too late exactly from its deadline on.
+The proofs begin at a command that has been parsed, and end at the clients' outboxes. They're about calls that return, so they don't rule out a panic, which would undo that command and end its connection. They assume the claims of Stet's libraries.
+
+Proved, for every state of the bus:
+- **Who gets a message.** A `pub`, or an `ask` that's accepted, queues one copy for each client with a lone pattern that matches, one for a member of each group with a pattern that matches, and no others. Matching is defined word by word, apart from the lookup that the bus uses. `sent` and `asked` count those copies.
+- **Which member.** With no key, no member is less burdened than the one that gets the copy. With a key, it's that key's holder, which is the same whenever the group has the same members. A key only moves if its member has left or a new member takes it.
+- **Burdens.** A copy adds one to its member's burden, and an accepted `ack` takes one off. Neither changes any other burden, or any membership.
+- **Unheard questions.** A question is unheard exactly when no client's or group's pattern matches, even if its asker is at its quota or the bus is full. With memory to spare, a `pub` is never refused, and nor is an `ask` that's within its quota.
+- **Coming and going.** The index of patterns, the groups and each client's own lists always agree. Subscribing, joining and leaving change just the subscription that they name. A client that has left has none, so it gets no more copies, and a new client starts with none.
+- **Order and loss.** An outbox gives back what was put in it, once each and in order. Nothing else takes anything out, except the end of the connection, or cutting off a client that's marked as behind. That one is left with `bye too_slow` as its last line.
+- **Replies.** One is accepted exactly if its question is open, its deadline hasn't come, and the replier has a reply left. It's then queued for the asker alone, and uses up one of the replier's.
 
 Only tested:
-- Finding the subscribers that match a subject, keeping the groups up to date as clients come and go, queuing each copy for the right client, who may reply, and closing questions. These are compared with a plain model, on random steps.
-- Reading and writing lines, the order of messages, racing clients, slow clients and shutdown, on a simulated network.
-- The largest sizes, floods and running out of memory, on the built program.
+- That a client has as many replies as it got copies, closing questions, counting toward the quotas, each command's one response, and dismissing a client at its limit of waiting output. All the commands are compared with a plain model, on random steps that include slow clients and a full bus.
+- That members which tie take turns, that keys are spread evenly, and the order in which slow clients are cut off, on examples.
+- Parsing and writing lines, waking the writer, racing clients, stalled clients and shutdown, on examples and a simulated network.
+- That slow clients don't hold up the others. Telling that a client is behind and freeing its memory are tested on the built program, as are the largest sizes, floods and clients that close early.
 
 Sizes and the form of each field are checked as a line is read.
