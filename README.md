@@ -97,7 +97,7 @@ Proved, for every state of the bus:
 - **Replies.** One is accepted exactly if its question is open, its deadline hasn't come, and the replier has a reply left. It's then queued for the asker alone, and uses up one of the replier's.
 
 Only tested:
-- That a client has as many replies as it got copies, closing questions, counting toward the quotas, each command's one response, and dismissing a client at its limit of waiting output. All the commands are compared with a plain model, on random steps that include slow clients and a full bus.
+- That `ack` and `reply` reach the proved code with the right fields, that no command changes another client's subscriptions on the side, that a client has as many replies as it got copies, closing questions, counting toward the quotas, each command's one response, and dismissing a client at its limit of waiting output. All the commands are compared with a plain model, on random steps that include slow clients and a full bus.
 - That members which tie take turns, that keys are spread evenly, and the order in which slow clients are cut off, on examples.
 - Parsing and writing lines, waking the writer, racing clients, stalled clients and shutdown, on examples and a simulated network.
 - That slow clients don't hold up the others. Telling that a client is behind and freeing its memory are tested on the built program, as are the largest sizes, floods and clients that close early.

@@ -459,6 +459,10 @@ fn Bus.reply(
     identical(@clients, old @clients)
   }
 
+  claim if succeeds and (old @questions).get(number) is some(was) {
+    @questions.get(number) is some(asked) and asked.replies_left(id) == was.replies_left(id) - 1
+  }
+
   edit asked = @questions.get_to_edit(number) else fail :question_closed
   asked.accept_reply(id, now)
   @tell(edit tx, asked.asker, :answer(number, body))
