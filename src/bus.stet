@@ -358,9 +358,7 @@ fn Bus.deliver(
   claim result.is_empty() == (old @subscriptions).nobody_wants(sent.subject)
 
   recipients = @subscriptions.route(sent.subject, sent.key)
-  spec routed = @subscriptions
   for at, each in recipients {
-    invariant identical(@subscriptions, routed)
     invariant has_queued(old @clients, @clients, sent, number, recipients[..at])
 
     @tell(edit tx, each.client, copy_of(sent, number, each.group))
