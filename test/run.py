@@ -20,9 +20,15 @@ class Client:
             self.socket.setsockopt(socket.IPPROTO_TCP, socket.TCP_MAXSEG, 1024)
         self.socket.connect(("127.0.0.1", PORT))
         self.lines = self.socket.makefile("rb")
-        for command in commands:
-            self.send(command)
-            self.expect("ok")
+        self.do(*commands)
+
+    # Runs commands that have to succeed, a few at a time. If thousands of short responses overflow
+    # a small window, the client's system drops packets, and TCP can stall in both directions.
+    def do(self, *commands):
+        for start in range(0, len(commands), 100):
+            some = commands[start : start + 100]
+            self.send(*some)
+            self.expect(*["ok"] * len(some))
 
     def send(self, *lines):
         self.socket.sendall("".join(line + "\n" for line in lines).encode())
@@ -261,8 +267,7 @@ def large_clients_that_become_too_slow_together_are_all_dismissed():
     slow = [Client("sub all", has_small_window=True) for _ in range(15)]
     for at, client in enumerate(slow):
         names = [f"{at:02}-{n:04}" + ".wwwwwww" * 31 for n in range(9_999)]
-        client.send(*(f"join {name} {name}" for name in names))
-        client.expect(*["ok"] * len(names))
+        client.do(*(f"join {name} {name}" for name in names))
 
     publisher = Client()
     for response in ["sent 15"] * 33 + ["sent 0"]:
