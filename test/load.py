@@ -6,7 +6,7 @@ import os
 import selectors
 import socket
 
-from harness import Client, new_server, run
+from harness import MAX_BODY, Client, new_server, run
 
 
 # Runs this script and its server on one core, so a busy machine can't hold up just the reader.
@@ -64,13 +64,16 @@ def expect_reader_to_get_a_flood(publisher_count, body_size, group_count=0):
     reader.expect("pong")
 
 
-def an_auditor_that_keeps_up_outlasts_many_publishers():
-    with one_core(), new_server(memory="1G"):
-        expect_reader_to_get_a_flood(16, 1000)
+def a_reader_that_keeps_up_outlasts_any_flood():
+    for publisher_count in [1, 16, 64]:
+        for body_size, group_count in [(100, 30), (1000, 0), (1000, 7), (30_000, 0), (MAX_BODY, 0)]:
+            print(f"{publisher_count} publishers, {body_size} bytes, {group_count} groups")
+            with one_core(), new_server(memory="1G"):
+                expect_reader_to_get_a_flood(publisher_count, body_size, group_count)
 
 
 def main():
-    run(an_auditor_that_keeps_up_outlasts_many_publishers)
+    run(a_reader_that_keeps_up_outlasts_any_flood)
 
 
 main()
