@@ -4,10 +4,11 @@
 
 import cli
 import net
+import semaphore { Semaphore }
 import tasks
 import server/listener
 import ./bus { Shared }
-import ./talk
+import ./talk { Turns }
 
 data Options is cli.Cli {
   listen: net.Address,  // where clients connect
@@ -16,7 +17,7 @@ data Options is cli.Cli {
 // The exit code is 2 for a bad option, and 1 for any other failure.
 fn main() {
   Options { listen: address } = cli.read<Options>("bus")
-  with Shared = bus.new() {
+  with Shared = bus.new(), Turns = Semaphore.new(1) {
     has_listened = listener.serve(
       address.host,
       address.port,

@@ -3,6 +3,7 @@
 // A single task would stop reading whenever a write had to wait. A worker with a backlog then
 // couldn't report its progress, and once it blocked on a write too, each would wait for the other.
 import net
+import semaphore { Semaphore }
 import shared_state { Tx }
 import tasks
 import server/config
@@ -32,6 +33,13 @@ pub const options: listener.Options = listener.Options {
   limits: tasks.Limits { cpu: :per_slice(10s) },
 }
 
+// Connections take turns to run their commands, and the writers run between turns. Otherwise each
+// writer would get no more time than each publisher, and enough of those would bury its client.
+pub shared port Turns = Semaphore
+
+// How many bytes of commands a turn is good for. One line may be longer.
+const turn_size = 16 << 10
+
 // However the connection ends, even in a panic, its Session is dropped, and that runs the cleanup.
 unique type Session { id: ClientId } cleanup disconnect(id)
 
@@ -59,9 +67,16 @@ fn read_commands(edit connection: listener.Connection, id: ClientId) {
 }
 
 fn loop_over_commands(edit connection: listener.Connection, id: ClientId) -> Farewell? {
+  var turn_left = turn_size
   loop {
     connection.mark_idle()
     line = connection.read_line(max_line_size)
+    if line.size > turn_left {
+      wait_for_turn()
+      turn_left = turn_size
+    }
+
+    turn_left -= line.size
     run_line(id, line) catch e {
       match e {
         // This ends the connection, since the client may be speaking some other protocol.
@@ -70,6 +85,11 @@ fn loop_over_commands(edit connection: listener.Connection, id: ClientId) -> Far
       }
     }
   }
+}
+
+// Once it's canceled this doesn't wait, since the commands that have arrived still have to be run.
+fn wait_for_turn() {
+  semaphore.with_permit(Turns, () => { _ = tasks.sleep(0s) }) catch _ {}
 }
 
 fn run_line(id: ClientId, line: [u8]) fails NotACommand | Refusal {
@@ -117,12 +137,13 @@ table farewell_for(reason: EndReason) -> Farewell? {
 }
 
 // Sends the client's events as they come, until it has been dismissed and sent the last of them.
+// It only lets other tasks run once the outbox is empty or the socket is full, so that a backlog is
+// never the server's doing. Nothing is added meanwhile, so that's at most one outbox's worth.
 fn write_events(socket: net.ConnId, id: ClientId) fails EndReason {
   loop {
     batch = shared_state.change(Shared, (state, _) => state.take_output(id, Clock.monotonic()))
     write_lines(socket, id, batch.events)
     if batch.is_last { return Net.shutdown(socket) }
-    _ = tasks.yield_now()  // A write only waits if the socket is full.
 
     timeout = if batch.next_deadline is some(due) { due - Clock.monotonic() } else { forever }
     _ = bus.output_signal(id).wait_until(timeout, () => has_output(id))
