@@ -5,6 +5,7 @@ import math
 import os
 import selectors
 import socket
+import time
 
 from harness import MAX_BODY, Client, new_server, run
 
@@ -72,8 +73,34 @@ def a_reader_that_keeps_up_outlasts_any_flood():
                 expect_reader_to_get_a_flood(publisher_count, body_size, group_count)
 
 
+# Each number puts the stars in different places.
+def starry(number, word_count=32):
+    return ".".join("*" if number >> at & 1 else "z" for at in range(word_count - 1)) + ".z"
+
+
+# The best of several tries, since other work on the machine can only add to it.
+def time_to_publish(publisher, subject):
+    times = []
+    for _ in range(5):
+        start = time.monotonic()
+        publisher.send(*[f"pub {subject} -"] * 1000)
+        publisher.expect(*["sent 0"] * 1000)
+        times.append(time.monotonic() - start)
+    return min(times)
+
+
+def patterns_with_many_shapes_dont_slow_other_subjects():
+    with new_server(memory="1G"):
+        publisher = Client()
+        usual = time_to_publish(publisher, "orders.new")
+        others = [Client(*(f"sub {starry(n * 8 + at)}" for n in range(10_000))) for at in range(8)]
+        slowdown = time_to_publish(publisher, "orders.new") / usual
+        assert slowdown < 20, f"{len(others)} clients made it {slowdown:.0f} times slower"
+
+
 def main():
     run(a_reader_that_keeps_up_outlasts_any_flood)
+    run(patterns_with_many_shapes_dont_slow_other_subjects)
 
 
 main()
