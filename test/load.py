@@ -89,18 +89,30 @@ def time_to_publish(publisher, subject):
     return min(times)
 
 
-def patterns_with_many_shapes_dont_slow_other_subjects():
+def expect_no_slowdown_from(command_for):
+    subjects = ["orders", "orders.new", "orders.eu.paid.card"]
     with new_server(memory="1G"):
         publisher = Client()
-        usual = time_to_publish(publisher, "orders.new")
-        others = [Client(*(f"sub {starry(n * 8 + at)}" for n in range(10_000))) for at in range(8)]
-        slowdown = time_to_publish(publisher, "orders.new") / usual
-        assert slowdown < 20, f"{len(others)} clients made it {slowdown:.0f} times slower"
+        usual = [time_to_publish(publisher, subject) for subject in subjects]
+        others = [Client(*(command_for(n * 4 + at) for n in range(10_000))) for at in range(4)]
+        for subject, before in zip(subjects, usual):
+            slowdown = time_to_publish(publisher, subject) / before
+            assert slowdown < 20, f"{len(others)} clients made {subject} {slowdown:.0f} times slower"
+
+
+def subscriptions_dont_slow_the_subjects_that_they_dont_match():
+    for pattern_for in [
+        lambda n: f"orders.{n}.*",
+        lambda n: starry(n),
+        lambda n: starry(n, word_count=2 + n % 30) + f"{n}.>",
+    ]:
+        expect_no_slowdown_from(lambda n: f"sub {pattern_for(n)}")
+        expect_no_slowdown_from(lambda n: f"join g{n} {pattern_for(n)}")
 
 
 def main():
     run(a_reader_that_keeps_up_outlasts_any_flood)
-    run(patterns_with_many_shapes_dont_slow_other_subjects)
+    run(subscriptions_dont_slow_the_subjects_that_they_dont_match)
 
 
 main()
