@@ -1,12 +1,13 @@
 // Who wants which subjects.
 //
 // Only one pattern of each shape can match a subject. So finding a subject's subscribers takes one
-// lookup for each shape that's in use, however many patterns there are. A tree of words would do
-// too, but with a row for each word it's too costly to remove a large client in one change.
+// lookup for each shape that's in use, or for each that could fit the subject if those are fewer. A
+// tree of words would do too, but with a row for each word it's too costly to remove a large client
+// in one change.
 import shared_state { Table, Visitor }
 import ./key_set { KeySet, has_no_rows, keys_of }
 import ./shape { Shape, shape_of }
-import ./subject { Pattern, Subject, matches, words_match }
+import ./subject { Pattern, Subject, matches, max_words, words_match }
 
 pub type Interests<S: Key + Copy + Owned> {
   subscribers: Table<Shape, Table<Text, KeySet<S>>> = Table(),  // by shape, and then by pattern
@@ -155,7 +156,7 @@ pub fn Interests.matching(self, topic: Subject) -> Set<S> {
 
   words = topic.split('.').list()
   var found = Set<S>()
-  forms = keys_of(@subscribers)
+  forms = @shapes_to_try(words.size)
   for at, form in forms {
     invariant every who: S {
       if found.has(who) {
@@ -177,7 +178,19 @@ pub fn Interests.matching(self, topic: Subject) -> Set<S> {
   found
 }
 
-// The same for the patterns of one shape, given the subject's words.
+// A client can bring thousands of shapes into use, but few of them can fit a short subject.
+fn Interests.shapes_to_try(self, word_count: Size) -> List<Shape> {
+  require word_count <= max_words
+  claim every pattern: Pattern {
+    form = shape_of(pattern)
+    if @subscribers.has(form) and form.fits(word_count) { result.has(form) }
+  }
+
+  if @subscribers.size() < 2 << word_count { return keys_of(@subscribers) }
+  shape.all_that_fit(word_count)
+}
+
+// Does what `matching` does for the patterns of one shape, given the subject's words.
 fn Interests.matching_with_shape(self, form: Shape, words: [Str]) -> List<S> {
   proved require words.size > 0, every word in words { not word.has('.') }
   claim every who: S {
@@ -198,7 +211,8 @@ fn Interests.matching_with_shape(self, form: Shape, words: [Str]) -> List<S> {
     }
   }
 
+  patterns = @subscribers.get(form) else return []
   text = form.pattern_for(words) else return []
-  all = @subscribers.at(form).get(text) else return []
+  all = patterns.get(text) else return []
   all.keys()
 }
