@@ -110,9 +110,21 @@ def subscriptions_dont_slow_the_subjects_that_they_dont_match():
         expect_no_slowdown_from(lambda n: f"join g{n} {pattern_for(n)}")
 
 
+def a_message_with_too_many_copies_doesnt_end_its_publisher():
+    with new_server():
+        workers = [
+            Client(*(f"join {at}-{n}{'w' * 240} wide" for n in range(10_000))) for at in range(4)
+        ]
+        publisher = Client()
+        publisher.send("pub wide -", "ping")
+        assert publisher.read() in [f"sent {len(workers) * 10_000}", "error out_of_memory"]
+        publisher.expect("pong")
+
+
 def main():
     run(a_reader_that_keeps_up_outlasts_any_flood)
     run(subscriptions_dont_slow_the_subjects_that_they_dont_match)
+    run(a_message_with_too_many_copies_doesnt_end_its_publisher)
 
 
 main()
