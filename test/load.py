@@ -110,21 +110,42 @@ def subscriptions_dont_slow_the_subjects_that_they_dont_match():
         expect_no_slowdown_from(lambda n: f"join g{n} {pattern_for(n)}")
 
 
-def a_message_with_too_many_copies_doesnt_end_its_publisher():
+# Adds groups that share a subject until the bus is full, and sends to them all along the way.
+def expect_all_copies_or_none(verb, name_size):
     with new_server():
-        workers = [
-            Client(*(f"join {at}-{n}{'w' * 240} wide" for n in range(10_000))) for at in range(4)
-        ]
-        publisher = Client()
-        publisher.send("pub wide -", "ping")
-        assert publisher.read() in [f"sent {len(workers) * 10_000}", "error out_of_memory"]
-        publisher.expect("pong")
+        publisher, workers, outcomes = Client(), [], []
+        while True:
+            worker, at = Client(), len(workers)
+            names = [f"{at}-{n}".ljust(name_size, "w") for n in range(5000)]
+            worker.send(*(f"join {name} wide" for name in names))
+            if {worker.read() for _ in names} != {"ok"}:
+                break
+            workers.append(worker)
+
+            publisher.send(f"{verb} wide - {at}")
+            response = publisher.read()
+            outcomes.append(response != "error out_of_memory")
+            if outcomes[-1]:
+                assert response.endswith(f" {len(workers) * len(names)}"), response
+                for each in workers:
+                    assert all(each.read().endswith(f" wide - {at}") for _ in names)
+
+        assert all(outcomes[:4]), "20,000 copies have to fit"
+        for client in [publisher, *workers]:
+            client.send("ping")
+            client.expect("pong")
+
+
+def a_message_is_sent_or_refused_however_many_copies_it_has():
+    for verb in ["pub", "ask 600000"]:
+        for name_size in [1, 255]:
+            expect_all_copies_or_none(verb, name_size)
 
 
 def main():
     run(a_reader_that_keeps_up_outlasts_any_flood)
     run(subscriptions_dont_slow_the_subjects_that_they_dont_match)
-    run(a_message_with_too_many_copies_doesnt_end_its_publisher)
+    run(a_message_is_sent_or_refused_however_many_copies_it_has)
 
 
 main()
