@@ -20,6 +20,9 @@ pub data Quotas {
   open_questions: Size = 10_000,
 }
 
+// What a change needs to route a message to a group with the longest name, as measured.
+const memory_per_group_copy = 2 << 10
+
 // Identifies a connection. An id is never used again.
 pub type ClientId = Int
 
@@ -332,6 +335,13 @@ fn Bus.carry_out(
   }
 
   :ok
+}
+
+// How much memory a command's change may need for its copies. Lone ones are too few to count,
+// since the memory limit sets the number of connections.
+pub fn Bus.memory_for(self, command: Command) -> Int {
+  :publish(sent) | :ask(_, sent) = command else return 0
+  @subscriptions.most_groups_for(sent.subject) * memory_per_group_copy
 }
 
 // Why there's no room for a command, if there isn't.

@@ -178,6 +178,12 @@ pub fn Interests.matching(self, topic: Subject) -> Set<S> {
   found
 }
 
+// Counts a subscriber once for each of its patterns that matches. This copies none of them.
+pub fn Interests.count_matches(self, topic: Subject) -> Int {
+  words = topic.split('.').list()
+  @shapes_to_try(words.size).sum(form => @look_up(form, words)?.size() else 0)
+}
+
 // A client can bring thousands of shapes into use, but few of them can fit a short subject.
 fn Interests.shapes_to_try(self, word_count: Size) -> List<Shape> {
   require word_count <= max_words
@@ -211,8 +217,11 @@ fn Interests.matching_with_shape(self, form: Shape, words: [Str]) -> List<S> {
     }
   }
 
-  patterns = @subscribers.get(form) else return []
-  text = form.pattern_for(words) else return []
-  all = patterns.get(text) else return []
+  all = @look_up(form, words) else return []
   all.keys()
+}
+
+fn Interests.look_up(self, form: Shape, words: [Str]) -> read KeySet<S>? {
+  patterns = try @subscribers.get(form)
+  patterns.get(try form.pattern_for(words))
 }

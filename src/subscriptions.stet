@@ -338,6 +338,11 @@ pub fn Subscriptions.is_unheard(self, topic: Subject) -> Bool {
   listeners.is_empty() and names.is_empty()
 }
 
+// No more groups than this would get a copy.
+pub fn Subscriptions.most_groups_for(self, topic: Subject) -> Int {
+  min(@group_interests.count_matches(topic), @groups.size())
+}
+
 // Rules 1 to 4 of NOTES.md: who gets the copies of one message, and whose burdens grow.
 pub spec fn is_routed(
   before: Subscriptions,

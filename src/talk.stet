@@ -93,8 +93,9 @@ fn wait_for_turn() {
 }
 
 fn run_line(id: ClientId, line: [u8]) fails NotACommand | Refusal {
-  has_room = make_room()  // Any line takes some, if only for its response.
+  has_spare = make_room(spare_memory)  // Any line takes some, if only for its response.
   request = command.parse(line)
+  has_room = has_spare and make_room(shared_state.read(Shared, state => state.memory_for(request)))
   now = Clock.monotonic()
   respond((edit state, edit tx) => state.run(edit tx, id, request, now, has_room))
 }
@@ -115,14 +116,14 @@ fn respond<E>(change: pure fn(edit Bus, edit Tx) fails E) fails E {
   }
 }
 
-// Cuts off laggards for as long as memory is short. Returns false if that isn't enough.
-fn make_room() -> Bool {
-  if config.has_memory_for_growth(spare_memory) { return true }
+// Cuts off laggards until this many bytes are free. Returns false if that isn't enough.
+fn make_room(bytes: Int) -> Bool {
+  if config.has_memory_for_growth(bytes) { return true }
   for (id, remedy) in shared_state.read(Shared, state => state.remedies()) {
     shared_state.change(Shared, (state, tx) => state.apply(edit tx, id, remedy))
     if remedy is :hang_up { _ = tasks.sleep(0s) }  // Its writer has to run, to drop the batch.
     shared_state.change(Shared, (_, _) => {})      // What one change removes is freed by the next.
-    if config.has_memory_for_growth(spare_memory) { return true }
+    if config.has_memory_for_growth(bytes) { return true }
   }
 
   false
