@@ -142,10 +142,37 @@ def a_message_is_sent_or_refused_however_many_copies_it_has():
             expect_all_copies_or_none(verb, name_size)
 
 
+# Connects clients that each send these commands, until the bus is full.
+def fill_bus(commands_for):
+    clients = []
+    while True:
+        assert len(clients) < 500, "the bus never filled"
+        commands = commands_for(len(clients))
+        clients.append(Client())
+        clients[-1].send(*commands)
+        if "error out_of_memory" in [clients[-1].read() for _ in commands]:
+            return clients
+
+
+def a_member_of_many_large_groups_can_leave_a_full_bus():
+    with new_server(memory="256M"):
+        leaver, asker = Client("join own mine"), Client()
+        joins = [f"join g{n} s{n}" for n in range(9_999)]
+        leaver.do(*joins)
+        others = fill_bus(lambda _: joins)
+        leaver.send("goodbye")
+        leaver.expect("bye bad_command")
+        asker.send("ask 1000 mine -")
+        asker.expect("unheard")
+        others[0].send("ping")
+        others[0].expect("pong")
+
+
 def main():
     run(a_reader_that_keeps_up_outlasts_any_flood)
     run(subscriptions_dont_slow_the_subjects_that_they_dont_match)
     run(a_message_is_sent_or_refused_however_many_copies_it_has)
+    run(a_member_of_many_large_groups_can_leave_a_full_bus)
 
 
 main()
