@@ -154,25 +154,35 @@ def fill_bus(commands_for):
             return clients
 
 
-def a_member_of_many_large_groups_can_leave_a_full_bus():
-    with new_server(memory="256M"):
-        leaver, asker = Client("join own mine"), Client()
-        joins = [f"join g{n} s{n}" for n in range(9_999)]
-        leaver.do(*joins)
-        others = fill_bus(lambda _: joins)
-        leaver.send("goodbye")
-        leaver.expect("bye bad_command")
-        asker.send("ask 1000 mine -")
-        asker.expect("unheard")
-        others[0].send("ping")
-        others[0].expect("pong")
+def expect_all_to_leave_a_full_bus(memory, commands_for):
+    with new_server(memory):
+        client = Client()
+        for leaver in fill_bus(lambda at: ["sub everyone", *commands_for(at)]):
+            leaver.send("goodbye")
+            leaver.expect("bye bad_command")
+        client.send("ask 1000 everyone -", "pub everyone -")
+        client.expect("unheard", "sent 0")
+
+
+def clients_can_leave_a_full_bus_whatever_they_hold():
+    def patterns(at, word="z" * 7):
+        return [starry(at * 10_000 + n).replace("z", word) for n in range(9_999)]
+
+    for memory, commands_for in [
+        ("256M", lambda _: [f"join g{n} s{n}" for n in range(9_999)]),
+        ("128M", lambda _: [f"sub s{n}" for n in range(9_999)]),
+        ("128M", lambda at: [f"sub {each}" for each in patterns(at)]),
+        ("128M", lambda at: [f"join {each} {each}" for each in patterns(at)]),
+        ("128M", lambda at: [f"join g{at} " + " ".join(patterns(at, word="z"))]),
+    ]:
+        expect_all_to_leave_a_full_bus(memory, commands_for)
 
 
 def main():
     run(a_reader_that_keeps_up_outlasts_any_flood)
     run(subscriptions_dont_slow_the_subjects_that_they_dont_match)
     run(a_message_is_sent_or_refused_however_many_copies_it_has)
-    run(a_member_of_many_large_groups_can_leave_a_full_bus)
+    run(clients_can_leave_a_full_bus_whatever_they_hold)
 
 
 main()
