@@ -21,7 +21,7 @@ pub data Quotas {
 }
 
 // What a change needs to route a message to a group with the longest name, as measured.
-const memory_per_group_copy = 2 << 10
+const memory_per_group_copy = 2560
 
 // Identifies a connection. An id is never used again.
 pub type ClientId = Int

@@ -1,46 +1,67 @@
 // A worker group: who is in it, how burdened each member is, and who gets the next message.
+import shared_state { Table, Visitor }
 import splitmix
 import xxh
+import ./key_set { keys_of }
 import ./subject { Name, Pattern }
 
-pub data Member {
-  id: Int,
+data Member {
   burden: Size = 0,    // how many messages it has been handed and hasn't acknowledged
   last_turn: Int = 0,  // when it was last handed one, by the group's count of turns
 }
 
 pub type Group {
   pub readonly patterns: Frozen<Set<Pattern>>,
-  pub readonly members: List<Member>,
+  // A change would copy a List in full, and one change may edit thousands of groups.
+  members: Table<Int, Member>,
   turns: Int = 0,
 }
-  // There's always someone to take a message, and nobody is in the group twice.
-  claim @members.size > 0
-  claim every i in 0..@members.size {
-    every j in 0..i { @members[i].id != @members[j].id }
-  }
+  // There's always someone to take a message.
+  claim any id: Int { @members.has(id) }
+
+pub fn Group.has(self, id: Int) -> Bool { @members.has(id) }
+
+// This is none for a client that isn't a member.
+pub spec fn Group.burden_of(self, id: Int) -> Int? { @members.get(id)?.burden }
 
 pub fn Group.new(take patterns: Set<Pattern>, founder: Int) -> Group {
-  Group { patterns: Frozen.of(patterns), members: [Member { id: founder }] }
+  claim identical(result.patterns.value, old patterns)
+  claim every id: Int {
+    result.burden_of(id) == if id == founder { 0 } else { none }
+  }
+
+  var members = Table<Int, Member>()
+  members.put(founder, Member {})
+  Group { patterns: Frozen.of(patterns), members }
 }
 
-pub fn Group.has(self, id: Int) -> Bool { @members.any(member => member.id == id) }
+pub fn Group.visit_tables(edit self, edit visitor: Visitor) {
+  claim identical(@patterns, old @patterns)
+  claim every id: Int { @burden_of(id) == (old self).burden_of(id) }
+
+  @members.visit(edit visitor)
+}
 
 // Does nothing if the client is a member already.
 pub fn Group.join(edit self, id: Int) {
-  claim @members == if (old self).has(id) { old @members } else { old @members + [Member { id }] }
-  claim every other: Int { @has(other) == (other == id or (old self).has(other)) }
+  claim @burden_of(id) == ((old self).burden_of(id) else 0)
+  claim keeps_other_members(old self, self, id)
 
-  if not @has(id) { @members.push(Member { id }) }
+  if not @has(id) { @members.put(id, Member {}) }
+}
+
+pub fn Group.has_others(self, id: Int) -> Bool {
+  claim result == any other: Int { other != id and @has(other) }
+
+  @members.any((other, _) => other != id)
 }
 
 // When its last member leaves, drop the whole group instead.
 pub fn Group.leave(edit self, id: Int) {
-  require @members.size > 1
-  claim @members == (old @members).filter(member => member.id != id)
-  claim every other: Int { @has(other) == (other != id and (old self).has(other)) }
+  proved require @has_others(id)
+  claim not @has(id) and keeps_other_members(old self, self, id)
 
-  @members.retain(member => member.id != id)
+  @members.remove(id)
 }
 
 // Chooses the member that gets a message, and adds the message to its burden.
@@ -48,37 +69,44 @@ pub fn Group.assign(edit self, key: Name?) -> Int {
   claim is_assigned(old self, self, key, result)
   claim every other: Int { @has(other) == (old self).has(other) }
 
-  at = if key is some(name) { @find_holder(name) } else { @find_least_burdened() }
+  id = if key is some(name) { @holder_of(name) } else { @least_burdened() }
   @turns += 1
-  @members[at].burden += 1
-  @members[at].last_turn = @turns
-  @members[at].id
+  edit chosen = @members.at_to_edit(id)
+  chosen.burden += 1
+  chosen.last_turn = @turns
+  id
 }
 
 // Members that are equally burdened take turns.
-fn Group.find_least_burdened(self) -> Int {
-  @members.find_min_by(member => (member.burden, member.last_turn)) else never
+fn Group.least_burdened(self) -> Int {
+  claim is_least_burdened(self, result)
+
+  keys_of(@members).min_by(id => {
+    member = @members.at(id)
+    (member.burden, member.last_turn, id)
+  }) else never
 }
 
 // This is rendezvous hashing: each member draws a fixed number for each key, and the lowest wins.
 // So keys take no memory, and few of them move when the membership changes.
-fn Group.find_holder(self, key: Name) -> Int {
+pub fn Group.holder_of(self, key: Name) -> Int {
+  claim @has(result)
+
   hash = xxh.xxh64(key)
-  @members.find_min_by(member => (draw(hash, member.id), member.id)) else never
+  keys_of(@members).min_by(id => (draw(hash, id), id)) else never
 }
 
 fn draw(key_hash: u64, id: Int) -> u64 { splitmix.mix(key_hash ^ splitmix.mix(u64.wrap(id))) }
 
-pub fn Group.holder_of(self, key: Name) -> Int { @members[@find_holder(key)].id }
-
 // Takes one message off a member's burden. Returns false if it has none.
 pub fn Group.acknowledge(edit self, id: Int) -> Bool {
-  claim result == any member in old @members { member.id == id and member.burden > 0 }
-  claim is_burden_changed(old @members, @members, id, if result { -1 } else { 0 })
+  claim result == ((old self).burden_of(id) is some(burden) and burden > 0)
+  claim is_burden_changed(old self, self, id, if result { -1 } else { 0 })
   claim every other: Int { @has(other) == (old self).has(other) }
 
-  at = @members.find_where(member => member.id == id and member.burden > 0) else return false
-  @members[at].burden -= 1
+  edit member = @members.get_to_edit(id) else return false
+  if member.burden == 0 { return false }
+  member.burden -= 1
   true
 }
 
@@ -87,23 +115,29 @@ pub spec fn is_assigned(before: Group, after: Group, key: Name?, id: Int) -> Boo
   is_right_member = if key is some(name) {
     id == before.holder_of(name)
   } else {
-    is_least_burdened(before.members, id)
+    is_least_burdened(before, id)
   }
 
-  before.has(id) and is_right_member and is_burden_changed(before.members, after.members, id, 1)
+  before.has(id) and is_right_member and is_burden_changed(before, after, id, 1)
 }
 
 // The members are the same, and no burden has changed but that of `id`, which went up by `change`.
-pub spec fn is_burden_changed(before: [Member], after: [Member], id: Int, change: Int) -> Bool {
-  after.size == before.size and every at, was in before {
-    after[at].id == was.id
-      and after[at].burden == was.burden + if was.id == id { change } else { 0 }
+pub spec fn is_burden_changed(before: Group, after: Group, id: Int, change: Int) -> Bool {
+  keeps_other_members(before, after, id) and match (before.burden_of(id), after.burden_of(id)) {
+    (some(was), some(now)) => now == was + change
+    (none, none) => true
+    else => false
   }
 }
 
-spec fn is_least_burdened(members: [Member], id: Int) -> Bool {
-  any chosen in members {
-    chosen.id == id and every other in members { chosen.burden <= other.burden }
+// Nobody else has come or gone, or had their burden changed.
+pub spec fn keeps_other_members(before: Group, after: Group, changed: Int) -> Bool {
+  every id: Int { id == changed or after.burden_of(id) == before.burden_of(id) }
+}
+
+spec fn is_least_burdened(team: Group, id: Int) -> Bool {
+  team.burden_of(id) is some(least) and every other: Int {
+    if team.burden_of(other) is some(burden) { least <= burden }
   }
 }
 
@@ -117,8 +151,7 @@ pub proof fn key_stays(before: Group, after: Group, key: Name) {
 
 // So a key never moves while the membership is unchanged.
 pub proof fn same_members_hold_the_same_keys(before: Group, after: Group, key: Name) {
-  require every member in before.members { after.has(member.id) }
-  require every member in after.members { before.has(member.id) }
+  require every id: Int { after.has(id) == before.has(id) }
 
   claim after.holder_of(key) == before.holder_of(key)
 }

@@ -99,7 +99,7 @@ pub fn Subscriptions.visit_tables(edit self, edit visitor: Visitor) {
   claim keeps_patterns(old self, self) and keeps_members(old self, self)
 
   visit_subscribers(edit @subscribers, edit visitor)
-  @groups.visit(edit visitor)
+  @groups.visit_with_rows(edit visitor, Group.visit_tables)
   @lone_interests.visit_tables(edit visitor)
   @group_interests.visit_tables(edit visitor)
 }
@@ -236,7 +236,7 @@ pub fn Subscriptions.leave(edit self, client: Int, left: Name) {
   own.groups.remove(left)
   own.group_pattern_count -= team.patterns.size
 
-  if team.members.size > 1 { return team.leave(client) }
+  if team.has_others(client) { return team.leave(client) }
   @group_interests.remove_all(team.patterns.value, left)
   @groups.remove(left)
 }
@@ -245,7 +245,7 @@ pub fn Subscriptions.acknowledge(edit self, client: Int, name: Name) fails Refus
   claim keeps_patterns(old self, self) and keeps_members(old self, self)
   claim keeps_other_groups(old self, self, name)
   claim if (old @groups).get(name) is some(was) and @groups.get(name) is some(now) {
-    group.is_burden_changed(was.members, now.members, client, if succeeds { -1 } else { 0 })
+    group.is_burden_changed(was, now, client, if succeeds { -1 } else { 0 })
   }
 
   if not @is_member(client, name) { fail :not_a_member }

@@ -261,7 +261,7 @@ def main():
         with new_server():
             run(check)
 
-    with new_server(memory="512M"):
+    with new_server(memory="576M"):
         run(large_clients_that_become_too_slow_together_are_all_dismissed)
 
 
