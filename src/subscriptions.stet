@@ -57,6 +57,10 @@ spec fn has_pattern(groups: Table<Name, Group>, name: Name, pattern: Pattern) ->
   groups.get(name) is some(team) and team.patterns.has(pattern)
 }
 
+spec fn burden_in(groups: Table<Name, Group>, name: Name, id: Int) -> Int? {
+  (try groups.get(name)).burden_of(id)
+}
+
 spec fn keeps_group_patterns(before: Table<Name, Group>, after: Table<Name, Group>) -> Bool {
   every name: Name {
     if before.get(name) is some(was) and after.get(name) is some(now) {
@@ -95,11 +99,26 @@ fn visit_subscribers(edit subscribers: Table<Int, Subscriber>, edit visitor: Vis
   subscribers.visit_with_rows(edit visitor, Subscriber.visit_tables)
 }
 
+fn visit_groups(edit groups: Table<Name, Group>, edit visitor: Visitor) {
+  claim every name: Name { groups.has(name) == (old groups).has(name) }
+  claim keeps_group_patterns(old groups, groups)
+  claim every id: Int {
+    every name: Name {
+      burden_in(groups, name, id) == burden_in(old groups, name, id)
+    }
+  }
+
+  groups.visit_with_rows(edit visitor, Group.visit_tables)
+}
+
 pub fn Subscriptions.visit_tables(edit self, edit visitor: Visitor) {
   claim keeps_patterns(old self, self) and keeps_members(old self, self)
+  claim every id: Int {
+    every name: Name { @burden_of(id, name) == (old self).burden_of(id, name) }
+  }
 
   visit_subscribers(edit @subscribers, edit visitor)
-  @groups.visit_with_rows(edit visitor, Group.visit_tables)
+  visit_groups(edit @groups, edit visitor)
   @lone_interests.visit_tables(edit visitor)
   @group_interests.visit_tables(edit visitor)
 }
@@ -119,6 +138,11 @@ pub fn Subscriptions.is_member(self, id: Int, name: Name) -> Bool {
   lists_group(@subscribers, id, name)
 }
 
+// This is none for a client that isn't a member.
+pub spec fn Subscriptions.burden_of(self, id: Int, name: Name) -> Int? {
+  burden_in(@groups, name, id)
+}
+
 // Whether a client has any subscription at all.
 pub spec fn Subscriptions.includes(self, id: Int) -> Bool {
   (any pattern: Pattern { @is_subscribed(id, pattern) }) or any name: Name { @is_member(id, name) }
@@ -135,6 +159,14 @@ pub spec fn keeps_patterns(before: Subscriptions, after: Subscriptions) -> Bool 
 pub spec fn keeps_members(before: Subscriptions, after: Subscriptions) -> Bool {
   every id: Int {
     every name: Name { after.is_member(id, name) == before.is_member(id, name) }
+  }
+}
+
+pub spec fn keeps_other_burdens(before: Subscriptions, after: Subscriptions, changed: Int) -> Bool {
+  every id: Int {
+    every name: Name {
+      id == changed or after.burden_of(id, name) == before.burden_of(id, name)
+    }
   }
 }
 
@@ -202,6 +234,10 @@ pub fn Subscriptions.join(edit self, client: Int, joined: Name, patterns: Set<Pa
   }
 
   claim keeps_patterns(old self, self) and keeps_other_groups(old self, self, joined)
+  claim keeps_other_burdens(old self, self, client)
+  claim if succeeds {
+    @burden_of(client, joined) == ((old self).burden_of(client, joined) else 0)
+  }
 
   if @groups.get(joined) is some(team) and team.patterns.value != patterns { fail :patterns_differ }
   if @is_member(client, joined) { return }
@@ -228,6 +264,7 @@ pub fn Subscriptions.leave(edit self, client: Int, left: Name) {
   }
 
   claim keeps_patterns(old self, self) and keeps_other_groups(old self, self, left)
+  claim keeps_other_burdens(old self, self, client)
   claim if @groups.has(left) { (old @groups).has(left) }
 
   if not @is_member(client, left) { return }
@@ -242,6 +279,7 @@ pub fn Subscriptions.leave(edit self, client: Int, left: Name) {
 }
 
 pub fn Subscriptions.acknowledge(edit self, client: Int, name: Name) fails Refusal {
+  claim succeeds == ((old self).burden_of(client, name) is some(burden) and burden > 0)
   claim keeps_patterns(old self, self) and keeps_members(old self, self)
   claim keeps_other_groups(old self, self, name)
   claim if (old @groups).get(name) is some(was) and @groups.get(name) is some(now) {
@@ -272,6 +310,8 @@ pub fn Subscriptions.remove(edit self, client: Int) {
     }
   }
 
+  claim keeps_other_burdens(old self, self, client)
+
   own = @subscribers.get(client) else return
   patterns = own.patterns.keys()
   names = own.groups.keys()
@@ -291,7 +331,7 @@ pub fn Subscriptions.remove(edit self, client: Int) {
   spec before = self
   for at, left in names {
     invariant keeps_patterns(before, self) and keeps_group_patterns(before.groups, @groups)
-
+    invariant keeps_other_burdens(before, self, client)
     invariant every id: Int {
       every name: Name {
         @is_member(id, name)
