@@ -186,8 +186,9 @@ pub fn Bus.has_output(self, id: ClientId) -> Bool {
 }
 
 pub fn Bus.take_output(edit self, id: ClientId, now: MonotonicTime) -> Batch {
-  claim waiting(old @clients, id).is_prefix_of(result.events + waiting(@clients, id))
-  claim if result.events.is_empty() or result.is_last { waiting(@clients, id).is_empty() }
+  claim only_adds_closings(waiting(old @clients, id), result.events + waiting(@clients, id))
+  claim if result.events.is_empty() { waiting(@clients, id).is_empty() }
+  claim result.is_last == (not is_present(@clients, id) and waiting(@clients, id).is_empty())
   claim keeps_other_output(old @clients, @clients, id)
 
   @close_questions(id, now)
@@ -201,6 +202,11 @@ pub fn Bus.take_output(edit self, id: ClientId, now: MonotonicTime) -> Batch {
     is_last: client.is_leaving and client.outbox.is_empty(),
     next_deadline: client.deadlines.first()?.0,
   }
+}
+
+// Nothing is lost or repeated, though notices that questions have closed may follow.
+spec fn only_adds_closings(before: [Event], after: [Event]) -> Bool {
+  before.is_prefix_of(after) and every at in before.size..after.size { after[at] is :closed(_, _) }
 }
 
 // Laggards, which give up their memory before anyone else is refused
@@ -479,11 +485,12 @@ fn Bus.reply(
 // Closes a client's questions whose deadlines have come. This may happen late if the client is slow
 // to read, but a Question refuses late replies by itself.
 fn Bus.close_questions(edit self, id: ClientId, now: MonotonicTime) {
+  claim only_adds_closings(waiting(old @clients, id), waiting(@clients, id))
   claim keeps_other_output(old @clients, @clients, id)
 
   edit client = @clients.at_to_edit(id)
   while client.deadlines.first() is some((deadline, number)) and deadline <= now {
-    invariant waiting(old @clients, id).is_prefix_of(client.outbox.waiting())
+    invariant only_adds_closings(waiting(old @clients, id), client.outbox.waiting())
     invariant client.is_leaving == (old @clients).at(id).is_leaving
 
     client.outbox.add(:closed(number, @questions.at(number).reply_count))
