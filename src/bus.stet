@@ -83,6 +83,17 @@ spec fn keeps_other_output(
   }
 }
 
+// The event has been added to the end of this client's outbox, and that's all.
+spec fn is_told(
+  before: Table<ClientId, Client>,
+  after: Table<ClientId, Client>,
+  id: ClientId,
+  event: Event,
+) -> Bool {
+  identical(waiting(after, id), waiting(before, id) + [event])
+    and keeps_other_output(before, after, id)
+}
+
 fn Client.visit_tables(edit self, edit visitor: Visitor) {
   claim @is_leaving == old @is_leaving and identical(@outbox.waiting(), (old @outbox).waiting())
 
@@ -159,8 +170,7 @@ pub data Batch {
 }
 
 fn Bus.tell(edit self, edit tx: Tx, id: ClientId, take event: Event) {
-  claim identical(waiting(@clients, id), waiting(old @clients, id) + [old event])
-  claim keeps_other_output(old @clients, @clients, id)
+  claim is_told(old @clients, @clients, id, old event)
 
   edit outbox = @clients.at_to_edit(id).outbox
   if outbox.is_empty() { tx.wake_all(output_signal(id)) }
@@ -316,6 +326,30 @@ fn Bus.carry_out(
     }
   }
 
+  claim subscriptions.keeps_other_clients(old @subscriptions, @subscriptions, id)
+  claim if fails or command is not (:publish(_) | :ask(_, _) | :reply(_, _)) {
+    identical(@clients, old @clients)
+  }
+
+  claim if command is :acknowledge(name) {
+    if (old @subscriptions).burden_of(id, name) is some(burden) and burden > 0 {
+      succeeds and @subscriptions.burden_of(id, name) == burden - 1
+    } else {
+      fails
+    }
+  }
+
+  claim if command is :reply(number, body) {
+    succeeds == (has_room and may_reply(old @questions, id, number, now))
+      and (fails
+        or is_told(
+          old @clients,
+          @clients,
+          (old @questions).at(number).asker,
+          :answer(number, body),
+        ))
+  }
+
   if @shortage(id, command, has_room) is some(why) {
     // A question that nobody hears takes up nothing.
     if command is :ask(_, sent) and @subscriptions.is_unheard(sent.subject) { return :unheard }
@@ -371,6 +405,8 @@ fn Bus.deliver(
 ) -> List<Recipient> {
   claim is_delivered(old self, self, sent, number, result)
   claim every each in result { is_present(old @clients, each.client) }
+  claim subscriptions.keeps_patterns(old @subscriptions, @subscriptions)
+  claim subscriptions.keeps_members(old @subscriptions, @subscriptions)
   claim result.is_empty() == (old @subscriptions).nobody_wants(sent.subject)
 
   recipients = @subscriptions.route(sent.subject, sent.key)
@@ -438,6 +474,7 @@ fn Bus.ask(
       recipients.size == count and is_delivered(old self, self, sent, number, recipients)
     }
 
+  claim subscriptions.keeps_other_clients(old @subscriptions, @subscriptions, id)
   claim if result is :asked(number, _) {
     @questions.get(number) is some(asked) and asked.asker == id and asked.deadline == deadline
   }
@@ -460,15 +497,9 @@ fn Bus.reply(
   body: Frozen<Body>,
   now: MonotonicTime,
 ) fails Refusal {
-  claim succeeds
-    == ((old @questions).get(number) is some(asked)
-      and now < asked.deadline
-      and asked.replies_left(id) > 0)
+  claim succeeds == may_reply(old @questions, id, number, now)
   claim if succeeds and (old @questions).get(number) is some(asked) {
-    identical(
-      waiting(@clients, asked.asker),
-      waiting(old @clients, asked.asker) + [Event.answer(number, body)],
-    ) and keeps_other_output(old @clients, @clients, asked.asker)
+    is_told(old @clients, @clients, asked.asker, :answer(number, body))
   } else {
     identical(@clients, old @clients)
   }
@@ -480,6 +511,15 @@ fn Bus.reply(
   edit asked = @questions.get_to_edit(number) else fail :question_closed
   asked.accept_reply(id, now)
   @tell(edit tx, asked.asker, :answer(number, body))
+}
+
+spec fn may_reply(
+  questions: Table<QuestionId, Question>,
+  id: ClientId,
+  number: QuestionId,
+  now: MonotonicTime,
+) -> Bool {
+  questions.get(number) is some(asked) and now < asked.deadline and asked.replies_left(id) > 0
 }
 
 // Closes a client's questions whose deadlines have come. This may happen late if the client is slow

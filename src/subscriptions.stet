@@ -162,6 +162,15 @@ pub spec fn keeps_members(before: Subscriptions, after: Subscriptions) -> Bool {
   }
 }
 
+pub spec fn keeps_other_clients(before: Subscriptions, after: Subscriptions, changed: Int) -> Bool {
+  every id: Int {
+    id == changed
+      or ((every pattern: Pattern {
+        after.is_subscribed(id, pattern) == before.is_subscribed(id, pattern)
+      }) and every name: Name { after.is_member(id, name) == before.is_member(id, name) })
+  }
+}
+
 pub spec fn keeps_other_burdens(before: Subscriptions, after: Subscriptions, changed: Int) -> Bool {
   every id: Int {
     every name: Name {
