@@ -54,6 +54,10 @@ pub type Bus {
   claim every id: ClientId {
     if @subscriptions.includes(id) { is_present(@clients, id) }
   }
+  // A new question never takes the place of an open one.
+  claim every number: QuestionId {
+    if @questions.has(number) { number <= @last_question }
+  }
   // Nothing that's queued is lost or overtaken. The exceptions have claims of their own.
   claim every method except [take_output, disconnect, apply] {
     only_adds_output(old @clients, @clients)
@@ -276,9 +280,47 @@ pub fn Bus.run(
   now: MonotonicTime,
   has_room: Bool,
 ) fails Refusal {
+  claim if not is_present(old @clients, id) { succeeds and identical(self, old self) }
+  claim if is_present(old @clients, id) and command is :ask(_, sent) {
+    (succeeds and waiting(@clients, id).last() is some(:unheard))
+      == (old @subscriptions).nobody_wants(sent.subject)
+  }
+
+  claim if is_present(old @clients, id) and command is :publish(sent) and has_room {
+    succeeds
+      and waiting(@clients, id).last() is some(:sent(count))
+      and is_sent(old self, self, id, sent, none, count)
+  }
+
+  claim if is_present(old @clients, id)
+      and command is :ask(_, sent)
+      and succeeds
+      and waiting(@clients, id).last() is some(:asked(number, count)) {
+    is_sent(old self, self, id, sent, number, count)
+  }
+
   if @clients.at(id).is_leaving { return }
   response = @carry_out(edit tx, id, command, now, has_room)
   @tell(edit tx, id, response)
+}
+
+// This many copies were delivered, and then the sender was given one response.
+spec fn is_sent(
+  before: Bus,
+  after: Bus,
+  sender: ClientId,
+  sent: Frozen<Message>,
+  number: QuestionId?,
+  count: Int,
+) -> Bool {
+  response = waiting(after.clients, sender).last() else return false
+  any routed: Bus {
+    is_told(routed.clients, after.clients, sender, response)
+      and identical(after.subscriptions, routed.subscriptions)
+      and any recipients: List<Recipient> {
+        recipients.size == count and is_delivered(before, routed, sent, number, recipients)
+      }
+  }
 }
 
 pub fn Bus.refuse(edit self, edit tx: Tx, id: ClientId, why: Refusal) {
@@ -475,6 +517,7 @@ fn Bus.ask(
     }
 
   claim subscriptions.keeps_other_clients(old @subscriptions, @subscriptions, id)
+  claim if result is :asked(number, _) { not (old @questions).has(number) }
   claim if result is :asked(number, _) {
     @questions.get(number) is some(asked) and asked.asker == id and asked.deadline == deadline
   }
