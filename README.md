@@ -34,7 +34,7 @@ The protocol is lines of text, so any line client, such as `nc`, will do. Here a
 ## The protocol
 A line is UTF-8, ends with LF or CR LF, and has single spaces between its fields. Each command gets one response, in order, so a client can send many without waiting.
 
-**Read your responses before you close.** If you close a socket that has responses coming, your own system resets it, and throws away the commands that it hadn't yet sent. The bus runs the ones that reached it, but only a response tells you which those were. So wait for the last response, or shut down just your sending side and read until the connection ends. Unread responses also count toward your limit on waiting output.
+**Read your responses before you close.** If you close a socket that has responses coming, your own system resets it, and throws away the commands that it hadn't yet sent. The bus runs the ones that reached it, but only a response tells you which those were. So wait for the last response, or shut down just your sending side and read until the connection ends. An asker has to keep both sides open until `closed`, since its questions end when it leaves. Unread responses also count toward your limit on waiting output.
 
 | Command | Response | What it does |
 |-|-|-|
@@ -70,7 +70,7 @@ A command that's refused changes nothing, and its response is `error REASON`:
 | `not_subscribed`, `not_a_member`, `nothing_to_ack` | There's nothing to end or to acknowledge. |
 | `patterns_differ` | The group exists, and has other patterns. |
 | `question_closed`, `not_asked`, `already_replied` | The question isn't open, or you have no copy of it left to reply to. |
-| `over_quota`, `out_of_memory` | You, or the whole bus, can't hold any more for now. A question that nobody subscribes to still gets `unheard`. |
+| `over_quota`, `out_of_memory` | You, or the whole bus, can't hold any more for now. A message needs 2.5 KB free for each group that it goes to. A question that nobody subscribes to still gets `unheard`. |
 
 ## Limits
 | What | Limit |
@@ -80,26 +80,28 @@ A command that's refused changes nothing, and its response is `error REASON`:
 | A question's time | 1 ms to 24 hours |
 | One client's patterns, counting its groups' | 10,000 |
 | One client's open questions | 10,000 |
-| Output waiting for one client | About 32 MiB. Past that it's taken off the bus, and sent what was waiting and then `bye too_slow`. |
+| Connections | One for each 256 KiB of the memory limit, and up to three quarters of the limit on open files. Past that, `bye full`. |
+| Output waiting for one client | About 32 MiB, counting each copy in full. Past that it's taken off the bus, and sent what was waiting and then `bye too_slow`. |
 | Output waiting for all clients | What fits in memory. Before any command gets `out_of_memory`, the clients whose sockets have filled and that haven't caught up are cut off, furthest behind first. Each loses what was waiting, and is sent `bye too_slow`. If the line that it's being sent has to be freed too, it's reset instead. |
-| A client that stops reading, or stops in the middle of a line | Dropped after 60 seconds |
+| A client whose socket is full and that reads nothing, or that stops in the middle of a line | Dropped after 60 seconds |
 
 ## What's proved, and what's only tested
-The proofs begin at a command that has been parsed, and end at the clients' outboxes. They're about calls that return, so they don't rule out a panic, which would undo that command and end its connection. They assume the claims of Stet's libraries.
+The proofs begin at a command that has been parsed, and end at the clients' outboxes. They're about calls that return, so they don't rule out a panic or running out of memory, which would undo that command and end its connection. They assume the claims of Stet's libraries.
 
 Proved, for every state of the bus:
 - **Who gets a message.** A `pub`, or an `ask` that's accepted, queues one copy for each client with a lone pattern that matches, one for a member of each group with a pattern that matches, and no others. Matching is defined word by word, apart from the lookup that the bus uses. `sent` and `asked` count those copies.
 - **Which member.** With no key, no member is less burdened than the one that gets the copy. With a key, it's that key's holder, which is the same whenever the group has the same members. A key only moves if its member has left or a new member takes it.
-- **Burdens.** A copy adds one to its member's burden, and an accepted `ack` takes one off. Neither changes any other burden, or any membership.
+- **Burdens.** A copy adds one to its member's burden, and an `ack` takes one off, and is accepted exactly if there's one to take. Neither changes any other burden, or any membership. A new member starts at zero, and joining or leaving changes nobody else's burden.
 - **Unheard questions.** A question is unheard exactly when no client's or group's pattern matches, even if its asker is at its quota or the bus is full. With memory to spare, a `pub` is never refused, and nor is an `ask` that's within its quota.
-- **Coming and going.** The index of patterns, the groups and each client's own lists always agree. Subscribing, joining and leaving change just the subscription that they name. A client that has left has none, so it gets no more copies, and a new client starts with none.
-- **Order and loss.** An outbox gives back what was put in it, once each and in order. Nothing else takes anything out, except the end of the connection, or cutting off a client that's marked as behind. That one is left with `bye too_slow` as its last line.
-- **Replies.** One is accepted exactly if its question is open, its deadline hasn't come, and the replier has a reply left. It's then queued for the asker alone, and uses up one of the replier's.
+- **Coming and going.** The index of patterns, the groups and each client's own lists always agree. Subscribing, joining and leaving change just the subscription that they name, and no command changes another client's. A client that has left has none, so it gets no more copies, and a new client starts with none.
+- **Order and loss.** An outbox gives back what was put in it, once each and in order, and taking a client's output adds nothing but `closed` lines. Nothing else takes anything out, except the end of the connection, or cutting off a client that's marked as behind. That one is left with `bye too_slow` as its last line.
+- **Replies.** One is accepted exactly if the bus isn't full, its question is open, its deadline hasn't come, and the replier has a reply left. It's then queued for the asker alone, and uses up one of the replier's.
 
 Only tested:
-- That `ack` and `reply` reach the proved code with the right fields, that no command changes another client's subscriptions on the side, that a client has as many replies as it got copies, closing questions, counting toward the quotas, each command's one response, and dismissing a client at its limit of waiting output. All the commands are compared with a plain model, on random steps that include slow clients and a full bus.
+- That `Bus.run` passes the commands other than `pub` and `ask` on to the proved code, that a client has as many replies as it got copies, closing questions, counting toward the quotas, each command's one response, and dismissing a client at its limit of waiting output. All the commands are compared with a plain model, on random steps that include slow clients and a full bus.
 - That members which tie take turns, that keys are spread evenly, and the order in which slow clients are cut off, on examples.
 - Parsing and writing lines, waking the writer, racing clients, stalled clients and shutdown, on examples and a simulated network.
 - That slow clients don't hold up the others. Telling that a client is behind and freeing its memory are tested on the built program, as are the largest sizes, floods and clients that close early.
+- That a client which keeps up outlasts many publishers, that subscriptions don't slow the short subjects that they don't match, and that there's the memory to route a message or remove a client, all on the built program.
 
 Sizes and the form of each field are checked as a line is read.
