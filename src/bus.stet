@@ -574,7 +574,6 @@ fn Bus.close_questions(edit self, id: ClientId, now: MonotonicTime) {
   edit client = @clients.at_to_edit(id)
   while client.deadlines.first() is some((deadline, number)) and deadline <= now {
     invariant only_adds_closings(waiting(old @clients, id), client.outbox.waiting())
-    invariant client.is_leaving == (old @clients).at(id).is_leaving
 
     client.outbox.add(:closed(number, @questions.at(number).reply_count))
     @questions.remove(number)

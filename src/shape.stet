@@ -32,12 +32,6 @@ pub fn all_that_fit(word_count: Size) -> List<Shape> {
 
   var shapes = List<Shape>()
   for size in 0..word_count + 1 {
-    invariant every shape: Shape {
-      if shape.fits(word_count) and shape.stars < 1 << shape.size and shape.size < size {
-        shapes.has(shape)
-      }
-    }
-
     for stars in 0..u64(1) << size {
       invariant every shape: Shape {
         is_done = shape.size < size or (shape.size == size and shape.stars < stars)
@@ -61,7 +55,10 @@ pub fn shape_of(pattern: Pattern) -> Shape {
   var shape = Shape { size: 0, stars: 0, has_tail: false }
   spec words = pattern.parts('.')
   for word in pattern.split('.') {
+    // The shape so far describes the words that have been read.
     invariant _rest.remaining() == words[shape.size..]
+
+    // It has no stars past them.
     invariant every at in 0..64 { shape.has_star(at) == (at < shape.size and words[at] == "*") }
 
     if word == ">" { return Shape { ..shape, has_tail: true } }

@@ -340,7 +340,6 @@ pub fn Subscriptions.remove(edit self, client: Int) {
   spec before = self
   for at, left in names {
     invariant keeps_patterns(before, self) and keeps_group_patterns(before.groups, @groups)
-    invariant keeps_other_burdens(before, self, client)
     invariant every id: Int {
       every name: Name {
         @is_member(id, name)
