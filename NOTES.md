@@ -7,7 +7,7 @@
 - **What about a subscriber that can't keep up?** Reaching it with everything would take unlimited memory, or make all publishers wait for it. So one that falls far behind is disconnected, and is told why. When memory is short, that may be any client whose socket is full, and it then loses its backlog. One that's stuck in the middle of a line can't be told, so it may be reset. Publishers never wait for a subscriber, so a healthy one is cut off too if a burst gets 32 MiB ahead of its network. The alternative is to slow the publishers for a while first.
 - **Should a worker that hangs be taken out of its group?** The bus only notices once the worker's socket is full. Until then it keeps its keys, and their messages go unhandled. The alternative is a time limit on `ack`, which would also remove workers with long jobs.
 - **Should an asker that closes its sending side still get its answers?** It doesn't, so a script that pipes in an `ask` and shuts down gets `asked` and nothing more. The bus can't tell it from an asker that has gone, so the alternative keeps a dead asker's connection until its deadline, for up to a day.
-- **Should subscriptions be able to fill the bus?** The quotas are for each client, so a few that use all of theirs can fill a small bus with patterns or open questions. They aren't slow, so they aren't cut off, and everyone gets `out_of_memory` until they give some up. At 128 MB that takes four to seven clients. The alternative is to refuse new subscriptions and questions sooner than messages.
+- **Should subscriptions be able to fill the bus?** The quotas are for each client, so a few that use all of theirs can fill a small bus with patterns or open questions. They aren't slow, so they aren't cut off, and everyone gets `out_of_memory` until they give some up. At 128 MB, four clients with long names can do it. The alternative is to refuse new subscriptions and questions sooner than messages.
 - **Should one client be able to slow long subjects?** A subject of n words takes a lookup for each arrangement of wildcards that's in use, up to 2^(n+1). So one client's 10,000 patterns can make each message with 32 words take 4 ms. The alternative is a quota on arrangements, or fewer words.
 - **Who may connect?** The spec has no accounts, so anyone who can reach the port may do everything.
 
