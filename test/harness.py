@@ -57,6 +57,11 @@ def new_server(memory="128M"):
         server.wait()
 
 
+# Each number puts the stars in different places.
+def starry(number, word_count=32):
+    return ".".join("*" if number >> at & 1 else "z" for at in range(word_count - 1)) + ".z"
+
+
 def run(check):
     start = time.monotonic()
     check()

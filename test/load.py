@@ -3,17 +3,12 @@
 import time
 
 from flood import expect_reader_to_outlast_floods
-from harness import Client, new_server, run
+from harness import Client, new_server, run, starry
 
 
 # TCP carries these with ease, even on a busy machine. slow/fast_floods.py has larger messages.
 def a_reader_that_keeps_up_outlasts_any_flood():
     expect_reader_to_outlast_floods([(1, 30), (100, 30), (100, 7), (300, 3), (1000, 0)])
-
-
-# Each number puts the stars in different places.
-def starry(number, word_count=32):
-    return ".".join("*" if number >> at & 1 else "z" for at in range(word_count - 1)) + ".z"
 
 
 # The best of several tries, since other work on the machine can only add to it.

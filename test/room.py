@@ -2,7 +2,7 @@
 # Checks that subscriptions and open questions leave room for messages in the built server's memory.
 import itertools
 
-from harness import Client, new_server, run
+from harness import MAX_BODY, Client, new_server, run, starry
 
 FULL = "error out_of_memory"
 
@@ -45,6 +45,10 @@ def long_pattern(n):
     return f"sub {longest(n)}"
 
 
+def costliest_group(n):
+    return f"join {longest(n)} {longest(starry(n))}"
+
+
 def a_bus_full_of_subscriptions_still_serves():
     for command_for in [short_group, long_pattern]:
         with new_server():
@@ -61,8 +65,120 @@ def a_bus_full_of_subscriptions_still_serves():
             publisher.expect("answer 1 done", "asked 2 2")
 
 
+# Whatever `fill_up` makes clients hold, there's then room for 1,000 questions. Once questions have
+# filled the bus too, there's room for a backlog and the largest message and reply.
+def expect_room_after(fill_up, memory="128M", body_size=MAX_BODY):
+    with new_server(memory):
+        hearer, publisher = Client("sub q"), Client()
+        slow = Client("join w jobs", has_small_window=True)
+        others = fill_up()
+        asked = responses_to(publisher, ["ask 600000 q - hi"] * 1000, [hearer])
+        assert asked == [f"asked {n + 1} 1" for n in range(1000)], asked[-1]
+        others += fill(lambda _: "ask 600000 q - hi", [hearer])
+        expect_room_for_messages(publisher, hearer, slow, body_size)
+        for client in others:
+            client.send("ping")
+            client.expect("pong")
+
+
+# The publisher's question 1 has to be open. `slow` falls 4 MiB behind, and nobody is cut off.
+def expect_room_for_messages(publisher, hearer, slow, body_size=MAX_BODY):
+    job, count = "jobs - " + "j" * body_size, round((4 << 20) / (64 + body_size))
+    assert set(responses_to(publisher, ["pub " + job] * count)) == {"sent 1"}
+    newcomer = Client()
+    assert set(responses_to(newcomer, [f"sub new.{n}" for n in range(1000)])) <= {"ok", FULL}
+
+    largest = "x" * MAX_BODY
+    publisher.send("pub q - " + largest, "ask 100 nobody -")
+    publisher.expect("sent 1", "unheard")
+    hearer.expect("msg - q - " + largest)
+    hearer.do("reply 1 " + largest, "sub q")
+    publisher.expect("answer 1 " + largest)
+    slow.expect(*["msg w " + job] * count)
+    slow.do("join w jobs")
+
+
+def every_kind_of_subscription_leaves_room():
+    def large_group(n):
+        return f"join {longest(n)} " + " ".join(starry(n * 10_000 + at) for at in range(10_000))
+
+    for command_for, per_client in [
+        (short_group, 10_000),
+        (long_pattern, 10_000),
+        (costliest_group, 10_000),
+        (large_group, 1),
+        (lambda n: f"sub {n}", 10_000),
+        (lambda n: f"sub {starry(n)}", 1025),
+        (lambda n: f"sub {starry(n // 9)}{n}", 10_000),
+        (lambda n: f"join {longest(n)} shared", 10_000),
+        (lambda n: long_pattern(n % 8193), 8193),
+        (lambda n: short_group(n % 8193), 8193),
+    ]:
+        expect_room_after(lambda: fill(command_for, per_client=per_client))
+
+
+def there_is_room_for_a_backlog_of_any_messages():
+    for body_size in [10, 1025, 66_000]:
+        expect_room_after(lambda: fill(costliest_group), body_size=body_size)
+
+
+def questions_leave_room_however_many_hear_them():
+    for hearer_count in [1, 33]:
+        with new_server():
+            hearer, publisher = Client("sub q"), Client()
+            slow = Client("join w jobs", has_small_window=True)
+            assert responses_to(publisher, ["ask 600000 q -"], [hearer]) == ["asked 1 1"]
+            crowd = [Client("sub all") for _ in range(hearer_count)]
+            _others = fill(lambda _: "ask 600000 all -", crowd)
+            assert responses_to(Client(), ["sub new", "join new new"]) == [FULL, FULL]
+            expect_room_for_messages(publisher, hearer, slow)
+
+
+# These share their backlog, so it takes far less memory than they're owed.
+def filling_the_bus_beside_a_backlog_cuts_nobody_off():
+    with new_server():
+        slow = [Client("sub news", has_small_window=True) for _ in range(10)]
+        publisher, news = Client(), "news - " + "n" * MAX_BODY
+        assert responses_to(publisher, ["pub " + news] * 4) == ["sent 10"] * 4
+        _others = fill(costliest_group)
+        assert responses_to(publisher, ["pub " + news]) == ["sent 10"]
+        for client in slow:
+            client.expect(*["msg - " + news] * 5)
+            client.do("sub news")
+
+
+def slow_clients_are_cut_off_before_a_subscription_is_refused():
+    for hoarder_count in [0, 2]:
+        with new_server():
+            _hoarders = make_costliest_groups(hoarder_count)
+            slow = [Client(f"sub slow.{n}") for n in range(6)]
+            healthy, publisher, responses = Client(), Client(), set()
+            commands = [f"pub slow.{n % len(slow)} - " + "s" * 1000 for n in range(600)]
+            for n in range(250):
+                responses.update(responses_to(publisher, commands))
+                healthy.do(f"sub good.{n}")
+            assert responses == {"sent 0", "sent 1"}, responses
+
+
+def make_costliest_groups(client_count):
+    return [
+        Client(*(costliest_group(at * 10_000 + n) for n in range(10_000)))
+        for at in range(client_count)
+    ]
+
+
+def more_memory_holds_more():
+    expect_room_after(lambda: make_costliest_groups(5) + fill(short_group), memory="256M")
+
+
 def main():
     run(a_bus_full_of_subscriptions_still_serves)
+    run(every_kind_of_subscription_leaves_room)
+    run(there_is_room_for_a_backlog_of_any_messages)
+    run(questions_leave_room_however_many_hear_them)
+    run(filling_the_bus_beside_a_backlog_cuts_nobody_off)
+    run(slow_clients_are_cut_off_before_a_subscription_is_refused)
+    run(more_memory_holds_more)
 
 
 main()
