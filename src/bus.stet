@@ -5,6 +5,7 @@ import tasks
 import ./command { Command }
 import ./copies { Recipient }
 import ./event { Event, Farewell, QuestionId, Refusal }
+import ./memory
 import ./message { Body, Message }
 import ./outbox { Outbox }
 import ./question { Question }
@@ -19,9 +20,6 @@ pub data Quotas {
   patterns: Size = 10_000,  // counting those of its groups
   open_questions: Size = 10_000,
 }
-
-// What a change needs to route a message to a group with the longest name, as measured.
-const memory_per_group_copy = 2560
 
 // Identifies a connection. An id is never used again.
 pub type ClientId = Int
@@ -38,9 +36,11 @@ type Client {
 
 pub type Bus {
   quotas: Quotas = Quotas {},
+  share: Size = Size.largest(),  // the memory that subscriptions and open questions may take
   clients: Table<ClientId, Client> = Table(),
   subscriptions: Subscriptions = Subscriptions(),
   questions: Table<QuestionId, Question> = Table(),
+  questions_size: Size = 0,  // the sum of their sizes
   last_client: ClientId = 0,
   last_question: QuestionId = 0,
   too_slow: KeyQueue<ClientId> = KeyQueue(),  // whose outboxes the last command filled
@@ -58,6 +58,8 @@ pub type Bus {
   claim every number: QuestionId {
     if @questions.has(number) { number <= @last_question }
   }
+  // Subscriptions stay within the share, and leave some of it for questions.
+  claim @subscriptions.size <= max(@share - memory.question_room, 0)
   // Nothing that's queued is lost or overtaken. The exceptions have claims of their own.
   claim every method except [take_output, disconnect, apply] {
     only_adds_output(old @clients, @clients)
@@ -121,7 +123,7 @@ fn Bus.visit_tables(edit self, edit visitor: Visitor) {
   @laggards.visit(edit visitor)
 }
 
-pub fn new() -> SharedState<Bus> { shared_state.new(Bus {}, Bus.visit_tables) }
+pub fn new(share: Size) -> SharedState<Bus> { shared_state.new(Bus { share }, Bus.visit_tables) }
 
 const output_added = tasks.Notify.new()
 
@@ -149,7 +151,7 @@ pub fn Bus.dismiss(edit self, edit tx: Tx, id: ClientId, farewell: Farewell?) {
   if farewell is some(why) { client.outbox.add(:bye(why)) }
   tx.wake_all(output_signal(id))
 
-  forget_questions(edit client.deadlines, edit @questions)
+  @questions_size -= forget_questions(edit client.deadlines, edit @questions)
   @subscriptions.remove(id)
 }
 
@@ -354,6 +356,7 @@ fn Bus.carry_out(
 
   claim if command is :ask(_, _)
       and has_room
+      and (old self).has_room_for_question()
       and (old @clients).at(id).deadlines.size() < @quotas.open_questions {
     succeeds and result is :asked(_, _) | :unheard
   }
@@ -398,17 +401,18 @@ fn Bus.carry_out(
     fail why
   }
 
+  room = if has_room { @room_for_subscriptions() } else { 0 }
   match command {
     :ping => return :pong
     :publish(sent) => return :sent(@deliver(edit tx, sent, none).size)
     :ask(timeout, sent) => return @ask(edit tx, id, sent, deadline: now + timeout)
     :reply(number, body) => @reply(edit tx, id, number, body, now)
-    :subscribe(pattern) => @subscriptions.subscribe(id, pattern, @quotas.patterns)
+    :subscribe(pattern) => @subscriptions.subscribe(id, pattern, @quotas.patterns, room)
     :unsubscribe(pattern) => {
       if not @subscriptions.is_subscribed(id, pattern) { fail :not_subscribed }
       @subscriptions.unsubscribe(id, pattern)
     }
-    :join(name, patterns) => @subscriptions.join(id, name, patterns, @quotas.patterns)
+    :join(name, patterns) => @subscriptions.join(id, name, patterns, @quotas.patterns, room)
     :leave(name) => {
       if not @subscriptions.is_member(id, name) { fail :not_a_member }
       @subscriptions.leave(id, name)
@@ -419,18 +423,29 @@ fn Bus.carry_out(
   :ok
 }
 
+// Memory
+
+fn Bus.share_left(self) -> Int { @share - @subscriptions.size - @questions_size }
+
+fn Bus.room_for_subscriptions(self) -> Size { max(@share_left() - memory.question_room, 0) }
+
+// Its hearers aren't known until it has been routed, so the last question may go a little over.
+fn Bus.has_room_for_question(self) -> Bool { @share_left() >= memory.for_question(hearers: 1) }
+
 // How much memory a command's change may need for its copies. Lone ones are too few to count,
 // since the memory limit sets the number of connections.
 pub fn Bus.memory_for(self, command: Command) -> Int {
   :publish(sent) | :ask(_, sent) = command else return 0
-  @subscriptions.most_groups_for(sent.subject) * memory_per_group_copy
+  if command is :ask(_, _) and not @has_room_for_question() { return 0 }
+  @subscriptions.most_groups_for(sent.subject) * memory.per_group_copy
 }
 
-// Why there's no room for a command, if there isn't.
+// Why there's no room for a message, a question or a reply, if there isn't.
 fn Bus.shortage(self, id: ClientId, command: Command, has_room: Bool) -> Refusal? {
-  if command.adds_data() and not has_room { return :out_of_memory }
-  if command is :ask(_, _) and @clients.at(id).deadlines.size() >= @quotas.open_questions {
-    return :over_quota
+  if command is :publish(_) | :ask(_, _) | :reply(_, _) and not has_room { return :out_of_memory }
+  if command is :ask(_, _) {
+    if @clients.at(id).deadlines.size() >= @quotas.open_questions { return :over_quota }
+    if not @has_room_for_question() { return :out_of_memory }
   }
 
   none
@@ -527,7 +542,9 @@ fn Bus.ask(
   if recipients.is_empty() { return :unheard }
 
   @last_question = number
-  @questions.put(number, Question.new(id, deadline, recipients.map(each => each.client)))
+  opened = Question.new(id, deadline, recipients.map(each => each.client))
+  @questions_size += opened.size()
+  @questions.put(number, opened)
   @clients.at_to_edit(id).deadlines.push((deadline, number))
   :asked(number, recipients.size)
 }
@@ -576,11 +593,22 @@ fn Bus.close_questions(edit self, id: ClientId, now: MonotonicTime) {
     invariant only_adds_closings(waiting(old @clients, id), client.outbox.waiting())
 
     client.outbox.add(:closed(number, @questions.at(number).reply_count))
+    @questions_size -= @questions.at(number).size()
     @questions.remove(number)
     _ = client.deadlines.pop()
   }
 }
 
-fn forget_questions(edit deadlines: Deadlines, edit questions: Table<QuestionId, Question>) {
-  while deadlines.pop() is some((_, number)) { questions.remove(number) }
+// Returns the sum of their sizes.
+fn forget_questions(
+  edit deadlines: Deadlines,
+  edit questions: Table<QuestionId, Question>,
+) -> Size {
+  var size: Size = 0
+  while deadlines.pop() is some((_, number)) {
+    size += questions.at(number).size()
+    questions.remove(number)
+  }
+
+  size
 }

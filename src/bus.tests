@@ -1,6 +1,7 @@
 // These tests call the bus directly, with no connections.
 import ./command
 import ./model
+import ./subject { Pattern }
 
 // Runs a line as a connection would.
 fn Bus.run_line(edit self, id: ClientId, line: Str, now: MonotonicTime, has_room: Bool = true) {
@@ -55,6 +56,25 @@ test "a question is unheard even if its asker is at its quota, or the bus is ful
   expect state.talk(asker, ["ask 10 q -", "ask 10 other -"]) == "asked 1 1, unheard"
   expect state.talk(asker, ["ask 10 q -", "ask 10 other -"], has_room: false)
     == "error out_of_memory, unheard"
+}
+
+test "subscriptions are refused first, then questions, and messages never" {
+  var state = Bus { share: 1 << 20 }, tx = Tx.for_test()
+  (worker, hoarder, asker) = (state.connect(), state.connect(), state.connect())
+  full = "error out_of_memory"
+  expect state.talk(worker, ["sub q", "join g q"]) == "ok, ok"
+  for n in 0..2000 { _ = state.talk(hoarder, ["sub {n}"]) }
+  expect state.talk(worker, ["sub new", "join new q"]) == "{full}, {full}"
+
+  for n in 1..=1000 { expect state.talk(asker, ["ask 10 q -"]) == "asked {n} 2" }
+  expect state.talk(asker, ["ask 10 q -"; 5]).ends_with(full)
+  expect state.talk(asker, ["ask 10 nobody -", "pub q -"]) == "unheard, sent 2"
+  _ = state.talk(worker, [])
+  expect state.talk(worker, ["reply 1", "sub q", "join g q", "join g other"])
+    == "ok, ok, ok, error patterns_differ"
+
+  state.disconnect(edit tx, hoarder)
+  expect state.talk(asker, ["sub new", "ask 10 q -"]).starts_with("answer 1, ok, asked")
 }
 
 test "a client that one message makes too slow still gets all of its copies, and its response" {
@@ -135,9 +155,18 @@ type Action =
 type Trouble = reconnect | stop_reading | start_reading | be_cut_off | fill_memory
 
 const small_quotas = Quotas { outbox_size: 400, patterns: 4, open_questions: 2 }
+const small_subscription_room = 6000
 
 data Worker { who: Who, team: Team, wanted: Set<Text>, burden: Int = 0 }
-data Asked { number: Int, asker: Who, deadline: Int, heard: List<Who>, replied: List<Who> = [] }
+
+data Asked {
+  number: Int,
+  asker: Who,
+  deadline: Int,
+  heard: List<Who>,
+  size: Int,
+  replied: List<Who> = [],
+}
 
 // A line that a client was sent.
 type Heard = (Who, Text)
@@ -259,21 +288,45 @@ fn Model.is_over_quota(self, who: Who, more_patterns: Int) -> Bool {
   @listeners.count(each => each.0 == who) + in_groups + more_patterns > small_quotas.patterns
 }
 
+fn as_pattern(text: Str) -> Pattern { Pattern.of(text) else panic("it's a pattern") }
+
+// What clients share is counted once.
+fn size_of(listeners: [(Who, Text)], workers: [Worker]) -> Int {
+  patterns = Set.of(listeners.map(each => as_pattern(each.1))).keys()
+  groups = Team.all.filter_map(team => {
+    wanted = (try workers.first_where(each => each.team == team)).wanted
+    memory.for_group(try Name.of(team.name), Set.of(wanted.map(each => as_pattern(each))))
+  })
+
+  listeners.sum(each => memory.for_place(each.1))
+    + workers.sum(each => memory.for_place(each.team.name))
+    + patterns.sum(each => memory.for_pattern(each))
+    + groups.sum()
+}
+
+fn Model.questions_size(self) -> Int { @open.sum(each => each.size) }
+
+fn Model.can_hold(self, listeners: [(Who, Text)], workers: [Worker]) -> Bool {
+  @has_room() and size_of(listeners, workers) + @questions_size() <= small_subscription_room
+}
+
 // Carries out a command, and returns the response to it.
 fn Model.respond(edit self, who: Who, action: Action, seen: [Heard]) -> Text {
   if action is :ask(topic, _, _) and @listeners_to(topic).size + @workers_on(topic).size == 0 {
     return "unheard"
   }
 
-  gives_back = action is :unsub(_) | :unsub_oldest | :leave(_) | :ack(_)
-  if not (gives_back or @has_room()) { return "error out_of_memory" }
+  has_body = action is :publish(_, _) | :ask(_, _, _) | :reply(_)
+  if has_body and not @has_room() { return "error out_of_memory" }
 
   patterns = @patterns_in(who, action)
   match action {
     :sub(_) => {
       if @listeners.has((who, patterns[0])) { return "ok" }
       if @is_over_quota(who, 1) { return "error over_quota" }
-      @listeners.push((who, patterns[0]))
+      listeners = @listeners + [(who, patterns[0])]
+      if not @can_hold(listeners, @workers) { return "error out_of_memory" }
+      @listeners = listeners
     }
     :unsub(_) | :unsub_oldest => {
       at = @listeners.find((who, patterns[0])) else return "error not_subscribed"
@@ -285,7 +338,9 @@ fn Model.respond(edit self, who: Who, action: Action, seen: [Heard]) -> Text {
       if members.any(each => each.wanted != wanted) { return "error patterns_differ" }
       if members.any(each => each.who == who) { return "ok" }
       if @is_over_quota(who, wanted.size) { return "error over_quota" }
-      @workers.push(Worker { who, team, wanted })
+      workers = @workers + [Worker { who, team, wanted }]
+      if not @can_hold(@listeners, workers) { return "error out_of_memory" }
+      @workers = workers
       @holders.retain((place, _) => place.0 != team)
     }
     :leave(team) => {
@@ -310,7 +365,9 @@ fn Model.respond(edit self, who: Who, action: Action, seen: [Heard]) -> Text {
       @last_number += 1
       number = @last_number
       heard = @deliver("question {number}", topic, key, seen)
-      @open.push(Asked { number, asker: who, deadline: @now + if is_long { 20 } else { 2 }, heard })
+      deadline = @now + if is_long { 20 } else { 2 }
+      size = memory.for_question(Set.of(heard).size)
+      @open.push(Asked { number, asker: who, deadline, heard, size })
       return "asked {number} {heard.size}"
     }
     :reply(to_latest) => {
@@ -385,7 +442,8 @@ test "the bus agrees with the model, and is empty once everyone has gone" (
   runs: [List<(Who, Action)>; 16],
 ) {
   set_time_limit(120s)
-  var state = Bus { quotas: small_quotas }, tx = Tx.for_test(), plain = Model {}
+  var state = Bus { quotas: small_quotas, share: small_subscription_room + memory.question_room }
+  var tx = Tx.for_test(), plain = Model {}
   var ids = Map.of(Who.all, who => (who, state.connect()))
   start = Clock.monotonic()
 
@@ -432,6 +490,9 @@ test "the bus agrees with the model, and is empty once everyone has gone" (
         plain.connections[each] = Connection {}
       }
     }
+
+    expect state.subscriptions.size == size_of(plain.listeners, plain.workers)
+    expect state.questions_size == plain.questions_size()
   }
 
   for _, id in ids { state.disconnect(edit tx, id) }

@@ -19,14 +19,6 @@ pub type Command =
   | ask(timeout: Duration, Frozen<Message>)
   | reply(QuestionId, Frozen<Body>)
 
-// Whether the server may have to hold much more in memory after this command.
-pub fn Command.adds_data(self) -> Bool {
-  match self {
-    :subscribe(_) | :join(_, _) | :publish(_) | :ask(_, _) | :reply(_, _) => true
-    :ping | :unsubscribe(_) | :leave(_) | :acknowledge(_) => false
-  }
-}
-
 // A line that doesn't have the shape of any command. One that does, but has a bad value in one of
 // its fields, is only a Refusal.
 pub data NotACommand {}

@@ -76,6 +76,11 @@ fn visit_patterns<S: Key + Copy + Owned>(
 
 pub fn Interests.is_empty(self) -> Bool { @subscribers.is_empty() }
 
+// Whether anyone has this very pattern.
+pub fn Interests.is_wanted(self, pattern: Pattern) -> Bool {
+  @subscribers.get(shape_of(pattern)) is some(patterns) and patterns.has(pattern)
+}
+
 pub fn Interests.add(edit self, added: Pattern, subscriber: S) {
   claim every pattern: Pattern {
     every who: S {

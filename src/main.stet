@@ -4,10 +4,12 @@
 
 import cli
 import net
+import runtime
 import semaphore { Semaphore }
 import tasks
 import server/listener
 import ./bus { Shared }
+import ./memory
 import ./talk { Turns }
 
 data Options is cli.Cli {
@@ -17,7 +19,8 @@ data Options is cli.Cli {
 // The exit code is 2 for a bad option, and 1 for any other failure.
 fn main() {
   Options { listen: address } = cli.read<Options>("bus")
-  with Shared = bus.new(), Turns = Semaphore.new(1) {
+  share = memory.share_of(runtime.read(:memory_limit) else Size.largest())
+  with Shared = bus.new(share), Turns = Semaphore.new(1) {
     has_listened = listener.serve(
       address.host,
       address.port,

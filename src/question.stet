@@ -1,6 +1,7 @@
 // A question that is collecting replies.
 import shared_state { Table, Visitor }
 import ./event { Refusal }
+import ./memory
 
 pub type Question {
   pub readonly asker: Int,
@@ -22,6 +23,9 @@ pub fn Question.new(asker: Int, deadline: MonotonicTime, hearers: [Int]) -> Ques
 }
 
 pub spec fn Question.replies_left(self, id: Int) -> Int { @unanswered.get(id) else 0 }
+
+// How much memory it's reckoned to take. Replies don't change that.
+pub fn Question.size(self) -> Size { memory.for_question(hearers: @unanswered.size()) }
 
 pub fn Question.visit_tables(edit self, edit visitor: Visitor) { @unanswered.visit(edit visitor) }
 

@@ -8,6 +8,7 @@ import ./event { Refusal }
 import ./group { Group }
 import ./interests { Interests }
 import ./key_set { KeySet }
+import ./memory
 import ./subject { Name, Pattern, Subject, matches }
 
 // One client's own lists.
@@ -22,6 +23,7 @@ pub type Subscriptions {
   pub readonly groups: Table<Name, Group> = Table(),
   lone_interests: Interests<Int> = Interests(),
   group_interests: Interests<Name> = Interests(),
+  pub readonly size: Size = 0,  // how much memory they're reckoned to take
 }
   claim every id: Int {
     every pattern: Pattern {
@@ -70,7 +72,7 @@ spec fn keeps_group_patterns(before: Table<Name, Group>, after: Table<Name, Grou
 }
 
 pub fn Subscriptions.new() -> Subscriptions {
-  claim every id: Int { not result.includes(id) }
+  claim result.size == 0 and every id: Int { not result.includes(id) }
 
   Subscriptions {}
 }
@@ -187,9 +189,23 @@ fn Subscriptions.pattern_count(self, id: Int) -> Int {
 
 // Alone
 
-pub fn Subscriptions.subscribe(edit self, client: Int, added: Pattern, quota: Size) fails Refusal {
+// How much this subscription would add to `size`.
+pub fn Subscriptions.cost_to_subscribe(self, client: Int, pattern: Pattern) -> Size {
+  claim (result == 0) == @is_subscribed(client, pattern)
+
+  if @is_subscribed(client, pattern) { return 0 }
+  if @lone_interests.is_wanted(pattern) { return memory.for_place(pattern) }
+  memory.for_place(pattern) + memory.for_pattern(pattern)
+}
+
+// `room` is how much `size` may grow.
+pub fn Subscriptions.subscribe(edit self, client: Int, added: Pattern, quota: Size, room: Size)
+    fails Refusal {
   claim succeeds
-    == ((old self).is_subscribed(client, added) or (old self).pattern_count(client) < quota)
+    == ((old self).is_subscribed(client, added)
+      or ((old self).pattern_count(client) < quota
+        and (old self).cost_to_subscribe(client, added) <= room))
+  claim @size <= old @size + room
   claim every id: Int {
     every pattern: Pattern {
       @is_subscribed(id, pattern)
@@ -202,6 +218,10 @@ pub fn Subscriptions.subscribe(edit self, client: Int, added: Pattern, quota: Si
 
   if @is_subscribed(client, added) { return }
   if @pattern_count(client) >= quota { fail :over_quota }
+  cost = @cost_to_subscribe(client, added)
+  if cost > room { fail :out_of_memory }
+
+  @size += cost
   @subscribers.get_or_insert(client, Subscriber {}).patterns.add(added)
   @lone_interests.add(added, client)
 }
@@ -215,20 +235,41 @@ pub fn Subscriptions.unsubscribe(edit self, client: Int, removed: Pattern) {
   }
 
   claim keeps_members(old self, self) and identical(@groups, old @groups)
+  claim @size <= old @size
 
-  edit own = @subscribers.get_to_edit(client) else return
-  own.patterns.remove(removed)
+  if not @is_subscribed(client, removed) { return }
+  @subscribers.at_to_edit(client).patterns.remove(removed)
   @lone_interests.remove(removed, client)
+  @size -= @cost_to_subscribe(client, removed)
 }
 
 // In a group
 
-pub fn Subscriptions.join(edit self, client: Int, joined: Name, patterns: Set<Pattern>, quota: Size)
-    fails Refusal {
+// How much this membership would add to `size`.
+pub fn Subscriptions.cost_to_join(self, client: Int, name: Name, patterns: Set<Pattern>) -> Size {
+  claim (result == 0) == @is_member(client, name)
+
+  if @is_member(client, name) { return 0 }
+  if @groups.has(name) { return memory.for_place(name) }
+  memory.for_place(name) + memory.for_group(name, patterns)
+}
+
+// `room` is how much `size` may grow.
+pub fn Subscriptions.join(
+  edit self,
+  client: Int,
+  joined: Name,
+  patterns: Set<Pattern>,
+  quota: Size,
+  room: Size,
+) fails Refusal {
   claim (fails :patterns_differ)
     == ((old @groups).get(joined) is some(team) and team.patterns.value != patterns)
   claim if fails :over_quota { (old self).pattern_count(client) + patterns.size > quota }
-  claim succeeds or fails :patterns_differ or fails :over_quota
+  claim if fails :out_of_memory { (old self).cost_to_join(client, joined, patterns) > room }
+  claim succeeds or fails :patterns_differ or fails :over_quota or fails :out_of_memory
+  claim if (old self).is_member(client, joined) { succeeds or fails :patterns_differ }
+  claim @size <= old @size + room
   claim every id: Int {
     every name: Name {
       @is_member(id, name)
@@ -251,7 +292,10 @@ pub fn Subscriptions.join(edit self, client: Int, joined: Name, patterns: Set<Pa
   if @groups.get(joined) is some(team) and team.patterns.value != patterns { fail :patterns_differ }
   if @is_member(client, joined) { return }
   if @pattern_count(client) + patterns.size > quota { fail :over_quota }
+  cost = @cost_to_join(client, joined, patterns)
+  if cost > room { fail :out_of_memory }
 
+  @size += cost
   if edit @groups.get_to_edit(joined) is some(team) {
     team.join(client)
   } else {
@@ -275,14 +319,17 @@ pub fn Subscriptions.leave(edit self, client: Int, left: Name) {
   claim keeps_patterns(old self, self) and keeps_other_groups(old self, self, left)
   claim keeps_other_burdens(old self, self, client)
   claim if @groups.has(left) { (old @groups).has(left) }
+  claim @size <= old @size
 
   if not @is_member(client, left) { return }
   edit own = @subscribers.at_to_edit(client)
   edit team = @groups.at_to_edit(left)
   own.groups.remove(left)
   own.group_pattern_count -= team.patterns.size
+  @size -= memory.for_place(left)
 
   if team.has_others(client) { return team.leave(client) }
+  @size -= memory.for_group(left, team.patterns.value)
   @group_interests.remove_all(team.patterns.value, left)
   @groups.remove(left)
 }
@@ -319,7 +366,7 @@ pub fn Subscriptions.remove(edit self, client: Int) {
     }
   }
 
-  claim keeps_other_burdens(old self, self, client)
+  claim keeps_other_burdens(old self, self, client) and @size <= old @size
 
   own = @subscribers.get(client) else return
   patterns = own.patterns.keys()

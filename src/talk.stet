@@ -11,16 +11,13 @@ import server/listener { EndReason }
 import ./bus { Bus, ClientId, Shared }
 import ./command { NotACommand, max_line_size }
 import ./event { Event, Farewell, Refusal }
+import ./memory
 
 // How long a client may pause in the middle of a line, or go without reading what it's sent.
 const stall_timeout = 60s
 
 // A larger body is written from where it is, and not copied for each client that it goes to.
 const max_copied_body_size = 16 << 10
-
-// This much is kept free, so that a full bus can still read the longest line, and can still remove
-// a client that has filled its quotas. That change needs about 20 MiB for its draft.
-const spare_memory = (24 << 20) + 3 * max_line_size
 
 pub const options: listener.Options = listener.Options {
   idle_timeout: forever,  // A subscriber may only listen. TCP keepalive drops a dead one.
@@ -93,7 +90,7 @@ fn wait_for_turn() {
 }
 
 fn run_line(id: ClientId, line: [u8]) fails NotACommand | Refusal {
-  has_spare = make_room(spare_memory)  // Any line takes some, if only for its response.
+  has_spare = make_room(memory.spare)  // Any line takes some, if only for its response.
   request = command.parse(line)
   has_room = has_spare and make_room(shared_state.read(Shared, state => state.memory_for(request)))
   now = Clock.monotonic()
