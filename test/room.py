@@ -117,6 +117,34 @@ def every_kind_of_subscription_leaves_room():
         expect_room_after(lambda: fill(command_for, per_client=per_client))
 
 
+# Each client gives up all of its patterns but one, which keeps their tables from being freed.
+def leave_gaps(client_count):
+    clients = []
+    for at in range(client_count):
+        patterns = [f"{starry(at, word_count=7)}{n}" for n in range(8193)]
+        clients.append(Client(*(f"sub {each}" for each in patterns)))
+        clients[-1].do(*(f"unsub {each}" for each in patterns[1:]))
+    return clients
+
+
+# Two clients' groups share pages of memory, so little is freed when one of them goes.
+def leave_half_empty_pages():
+    stays, goes = Client(), Client()
+    for n in range(0, 20_000, 2):
+        stays.do(costliest_group(n))
+        goes.do(costliest_group(n + 1))
+    goes.send("goodbye")
+    goes.expect("bye bad_command")
+    return [stays]
+
+
+# With some of these counts, the tables of groups are due to double just as memory runs short.
+def memory_that_is_given_up_but_not_freed_leaves_room():
+    expect_room_after(lambda: leave_half_empty_pages() + fill(short_group))
+    for client_count in [6, 8, 10, 12, 14]:
+        expect_room_after(lambda: leave_gaps(client_count) + fill(short_group), body_size=10)
+
+
 def there_is_room_for_a_backlog_of_any_messages():
     for body_size in [10, 1025, 66_000]:
         expect_room_after(lambda: fill(costliest_group), body_size=body_size)
@@ -174,6 +202,7 @@ def more_memory_holds_more():
 def main():
     run(a_bus_full_of_subscriptions_still_serves)
     run(every_kind_of_subscription_leaves_room)
+    run(memory_that_is_given_up_but_not_freed_leaves_room)
     run(there_is_room_for_a_backlog_of_any_messages)
     run(questions_leave_room_however_many_hear_them)
     run(filling_the_bus_beside_a_backlog_cuts_nobody_off)
