@@ -432,12 +432,52 @@ fn Bus.room_for_subscriptions(self) -> Size { max(@share_left() - memory.questio
 // Its hearers aren't known until it has been routed, so the last question may go a little over.
 fn Bus.has_room_for_question(self) -> Bool { @share_left() >= memory.for_question(hearers: 1) }
 
-// How much memory a command's change may need for its copies. Lone ones are too few to count,
-// since the memory limit sets the number of connections.
-pub fn Bus.memory_for(self, command: Command) -> Int {
-  :publish(sent) | :ask(_, sent) = command else return 0
-  if command is :ask(_, _) and not @has_room_for_question() { return 0 }
+// The sum of the sizes of all the events that are waiting. Only a laggard's batch has to wait.
+pub fn Bus.output_size(self) -> Size {
+  @clients.keys().sum(id => @clients.at(id).outbox.size)
+    + @laggards.keys().sum(id => @clients.at(id).batch_size)
+}
+
+// The free memory that a command needs.
+pub data Needs {
+  // For a message's copies. Lone ones are too few to count, since the memory limit sets the number
+  // of connections.
+  to_route: Size = 0,
+  to_keep: Size = 0,  // for a subscription or a question, besides the room for messages
+}
+
+// A command that's a repeat, or is over the share, needs none, so nobody is cut off for it.
+pub fn Bus.needs(self, id: ClientId, command: Command) -> Needs {
+  match command {
+    :publish(sent) => Needs { to_route: @memory_to_route(sent) }
+    :ask(_, sent) => {
+      if not @has_room_for_question() { return Needs {} }
+      Needs { to_route: @memory_to_route(sent), to_keep: @memory_to_keep_question() }
+    }
+    :subscribe(pattern) => @needs_to_subscribe(
+      @subscriptions.cost_to_subscribe(id, pattern),
+      @subscriptions.growth_to_subscribe(pattern),
+    )
+    :join(name, patterns) => @needs_to_subscribe(
+      @subscriptions.cost_to_join(id, name, patterns),
+      @subscriptions.growth_to_join(name, patterns),
+    )
+    :ping | :unsubscribe(_) | :leave(_) | :acknowledge(_) | :reply(_, _) => Needs {}
+  }
+}
+
+fn Bus.needs_to_subscribe(self, cost: Size, growth: Size) -> Needs {
+  if cost == 0 or cost > @room_for_subscriptions() { return Needs {} }
+  Needs { to_keep: cost + growth + memory.question_room }
+}
+
+fn Bus.memory_to_route(self, sent: Frozen<Message>) -> Size {
   @subscriptions.most_groups_for(sent.subject) * memory.per_group_copy
+}
+
+fn Bus.memory_to_keep_question(self) -> Size {
+  if @questions_size < memory.question_room { return 0 }  // Subscriptions have left this free.
+  memory.for_question(hearers: @clients.size()) + memory.for_doubling(@questions.size(), added: 1)
 }
 
 // Why there's no room for a message, a question or a reply, if there isn't.

@@ -21,6 +21,8 @@ pub type Group {
 
 pub fn Group.has(self, id: Int) -> Bool { @members.has(id) }
 
+pub fn Group.size(self) -> Size { @members.size() }
+
 // This is none for a client that isn't a member.
 pub spec fn Group.burden_of(self, id: Int) -> Int? { @members.get(id)?.burden }
 

@@ -6,6 +6,7 @@
 // in one change.
 import shared_state { Table, Visitor }
 import ./key_set { KeySet, has_no_rows, keys_of }
+import ./memory
 import ./shape { Shape, shape_of }
 import ./subject { Pattern, Subject, matches, max_words, words_match }
 
@@ -79,6 +80,24 @@ pub fn Interests.is_empty(self) -> Bool { @subscribers.is_empty() }
 // Whether anyone has this very pattern.
 pub fn Interests.is_wanted(self, pattern: Pattern) -> Bool {
   @subscribers.get(shape_of(pattern)) is some(patterns) and patterns.has(pattern)
+}
+
+// How much its tables may grow if one subscriber adds these patterns.
+pub fn Interests.growth_for(self, added: [Pattern]) -> Size {
+  var counts = Map<Shape, Int>(), growth: Size = 0
+  for pattern in added {
+    form = shape_of(pattern)
+    counts.increment(form)
+    patterns = @subscribers.get(form) else continue
+    growth += memory.for_doubling(patterns.get(pattern)?.size() else 0, added: 1)
+  }
+
+  for form, count in counts {
+    growth += memory.for_doubling(@subscribers.get(form)?.size() else 0, count)
+  }
+
+  new_shapes = counts.count((form, _) => not @subscribers.has(form))
+  growth + memory.for_doubling(@subscribers.size(), new_shapes)
 }
 
 pub fn Interests.add(edit self, added: Pattern, subscriber: S) {

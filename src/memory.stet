@@ -3,6 +3,9 @@
 // Subscriptions and open questions have a share of it. They're counted against that, since a
 // measurement can't tell their memory from that of a backlog, which can be taken back. The sizes
 // here were measured just after the tables had doubled, when a row costs the most.
+//
+// The count misses memory that has been given up but not freed, in tables that don't shrink and in
+// pages that are partly in use. So talk.stet measures what's free as well.
 import ./command { max_line_size }
 import ./subject { Name, Pattern }
 
@@ -10,8 +13,10 @@ import ./subject { Name, Pattern }
 // a client that has filled its quotas. That change needs about 20 MiB for its draft.
 pub const spare = (24 << 20) + 3 * max_line_size
 
-// This holds 4 MiB of output, which takes 9.5 MiB if it's all short messages, and the largest
-// message besides.
+// This much output can always wait, with nobody cut off: 4 MiB, and the largest message besides.
+pub const assured_output = (4 << 20) + max_line_size
+
+// Subscriptions and questions leave this free for it. 4 MiB of short messages take 9.5 MiB.
 pub const message_room = 12 << 20
 
 // The part of the share that subscriptions leave for questions.
@@ -45,3 +50,16 @@ pub fn for_group(name: Name, patterns: Set<Pattern>) -> Size {
 }
 
 pub fn for_question(hearers: Size) -> Size { 330 + 85 * hearers }
+
+// What adding rows to a table may take at once, since it doubles when it's full.
+pub fn for_doubling(rows: Size, added: Size) -> Size { 140 * (slots(rows + added) - slots(rows)) }
+
+fn slots(rows: Size) -> Int {
+  if rows == 0 { 0 } else { 1 << (rows - 1).bit_width() }
+}
+
+expect for_doubling(1023, added: 1) == 0 and for_doubling(1025, added: 1023) == 0
+expect for_doubling(1024, added: 1) == 140 * 1024 and for_doubling(1000, added: 25) == 140 * 1024
+
+// The most that events take, given the sum of their sizes. Short messages take the most.
+pub fn for_output(size: Size) -> Size { size * 5 / 2 }

@@ -198,6 +198,11 @@ pub fn Subscriptions.cost_to_subscribe(self, client: Int, pattern: Pattern) -> S
   memory.for_place(pattern) + memory.for_pattern(pattern)
 }
 
+// How much the tables that all clients share may grow for a new subscription.
+pub fn Subscriptions.growth_to_subscribe(self, pattern: Pattern) -> Size {
+  @lone_interests.growth_for([pattern])
+}
+
 // `room` is how much `size` may grow.
 pub fn Subscriptions.subscribe(edit self, client: Int, added: Pattern, quota: Size, room: Size)
     fails Refusal {
@@ -252,6 +257,12 @@ pub fn Subscriptions.cost_to_join(self, client: Int, name: Name, patterns: Set<P
   if @is_member(client, name) { return 0 }
   if @groups.has(name) { return memory.for_place(name) }
   memory.for_place(name) + memory.for_group(name, patterns)
+}
+
+// How much the tables that all clients share may grow for a new membership.
+pub fn Subscriptions.growth_to_join(self, name: Name, patterns: Set<Pattern>) -> Size {
+  if @groups.get(name) is some(team) { return memory.for_doubling(team.size(), added: 1) }
+  memory.for_doubling(@groups.size(), added: 1) + @group_interests.growth_for(patterns.keys())
 }
 
 // `room` is how much `size` may grow.

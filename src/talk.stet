@@ -92,7 +92,8 @@ fn wait_for_turn() {
 fn run_line(id: ClientId, line: [u8]) fails NotACommand | Refusal {
   has_spare = make_room(memory.spare)  // Any line takes some, if only for its response.
   request = command.parse(line)
-  has_room = has_spare and make_room(shared_state.read(Shared, state => state.memory_for(request)))
+  needs = shared_state.read(Shared, state => state.needs(id, request))
+  has_room = has_spare and make_room_to_keep(needs.to_keep) and make_room(needs.to_route)
   now = Clock.monotonic()
   respond((edit state, edit tx) => state.run(edit tx, id, request, now, has_room))
 }
@@ -124,6 +125,20 @@ fn make_room(bytes: Int) -> Bool {
   }
 
   false
+}
+
+// Returns false if keeping this many bytes would take from the room for messages.
+fn make_room_to_keep(bytes: Size) -> Bool {
+  wanted = memory.spare + memory.message_room + bytes
+  if bytes == 0 or config.has_memory_for_growth(wanted) { return true }
+
+  // The output that's waiting now is using some of that room.
+  output = shared_state.read(Shared, state => state.output_size())
+  if output <= memory.assured_output { return config.has_memory_for_growth(wanted - output) }
+
+  // Any more has to give way, unless freeing all of it couldn't be enough.
+  config.has_memory_for_growth(max(wanted - memory.for_output(output), 0))
+    and make_room(wanted - memory.assured_output)
 }
 
 table farewell_for(reason: EndReason) -> Farewell? {

@@ -145,6 +145,17 @@ def memory_that_is_given_up_but_not_freed_leaves_room():
         expect_room_after(lambda: leave_gaps(client_count) + fill(short_group), body_size=10)
 
 
+# The backlog is shared, so it seems to account for the memory that the gaps really hold.
+def a_backlog_does_not_hide_memory_that_was_not_freed():
+    def fill_up():
+        clients = leave_gaps(12)
+        slow = [Client("sub news", has_small_window=True) for _ in range(20)]
+        assert responses_to(Client(), ["pub news - " + "n" * MAX_BODY]) == [f"sent {len(slow)}"]
+        return clients + fill(long_pattern)
+
+    expect_room_after(fill_up)
+
+
 def there_is_room_for_a_backlog_of_any_messages():
     for body_size in [10, 1025, 66_000]:
         expect_room_after(lambda: fill(costliest_group), body_size=body_size)
@@ -203,6 +214,7 @@ def main():
     run(a_bus_full_of_subscriptions_still_serves)
     run(every_kind_of_subscription_leaves_room)
     run(memory_that_is_given_up_but_not_freed_leaves_room)
+    run(a_backlog_does_not_hide_memory_that_was_not_freed)
     run(there_is_room_for_a_backlog_of_any_messages)
     run(questions_leave_room_however_many_hear_them)
     run(filling_the_bus_beside_a_backlog_cuts_nobody_off)
