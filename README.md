@@ -34,7 +34,9 @@ The protocol is lines of text, so any line client, such as `nc`, will do. Here a
 ## The protocol
 A line is UTF-8, ends with LF or CR LF, and has single spaces between its fields. Each command gets one response, in order, so a client can send many without waiting.
 
-**Read your responses before you close.** If you close a socket that has responses coming, your own system resets it, and throws away the commands that it hadn't yet sent. The bus runs the ones that reached it, but only a response tells you which those were. So wait for the last response, or shut down just your sending side and read until the connection ends. An asker has to keep both sides open until `closed`, since its questions end when it leaves. Unread responses also count toward your limit on waiting output.
+**Read your responses before you close.** If you close a socket that has responses coming, your own system resets it, and throws away the commands that it hadn't yet sent. The bus runs the ones that reached it, but only a response tells you which those were. So wait for the last response, or shut down just your sending side and read until the connection ends. Unread responses also count toward your limit on waiting output.
+
+**A script can pipe in an `ask`.** When you shut your sending side, you lose your subscriptions and groups at once, but each of your questions whose deadline is at most 60 seconds away stays open. You get their `answer` and `closed` lines, and the connection ends after the last. Your other questions end at once, with no `closed` line, and so do all of them if you're sent `bye` or the connection is found to be broken. The bus only finds that by writing, so a reply's `ok` doesn't show that the asker is alive.
 
 | Command | Response | What it does |
 |-|-|-|

@@ -21,6 +21,9 @@ pub data Quotas {
   open_questions: Size = 10_000,
 }
 
+// How long an asker that has shut its sending side is kept for its answers. It may be dead.
+const max_linger = 60s
+
 // Identifies a connection. An id is never used again.
 pub type ClientId = Int
 
@@ -30,9 +33,12 @@ type Client {
   outbox: Outbox = Outbox(),
   batch_size: Size = 0,  // of the events that it's being sent now, which have left its outbox
   deadlines: Deadlines = PriorityQueue(),  // of its open questions
-  // Once this is set the client's commands are ignored, and nothing more goes in its outbox.
+  // Once this is set the client's commands are ignored, and it only hears of its open questions.
   is_leaving: Bool = false,
 }
+
+// Whether nothing more will go in its outbox.
+fn Client.is_finished(self) -> Bool { @is_leaving and @deadlines.is_empty() }
 
 pub type Bus {
   quotas: Quotas = Quotas {},
@@ -77,6 +83,10 @@ spec fn waiting(clients: Table<ClientId, Client>, id: ClientId) -> [Event] {
 
 spec fn only_adds_output(before: Table<ClientId, Client>, after: Table<ClientId, Client>) -> Bool {
   every id: ClientId { waiting(before, id).is_prefix_of(waiting(after, id)) }
+}
+
+spec fn keeps_output(before: Table<ClientId, Client>, after: Table<ClientId, Client>) -> Bool {
+  every id: ClientId { identical(waiting(after, id), waiting(before, id)) }
 }
 
 spec fn keeps_other_output(
@@ -146,13 +156,25 @@ pub fn Bus.dismiss(edit self, edit tx: Tx, id: ClientId, farewell: Farewell?) {
   claim not is_present(@clients, id) and keeps_other_output(old @clients, @clients, id)
 
   edit client = @clients.at_to_edit(id)
-  if client.is_leaving { return }
+  if client.is_finished() { return }
   client.is_leaving = true
   if farewell is some(why) { client.outbox.add(:bye(why)) }
   tx.wake_all(output_signal(id))
 
-  @questions_size -= forget_questions(edit client.deadlines, edit @questions)
   @subscriptions.remove(id)
+  @forget_questions(id)
+}
+
+// Like `dismiss`, for a client that has shut its sending side. It may still be reading, so its
+// questions that are due soon stay open.
+pub fn Bus.end_input(edit self, edit tx: Tx, id: ClientId, now: MonotonicTime) {
+  claim not is_present(@clients, id) and keeps_output(old @clients, @clients)
+  claim keeps_questions(old @questions, @questions, now + 60s)
+
+  @subscriptions.remove(id)
+  @clients.at_to_edit(id).is_leaving = true
+  @forget_questions(id, spared_until: now + max_linger)
+  tx.wake_all(output_signal(id))
 }
 
 // Forgets a client whose connection has ended. It's safe to repeat, since a cleanup may run twice.
@@ -198,13 +220,18 @@ pub fn Bus.has_output(self, id: ClientId) -> Bool {
   claim result or waiting(@clients, id).is_empty()
 
   client = @clients.at(id)
-  client.is_leaving or not client.outbox.is_empty() or @laggards.has(id)
+  client.is_finished() or not client.outbox.is_empty() or @laggards.has(id)
 }
+
+pub fn Bus.is_finished(self, id: ClientId) -> Bool { @clients.at(id).is_finished() }
 
 pub fn Bus.take_output(edit self, id: ClientId, now: MonotonicTime) -> Batch {
   claim only_adds_closings(waiting(old @clients, id), result.events + waiting(@clients, id))
   claim if result.events.is_empty() { waiting(@clients, id).is_empty() }
-  claim result.is_last == (not is_present(@clients, id) and waiting(@clients, id).is_empty())
+  claim result.is_last
+    == (not is_present(@clients, id)
+      and waiting(@clients, id).is_empty()
+      and @clients.at(id).deadlines.is_empty())
   claim keeps_other_output(old @clients, @clients, id)
 
   @close_questions(id, now)
@@ -215,7 +242,7 @@ pub fn Bus.take_output(edit self, id: ClientId, now: MonotonicTime) -> Batch {
   if events.is_empty() { @laggards.remove(id) }
   Batch {
     events,
-    is_last: client.is_leaving and client.outbox.is_empty(),
+    is_last: client.is_finished() and client.outbox.is_empty(),
     next_deadline: client.deadlines.first()?.0,
   }
 }
@@ -639,16 +666,36 @@ fn Bus.close_questions(edit self, id: ClientId, now: MonotonicTime) {
   }
 }
 
-// Returns the sum of their sizes.
-fn forget_questions(
-  edit deadlines: Deadlines,
-  edit questions: Table<QuestionId, Question>,
-) -> Size {
-  var size: Size = 0
-  while deadlines.pop() is some((_, number)) {
-    size += questions.at(number).size()
-    questions.remove(number)
+// Ends a client's questions with no `closed` line, except for those that are due by `spared_until`.
+pub fn Bus.forget_questions(edit self, id: ClientId, spared_until: MonotonicTime? = none) {
+  claim if spared_until is some(limit) { keeps_questions(old @questions, @questions, limit) }
+  claim keeps_output(old @clients, @clients)
+  claim every other: ClientId {
+    is_present(@clients, other) == is_present(old @clients, other)
   }
 
-  size
+  edit client = @clients.at_to_edit(id)
+  var deadlines = replace(edit client.deadlines, PriorityQueue())
+  while deadlines.pop() is some((deadline, number)) {
+    asked = @questions.at(number)
+    if spared_until is some(limit) and asked.deadline <= limit {
+      client.deadlines.push((deadline, number))
+    } else {
+      @questions_size -= asked.size()
+      @questions.remove(number)
+    }
+  }
+}
+
+// Each question that's due by `limit` is as it was.
+spec fn keeps_questions(
+  before: Table<QuestionId, Question>,
+  after: Table<QuestionId, Question>,
+  limit: MonotonicTime,
+) -> Bool {
+  every number: QuestionId {
+    if before.get(number) is some(asked) and asked.deadline <= limit {
+      identical(after.get(number), before.get(number))
+    }
+  }
 }

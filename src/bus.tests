@@ -86,6 +86,29 @@ test "a client that one message makes too slow still gets all of its copies, and
     == "msg - x - {body}, msg g x - {body}, sent 2, bye too_slow"
 }
 
+test "an asker that stops sending keeps just the questions that are due within a minute" {
+  var state = Bus {}, tx = Tx.for_test()
+  (worker, asker) = (state.connect(), state.connect())
+  start = Clock.monotonic()
+  state.run_line(worker, "sub q", start)
+  for line in ["ask 70001 q -", "ask 70000 q -"] { state.run_line(asker, line, start) }
+  state.end_input(edit tx, asker, start + 10s)
+  expect state.talk(worker, ["reply 1", "reply 2"]).ends_with("error question_closed, ok")
+  expect state.take_lines(asker, start + 70s).join(", ")
+    == "asked 1 1, asked 2 1, answer 2, closed 2 1"
+}
+
+test "an asker that has stopped sending can still be too slow, which ends its questions" {
+  var state = Bus { quotas: Quotas { outbox_size: 300 } }, tx = Tx.for_test()
+  (worker, asker) = (state.connect(), state.connect())
+  expect state.talk(worker, ["sub q"]) == "ok"
+  expect state.talk(asker, ["ask 1000 q -", "ask 1000 q -"]) == "asked 1 1, asked 2 1"
+  state.end_input(edit tx, asker, Clock.monotonic())
+  body = "b".repeat(300)
+  expect state.talk(worker, ["reply 1 {body}", "reply 2"]).ends_with("ok, error question_closed")
+  expect state.talk(asker, []) == "answer 1 {body}, bye too_slow"
+}
+
 test "the laggard that holds the most is cut off first, and one that keeps up never is" {
   var state = Bus {}, tx = Tx.for_test()
   (far, near, healthy) = (state.connect(), state.connect(), state.connect())
@@ -121,6 +144,13 @@ type Who = ann | bo | cy
 type Team = g | h
 type MessageKey = unkeyed | k1 | k2
 
+// A `long` question comes within a minute of its deadline after a few steps.
+table Patience | ms: Int {
+  short        | 2
+  medium       | 20
+  long         | 60_005
+}
+
 type Word = a | b
 type Slot = a | b | star
 
@@ -148,11 +178,11 @@ type Action =
   | leave(Team)
   | ack(Team)
   | publish(Topic, MessageKey)
-  | ask(Topic, MessageKey, is_long: Bool)
+  | ask(Topic, MessageKey, Patience)
   | reply(to_latest: Bool)
   | trouble(Trouble)
 
-type Trouble = reconnect | stop_reading | start_reading | be_cut_off | fill_memory
+type Trouble = reconnect | stop_sending | stop_reading | start_reading | be_cut_off | fill_memory
 
 const small_quotas = Quotas { outbox_size: 400, patterns: 4, open_questions: 2 }
 const small_subscription_room = 6000
@@ -200,10 +230,20 @@ fn Model.remove_workers(edit self, leaves: fn(Worker) -> Bool) {
 }
 
 fn Model.remove(edit self, who: Who) {
+  @stop_sending(who)
+  @open.retain(each => each.asker != who)
+}
+
+fn Model.is_finished(self, who: Who) -> Bool {
+  @connections[who].has_left and not @open.any(each => each.asker == who)
+}
+
+fn Model.stop_sending(edit self, who: Who) {
+  now = @now
   @connections[who].has_left = true
   @listeners.retain(each => each.0 != who)
   @remove_workers(each => each.who == who)
-  @open.retain(each => each.asker != who)
+  @open.retain(each => each.asker != who or each.deadline - now <= 60_000)
   for edit asked in @open { asked.heard.retain(each => each != who) }
 }
 
@@ -276,8 +316,7 @@ fn Model.line_for(self, who: Who, action: Action) -> Text? {
     :leave(team) => "leave {team.name}"
     :ack(team) => "ack {team.name}"
     :publish(topic, key) => "pub {topic.text()} {key_field(key)} {@body()}"
-    :ask(topic, key, is_long) =>
-      "ask {if is_long { 20 } else { 2 }} {topic.text()} {key_field(key)} {@body()}"
+    :ask(topic, key, patience) => "ask {patience.ms} {topic.text()} {key_field(key)} {@body()}"
     :reply(to_latest) => "reply {@number_to_answer(to_latest)} {@body()}"
     :trouble(_) => none
   }
@@ -357,7 +396,7 @@ fn Model.respond(edit self, who: Who, action: Action, seen: [Heard]) -> Text {
       worker.burden -= 1
     }
     :publish(topic, key) => return "sent {@deliver("msg", topic, key, seen).size}"
-    :ask(topic, key, is_long) => {
+    :ask(topic, key, patience) => {
       if @open.count(each => each.asker == who) >= small_quotas.open_questions {
         return "error over_quota"
       }
@@ -365,7 +404,7 @@ fn Model.respond(edit self, who: Who, action: Action, seen: [Heard]) -> Text {
       @last_number += 1
       number = @last_number
       heard = @deliver("question {number}", topic, key, seen)
-      deadline = @now + if is_long { 20 } else { 2 }
+      deadline = @now + patience.ms
       size = memory.for_question(Set.of(heard).size)
       @open.push(Asked { number, asker: who, deadline, heard, size })
       return "asked {number} {heard.size}"
@@ -466,6 +505,10 @@ test "the bus agrees with the model, and is empty once everyone has gone" (
         :stop_reading => plain.connections[who].is_reading = false
         :start_reading => plain.connections[who].is_reading = true
         :fill_memory => plain.full_until = plain.now + 4
+        :stop_sending => {
+          state.end_input(edit tx, ids[who], now)
+          plain.stop_sending(who)
+        }
         :be_cut_off => {
           state.fall_behind(ids[who])
           state.apply(edit tx, ids[who], :drop_backlog)
@@ -483,8 +526,8 @@ test "the bus agrees with the model, and is empty once everyone has gone" (
 
     for each in Who.all.filter(each => plain.connections[each].is_reading) {
       expect state.take_lines(ids[each], now) == plain.read(each)
-      expect state.take_output(ids[each], now).is_last == plain.connections[each].has_left
-      if plain.connections[each].has_left {
+      expect state.take_output(ids[each], now).is_last == plain.is_finished(each)
+      if plain.is_finished(each) {
         state.disconnect(edit tx, ids[each])
         ids[each] = state.connect()
         plain.connections[each] = Connection {}

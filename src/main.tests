@@ -1,5 +1,6 @@
 // These tests run the real main on a simulated network and clock, so a wait takes no time and a
 // race can be repeated.
+import net
 import sim
 import tasks
 import server/scenarios { checkpoint, close, send_sigterm, wait, write_bytes, write_bytes_until }
@@ -257,7 +258,7 @@ test "a client may reply once for each copy that it was sent" {
 test "questions close in the order of their deadlines, or when their asker leaves" {
   with_server(() => {
     expect send("a", "sub q\n") == "ok\n"
-    expect send("asker", "ask 9000 q -\nask 2000 q -\nask 1000 q -\n").count("asked") == 3
+    expect send("asker", "ask 90000 q -\nask 2000 q -\nask 1000 q -\n").count("asked") == 3
     wait(3s)
     expect receive("asker") == "closed 3 0\nclosed 2 0\n"
     close("asker")
@@ -297,6 +298,111 @@ test "an asker that isn't reading still gets its answers and then the close, and
 
     seen = write_bytes_until("asker", "", 10s, reply => reply.bytes().contains("closed"))
     expect seen.bytes() == "msg - {large_line(0)}answer 1 yes\nclosed 1 1\n"
+  })
+}
+
+test "a goodbye ends the asker's questions at once" {
+  with_server(() => {
+    expect send("w", "join w q\n") == "ok\n"
+    expect send_last("asker", "ask 5000 q - hi\nnonsense\n") == "asked 1 1\nbye bad_command\n"
+    expect send("w", "reply 1 yes\n") == "question 1 w q - hi\nerror question_closed\n"
+  })
+}
+
+// Clients that shut their sending side
+
+// Sends text on a new connection, and shuts its sending side, as a line client on a pipe does.
+fn pipe(text: Str) -> net.Conn {
+  :ok(socket) = Net.connect("127.0.0.1", 8090) else panic("the server isn't listening")
+  expect Net.write(socket, text) is :sent
+  Net.shutdown(socket)
+  wait(50ms)
+  socket
+}
+
+// The server has to close the connection cleanly, within this time.
+fn read_to_end(socket: net.Conn, limit: Duration) -> Text {
+  var input = List<u8>()
+  tasks.limit_waits(limit, () => {
+    loop {
+      outcome = Net.read(socket, edit input, 4096)
+      if outcome is :closed { return }
+      expect outcome is :ok(_)
+    }
+  })
+
+  input.utf8_lossy()
+}
+
+test "a piped question gets its answers, and the connection ends at its deadline" {
+  with_server(() => {
+    expect send("w", "join w q\n") == "ok\n"
+    since = checkpoint()
+    asker = pipe("ask 500 q - hi\n")
+    expect send("w", "reply 1 yes\n") == "question 1 w q - hi\nok\n"
+    expect read_to_end(asker, 500ms) == "asked 1 1\nanswer 1 yes\nclosed 1 1\n"
+    expect checkpoint().at - since.at >= 500
+  })
+}
+
+test "a piped question may stay open for a whole minute" {
+  unfinished_line = each("", "pi")
+  with_server(() => {
+    expect send("w", "sub q\n") == "ok\n"
+    asker = pipe("ask 60000 q -\n{unfinished_line}")
+    wait(59s)
+    expect send("w", "reply 1\n") == "question 1 - q -\nok\n"
+    expect read_to_end(asker, 1s) == "asked 1 1\nanswer 1\nclosed 1 1\n"
+  })
+}
+
+test "a client that stops sending loses its subscriptions and its distant questions at once" {
+  with_server(() => {
+    expect send("w", "join w q\n") == "ok\n"
+    asker = pipe("sub news\njoin own tasks\nask 1000 q - a\nask 120000 q - b\n")
+    expect receive("w") == "question 1 w q - a\nquestion 2 w q - b\n"
+    expect send("w", "pub news - x\nask 100 tasks -\nreply 2 no\nreply 1 yes\n")
+      == "sent 0\nunheard\nerror question_closed\nok\n"
+    expect read_to_end(asker, 1s) == "ok\nok\nasked 1 1\nasked 2 1\nanswer 1 yes\nclosed 1 1\n"
+    expect read_to_end(pipe("ask 120000 q -\n"), 10ms) == "asked 3 1\n"
+  })
+}
+
+test "a shutdown says goodbye to a piped question, and doesn't wait for its deadline" {
+  unfinished_line = each("", "pi")
+  with_server(() => {
+    expect send("w", "join w q\n") == "ok\n"
+    asker = pipe("ask 60000 q - hi\n{unfinished_line}")
+    wait(1s)
+    since = checkpoint()
+    send_sigterm()
+    expect since.exit_codes() == [0]
+    expect checkpoint().at - since.at < 1000
+    expect read_to_end(asker, 10ms) == "asked 1 1\nbye shutting_down\n"
+  })
+}
+
+test "an asker's questions end as soon as it's found to have gone" {
+  with_server(() => {
+    expect send("w", "sub q\n") == "ok\n"
+    expect send("asker", "ask 9000 q -\n".repeat(3)).count("asked") == 3
+    close("asker")
+    for n in 1..=2 { _ = send("w", "reply {n}\n") }  // The first write may not show it.
+    expect send("w", "reply 3\n") == "error question_closed\n"
+  })
+}
+
+test "piped questions get exactly the replies that were accepted, as those race the deadline" {
+  with_server(() => {
+    for i in 0..3 { expect send("replier-{i}", "sub q\n") == "ok\n" }
+    asker = pipe("ask 1000 q -\n")
+    responses = simulate(only: [], () => tasks.map_index(3, i => {
+      _ = tasks.sleep(850ms + 50ms * i + 1ms * Sim.below(100))
+      send("replier-{i}", "reply 1\n")
+    }))
+
+    count = responses.count(text => text.ends_with("ok\n"))
+    expect read_to_end(asker, 1s) == "asked 1 3\n{"answer 1\n".repeat(count)}closed 1 {count}\n"
   })
 }
 

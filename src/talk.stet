@@ -37,6 +37,8 @@ pub shared port Turns = Semaphore
 // How many bytes of commands a turn is good for. One line may be longer.
 const turn_size = 16 << 10
 
+const writer_ended = tasks.Notify.new()
+
 // However the connection ends, even in a panic, its Session is dropped, and that runs the cleanup.
 unique type Session { id: ClientId } cleanup disconnect(id)
 
@@ -57,10 +59,19 @@ pub fn handle_connection(edit connection: listener.Connection) fails EndReason {
 // Runs the client's commands until its input ends, and then dismisses it.
 fn read_commands(edit connection: listener.Connection, id: ClientId) {
   farewell: Farewell? = loop_over_commands(edit connection, id) catch reason {
-    farewell_for(reason)
+    if reason is :closed { wait_for_answers(id) } else { farewell_for(reason) }
   }
 
   shared_state.change(Shared, (state, tx) => state.dismiss(edit tx, id, farewell))
+}
+
+// The client has shut its sending side. The writer sends it its answers, but wouldn't notice a
+// shutdown, so this waits until its questions have ended or there is one.
+fn wait_for_answers(id: ClientId) -> Farewell? {
+  shared_state.change(Shared, (state, tx) => state.end_input(edit tx, id, Clock.monotonic()))
+  if shared_state.read(Shared, state => state.is_finished(id)) { return none }
+  outcome = tasks.cancel_on_wake(writer_ended.derive(id), () => Signal.wait_for_term())
+  if outcome is :stop { :shutting_down } else { none }
 }
 
 fn loop_over_commands(edit connection: listener.Connection, id: ClientId) -> Farewell? {
@@ -156,7 +167,10 @@ fn write_events(socket: net.ConnId, id: ClientId) fails EndReason {
   loop {
     batch = shared_state.change(Shared, (state, _) => state.take_output(id, Clock.monotonic()))
     write_lines(socket, id, batch.events)
-    if batch.is_last { return Net.shutdown(socket) }
+    if batch.is_last {
+      writer_ended.derive(id).wake_all()
+      return Net.shutdown(socket)
+    }
 
     timeout = if batch.next_deadline is some(due) { due - Clock.monotonic() } else { forever }
     _ = bus.output_signal(id).wait_until(timeout, () => has_output(id))
@@ -185,10 +199,11 @@ fn write_lines(socket: net.ConnId, id: ClientId, events: [Event]) fails EndReaso
   if not text.is_empty() { write(socket, id, text) }
 }
 
-// If the client has gone, this drops the bytes. Failing would stop the reader, which may still have
-// commands that arrived in time. It ends the connection itself once it has run them.
+// If the client has gone, this drops the bytes and ends its questions. Failing would stop the
+// reader, which may still have commands that arrived in time. It ends the connection itself once it
+// has run them.
 fn write(socket: net.ConnId, id: ClientId, bytes: [u8]) fails EndReason {
-  :sent(size) = Net.write_some(socket, bytes) else return
+  :sent(size) = Net.write_some(socket, bytes) else return forget_questions(id)
   if size == bytes.size { return }
 
   shared_state.change(Shared, (state, _) => state.fall_behind(id))
@@ -196,7 +211,12 @@ fn write(socket: net.ConnId, id: ClientId, bytes: [u8]) fails EndReason {
     tasks.idle_write_timeout(stall_timeout, () => Net.write(socket, bytes[size..]))
   })
 
-  if outcome is not (:sent | :closed) { fail :aborted }
+  if outcome is :closed { return forget_questions(id) }
+  if outcome is not :sent { fail :aborted }
+}
+
+fn forget_questions(id: ClientId) {
+  shared_state.change(Shared, (state, _) => state.forget_questions(id))
 }
 
 // The listener calls this if it turns a client away, or if handle_connection doesn't return.

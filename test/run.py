@@ -152,6 +152,57 @@ def a_shutdown_sends_what_was_accepted(server):
     assert server.wait(20) == 0
 
 
+# Sends these lines and shuts its sending side, as a line client on a pipe does.
+def pipe(*lines, has_small_window=False):
+    client = Client(has_small_window=has_small_window)
+    client.send(*lines)
+    client.socket.shutdown(socket.SHUT_WR)
+    return client
+
+
+def the_most_piped_questions_get_their_answers():
+    worker, numbers = Client("sub q"), range(1, 10_001)
+    asker = pipe(*["ask 5000 q -"] * len(numbers))
+    asker.expect(*(f"asked {n} 1" for n in numbers))
+    worker.expect(*(f"question {n} - q -" for n in numbers))
+    replies = [f"{n} " + "a" * (MAX_BODY if n <= 8 else 1) for n in numbers]
+    worker.do(*("reply " + each for each in replies))
+    asker.expect(*("answer " + each for each in replies), *(f"closed {n} 1" for n in numbers))
+    asker.expect_end()
+
+
+# The bus finds out from a write, which may be a new one or one that was waiting.
+def a_dead_asker_loses_its_questions():
+    for first_reply in ["small", "l" * MAX_BODY]:
+        with new_server():
+            worker = Client("sub q")
+            asker = pipe(*["ask 60000 q -"] * 100, has_small_window=True)
+            worker.expect(*(f"question {n + 1} - q -" for n in range(100)))
+            worker.do("reply 1 " + first_reply)
+            asker.lines.close()
+            asker.socket.close()
+            for n in range(2, 100):
+                time.sleep(0.02)
+                worker.send(f"reply {n}")
+                if worker.read() != "ok":
+                    break
+            worker.send("reply 100")
+            worker.expect("error question_closed")
+
+
+def a_shutdown_does_not_wait_for_a_piped_question():
+    with new_server() as server:
+        worker = Client("sub q")
+        asker = pipe("ask 60000 q -")
+        asker.expect("asked 1 1")
+        time.sleep(0.2)
+        server.terminate()
+        worker.expect("question 1 - q -", "bye shutting_down")
+        asker.expect("bye shutting_down")
+        asker.expect_end()
+        assert server.wait(4) == 0
+
+
 # In each of the next checks, slow clients stay under their own limits, but would fill the memory
 # together.
 
@@ -252,7 +303,11 @@ def main():
             run(check)
         a_shutdown_sends_what_was_accepted(server)
 
+    run(a_dead_asker_loses_its_questions)
+    run(a_shutdown_does_not_wait_for_a_piped_question)
+
     for check in [
+        the_most_piped_questions_get_their_answers,
         slow_clients_are_cut_off_before_a_healthy_one_is_refused,
         many_slow_clients_that_share_a_backlog_are_cut_off,
         clients_stuck_in_a_large_message_are_reset,
