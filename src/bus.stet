@@ -398,6 +398,23 @@ fn Bus.carry_out(
     }
   }
 
+  // Only a subscription that leaves room for questions, or a question that fits, takes more memory.
+  claim if @subscriptions.size > (old @subscriptions).size {
+    has_room and @subscriptions.size + @questions_size + memory.question_room <= @share
+  }
+
+  claim if @questions_size > old @questions_size {
+    has_room and (old @subscriptions).size + old @questions_size < @share
+  }
+
+  claim if command is :subscribe(pattern) and (old @subscriptions).is_subscribed(id, pattern) {
+    succeeds
+  }
+
+  claim if command is :join(name, _) and (old @subscriptions).is_member(id, name) {
+    succeeds or fails :patterns_differ
+  }
+
   claim subscriptions.keeps_other_clients(old @subscriptions, @subscriptions, id)
   claim if fails or command is not (:publish(_) | :ask(_, _) | :reply(_, _)) {
     identical(@clients, old @clients)
