@@ -3,7 +3,7 @@
 import time
 
 from flood import expect_reader_to_outlast_floods
-from harness import Client, new_server, run, starry
+from harness import MAX_BODY, Client, new_server, run, starry
 
 
 # TCP carries these with ease, even on a busy machine. slow/fast_floods.py has larger messages.
@@ -90,7 +90,13 @@ def fill_bus(commands_for):
 def expect_all_to_leave_a_full_bus(memory, commands_for):
     with new_server(memory):
         client = Client()
-        for leaver in fill_bus(lambda at: ["sub everyone", *commands_for(at)]):
+        stuck = [Client(f"sub stuck.{n}", has_small_window=True) for n in range(150)]
+        leavers = fill_bus(lambda at: ["sub everyone", *commands_for(at)])
+        for n in range(len(stuck)):  # These messages take the room that subscriptions leave.
+            client.send(f"pub stuck.{n} - " + "s" * MAX_BODY)
+            client.expect("sent 1")
+
+        for leaver in leavers:
             leaver.send("goodbye")
             leaver.expect("bye bad_command")
         client.send("ask 1000 everyone -", "pub everyone -")
@@ -102,7 +108,7 @@ def clients_can_leave_a_full_bus_whatever_they_hold():
         return [starry(at * 10_000 + n).replace("z", word) for n in range(9_999)]
 
     for memory, commands_for in [
-        ("256M", lambda _: [f"join g{n} s{n}" for n in range(9_999)]),
+        ("384M", lambda _: [f"join g{n} s{n}" for n in range(9_999)]),
         ("128M", lambda _: [f"sub s{n}" for n in range(9_999)]),
         ("128M", lambda at: [f"sub {each}" for each in patterns(at)]),
         ("128M", lambda at: [f"join {each} {each}" for each in patterns(at)]),
