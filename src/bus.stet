@@ -490,37 +490,37 @@ pub data Needs {
   to_keep: Size = 0,  // for a subscription or a question, besides the room for messages
 }
 
-// A command that's a repeat, or is over the share, needs none, so nobody is cut off for it.
+// A command that's a repeat, or will be refused or unheard, needs none, so nobody is cut off for
+// it.
 pub fn Bus.needs(self, id: ClientId, command: Command) -> Needs {
+  room = @room_for_subscriptions()
   match command {
     :publish(sent) => Needs { to_route: @memory_to_route(sent) }
     :ask(_, sent) => {
-      if not @has_room_for_question() { return Needs {} }
-      Needs { to_route: @memory_to_route(sent), to_keep: @memory_to_keep_question() }
+      if @shortage(id, command, has_room: true) is not none { return Needs {} }
+      Needs { to_route: @memory_to_route(sent), to_keep: @memory_to_keep_question(sent) }
     }
-    :subscribe(pattern) => @needs_to_subscribe(
-      @subscriptions.cost_to_subscribe(id, pattern),
-      @subscriptions.growth_to_subscribe(pattern),
-    )
-    :join(name, patterns) => @needs_to_subscribe(
-      @subscriptions.cost_to_join(id, name, patterns),
-      @subscriptions.growth_to_join(name, patterns),
-    )
+    :subscribe(pattern) => {
+      needs_to_subscribe(@subscriptions.memory_to_subscribe(id, pattern, @quotas.patterns, room))
+    }
+    :join(name, patterns) => {
+      needs_to_subscribe(@subscriptions.memory_to_join(id, name, patterns, @quotas.patterns, room))
+    }
     :ping | :unsubscribe(_) | :leave(_) | :acknowledge(_) | :reply(_, _) => Needs {}
   }
 }
 
-fn Bus.needs_to_subscribe(self, cost: Size, growth: Size) -> Needs {
-  if cost == 0 or cost > @room_for_subscriptions() { return Needs {} }
-  Needs { to_keep: cost + growth + memory.question_room }
+fn needs_to_subscribe(bytes: Size) -> Needs {
+  if bytes == 0 { Needs {} } else { Needs { to_keep: bytes + memory.question_room } }
 }
 
 fn Bus.memory_to_route(self, sent: Frozen<Message>) -> Size {
   @subscriptions.most_groups_for(sent.subject) * memory.per_group_copy
 }
 
-fn Bus.memory_to_keep_question(self) -> Size {
+fn Bus.memory_to_keep_question(self, sent: Frozen<Message>) -> Size {
   if @questions_size < memory.question_room { return 0 }  // Subscriptions have left this free.
+  if @subscriptions.is_unheard(sent.subject) { return 0 }
   memory.for_question(hearers: @clients.size()) + memory.for_doubling(@questions.size(), added: 1)
 }
 

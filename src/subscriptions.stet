@@ -189,27 +189,44 @@ fn Subscriptions.pattern_count(self, id: Int) -> Int {
 
 // Alone
 
-// How much this subscription would add to `size`.
-pub fn Subscriptions.cost_to_subscribe(self, client: Int, pattern: Pattern) -> Size {
-  claim (result == 0) == @is_subscribed(client, pattern)
-
-  if @is_subscribed(client, pattern) { return 0 }
+// How much a new subscription would add to `size`.
+fn Subscriptions.cost_to_subscribe(self, pattern: Pattern) -> Size {
   if @lone_interests.is_wanted(pattern) { return memory.for_place(pattern) }
   memory.for_place(pattern) + memory.for_pattern(pattern)
 }
 
-// How much the tables that all clients share may grow for a new subscription.
-pub fn Subscriptions.growth_to_subscribe(self, pattern: Pattern) -> Size {
-  @lone_interests.growth_for([pattern])
+// Returns the cost of a subscription, or fails if it's refused. `room` is how much `size` may grow.
+fn Subscriptions.check_subscribe(
+  self,
+  client: Int,
+  pattern: Pattern,
+  quota: Size,
+  room: Size,
+) -> Size fails Refusal {
+  if @is_subscribed(client, pattern) { return 0 }
+  if @pattern_count(client) >= quota { fail :over_quota }
+  cost = @cost_to_subscribe(pattern)
+  if cost > room { fail :out_of_memory }
+  cost
 }
 
-// `room` is how much `size` may grow.
+// The most that `subscribe` would take, including any shared table that doubles.
+pub fn Subscriptions.memory_to_subscribe(
+  self,
+  client: Int,
+  pattern: Pattern,
+  quota: Size,
+  room: Size,
+) -> Size {
+  cost = @check_subscribe(client, pattern, quota, room) catch _ { 0 }
+  if cost == 0 { 0 } else { cost + @lone_interests.growth_for([pattern]) }
+}
+
 pub fn Subscriptions.subscribe(edit self, client: Int, added: Pattern, quota: Size, room: Size)
     fails Refusal {
   claim succeeds
     == ((old self).is_subscribed(client, added)
-      or ((old self).pattern_count(client) < quota
-        and (old self).cost_to_subscribe(client, added) <= room))
+      or ((old self).pattern_count(client) < quota and (old self).cost_to_subscribe(added) <= room))
   claim @size <= old @size + room
   claim every id: Int {
     every pattern: Pattern {
@@ -221,12 +238,8 @@ pub fn Subscriptions.subscribe(edit self, client: Int, added: Pattern, quota: Si
 
   claim keeps_members(old self, self) and identical(@groups, old @groups)
 
+  @size += @check_subscribe(client, added, quota, room)
   if @is_subscribed(client, added) { return }
-  if @pattern_count(client) >= quota { fail :over_quota }
-  cost = @cost_to_subscribe(client, added)
-  if cost > room { fail :out_of_memory }
-
-  @size += cost
   @subscribers.get_or_insert(client, Subscriber {}).patterns.add(added)
   @lone_interests.add(added, client)
 }
@@ -245,27 +258,51 @@ pub fn Subscriptions.unsubscribe(edit self, client: Int, removed: Pattern) {
   if not @is_subscribed(client, removed) { return }
   @subscribers.at_to_edit(client).patterns.remove(removed)
   @lone_interests.remove(removed, client)
-  @size -= @cost_to_subscribe(client, removed)
+  @size -= @cost_to_subscribe(removed)
 }
 
 // In a group
 
-// How much this membership would add to `size`.
-pub fn Subscriptions.cost_to_join(self, client: Int, name: Name, patterns: Set<Pattern>) -> Size {
-  claim (result == 0) == @is_member(client, name)
-
-  if @is_member(client, name) { return 0 }
+// How much a new membership would add to `size`.
+fn Subscriptions.cost_to_join(self, name: Name, patterns: Set<Pattern>) -> Size {
   if @groups.has(name) { return memory.for_place(name) }
   memory.for_place(name) + memory.for_group(name, patterns)
 }
 
-// How much the tables that all clients share may grow for a new membership.
-pub fn Subscriptions.growth_to_join(self, name: Name, patterns: Set<Pattern>) -> Size {
-  if @groups.get(name) is some(team) { return memory.for_doubling(team.size(), added: 1) }
-  memory.for_doubling(@groups.size(), added: 1) + @group_interests.growth_for(patterns.keys())
+// Returns the cost of a membership, or fails if it's refused. `room` is how much `size` may grow.
+fn Subscriptions.check_join(
+  self,
+  client: Int,
+  name: Name,
+  patterns: Set<Pattern>,
+  quota: Size,
+  room: Size,
+) -> Size fails Refusal {
+  if @groups.get(name) is some(team) and team.patterns.value != patterns { fail :patterns_differ }
+  if @is_member(client, name) { return 0 }
+  if @pattern_count(client) + patterns.size > quota { fail :over_quota }
+  cost = @cost_to_join(name, patterns)
+  if cost > room { fail :out_of_memory }
+  cost
 }
 
-// `room` is how much `size` may grow.
+// The most that `join` would take, including any shared table that doubles.
+pub fn Subscriptions.memory_to_join(
+  self,
+  client: Int,
+  name: Name,
+  patterns: Set<Pattern>,
+  quota: Size,
+  room: Size,
+) -> Size {
+  cost = @check_join(client, name, patterns, quota, room) catch _ { 0 }
+  if cost == 0 { return 0 }
+  if @groups.get(name) is some(team) { return cost + memory.for_doubling(team.size(), added: 1) }
+  cost
+    + memory.for_doubling(@groups.size(), added: 1)
+    + @group_interests.growth_for(patterns.keys())
+}
+
 pub fn Subscriptions.join(
   edit self,
   client: Int,
@@ -277,7 +314,7 @@ pub fn Subscriptions.join(
   claim (fails :patterns_differ)
     == ((old @groups).get(joined) is some(team) and team.patterns.value != patterns)
   claim if fails :over_quota { (old self).pattern_count(client) + patterns.size > quota }
-  claim if fails :out_of_memory { (old self).cost_to_join(client, joined, patterns) > room }
+  claim if fails :out_of_memory { (old self).cost_to_join(joined, patterns) > room }
   claim succeeds or fails :patterns_differ or fails :over_quota or fails :out_of_memory
   claim if (old self).is_member(client, joined) { succeeds or fails :patterns_differ }
   claim @size <= old @size + room
@@ -300,13 +337,9 @@ pub fn Subscriptions.join(
     @burden_of(client, joined) == ((old self).burden_of(client, joined) else 0)
   }
 
-  if @groups.get(joined) is some(team) and team.patterns.value != patterns { fail :patterns_differ }
+  @size += @check_join(client, joined, patterns, quota, room)
   if @is_member(client, joined) { return }
-  if @pattern_count(client) + patterns.size > quota { fail :over_quota }
-  cost = @cost_to_join(client, joined, patterns)
-  if cost > room { fail :out_of_memory }
 
-  @size += cost
   if edit @groups.get_to_edit(joined) is some(team) {
     team.join(client)
   } else {

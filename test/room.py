@@ -186,6 +186,25 @@ def filling_the_bus_beside_a_backlog_cuts_nobody_off():
             client.do("sub news")
 
 
+# This backlog fits, but it's more than would be spared if a command needed its memory.
+def commands_that_keep_nothing_cut_nobody_off():
+    with new_server():
+        hearer, publisher = Client("sub q"), Client()
+        slow = Client("join w jobs", has_small_window=True)
+        hoarders = make_costliest_groups(2)
+        assert responses_to(publisher, ["ask 600000 q -"] * 1000, [hearer])[-1] == "asked 1000 1"
+        job = "jobs - " + "j" * MAX_BODY
+        assert responses_to(publisher, ["pub " + job] * 12) == ["sent 1"] * 12
+
+        hearer.send("ask 100 nobody -", "sub q", "join w other")
+        hearer.expect("unheard", "ok", "error patterns_differ")
+        hearer.send("join large " + " ".join(longest(n) for n in range(2000)))
+        hearer.expect(FULL)
+        assert responses_to(hoarders[0], ["sub new", "join new new"]) == ["error over_quota"] * 2
+        slow.expect(*["msg w " + job] * 12)
+        slow.do("join w jobs")
+
+
 def slow_clients_are_cut_off_before_a_subscription_is_refused():
     for hoarder_count in [0, 2]:
         with new_server():
@@ -218,6 +237,7 @@ def main():
     run(there_is_room_for_a_backlog_of_any_messages)
     run(questions_leave_room_however_many_hear_them)
     run(filling_the_bus_beside_a_backlog_cuts_nobody_off)
+    run(commands_that_keep_nothing_cut_nobody_off)
     run(slow_clients_are_cut_off_before_a_subscription_is_refused)
     run(more_memory_holds_more)
 
