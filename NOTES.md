@@ -1,7 +1,7 @@
 # Notes
 
 ## Open questions about the spec
-None.
+- **May a refusal ever follow a cut-off?** After many subscriptions have come and gone, some of their memory isn't freed, and the bus can't always tell it from a backlog's. If over 5 MiB of output is waiting then, it cuts off slow clients, and may still have to refuse the `sub`, `join` or `ask` to keep rule 10. The alternative is to refuse at once, even when the backlog is to blame.
 
 ## Rules that must always hold
 1. Every lone subscriber gets each message that matches, once, in the order it was published, and gets no other.
@@ -21,7 +21,7 @@ None.
 - A connection gets one lone copy of a message however many of its patterns match, and one more for each group that chooses it. That includes its own messages.
 - Repeating a `sub` or a `join` is accepted, however full the bus is, and changes nothing.
 - A `sub` or a `join` gets `patterns_differ` or `over_quota` in preference to `out_of_memory`.
-- Output beyond about 5 MiB, counting each copy in full, gives way to a new subscription or question that's within the share, if that would otherwise take the room for messages. So slow clients may be cut off for one a little sooner than for a message. If it turns out that the memory is held by subscriptions that have come and gone, the command is refused all the same.
+- Output beyond about 5 MiB, counting each copy in full, gives way to a new subscription or question that's within the share, if that would otherwise take the room for messages. So slow clients may be cut off for one a little sooner than for a message.
 - A client that has shut its sending side counts as a connection until its last question has closed.
 - Nothing is kept for later. A message that nobody subscribes to gets `sent 0` and is gone, and a group ends when its last member leaves.
 - `sent` counts the copies that were queued, and doesn't say that they've arrived. A connection that ends loses the rest of its queue, unless the client is still reading and memory isn't short.
