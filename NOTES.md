@@ -1,33 +1,41 @@
 # Notes
 
 ## Open questions about the spec
-- **May a refusal ever follow a cut-off?** After many subscriptions have come and gone, some of their memory isn't freed, and the bus can't always tell it from a backlog's. If over 5 MiB of output is waiting then, it cuts off slow clients, and may still have to refuse the `sub`, `join` or `ask` to keep rule 10. The alternative is to refuse at once, even when the backlog is to blame.
+- **Should a worker be spared when it's handed more than 32 MiB at once?** One group's backlog always fits in an empty outbox. But a member with a high limit, or none, may inherit several groups' backlogs when another leaves. No copy may wait while it has room, so it's handed them all, and then gets `bye too_slow` however fast it reads.
 
 ## Rules that must always hold
 1. Every lone subscriber gets each message that matches, once, in the order it was published, and gets no other.
 2. Each matching group gets exactly one copy of a message.
-3. A message with no key goes to the least burdened member of a group.
+3. A message with no key goes to the least burdened member of a group that has room.
 4. Messages with the same key stay with the same member while the group's membership is unchanged.
 5. A question that nobody subscribes to is reported as unheard at once, even if its asker is at its quota or the bus is full.
 6. An asker gets every reply that is accepted, none is accepted from the deadline on, and then the asker is told that the question has closed.
 7. A slow or dead client never holds up the others, and no client silently misses a message while it stays connected.
-8. A client is only too slow if it's behind in reading, and never because the server was busy with publishers.
-9. A client can always leave, however full the bus is.
+8. A client is only too slow if it's behind in reading or in acknowledging, and never because the server was busy with publishers.
+9. A client can always leave, however full the bus is. `ack`, `status` and a member's `work` always succeed too.
 10. Subscriptions and open questions never take the room that's kept for messages and replies.
 11. An asker that shuts its sending side, and keeps reading, gets every accepted reply to the questions that stay open, and then `closed` for each.
 12. A client that has shut its sending side is given no new `msg` or `question`.
+13. A member is never handed a copy while it has no room, and no copy waits while a member that may take it has room.
+14. A group's copy is handed out once at most. It's only dropped if its question has closed or ended, its group has ended, or its backlog is the largest when the group is over its limit or memory is short.
+15. A group hands out copies with the same key in the order that they were published, and likewise those with no key.
+16. A member can only reply to a copy that it has been handed, and none is handed out from its question's deadline on.
 
 ## Other rules that a user would notice
 - A connection gets one lone copy of a message however many of its patterns match, and one more for each group that chooses it. That includes its own messages.
 - Repeating a `sub` or a `join` is accepted, however full the bus is, and changes nothing.
-- A `sub` or a `join` gets `patterns_differ` or `over_quota` in preference to `out_of_memory`.
+- A `sub`, `join` or `work` gets `patterns_differ` or `over_quota` in preference to `out_of_memory`.
 - Output beyond about 5 MiB, counting each copy in full, gives way to a new subscription or question that's within the share, if that would otherwise take the room for messages. So slow clients may be cut off for one a little sooner than for a message.
+- A refusal may follow a cut-off in one case. After many subscriptions have come and gone, the bus can't always tell their memory from a backlog's. If over 5 MiB of output is waiting then, it cuts off slow clients, and may still refuse the `sub`, `join`, `work` or `ask` to keep rule 10.
 - A client that has shut its sending side counts as a connection until its last question has closed.
-- Nothing is kept for later. A message that nobody subscribes to gets `sent 0` and is gone, and a group ends when its last member leaves.
-- `sent` counts the copies that were queued, and doesn't say that they've arrived. A connection that ends loses the rest of its queue, unless the client is still reading and memory isn't short.
+- Nothing is kept for later subscribers. A message that nobody subscribes to gets `sent 0` and is gone.
+- `sent` counts the copies that were queued or are waiting in a group, and doesn't say that they've arrived. A connection that ends loses the rest of its queue, unless the client is still reading and memory isn't short.
 - Burden is counted for each group separately. A member starts at zero, even if it has been in the group before, and a `reply` doesn't stand for an `ack`.
 - Nothing is sent again when a worker dies, so what it hadn't finished is lost with it.
-- There's no time limit on `ack`. A worker that hangs keeps its place and its keys until its socket has filled.
+- There's no time limit on `ack`. A worker that hangs keeps its place and its keys until its socket has filled or its backlog is dropped.
+- A paused worker holds keys like any other, so one that arrives with a limit of 0 takes some of the waiting copies.
+- If a group's largest backlogs are the same size, the one with the earliest copy is dropped.
+- A member whose backlog is dropped still gets what it had been handed. It leaves all its groups, and its copies in the others follow their keys.
 - Publishers never wait for a subscriber, so even a healthy one is cut off if a burst gets 32 MiB ahead of its network.
 - There's no quota on arrangements of wildcards. A subject of n words takes a lookup for each that's in use, up to 2^(n+1), so one client's 10,000 patterns can make each message with 32 words take 4 ms.
 - Which member holds a key depends on the connections, so a worker that reconnects may get different keys.
