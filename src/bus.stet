@@ -560,7 +560,7 @@ fn Bus.deliver(
   recipients
 }
 
-fn copy_of(sent: Frozen<Message>, number: QuestionId?, group: Name?) -> Event {
+fn copy_of(sent: Frozen<Message>, number: QuestionId?, group: Frozen<Name>?) -> Event {
   // The claims of `deliver` use this too, so they wouldn't notice a slip here.
   claim match result {
     :message(via, carried) => number is none and via == group and carried == sent

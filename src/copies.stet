@@ -4,7 +4,7 @@ import ./group { Group }
 import ./subject { Name }
 
 // The client that gets one copy, and the group that it gets it for, if any.
-pub data Recipient { client: Int, group: Name? }
+pub data Recipient { client: Int, group: Frozen<Name>? }
 
 // Gives one copy to each listener and one to each named group, whose chosen member's burden grows.
 pub fn share_out(
@@ -35,7 +35,7 @@ pub fn share_out(
   for team in names {
     invariant every each in recipients { went_to_the_right_member(each, key, old groups, groups) }
     invariant every each in recipients {
-      if each.group is some(name) { not _rest.has(name) }
+      if each.group is some(name) { not _rest.has(name.value) }
     }
 
     invariant every name: Name {
@@ -48,7 +48,10 @@ pub fn share_out(
       group_copies(recipients, name) == one_if(names.has(name) and not _rest.has(name))
     }
 
-    recipients.push(Recipient { client: groups.at_to_edit(team).assign(key), group: team })
+    recipients.push(Recipient {
+      client: groups.at_to_edit(team).assign(key),
+      group: Frozen.of(team),
+    })
   }
 
   recipients
@@ -61,7 +64,7 @@ pub spec fn went_to_the_right_member(
   before: Table<Name, Group>,
   after: Table<Name, Group>,
 ) -> Bool {
-  name = each.group else return true
+  name = each.group?.value else return true
   before.get(name) is some(was)
     and after.get(name) is some(now)
     and group.is_assigned(was, now, key, each.client)
@@ -76,7 +79,7 @@ pub spec fn lone_copies(recipients: [Recipient], id: Int) -> Int {
 }
 
 pub spec fn group_copies(recipients: [Recipient], name: Name) -> Int {
-  recipients.count(each => each.group == name)
+  recipients.count(each => each.group?.value == name)
 }
 
 spec fn is_same_group(before: Group?, after: Group?) -> Bool {

@@ -34,9 +34,9 @@ pub type Event =
   | asked(QuestionId, copies: Size)
   | unheard
   | error(Refusal)
-  // These may come at any time.
-  | message(group: Name?, Frozen<Message>)
-  | question(QuestionId, group: Name?, Frozen<Message>)
+  // These may come at any time. Copies that a group hands out together share its name.
+  | message(group: Frozen<Name>?, Frozen<Message>)
+  | question(QuestionId, group: Frozen<Name>?, Frozen<Message>)
   | answer(QuestionId, Frozen<Body>)
   | closed(QuestionId, replies: Size)
   | bye(Farewell)
@@ -58,8 +58,8 @@ pub fn Event.head(self) -> Text {
   }
 }
 
-fn address(group: Name?, sent: Frozen<Message>) -> Text {
-  "{group else "-"} {sent.subject} {sent.key else "-"}"
+fn address(group: Frozen<Name>?, sent: Frozen<Message>) -> Text {
+  "{group?.value else "-"} {sent.subject} {sent.key else "-"}"
 }
 
 // This is kept apart from the head, since it may be large and all of a message's copies share it.
@@ -75,7 +75,7 @@ pub fn Event.body(self) -> Str {
 pub fn Event.size(self) -> Size {
   names_size = match self {
     :message(group, sent) | :question(_, group, sent) => {
-      (group?.size else 0) + sent.subject.size + (sent.key?.size else 0)
+      (group?.value.size else 0) + sent.subject.size + (sent.key?.size else 0)
     }
     else => 0
   }
