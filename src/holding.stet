@@ -1,0 +1,76 @@
+// All the copies that one group holds.
+import ./backlog { Backlog, Held, Index, copies_of }
+import ./subject { Name }
+
+// Whose backlog a copy is in: the member that holds its key, or none if it has no key.
+pub type Owner = Int?
+
+pub data Entry { owner: Owner, copies: Frozen<Backlog> }
+
+// A Map would cost too much in each of many small groups.
+pub type Holding { pub readonly backlogs: List<Entry> = [] }
+
+pub fn Holding.new() -> Holding { Holding {} }
+
+fn Holding.backlog_of(self, owner: Owner) -> Frozen<Backlog>? {
+  @backlogs.first_where(each => each.owner == owner)?.copies
+}
+
+// Earliest first.
+pub spec fn Holding.copies_for(self, owner: Owner) -> [Held] { copies_of(@backlog_of(owner)) }
+
+pub fn Holding.has(self, owner: Owner) -> Bool { @backlogs.any(each => each.owner == owner) }
+
+pub fn Holding.first_serial(self, owner: Owner) -> Int? { @backlog_of(owner)?.first_serial }
+
+pub fn Holding.count(self) -> Size { @backlogs.sum(each => each.copies.count) }
+
+pub fn Holding.size(self) -> Size { @backlogs.sum(each => each.copies.size) }
+
+// Of those that tie, it's the one with the earliest copy.
+pub fn Holding.largest(self) -> read Entry? {
+  @backlogs.min_by(each => (-each.copies.size, each.copies.first_serial))
+}
+
+fn Holding.put(edit self, owner: Owner, tree: Frozen<Backlog>?) {
+  if @backlogs.find_where(each => each.owner == owner) is some(at) { @backlogs.swap_remove(at) }
+  if tree is some(copies) { @backlogs.push(Entry { owner, copies }) }
+}
+
+pub fn Holding.add(edit self, owner: Owner, added: Held) {
+  @put(owner, backlog.extended(@backlog_of(owner), [added]))
+}
+
+pub fn Holding.take_first(edit self, owner: Owner) -> Held? {
+  (first, rest) = backlog.split_first(try @backlog_of(owner))
+  @put(owner, rest)
+  first
+}
+
+pub fn Holding.drop_backlog(edit self, owner: Owner) { @put(owner, none) }
+
+// Does nothing if there's no such copy.
+pub fn Holding.withdraw(edit self, serial: Int) {
+  @backlogs = @backlogs.filter_map(each => {
+    Entry { owner: each.owner, copies: try backlog.without(each.copies, serial) }
+  })
+}
+
+// Moves each copy that has a key to the backlog of `new_holder(its holder so far, its key)`.
+pub fn Holding.refile(edit self, new_holder: fn(Int, Name) -> Int) {
+  var index = Index(), shares = Map<Int, List<Int>>(), changed = Set<Int>()
+  for each in @backlogs {
+    holder = each.owner else continue
+    var places = List<Int>()
+    index.add(each.copies, edit places)
+    for place in places {
+      heir = new_holder(holder, index.at(place).sent.key else panic("it's filed by its key"))
+      shares.get_or_insert(heir, []).push(place)
+      if heir != holder { changed.extend([holder, heir]) }
+    }
+  }
+
+  for holder in changed {
+    @put(holder, index.gather(shares.swap_remove(holder) else []))
+  }
+}
