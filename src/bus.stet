@@ -545,16 +545,19 @@ fn Bus.deliver(
   number: QuestionId?,
 ) -> List<Recipient> {
   claim is_delivered(old self, self, sent, number, result)
-  claim every each in result { is_present(old @clients, each.client) }
+  claim every each in result {
+    if each.client is some(id) { is_present(old @clients, id) }
+  }
+
   claim subscriptions.keeps_patterns(old @subscriptions, @subscriptions)
   claim subscriptions.keeps_members(old @subscriptions, @subscriptions)
   claim result.is_empty() == (old @subscriptions).nobody_wants(sent.subject)
 
-  recipients = @subscriptions.route(sent.subject, sent.key)
+  recipients = @subscriptions.route(sent, number)
   for at, each in recipients {
     invariant has_queued(old @clients, @clients, sent, number, recipients[..at])
 
-    @tell(edit tx, each.client, copy_of(sent, number, each.group))
+    if each.client is some(id) { @tell(edit tx, id, copy_of(sent, number, each.group)) }
   }
 
   recipients
@@ -578,9 +581,8 @@ spec fn is_delivered(
   number: QuestionId?,
   recipients: [Recipient],
 ) -> Bool {
-  subscriptions.is_routed(
-    before.subscriptions, after.subscriptions, sent.subject, sent.key, recipients,
-  ) and has_queued(before.clients, after.clients, sent, number, recipients)
+  subscriptions.is_routed(before.subscriptions, after.subscriptions, sent, number, recipients)
+    and has_queued(before.clients, after.clients, sent, number, recipients)
 }
 
 // Each client's own copies, and nothing else, have been added to the end of its outbox.
@@ -626,7 +628,7 @@ fn Bus.ask(
   if recipients.is_empty() { return :unheard }
 
   @last_question = number
-  opened = Question.new(id, deadline, recipients.map(each => each.client))
+  opened = Question.new(id, deadline, recipients.filter_map(each => each.client))
   @questions_size += opened.size()
   @questions.put(number, opened)
   @clients.at_to_edit(id).deadlines.push((deadline, number))

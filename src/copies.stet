@@ -1,30 +1,39 @@
 // Who gets the copies of one message.
 import shared_state { Table }
+import ./backlog { Held }
+import ./event { Event, QuestionId }
 import ./group { Group }
+import ./message { Message }
 import ./subject { Name }
 
-// The client that gets one copy, and the group that it gets it for, if any.
-pub data Recipient { client: Int, group: Frozen<Name>? }
+// The client that gets one copy, and the group that it gets it for, if any. A copy that waits in
+// its group has no client.
+pub data Recipient { client: Int?, group: Frozen<Name>? }
 
-// Gives one copy to each listener and one to each named group, whose chosen member's burden grows.
+// Gives one copy to each listener and one to each named group, which hands it out or holds it.
 pub fn share_out(
   listeners: Set<Int>,
   names: Set<Name>,
-  key: Name?,
+  sent: Frozen<Message>,
+  number: QuestionId?,
+  serial: Int,
   edit groups: Table<Name, Group>,
 ) -> List<Recipient> {
   claim result.size == listeners.size + names.size
   claim every id: Int { lone_copies(result, id) == one_if(listeners.has(id)) }
   claim every name: Name { group_copies(result, name) == one_if(names.has(name)) }
   claim every name: Name { is_same_group((old groups).get(name), groups.get(name)) }
-  claim every each in result { went_to_the_right_member(each, key, old groups, groups) }
+  claim every each in result {
+    went_to_the_right_member(each, sent, number, old groups, groups)
+  }
+
   claim every name: Name {
     names.has(name) or identical(groups.get(name), (old groups).get(name))
   }
 
   var recipients = List<Recipient>()
   for client in listeners {
-    invariant every each in recipients { each.group is none }
+    invariant every each in recipients { each.group is none and each.client is not none }
     invariant every id: Int {
       lone_copies(recipients, id) == one_if(listeners.has(id) and not _rest.has(id))
     }
@@ -33,7 +42,10 @@ pub fn share_out(
   }
 
   for team in names {
-    invariant every each in recipients { went_to_the_right_member(each, key, old groups, groups) }
+    invariant every each in recipients {
+      went_to_the_right_member(each, sent, number, old groups, groups)
+    }
+
     invariant every each in recipients {
       if each.group is some(name) { not _rest.has(name.value) }
     }
@@ -48,26 +60,26 @@ pub fn share_out(
       group_copies(recipients, name) == one_if(names.has(name) and not _rest.has(name))
     }
 
-    recipients.push(Recipient {
-      client: groups.at_to_edit(team).assign(key),
-      group: Frozen.of(team),
-    })
+    via = Frozen.of(team)
+    offered = Held { serial, size: Event.message(via, sent).size(), question: number, sent }
+    recipients.push(Recipient { client: groups.at_to_edit(team).assign(offered), group: via })
   }
 
   recipients
 }
 
-// If the copy is for a group, then the member that gets it is the one that the group should choose.
+// If the copy is for a group, then it goes to the member that the group should choose, or waits.
 pub spec fn went_to_the_right_member(
   each: Recipient,
-  key: Name?,
+  sent: Frozen<Message>,
+  number: QuestionId?,
   before: Table<Name, Group>,
   after: Table<Name, Group>,
 ) -> Bool {
-  name = each.group?.value else return true
+  name = each.group?.value else return each.client is not none
   before.get(name) is some(was)
     and after.get(name) is some(now)
-    and group.is_assigned(was, now, key, each.client)
+    and group.is_assigned(was, now, sent, number, each.client)
 }
 
 pub spec fn one_if(is_wanted: Bool) -> Int {

@@ -2,19 +2,36 @@
 import shared_state { Table, Visitor }
 import splitmix
 import xxh
+import ./backlog { Held }
+import ./event { QuestionId }
+import ./holding { Holding, Owner }
 import ./key_set { keys_of }
+import ./message { Message }
 import ./subject { Name, Pattern }
+
+// The most copies that one call of `hand_out` takes, so that a change needs little memory.
+const max_batch = 256
+
+// How many keys' new holders are remembered, while a departed member's copies are moved.
+const max_known_heirs = 4096
+
+// A limit on a member's burden.
+pub type Limit = u32 where it <= 1_000_000
 
 data Member {
   burden: Size = 0,    // how many messages it has been handed and hasn't acknowledged
   last_turn: Int = 0,  // when it was last handed one, by the group's count of turns
+  limit: Limit? = none,
 }
+
+fn Member.has_room(self) -> Bool { @burden < (@limit else return true) }
 
 pub type Group {
   pub readonly patterns: Frozen<Set<Pattern>>,
   // A change would copy a List in full, and one change may edit thousands of groups.
   members: Table<Int, Member>,
   turns: Int = 0,
+  pub readonly held: Holding = Holding(),
 }
   // There's always someone to take a message.
   claim any id: Int { @members.has(id) }
@@ -26,14 +43,24 @@ pub fn Group.size(self) -> Size { @members.size() }
 // This is none for a client that isn't a member.
 pub spec fn Group.burden_of(self, id: Int) -> Int? { @members.get(id)?.burden }
 
-pub fn Group.new(take patterns: Set<Pattern>, founder: Int) -> Group {
+// This is none for a member with no limit too.
+pub spec fn Group.limit_of(self, id: Int) -> Limit? { (try @members.get(id)).limit }
+
+pub fn Group.has_room(self, id: Int) -> Bool {
+  claim result
+    == (@burden_of(id) is some(burden) and if @limit_of(id) is some(limit) { burden < limit })
+
+  @members.get(id) is some(member) and member.has_room()
+}
+
+pub fn Group.new(take patterns: Set<Pattern>, founder: Int, limit: Limit?) -> Group {
   claim identical(result.patterns.value, old patterns)
   claim every id: Int {
     result.burden_of(id) == if id == founder { 0 } else { none }
   }
 
   var members = Table<Int, Member>()
-  members.put(founder, Member {})
+  members.put(founder, Member { limit })
   Group { patterns: Frozen.of(patterns), members }
 }
 
@@ -44,12 +71,17 @@ pub fn Group.visit_tables(edit self, edit visitor: Visitor) {
   @members.visit(edit visitor)
 }
 
-// Does nothing if the client is a member already.
-pub fn Group.join(edit self, id: Int) {
+// For a client that's a member already, this only sets the limit, if one is given.
+pub fn Group.join(edit self, id: Int, limit: Limit?) {
   claim @burden_of(id) == ((old self).burden_of(id) else 0)
   claim keeps_other_members(old self, self, id)
 
-  if not @has(id) { @members.put(id, Member {}) }
+  if not @has(id) {
+    @members.put(id, Member { limit })
+    @held.refile((holder, key) => winner([holder, id], xxh.xxh64(key)))
+  } else if limit is not none {
+    @members.at_to_edit(id).limit = limit
+  }
 }
 
 pub fn Group.has_others(self, id: Int) -> Bool {
@@ -58,7 +90,8 @@ pub fn Group.has_others(self, id: Int) -> Bool {
   @members.any((other, _) => other != id)
 }
 
-// When its last member leaves, drop the whole group instead.
+// Its waiting copies stay where they are until `hand_out`. When its last member leaves, drop the
+// whole group instead.
 pub fn Group.leave(edit self, id: Int) {
   proved require @has_others(id)
   claim not @has(id) and keeps_other_members(old self, self, id)
@@ -66,27 +99,114 @@ pub fn Group.leave(edit self, id: Int) {
   @members.remove(id)
 }
 
-// Chooses the member that gets a message, and adds the message to its burden.
-pub fn Group.assign(edit self, key: Name?) -> Int {
-  claim is_assigned(old self, self, key, result)
+// Chooses the member that gets a new copy, and adds the copy to its burden. If nobody can take it
+// yet, this holds it and returns none.
+pub fn Group.assign(edit self, offered: Held) -> Int? {
+  claim is_assigned(old self, self, offered.sent, offered.question, result)
   claim every other: Int { @has(other) == (old self).has(other) }
 
-  id = if key is some(name) { @holder_of(name) } else { @least_burdened() }
+  owner = @owner_for(offered.sent.key)
+  open = if owner is none { @members_with_room() } else { [] }
+  if @taker(owner, open) is some(id) {
+    @add_burden(id)
+    return id
+  }
+
+  @held.add(owner, offered)
+  none
+}
+
+// A copy that has waited, and the member that gets it.
+pub data Handover { client: Int, held: Held }
+
+// Hands out waiting copies, always the earliest that can go, and drops any that's no longer live
+// when its turn comes. It may take several calls until the group is settled.
+pub fn Group.hand_out(edit self, is_live: fn(Held) -> Bool) -> List<Handover> {
+  if @has_strays() { @refile_strays() }
+
+  open = @members_with_room()  // Nobody else gains room meanwhile.
+  ready = @held.backlogs.filter(each => @taker(each.owner, open) is not none)
+  var fronts = Heap.of(ready.map(each => (each.copies.first_serial, each.owner)), is_earlier)
+  var handed = List<Handover>()
+  for _ in 0..max_batch {
+    (_, owner) = fronts.pop(is_earlier) else break
+    client = @taker(owner, open) else continue
+    held = @held.take_first(owner) else panic("it has a front")
+    if @held.first_serial(owner) is some(serial) { fronts.push((serial, owner), is_earlier) }
+    if is_live(held) {
+      @add_burden(client)
+      handed.push(Handover { client, held })
+    }
+  }
+
+  handed
+}
+
+fn is_earlier(a: (Int, Owner), b: (Int, Owner)) -> Bool { a.0 < b.0 }
+
+// Whether `hand_out` has nothing to do.
+pub fn Group.is_settled(self) -> Bool {
+  @held.backlogs.all(each => match each.owner {
+    some(id) => @has(id) and not @has_room(id)
+    none => @members_with_room().is_empty()
+  })
+}
+
+// Whether a copy is waiting that this member could take now.
+pub fn Group.has_work_for(self, id: Int) -> Bool {
+  (@held.has(id) or @held.has(none)) and @has_room(id)
+}
+
+// Whether a member has left a backlog behind.
+fn Group.has_strays(self) -> Bool {
+  @held.backlogs.any(each => each.owner is some(id) and not @has(id))
+}
+
+fn Group.refile_strays(edit self) {
+  ids = keys_of(@members)
+  var heirs = Map<u64, Int>()
+  @held.refile((holder, key) => {
+    if @members.has(holder) { return holder }
+    if heirs.size == max_known_heirs { heirs.clear() }
+    hash = xxh.xxh64(key)
+    heirs.get_or_insert_by(hash, () => winner(ids, hash))
+  })
+}
+
+fn Group.members_with_room(self) -> List<Int> {
+  claim every id: Int { result.has(id) == @has_room(id) }
+
+  @members.keys_where((_, member) => member.has_room())
+}
+
+// Who can take a copy for this backlog now. If it's the one for no key, `open` has to include each
+// member that has room. Those that are equally burdened take turns.
+fn Group.taker(self, owner: Owner, open: [Int]) -> Int? {
+  proved require owner is not none or every id: Int {
+    if @has_room(id) { open.has(id) }
+  }
+
+  claim is_right_taker(self, owner, result)
+
+  if owner is some(id) {
+    return if @has_room(id) { id } else { none }
+  }
+
+  least = try open.min_by(id => {
+    member = @members.at(id)
+    (not member.has_room(), member.burden, member.last_turn, id)
+  })
+
+  if @has_room(least) { least } else { none }
+}
+
+fn Group.add_burden(edit self, id: Int) {
+  proved require @has_room(id)
+
   @turns += 1
   edit chosen = @members.at_to_edit(id)
   chosen.burden += 1
   chosen.last_turn = @turns
-  id
-}
-
-// Members that are equally burdened take turns.
-fn Group.least_burdened(self) -> Int {
-  claim is_least_burdened(self, result)
-
-  keys_of(@members).min_by(id => {
-    member = @members.at(id)
-    (member.burden, member.last_turn, id)
-  }) else never
 }
 
 // This is rendezvous hashing: each member draws a fixed number for each key, and the lowest wins.
@@ -94,8 +214,13 @@ fn Group.least_burdened(self) -> Int {
 pub fn Group.holder_of(self, key: Name) -> Int {
   claim @has(result)
 
-  hash = xxh.xxh64(key)
-  keys_of(@members).min_by(id => (draw(hash, id), id)) else never
+  winner(keys_of(@members), xxh.xxh64(key))
+}
+
+pub fn Group.owner_for(self, key: Name?) -> Owner { @holder_of(try key) }
+
+fn winner(ids: [Int], key_hash: u64) -> Int {
+  ids.min_by(id => (draw(key_hash, id), id)) else panic("a group has a member")
 }
 
 fn draw(key_hash: u64, id: Int) -> u64 { splitmix.mix(key_hash ^ splitmix.mix(u64.wrap(id))) }
@@ -112,15 +237,30 @@ pub fn Group.acknowledge(edit self, id: Int) -> Bool {
   true
 }
 
-// `id` is the member that should get a message, and the message was added to its burden alone.
-pub spec fn is_assigned(before: Group, after: Group, key: Name?, id: Int) -> Bool {
-  is_right_member = if key is some(name) {
-    id == before.holder_of(name)
-  } else {
-    is_least_burdened(before, id)
+// A new copy was added to the right member's burden alone, or else to the end of its backlog.
+pub spec fn is_assigned(
+  before: Group,
+  after: Group,
+  sent: Frozen<Message>,
+  number: QuestionId?,
+  taker: Int?,
+) -> Bool {
+  owner = before.owner_for(sent.key)
+  is_right_taker(before, owner, taker) and match taker {
+    some(id) => is_burden_changed(before, after, id, 1) and identical(after.held, before.held)
+    none => identical(after.members, before.members)
+      and holding.is_added(before.held, after.held, owner, sent, number)
   }
+}
 
-  before.has(id) and is_right_member and is_burden_changed(before, after, id, 1)
+// A copy for this backlog should go to `taker`, or wait if that's none.
+spec fn is_right_taker(team: Group, owner: Owner, taker: Int?) -> Bool {
+  match (owner, taker) {
+    (some(holder), some(id)) => id == holder and team.has_room(id)
+    (some(holder), none) => not team.has_room(holder)
+    (none, some(id)) => team.has_room(id) and is_least_burdened(team, id)
+    (none, none) => every id: Int { not team.has_room(id) }
+  }
 }
 
 // The members are the same, and no burden has changed but that of `id`, which went up by `change`.
@@ -137,9 +277,10 @@ pub spec fn keeps_other_members(before: Group, after: Group, changed: Int) -> Bo
   every id: Int { id == changed or after.burden_of(id) == before.burden_of(id) }
 }
 
+// Of the members that have room.
 spec fn is_least_burdened(team: Group, id: Int) -> Bool {
   team.burden_of(id) is some(least) and every other: Int {
-    if team.burden_of(other) is some(burden) { least <= burden }
+    if team.has_room(other) and team.burden_of(other) is some(burden) { least <= burden }
   }
 }
 

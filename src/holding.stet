@@ -1,5 +1,7 @@
 // All the copies that one group holds.
 import ./backlog { Backlog, Held, Index, copies_of }
+import ./event { QuestionId }
+import ./message { Message }
 import ./subject { Name }
 
 // Whose backlog a copy is in: the member that holds its key, or none if it has no key.
@@ -38,7 +40,30 @@ fn Holding.put(edit self, owner: Owner, tree: Frozen<Backlog>?) {
 }
 
 pub fn Holding.add(edit self, owner: Owner, added: Held) {
+  claim is_added(old self, self, owner, added.sent, added.question)
+
   @put(owner, backlog.extended(@backlog_of(owner), [added]))
+}
+
+// One copy of this message or question has been added to the end of the backlog, and that's all.
+pub spec fn is_added(
+  before: Holding,
+  after: Holding,
+  owner: Owner,
+  sent: Frozen<Message>,
+  number: QuestionId?,
+) -> Bool {
+  last = after.copies_for(owner).last() else return false
+  last.sent == sent
+    and last.question == number
+    and identical(after.copies_for(owner), before.copies_for(owner) + [last])
+    and keeps_other_backlogs(before, after, owner)
+}
+
+pub spec fn keeps_other_backlogs(before: Holding, after: Holding, changed: Owner) -> Bool {
+  every owner: Owner {
+    owner == changed or identical(after.backlog_of(owner), before.backlog_of(owner))
+  }
 }
 
 pub fn Holding.take_first(edit self, owner: Owner) -> Held? {

@@ -4,11 +4,12 @@
 // message. The claims below the type say that the two always agree.
 import shared_state { Table, Visitor }
 import ./copies { Recipient, group_copies, lone_copies, one_if, went_to_the_right_member }
-import ./event { Refusal }
+import ./event { QuestionId, Refusal }
 import ./group { Group }
 import ./interests { Interests }
 import ./key_set { KeySet }
 import ./memory
+import ./message { Message }
 import ./subject { Name, Pattern, Subject, matches }
 
 // One client's own lists.
@@ -24,6 +25,7 @@ pub type Subscriptions {
   lone_interests: Interests<Int> = Interests(),
   group_interests: Interests<Name> = Interests(),
   pub readonly size: Size = 0,  // how much memory they're reckoned to take
+  last_serial: Int = 0,
 }
   claim every id: Int {
     every pattern: Pattern {
@@ -341,9 +343,9 @@ pub fn Subscriptions.join(
   if @is_member(client, joined) { return }
 
   if edit @groups.get_to_edit(joined) is some(team) {
-    team.join(client)
+    team.join(client, none)
   } else {
-    @groups.put(joined, Group.new(copy patterns, founder: client))
+    @groups.put(joined, Group.new(copy patterns, founder: client, limit: none))
     @group_interests.add_all(patterns, joined)
   }
 
@@ -486,10 +488,11 @@ pub fn Subscriptions.most_groups_for(self, topic: Subject) -> Int {
 pub spec fn is_routed(
   before: Subscriptions,
   after: Subscriptions,
-  topic: Subject,
-  key: Name?,
+  sent: Frozen<Message>,
+  number: QuestionId?,
   recipients: [Recipient],
 ) -> Bool {
+  topic = sent.subject
   (every id: Int {
     lone_copies(recipients, id) == one_if(before.client_wants(id, topic))
   })
@@ -497,19 +500,25 @@ pub spec fn is_routed(
       group_copies(recipients, name) == one_if(before.group_wants(name, topic))
     })
     and (every each in recipients {
-      went_to_the_right_member(each, key, before.groups, after.groups)
+      went_to_the_right_member(each, sent, number, before.groups, after.groups)
     })
     and every name: Name {
       before.group_wants(name, topic) or identical(after.groups.get(name), before.groups.get(name))
     }
 }
 
-// Decides who gets a message, and adds it to the burdens of the members that are chosen.
-pub fn Subscriptions.route(edit self, topic: Subject, key: Name?) -> List<Recipient> {
-  claim is_routed(old self, self, topic, key, result)
-  claim result.is_empty() == (old self).nobody_wants(topic)
+// Decides who gets a message, or the question with this number. Each group adds it to the burden of
+// the member that's chosen, or holds it.
+pub fn Subscriptions.route(
+  edit self,
+  sent: Frozen<Message>,
+  number: QuestionId?,
+) -> List<Recipient> {
+  claim is_routed(old self, self, sent, number, result)
+  claim result.is_empty() == (old self).nobody_wants(sent.subject)
   claim keeps_patterns(old self, self) and keeps_members(old self, self)
 
-  (listeners, names) = @audience(topic)
-  copies.share_out(listeners, names, key, edit @groups)
+  (listeners, names) = @audience(sent.subject)
+  @last_serial += 1
+  copies.share_out(listeners, names, sent, number, @last_serial, edit @groups)
 }
