@@ -2,9 +2,11 @@
 // touches a socket: whatever a client should be sent goes in its outbox.
 import shared_state { KeyQueue, PriorityQueue, SharedState, Table, Tx, Visitor }
 import tasks
+import ./backlog { Held }
 import ./command { Command }
 import ./copies { Recipient }
 import ./event { Event, Farewell, QuestionId, Refusal }
+import ./group { Handover }
 import ./memory
 import ./message { Body, Message }
 import ./outbox { Outbox }
@@ -50,6 +52,7 @@ pub type Bus {
   last_client: ClientId = 0,
   last_question: QuestionId = 0,
   too_slow: KeyQueue<ClientId> = KeyQueue(),  // whose outboxes the last command filled
+  owed_ok: ClientId? = none,  // whose response waits for the copies that its command brings
   // Clients whose sockets have filled, and that haven't caught up since.
   laggards: KeyQueue<ClientId> = KeyQueue(),
 }
@@ -206,15 +209,6 @@ fn Bus.tell(edit self, edit tx: Tx, id: ClientId, take event: Event) {
   if outbox.size > @quotas.outbox_size { @too_slow.push_back(id) }
 }
 
-pub fn Bus.has_slow_client(self) -> Bool { not @too_slow.is_empty() }
-
-// After each command, call this for as long as `has_slow_client`. So each gets every copy that the
-// command routed to it, and nothing after its `bye`. It takes one at a time, since there may only
-// be memory for one client's removal in a change.
-pub fn Bus.dismiss_slow_client(edit self, edit tx: Tx) {
-  if @too_slow.pop_front() is some(id) { @dismiss(edit tx, id, :too_slow) }
-}
-
 // Whether it's time to call `take_output`. A laggard has to, since that's how it catches up.
 pub fn Bus.has_output(self, id: ClientId) -> Bool {
   claim result or waiting(@clients, id).is_empty()
@@ -250,6 +244,54 @@ pub fn Bus.take_output(edit self, id: ClientId, now: MonotonicTime) -> Batch {
 // Nothing is lost or repeated, though notices that questions have closed may follow.
 spec fn only_adds_closings(before: [Event], after: [Event]) -> Bool {
   before.is_prefix_of(after) and every at in before.size..after.size { after[at] is :closed(_, _) }
+}
+
+// Chores
+
+// Work that a change has left to do. It's done a little at a time, since there may only be memory
+// in one change for a batch of copies, or for one client's removal.
+pub type Chore = hand_out | dismiss
+
+// After each change, pass this to `do_chore`, and go on until that returns none. Nothing else may
+// come in between. So a slow client gets every copy that a command brought it, and its response,
+// and nothing after its `bye`.
+pub fn Bus.next_chore(self) -> Chore? {
+  if not @subscriptions.unsettled.is_empty() { return :hand_out }
+  if @too_slow.is_empty() { none } else { :dismiss }
+}
+
+// Returns the chore to do next.
+pub fn Bus.do_chore(edit self, edit tx: Tx, chore: Chore, now: MonotonicTime) -> Chore? {
+  match chore {
+    :hand_out => {
+      if @subscriptions.unsettled.any_key() is some(name) { @hand_out(edit tx, name, now) }
+      if @subscriptions.unsettled.is_empty() and @owed_ok.take() is some(id) {
+        if @clients.has(id) { @tell(edit tx, id, :ok) }  // A panic may have ended its connection.
+      }
+    }
+    :dismiss => {
+      if @too_slow.pop_front() is some(id) { @dismiss(edit tx, id, :too_slow) }
+
+      // They all go first, or one might be handed the copies that another has left behind.
+      if not @too_slow.is_empty() { return :dismiss }
+    }
+  }
+
+  @next_chore()
+}
+
+fn Bus.hand_out(edit self, edit tx: Tx, name: Name, now: MonotonicTime) {
+  via = Frozen.of(name)
+  for each in @subscriptions.hand_out(name, held => is_live(@questions, held, now)) {
+    Handover { client, held } = each
+    if held.question is some(number) { @questions.at_to_edit(number).add_hearer(client) }
+    @tell(edit tx, client, copy_of(held.sent, held.question, via))
+  }
+}
+
+fn is_live(questions: Table<QuestionId, Question>, held: Held, now: MonotonicTime) -> Bool {
+  number = held.question else return true
+  questions.get(number) is some(asked) and now < asked.deadline
 }
 
 // Laggards, which give up their memory before anyone else is refused
@@ -330,7 +372,11 @@ pub fn Bus.run(
 
   if @clients.at(id).is_leaving { return }
   response = @carry_out(edit tx, id, command, now, has_room)
-  @tell(edit tx, id, response)
+  if response is :ok and not @subscriptions.unsettled.is_empty() {
+    @owed_ok = id
+  } else {
+    @tell(edit tx, id, response)
+  }
 }
 
 // This many copies were delivered, and then the sender was given one response.
@@ -392,7 +438,7 @@ fn Bus.carry_out(
     match command {
       :subscribe(pattern) => @subscriptions.is_subscribed(id, pattern)
       :unsubscribe(pattern) => not @subscriptions.is_subscribed(id, pattern)
-      :join(name, _) => @subscriptions.is_member(id, name)
+      :join(name, _, _) => @subscriptions.is_member(id, name)
       :leave(name) => not @subscriptions.is_member(id, name)
       else => true
     }
@@ -411,7 +457,7 @@ fn Bus.carry_out(
     succeeds
   }
 
-  claim if command is :join(name, _) and (old @subscriptions).is_member(id, name) {
+  claim if command is :join(name, _, _) and (old @subscriptions).is_member(id, name) {
     succeeds or fails :patterns_differ
   }
 
@@ -456,7 +502,8 @@ fn Bus.carry_out(
       if not @subscriptions.is_subscribed(id, pattern) { fail :not_subscribed }
       @subscriptions.unsubscribe(id, pattern)
     }
-    :join(name, patterns) => @subscriptions.join(id, name, patterns, @quotas.patterns, room)
+    :join(name, patterns, limit) =>
+      @subscriptions.join(id, name, patterns, limit, @quotas.patterns, room)
     :leave(name) => {
       if not @subscriptions.is_member(id, name) { fail :not_a_member }
       @subscriptions.leave(id, name)
@@ -503,7 +550,7 @@ pub fn Bus.needs(self, id: ClientId, command: Command) -> Needs {
     :subscribe(pattern) => {
       needs_to_subscribe(@subscriptions.memory_to_subscribe(id, pattern, @quotas.patterns, room))
     }
-    :join(name, patterns) => {
+    :join(name, patterns, _) => {
       needs_to_subscribe(@subscriptions.memory_to_join(id, name, patterns, @quotas.patterns, room))
     }
     :ping | :unsubscribe(_) | :leave(_) | :acknowledge(_) | :reply(_, _) => Needs {}
@@ -629,7 +676,7 @@ fn Bus.ask(
 
   @last_question = number
   opened = Question.new(id, deadline, recipients.filter_map(each => each.client))
-  @questions_size += opened.size()
+  @questions_size += opened.size
   @questions.put(number, opened)
   @clients.at_to_edit(id).deadlines.push((deadline, number))
   :asked(number, recipients.size)
@@ -679,7 +726,7 @@ fn Bus.close_questions(edit self, id: ClientId, now: MonotonicTime) {
     invariant only_adds_closings(waiting(old @clients, id), client.outbox.waiting())
 
     client.outbox.add(:closed(number, @questions.at(number).reply_count))
-    @questions_size -= @questions.at(number).size()
+    @questions_size -= @questions.at(number).size
     @questions.remove(number)
     _ = client.deadlines.pop()
   }
@@ -700,7 +747,7 @@ pub fn Bus.forget_questions(edit self, id: ClientId, spared_until: MonotonicTime
     if spared_until is some(limit) and asked.deadline <= limit {
       client.deadlines.push((deadline, number))
     } else {
-      @questions_size -= asked.size()
+      @questions_size -= asked.size
       @questions.remove(number)
     }
   }

@@ -8,7 +8,12 @@ fn Bus.run_line(edit self, id: ClientId, line: Str, now: MonotonicTime, has_room
   var tx = Tx.for_test()
   request = command.parse(line) catch e { panic("the test has a bad line") }
   @run(edit tx, id, request, now, has_room) catch why { @refuse(edit tx, id, why) }
-  while @has_slow_client() { @dismiss_slow_client(edit tx) }
+  @do_chores(now)
+}
+
+fn Bus.do_chores(edit self, now: MonotonicTime) {
+  var tx = Tx.for_test(), next = @next_chore()
+  while next is some(chore) { next = @do_chore(edit tx, chore, now) }
 }
 
 fn line_of(sent: Event) -> Text { "{sent.head()} {sent.body()}".trim_end() }
@@ -18,6 +23,7 @@ fn Bus.take_lines(edit self, id: ClientId, now: MonotonicTime) -> List<Text> {
   var lines = List<Text>()
   loop {
     events = @take_output(id, now).events
+    @do_chores(now)
     if events.is_empty() { return lines }
     for each in events { lines.push(line_of(each)) }
   }

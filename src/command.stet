@@ -1,5 +1,6 @@
 // The lines that a client sends.
 import ./event { QuestionId, Refusal }
+import ./group { Limit }
 import ./message { Body, Message, max_body_size }
 import ./subject { Name, Pattern, Subject }
 
@@ -12,7 +13,7 @@ pub type Command =
   | ping
   | subscribe(Pattern)
   | unsubscribe(Pattern)
-  | join(group: Name, patterns: Set<Pattern>)
+  | join(group: Name, patterns: Set<Pattern>, limit: Limit?)  // It's `work` if it has a limit.
   | leave(group: Name)
   | acknowledge(group: Name)
   | publish(Frozen<Message>)
@@ -64,6 +65,8 @@ fn Fields.timeout(edit self) -> Duration {
   timeout
 }
 
+fn Fields.limit(edit self) -> Limit { Limit.of(@number()) else fail Refusal.bad_number }
+
 // A body is all the rest of the line, and may be left out.
 fn Fields.body(edit self) -> Body { Body.of(@rest.take() else "") else fail Refusal.bad_body }
 
@@ -77,7 +80,11 @@ pub fn parse(line: [u8]) -> Command fails NotACommand | Refusal {
     "ping" => :ping
     "sub" => :subscribe(fields.pattern())
     "unsub" => :unsubscribe(fields.pattern())
-    "join" => :join(fields.group(), fields.patterns())
+    "join" => :join(fields.group(), fields.patterns(), none)
+    "work" => {
+      limit = fields.limit()
+      :join(fields.group(), fields.patterns(), limit)
+    }
     "leave" => :leave(fields.group())
     "ack" => :acknowledge(fields.group())
     "pub" => :publish(fields.message())

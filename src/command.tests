@@ -27,3 +27,11 @@ expect parse(
 ) fails Refusal.bad_number
 
 expect parse("reply x yes") fails Refusal.bad_number
+
+expect parse("work 1000000 g a b") is :join(_, patterns, some(1_000_000)) and patterns.size == 2
+
+expect parse(
+  "work {each("", "-1", "+1", "g", "1000001", "4294967296")} g a"
+) fails Refusal.bad_number
+
+expect parse(each("work", "work 1", "work 1 g")) fails NotACommand {}

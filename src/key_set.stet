@@ -35,6 +35,17 @@ pub fn KeySet.keys(self) -> List<K> {
   keys_of(@rows)
 }
 
+// Returns one of the keys, without copying the rest.
+pub fn KeySet.any_key(self) -> K? {
+  var found: K? = none
+  _ = @rows.any((key, _) => {
+    found = copy key
+    true
+  })
+
+  found
+}
+
 pub fn KeySet.add(edit self, added: read K) {
   claim every key: K { @has(key) == (key == added or (old self).has(key)) }
 

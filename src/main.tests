@@ -309,6 +309,119 @@ test "a goodbye ends the asker's questions at once" {
   })
 }
 
+// Workers with limits
+
+// Publishes the jobs with these numbers, each of which has to have this many copies.
+fn publish_jobs(numbers: [Int], key: Str = "-", copies: Int = 1) {
+  lines = numbers.map(n => "pub jobs {key} {n}\n").join("")
+  expect send("p", lines) == "sent {copies}\n".repeat(numbers.size)
+}
+
+fn jobs(numbers: [Int], key: Str = "-", group: Str = "w") -> Text {
+  numbers.map(n => "msg {group} jobs {key} {n}\n").join("")
+}
+
+// Finds by trial a key that a member of w holds. The members are a and b.
+fn key_held_by(wanted: Str) -> Text {
+  for n in 0..50 {
+    publish_jobs([0], key: "k{n}")
+    holder = if receive("a").is_empty() { "b" } else { "a" }
+    expect send(holder, "ack w\n").ends_with("ok\n")
+    if holder == wanted { return "k{n}" }
+  }
+
+  panic("it holds no key")
+}
+
+test "a group holds what its members have no room for, until an ack or a new member" {
+  with_server(() => {
+    expect send("a", "work 2 w jobs\n") == "ok\n"
+    expect send("l", "sub jobs\n") == "ok\n"
+    publish_jobs([1, 2, 3, 4, 5], copies: 2)
+    expect receive("l") == jobs([1, 2, 3, 4, 5], group: "-")
+    expect receive("a") == jobs([1, 2])
+    expect send("a", "ack w\n") == "msg w jobs - 3\nok\n"
+    expect send("b", "work 1 w jobs\n") == jobs([4]) + "ok\n"
+    expect send("c", "join w jobs\n") == jobs([5]) + "ok\n"
+  })
+}
+
+test "a member's work changes just its limit, and its join leaves that alone" {
+  with_server(() => {
+    expect send("a", "work 0 w jobs\n") == "ok\n"
+    publish_jobs([1, 2, 3, 4])
+    expect send("a", "join w jobs\n") == "ok\n"
+    expect send("a", "work 5 w other\n") == "error patterns_differ\n"
+    expect send("a", "work 1000001 w jobs\n") == "error bad_number\n"
+    expect send("a", "work 3 w jobs\n") == jobs([1, 2, 3]) + "ok\n"
+    expect send("a", "work 1 w jobs\nack w\nack w\n") == "ok\nok\nok\n"
+    expect send("a", "ack w\n") == jobs([4]) + "ok\n"
+  })
+}
+
+test "a worker that dies loses only what it was handed, and a group that ends loses the rest" {
+  with_server(() => {
+    expect send("a", "work 1 w jobs\n") == "ok\n"
+    expect send("b", "work 3 w jobs\n") == "ok\n"
+    publish_jobs([1, 2, 3, 4, 5, 6])
+    expect receive("a") == jobs([1]) and receive("b") == jobs([2, 3, 4])
+    close("a")
+    wait(100ms)
+    expect send("b", "ack w\n") == jobs([5]) + "ok\n"
+    expect send("b", "leave w\n") == "ok\n"
+    expect send("b", "work 3 w jobs\n") == "ok\n"
+  })
+}
+
+test "a copy that waits for its key's holder holds up no other, and follows its key" {
+  with_server(() => {
+    for name in ["a", "b"] { expect send(name, "work 1 w jobs\n") == "ok\n" }
+    (a, b) = (key_held_by("a"), key_held_by("b"))
+    publish_jobs([1, 2, 3], key: a)
+    publish_jobs([4], key: b)
+    publish_jobs([5])
+    expect receive("a") == jobs([1], key: a) and receive("b") == jobs([4], key: b)
+    expect send("b", "ack w\nack w\n") == jobs([5]) + "ok\nok\n"
+    expect send("a", "leave w\n") == "ok\n"
+    expect receive("b") == jobs([2], key: a)
+    expect send("b", "ack w\n") == jobs([3], key: a) + "ok\n"
+  })
+}
+
+test "a member's waiting copies are passed on, however it goes" {
+  way = each("close", "goodbye")
+  with_server(() => {
+    for name in ["a", "b"] { expect send(name, "join w jobs\n") == "ok\n" }
+    key = key_held_by("a")
+    expect send("a", "work 0 w jobs\n") == "ok\n"
+    publish_jobs([1, 2], key)
+    if way == "close" { close("a") } else { expect send_last("a", "?\n") == "bye bad_command\n" }
+    expect receive("b") == jobs([1, 2], key)
+  })
+}
+
+test "waiting copies go out once each and in order, while workers and a publisher race" {
+  with_server(() => {
+    for name in ["acks", "goes"] { expect send(name, "work 1 w jobs\n") == "ok\n" }
+    publish_jobs([1, 2, 3, 4])
+    scripts = [
+      ("acks", "ack w\nack w\n"),
+      ("goes", "ack w\nleave w\n"),
+      ("comes", "work 2 w jobs\n"),
+      ("p", "pub jobs - 5\npub jobs - 6\npub jobs - 7\npub jobs - 8\n"),
+    ]
+    replies = simulate(only: [], () => tasks.map(scripts, ((name, text)) => send(name, text)))
+
+    var seen = List.filled_by(3, at => replies[at] + receive(scripts[at].0))
+    expect seen[2].count("msg") == 2
+    seen.push(send("last", "join w jobs\n"))
+    for n in 1..=8 { expect seen.join("").count(jobs([n])) == 1 }
+    for own in seen {
+      expect own.lines().filter(line => line.starts_with("msg")).is_sorted()
+    }
+  })
+}
+
 // Clients that shut their sending side
 
 // Sends text on a new connection, and shuts its sending side, as a line client on a pipe does.

@@ -7,6 +7,7 @@ pub type Question {
   pub readonly asker: Int,
   pub readonly deadline: MonotonicTime,
   pub readonly reply_count: Size = 0,
+  pub readonly size: Size,  // how much memory it's reckoned to take
   // For each client that heard the question, how many of its copies it has yet to reply to.
   unanswered: Table<Int, Size> = Table(),
 }
@@ -19,13 +20,19 @@ pub fn Question.new(asker: Int, deadline: MonotonicTime, hearers: [Int]) -> Ques
   var unanswered = Table<Int, Size>()
   for hearer in hearers { unanswered.get_or_insert(hearer, 0) += 1 }
 
-  Question { asker, deadline, unanswered }
+  Question { asker, deadline, size: memory.for_question(hearers: unanswered.size()), unanswered }
 }
 
 pub spec fn Question.replies_left(self, id: Int) -> Int { @unanswered.get(id) else 0 }
 
-// How much memory it's reckoned to take. Replies don't change that.
-pub fn Question.size(self) -> Size { memory.for_question(hearers: @unanswered.size()) }
+// Call this when a copy that has waited is handed to a client.
+pub fn Question.add_hearer(edit self, id: Int) {
+  claim every other: Int {
+    @replies_left(other) == (old self).replies_left(other) + if other == id { 1 } else { 0 }
+  }
+
+  @unanswered.get_or_insert(id, 0) += 1
+}
 
 pub fn Question.visit_tables(edit self, edit visitor: Visitor) { @unanswered.visit(edit visitor) }
 

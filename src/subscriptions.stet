@@ -3,9 +3,10 @@
 // Each fact is kept twice: by client, to take it off the bus, and by pattern or group, to route a
 // message. The claims below the type say that the two always agree.
 import shared_state { Table, Visitor }
+import ./backlog { Held }
 import ./copies { Recipient, group_copies, lone_copies, one_if, went_to_the_right_member }
 import ./event { QuestionId, Refusal }
-import ./group { Group }
+import ./group { Group, Handover, Limit }
 import ./interests { Interests }
 import ./key_set { KeySet }
 import ./memory
@@ -26,6 +27,7 @@ pub type Subscriptions {
   group_interests: Interests<Name> = Interests(),
   pub readonly size: Size = 0,  // how much memory they're reckoned to take
   last_serial: Int = 0,
+  pub readonly unsettled: KeySet<Name> = KeySet(),  // the groups that are due a `hand_out`
 }
   claim every id: Int {
     every pattern: Pattern {
@@ -125,6 +127,7 @@ pub fn Subscriptions.visit_tables(edit self, edit visitor: Visitor) {
   visit_groups(edit @groups, edit visitor)
   @lone_interests.visit_tables(edit visitor)
   @group_interests.visit_tables(edit visitor)
+  @unsettled.visit(edit visitor)
 }
 
 pub fn Subscriptions.is_empty(self) -> Bool {
@@ -310,6 +313,7 @@ pub fn Subscriptions.join(
   client: Int,
   joined: Name,
   patterns: Set<Pattern>,
+  limit: Limit?,
   quota: Size,
   room: Size,
 ) fails Refusal {
@@ -340,12 +344,13 @@ pub fn Subscriptions.join(
   }
 
   @size += @check_join(client, joined, patterns, quota, room)
-  if @is_member(client, joined) { return }
-
   if edit @groups.get_to_edit(joined) is some(team) {
-    team.join(client, none)
+    was_member = team.has(client)
+    team.join(client, limit)
+    if team.has_work_for(client) { @unsettled.add(joined) }
+    if was_member { return }
   } else {
-    @groups.put(joined, Group.new(copy patterns, founder: client, limit: none))
+    @groups.put(joined, Group.new(copy patterns, founder: client, limit))
     @group_interests.add_all(patterns, joined)
   }
 
@@ -374,7 +379,11 @@ pub fn Subscriptions.leave(edit self, client: Int, left: Name) {
   own.group_pattern_count -= team.patterns.size
   @size -= memory.for_place(left)
 
-  if team.has_others(client) { return team.leave(client) }
+  if team.has_others(client) {
+    if team.held.has(client) { @unsettled.add(left) }
+    return team.leave(client)
+  }
+
   @size -= memory.for_group(left, team.patterns.value)
   @group_interests.remove_all(team.patterns.value, left)
   @groups.remove(left)
@@ -389,7 +398,23 @@ pub fn Subscriptions.acknowledge(edit self, client: Int, name: Name) fails Refus
   }
 
   if not @is_member(client, name) { fail :not_a_member }
-  if not @groups.at_to_edit(name).acknowledge(client) { fail :nothing_to_ack }
+  edit team = @groups.at_to_edit(name)
+  if not team.acknowledge(client) { fail :nothing_to_ack }
+  if team.has_work_for(client) { @unsettled.add(name) }
+}
+
+// Hands out some of a group's waiting copies. It stays in `unsettled` while any more can go.
+pub fn Subscriptions.hand_out(edit self, name: Name, is_live: fn(Held) -> Bool) -> List<Handover> {
+  claim keeps_patterns(old self, self) and keeps_members(old self, self)
+
+  edit team = @groups.get_to_edit(name) else {
+    @unsettled.remove(name)
+    return []
+  }
+
+  handed = team.hand_out(is_live)
+  if team.is_settled() { @unsettled.remove(name) }
+  handed
 }
 
 spec fn keeps_other_groups(before: Subscriptions, after: Subscriptions, changed: Name) -> Bool {

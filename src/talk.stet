@@ -43,7 +43,7 @@ const writer_ended = tasks.Notify.new()
 unique type Session { id: ClientId } cleanup disconnect(id)
 
 fn disconnect(id: ClientId) {
-  shared_state.change(Shared, (state, tx) => state.disconnect(edit tx, id))
+  change_bus((edit state, edit tx) => state.disconnect(edit tx, id))
 }
 
 pub fn handle_connection(edit connection: listener.Connection) fails EndReason {
@@ -62,13 +62,13 @@ fn read_commands(edit connection: listener.Connection, id: ClientId) {
     if reason is :closed { wait_for_answers(id) } else { farewell_for(reason) }
   }
 
-  shared_state.change(Shared, (state, tx) => state.dismiss(edit tx, id, farewell))
+  change_bus((edit state, edit tx) => state.dismiss(edit tx, id, farewell))
 }
 
 // The client has shut its sending side. The writer sends it its answers, but wouldn't notice a
 // shutdown, so this waits until its questions have ended or there is one.
 fn wait_for_answers(id: ClientId) -> Farewell? {
-  shared_state.change(Shared, (state, tx) => state.end_input(edit tx, id, Clock.monotonic()))
+  change_bus((edit state, edit tx) => state.end_input(edit tx, id, Clock.monotonic()))
   if shared_state.read(Shared, state => state.is_finished(id)) { return none }
   outcome = tasks.cancel_on_wake(writer_ended.derive(id), () => Signal.wait_for_term())
   if outcome is :stop { :shutting_down } else { none }
@@ -89,7 +89,7 @@ fn loop_over_commands(edit connection: listener.Connection, id: ClientId) -> Far
       match e {
         // This ends the connection, since the client may be speaking some other protocol.
         NotACommand(_) => return :bad_command
-        Refusal(why) => respond((edit state, edit tx) => state.refuse(edit tx, id, why))
+        Refusal(why) => change_bus((edit state, edit tx) => state.refuse(edit tx, id, why))
       }
     }
   }
@@ -106,30 +106,30 @@ fn run_line(id: ClientId, line: [u8]) fails NotACommand | Refusal {
   needs = shared_state.read(Shared, state => state.needs(id, request))
   has_room = has_spare and make_room_to_keep(needs.to_keep) and make_room(needs.to_route)
   now = Clock.monotonic()
-  respond((edit state, edit tx) => state.run(edit tx, id, request, now, has_room))
+  change_bus((edit state, edit tx) => state.run(edit tx, id, request, now, has_room))
 }
 
-// Makes a command's change, and dismisses the clients that it made too slow. This never waits, so
-// no other command comes in between.
-fn respond<E>(change: pure fn(edit Bus, edit Tx) fails E) fails E {
-  var has_slow_client = shared_state.change(Shared, (state, tx) => {
-    change(edit state, edit tx)
-    state.has_slow_client()
+// Makes a change, and does the chores that it leaves. This never waits, so no other command comes
+// in between.
+fn change_bus<R: Owned, E>(change: fn(edit Bus, edit Tx) -> R fails E) -> R fails E {
+  (outcome, first) = shared_state.change(Shared, (state, tx) => {
+    (change(edit state, edit tx), state.next_chore())
   })
 
-  while has_slow_client {
-    has_slow_client = shared_state.change(Shared, (state, tx) => {
-      state.dismiss_slow_client(edit tx)
-      state.has_slow_client()
-    })
+  var next = first
+  while next is some(chore) {
+    next =
+      shared_state.change(Shared, (state, tx) => state.do_chore(edit tx, chore, Clock.monotonic()))
   }
+
+  outcome
 }
 
 // Cuts off laggards until this many bytes are free. Returns false if that isn't enough.
 fn make_room(bytes: Int) -> Bool {
   if config.has_memory_for_growth(bytes) { return true }
   for (id, remedy) in shared_state.read(Shared, state => state.remedies()) {
-    shared_state.change(Shared, (state, tx) => state.apply(edit tx, id, remedy))
+    change_bus((edit state, edit tx) => state.apply(edit tx, id, remedy))
     if remedy is :hang_up { _ = tasks.sleep(0s) }  // Its writer has to run, to drop the batch.
     shared_state.change(Shared, (_, _) => {})      // What one change removes is freed by the next.
     if config.has_memory_for_growth(bytes) { return true }
