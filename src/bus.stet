@@ -494,6 +494,10 @@ fn Bus.carry_out(
   room = if has_room { @room_for_subscriptions() } else { 0 }
   match command {
     :ping => return :pong
+    :status(name) => {
+      team = @subscriptions.groups.get(name) else return :group(0, 0, 0)
+      return :group(team.size(), team.total_burden(), team.held.count())
+    }
     :publish(sent) => return :sent(@deliver(edit tx, sent, none).size)
     :ask(timeout, sent) => return @ask(edit tx, id, sent, deadline: now + timeout)
     :reply(number, body) => @reply(edit tx, id, number, body, now)
@@ -553,7 +557,7 @@ pub fn Bus.needs(self, id: ClientId, command: Command) -> Needs {
     :join(name, patterns, _) => {
       needs_to_subscribe(@subscriptions.memory_to_join(id, name, patterns, @quotas.patterns, room))
     }
-    :ping | :unsubscribe(_) | :leave(_) | :acknowledge(_) | :reply(_, _) => Needs {}
+    :ping | :status(_) | :unsubscribe(_) | :leave(_) | :acknowledge(_) | :reply(_, _) => Needs {}
   }
 }
 

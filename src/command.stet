@@ -16,6 +16,7 @@ pub type Command =
   | join(group: Name, patterns: Set<Pattern>, limit: Limit?)  // It's `work` if it has a limit.
   | leave(group: Name)
   | acknowledge(group: Name)
+  | status(group: Name)
   | publish(Frozen<Message>)
   | ask(timeout: Duration, Frozen<Message>)
   | reply(QuestionId, Frozen<Body>)
@@ -87,6 +88,7 @@ pub fn parse(line: [u8]) -> Command fails NotACommand | Refusal {
     }
     "leave" => :leave(fields.group())
     "ack" => :acknowledge(fields.group())
+    "status" => :status(fields.group())
     "pub" => :publish(fields.message())
     "ask" => :ask(fields.timeout(), fields.message())
     "reply" => :reply(fields.number(), Frozen.of(fields.body()))

@@ -10,7 +10,10 @@ expect parse(
   each("", "PING", " ping", "ping x", "sub", "sub a b", "pub", "pub a")
 ) fails NotACommand {}
 
-expect parse(each("join", "join g", "leave", "ack g 1")) fails NotACommand {}
+expect parse(
+  each("join", "join g", "leave", "ack g 1", "status", "status g h")
+) fails NotACommand {}
+
 expect parse(concat(["pub a - ", [0xff]])) fails NotACommand {}
 
 expect parse(each("sub ", "unsub a..b", "sub >.a")) fails Refusal.bad_pattern

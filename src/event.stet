@@ -33,6 +33,7 @@ pub type Event =
   | sent(copies: Size)
   | asked(QuestionId, copies: Size)
   | unheard
+  | group(members: Size, unacknowledged: Size, waiting: Size)
   | error(Refusal)
   // These may come at any time. Copies that a group hands out together share its name.
   | message(group: Frozen<Name>?, Frozen<Message>)
@@ -49,6 +50,7 @@ pub fn Event.head(self) -> Text {
     :sent(copies) => "sent {copies}"
     :asked(number, copies) => "asked {number} {copies}"
     :unheard => "unheard"
+    :group(members, unacknowledged, waiting) => "group {members} {unacknowledged} {waiting}"
     :error(why) => "error {why.name}"
     :message(group, sent) => "msg {address(group, sent)}"
     :question(number, group, sent) => "question {number} {address(group, sent)}"
@@ -67,7 +69,8 @@ pub fn Event.body(self) -> Str {
   match self {
     :message(_, sent) | :question(_, _, sent) => sent.body
     :answer(_, body) => body.value
-    :pong | :ok | :sent(_) | :asked(_, _) | :unheard | :error(_) | :closed(_, _) | :bye(_) => ""
+    :pong | :ok | :sent(_) | :asked(_, _) | :unheard | :group(_, _, _) | :error(_) => ""
+    :closed(_, _) | :bye(_) => ""
   }
 }
 

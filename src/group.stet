@@ -40,6 +40,8 @@ pub fn Group.has(self, id: Int) -> Bool { @members.has(id) }
 
 pub fn Group.size(self) -> Size { @members.size() }
 
+pub fn Group.total_burden(self) -> Size { keys_of(@members).sum(id => @members.at(id).burden) }
+
 // This is none for a client that isn't a member.
 pub spec fn Group.burden_of(self, id: Int) -> Int? { @members.get(id)?.burden }
 

@@ -321,6 +321,8 @@ fn jobs(numbers: [Int], key: Str = "-", group: Str = "w") -> Text {
   numbers.map(n => "msg {group} jobs {key} {n}\n").join("")
 }
 
+fn status() -> Text { send("p", "status w\n").trim_end() }
+
 // Finds by trial a key that a member of w holds. The members are a and b.
 fn key_held_by(wanted: Str) -> Text {
   for n in 0..50 {
@@ -339,10 +341,11 @@ test "a group holds what its members have no room for, until an ack or a new mem
     expect send("l", "sub jobs\n") == "ok\n"
     publish_jobs([1, 2, 3, 4, 5], copies: 2)
     expect receive("l") == jobs([1, 2, 3, 4, 5], group: "-")
-    expect receive("a") == jobs([1, 2])
+    expect receive("a") == jobs([1, 2]) and status() == "group 1 2 3"
     expect send("a", "ack w\n") == "msg w jobs - 3\nok\n"
     expect send("b", "work 1 w jobs\n") == jobs([4]) + "ok\n"
     expect send("c", "join w jobs\n") == jobs([5]) + "ok\n"
+    expect status() == "group 3 4 0"
   })
 }
 
@@ -356,6 +359,7 @@ test "a member's work changes just its limit, and its join leaves that alone" {
     expect send("a", "work 3 w jobs\n") == jobs([1, 2, 3]) + "ok\n"
     expect send("a", "work 1 w jobs\nack w\nack w\n") == "ok\nok\nok\n"
     expect send("a", "ack w\n") == jobs([4]) + "ok\n"
+    expect send("a", "status none\nstatus -\n") == "group 0 0 0\nerror bad_group\n"
   })
 }
 
@@ -367,8 +371,9 @@ test "a worker that dies loses only what it was handed, and a group that ends lo
     expect receive("a") == jobs([1]) and receive("b") == jobs([2, 3, 4])
     close("a")
     wait(100ms)
+    expect status() == "group 1 3 2"
     expect send("b", "ack w\n") == jobs([5]) + "ok\n"
-    expect send("b", "leave w\n") == "ok\n"
+    expect send("b", "leave w\n") == "ok\n" and status() == "group 0 0 0"
     expect send("b", "work 3 w jobs\n") == "ok\n"
   })
 }
@@ -382,6 +387,7 @@ test "a copy that waits for its key's holder holds up no other, and follows its 
     publish_jobs([5])
     expect receive("a") == jobs([1], key: a) and receive("b") == jobs([4], key: b)
     expect send("b", "ack w\nack w\n") == jobs([5]) + "ok\nok\n"
+    expect status() == "group 2 1 2"
     expect send("a", "leave w\n") == "ok\n"
     expect receive("b") == jobs([2], key: a)
     expect send("b", "ack w\n") == jobs([3], key: a) + "ok\n"
