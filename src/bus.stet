@@ -1,6 +1,6 @@
 // The state that all connections share, and what each command does to it. Nothing here waits or
 // touches a socket: whatever a client should be sent goes in its outbox.
-import shared_state { KeyQueue, PriorityQueue, SharedState, Table, Tx, Visitor }
+import shared_state { KeyQueue, PriorityQueue, Queue, SharedState, Table, Tx, Visitor }
 import tasks
 import ./backlog { Held }
 import ./command { Command }
@@ -10,7 +10,7 @@ import ./group { Handover }
 import ./memory
 import ./message { Body, Message }
 import ./outbox { Outbox }
-import ./question { Question }
+import ./question { Question, Whereabouts }
 import ./subject { Name }
 import ./subscriptions { Subscriptions }
 
@@ -25,6 +25,9 @@ pub data Quotas {
 
 // How long an asker that has shut its sending side is kept for its answers. It may be dead.
 const max_linger = 60s
+
+// The most copies of ended questions that one change drops.
+const max_withdrawals = 256
 
 // Identifies a connection. An id is never used again.
 pub type ClientId = Int
@@ -49,6 +52,8 @@ pub type Bus {
   subscriptions: Subscriptions = Subscriptions(),
   questions: Table<QuestionId, Question> = Table(),
   questions_size: Size = 0,  // the sum of their sizes
+  // The copies of questions that have ended, and how many of each one's have been withdrawn.
+  ended: Queue<(Frozen<Whereabouts>, Size)> = Queue(),
   last_client: ClientId = 0,
   last_question: QuestionId = 0,
   too_slow: KeyQueue<ClientId> = KeyQueue(),  // whose outboxes the last command filled
@@ -132,6 +137,7 @@ fn Bus.visit_tables(edit self, edit visitor: Visitor) {
   visit_clients(edit @clients, edit visitor)
   @subscriptions.visit_tables(edit visitor)
   @questions.visit_with_rows(edit visitor, Question.visit_tables)
+  @ended.visit(edit visitor)
   @too_slow.visit(edit visitor)
   @laggards.visit(edit visitor)
 }
@@ -250,12 +256,13 @@ spec fn only_adds_closings(before: [Event], after: [Event]) -> Bool {
 
 // Work that a change has left to do. It's done a little at a time, since there may only be memory
 // in one change for a batch of copies, or for one client's removal.
-pub type Chore = hand_out | dismiss
+pub type Chore = withdraw | hand_out | dismiss
 
 // After each change, pass this to `do_chore`, and go on until that returns none. Nothing else may
 // come in between. So a slow client gets every copy that a command brought it, and its response,
 // and nothing after its `bye`.
 pub fn Bus.next_chore(self) -> Chore? {
+  if not @ended.is_empty() { return :withdraw }
   if not @subscriptions.unsettled.is_empty() { return :hand_out }
   if @too_slow.is_empty() { none } else { :dismiss }
 }
@@ -263,6 +270,7 @@ pub fn Bus.next_chore(self) -> Chore? {
 // Returns the chore to do next.
 pub fn Bus.do_chore(edit self, edit tx: Tx, chore: Chore, now: MonotonicTime) -> Chore? {
   match chore {
+    :withdraw => @withdraw_ended_questions()
     :hand_out => {
       if @subscriptions.unsettled.any_key() is some(name) { @hand_out(edit tx, name, now) }
       if @subscriptions.unsettled.is_empty() and @owed_ok.take() is some(id) {
@@ -278,6 +286,14 @@ pub fn Bus.do_chore(edit self, edit tx: Tx, chore: Chore, now: MonotonicTime) ->
   }
 
   @next_chore()
+}
+
+fn Bus.withdraw_ended_questions(edit self) {
+  for _ in 0..max_withdrawals {
+    (held, done) = @ended.pop_front() else return
+    @subscriptions.withdraw(held.groups[done], held.serial)
+    if done + 1 < held.groups.size { @ended.push_front((held, done + 1)) }
+  }
 }
 
 fn Bus.hand_out(edit self, edit tx: Tx, name: Name, now: MonotonicTime) {
@@ -679,11 +695,18 @@ fn Bus.ask(
   if recipients.is_empty() { return :unheard }
 
   @last_question = number
-  opened = Question.new(id, deadline, recipients.filter_map(each => each.client))
+  held = whereabouts(@subscriptions.last_serial, recipients)
+  opened = Question.new(id, deadline, recipients.filter_map(each => each.client), held)
   @questions_size += opened.size
   @questions.put(number, opened)
   @clients.at_to_edit(id).deadlines.push((deadline, number))
   :asked(number, recipients.size)
+}
+
+fn whereabouts(serial: Int, recipients: [Recipient]) -> Frozen<Whereabouts>? {
+  groups: List<Name> =
+    recipients.filter(each => each.client is none).filter_map(each => copy (try each.group).value)
+  if groups.is_empty() { none } else { Frozen.of(Whereabouts { serial, groups }) }
 }
 
 fn Bus.reply(
@@ -729,8 +752,10 @@ fn Bus.close_questions(edit self, id: ClientId, now: MonotonicTime) {
   while client.deadlines.first() is some((deadline, number)) and deadline <= now {
     invariant only_adds_closings(waiting(old @clients, id), client.outbox.waiting())
 
-    client.outbox.add(:closed(number, @questions.at(number).reply_count))
-    @questions_size -= @questions.at(number).size
+    asked = @questions.at(number)
+    client.outbox.add(:closed(number, asked.reply_count))
+    if asked.held is some(held) { @ended.push_back((held, 0)) }
+    @questions_size -= asked.size
     @questions.remove(number)
     _ = client.deadlines.pop()
   }
@@ -751,6 +776,7 @@ pub fn Bus.forget_questions(edit self, id: ClientId, spared_until: MonotonicTime
     if spared_until is some(limit) and asked.deadline <= limit {
       client.deadlines.push((deadline, number))
     } else {
+      if asked.held is some(held) { @ended.push_back((held, 0)) }
       @questions_size -= asked.size
       @questions.remove(number)
     }

@@ -143,6 +143,27 @@ test "the laggard that holds the most is cut off first, and one that keeps up ne
   expect state.remedies().is_empty()
 }
 
+test "a question's copies are dropped from all of its groups when its asker goes" {
+  var state = Bus {}, tx = Tx.for_test()
+  (worker, asker) = (state.connect(), state.connect())
+  for n in 0..300 { expect state.talk(worker, ["work 0 g{n} q"]) == "ok" }
+  expect state.talk(asker, ["ask 10 q -", "pub q -", "ask 10 q k"])
+    == "asked 1 300, sent 300, asked 2 300"
+  state.disconnect(edit tx, asker)
+  state.do_chores(Clock.monotonic())
+  for n in 0..300 { expect state.talk(worker, ["status g{n}"]) == "group 1 0 1" }
+}
+
+test "no copy is handed out from the deadline on, even if the question has yet to be closed" {
+  var state = Bus {}
+  (worker, asker) = (state.connect(), state.connect())
+  start = Clock.monotonic()
+  state.run_line(worker, "work 0 g q", start)
+  for line in ["ask 10 q -", "ask 11 q -"] { state.run_line(asker, line, start) }
+  state.run_line(worker, "work 1 g q", start + 10ms)
+  expect state.talk(worker, ["status g"]) == "ok, question 2 g q -, ok, group 1 1 0"
+}
+
 // A model of the whole bus, written from the rules in NOTES.md. There are few of each thing, so
 // that random steps often meet.
 

@@ -146,6 +146,9 @@ pub fn Group.hand_out(edit self, is_live: fn(Held) -> Bool) -> List<Handover> {
 
 fn is_earlier(a: (Int, Owner), b: (Int, Owner)) -> Bool { a.0 < b.0 }
 
+// Drops the waiting copy with this serial, if there is one.
+pub fn Group.withdraw(edit self, serial: Int) { @held.withdraw(serial) }
+
 // Whether `hand_out` has nothing to do.
 pub fn Group.is_settled(self) -> Bool {
   @held.backlogs.all(each => match each.owner {

@@ -428,6 +428,19 @@ test "waiting copies go out once each and in order, while workers and a publishe
   })
 }
 
+test "a question's waiting copy can't be replied to, and is dropped when the question closes" {
+  with_server(() => {
+    expect send("a", "work 1 w jobs\n") == "ok\n"
+    publish_jobs([1])
+    expect send("p", "ask 200 jobs - early\nask 9000 jobs - late\n") == "asked 1 1\nasked 2 1\n"
+    expect send("a", "reply 2 x\n") == jobs([1]) + "error not_asked\n"
+    expect receive("p") == "closed 1 0\n" and status() == "group 1 1 1"
+    expect send("a", "ack w\n") == "question 2 w jobs - late\nok\n"
+    expect send("a", "reply 2 x\nreply 2 y\n") == "ok\nerror already_replied\n"
+    expect receive("p") == "answer 2 x\n"
+  })
+}
+
 // Clients that shut their sending side
 
 // Sends text on a new connection, and shuts its sending side, as a line client on a pipe does.

@@ -51,6 +51,12 @@ pub fn for_group(name: Name, patterns: Set<Pattern>) -> Size {
 
 pub fn for_question(hearers: Size) -> Size { 330 + 85 * hearers }
 
+// A question lists the groups in which its copies had to wait, and each copy may bring it a hearer.
+// The first name is left to the count of output, so that `question_room` holds 1,000 of these too.
+pub fn for_waiting_question(hearers: Size, groups: [Name]) -> Size {
+  for_question(hearers + groups.size) + groups[1..].sum(name => 24 + for_text(name))
+}
+
 // What adding rows to a table may take at once, since it doubles when it's full.
 pub fn for_doubling(rows: Size, added: Size) -> Size { 140 * (slots(rows + added) - slots(rows)) }
 

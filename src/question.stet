@@ -2,25 +2,40 @@
 import shared_state { Table, Visitor }
 import ./event { Refusal }
 import ./memory
+import ./subject { Name }
+
+// Where to find those of a question's copies that had to wait. Some may have gone out since.
+pub data Whereabouts { serial: Int, groups: List<Name> }
 
 pub type Question {
   pub readonly asker: Int,
   pub readonly deadline: MonotonicTime,
   pub readonly reply_count: Size = 0,
   pub readonly size: Size,  // how much memory it's reckoned to take
+  pub readonly held: Frozen<Whereabouts>?,
   // For each client that heard the question, how many of its copies it has yet to reply to.
   unanswered: Table<Int, Size> = Table(),
 }
 
 // `hearers` has a client's id once for each copy that it was sent.
-pub fn Question.new(asker: Int, deadline: MonotonicTime, hearers: [Int]) -> Question {
+pub fn Question.new(
+  asker: Int,
+  deadline: MonotonicTime,
+  hearers: [Int],
+  held: Frozen<Whereabouts>? = none,
+) -> Question {
   claim result.asker == asker and result.deadline == deadline and result.reply_count == 0
   claim every id: Int { result.replies_left(id) == hearers.count_of(id) }
 
   var unanswered = Table<Int, Size>()
   for hearer in hearers { unanswered.get_or_insert(hearer, 0) += 1 }
 
-  Question { asker, deadline, size: memory.for_question(hearers: unanswered.size()), unanswered }
+  size = match held {
+    some(copies) => memory.for_waiting_question(unanswered.size(), copies.groups)
+    none => memory.for_question(unanswered.size())
+  }
+
+  Question { asker, deadline, size, held, unanswered }
 }
 
 pub spec fn Question.replies_left(self, id: Int) -> Int { @unanswered.get(id) else 0 }

@@ -26,7 +26,7 @@ pub type Subscriptions {
   lone_interests: Interests<Int> = Interests(),
   group_interests: Interests<Name> = Interests(),
   pub readonly size: Size = 0,  // how much memory they're reckoned to take
-  last_serial: Int = 0,
+  pub readonly last_serial: Int = 0,
   pub readonly unsettled: KeySet<Name> = KeySet(),  // the groups that are due a `hand_out`
 }
   claim every id: Int {
@@ -415,6 +415,14 @@ pub fn Subscriptions.hand_out(edit self, name: Name, is_live: fn(Held) -> Bool) 
   handed = team.hand_out(is_live)
   if team.is_settled() { @unsettled.remove(name) }
   handed
+}
+
+// Drops a group's waiting copy with this serial, if there is one.
+pub fn Subscriptions.withdraw(edit self, name: Name, serial: Int) {
+  claim keeps_patterns(old self, self) and keeps_members(old self, self)
+
+  edit team = @groups.get_to_edit(name) else return
+  team.withdraw(serial)
 }
 
 spec fn keeps_other_groups(before: Subscriptions, after: Subscriptions, changed: Name) -> Bool {

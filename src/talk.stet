@@ -165,7 +165,7 @@ table farewell_for(reason: EndReason) -> Farewell? {
 // never the server's doing. Nothing is added meanwhile, so that's at most one outbox's worth.
 fn write_events(socket: net.ConnId, id: ClientId) fails EndReason {
   loop {
-    batch = shared_state.change(Shared, (state, _) => state.take_output(id, Clock.monotonic()))
+    batch = change_bus((edit state, edit _) => state.take_output(id, Clock.monotonic()))
     write_lines(socket, id, batch.events)
     if batch.is_last {
       writer_ended.derive(id).wake_all()
@@ -216,7 +216,7 @@ fn write(socket: net.ConnId, id: ClientId, bytes: [u8]) fails EndReason {
 }
 
 fn forget_questions(id: ClientId) {
-  shared_state.change(Shared, (state, _) => state.forget_questions(id))
+  change_bus((edit state, edit _) => state.forget_questions(id))
 }
 
 // The listener calls this if it turns a client away, or if handle_connection doesn't return.
