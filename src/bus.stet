@@ -16,10 +16,11 @@ import ./subscriptions { Subscriptions }
 
 pub shared port Shared = SharedState<Bus>
 
-// What one client may take up. Tests pass smaller ones.
+// What one client or group may take up. Tests pass smaller ones.
 pub data Quotas {
-  outbox_size: Size = 32 << 20,
-  patterns: Size = 10_000,  // counting those of its groups
+  group_size: Size = 32 << 20,
+  outbox_size: Size = (32 << 20) + 1024,  // All that a group holds fits, with a few responses.
+  patterns: Size = 10_000,                // counting those of its groups
   open_questions: Size = 10_000,
 }
 
@@ -56,7 +57,9 @@ pub type Bus {
   ended: Queue<(Frozen<Whereabouts>, Size)> = Queue(),
   last_client: ClientId = 0,
   last_question: QuestionId = 0,
-  too_slow: KeyQueue<ClientId> = KeyQueue(),  // whose outboxes the last command filled
+  overfull: Queue<Frozen<Name>> = Queue(),  // the groups that the last command filled
+  // whose outboxes have filled, or backlogs been dropped
+  too_slow: KeyQueue<ClientId> = KeyQueue(),
   owed_ok: ClientId? = none,  // whose response waits for the copies that its command brings
   // Clients whose sockets have filled, and that haven't caught up since.
   laggards: KeyQueue<ClientId> = KeyQueue(),
@@ -138,6 +141,7 @@ fn Bus.visit_tables(edit self, edit visitor: Visitor) {
   @subscriptions.visit_tables(edit visitor)
   @questions.visit_with_rows(edit visitor, Question.visit_tables)
   @ended.visit(edit visitor)
+  @overfull.visit(edit visitor)
   @too_slow.visit(edit visitor)
   @laggards.visit(edit visitor)
 }
@@ -256,13 +260,14 @@ spec fn only_adds_closings(before: [Event], after: [Event]) -> Bool {
 
 // Work that a change has left to do. It's done a little at a time, since there may only be memory
 // in one change for a batch of copies, or for one client's removal.
-pub type Chore = withdraw | hand_out | dismiss
+pub type Chore = withdraw | trim | hand_out | dismiss
 
 // After each change, pass this to `do_chore`, and go on until that returns none. Nothing else may
 // come in between. So a slow client gets every copy that a command brought it, and its response,
 // and nothing after its `bye`.
 pub fn Bus.next_chore(self) -> Chore? {
   if not @ended.is_empty() { return :withdraw }
+  if not @overfull.is_empty() { return :trim }
   if not @subscriptions.unsettled.is_empty() { return :hand_out }
   if @too_slow.is_empty() { none } else { :dismiss }
 }
@@ -271,6 +276,8 @@ pub fn Bus.next_chore(self) -> Chore? {
 pub fn Bus.do_chore(edit self, edit tx: Tx, chore: Chore, now: MonotonicTime) -> Chore? {
   match chore {
     :withdraw => @withdraw_ended_questions()
+    // One backlog is enough, since the largest is no smaller than the copy that filled the group.
+    :trim => if @overfull.pop_front() is some(name) { @drop_largest_backlog(name.value) }
     :hand_out => {
       if @subscriptions.unsettled.any_key() is some(name) { @hand_out(edit tx, name, now) }
       if @subscriptions.unsettled.is_empty() and @owed_ok.take() is some(id) {
@@ -294,6 +301,10 @@ fn Bus.withdraw_ended_questions(edit self) {
     @subscriptions.withdraw(held.groups[done], held.serial)
     if done + 1 < held.groups.size { @ended.push_front((held, done + 1)) }
   }
+}
+
+fn Bus.drop_largest_backlog(edit self, name: Name) {
+  for id in @subscriptions.drop_largest_backlog(name) { @too_slow.push_back(id) }
 }
 
 fn Bus.hand_out(edit self, edit tx: Tx, name: Name, now: MonotonicTime) {
@@ -624,10 +635,18 @@ fn Bus.deliver(
   for at, each in recipients {
     invariant has_queued(old @clients, @clients, sent, number, recipients[..at])
 
-    if each.client is some(id) { @tell(edit tx, id, copy_of(sent, number, each.group)) }
+    if each.client is some(id) {
+      @tell(edit tx, id, copy_of(sent, number, each.group))
+    } else if each.group is some(name) and @is_overfull(name.value) {
+      @overfull.push_back(name)
+    }
   }
 
   recipients
+}
+
+fn Bus.is_overfull(self, name: Name) -> Bool {
+  @subscriptions.groups.at(name).held.size() > @quotas.group_size
 }
 
 fn copy_of(sent: Frozen<Message>, number: QuestionId?, group: Frozen<Name>?) -> Event {

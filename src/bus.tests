@@ -164,6 +164,50 @@ test "no copy is handed out from the deadline on, even if the question has yet t
   expect state.talk(worker, ["status g"]) == "ok, question 2 g q -, ok, group 1 1 0"
 }
 
+fn Bus.key_held_by(self, id: ClientId, group_name: Name) -> Name {
+  keys = List.filled_by(50, n => Name.of("k{n + 10}") else panic("it's a name"))
+  keys.first_where(key => @subscriptions.groups.at(group_name).holder_of(key) == id)
+    else panic("it holds no key")
+}
+
+test "past a group's limit, its largest backlog is dropped, whichever copy came last" {
+  var state = Bus { quotas: Quotas { group_size: 3 * 69 } }
+  (a, b, shop) = (state.connect(), state.connect(), state.connect())
+  for id in [a, b] { expect state.talk(id, ["work 0 g q"]) == "ok" }
+  (for_a, for_b) = ("pub q {state.key_held_by(a, "g")}", "pub q {state.key_held_by(b, "g")}")
+  expect state.talk(shop, [for_b, for_a, for_a, "status g"]).ends_with("sent 1, group 2 0 3")
+  expect state.talk(shop, ["pub q -", "status g"]) == "sent 1, group 1 0 2"
+  expect state.talk(a, []) == "bye too_slow" and state.talk(b, []) == ""
+}
+
+test "every member is too slow for the copies with no key, and none inherits from another" {
+  var state = Bus { quotas: Quotas { group_size: 150 } }
+  (a, b, c, shop) = (state.connect(), state.connect(), state.connect(), state.connect())
+  expect state.talk(a, ["work 0 g q", "work 0 h r"]) == "ok, ok"
+  expect state.talk(b, ["work 0 g q", "join h r"]) == "ok, ok"
+  expect state.talk(c, ["join h r"]) == "ok"
+  key = "k{each(0..20)}"
+  expect state.talk(shop, ["pub r {key}"]) == "sent 1"
+  at_once = state.talk(b, [])
+
+  expect state.talk(shop, ["pub q -"; 4]) == "sent 1, sent 1, sent 1, sent 0"
+  for id in [a, b] { expect state.talk(id, []) == "bye too_slow" }
+  expect at_once + state.talk(c, []) == "msg h r {key}"
+}
+
+test "a member isn't too slow for taking all that a group can hold" {
+  var state = Bus {}, tx = Tx.for_test()
+  (worker, shop) = (state.connect(), state.connect())
+  expect state.talk(worker, ["work 0 g q"]) == "ok"
+  request = command.parse("pub q - {"x".repeat((1 << 20) - 66)}")
+  for _ in 0..32 {
+    state.run(edit tx, shop, request, Clock.monotonic(), has_room: true)
+  }
+
+  state.run_line(worker, "work 32 g q", Clock.monotonic())
+  expect state.talk(shop, ["status g"]).ends_with("group 1 32 0")
+}
+
 // A model of the whole bus, written from the rules in NOTES.md. There are few of each thing, so
 // that random steps often meet.
 

@@ -149,6 +149,13 @@ fn is_earlier(a: (Int, Owner), b: (Int, Owner)) -> Bool { a.0 < b.0 }
 // Drops the waiting copy with this serial, if there is one.
 pub fn Group.withdraw(edit self, serial: Int) { @held.withdraw(serial) }
 
+// Returns the members that were too slow for it.
+pub fn Group.drop_largest_backlog(edit self) -> List<Int> {
+  owner = (@held.largest() else return []).owner
+  @held.drop_backlog(owner)
+  if owner is some(id) { [id] } else { keys_of(@members) }
+}
+
 // Whether `hand_out` has nothing to do.
 pub fn Group.is_settled(self) -> Bool {
   @held.backlogs.all(each => match each.owner {

@@ -425,6 +425,14 @@ pub fn Subscriptions.withdraw(edit self, name: Name, serial: Int) {
   team.withdraw(serial)
 }
 
+// Returns the members that were too slow for it.
+pub fn Subscriptions.drop_largest_backlog(edit self, name: Name) -> List<Int> {
+  claim keeps_patterns(old self, self) and keeps_members(old self, self)
+
+  edit team = @groups.get_to_edit(name) else return []
+  team.drop_largest_backlog()
+}
+
 spec fn keeps_other_groups(before: Subscriptions, after: Subscriptions, changed: Name) -> Bool {
   every name: Name {
     name == changed or identical(after.groups.get(name), before.groups.get(name))
