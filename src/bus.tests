@@ -1,5 +1,6 @@
 // These tests call the bus directly, with no connections.
 import ./command
+import ./group { Group }
 import ./model
 import ./subject { Pattern }
 
@@ -222,6 +223,12 @@ table Patience | ms: Int {
   long         | 60_005
 }
 
+table Pace | limit: Int {
+  paused   | 0
+  single   | 1
+  double   | 2
+}
+
 type Word = a | b
 type Slot = a | b | star
 
@@ -246,6 +253,9 @@ type Action =
   | unsub_oldest
   | join(Team, Wanted, Wanted?, Wanted?)
   | join_the_others(Team)
+  | work(Team, Pace)
+  | work_on(Team, Pace, Wanted)
+  | status(Team)
   | leave(Team)
   | ack(Team)
   | publish(Topic, MessageKey)
@@ -255,10 +265,20 @@ type Action =
 
 type Trouble = reconnect | stop_sending | stop_reading | start_reading | be_cut_off | fill_memory
 
-const small_quotas = Quotas { outbox_size: 400, patterns: 4, open_questions: 2 }
+const small_quotas = Quotas { group_size: 330, outbox_size: 400, patterns: 4, open_questions: 2 }
 const small_subscription_room = 6000
 
-data Worker { who: Who, team: Team, wanted: Set<Text>, burden: Int = 0 }
+data Worker {
+  who: Who,
+  team: Team,
+  wanted: Set<Text>,
+  limit: Int?,
+  burden: Int = 0,
+  last_turn: Int = 0,
+}
+
+// A copy that a group hasn't handed out.
+data Job { team: Team, key: MessageKey, number: Int?, line: Text }
 
 data Asked {
   number: Int,
@@ -275,15 +295,18 @@ type Heard = (Who, Text)
 data Connection { backlog: List<Text> = [], is_reading: Bool = true, has_left: Bool = false }
 
 type Model {
+  ids: Map<Who, ClientId>,
   connections: Map<Who, Connection> = Map.of(Who.all, who => (who, Connection {})),
   listeners: List<(Who, Text)> = [],
   workers: List<Worker> = [],
   holders: Map<(Team, MessageKey), Who> = Map(),
+  jobs: List<Job> = [],  // earliest first
+  turns: Int = 0,
   open: List<Asked> = [],
   last_number: Int = 0,
   now: Int = 0,
   full_until: Int = 0,
-  due: List<Heard> = [],  // what the current step should have queued, besides its response
+  due: List<Heard> = [],  // what the current step should have queued
 }
 
 fn key_field(key: MessageKey) -> Str {
@@ -298,11 +321,13 @@ fn Model.has_room(self) -> Bool { @now >= @full_until }
 fn Model.remove_workers(edit self, leaves: fn(Worker) -> Bool) {
   for gone in @workers.filter(leaves) { @holders.retain((place, _) => place.0 != gone.team) }
   @workers.retain(worker => not leaves(worker))
+  @drop_orphans()
 }
 
 fn Model.remove(edit self, who: Who) {
   @stop_sending(who)
   @open.retain(each => each.asker != who)
+  @drop_orphans()
 }
 
 fn Model.is_finished(self, who: Who) -> Bool {
@@ -316,6 +341,7 @@ fn Model.stop_sending(edit self, who: Who) {
   @remove_workers(each => each.who == who)
   @open.retain(each => each.asker != who or each.deadline - now <= 60_000)
   for edit asked in @open { asked.heard.retain(each => each != who) }
+  @drop_orphans()
 }
 
 fn Model.listeners_to(self, topic: Topic) -> List<Who> {
@@ -328,34 +354,93 @@ fn Model.workers_on(self, topic: Topic) -> List<Worker> {
   @workers.filter(each => each.wanted.any(pattern => model.matches(pattern, topic.text())))
 }
 
-// Returns who should have had a copy. The rules may leave a group a choice of members, so this
-// looks in `seen` for the one that was chosen, and tests that it was allowed.
-fn Model.deliver(edit self, verb: Str, topic: Topic, key: MessageKey, seen: [Heard]) -> List<Who> {
+// Returns how many copies there are, of a message or of the question with this number.
+fn Model.deliver(edit self, number: Int?, topic: Topic, key: MessageKey) -> Int {
+  verb: Text = if number is some(asked) { "question {asked}" } else { "msg" }
   tail = "{topic.text()} {key_field(key)} {@body()}"
-  var heard = @listeners_to(topic)
-  for who in heard { @due.push((who, "{verb} - {tail}")) }
-
-  for team in Team.all {
-    members = @workers_on(topic).filter(each => each.team == team)
-    if members.is_empty() { continue }
-    line = "{verb} {team.name} {tail}"
-    chosen =
-      members.first_where(each => seen.has((each.who, line))) else panic("{team} got no copy")
-    if key is :unkeyed {
-      expect members.all(other => chosen.burden <= other.burden)
-    } else {
-      expect @holders.get_or_insert((team, key), chosen.who) == chosen.who
-    }
-
-    for edit worker in @workers {
-      if worker == chosen { worker.burden += 1 }
-    }
-
-    @due.push((chosen.who, line))
-    heard.push(chosen.who)
+  listeners = @listeners_to(topic)
+  teams = Team.all.filter(team => @workers_on(topic).any(each => each.team == team))
+  for who in listeners { @due.push((who, "{verb} - {tail}")) }
+  for team in teams {
+    @jobs.push(Job { team, key, number, line: "{verb} {team.name} {tail}" })
   }
 
-  heard
+  @hand_out()
+  listeners.size + teams.size
+}
+
+// The rules don't say which member holds a key, only that it depends on who the members are. So
+// this asks a new group of those members.
+fn Model.holder_of(self, job: Job) -> Who? {
+  if job.key is :unkeyed { return none }
+  ids = @workers.filter(each => each.team == job.team).map(each => @ids[each.who])
+  var same = Group.new(Set(), ids[0], none)
+  for id in ids { same.join(id, none) }
+  Who.all.first_where(who => @ids[who] == same.holder_of(as_name(job.key.name)))
+}
+
+// The members that may take a job when they have room.
+fn Model.workers_for(self, job: Job) -> List<Worker> {
+  holder = @holder_of(job)
+  @workers.filter(each => each.team == job.team and (holder is none or holder == each.who))
+}
+
+fn Model.taker_of(self, job: Job) -> Worker? {
+  @workers_for(job)
+    .filter(each => each.burden < (each.limit else Int.max_value()))
+    .min_by(each => (each.burden, each.last_turn, @ids[each.who]))
+}
+
+// Hands out the earliest job that can go, until none can.
+fn Model.hand_out(edit self) {
+  while @jobs.find_where(job => @taker_of(job) is not none) is some(at) {
+    job = @jobs.remove(at)
+    chosen = @taker_of(job) else panic("it can go")
+    if job.number is some(number) {
+      edit asked = @open.first_where(each => each.number == number) else panic("it's open")
+      if asked.deadline <= @now { continue }
+      asked.heard.push(chosen.who)
+    }
+
+    if job.key is not :unkeyed {
+      expect @holders.get_or_insert((job.team, job.key), chosen.who) == chosen.who
+    }
+
+    @turns += 1
+    edit worker = @workers.first_where(each => each == chosen) else panic("it's a member")
+    worker.burden += 1
+    worker.last_turn = @turns
+    @due.push((chosen.who, job.line))
+  }
+}
+
+// A job is lost with its group, or with its question.
+fn Model.drop_orphans(edit self) {
+  @jobs.retain(job => @workers.any(each => each.team == job.team))
+  @jobs.retain(job => job.number is none or @open.any(each => job.number == each.number))
+}
+
+fn Model.backlog_with(self, job: Job) -> List<Job> {
+  @jobs.filter(each => each.team == job.team and @holder_of(each) == @holder_of(job))
+}
+
+fn total_weight(jobs: [Job]) -> Int { jobs.sum(job => weight(job.line)) }
+
+// Drops backlogs until no group is over its limit, and returns who was too slow.
+fn Model.trim(edit self) -> List<Who> {
+  var slow = List<Who>()
+  for team in Team.all {
+    loop {
+      held = @jobs.filter(job => job.team == team)
+      if total_weight(held) <= small_quotas.group_size { break }
+      first = held.min_by(job => -total_weight(@backlog_with(job))) else panic("it holds some")
+      slow += @workers_for(first).map(each => each.who)
+      dropped = @backlog_with(first)
+      @jobs.retain(job => not dropped.has(job))
+    }
+  }
+
+  slow
 }
 
 fn Model.number_to_answer(self, to_latest: Bool) -> Int {
@@ -365,12 +450,12 @@ fn Model.number_to_answer(self, to_latest: Bool) -> Int {
 // The patterns that an action names.
 fn Model.patterns_in(self, who: Who, action: Action) -> List<Text> {
   match action {
-    :sub(wanted) | :unsub(wanted) => [wanted.text()]
+    :sub(wanted) | :unsub(wanted) | :work_on(_, _, wanted) => [wanted.text()]
     :unsub_oldest => [@listeners.first_where(each => each.0 == who)?.1 else ">"]
     :join(_, first, second, third) => {
       [first.text()] + [second, third].filter_map(each => each?.text())
     }
-    :join_the_others(team) => {
+    :join_the_others(team) | :work(team, _) => {
       other = @workers.first_where(each => each.team == team) else return [">"]
       other.wanted.keys().reversed()
     }
@@ -384,6 +469,8 @@ fn Model.line_for(self, who: Who, action: Action) -> Text? {
     :sub(_) => "sub {patterns}"
     :unsub(_) | :unsub_oldest => "unsub {patterns}"
     :join(team, _, _, _) | :join_the_others(team) => "join {team.name} {patterns}"
+    :work(team, pace) | :work_on(team, pace, _) => "work {pace.limit} {team.name} {patterns}"
+    :status(team) => "status {team.name}"
     :leave(team) => "leave {team.name}"
     :ack(team) => "ack {team.name}"
     :publish(topic, key) => "pub {topic.text()} {key_field(key)} {@body()}"
@@ -399,6 +486,8 @@ fn Model.is_over_quota(self, who: Who, more_patterns: Int) -> Bool {
 }
 
 fn as_pattern(text: Str) -> Pattern { Pattern.of(text) else panic("it's a pattern") }
+
+fn as_name(text: Str) -> Name { Name.of(text) else panic("it's a name") }
 
 // What clients share is counted once.
 fn size_of(listeners: [(Who, Text)], workers: [Worker]) -> Int {
@@ -421,7 +510,7 @@ fn Model.can_hold(self, listeners: [(Who, Text)], workers: [Worker]) -> Bool {
 }
 
 // Carries out a command, and returns the response to it.
-fn Model.respond(edit self, who: Who, action: Action, seen: [Heard]) -> Text {
+fn Model.respond(edit self, who: Who, action: Action) -> Text {
   if action is :ask(topic, _, _) and @listeners_to(topic).size + @workers_on(topic).size == 0 {
     return "unheard"
   }
@@ -442,13 +531,18 @@ fn Model.respond(edit self, who: Who, action: Action, seen: [Heard]) -> Text {
       at = @listeners.find((who, patterns[0])) else return "error not_subscribed"
       @listeners.remove(at)
     }
-    :join(team, _, _, _) | :join_the_others(team) => {
+    :join(team, _, _, _) | :join_the_others(team) | :work(team, _) | :work_on(team, _, _) => {
+      limit: Int? = if action is :work(_, pace) | :work_on(_, pace, _) { pace.limit } else { none }
       wanted = Set.of(patterns)
       members = @workers.filter(each => each.team == team)
       if members.any(each => each.wanted != wanted) { return "error patterns_differ" }
-      if members.any(each => each.who == who) { return "ok" }
+      if edit @workers.first_where(each => each.who == who and each.team == team) is some(worker) {
+        worker.limit = limit else worker.limit
+        return "ok"
+      }
+
       if @is_over_quota(who, wanted.size) { return "error over_quota" }
-      workers = @workers + [Worker { who, team, wanted }]
+      workers = @workers + [Worker { who, team, wanted, limit }]
       if not @can_hold(@listeners, workers) { return "error out_of_memory" }
       @workers = workers
       @holders.retain((place, _) => place.0 != team)
@@ -466,7 +560,12 @@ fn Model.respond(edit self, who: Who, action: Action, seen: [Heard]) -> Text {
       if worker.burden == 0 { return "error nothing_to_ack" }
       worker.burden -= 1
     }
-    :publish(topic, key) => return "sent {@deliver("msg", topic, key, seen).size}"
+    :status(team) => {
+      members = @workers.filter(each => each.team == team)
+      held = @jobs.count(job => job.team == team)
+      return "group {members.size} {members.sum(each => each.burden)} {held}"
+    }
+    :publish(topic, key) => return "sent {@deliver(none, topic, key)}"
     :ask(topic, key, patience) => {
       if @open.count(each => each.asker == who) >= small_quotas.open_questions {
         return "error over_quota"
@@ -474,11 +573,19 @@ fn Model.respond(edit self, who: Who, action: Action, seen: [Heard]) -> Text {
 
       @last_number += 1
       number = @last_number
-      heard = @deliver("question {number}", topic, key, seen)
       deadline = @now + patience.ms
-      size = memory.for_question(Set.of(heard).size)
-      @open.push(Asked { number, asker: who, deadline, heard, size })
-      return "asked {number} {heard.size}"
+      @open.push(Asked { number, asker: who, deadline, heard: @listeners_to(topic), size: 0 })
+      count = @deliver(number, topic, key)
+      held = @jobs.filter(job => job.number == number).map(job => as_name(job.team.name))
+      edit asked = @open[@open.size - 1]
+      hearers = Set.of(asked.heard).size
+      asked.size = if held.is_empty() {
+        memory.for_question(hearers)
+      } else {
+        memory.for_waiting_question(hearers, held)
+      }
+
+      return "asked {number} {count}"
     }
     :reply(to_latest) => {
       number = @number_to_answer(to_latest)
@@ -512,19 +619,48 @@ fn weight(line: Str) -> Int {
 
 fn in_order(lines: [Heard]) -> List<Text> { lines.map(((who, line)) => "{who}: {line}").sorted() }
 
-// Takes a command, and tests that `seen`, which is what the bus queued for it, is what was due.
-fn Model.command(edit self, who: Who, action: Action, seen: [Heard]) {
-  if not @connections[who].has_left {
-    response = @respond(who, action, seen)
-    @due.push((who, response))
+fn Model.command(edit self, who: Who, action: Action) {
+  if @connections[who].has_left { return }
+  response = @respond(who, action)
+  @hand_out()
+  @due.push((who, response))
+}
+
+fn lines_for(lines: [Heard], who: Who) -> List<Text> {
+  lines.filter(line => line.0 == who).map(line => line.1)
+}
+
+fn Model.has_filled_outbox(self, who: Who) -> Bool {
+  lines = lines_for(@due, who)
+  not lines.is_empty()
+    and (@connections[who].backlog + lines).sum(line => weight(line)) > small_quotas.outbox_size
+}
+
+// Leaves out the copies that aren't this group's, since the rules don't order those with its own.
+fn as_seen_by(team: Team, lines: [Text]) -> List<Text> {
+  lines.filter(line => match line.words().list() {
+    ["msg", via, ..] | ["question", _, via, ..] => via == team.name
+    else => true
+  })
+}
+
+// Ends a step, and tests that `seen`, which is what the bus queued in it, is what was due.
+fn Model.end_step(edit self, seen: [Heard]) {
+  loop {
+    @hand_out()
+    dropped = @trim()
+    slow =
+      Who.all.filter(who => not @is_finished(who) and (dropped.has(who) or @has_filled_outbox(who)))
+    if slow.is_empty() { break }
+    for who in slow {
+      @due.push((who, "bye too_slow"))
+      @remove(who)
+    }
   }
 
-  for each in Who.all {
-    lines = @due.filter(line => line.0 == each).map(line => line.1)
-    if lines.is_empty() { continue }
-    if (@connections[each].backlog + lines).sum(line => weight(line)) > small_quotas.outbox_size {
-      @due.push((each, "bye too_slow"))
-      @remove(each)
+  for who in Who.all {
+    for team in Team.all {
+      expect as_seen_by(team, lines_for(seen, who)) == as_seen_by(team, lines_for(@due, who))
     }
   }
 
@@ -536,6 +672,7 @@ fn Model.command(edit self, who: Who, action: Action, seen: [Heard]) {
 fn Model.read(edit self, who: Who) -> List<Text> {
   closing = @open.filter(each => each.asker == who and each.deadline <= @now)
   @open.retain(each => not closing.has(each))
+  @drop_orphans()
   replace(edit @connections[who].backlog, []) + closing
     .sorted_by(each => each.deadline)
     .map(each => "closed {each.number} {each.replied.size}")
@@ -553,8 +690,7 @@ test "the bus agrees with the model, and is empty once everyone has gone" (
 ) {
   set_time_limit(120s)
   var state = Bus { quotas: small_quotas, share: small_subscription_room + memory.question_room }
-  var tx = Tx.for_test(), plain = Model {}
-  var ids = Map.of(Who.all, who => (who, state.connect()))
+  var tx = Tx.for_test(), plain = Model { ids: Map.of(Who.all, who => (who, state.connect())) }
   start = Clock.monotonic()
 
   // A generated list is often short, so several are joined.
@@ -562,13 +698,8 @@ test "the bus agrees with the model, and is empty once everyone has gone" (
     plain.now += 1
     now = start + Duration.from_ms(plain.now)
     if plain.line_for(who, action) is some(line) {
-      state.run_line(ids[who], line, now, plain.has_room())
-      seen = Who.all.flat_map(each => {
-        already = plain.connections[each].backlog.size
-        state.waiting_lines(ids[each])[already..].map(added => (each, added))
-      })
-
-      plain.command(who, action, seen)
+      state.run_line(plain.ids[who], line, now, plain.has_room())
+      plain.command(who, action)
     }
 
     if action is :trouble(trouble) {
@@ -577,30 +708,36 @@ test "the bus agrees with the model, and is empty once everyone has gone" (
         :start_reading => plain.connections[who].is_reading = true
         :fill_memory => plain.full_until = plain.now + 4
         :stop_sending => {
-          state.end_input(edit tx, ids[who], now)
+          state.end_input(edit tx, plain.ids[who], now)
           plain.stop_sending(who)
         }
         :be_cut_off => {
-          state.fall_behind(ids[who])
-          state.apply(edit tx, ids[who], :drop_backlog)
+          state.fall_behind(plain.ids[who])
+          state.apply(edit tx, plain.ids[who], :drop_backlog)
           plain.remove(who)
           plain.connections[who].backlog = ["bye too_slow"]
         }
         :reconnect => {
-          state.disconnect(edit tx, ids[who])
-          ids[who] = state.connect()
+          state.disconnect(edit tx, plain.ids[who])
+          plain.ids[who] = state.connect()
           plain.remove(who)
           plain.connections[who] = Connection {}
         }
       }
     }
 
+    state.do_chores(now)
+    plain.end_step(Who.all.flat_map(each => {
+      already = plain.connections[each].backlog.size
+      state.waiting_lines(plain.ids[each])[already..].map(added => (each, added))
+    }))
+
     for each in Who.all.filter(each => plain.connections[each].is_reading) {
-      expect state.take_lines(ids[each], now) == plain.read(each)
-      expect state.take_output(ids[each], now).is_last == plain.is_finished(each)
+      expect state.take_lines(plain.ids[each], now) == plain.read(each)
+      expect state.take_output(plain.ids[each], now).is_last == plain.is_finished(each)
       if plain.is_finished(each) {
-        state.disconnect(edit tx, ids[each])
-        ids[each] = state.connect()
+        state.disconnect(edit tx, plain.ids[each])
+        plain.ids[each] = state.connect()
         plain.connections[each] = Connection {}
       }
     }
@@ -609,7 +746,7 @@ test "the bus agrees with the model, and is empty once everyone has gone" (
     expect state.questions_size == plain.questions_size()
   }
 
-  for _, id in ids { state.disconnect(edit tx, id) }
+  for _, id in plain.ids { state.disconnect(edit tx, id) }
   expect state.clients.is_empty() and state.subscriptions.is_empty()
   expect state.questions.is_empty() and state.laggards.is_empty()
 }
