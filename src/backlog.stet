@@ -6,7 +6,7 @@ import ./event { QuestionId }
 import ./message { Message }
 
 // Adding or removing a copy rebuilds its leaf.
-pub const max_leaf_copies = 16
+const max_leaf_copies = 32
 
 pub data Held {
   serial: Int,  // counts up with each message or question that's published
@@ -15,7 +15,8 @@ pub data Held {
   sent: Frozen<Message>,
 }
 
-type Node = leaf(List<Held>) | branch(Frozen<Backlog>, Frozen<Backlog>)
+// A leaf only points to its copies, so that a full bus has the memory to rebuild a whole backlog.
+type Node = leaf(List<Frozen<Held>>) | branch(Frozen<Backlog>, Frozen<Backlog>)
 
 pub type Backlog {
   node: Node,
@@ -28,7 +29,7 @@ pub type Backlog {
   claim @count == copies_in(@node).size and @count > 0
   claim @size == copies_in(@node).sum(each => each.size)
 
-spec fn copies_in(node: Node) -> [Held] {
+spec fn copies_in(node: Node) -> [Frozen<Held>] {
   match node {
     :leaf(copies) => copies
     :branch(left, right) => copies_in(left.node) + copies_in(right.node)
@@ -36,12 +37,12 @@ spec fn copies_in(node: Node) -> [Held] {
 }
 
 // Earliest first. A backlog is never empty, so none stands for that.
-pub spec fn copies_of(backlog: Frozen<Backlog>?) -> [Held] {
+pub spec fn copies_of(backlog: Frozen<Backlog>?) -> [Frozen<Held>] {
   tree = backlog else return []
   copies_in(tree.node)
 }
 
-fn leaf(take copies: List<Held>) -> Frozen<Backlog> {
+fn leaf(take copies: List<Frozen<Held>>) -> Frozen<Backlog> {
   Frozen.of(Backlog {
     height: 0,
     first_serial: copies[0].serial,
@@ -64,7 +65,7 @@ fn branch(left: Frozen<Backlog>, right: Frozen<Backlog>) -> Frozen<Backlog> {
 }
 
 // Adds up to a leaf's worth of copies, which have to be later than the rest.
-pub fn extended(backlog: Frozen<Backlog>?, added: [Held]) -> Frozen<Backlog> {
+pub fn extended(backlog: Frozen<Backlog>?, added: [Frozen<Held>]) -> Frozen<Backlog> {
   claim identical(copies_of(result), copies_of(backlog) + added)
 
   tree = backlog else return leaf(copy added)
@@ -82,7 +83,7 @@ pub fn extended(backlog: Frozen<Backlog>?, added: [Held]) -> Frozen<Backlog> {
 }
 
 // Returns the earliest copy, and the rest.
-pub fn split_first(tree: Frozen<Backlog>) -> (Held, Frozen<Backlog>?) {
+pub fn split_first(tree: Frozen<Backlog>) -> (Frozen<Held>, Frozen<Backlog>?) {
   claim identical([result.0] + copies_of(result.1), copies_of(tree))
 
   match tree.node {
@@ -133,7 +134,7 @@ pub fn Index.add(edit self, tree: Frozen<Backlog>, edit places: List<Int>) {
   }
 }
 
-pub fn Index.at(self, place: Int) -> read Held {
+pub fn Index.at(self, place: Int) -> read Frozen<Held> {
   :leaf(copies) = @leaves[place / max_leaf_copies].node else panic("only leaves are listed")
   copies[place % max_leaf_copies]
 }

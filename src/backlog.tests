@@ -1,8 +1,8 @@
 import ./command
 
-fn held(serial: Int) -> Held {
+fn held(serial: Int) -> Frozen<Held> {
   :publish(sent) = command.parse("pub a -") else panic("it's a message")
-  Held { serial, size: serial % 7, question: none, sent }
+  Frozen.of(Held { serial, size: serial % 7, question: none, sent })
 }
 
 fn serials_in(backlog: Frozen<Backlog>?) -> List<Int> {

@@ -5,7 +5,7 @@ import tasks
 import ./backlog { Held }
 import ./command { Command }
 import ./copies { Recipient }
-import ./event { Event, Farewell, QuestionId, Refusal }
+import ./event { Event, Farewell, GroupStatus, QuestionId, Refusal }
 import ./group { Handover }
 import ./memory
 import ./message { Body, Message }
@@ -303,7 +303,8 @@ fn Bus.withdraw_ended_questions(edit self) {
   }
 }
 
-fn Bus.drop_largest_backlog(edit self, name: Name) {
+// Those who were too slow for it are then dismissed, as a chore.
+pub fn Bus.drop_largest_backlog(edit self, name: Name) {
   for id in @subscriptions.drop_largest_backlog(name) { @too_slow.push_back(id) }
 }
 
@@ -321,7 +322,7 @@ fn is_live(questions: Table<QuestionId, Question>, held: Held, now: MonotonicTim
   questions.get(number) is some(asked) and now < asked.deadline
 }
 
-// Laggards, which give up their memory before anyone else is refused
+// Laggards and groups' backlogs, which give up their memory before anyone else is refused
 
 pub type Remedy =
   | drop_backlog  // The client gets the rest of its batch, and then `bye too_slow`.
@@ -335,8 +336,10 @@ pub fn hang_up_signal(id: ClientId) -> tasks.Notify { hung_up.derive(id) }
 // Call this when a write to the client has to wait.
 pub fn Bus.fall_behind(edit self, id: ClientId) { @laggards.push_back(id) }
 
-// The ways to free memory, starting with the client that holds the most.
-pub fn Bus.remedies(self) -> List<(ClientId, Remedy)> {
+pub fn Bus.largest_backlog(self) -> (Name, Size)? { @subscriptions.largest_backlog() }
+
+// The ways to free at least this much of laggards' output, starting with the one that has the most.
+pub fn Bus.remedies(self, at_least: Size = 0) -> List<(ClientId, Remedy)> {
   var ranked = List<(Int, ClientId, Remedy)>()
   for id in @laggards.keys() {
     client = @clients.at(id)
@@ -344,6 +347,7 @@ pub fn Bus.remedies(self) -> List<(ClientId, Remedy)> {
     ranked.push((client.batch_size, id, :hang_up))
   }
 
+  ranked.retain(each => each.0 >= at_least)
   ranked.sorted_by(each => -each.0).map(each => (each.1, each.2))
 }
 
@@ -521,10 +525,8 @@ fn Bus.carry_out(
   room = if has_room { @room_for_subscriptions() } else { 0 }
   match command {
     :ping => return :pong
-    :status(name) => {
-      team = @subscriptions.groups.get(name) else return :group(0, 0, 0)
-      return :group(team.size(), team.total_burden(), team.held.count())
-    }
+    :status(name) =>
+      return :group(Frozen.of(@subscriptions.groups.get(name)?.status() else GroupStatus {}))
     :publish(sent) => return :sent(@deliver(edit tx, sent, none).size)
     :ask(timeout, sent) => return @ask(edit tx, id, sent, deadline: now + timeout)
     :reply(number, body) => @reply(edit tx, id, number, body, now)
@@ -554,10 +556,12 @@ fn Bus.room_for_subscriptions(self) -> Size { max(@share_left() - memory.questio
 // Its hearers aren't known until it has been routed, so the last question may go a little over.
 fn Bus.has_room_for_question(self) -> Bool { @share_left() >= memory.for_question(hearers: 1) }
 
-// The sum of the sizes of all the events that are waiting. Only a laggard's batch has to wait.
+// The sum of the sizes of all the events that are waiting, in groups too. Only a laggard's batch
+// has to wait.
 pub fn Bus.output_size(self) -> Size {
   @clients.keys().sum(id => @clients.at(id).outbox.size)
     + @laggards.keys().sum(id => @clients.at(id).batch_size)
+    + @subscriptions.held_size
 }
 
 // The free memory that a command needs.

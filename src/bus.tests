@@ -743,6 +743,7 @@ test "the bus agrees with the model, and is empty once everyone has gone" (
     }
 
     expect state.subscriptions.size == size_of(plain.listeners, plain.workers)
+    expect state.subscriptions.held_size == total_weight(plain.jobs)
     expect state.questions_size == plain.questions_size()
   }
 

@@ -26,6 +26,8 @@ pub type Refusal =
 // Why the server ends a connection.
 pub type Farewell = bad_command | too_long | too_slow | stalled | full | shutting_down
 
+pub data GroupStatus { members: Size = 0, unacknowledged: Size = 0, waiting: Size = 0 }
+
 pub type Event =
   // Each command gets one of these responses.
   | pong
@@ -33,7 +35,7 @@ pub type Event =
   | sent(copies: Size)
   | asked(QuestionId, copies: Size)
   | unheard
-  | group(members: Size, unacknowledged: Size, waiting: Size)
+  | group(Frozen<GroupStatus>)  // Held in place, its numbers would make every event larger.
   | error(Refusal)
   // These may come at any time. Copies that a group hands out together share its name.
   | message(group: Frozen<Name>?, Frozen<Message>)
@@ -50,7 +52,7 @@ pub fn Event.head(self) -> Text {
     :sent(copies) => "sent {copies}"
     :asked(number, copies) => "asked {number} {copies}"
     :unheard => "unheard"
-    :group(members, unacknowledged, waiting) => "group {members} {unacknowledged} {waiting}"
+    :group(status) => "group {status.members} {status.unacknowledged} {status.waiting}"
     :error(why) => "error {why.name}"
     :message(group, sent) => "msg {address(group, sent)}"
     :question(number, group, sent) => "question {number} {address(group, sent)}"
@@ -69,7 +71,7 @@ pub fn Event.body(self) -> Str {
   match self {
     :message(_, sent) | :question(_, _, sent) => sent.body
     :answer(_, body) => body.value
-    :pong | :ok | :sent(_) | :asked(_, _) | :unheard | :group(_, _, _) | :error(_) => ""
+    :pong | :ok | :sent(_) | :asked(_, _) | :unheard | :group(_) | :error(_) => ""
     :closed(_, _) | :bye(_) => ""
   }
 }

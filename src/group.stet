@@ -3,7 +3,7 @@ import shared_state { Table, Visitor }
 import splitmix
 import xxh
 import ./backlog { Held }
-import ./event { QuestionId }
+import ./event { GroupStatus, QuestionId }
 import ./holding { Holding, Owner }
 import ./key_set { keys_of }
 import ./message { Message }
@@ -40,7 +40,10 @@ pub fn Group.has(self, id: Int) -> Bool { @members.has(id) }
 
 pub fn Group.size(self) -> Size { @members.size() }
 
-pub fn Group.total_burden(self) -> Size { keys_of(@members).sum(id => @members.at(id).burden) }
+pub fn Group.status(self) -> GroupStatus {
+  unacknowledged = keys_of(@members).sum(id => @members.at(id).burden)
+  GroupStatus { members: @size(), unacknowledged, waiting: @held.count() }
+}
 
 // This is none for a client that isn't a member.
 pub spec fn Group.burden_of(self, id: Int) -> Int? { @members.get(id)?.burden }
@@ -119,7 +122,7 @@ pub fn Group.assign(edit self, offered: Held) -> Int? {
 }
 
 // A copy that has waited, and the member that gets it.
-pub data Handover { client: Int, held: Held }
+pub data Handover { client: Int, held: Frozen<Held> }
 
 // Hands out waiting copies, always the earliest that can go, and drops any that's no longer live
 // when its turn comes. It may take several calls until the group is settled.
@@ -135,7 +138,7 @@ pub fn Group.hand_out(edit self, is_live: fn(Held) -> Bool) -> List<Handover> {
     client = @taker(owner, open) else continue
     held = @held.take_first(owner) else panic("it has a front")
     if @held.first_serial(owner) is some(serial) { fronts.push((serial, owner), is_earlier) }
-    if is_live(held) {
+    if is_live(held.value) {
       @add_burden(client)
       handed.push(Handover { client, held })
     }

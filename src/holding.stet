@@ -42,7 +42,7 @@ fn Holding.put(edit self, owner: Owner, tree: Frozen<Backlog>?) {
 pub fn Holding.add(edit self, owner: Owner, added: Held) {
   claim is_added(old self, self, owner, added.sent, added.question)
 
-  @put(owner, backlog.extended(@backlog_of(owner), [added]))
+  @put(owner, backlog.extended(@backlog_of(owner), [Frozen.of(added)]))
 }
 
 // One copy of this message or question has been added to the end of the backlog, and that's all.
@@ -66,7 +66,7 @@ pub spec fn keeps_other_backlogs(before: Holding, after: Holding, changed: Owner
   }
 }
 
-pub fn Holding.take_first(edit self, owner: Owner) -> Held? {
+pub fn Holding.take_first(edit self, owner: Owner) -> Frozen<Held>? {
   (first, rest) = backlog.split_first(try @backlog_of(owner))
   @put(owner, rest)
   first

@@ -16,7 +16,7 @@ pub const spare = (24 << 20) + 3 * max_line_size
 // This much output can always wait, with nobody cut off: 4 MiB, and the largest message besides.
 pub const assured_output = (4 << 20) + max_line_size
 
-// Subscriptions and questions leave this free for it. 4 MiB of short messages take 9.5 MiB.
+// Subscriptions and questions leave this free for it. 4 MiB of short messages take 10 MiB.
 pub const message_room = 12 << 20
 
 // The part of the share that subscriptions leave for questions.

@@ -5,7 +5,7 @@
 import shared_state { Table, Visitor }
 import ./backlog { Held }
 import ./copies { Recipient, group_copies, lone_copies, one_if, went_to_the_right_member }
-import ./event { QuestionId, Refusal }
+import ./event { Event, QuestionId, Refusal }
 import ./group { Group, Handover, Limit }
 import ./interests { Interests }
 import ./key_set { KeySet }
@@ -25,7 +25,8 @@ pub type Subscriptions {
   pub readonly groups: Table<Name, Group> = Table(),
   lone_interests: Interests<Int> = Interests(),
   group_interests: Interests<Name> = Interests(),
-  pub readonly size: Size = 0,  // how much memory they're reckoned to take
+  pub readonly size: Size = 0,       // how much memory they're reckoned to take
+  pub readonly held_size: Size = 0,  // the sum of the sizes of the copies that groups hold
   pub readonly last_serial: Int = 0,
   pub readonly unsettled: KeySet<Name> = KeySet(),  // the groups that are due a `hand_out`
 }
@@ -385,6 +386,7 @@ pub fn Subscriptions.leave(edit self, client: Int, left: Name) {
   }
 
   @size -= memory.for_group(left, team.patterns.value)
+  @held_size -= team.held.size()
   @group_interests.remove_all(team.patterns.value, left)
   @groups.remove(left)
 }
@@ -412,7 +414,9 @@ pub fn Subscriptions.hand_out(edit self, name: Name, is_live: fn(Held) -> Bool) 
     return []
   }
 
+  @held_size -= team.held.size()
   handed = team.hand_out(is_live)
+  @held_size += team.held.size()
   if team.is_settled() { @unsettled.remove(name) }
   handed
 }
@@ -422,7 +426,9 @@ pub fn Subscriptions.withdraw(edit self, name: Name, serial: Int) {
   claim keeps_patterns(old self, self) and keeps_members(old self, self)
 
   edit team = @groups.get_to_edit(name) else return
+  @held_size -= team.held.size()
   team.withdraw(serial)
+  @held_size += team.held.size()
 }
 
 // Returns the members that were too slow for it.
@@ -430,7 +436,20 @@ pub fn Subscriptions.drop_largest_backlog(edit self, name: Name) -> List<Int> {
   claim keeps_patterns(old self, self) and keeps_members(old self, self)
 
   edit team = @groups.get_to_edit(name) else return []
+  @held_size -= team.held.largest()?.copies.size else 0
   team.drop_largest_backlog()
+}
+
+// The group that has the largest backlog of all, and that backlog's size.
+pub fn Subscriptions.largest_backlog(self) -> (Name, Size)? {
+  if @held_size == 0 { return none }
+  var largest: (Name, Size)? = none
+  @groups.each((name, team) => {
+    size = team.held.largest()?.copies.size else 0
+    if size > (largest?.1 else 0) { largest = (copy name, size) }
+  })
+
+  largest
 }
 
 spec fn keeps_other_groups(before: Subscriptions, after: Subscriptions, changed: Name) -> Bool {
@@ -561,5 +580,10 @@ pub fn Subscriptions.route(
 
   (listeners, names) = @audience(sent.subject)
   @last_serial += 1
-  copies.share_out(listeners, names, sent, number, @last_serial, edit @groups)
+  recipients = copies.share_out(listeners, names, sent, number, @last_serial, edit @groups)
+  for each in recipients {
+    if each.client is none { @held_size += Event.message(each.group, sent).size() }
+  }
+
+  recipients
 }

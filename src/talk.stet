@@ -12,6 +12,7 @@ import ./bus { Bus, ClientId, Shared }
 import ./command { NotACommand, max_line_size }
 import ./event { Event, Farewell, Refusal }
 import ./memory
+import ./subject { Name }
 
 // How long a client may pause in the middle of a line, or go without reading what it's sent.
 const stall_timeout = 60s
@@ -125,23 +126,40 @@ fn change_bus<R: Owned, E>(change: fn(edit Bus, edit Tx) -> R fails E) -> R fail
   outcome
 }
 
-// Cuts off laggards until this many bytes are free. Returns false if that isn't enough.
+// Drops laggards' and groups' backlogs, largest first, until this many bytes are free. Returns
+// false if that isn't enough.
 fn make_room(bytes: Int) -> Bool {
-  if config.has_memory_for_growth(bytes) { return true }
-  for (id, remedy) in shared_state.read(Shared, state => state.remedies()) {
-    change_bus((edit state, edit tx) => state.apply(edit tx, id, remedy))
-    if remedy is :hang_up { _ = tasks.sleep(0s) }  // Its writer has to run, to drop the batch.
-    shared_state.change(Shared, (_, _) => {})      // What one change removes is freed by the next.
-    if config.has_memory_for_growth(bytes) { return true }
+  while not is_free(bytes) {
+    largest = largest_backlog()
+    for (id, remedy) in shared_state.read(Shared, state => state.remedies(largest?.1 else 0)) {
+      change_bus((edit state, edit tx) => state.apply(edit tx, id, remedy))
+      if remedy is :hang_up { _ = tasks.sleep(0s) }  // Its writer has to run, to drop the batch.
+      if is_free(bytes) { return true }
+    }
+
+    if largest_backlog() != largest { continue }  // It may have been one of those laggards'.
+    (name, _) = largest else return false
+    change_bus((edit state, edit _) => state.drop_largest_backlog(name))
+    _ = tasks.sleep(0s)  // Whoever has inherited copies has to be sent them, or become a laggard.
   }
 
-  false
+  true
+}
+
+fn largest_backlog() -> (Name, Size)? {
+  shared_state.read(Shared, state => state.largest_backlog())
+}
+
+fn is_free(bytes: Int) -> Bool {
+  if config.has_memory_for_growth(bytes) { return true }
+  shared_state.change(Shared, (_, _) => {})  // What one change removes is freed by the next.
+  config.has_memory_for_growth(bytes)
 }
 
 // Returns false if keeping this many bytes would take from the room for messages.
 fn make_room_to_keep(bytes: Size) -> Bool {
   wanted = memory.spare + memory.message_room + bytes
-  if bytes == 0 or config.has_memory_for_growth(wanted) { return true }
+  if bytes == 0 or is_free(wanted) { return true }
 
   // The output that's waiting now is using some of that room.
   output = shared_state.read(Shared, state => state.output_size())

@@ -62,6 +62,21 @@ def starry(number, word_count=32):
     return ".".join("*" if number >> at & 1 else "z" for at in range(word_count - 1)) + ".z"
 
 
+# Returns the set of responses.
+def publish(publisher, jobs, at_once=500):
+    jobs, responses = list(jobs), set()
+    for start in range(0, len(jobs), at_once):
+        some = jobs[start : start + at_once]
+        publisher.send(*("pub " + job for job in some))
+        responses.update(publisher.read() for _ in some)
+    return responses
+
+
+def status(client, group="w"):
+    client.send(f"status {group}")
+    return client.read()
+
+
 def run(check):
     start = time.monotonic()
     check()

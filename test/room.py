@@ -161,6 +161,48 @@ def there_is_room_for_a_backlog_of_any_messages():
         expect_room_after(lambda: fill(costliest_group), body_size=body_size)
 
 
+def there_is_room_for_copies_that_wait_in_a_group():
+    for body_size in [1, 1025, MAX_BODY]:
+        with new_server():
+            hearer, worker, publisher = Client("sub q"), Client("work 0 w jobs"), Client()
+            _others = fill(costliest_group) + fill(lambda _: "ask 600000 q - hi", [hearer])
+            job, count = "jobs - " + "j" * body_size, round((4 << 20) / (64 + body_size))
+            assert set(responses_to(publisher, ["pub " + job] * count)) == {"sent 1"}
+            assert responses_to(publisher, ["pub jobs - " + "x" * MAX_BODY]) == ["sent 1"]
+            assert responses_to(publisher, ["work 1 w jobs"]) == [FULL]
+            worker.send("status w", f"work {count} w jobs")
+            worker.expect(f"group 1 0 {count + 1}", *["msg w " + job] * count, "ok")
+
+
+def there_is_room_for_a_copy_to_wait_in_every_group():
+    with new_server():
+        hearer, publisher = Client("sub q"), Client()
+        workers = fill(lambda n: f"work 0 g{n} device.{n}")
+        responses = responses_to(publisher, [f"pub device.{n} - on" for n in range(40_000)])
+        assert responses.count("sent 1") > 37_000
+        assert responses_to(publisher, ["pub q - " + "x" * MAX_BODY]) == ["sent 1"]
+        hearer.expect("msg - q - " + "x" * MAX_BODY)
+        assert {responses_to(worker, ["ping"])[0] for worker in workers} == {"pong"}
+
+
+def questions_that_have_waited_leave_room():
+    for group_count in [1, 5]:
+        with new_server():
+            hearer, publisher = Client("sub q"), Client()
+            slow = Client("join w jobs", has_small_window=True)
+            assert responses_to(publisher, ["ask 600000 q -"], [hearer]) == ["asked 1 1"]
+            names = [longest(n) for n in range(group_count)]
+            worker, askers, responses = Client(*(f"work 0 {name} all" for name in names)), [], []
+            while FULL not in responses:
+                askers.append(Client())
+                responses = responses_to(askers[-1], ["ask 600000 all -"] * 1000)
+                for name in names:
+                    worker.send(f"work 1000000 {name} all")
+                    assert len(list(iter(worker.read, "ok"))) == 1000 - responses.count(FULL)
+                    worker.do(f"work 0 {name} all")
+            expect_room_for_messages(publisher, hearer, slow)
+
+
 def questions_leave_room_however_many_hear_them():
     for hearer_count in [1, 33]:
         with new_server():
@@ -235,6 +277,9 @@ def main():
     run(memory_that_is_given_up_but_not_freed_leaves_room)
     run(a_backlog_does_not_hide_memory_that_was_not_freed)
     run(there_is_room_for_a_backlog_of_any_messages)
+    run(there_is_room_for_copies_that_wait_in_a_group)
+    run(there_is_room_for_a_copy_to_wait_in_every_group)
+    run(questions_that_have_waited_leave_room)
     run(questions_leave_room_however_many_hear_them)
     run(filling_the_bus_beside_a_backlog_cuts_nobody_off)
     run(commands_that_keep_nothing_cut_nobody_off)
