@@ -63,6 +63,8 @@ pub type Bus {
   owed_ok: ClientId? = none,  // whose response waits for the copies that its command brings
   // Clients whose sockets have filled, and that haven't caught up since.
   laggards: KeyQueue<ClientId> = KeyQueue(),
+  // Clients then leave one by one, and mustn't pass their waiting copies on to those yet to go.
+  is_shutting_down: Bool = false,
 }
   // A new client inherits nothing, and one that has left is sent no more copies.
   claim every id: ClientId {
@@ -168,6 +170,7 @@ pub fn Bus.connect(edit self) -> ClientId {
 pub fn Bus.dismiss(edit self, edit tx: Tx, id: ClientId, farewell: Farewell?) {
   claim not is_present(@clients, id) and keeps_other_output(old @clients, @clients, id)
 
+  if farewell is some(:shutting_down) { @is_shutting_down = true }
   edit client = @clients.at_to_edit(id)
   if client.is_finished() { return }
   client.is_leaving = true
@@ -309,6 +312,7 @@ pub fn Bus.drop_largest_backlog(edit self, name: Name) {
 }
 
 fn Bus.hand_out(edit self, edit tx: Tx, name: Name, now: MonotonicTime) {
+  if @is_shutting_down { return @subscriptions.drop_all(name) }
   via = Frozen.of(name)
   for each in @subscriptions.hand_out(name, held => is_live(@questions, held, now)) {
     Handover { client, held } = each

@@ -159,6 +159,8 @@ pub fn Group.drop_largest_backlog(edit self) -> List<Int> {
   if owner is some(id) { [id] } else { keys_of(@members) }
 }
 
+pub fn Group.drop_all(edit self) { @held = Holding() }
+
 // Whether `hand_out` has nothing to do.
 pub fn Group.is_settled(self) -> Bool {
   @held.backlogs.all(each => match each.owner {

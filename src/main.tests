@@ -406,6 +406,18 @@ test "a member's waiting copies are passed on, however it goes" {
   })
 }
 
+test "a shutdown loses what a group holds, whichever member goes first" {
+  (paused, other) = each(("a", "b"), ("b", "a"))
+  with_server(() => {
+    for name in ["a", "b"] { expect send(name, "join w jobs\n") == "ok\n" }
+    key = key_held_by(paused)
+    expect send(paused, "work 0 w jobs\n") == "ok\n"
+    publish_jobs([1, 2], key)
+    send_sigterm()
+    for name in ["a", "b"] { expect send_last(name, "") == "bye shutting_down\n" }
+  })
+}
+
 test "waiting copies go out once each and in order, while workers and a publisher race" {
   with_server(() => {
     for name in ["acks", "goes"] { expect send(name, "work 1 w jobs\n") == "ok\n" }

@@ -440,6 +440,16 @@ pub fn Subscriptions.drop_largest_backlog(edit self, name: Name) -> List<Int> {
   team.drop_largest_backlog()
 }
 
+// Settles a group by dropping all that it holds.
+pub fn Subscriptions.drop_all(edit self, name: Name) {
+  claim keeps_patterns(old self, self) and keeps_members(old self, self)
+
+  @unsettled.remove(name)
+  edit team = @groups.get_to_edit(name) else return
+  @held_size -= team.held.size()
+  team.drop_all()
+}
+
 // The group that has the largest backlog of all, and that backlog's size.
 pub fn Subscriptions.largest_backlog(self) -> (Name, Size)? {
   if @held_size == 0 { return none }
