@@ -63,6 +63,7 @@ pub type Bus {
   owed_ok: ClientId? = none,  // whose response waits for the copies that its command brings
   // Clients whose sockets have filled, and that haven't caught up since.
   laggards: KeyQueue<ClientId> = KeyQueue(),
+  laggards_due: MonotonicTime? = none,  // None of their questions has an earlier deadline.
   // Clients then leave one by one, and mustn't pass their waiting copies on to those yet to go.
   is_shutting_down: Bool = false,
 }
@@ -338,7 +339,10 @@ const hung_up = tasks.Notify.new()
 pub fn hang_up_signal(id: ClientId) -> tasks.Notify { hung_up.derive(id) }
 
 // Call this when a write to the client has to wait.
-pub fn Bus.fall_behind(edit self, id: ClientId) { @laggards.push_back(id) }
+pub fn Bus.fall_behind(edit self, id: ClientId) {
+  @laggards.push_back(id)
+  @watch_deadlines(id)
+}
 
 pub fn Bus.largest_backlog(self) -> (Name, Size)? { @subscriptions.largest_backlog() }
 
@@ -727,6 +731,7 @@ fn Bus.ask(
   @questions_size += opened.size
   @questions.put(number, opened)
   @clients.at_to_edit(id).deadlines.push((deadline, number))
+  if @laggards.has(id) { @watch_deadlines(id) }
   :asked(number, recipients.size)
 }
 
@@ -786,6 +791,28 @@ fn Bus.close_questions(edit self, id: ClientId, now: MonotonicTime) {
     @questions.remove(number)
     _ = client.deadlines.pop()
   }
+}
+
+// A client's writer closes its questions, but a laggard's is busy. Their copies mustn't go on
+// counting against other clients, so before each command, test this. If it's true, pass each of
+// `start_sweep`'s clients to `sweep`.
+pub fn Bus.is_sweep_due(self, now: MonotonicTime) -> Bool {
+  @laggards_due is some(due) and due <= now
+}
+
+pub fn Bus.start_sweep(edit self) -> List<ClientId> {
+  @laggards_due = none
+  @laggards.keys().filter(id => not @clients.at(id).deadlines.is_empty())
+}
+
+pub fn Bus.sweep(edit self, id: ClientId, now: MonotonicTime) {
+  @close_questions(id, now)
+  @watch_deadlines(id)
+}
+
+fn Bus.watch_deadlines(edit self, laggard: ClientId) {
+  (first, _) = @clients.at(laggard).deadlines.first() else return
+  @laggards_due = min(first, @laggards_due else first)
 }
 
 // Ends a client's questions with no `closed` line, except for those that are due by `spared_until`.

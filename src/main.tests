@@ -453,6 +453,21 @@ test "a question's waiting copy can't be replied to, and is dropped when the que
   })
 }
 
+test "a question's waiting copies are dropped on time, even if its asker isn't reading" {
+  with_server(() => {
+    expect send("a", "work 0 w jobs\n") == "ok\n"
+    expect send("asker", "sub big\nask 2000 jobs -\nask 4000 jobs -\n").count("asked") == 2
+    expect send("p", "pub {large_line(0)}") == "sent 1\n"
+    for left in [2, 1, 0] {
+      expect status() == "group 1 0 {left}"
+      wait(2s)
+    }
+
+    seen = write_bytes_until("asker", "", 10s, reply => reply.bytes().contains("closed 2"))
+    expect seen.bytes() == "msg - {large_line(0)}closed 1 0\nclosed 2 0\n"
+  })
+}
+
 // Clients that shut their sending side
 
 // Sends text on a new connection, and shuts its sending side, as a line client on a pipe does.

@@ -102,12 +102,21 @@ fn wait_for_turn() {
 }
 
 fn run_line(id: ClientId, line: [u8]) fails NotACommand | Refusal {
+  close_overdue_questions()
   has_spare = make_room(memory.spare)  // Any line takes some, if only for its response.
   request = command.parse(line)
   needs = shared_state.read(Shared, state => state.needs(id, request))
   has_room = has_spare and make_room_to_keep(needs.to_keep) and make_room(needs.to_route)
   now = Clock.monotonic()
   change_bus((edit state, edit tx) => state.run(edit tx, id, request, now, has_room))
+}
+
+fn close_overdue_questions() {
+  now = Clock.monotonic()
+  if not shared_state.read(Shared, state => state.is_sweep_due(now)) { return }
+  for id in shared_state.change(Shared, (state, _) => state.start_sweep()) {
+    change_bus((edit state, edit _) => state.sweep(id, now))
+  }
 }
 
 // Makes a change, and does the chores that it leaves. This never waits, so no other command comes
