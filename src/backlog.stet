@@ -28,6 +28,14 @@ pub type Backlog {
 }
   claim @count == copies_in(@node).size and @count > 0
   claim @size == copies_in(@node).sum(each => each.size)
+  claim every each in copies_in(@node) { @first_serial <= each.serial <= @last_serial }
+  claim is_in_order(copies_in(@node))
+
+spec fn is_in_order(copies: [Frozen<Held>]) -> Bool {
+  every later, each in copies {
+    every earlier in 0..later { copies[earlier].serial < each.serial }
+  }
+}
 
 spec fn copies_in(node: Node) -> [Frozen<Held>] {
   match node {
@@ -43,6 +51,8 @@ pub spec fn copies_of(backlog: Frozen<Backlog>?) -> [Frozen<Held>] {
 }
 
 fn leaf(take copies: List<Frozen<Held>>) -> Frozen<Backlog> {
+  require every at in 1..copies.size { copies[at - 1].serial < copies[at].serial }
+
   Frozen.of(Backlog {
     height: 0,
     first_serial: copies[0].serial,
@@ -54,6 +64,8 @@ fn leaf(take copies: List<Frozen<Held>>) -> Frozen<Backlog> {
 }
 
 fn branch(left: Frozen<Backlog>, right: Frozen<Backlog>) -> Frozen<Backlog> {
+  require left.last_serial < right.first_serial
+
   Frozen.of(Backlog {
     height: max(left.height, right.height) + 1,
     first_serial: left.first_serial,
@@ -74,6 +86,7 @@ pub fn extended(backlog: Frozen<Backlog>?, added: [Frozen<Held>]) -> Frozen<Back
       if copies.size + added.size <= max_leaf_copies { return leaf(copies + added) }
     }
     :branch(left, right) => {
+      // allow(may-not-terminate): it goes down the tree, which doubles to gain a level.
       grown = extended(right, added)
       if grown.height < tree.height { return branch(left, grown) }
     }
@@ -105,6 +118,8 @@ fn joined(earlier: Frozen<Backlog>?, later: Frozen<Backlog>?) -> Frozen<Backlog>
 
 // Leaves out the copy with this serial, if there is one.
 pub fn without(tree: Frozen<Backlog>, serial: Int) -> Frozen<Backlog>? {
+  claim identical(copies_of(result), copies_of(tree).filter(each => each.serial != serial))
+
   if not tree.first_serial <= serial <= tree.last_serial { return tree }
   match tree.node {
     :leaf(copies) => {

@@ -270,14 +270,22 @@ pub type Chore = withdraw | trim | hand_out | dismiss
 // come in between. So a slow client gets every copy that a command brought it, and its response,
 // and nothing after its `bye`.
 pub fn Bus.next_chore(self) -> Chore? {
+  claim if result is none { @nothing_can_go() }
+
   if not @ended.is_empty() { return :withdraw }
   if not @overfull.is_empty() { return :trim }
   if not @subscriptions.unsettled.is_empty() { return :hand_out }
   if @too_slow.is_empty() { none } else { :dismiss }
 }
 
+spec fn Bus.nothing_can_go(self) -> Bool {
+  every name: Name { subscriptions.nothing_can_go_in(@subscriptions.groups, name) }
+}
+
 // Returns the chore to do next.
 pub fn Bus.do_chore(edit self, edit tx: Tx, chore: Chore, now: MonotonicTime) -> Chore? {
+  claim if result is none { @nothing_can_go() }
+
   match chore {
     :withdraw => @withdraw_ended_questions()
     // One backlog is enough, since the largest is no smaller than the copy that filled the group.
@@ -313,12 +321,50 @@ pub fn Bus.drop_largest_backlog(edit self, name: Name) {
 }
 
 fn Bus.hand_out(edit self, edit tx: Tx, name: Name, now: MonotonicTime) {
+  // Each copy that adds to a burden is queued for that member, and no question's is late.
+  claim @is_shutting_down or any handed: List<Handover> {
+    subscriptions.is_handed_out(old @subscriptions, @subscriptions, name, handed)
+      and has_handed(old @clients, @clients, Frozen.of(name), handed)
+      and is_in_time(old @questions, handed, now)
+  }
+
   if @is_shutting_down { return @subscriptions.drop_all(name) }
   via = Frozen.of(name)
-  for each in @subscriptions.hand_out(name, held => is_live(@questions, held, now)) {
-    Handover { client, held } = each
+  handed = @subscriptions.hand_out(name, held => is_live(@questions, held, now))
+  prove is_in_time(@questions, handed, now)
+  for at, each in handed {
+    invariant has_handed(old @clients, @clients, via, handed[..at])
+
+    Handover { client, held, .. } = each
     if held.question is some(number) { @questions.at_to_edit(number).add_hearer(client) }
     @tell(edit tx, client, copy_of(held.sent, held.question, via))
+  }
+}
+
+spec fn has_handed(
+  before: Table<ClientId, Client>,
+  after: Table<ClientId, Client>,
+  via: Frozen<Name>,
+  handed: [Handover],
+) -> Bool {
+  every id: ClientId {
+    own = handed.filter(each => each.client == id)
+    identical(
+      waiting(after, id),
+      waiting(before, id) + own.map(each => copy_of(each.held.sent, each.held.question, via)),
+    )
+  }
+}
+
+spec fn is_in_time(
+  questions: Table<QuestionId, Question>,
+  handed: [Handover],
+  now: MonotonicTime,
+) -> Bool {
+  every each in handed {
+    if each.held.question is some(number) {
+      questions.get(number) is some(asked) and now < asked.deadline
+    }
   }
 }
 
@@ -500,6 +546,8 @@ fn Bus.carry_out(
     succeeds or fails :patterns_differ
   }
 
+  claim if command is :leave(name) { succeeds == (old @subscriptions).is_member(id, name) }
+  claim if command is :status(_) { succeeds }
   claim subscriptions.keeps_other_clients(old @subscriptions, @subscriptions, id)
   claim if fails or command is not (:publish(_) | :ask(_, _) | :reply(_, _)) {
     identical(@clients, old @clients)

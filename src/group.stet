@@ -60,6 +60,7 @@ pub fn Group.has_room(self, id: Int) -> Bool {
 
 pub fn Group.new(take patterns: Set<Pattern>, founder: Int, limit: Limit?) -> Group {
   claim identical(result.patterns.value, old patterns)
+  claim result.limit_of(founder) == limit and result.nothing_can_go()
   claim every id: Int {
     result.burden_of(id) == if id == founder { 0 } else { none }
   }
@@ -71,6 +72,7 @@ pub fn Group.new(take patterns: Set<Pattern>, founder: Int, limit: Limit?) -> Gr
 
 pub fn Group.visit_tables(edit self, edit visitor: Visitor) {
   claim identical(@patterns, old @patterns)
+  claim if (old self).nothing_can_go() { @nothing_can_go() }
   claim every id: Int { @burden_of(id) == (old self).burden_of(id) }
 
   @members.visit(edit visitor)
@@ -79,6 +81,7 @@ pub fn Group.visit_tables(edit self, edit visitor: Visitor) {
 // For a client that's a member already, this only sets the limit, if one is given.
 pub fn Group.join(edit self, id: Int, limit: Limit?) {
   claim @burden_of(id) == ((old self).burden_of(id) else 0)
+  claim @limit_of(id) == (limit else (old self).limit_of(id))
   claim keeps_other_members(old self, self, id)
 
   if not @has(id) {
@@ -100,6 +103,7 @@ pub fn Group.has_others(self, id: Int) -> Bool {
 pub fn Group.leave(edit self, id: Int) {
   proved require @has_others(id)
   claim not @has(id) and keeps_other_members(old self, self, id)
+  claim if (old self).nothing_can_go() { @nothing_can_go() or @held.has(id) }
 
   @members.remove(id)
 }
@@ -108,10 +112,17 @@ pub fn Group.leave(edit self, id: Int) {
 // yet, this holds it and returns none.
 pub fn Group.assign(edit self, offered: Held) -> Int? {
   claim is_assigned(old self, self, offered.sent, offered.question, result)
+  claim if (old self).nothing_can_go() { @nothing_can_go() }
+
+  // It doesn't overtake a copy that's waiting.
+  claim if (old self).nothing_can_go() and result is not none {
+    not @held.has((old self).owner_for(offered.sent.key))
+  }
+
   claim every other: Int { @has(other) == (old self).has(other) }
 
   owner = @owner_for(offered.sent.key)
-  open = if owner is none { @members_with_room() } else { [] }
+  open = if owner is none { keys_of(@members) } else { [] }
   if @taker(owner, open) is some(id) {
     @add_burden(id)
     return id
@@ -122,38 +133,101 @@ pub fn Group.assign(edit self, offered: Held) -> Int? {
 }
 
 // A copy that has waited, and the member that gets it.
-pub data Handover { client: Int, held: Frozen<Held> }
+pub data Handover { client: Int, held: Frozen<Held>, owner: Owner }
 
 // Hands out waiting copies, always the earliest that can go, and drops any that's no longer live
 // when its turn comes. It may take several calls until the group is settled.
 pub fn Group.hand_out(edit self, is_live: fn(Held) -> Bool) -> List<Handover> {
+  claim is_handed(old self, self, result)
+  claim every id: Int { @has(id) == (old self).has(id) }
+  claim every each in result {
+    is_live(each.held.value) and (each.owner is none or each.owner == each.client)
+  }
+
+  // Each live copy is either handed out once, in its turn, or still waiting.
+  claim (old self).has_strays() or every owner: Owner {
+    identical(
+      taken_from(result, owner) + @held.copies_for(owner).filter(each => is_live(each)),
+      (old @held).copies_for(owner).filter(each => is_live(each)),
+    )
+  }
+
   if @has_strays() { @refile_strays() }
 
   open = @members_with_room()  // Nobody else gains room meanwhile.
   ready = @held.backlogs.filter(each => @taker(each.owner, open) is not none)
   var fronts = Heap.of(ready.map(each => (each.copies.first_serial, each.owner)), is_earlier)
   var handed = List<Handover>()
+  spec before = @held
   for _ in 0..max_batch {
+    invariant is_handed(old self, self, handed)
+    invariant every id: Int {
+      if @has_room(id) { open.has(id) }
+    }
+
+    invariant every each in handed {
+      is_live(each.held.value) and (each.owner is none or each.owner == each.client)
+    }
+
+    invariant every source: Owner {
+      identical(
+        taken_from(handed, source) + @held.copies_for(source).filter(each => is_live(each)),
+        before.copies_for(source).filter(each => is_live(each)),
+      )
+    }
+
     (_, owner) = fronts.pop(is_earlier) else break
     client = @taker(owner, open) else continue
     held = @held.take_first(owner) else panic("it has a front")
     if @held.first_serial(owner) is some(serial) { fronts.push((serial, owner), is_earlier) }
     if is_live(held.value) {
       @add_burden(client)
-      handed.push(Handover { client, held })
+      handed.push(Handover { client, held, owner })
     }
   }
 
   handed
 }
 
+spec fn taken_from(handed: [Handover], owner: Owner) -> [Frozen<Held>] {
+  handed.filter(each => each.owner == owner).map(each => each.held)
+}
+
+// Each copy has been added to its member's burden, and none has taken that past its limit.
+pub spec fn is_handed(before: Group, after: Group, handed: [Handover]) -> Bool {
+  every id: Int {
+    count = handed.count(each => each.client == id)
+    after.limit_of(id) == before.limit_of(id)
+      and match (before.burden_of(id), after.burden_of(id)) {
+        (some(was), some(now)) => now == was + count
+          and if count > 0 and before.limit_of(id) is some(limit) { now <= limit }
+        (none, none) => count == 0
+        else => false
+      }
+  }
+}
+
 fn is_earlier(a: (Int, Owner), b: (Int, Owner)) -> Bool { a.0 < b.0 }
 
 // Drops the waiting copy with this serial, if there is one.
-pub fn Group.withdraw(edit self, serial: Int) { @held.withdraw(serial) }
+pub fn Group.withdraw(edit self, serial: Int) {
+  claim if (old self).nothing_can_go() { @nothing_can_go() }
+
+  @held.withdraw(serial)
+}
 
 // Returns the members that were too slow for it.
 pub fn Group.drop_largest_backlog(edit self) -> List<Int> {
+  claim if (old self).nothing_can_go() { @nothing_can_go() }
+
+  // Nobody else loses a copy that it could have had.
+  claim every id: Int {
+    if @has(id) and not result.has(id) {
+      identical(@held.copies_for(id), (old @held).copies_for(id))
+        and identical(@held.copies_for(none), (old @held).copies_for(none))
+    }
+  }
+
   owner = (@held.largest() else return []).owner
   @held.drop_backlog(owner)
   if owner is some(id) { [id] } else { keys_of(@members) }
@@ -163,10 +237,21 @@ pub fn Group.drop_all(edit self) { @held = Holding() }
 
 // Whether `hand_out` has nothing to do.
 pub fn Group.is_settled(self) -> Bool {
+  claim if result { @nothing_can_go() }
+
   @held.backlogs.all(each => match each.owner {
     some(id) => @has(id) and not @has_room(id)
     none => @members_with_room().is_empty()
   })
+}
+
+// No copy is waiting for a member that has room, or for one that has left.
+pub spec fn Group.nothing_can_go(self) -> Bool {
+  opaque
+  every id: Int {
+    (if @has_room(id) { not @held.has(id) and not @held.has(none) })
+      and (if @held.has(id) { @has(id) })
+  }
 }
 
 // Whether a copy is waiting that this member could take now.
@@ -191,7 +276,9 @@ fn Group.refile_strays(edit self) {
 }
 
 fn Group.members_with_room(self) -> List<Int> {
-  claim every id: Int { result.has(id) == @has_room(id) }
+  claim every id: Int {
+    if @has_room(id) { result.has(id) }
+  }
 
   @members.keys_where((_, member) => member.has_room())
 }
@@ -246,6 +333,7 @@ fn draw(key_hash: u64, id: Int) -> u64 { splitmix.mix(key_hash ^ splitmix.mix(u6
 pub fn Group.acknowledge(edit self, id: Int) -> Bool {
   claim result == ((old self).burden_of(id) is some(burden) and burden > 0)
   claim is_burden_changed(old self, self, id, if result { -1 } else { 0 })
+  claim if (old self).nothing_can_go() { @nothing_can_go() or (result and @has_work_for(id)) }
   claim every other: Int { @has(other) == (old self).has(other) }
 
   edit member = @members.get_to_edit(id) else return false
@@ -282,16 +370,21 @@ spec fn is_right_taker(team: Group, owner: Owner, taker: Int?) -> Bool {
 
 // The members are the same, and no burden has changed but that of `id`, which went up by `change`.
 pub spec fn is_burden_changed(before: Group, after: Group, id: Int, change: Int) -> Bool {
-  keeps_other_members(before, after, id) and match (before.burden_of(id), after.burden_of(id)) {
-    (some(was), some(now)) => now == was + change
-    (none, none) => true
-    else => false
-  }
+  keeps_other_members(before, after, id)
+    and after.limit_of(id) == before.limit_of(id)
+    and match (before.burden_of(id), after.burden_of(id)) {
+      (some(was), some(now)) => now == was + change
+      (none, none) => true
+      else => false
+    }
 }
 
-// Nobody else has come or gone, or had their burden changed.
+// Nobody else has come or gone, or had their burden or limit changed.
 pub spec fn keeps_other_members(before: Group, after: Group, changed: Int) -> Bool {
-  every id: Int { id == changed or after.burden_of(id) == before.burden_of(id) }
+  every id: Int {
+    id == changed
+      or (after.burden_of(id) == before.burden_of(id) and after.limit_of(id) == before.limit_of(id))
+  }
 }
 
 // Of the members that have room.

@@ -11,8 +11,15 @@ pub data Entry { owner: Owner, copies: Frozen<Backlog> }
 
 // A Map would cost too much in each of many small groups.
 pub type Holding { pub readonly backlogs: List<Entry> = [] }
+  claim every later, each in @backlogs {
+    every earlier in 0..later { @backlogs[earlier].owner != each.owner }
+  }
 
-pub fn Holding.new() -> Holding { Holding {} }
+pub fn Holding.new() -> Holding {
+  claim every owner: Owner { not result.has(owner) }
+
+  Holding {}
+}
 
 fn Holding.backlog_of(self, owner: Owner) -> Frozen<Backlog>? {
   @backlogs.first_where(each => each.owner == owner)?.copies
@@ -21,7 +28,11 @@ fn Holding.backlog_of(self, owner: Owner) -> Frozen<Backlog>? {
 // Earliest first.
 pub spec fn Holding.copies_for(self, owner: Owner) -> [Held] { copies_of(@backlog_of(owner)) }
 
-pub fn Holding.has(self, owner: Owner) -> Bool { @backlogs.any(each => each.owner == owner) }
+pub fn Holding.has(self, owner: Owner) -> Bool {
+  claim result == (@backlog_of(owner) is not none) and result == not @copies_for(owner).is_empty()
+
+  @backlogs.any(each => each.owner == owner)
+}
 
 pub fn Holding.first_serial(self, owner: Owner) -> Int? { @backlog_of(owner)?.first_serial }
 
@@ -35,6 +46,8 @@ pub fn Holding.largest(self) -> read Entry? {
 }
 
 fn Holding.put(edit self, owner: Owner, tree: Frozen<Backlog>?) {
+  claim identical(@backlog_of(owner), tree) and keeps_other_backlogs(old self, self, owner)
+
   if @backlogs.find_where(each => each.owner == owner) is some(at) { @backlogs.swap_remove(at) }
   if tree is some(copies) { @backlogs.push(Entry { owner, copies }) }
 }
@@ -67,6 +80,12 @@ pub spec fn keeps_other_backlogs(before: Holding, after: Holding, changed: Owner
 }
 
 pub fn Holding.take_first(edit self, owner: Owner) -> Frozen<Held>? {
+  claim keeps_other_backlogs(old self, self, owner)
+  claim match result {
+    some(first) => identical([first] + @copies_for(owner), (old self).copies_for(owner))
+    none => not (old self).has(owner) and not @has(owner)
+  }
+
   (first, rest) = backlog.split_first(try @backlog_of(owner))
   @put(owner, rest)
   first
@@ -76,6 +95,13 @@ pub fn Holding.drop_backlog(edit self, owner: Owner) { @put(owner, none) }
 
 // Does nothing if there's no such copy.
 pub fn Holding.withdraw(edit self, serial: Int) {
+  claim every owner: Owner {
+    identical(
+      @copies_for(owner),
+      (old self).copies_for(owner).filter(each => each.serial != serial),
+    )
+  }
+
   @backlogs = @backlogs.filter_map(each => {
     Entry { owner: each.owner, copies: try backlog.without(each.copies, serial) }
   })

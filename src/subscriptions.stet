@@ -45,6 +45,8 @@ pub type Subscriptions {
       @group_interests.has(pattern, name) == has_pattern(@groups, name, pattern)
     }
   }
+  // No group is overlooked while it has a copy that could go.
+  claim every name: Name { nothing_can_go_in(@groups, name) or @unsettled.has(name) }
   // A group's patterns last as long as it does.
   claim every method { keeps_group_patterns(old @groups, @groups) }
 
@@ -62,6 +64,10 @@ spec fn has_member(groups: Table<Name, Group>, name: Name, id: Int) -> Bool {
 
 spec fn has_pattern(groups: Table<Name, Group>, name: Name, pattern: Pattern) -> Bool {
   groups.get(name) is some(team) and team.patterns.has(pattern)
+}
+
+pub spec fn nothing_can_go_in(groups: Table<Name, Group>, name: Name) -> Bool {
+  if groups.get(name) is some(team) { team.nothing_can_go() } else { true }
 }
 
 spec fn burden_in(groups: Table<Name, Group>, name: Name, id: Int) -> Int? {
@@ -109,6 +115,10 @@ fn visit_subscribers(edit subscribers: Table<Int, Subscriber>, edit visitor: Vis
 fn visit_groups(edit groups: Table<Name, Group>, edit visitor: Visitor) {
   claim every name: Name { groups.has(name) == (old groups).has(name) }
   claim keeps_group_patterns(old groups, groups)
+  claim every name: Name {
+    if nothing_can_go_in(old groups, name) { nothing_can_go_in(groups, name) }
+  }
+
   claim every id: Int {
     every name: Name {
       burden_in(groups, name, id) == burden_in(old groups, name, id)
@@ -344,11 +354,15 @@ pub fn Subscriptions.join(
     @burden_of(client, joined) == ((old self).burden_of(client, joined) else 0)
   }
 
+  claim if succeeds and limit is not none {
+    @groups.get(joined) is some(team) and team.limit_of(client) == limit
+  }
+
   @size += @check_join(client, joined, patterns, quota, room)
   if edit @groups.get_to_edit(joined) is some(team) {
     was_member = team.has(client)
     team.join(client, limit)
-    if team.has_work_for(client) { @unsettled.add(joined) }
+    if not team.is_settled() { @unsettled.add(joined) }
     if was_member { return }
   } else {
     @groups.put(joined, Group.new(copy patterns, founder: client, limit))
@@ -407,6 +421,9 @@ pub fn Subscriptions.acknowledge(edit self, client: Int, name: Name) fails Refus
 
 // Hands out some of a group's waiting copies. It stays in `unsettled` while any more can go.
 pub fn Subscriptions.hand_out(edit self, name: Name, is_live: fn(Held) -> Bool) -> List<Handover> {
+  require @unsettled.has(name)
+  claim is_handed_out(old self, self, name, result)
+  claim every each in result { is_live(each.held.value) }
   claim keeps_patterns(old self, self) and keeps_members(old self, self)
 
   edit team = @groups.get_to_edit(name) else {
@@ -419,6 +436,18 @@ pub fn Subscriptions.hand_out(edit self, name: Name, is_live: fn(Held) -> Bool) 
   @held_size += team.held.size()
   if team.is_settled() { @unsettled.remove(name) }
   handed
+}
+
+pub spec fn is_handed_out(
+  before: Subscriptions,
+  after: Subscriptions,
+  name: Name,
+  handed: [Handover],
+) -> Bool {
+  was = before.groups.get(name) else return handed.is_empty()
+  after.groups.get(name) is some(now)
+    and group.is_handed(was, now, handed)
+    and keeps_other_groups(before, after, name)
 }
 
 // Drops a group's waiting copy with this serial, if there is one.
