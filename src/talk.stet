@@ -28,7 +28,9 @@ pub const options: listener.Options = listener.Options {
   memory_per_connection: 128 << 10,
   // A connection has no memory limit of its own, since that would count its changes to the bus. One
   // of those may reach every client, or remove all of a client's patterns.
-  limits: tasks.Limits { cpu: :per_slice(10s) },
+  // Its chores may pass on millions of another client's waiting copies, at a few µs each. Stopping
+  // it for that would only leave the rest to the next connection.
+  limits: tasks.Limits { cpu: :per_slice(10m) },
 }
 
 // Connections take turns to run their commands, and the writers run between turns. Otherwise each
