@@ -842,11 +842,9 @@ fn Bus.close_questions(edit self, id: ClientId, now: MonotonicTime) {
 }
 
 // A client's writer closes its questions, but a laggard's is busy. Their copies mustn't go on
-// counting against other clients, so before each command, test this. If it's true, pass each of
-// `start_sweep`'s clients to `sweep`.
-pub fn Bus.is_sweep_due(self, now: MonotonicTime) -> Bool {
-  @laggards_due is some(due) and due <= now
-}
+// counting against other clients. So once this time has come, pass each of `start_sweep`'s clients
+// to `sweep`, before the next command.
+pub fn Bus.next_sweep(self) -> MonotonicTime? { @laggards_due }
 
 pub fn Bus.start_sweep(edit self) -> List<ClientId> {
   @laggards_due = none

@@ -114,8 +114,9 @@ fn run_line(id: ClientId, line: [u8]) fails NotACommand | Refusal {
 }
 
 fn close_overdue_questions() {
+  due = shared_state.read(Shared, state => state.next_sweep()) else return
   now = Clock.monotonic()
-  if not shared_state.read(Shared, state => state.is_sweep_due(now)) { return }
+  if now < due { return }
   for id in shared_state.change(Shared, (state, _) => state.start_sweep()) {
     change_bus((edit state, edit _) => state.sweep(id, now))
   }
