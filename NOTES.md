@@ -35,6 +35,7 @@
 - There's no time limit on `ack`. A worker that hangs keeps its place and its keys until its socket has filled or its backlog is dropped.
 - A paused worker holds keys like any other, so one that arrives with a limit of 0 takes some of the waiting copies.
 - If a group's largest backlogs are the same size, the one with the earliest copy is dropped.
+- Any line may find that memory is short, so a worker with the largest backlog can get `bye too_slow` just as it sends a command. Moving copies to a new holder can leave about a tenth of their memory unfreed, which may bring that on.
 - A member whose backlog is dropped still gets what it had been handed. It leaves all its groups, and its copies in the others follow their keys.
 - Publishers never wait for a subscriber, so even a healthy one is cut off if a burst gets 32 MiB ahead of its network.
 - There's no quota on arrangements of wildcards. A subject of n words takes a lookup for each that's in use, up to 2^(n+1), so one client's 10,000 patterns can make each message with 32 words take 4 ms.

@@ -5,7 +5,7 @@ A subject bus over TCP. It copies each message to every ordinary listener and to
     stet build
     tmp/main --listen 127.0.0.1:4300
 
-It keeps everything in memory, and has no sign-in or TLS, so listen only where you trust whoever can connect. To cap its memory, set `STET_MEMORY` to `128M` or more. SIGTERM gives clients five seconds to receive what they're owed.
+It keeps everything in memory, and has no sign-in or TLS, so listen only where you trust whoever can connect. To cap its memory, set `STET_MEMORY` to `128M` or more. SIGTERM gives clients five seconds to receive what they're owed, but copies that are waiting in groups are lost.
 
 ## An example
 The protocol is lines of text, so any line client, such as `nc`, will do. Here are three connections, with `>` before what each sends and `<` before what it receives.
@@ -43,8 +43,10 @@ A line is UTF-8, ends with LF or CR LF, and has single spaces between its fields
 | `sub PATTERN` | `ok` | Subscribes alone. |
 | `unsub PATTERN` | `ok` | Ends that subscription. |
 | `join GROUP PATTERN...` | `ok` | Joins a group. All its members have to give the same patterns. |
+| `work LIMIT GROUP PATTERN...` | `ok` | Joins a group, with a limit on your unacknowledged copies. From a member, it changes just the limit. |
 | `leave GROUP` | `ok` | Leaves a group. |
 | `ack GROUP` | `ok` | Says that you've finished one `msg` or `question` from that group. |
+| `status GROUP` | `group MEMBERS UNACKNOWLEDGED WAITING` | Counts any group's members, their unacknowledged copies and the copies that it holds. All are 0 if there's no such group. |
 | `pub SUBJECT KEY BODY` | `sent COPIES` | Publishes a message. |
 | `ask MS SUBJECT KEY BODY` | `asked ID COPIES` or `unheard` | Publishes a question, and collects replies for MS milliseconds. |
 | `reply ID BODY` | `ok` | Replies to a question, at most once for each copy that you got. |
@@ -61,7 +63,7 @@ These lines may come at any time:
 | `bye REASON` | The connection is ending, because of `bad_command`, `too_long`, `too_slow`, `stalled`, `full` or `shutting_down`. |
 
 - A **subject** is words joined by dots. In a **pattern**, the word `*` matches any one word, and a last word of `>` matches one or more.
-- A **key** is `-` for none. A message with no key goes to the member with the fewest unacknowledged messages, and members that tie take turns. One with a key goes to the member that holds that key, however burdened it is.
+- A **key** is `-` for none. A message with no key goes to the member with the fewest unacknowledged messages, of those that have room, and members that tie take turns. One with a key goes only to the member that holds that key, once that has room.
 - A **body** is the rest of the line, and may be empty. It can't hold a CR or an LF, so send binary data in base64.
 
 A command that's refused changes nothing, and its response is `error REASON`:
@@ -72,24 +74,52 @@ A command that's refused changes nothing, and its response is `error REASON`:
 | `not_subscribed`, `not_a_member`, `nothing_to_ack` | There's nothing to end or to acknowledge. |
 | `patterns_differ` | The group exists, and has other patterns. |
 | `question_closed`, `not_asked`, `already_replied` | The question isn't open, or you have no copy of it left to reply to. |
-| `over_quota`, `out_of_memory` | You, or the whole bus, can't hold any more for now. A message needs 2.5 KB free for each group that it goes to. A question that nobody subscribes to still gets `unheard`, and repeating a `sub` or a `join` gets `ok`. |
+| `over_quota`, `out_of_memory` | You, or the whole bus, can't hold any more for now. A message needs 2.5 KB free for each group that it goes to. A question that nobody subscribes to still gets `unheard`, and repeating a `sub` or a `join` gets `ok`. Nor are `ack`, `leave`, `status` or a member's `work` refused for this. |
+
+## Working at your own pace
+A member's **burden** is the number of copies that it has been handed and hasn't acknowledged. It has **room** while that's below the limit that it gave with `work`, or always if it came by `join`. A limit of 0 pauses a worker. Lowering a limit takes nothing back, and a repeated `join` leaves it alone.
+
+A copy that no member can take yet waits in the group. `sent` and `asked` count it, and nobody outside the group waits for it. Whenever room or membership changes, the group hands out the earliest copy that can go, until none can. What your own command brings you comes before its response.
+
+    worker > work 1 packers orders.*
+    worker < ok
+    shop   > pub orders.new - pears
+    shop   < sent 1
+    worker < msg packers orders.new - pears
+    shop   > pub orders.new - plums
+    shop   < sent 1
+    shop   > status packers
+    shop   < group 1 1 1
+    worker > ack packers
+    worker < msg packers orders.new - plums
+    worker < ok
+
+**A group loses all that it holds when its last member goes, or at shutdown.** And what was handed out is never sent again, so a worker that dies loses what it hadn't finished.
+
+- A waiting copy follows its key to a new holder. Copies with the same key go out in the order that they were published, and so do those with no key.
+- You can only reply to a question once you've been handed it. Its waiting copies are dropped when it closes or ends.
+- A publisher is never refused or delayed because a group is full, so it should pace itself by `status`.
+- What you're handed counts as output at once, so choose limits that keep it under 32 MiB.
+- While copies with keys are waiting, a member's arrival or departure can pause the bus for up to a microsecond for each. A full group of the smallest messages takes about 0.3 seconds, and a second more to hand out all at once.
 
 ## Limits
 | What | Limit |
 |-|-|
 | A subject, pattern, group name or key | 255 bytes, with no space or ASCII control character. A subject or pattern has up to 32 words. |
 | A body | 1 MiB. A whole line may be 1 KiB more, or else `bye too_long`. |
+| A worker's limit | 0 to 1,000,000 |
 | A question's time | 1 ms to 24 hours |
 | One client's patterns, counting its groups' | 10,000 |
 | One client's open questions | 10,000 |
 | All clients' subscriptions and open questions | A share of the memory, as below. Past that, `error out_of_memory`. |
 | Connections | One for each 256 KiB of the memory limit, and up to three quarters of the limit on open files. Past that, `bye full`. |
 | Output waiting for one client | About 32 MiB, counting each copy in full. Past that it's taken off the bus, and sent what was waiting and then `bye too_slow`. |
-| Output waiting for all clients | What fits in memory. Before it makes any command get `out_of_memory`, the clients whose sockets have filled and that haven't caught up are cut off, furthest behind first. Each loses what was waiting, and is sent `bye too_slow`. If the line that it's being sent has to be freed too, it's reset instead. |
+| Copies waiting in one group | 32 MiB, counted as output is. Its backlogs are the copies for each member's keys, and those with no key. Past the limit the largest is dropped, and its member, or for no key every member, gets `bye too_slow`. |
+| Output waiting for all clients, and in all groups | What fits in memory. Before it makes any command get `out_of_memory`, the clients whose sockets have filled and that haven't caught up are cut off, furthest behind first. Each loses what was waiting, and is sent `bye too_slow`. If the line that it's being sent has to be freed too, it's reset instead. Groups' backlogs are ranked with them by size, and dropped as in the row above. |
 | A client whose socket is full and that reads nothing, or that stops in the middle of a line | Dropped after 60 seconds |
 
 ### Room for messages
-As subscriptions and open questions fill the bus, a new `sub` or `join` is refused first. That leaves room for 1,000 open questions with one hearer each, and then `ask` is refused too. Running out of that share cuts nobody off. It always leaves room for the largest message or reply, while another 4 MiB of output waits. Output counts as 64 bytes a line, and its names and body.
+As subscriptions and open questions fill the bus, a new `sub`, `join` or `work` is refused first. That leaves room for 1,000 open questions with one hearer each, and then `ask` is refused too. Running out of that share cuts nobody off. It always leaves room for the largest message or reply, while another 4 MiB of output waits. Output counts as 64 bytes a line, and its names and body. That includes the copies that wait in groups, and a question's waiting copy also counts as a hearer.
 
 The bus holds roughly this many of any one kind:
 
@@ -104,21 +134,26 @@ The bus holds roughly this many of any one kind:
 A client that shares a pattern or a group takes under half as much as its first did. After many subscriptions have come and gone the bus may hold fewer, since not all of their memory can be freed.
 
 ## What's proved, and what's only tested
-The proofs begin at a command that has been parsed, and end at the clients' outboxes. They're about calls that return, so they don't rule out a panic or running out of memory, which would undo that command and end its connection. They assume the claims of Stet's libraries.
+The proofs begin at a command that has been parsed, and end at the clients' outboxes. They're about calls that return, so they don't rule out a panic or running out of memory, which would undo that change and end its connection. They assume the claims of Stet's libraries.
 
 Proved, for every state of the bus:
-- **Who gets a message.** A `pub`, or an `ask` that's accepted, queues one copy for each client with a lone pattern that matches, one for a member of each group with a pattern that matches, and no others. Matching is defined word by word, apart from the lookup that the bus uses. `sent` and `asked` count those copies.
-- **Which member.** With no key, no member is less burdened than the one that gets the copy. With a key, it's that key's holder, which is the same whenever the group has the same members. A key only moves if its member has left or a new member takes it.
-- **Burdens.** A copy adds one to its member's burden, and an `ack` takes one off, and is accepted exactly if there's one to take. Neither changes any other burden, or any membership. A new member starts at zero, and joining or leaving changes nobody else's burden.
+- **Who gets a message.** A `pub`, or an `ask` that's accepted, queues one copy for each client with a lone pattern that matches, and each group with a pattern that matches either queues one for a member or holds one. There are no others. Matching is defined word by word, apart from the lookup that the bus uses. `sent` and `asked` count those copies.
+- **Which member.** A new copy only goes to a member that has room, and only waits if none that may take it has. With no key, no member with room is less burdened than the one that gets it. With a key, it goes to or waits for that key's holder, which is the same whenever the group has the same members. A key only moves if its member has left or a new member takes it.
+- **Waiting copies.** Each that's handed out is queued for one member and added to its burden, which that never takes past its limit. A question's is never handed out from the deadline on. Once the bus says that a change has left nothing to do, no member with room has a copy in its backlog or in the one for no key, and no backlog belongs to a member that has left.
+- **Their order.** A new copy goes to the end of its backlog, and doesn't overtake one that's waiting there, provided that the last change has left nothing to do. A backlog hands its copies out in order, once each and to its own member if it has one, and skips only those of questions that are over. That a backlog is in the order of publication is checked whenever it changes. Moving copies between backlogs, when a member comes or goes, is only tested.
+- **Burdens.** A copy adds one to its member's burden, and an `ack` takes one off, and is accepted exactly if there's one to take. Neither changes any other burden, or any membership. A new member starts at zero, and joining or leaving changes nobody else's burden. Any waiting copies that can then go are handed out as a further step.
 - **Unheard questions.** A question is unheard exactly when no client's or group's pattern matches, even if its asker is at its quota or the bus is full. With memory to spare, a `pub` is never refused, and nor is an `ask` that's within its quota and fits in the share.
 - **Coming and going.** The index of patterns, the groups and each client's own lists always agree. Subscribing, joining and leaving change just the subscription that they name, and no command changes another client's. A client that has left, or shut its sending side, has none, so it gets no more copies, and a new client starts with none.
 - **Order and loss.** An outbox gives back what was put in it, once each and in order, and taking a client's output adds nothing but `closed` lines. Nothing else takes anything out, except the end of the connection, or cutting off a client that's marked as behind. That one is left with `bye too_slow` as its last line.
 - **Replies.** One is accepted exactly if the bus isn't full, its question is open, its deadline hasn't come, and the replier has a reply left. It's then queued for the asker alone, and uses up one of the replier's. Shutting a client's sending side leaves its outbox, and every question that's due within 60 seconds, as they were.
-- **The share, by the bus's own count.** The count for subscriptions only grows if the room for 1,000 questions is left, and that for questions only if the share isn't used up. Repeating a `sub` or a `join` is never refused for memory or a quota. That those counts are right, and cover the real memory, is only tested.
+- **The share, by the bus's own count.** The count for subscriptions only grows if the room for 1,000 questions is left, and that for questions only if the share isn't used up. Repeating a `sub` or a `join` is never refused for memory or a quota, and nor is `ack`, `leave`, `status` or a member's `work`. That those counts are right, and cover the real memory, is only tested.
 
 Only tested:
 - That `Bus.run` passes the commands other than `pub` and `ask` on to the proved code, that a client has as many replies as it got copies, closing questions and ending a departed asker's, counting toward the quotas and the share, each command's one response, and dismissing a client at its limit of waiting output. All the commands are compared with a plain model, on random steps that include slow clients, clients that stop sending and a full bus.
-- That members which tie take turns, that keys are spread evenly, and the order in which slow clients are cut off, on examples.
+- That waiting copies follow their keys, that the earliest of all backlogs goes first and before the response, that one with no key goes to the least burdened member, that members which tie take turns, which copies are dropped and when, and the numbers of `status`, against the same model and on examples.
+- That each change's hand-outs are finished before the next command, on a simulated network.
+- That waiting copies don't slow a `pub` or an `ack`, that they give way when memory is short, and that there's the memory to move them, on the built program.
+- That keys are spread evenly, and the order in which slow clients are cut off, on examples.
 - Parsing and writing lines, waking the writer, racing clients, stalled clients, piped questions and shutdown, on examples and a simulated network.
 - That slow clients don't hold up the others. Telling that a client is behind and freeing its memory are tested on the built program, as are the largest sizes, floods and clients that close early.
 - That subscriptions and questions leave the room for messages, on the built program, filled in many ways.
