@@ -6,11 +6,12 @@ from harness import Client, new_server, publish, run, status
 # `count` copies nearly fill the group or the memory, and others take the rest of the memory. Every
 # copy has its own key, so a change of members moves as many as it can.
 def expect_workers_to_manage_on_a_full_bus(memory, group, count):
+    # Returns how much ballast it took for a backlog to be dropped, if one was.
     def fill(publisher, ballast_count):
         assert publish(publisher, jobs) == {"sent 1"}
         for n in range(ballast_count):
             publish(publisher, [f"b{n % 8} - " + "b" * 100_000])
-            if status(publisher, group) == "group 0 0 0":
+            if status(publisher, group) != f"group 3 0 {count}":
                 return n
 
     jobs = [f"j {n:x}" for n in range(count)]
@@ -28,7 +29,7 @@ def expect_workers_to_manage_on_a_full_bus(memory, group, count):
     with new_server(memory):
         first, second, third = (Client(f"work 0 {group} j") for _ in range(3))
         publisher = Client(*ballast)
-        fill(publisher, too_many - 80)
+        assert fill(publisher, too_many - 80) is None
         first.do(f"leave {group}")
         second.send("goodbye")
         second.expect("bye bad_command")
