@@ -1,7 +1,7 @@
 # Notes
 
 ## Open questions about the spec
-- **Should a worker be spared when it's handed more than 32 MiB at once?** One group's backlog always fits in an empty outbox. But a member with a high limit, or none, may inherit several groups' backlogs when another leaves. No copy may wait while it has room, so it's handed them all, and then gets `bye too_slow` however fast it reads.
+None.
 
 ## Rules that must always hold
 1. Every lone subscriber gets each message that matches, once, in the order it was published, and gets no other.
@@ -12,7 +12,7 @@
 6. An asker gets every reply that is accepted, none is accepted from the deadline on, and then the asker is told that the question has closed.
 7. A slow or dead client never holds up the others, and no client silently misses a message while it stays connected.
 8. A client is only too slow if it's behind in reading or in acknowledging, and never because the server was busy with publishers.
-9. A client can always leave, however full the bus is. `ack`, `status` and a member's `work` always succeed too.
+9. A client can always leave, however full the bus is. `ack`, `status`, and a member's `work` and `keep` always succeed too.
 10. Subscriptions and open questions never take the room that's kept for messages and replies.
 11. An asker that shuts its sending side, and keeps reading, gets every accepted reply to the questions that stay open, and then `closed` for each.
 12. A client that has shut its sending side is given no new `msg` or `question`.
@@ -20,6 +20,8 @@
 14. A group's copy is handed out once at most. It's only dropped if its question has closed or ended, its group has ended, or its backlog is the largest when the group is over its limit or memory is short.
 15. A group hands out copies with the same key in the order that they were published, and likewise those with no key.
 16. A member can only reply to a copy that it has been handed, and none is handed out from its question's deadline on.
+17. Within the limits on size and memory, a worker that comes to a kept group in time gets every message that was waiting or was published meanwhile, once each and in the order of publication.
+18. A group with no members never outlasts its time.
 
 ## Other rules that a user would notice
 - A connection gets one lone copy of a message however many of its patterns match, and one more for each group that chooses it. That includes its own messages.
@@ -37,6 +39,10 @@
 - If a group's largest backlogs are the same size, the one with the earliest copy is dropped.
 - Any line may find that memory is short, so a worker with the largest backlog can get `bye too_slow` just as it sends a command. Moving copies to a new holder can leave about a tenth of their memory unfreed, which may bring that on.
 - A member whose backlog is dropped still gets what it had been handed. It leaves all its groups, and its copies in the others follow their keys.
+- A worker that's handed over 32 MiB at once, as when it inherits several groups' backlogs, gets them all and then `bye too_slow`, however fast it reads. It isn't spared, since it can set a limit.
+- A group's time starts when the bus takes its last member off, even for being too slow. A dead worker that the bus hasn't noticed is still a member, and is still handed copies.
+- A group with no members keeps its part of the share, and one member's place. So taking it over is never refused for memory, though it may get `over_quota`. Until then its patterns count toward nobody's quota.
+- A group with no members that holds nothing has no backlog to drop, so it lasts its time however short memory is.
 - Publishers never wait for a subscriber, so even a healthy one is cut off if a burst gets 32 MiB ahead of its network.
 - There's no quota on arrangements of wildcards. A subject of n words takes a lookup for each that's in use, up to 2^(n+1), so one client's 10,000 patterns can make each message with 32 words take 4 ms.
 - Which member holds a key depends on the connections, so a worker that reconnects may get different keys.
