@@ -15,6 +15,9 @@ const max_batch = 256
 // How many keys' new holders are remembered, while a departed member's copies are moved.
 const max_known_heirs = 4096
 
+// Holds every key while a group has no members. No client has this id.
+const nobody = 0
+
 // A limit on a member's burden.
 pub type Limit = u32 where it <= 1_000_000
 
@@ -32,9 +35,14 @@ pub type Group {
   members: Table<Int, Member>,
   turns: Int = 0,
   pub readonly held: Holding = Holding(),
+  pub readonly keep_time: Duration = 0s,  // how long it outlives its last member
+  pub readonly ends_at: MonotonicTime? = none,
 }
-  // There's always someone to take a message.
-  claim any id: Int { @members.has(id) }
+  // There's always someone to take a message, or else a time to give up waiting for them.
+  claim (@ends_at is none) == any id: Int { @members.has(id) }
+
+// Whether it has no members, and is being kept for the next.
+pub fn Group.is_vacant(self) -> Bool { @ends_at is not none }
 
 pub fn Group.has(self, id: Int) -> Bool { @members.has(id) }
 
@@ -85,8 +93,10 @@ pub fn Group.join(edit self, id: Int, limit: Limit?) {
   claim keeps_other_members(old self, self, id)
 
   if not @has(id) {
+    is_alone = @is_vacant()
+    @ends_at = none
     @members.put(id, Member { limit })
-    @held.refile((holder, key) => winner([holder, id], xxh.xxh64(key)))
+    @held.refile((holder, key) => if is_alone { id } else { winner([holder, id], xxh.xxh64(key)) })
   } else if limit is not none {
     @members.at_to_edit(id).limit = limit
   }
@@ -98,14 +108,24 @@ pub fn Group.has_others(self, id: Int) -> Bool {
   @members.any((other, _) => other != id)
 }
 
-// Its waiting copies stay where they are until `hand_out`. When its last member leaves, drop the
-// whole group instead.
+// Its waiting copies stay where they are until `hand_out`. For the last member, call `vacate`.
 pub fn Group.leave(edit self, id: Int) {
   proved require @has_others(id)
   claim not @has(id) and keeps_other_members(old self, self, id)
   claim if (old self).nothing_can_go() { @nothing_can_go() or @held.has(id) }
 
   @members.remove(id)
+}
+
+pub fn Group.keep_for(edit self, time: Duration) { @keep_time = time }
+
+// Takes off the last member, and returns when the group is to end if nobody comes. Its waiting
+// copies stay where they are until somebody does.
+pub fn Group.vacate(edit self, now: MonotonicTime) -> MonotonicTime {
+  due = now + @keep_time
+  @members = Table()
+  @ends_at = due
+  due
 }
 
 // Chooses the member that gets a new copy, and adds the copy to its burden. If nobody can take it
@@ -239,18 +259,18 @@ pub fn Group.drop_all(edit self) { @held = Holding() }
 pub fn Group.is_settled(self) -> Bool {
   claim if result { @nothing_can_go() }
 
-  @held.backlogs.all(each => match each.owner {
+  @is_vacant() or @held.backlogs.all(each => match each.owner {
     some(id) => @has(id) and not @has_room(id)
     none => @members_with_room().is_empty()
   })
 }
 
-// No copy is waiting for a member that has room, or for one that has left.
+// No copy is waiting for a member that has room, or for one that has left while others remain.
 pub spec fn Group.nothing_can_go(self) -> Bool {
   opaque
   every id: Int {
     (if @has_room(id) { not @held.has(id) and not @held.has(none) })
-      and (if @held.has(id) { @has(id) })
+      and (if @held.has(id) { @has(id) or @is_vacant() })
   }
 }
 
@@ -259,9 +279,9 @@ pub fn Group.has_work_for(self, id: Int) -> Bool {
   (@held.has(id) or @held.has(none)) and @has_room(id)
 }
 
-// Whether a member has left a backlog behind.
+// Whether a member has left a backlog behind, for the others to inherit.
 fn Group.has_strays(self) -> Bool {
-  @held.backlogs.any(each => each.owner is some(id) and not @has(id))
+  not @is_vacant() and @held.backlogs.any(each => each.owner is some(id) and not @has(id))
 }
 
 fn Group.refile_strays(edit self) {
@@ -316,8 +336,9 @@ fn Group.add_burden(edit self, id: Int) {
 // This is rendezvous hashing: each member draws a fixed number for each key, and the lowest wins.
 // So keys take no memory, and few of them move when the membership changes.
 pub fn Group.holder_of(self, key: Name) -> Int {
-  claim @has(result)
+  claim @has(result) or @is_vacant()
 
+  if @is_vacant() { return nobody }
   winner(keys_of(@members), xxh.xxh64(key))
 }
 

@@ -66,3 +66,21 @@ test "waiting copies follow their keys as members come and go, and go out earlie
   due = jobs.map(each => (group.owner_for(each.sent.key) else 0, each.serial))
   expect group.hand_out_all() == due
 }
+
+test "a group with no members holds every copy, and its next member gets them earliest first" {
+  var group = group_of(3, limit: 0)
+  jobs = List.filled_by(2000, n => job(n, if n % 3 == 0 { "-" } else { "key-{n % 300}" }))
+  for each in jobs[..1000] { expect group.assign(each) is none }
+  group.keep_for(5s)
+  for id in [1, 2] { group.leave(id) }  // Their copies have yet to be passed on.
+  now = Clock.monotonic()
+  expect group.vacate(now) == now + 5s
+  expect group.is_settled() and group.hand_out(_ => true).is_empty()
+
+  for each in jobs[1000..] { expect group.assign(each) is none }
+  expect group.status() == GroupStatus { waiting: 2000 }
+  next = each(1, 3, 4)
+  group.join(next, none)
+  expect group.ends_at is none and group.keep_time == 5s
+  expect group.hand_out_all() == jobs.map(each => (next, each.serial))
+}
