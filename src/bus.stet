@@ -168,7 +168,7 @@ pub fn Bus.connect(edit self) -> ClientId {
 }
 
 // Takes a client off the bus, but keeps what it has yet to be sent. Only the first call counts.
-pub fn Bus.dismiss(edit self, edit tx: Tx, id: ClientId, farewell: Farewell?) {
+pub fn Bus.dismiss(edit self, edit tx: Tx, id: ClientId, farewell: Farewell?, now: MonotonicTime) {
   claim not is_present(@clients, id) and keeps_other_output(old @clients, @clients, id)
 
   if farewell is some(:shutting_down) { @is_shutting_down = true }
@@ -178,7 +178,7 @@ pub fn Bus.dismiss(edit self, edit tx: Tx, id: ClientId, farewell: Farewell?) {
   if farewell is some(why) { client.outbox.add(:bye(why)) }
   tx.wake_all(output_signal(id))
 
-  @subscriptions.remove(id)
+  @subscriptions.remove(id, now)
   @forget_questions(id)
 }
 
@@ -188,18 +188,18 @@ pub fn Bus.end_input(edit self, edit tx: Tx, id: ClientId, now: MonotonicTime) {
   claim not is_present(@clients, id) and keeps_output(old @clients, @clients)
   claim keeps_questions(old @questions, @questions, now + 60s)
 
-  @subscriptions.remove(id)
+  @subscriptions.remove(id, now)
   @clients.at_to_edit(id).is_leaving = true
   @forget_questions(id, spared_until: now + max_linger)
   tx.wake_all(output_signal(id))
 }
 
 // Forgets a client whose connection has ended. It's safe to repeat, since a cleanup may run twice.
-pub fn Bus.disconnect(edit self, edit tx: Tx, id: ClientId) {
+pub fn Bus.disconnect(edit self, edit tx: Tx, id: ClientId, now: MonotonicTime) {
   claim not @clients.has(id) and keeps_other_output(old @clients, @clients, id)
 
   if not @clients.has(id) { return }
-  @dismiss(edit tx, id, none)
+  @dismiss(edit tx, id, none, now)
   @too_slow.remove(id)
   @laggards.remove(id)
   @clients.remove(id)
@@ -297,7 +297,7 @@ pub fn Bus.do_chore(edit self, edit tx: Tx, chore: Chore, now: MonotonicTime) ->
       }
     }
     :dismiss => {
-      if @too_slow.pop_front() is some(id) { @dismiss(edit tx, id, :too_slow) }
+      if @too_slow.pop_front() is some(id) { @dismiss(edit tx, id, :too_slow, now) }
 
       // They all go first, or one might be handed the copies that another has left behind.
       if not @too_slow.is_empty() { return :dismiss }
@@ -373,6 +373,16 @@ fn is_live(questions: Table<QuestionId, Question>, held: Held, now: MonotonicTim
   questions.get(number) is some(asked) and now < asked.deadline
 }
 
+// Groups with no members
+
+// Once this time has come, call `end_next_group` before the next command.
+pub fn Bus.next_group_end(self) -> MonotonicTime? { @subscriptions.next_ending()?.due }
+
+// There may only be memory in one change to end one group.
+pub fn Bus.end_next_group(edit self) {
+  if @subscriptions.next_ending() is some(next) { @subscriptions.end_group(next.group.value) }
+}
+
 // Laggards and groups' backlogs, which give up their memory before anyone else is refused
 
 pub type Remedy =
@@ -406,7 +416,7 @@ pub fn Bus.remedies(self, at_least: Size = 0) -> List<(ClientId, Remedy)> {
 }
 
 // Does nothing if the client has caught up or gone since the remedy was listed.
-pub fn Bus.apply(edit self, edit tx: Tx, id: ClientId, remedy: Remedy) {
+pub fn Bus.apply(edit self, edit tx: Tx, id: ClientId, remedy: Remedy, now: MonotonicTime) {
   // Only a laggard loses anything, and it's taken off the bus and told so.
   claim if (old @laggards).has(id) {
     not is_present(@clients, id) and waiting(@clients, id) == [Event.bye(:too_slow)]
@@ -417,7 +427,7 @@ pub fn Bus.apply(edit self, edit tx: Tx, id: ClientId, remedy: Remedy) {
   claim keeps_other_output(old @clients, @clients, id)
 
   if not @laggards.has(id) { return }
-  @dismiss(edit tx, id, none)
+  @dismiss(edit tx, id, none, now)
   edit outbox = @clients.at_to_edit(id).outbox
   outbox = Outbox()
   outbox.add(:bye(:too_slow))
@@ -436,6 +446,7 @@ pub fn Bus.run(
   now: MonotonicTime,
   has_room: Bool,
 ) fails Refusal {
+  require if @next_group_end() is some(due) { now < due }
   claim if not is_present(old @clients, id) { succeeds and identical(self, old self) }
   claim if is_present(old @clients, id) and command is :ask(_, sent) {
     (succeeds and waiting(@clients, id).last() is some(:unheard))
@@ -593,9 +604,10 @@ fn Bus.carry_out(
     }
     :join(name, patterns, limit) =>
       @subscriptions.join(id, name, patterns, limit, @quotas.patterns, room)
+    :keep(time, name) => @subscriptions.keep(id, name, time)
     :leave(name) => {
       if not @subscriptions.is_member(id, name) { fail :not_a_member }
-      @subscriptions.leave(id, name)
+      @subscriptions.leave(id, name, now)
     }
     :acknowledge(name) => @subscriptions.acknowledge(id, name)
   }
@@ -645,6 +657,7 @@ pub fn Bus.needs(self, id: ClientId, command: Command) -> Needs {
       needs_to_subscribe(@subscriptions.memory_to_join(id, name, patterns, @quotas.patterns, room))
     }
     :ping | :status(_) | :unsubscribe(_) | :leave(_) | :acknowledge(_) | :reply(_, _) => Needs {}
+    :keep(_, _) => Needs {}
   }
 }
 

@@ -8,8 +8,13 @@ import ./subject { Pattern }
 fn Bus.run_line(edit self, id: ClientId, line: Str, now: MonotonicTime, has_room: Bool = true) {
   var tx = Tx.for_test()
   request = command.parse(line) catch e { panic("the test has a bad line") }
+  @end_overdue_groups(now)
   @run(edit tx, id, request, now, has_room) catch why { @refuse(edit tx, id, why) }
   @do_chores(now)
+}
+
+fn Bus.end_overdue_groups(edit self, now: MonotonicTime) {
+  while @next_group_end() is some(due) and due <= now { @end_next_group() }
 }
 
 fn Bus.do_chores(edit self, now: MonotonicTime) {
@@ -80,7 +85,7 @@ test "subscriptions are refused first, then questions, and messages never" {
   expect state.talk(worker, ["reply 1", "sub q", "join g q", "join g other"])
     == "ok, ok, ok, error patterns_differ"
 
-  state.disconnect(edit tx, hoarder)
+  state.disconnect(edit tx, hoarder, Clock.monotonic())
   expect state.talk(asker, ["sub new", "ask 10 q -"]).starts_with("answer 1, ok, asked")
 }
 
@@ -134,12 +139,12 @@ test "the laggard that holds the most is cut off first, and one that keeps up ne
   expect state.remedies()
     == [(far, :drop_backlog), (near, :drop_backlog), (far, :hang_up), (near, :hang_up)]
 
-  state.apply(edit tx, far, :drop_backlog)
+  state.apply(edit tx, far, :drop_backlog, Clock.monotonic())
   expect state.talk(far, ["ping"]) == "bye too_slow"
 
   // This one catches up just in time.
   expect state.talk(near, []).starts_with("msg - near")
-  state.apply(edit tx, near, :drop_backlog)
+  state.apply(edit tx, near, :drop_backlog, Clock.monotonic())
   expect state.talk(near, ["ping", "pub far -"]) == "pong, sent 0"
   expect state.remedies().is_empty()
 }
@@ -150,7 +155,7 @@ test "a question's copies are dropped from all of its groups when its asker goes
   for n in 0..300 { expect state.talk(worker, ["work 0 g{n} q"]) == "ok" }
   expect state.talk(asker, ["ask 10 q -", "pub q -", "ask 10 q k"])
     == "asked 1 300, sent 300, asked 2 300"
-  state.disconnect(edit tx, asker)
+  state.disconnect(edit tx, asker, Clock.monotonic())
   state.do_chores(Clock.monotonic())
   for n in 0..300 { expect state.talk(worker, ["status g{n}"]) == "group 1 0 1" }
 }
@@ -207,6 +212,30 @@ test "a member isn't too slow for taking all that a group can hold" {
 
   state.run_line(worker, "work 32 g q", Clock.monotonic())
   expect state.talk(shop, ["status g"]).ends_with("group 1 32 0")
+}
+
+test "a group can be taken over until the moment that its time is up" {
+  var state = Bus {}
+  (first, next) = (state.connect(), state.connect())
+  start = Clock.monotonic()
+  for line in ["join g q", "keep 10 g", "leave g", "pub q -"] { state.run_line(first, line, start) }
+  (delay, brought) = each((9999us, "msg g q -, ok"), (10ms, "ok"))
+  state.run_line(next, "join g q", start + delay)
+  expect state.talk(next, []) == brought
+}
+
+test "a group can be kept and taken over however full the bus is, but only within the quota" {
+  var state = Bus { share: 1 << 20, quotas: Quotas { patterns: 2000 } }
+  (first, next, hoarder) = (state.connect(), state.connect(), state.connect())
+  expect state.talk(hoarder, ["sub 0"]) == "ok" and state.talk(first, ["join g q"]) == "ok"
+  expect state.talk(first, ["keep 10 g", "leave g"], has_room: false) == "ok, ok"
+  for n in 1..2000 { _ = state.talk(hoarder, ["sub {n}"]) }
+  expect state.talk(first, ["sub 0", "sub 1", "sub 2", "pub q -"]).ends_with("memory, sent 1")
+
+  var strict = Bus { ..state, quotas: Quotas { patterns: 0 } }
+  expect strict.talk(next, ["join g q", "status g"]) == "error over_quota, group 0 0 1"
+  expect state.needs(next, command.parse("join g q")) == Needs {}
+  expect state.talk(next, ["join g q"], has_room: false) == "msg g q -, ok"
 }
 
 // A model of the whole bus, written from the rules in NOTES.md. There are few of each thing, so
@@ -713,12 +742,12 @@ test "the bus agrees with the model, and is empty once everyone has gone" (
         }
         :be_cut_off => {
           state.fall_behind(plain.ids[who])
-          state.apply(edit tx, plain.ids[who], :drop_backlog)
+          state.apply(edit tx, plain.ids[who], :drop_backlog, now)
           plain.remove(who)
           plain.connections[who].backlog = ["bye too_slow"]
         }
         :reconnect => {
-          state.disconnect(edit tx, plain.ids[who])
+          state.disconnect(edit tx, plain.ids[who], now)
           plain.ids[who] = state.connect()
           plain.remove(who)
           plain.connections[who] = Connection {}
@@ -736,7 +765,7 @@ test "the bus agrees with the model, and is empty once everyone has gone" (
       expect state.take_lines(plain.ids[each], now) == plain.read(each)
       expect state.take_output(plain.ids[each], now).is_last == plain.is_finished(each)
       if plain.is_finished(each) {
-        state.disconnect(edit tx, plain.ids[each])
+        state.disconnect(edit tx, plain.ids[each], now)
         plain.ids[each] = state.connect()
         plain.connections[each] = Connection {}
       }
@@ -747,7 +776,8 @@ test "the bus agrees with the model, and is empty once everyone has gone" (
     expect state.questions_size == plain.questions_size()
   }
 
-  for _, id in plain.ids { state.disconnect(edit tx, id) }
+  end = start + Duration.from_ms(plain.now)
+  for _, id in plain.ids { state.disconnect(edit tx, id, end) }
   expect state.clients.is_empty() and state.subscriptions.is_empty()
   expect state.questions.is_empty() and state.laggards.is_empty()
 }

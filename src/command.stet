@@ -8,12 +8,14 @@ import ./subject { Name, Pattern, Subject }
 pub const max_line_size = max_body_size + 1024
 
 const max_timeout = 24h
+const max_keep_time = 60s
 
 pub type Command =
   | ping
   | subscribe(Pattern)
   | unsubscribe(Pattern)
   | join(group: Name, patterns: Set<Pattern>, limit: Limit?)  // It's `work` if it has a limit.
+  | keep(time: Duration, group: Name)
   | leave(group: Name)
   | acknowledge(group: Name)
   | status(group: Name)
@@ -60,10 +62,10 @@ fn Fields.number(edit self) -> Int {
   Int.of(@next().to_u64() else fail Refusal.bad_number) else fail Refusal.bad_number
 }
 
-fn Fields.timeout(edit self) -> Duration {
-  timeout = Duration.from_ms(@number())
-  if not 1ms <= timeout <= max_timeout { fail Refusal.bad_number }
-  timeout
+fn Fields.time(edit self, least: Duration, most: Duration) -> Duration {
+  time = Duration.from_ms(@number())
+  if not least <= time <= most { fail Refusal.bad_number }
+  time
 }
 
 fn Fields.limit(edit self) -> Limit { Limit.of(@number()) else fail Refusal.bad_number }
@@ -86,11 +88,12 @@ pub fn parse(line: [u8]) -> Command fails NotACommand | Refusal {
       limit = fields.limit()
       :join(fields.group(), fields.patterns(), limit)
     }
+    "keep" => :keep(fields.time(0s, max_keep_time), fields.group())
     "leave" => :leave(fields.group())
     "ack" => :acknowledge(fields.group())
     "status" => :status(fields.group())
     "pub" => :publish(fields.message())
-    "ask" => :ask(fields.timeout(), fields.message())
+    "ask" => :ask(fields.time(1ms, max_timeout), fields.message())
     "reply" => :reply(fields.number(), Frozen.of(fields.body()))
     else => fail NotACommand {}
   }

@@ -38,3 +38,8 @@ expect parse(
 ) fails Refusal.bad_number
 
 expect parse(each("work", "work 1", "work 1 g")) fails NotACommand {}
+
+expect parse("keep 0 g") is :keep(time, _) and time == 0s
+expect parse("keep 60000 g") is :keep(time, _) and time == 60s
+expect parse("keep {each("", "-1", "+1", "g", "60001", "9".repeat(18))} -") fails Refusal.bad_number
+expect parse(each("keep", "keep 1", "keep 1 g h")) fails NotACommand {}

@@ -468,6 +468,132 @@ test "a question's waiting copies are dropped on time, even if its asker isn't r
   })
 }
 
+// Groups that are kept
+
+test "a kept group's work outlasts its only worker, except what that was handed" {
+  with_server(() => {
+    expect send("a", "work 1 w jobs\nkeep 5000 w\n") == "ok\nok\n"
+    publish_jobs([1, 2, 3])
+    expect receive("a") == jobs([1])
+    close("a")
+    wait(100ms)
+    expect status() == "group 0 0 2"
+    publish_jobs([4])
+    expect send("b", "join w jobs\n") == jobs([2, 3, 4]) + "ok\n"
+    expect status() == "group 1 3 0"
+    wait(10s)
+    expect status() == "group 1 3 0"
+  })
+}
+
+test "a kept group ends if nobody comes, and its setting ends with it" {
+  with_server(() => {
+    expect send("a", "work 0 w jobs\nkeep 500 w\n") == "ok\nok\n"
+    publish_jobs([1])
+    expect send("a", "leave w\n") == "ok\n" and status() == "group 0 0 1"
+    wait(1s)
+    expect status() == "group 0 0 0"
+    publish_jobs([2], copies: 0)
+    expect send("b", "join w other\n") == "ok\n"
+    expect send("b", "leave w\npub other - 3\n") == "ok\nsent 0\n"
+  })
+}
+
+test "only a member can say how long a group is kept, and the latest setting counts" {
+  with_server(() => {
+    expect send("a", "keep 100 w\njoin w jobs\n") == "error not_a_member\nok\n"
+    expect send("a", "keep 60001 w\nkeep 100 -\n") == "error bad_number\nerror bad_group\n"
+    expect send("a", "keep 60000 w\n") == "ok\n"
+    expect send("p", "keep 0 w\n") == "error not_a_member\n"
+    expect send("b", "join w jobs\nkeep 0 w\nleave w\n") == "ok\nok\nok\n"
+    expect send("a", "leave w\npub jobs - 1\n") == "ok\nsent 0\n"
+  })
+}
+
+test "a kept group keeps its patterns, and hands out its copies in order whatever their keys" {
+  with_server(() => {
+    for name in ["a", "b"] { expect send(name, "work 0 w jobs\n") == "ok\n" }
+    expect send("a", "keep 5000 w\n") == "ok\n"
+    for at, key in ["x", "y", "-", "x"] { publish_jobs([at + 1], key) }
+    for name in ["a", "b"] { expect send(name, "leave w\n") == "ok\n" }
+    publish_jobs([5], key: "z")
+    expect send("c", "work 9 w other\n") == "error patterns_differ\n"
+    expect send("c", "work 2 w jobs\n") == jobs([1], key: "x") + jobs([2], key: "y") + "ok\n"
+    for at, key in ["-", "x", "z"] { expect send("c", "ack w\n") == jobs([at + 3], key) + "ok\n" }
+  })
+}
+
+test "a kept group's time starts afresh whenever its last member goes" {
+  with_server(() => {
+    expect send("a", "join w jobs\nkeep 3000 w\nleave w\n") == "ok\nok\nok\n"
+    wait(2s)
+    expect send("b", "work 0 w jobs\nleave w\n") == "ok\nok\n"
+    publish_jobs([1])
+    wait(2s)
+    expect status() == "group 0 0 1"
+    wait(2s)
+    expect status() == "group 0 0 0"
+  })
+}
+
+test "a group is kept however its last member goes, and from that moment" {
+  way = each("close", "goodbye", "stall", "pipe")
+  with_server(() => {
+    expect send("a", "work 0 w jobs\nkeep 3000 w\n") == "ok\nok\n"
+    publish_jobs([1])
+    wait(10s)
+    if way == "close" { close("a") }
+    if way == "goodbye" { expect send_last("a", "?\n") == "bye bad_command\n" }
+    if way == "stall" {
+      expect send("a", "pi") == ""
+      wait(60s)
+    }
+
+    if way == "pipe" {
+      expect send("a", "leave w\n") == "ok\n"
+      expect read_to_end(pipe("work 0 w jobs\n"), 10ms) == "ok\n"
+    }
+
+    wait(2500ms)
+    expect status() == "group 0 0 1"
+    wait(500ms)
+    expect status() == "group 0 0 0"
+  })
+}
+
+test "a question waits in a kept group until it closes" {
+  with_server(() => {
+    expect send("a", "work 0 w jobs\nkeep 5000 w\n") == "ok\nok\n"
+    expect send("p", "ask 500 jobs - early\nask 9000 jobs - late\n") == "asked 1 1\nasked 2 1\n"
+    expect send("a", "leave w\n") == "ok\n"
+    wait(500ms)
+    expect receive("p") == "closed 1 0\n" and status() == "group 0 0 1"
+    expect send("b", "join w jobs\n") == "question 2 w jobs - late\nok\n"
+    expect send("b", "reply 2 x\n") == "ok\n" and receive("p") == "answer 2 x\n"
+  })
+}
+
+test "a kept group loses nothing, while a publisher races workers that come and go" {
+  with_server(() => {
+    expect send("goes", "work 1 w jobs\nkeep 5000 w\n") == "ok\nok\n"
+    scripts = [
+      ("goes", "leave w\n"),
+      ("visits", "work 2 w jobs\nleave w\n"),
+      ("p", "pub jobs - 1\npub jobs x 2\npub jobs - 3\npub jobs y 4\npub jobs x 5\n"),
+    ]
+    replies = simulate(only: [], () => tasks.map(scripts, ((name, text)) => send(name, text)))
+
+    expect replies[2] == "sent 1\n".repeat(5)
+    seen = [replies[0], replies[1], send("last", "join w jobs\n")].map(job_numbers)
+    expect seen.flat_map(own => own).sorted() == [1, 2, 3, 4, 5]
+    expect seen.all(own => own.is_sorted())
+  })
+}
+
+fn job_numbers(text: Str) -> List<Int> {
+  text.lines().filter_map(line => (try line.split(' ').get(4)).to_int())
+}
+
 // Clients that shut their sending side
 
 // Sends text on a new connection, and shuts its sending side, as a line client on a pipe does.

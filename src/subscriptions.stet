@@ -12,6 +12,7 @@ import ./key_set { KeySet }
 import ./memory
 import ./message { Message }
 import ./subject { Name, Pattern, Subject, matches }
+import ./timetable { Ending, Timetable }
 
 // One client's own lists.
 type Subscriber {
@@ -29,6 +30,7 @@ pub type Subscriptions {
   pub readonly held_size: Size = 0,  // the sum of the sizes of the copies that groups hold
   pub readonly last_serial: Int = 0,
   pub readonly unsettled: KeySet<Name> = KeySet(),  // the groups that are due a `hand_out`
+  endings: Timetable = Timetable(),                 // of the groups that have no members
 }
   claim every id: Int {
     every pattern: Pattern {
@@ -146,6 +148,7 @@ pub fn Subscriptions.is_empty(self) -> Bool {
     and @groups.is_empty()
     and @lone_interests.is_empty()
     and @group_interests.is_empty()
+    and @endings.first() is none
 }
 
 pub fn Subscriptions.is_subscribed(self, id: Int, pattern: Pattern) -> Bool {
@@ -279,10 +282,12 @@ pub fn Subscriptions.unsubscribe(edit self, client: Int, removed: Pattern) {
 
 // In a group
 
-// How much a new membership would add to `size`.
+// How much a new membership would add to `size`. A group with no members still has its last one's
+// place, so that a full bus can't shut out the next. Meanwhile that pays for its entry in
+// `endings`.
 fn Subscriptions.cost_to_join(self, name: Name, patterns: Set<Pattern>) -> Size {
-  if @groups.has(name) { return memory.for_place(name) }
-  memory.for_place(name) + memory.for_group(name, patterns)
+  team = @groups.get(name) else return memory.for_place(name) + memory.for_group(name, patterns)
+  if team.is_vacant() { 0 } else { memory.for_place(name) }
 }
 
 // Returns the cost of a membership, or fails if it's refused. `room` is how much `size` may grow.
@@ -361,6 +366,7 @@ pub fn Subscriptions.join(
   @size += @check_join(client, joined, patterns, quota, room)
   if edit @groups.get_to_edit(joined) is some(team) {
     was_member = team.has(client)
+    if team.ends_at is some(due) { @endings.remove(Ending { due, group: Frozen.of(joined) }) }
     team.join(client, limit)
     if not team.is_settled() { @unsettled.add(joined) }
     if was_member { return }
@@ -374,7 +380,12 @@ pub fn Subscriptions.join(
   own.group_pattern_count += patterns.size
 }
 
-pub fn Subscriptions.leave(edit self, client: Int, left: Name) {
+pub fn Subscriptions.keep(edit self, client: Int, name: Name, time: Duration) fails Refusal {
+  if not @is_member(client, name) { fail :not_a_member }
+  @groups.at_to_edit(name).keep_for(time)
+}
+
+pub fn Subscriptions.leave(edit self, client: Int, left: Name, now: MonotonicTime) {
   claim every id: Int {
     every name: Name {
       @is_member(id, name)
@@ -392,17 +403,30 @@ pub fn Subscriptions.leave(edit self, client: Int, left: Name) {
   edit team = @groups.at_to_edit(left)
   own.groups.remove(left)
   own.group_pattern_count -= team.patterns.size
-  @size -= memory.for_place(left)
 
   if team.has_others(client) {
+    @size -= memory.for_place(left)
     if team.held.has(client) { @unsettled.add(left) }
     return team.leave(client)
   }
 
-  @size -= memory.for_group(left, team.patterns.value)
+  due = team.vacate(now)
+  @endings.add(Ending { due, group: Frozen.of(left) })
+  if due <= now { @end_group(left) }
+}
+
+// Of the groups that have no members, the one that's due to end first.
+pub fn Subscriptions.next_ending(self) -> Ending? { @endings.first() }
+
+// Does nothing unless the group exists and has no members.
+pub fn Subscriptions.end_group(edit self, ended: Name) {
+  team = @groups.get(ended) else return
+  due = team.ends_at else return
+  @size -= memory.for_place(ended) + memory.for_group(ended, team.patterns.value)
   @held_size -= team.held.size()
-  @group_interests.remove_all(team.patterns.value, left)
-  @groups.remove(left)
+  @group_interests.remove_all(team.patterns.value, ended)
+  @endings.remove(Ending { due, group: Frozen.of(ended) })
+  @groups.remove(ended)
 }
 
 pub fn Subscriptions.acknowledge(edit self, client: Int, name: Name) fails Refusal {
@@ -498,7 +522,7 @@ spec fn keeps_other_groups(before: Subscriptions, after: Subscriptions, changed:
 }
 
 // Ends all of a client's subscriptions, and nobody else's.
-pub fn Subscriptions.remove(edit self, client: Int) {
+pub fn Subscriptions.remove(edit self, client: Int, now: MonotonicTime) {
   claim every id: Int {
     every pattern: Pattern {
       @is_subscribed(id, pattern) == (id != client and (old self).is_subscribed(id, pattern))
@@ -539,7 +563,7 @@ pub fn Subscriptions.remove(edit self, client: Int) {
       }
     }
 
-    @leave(client, left)
+    @leave(client, left, now)
   }
 
   @subscribers.remove(client)

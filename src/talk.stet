@@ -46,7 +46,7 @@ const writer_ended = tasks.Notify.new()
 unique type Session { id: ClientId } cleanup disconnect(id)
 
 fn disconnect(id: ClientId) {
-  change_bus((edit state, edit tx) => state.disconnect(edit tx, id))
+  change_bus((edit state, edit tx) => state.disconnect(edit tx, id, Clock.monotonic()))
 }
 
 pub fn handle_connection(edit connection: listener.Connection) fails EndReason {
@@ -65,7 +65,7 @@ fn read_commands(edit connection: listener.Connection, id: ClientId) {
     if reason is :closed { wait_for_answers(id) } else { farewell_for(reason) }
   }
 
-  change_bus((edit state, edit tx) => state.dismiss(edit tx, id, farewell))
+  change_bus((edit state, edit tx) => state.dismiss(edit tx, id, farewell, Clock.monotonic()))
 }
 
 // The client has shut its sending side. The writer sends it its answers, but wouldn't notice a
@@ -105,11 +105,13 @@ fn wait_for_turn() {
 
 fn run_line(id: ClientId, line: [u8]) fails NotACommand | Refusal {
   close_overdue_questions()
+  end_overdue_groups()
   has_spare = make_room(memory.spare)  // Any line takes some, if only for its response.
   request = command.parse(line)
   needs = shared_state.read(Shared, state => state.needs(id, request))
   has_room = has_spare and make_room_to_keep(needs.to_keep) and make_room(needs.to_route)
   now = Clock.monotonic()
+  end_overdue_groups(now)  // Making room may have taken a while.
   change_bus((edit state, edit tx) => state.run(edit tx, id, request, now, has_room))
 }
 
@@ -119,6 +121,14 @@ fn close_overdue_questions() {
   if now < due { return }
   for id in shared_state.change(Shared, (state, _) => state.start_sweep()) {
     change_bus((edit state, edit _) => state.sweep(id, now))
+  }
+}
+
+// Without `now`, this only reads the clock if some group has no members.
+fn end_overdue_groups(now: MonotonicTime? = none) {
+  while shared_state.read(Shared, state => state.next_group_end()) is some(due) {
+    if (now else Clock.monotonic()) < due { return }
+    change_bus((edit state, edit _) => state.end_next_group())
   }
 }
 
@@ -144,7 +154,7 @@ fn make_room(bytes: Int) -> Bool {
   while not is_free(bytes) {
     largest = largest_backlog()
     for (id, remedy) in shared_state.read(Shared, state => state.remedies(largest?.1 else 0)) {
-      change_bus((edit state, edit tx) => state.apply(edit tx, id, remedy))
+      change_bus((edit state, edit tx) => state.apply(edit tx, id, remedy, Clock.monotonic()))
       if remedy is :hang_up { _ = tasks.sleep(0s) }  // Its writer has to run, to drop the batch.
       if is_free(bytes) { return true }
     }
