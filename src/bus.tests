@@ -238,6 +238,31 @@ test "a group can be kept and taken over however full the bus is, but only withi
   expect state.talk(next, ["join g q"], has_room: false) == "msg g q -, ok"
 }
 
+test "all that a group with no members holds is one backlog, and the group ends with it" {
+  var state = Bus { quotas: Quotas { group_size: 3 * 69 } }
+  (a, b, shop) = (state.connect(), state.connect(), state.connect())
+  for id in [a, b] {
+    expect state.talk(id, ["work 0 g q", "keep 10 g"]) == "ok, ok"
+  }
+
+  expect state.talk(shop, ["pub q {state.key_held_by(a, "g")}", "pub q - xyz"]) == "sent 1, sent 1"
+  for id in [a, b] { expect state.talk(id, ["leave g"]) == "ok" }
+  expect state.talk(shop, ["pub q key", "status g"]) == "sent 1, group 0 0 3"
+  expect state.largest_backlog() is some((_, size)) and size == 3 * 69
+  expect state.talk(shop, ["pub q -", "status g", "pub q -"]) == "sent 1, group 0 0 0, sent 0"
+  for id in [a, b] { expect state.talk(id, ["ping"]) == "pong" }
+}
+
+test "a group outlives members that were too slow, with the backlogs that weren't dropped" {
+  var state = Bus { quotas: Quotas { group_size: 3 * 69 } }
+  (worker, shop) = (state.connect(), state.connect())
+  expect state.talk(worker, ["work 0 g q", "keep 10 g"]) == "ok, ok"
+  expect state.talk(shop, ["pub q -", "pub q key", "pub q -", "pub q -", "status g"])
+    .ends_with("sent 1, group 0 0 1")
+  expect state.talk(worker, []) == "bye too_slow"
+  expect state.talk(shop, ["join g q"]) == "msg g q key, ok"
+}
+
 // A model of the whole bus, written from the rules in NOTES.md. There are few of each thing, so
 // that random steps often meet.
 

@@ -236,8 +236,14 @@ pub fn Group.withdraw(edit self, serial: Int) {
   @held.withdraw(serial)
 }
 
-// Returns the members that were too slow for it.
+// While it has no members, all that it holds counts as one backlog.
+pub fn Group.largest_backlog_size(self) -> Size {
+  if @is_vacant() { @held.size() } else { @held.largest()?.copies.size else 0 }
+}
+
+// Returns the members that were too slow for it. If it has none, end the whole group instead.
 pub fn Group.drop_largest_backlog(edit self) -> List<Int> {
+  proved require not @is_vacant()
   claim if (old self).nothing_can_go() { @nothing_can_go() }
 
   // Nobody else loses a copy that it could have had.

@@ -484,12 +484,17 @@ pub fn Subscriptions.withdraw(edit self, name: Name, serial: Int) {
   @held_size += team.held.size()
 }
 
-// Returns the members that were too slow for it.
+// Returns the members that were too slow for it. A group that has none ends.
 pub fn Subscriptions.drop_largest_backlog(edit self, name: Name) -> List<Int> {
   claim keeps_patterns(old self, self) and keeps_members(old self, self)
 
   edit team = @groups.get_to_edit(name) else return []
-  @held_size -= team.held.largest()?.copies.size else 0
+  if team.is_vacant() {
+    @end_group(name)
+    return []
+  }
+
+  @held_size -= team.largest_backlog_size()
   team.drop_largest_backlog()
 }
 
@@ -508,7 +513,7 @@ pub fn Subscriptions.largest_backlog(self) -> (Name, Size)? {
   if @held_size == 0 { return none }
   var largest: (Name, Size)? = none
   @groups.each((name, team) => {
-    size = team.held.largest()?.copies.size else 0
+    size = team.largest_backlog_size()
     if size > (largest?.1 else 0) { largest = (copy name, size) }
   })
 

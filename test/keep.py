@@ -1,0 +1,58 @@
+#!/usr/bin/env python3
+# Checks the limit, memory and speed of groups that have no members, on the built server.
+from harness import Client, new_server, publish, run, status
+
+
+# Starts these groups, each given as its name and patterns, and leaves them with no members.
+def keep(groups, ms=60_000):
+    client = Client()
+    for group in groups:
+        name = group.split()[0]
+        client.do(f"join {group}", f"keep {ms} {name}", f"leave {name}")
+    return client
+
+
+def a_kept_group_ends_past_its_limit():
+    with new_server():
+        listener, worker, publisher = Client("sub jobs"), keep(["w jobs"]), Client()
+
+        def send(number, copies):
+            job = f"jobs k{number} " + "j" * 1_000_000
+            assert publish(publisher, [job]) == {f"sent {copies}"}
+            listener.expect("msg - " + job)
+
+        for n in range(33):
+            send(n, copies=2)
+        assert status(publisher) == "group 0 0 33"
+        send(33, copies=2)
+        assert status(publisher) == "group 0 0 0"
+        send(34, copies=1)
+        worker.send("ping")
+        worker.expect("pong")
+
+
+# Half of the kept group's copies have keys, and neither half is as large as the other backlog.
+def a_kept_group_is_ranked_by_all_that_it_holds():
+    for kept, other in [(30, 20), (20, 30)]:
+        for has_group in [True, False]:
+            with new_server():
+                _slow = Client("work 0 o other" if has_group else "sub other", has_small_window=True)
+                _small = [Client(f"work 0 g{n} s{n}") for n in range(2)]
+                publisher = keep(["w jobs", "empty nothing"])
+                loads = [("jobs -", kept // 2), ("jobs k", kept // 2), ("other -", other), ("s0 -", 10), ("s1 -", 10)]
+                for address, count in loads:
+                    assert publish(publisher, [f"{address} " + "j" * 1_000_000] * count, 1) == {"sent 1"}
+
+                assert [status(publisher, f"g{n}") for n in range(2)] == ["group 1 0 10"] * 2
+                assert status(publisher) == ("group 0 0 0" if kept > other else "group 0 0 20")
+                assert publish(publisher, ["jobs -"]) == {"sent 0" if kept > other else "sent 1"}
+                assert publish(publisher, ["other -"]) == {"sent 1" if kept > other else "sent 0"}
+                assert publish(publisher, ["nothing -"]) == {"sent 1"}
+
+
+def main():
+    run(a_kept_group_ends_past_its_limit)
+    run(a_kept_group_is_ranked_by_all_that_it_holds)
+
+
+main()
