@@ -376,7 +376,10 @@ fn is_live(questions: Table<QuestionId, Question>, held: Held, now: MonotonicTim
 // Groups with no members
 
 // Once this time has come, call `end_next_group` before the next command.
-pub fn Bus.next_group_end(self) -> MonotonicTime? { @subscriptions.next_ending()?.due }
+pub fn Bus.next_group_end(self) -> MonotonicTime? {
+  due = (try @subscriptions.next_ending()).due
+  if @is_shutting_down { MonotonicTime.distant_past() } else { due }
+}
 
 // There may only be memory in one change to end one group.
 pub fn Bus.end_next_group(edit self) {

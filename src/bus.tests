@@ -263,6 +263,17 @@ test "a group outlives members that were too slow, with the backlogs that weren'
   expect state.talk(shop, ["join g q"]) == "msg g q key, ok"
 }
 
+test "the commands that are still run during a shutdown find no group that's kept" {
+  var state = Bus {}, tx = Tx.for_test()
+  (worker, busy) = (state.connect(), state.connect())
+  expect state.talk(worker, ["work 0 g q", "keep 10 g", "work 0 h q", "keep 10 h", "leave h"])
+    == "ok, ok, ok, ok, ok"
+  expect state.talk(busy, ["pub q -"]) == "sent 2"
+  state.dismiss(edit tx, worker, :shutting_down, Clock.monotonic())
+  expect state.talk(busy, ["pub q -", "join g q", "keep 10 g", "leave g", "pub q -"])
+    == "sent 0, ok, ok, ok, sent 0"
+}
+
 // A model of the whole bus, written from the rules in NOTES.md. There are few of each thing, so
 // that random steps often meet.
 

@@ -573,6 +573,18 @@ test "a question waits in a kept group until it closes" {
   })
 }
 
+test "a shutdown doesn't wait for a kept group" {
+  with_server(() => {
+    expect send("a", "join w jobs\nkeep 60000 w\nleave w\n") == "ok\nok\nok\n"
+    publish_jobs([1])
+    since = checkpoint()
+    send_sigterm()
+    expect since.exit_codes() == [0]
+    expect checkpoint().at - since.at < 1000
+    expect send_last("a", "") == "bye shutting_down\n"
+  })
+}
+
 test "a kept group loses nothing, while a publisher races workers that come and go" {
   with_server(() => {
     expect send("goes", "work 1 w jobs\nkeep 5000 w\n") == "ok\nok\n"
