@@ -294,6 +294,12 @@ table Pace | limit: Int {
   double   | 2
 }
 
+table Grace | ms: Int {
+  no_time   | 0
+  brief     | 3
+  ample     | 40
+}
+
 type Word = a | b
 type Slot = a | b | star
 
@@ -321,6 +327,7 @@ type Action =
   | work(Team, Pace)
   | work_on(Team, Pace, Wanted)
   | status(Team)
+  | keep(Team, Grace)
   | leave(Team)
   | ack(Team)
   | publish(Topic, MessageKey)
@@ -341,6 +348,9 @@ data Worker {
   burden: Int = 0,
   last_turn: Int = 0,
 }
+
+// A group that has no members.
+data Vacancy { team: Team, wanted: Set<Text>, ends: Int }
 
 // A copy that a group hasn't handed out.
 data Job { team: Team, key: MessageKey, number: Int?, line: Text }
@@ -364,6 +374,8 @@ type Model {
   connections: Map<Who, Connection> = Map.of(Who.all, who => (who, Connection {})),
   listeners: List<(Who, Text)> = [],
   workers: List<Worker> = [],
+  keep_times: Map<Team, Int> = Map(),
+  vacancies: List<Vacancy> = [],
   holders: Map<(Team, MessageKey), Who> = Map(),
   jobs: List<Job> = [],  // earliest first
   turns: Int = 0,
@@ -384,9 +396,34 @@ fn Model.body(self) -> Text { "body-{@now}" }
 fn Model.has_room(self) -> Bool { @now >= @full_until }
 
 fn Model.remove_workers(edit self, leaves: fn(Worker) -> Bool) {
-  for gone in @workers.filter(leaves) { @holders.retain((place, _) => place.0 != gone.team) }
-  @workers.retain(worker => not leaves(worker))
-  @drop_orphans()
+  for gone in @workers.filter(leaves) {
+    @holders.retain((place, _) => place.0 != gone.team)
+    @workers.retain(worker => worker != gone)
+    if not @workers.any(each => each.team == gone.team) {
+      ends = @now + (@keep_times.get(gone.team) else 0)
+      @vacancies.push(Vacancy { team: gone.team, wanted: gone.wanted, ends })
+    }
+  }
+
+  @end_overdue_groups()
+}
+
+fn Model.end_overdue_groups(edit self) {
+  for each in @vacancies.filter(each => each.ends <= @now) { @end_group(each.team) }
+}
+
+fn Model.end_group(edit self, team: Team) {
+  @vacancies.retain(each => each.team != team)
+  @keep_times.swap_remove(team)
+  @jobs.retain(job => job.team != team)
+}
+
+fn Model.is_vacant(self, team: Team) -> Bool { @vacancies.any(each => each.team == team) }
+
+// This is none if there's no such group.
+fn Model.patterns_of(self, team: Team) -> Set<Text>? {
+  @workers.first_where(each => each.team == team)?.wanted
+    else @vacancies.first_where(each => each.team == team)?.wanted
 }
 
 fn Model.remove(edit self, who: Who) {
@@ -415,8 +452,10 @@ fn Model.listeners_to(self, topic: Topic) -> List<Who> {
   )
 }
 
-fn Model.workers_on(self, topic: Topic) -> List<Worker> {
-  @workers.filter(each => each.wanted.any(pattern => model.matches(pattern, topic.text())))
+fn Model.teams_on(self, topic: Topic) -> List<Team> {
+  Team.all.filter(team => {
+    @patterns_of(team) is some(wanted) and wanted.any(each => model.matches(each, topic.text()))
+  })
 }
 
 // Returns how many copies there are, of a message or of the question with this number.
@@ -424,7 +463,7 @@ fn Model.deliver(edit self, number: Int?, topic: Topic, key: MessageKey) -> Int 
   verb: Text = if number is some(asked) { "question {asked}" } else { "msg" }
   tail = "{topic.text()} {key_field(key)} {@body()}"
   listeners = @listeners_to(topic)
-  teams = Team.all.filter(team => @workers_on(topic).any(each => each.team == team))
+  teams = @teams_on(topic)
   for who in listeners { @due.push((who, "{verb} - {tail}")) }
   for team in teams {
     @jobs.push(Job { team, key, number, line: "{verb} {team.name} {tail}" })
@@ -437,7 +476,7 @@ fn Model.deliver(edit self, number: Int?, topic: Topic, key: MessageKey) -> Int 
 // The rules don't say which member holds a key, only that it depends on who the members are. So
 // this asks a new group of those members.
 fn Model.holder_of(self, job: Job) -> Who? {
-  if job.key is :unkeyed { return none }
+  if job.key is :unkeyed or @is_vacant(job.team) { return none }
   ids = @workers.filter(each => each.team == job.team).map(each => @ids[each.who])
   var same = Group.new(Set(), ids[0], none)
   for id in ids { same.join(id, none) }
@@ -479,9 +518,8 @@ fn Model.hand_out(edit self) {
   }
 }
 
-// A job is lost with its group, or with its question.
+// A job is lost with its question.
 fn Model.drop_orphans(edit self) {
-  @jobs.retain(job => @workers.any(each => each.team == job.team))
   @jobs.retain(job => job.number is none or @open.any(each => job.number == each.number))
 }
 
@@ -502,6 +540,7 @@ fn Model.trim(edit self) -> List<Who> {
       slow += @workers_for(first).map(each => each.who)
       dropped = @backlog_with(first)
       @jobs.retain(job => not dropped.has(job))
+      if @is_vacant(team) { @end_group(team) }
     }
   }
 
@@ -521,8 +560,8 @@ fn Model.patterns_in(self, who: Who, action: Action) -> List<Text> {
       [first.text()] + [second, third].filter_map(each => each?.text())
     }
     :join_the_others(team) | :work(team, _) => {
-      other = @workers.first_where(each => each.team == team) else return [">"]
-      other.wanted.keys().reversed()
+      wanted = @patterns_of(team) else return [">"]
+      wanted.keys().reversed()
     }
     else => []
   }
@@ -536,6 +575,7 @@ fn Model.line_for(self, who: Who, action: Action) -> Text? {
     :join(team, _, _, _) | :join_the_others(team) => "join {team.name} {patterns}"
     :work(team, pace) | :work_on(team, pace, _) => "work {pace.limit} {team.name} {patterns}"
     :status(team) => "status {team.name}"
+    :keep(team, grace) => "keep {grace.ms} {team.name}"
     :leave(team) => "leave {team.name}"
     :ack(team) => "ack {team.name}"
     :publish(topic, key) => "pub {topic.text()} {key_field(key)} {@body()}"
@@ -554,16 +594,17 @@ fn as_pattern(text: Str) -> Pattern { Pattern.of(text) else panic("it's a patter
 
 fn as_name(text: Str) -> Name { Name.of(text) else panic("it's a name") }
 
-// What clients share is counted once.
-fn size_of(listeners: [(Who, Text)], workers: [Worker]) -> Int {
+// What clients share is counted once. A group with no members has a place for one.
+fn Model.size_with(self, listeners: [(Who, Text)], workers: [Worker]) -> Int {
   patterns = Set.of(listeners.map(each => as_pattern(each.1))).keys()
   groups = Team.all.filter_map(team => {
-    wanted = (try workers.first_where(each => each.team == team)).wanted
+    wanted = try (workers.first_where(each => each.team == team)?.wanted else @patterns_of(team))
     memory.for_group(try Name.of(team.name), Set.of(wanted.map(each => as_pattern(each))))
   })
 
   listeners.sum(each => memory.for_place(each.1))
     + workers.sum(each => memory.for_place(each.team.name))
+    + @vacancies.sum(each => memory.for_place(each.team.name))
     + patterns.sum(each => memory.for_pattern(each))
     + groups.sum()
 }
@@ -571,12 +612,12 @@ fn size_of(listeners: [(Who, Text)], workers: [Worker]) -> Int {
 fn Model.questions_size(self) -> Int { @open.sum(each => each.size) }
 
 fn Model.can_hold(self, listeners: [(Who, Text)], workers: [Worker]) -> Bool {
-  @has_room() and size_of(listeners, workers) + @questions_size() <= small_subscription_room
+  @has_room() and @size_with(listeners, workers) + @questions_size() <= small_subscription_room
 }
 
 // Carries out a command, and returns the response to it.
 fn Model.respond(edit self, who: Who, action: Action) -> Text {
-  if action is :ask(topic, _, _) and @listeners_to(topic).size + @workers_on(topic).size == 0 {
+  if action is :ask(topic, _, _) and @listeners_to(topic).size + @teams_on(topic).size == 0 {
     return "unheard"
   }
 
@@ -599,8 +640,7 @@ fn Model.respond(edit self, who: Who, action: Action) -> Text {
     :join(team, _, _, _) | :join_the_others(team) | :work(team, _) | :work_on(team, _, _) => {
       limit: Int? = if action is :work(_, pace) | :work_on(_, pace, _) { pace.limit } else { none }
       wanted = Set.of(patterns)
-      members = @workers.filter(each => each.team == team)
-      if members.any(each => each.wanted != wanted) { return "error patterns_differ" }
+      if @patterns_of(team) is some(theirs) and theirs != wanted { return "error patterns_differ" }
       if edit @workers.first_where(each => each.who == who and each.team == team) is some(worker) {
         worker.limit = limit else worker.limit
         return "ok"
@@ -608,9 +648,17 @@ fn Model.respond(edit self, who: Who, action: Action) -> Text {
 
       if @is_over_quota(who, wanted.size) { return "error over_quota" }
       workers = @workers + [Worker { who, team, wanted, limit }]
-      if not @can_hold(@listeners, workers) { return "error out_of_memory" }
+      if not (@is_vacant(team) or @can_hold(@listeners, workers)) { return "error out_of_memory" }
       @workers = workers
+      @vacancies.retain(each => each.team != team)
       @holders.retain((place, _) => place.0 != team)
+    }
+    :keep(team, grace) => {
+      if not @workers.any(each => each.who == who and each.team == team) {
+        return "error not_a_member"
+      }
+
+      @keep_times[team] = grace.ms
     }
     :leave(team) => {
       if not @workers.any(each => each.who == who and each.team == team) {
@@ -762,6 +810,8 @@ test "the bus agrees with the model, and is empty once everyone has gone" (
   for (who, action) in runs.flat_map(steps => steps) {
     plain.now += 1
     now = start + Duration.from_ms(plain.now)
+    state.end_overdue_groups(now)
+    plain.end_overdue_groups()
     if plain.line_for(who, action) is some(line) {
       state.run_line(plain.ids[who], line, now, plain.has_room())
       plain.command(who, action)
@@ -807,13 +857,14 @@ test "the bus agrees with the model, and is empty once everyone has gone" (
       }
     }
 
-    expect state.subscriptions.size == size_of(plain.listeners, plain.workers)
+    expect state.subscriptions.size == plain.size_with(plain.listeners, plain.workers)
     expect state.subscriptions.held_size == total_weight(plain.jobs)
     expect state.questions_size == plain.questions_size()
   }
 
   end = start + Duration.from_ms(plain.now)
   for _, id in plain.ids { state.disconnect(edit tx, id, end) }
+  state.end_overdue_groups(end + Duration.from_ms(Grace.ample.ms))
   expect state.clients.is_empty() and state.subscriptions.is_empty()
   expect state.questions.is_empty() and state.laggards.is_empty()
 }
