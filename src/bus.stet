@@ -405,6 +405,12 @@ pub fn Bus.fall_behind(edit self, id: ClientId) {
 
 pub fn Bus.largest_backlog(self) -> (Name, Size)? { @subscriptions.largest_backlog() }
 
+// Groups with no members that are next in line to give up their memory, in order.
+pub fn Bus.largest_vacant_groups(self) -> List<Name> {
+  laggards = @laggards.keys().map(id => @clients.at(id).outbox.size + @clients.at(id).batch_size)
+  @subscriptions.largest_vacant_groups(laggards.max() else 0)
+}
+
 // The ways to free at least this much of laggards' output, starting with the one that has the most.
 pub fn Bus.remedies(self, at_least: Size = 0) -> List<(ClientId, Remedy)> {
   var ranked = List<(Int, ClientId, Remedy)>()

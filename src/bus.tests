@@ -263,6 +263,38 @@ test "a group outlives members that were too slow, with the backlogs that weren'
   expect state.talk(shop, ["join g q"]) == "msg g q key, ok"
 }
 
+test "groups with no members give way largest first, but only ahead of smaller backlogs" {
+  var state = Bus {}
+  (worker, reader, shop) = (state.connect(), state.connect(), state.connect())
+  for (name, size) in [("a", 200), ("b", 500), ("c", 0), ("d", 400), ("e", 300)] {
+    _ = state.talk(worker, ["join {name} {name}", "keep 10 {name}", "leave {name}"])
+    if size > 0 {
+      expect state.talk(shop, ["pub {name} - {"x".repeat(size)}"]) == "sent 1"
+    }
+  }
+
+  expect state.largest_vacant_groups().join(" ") == "b d e a"
+  expect state.talk(worker, ["work 0 e e"]) == "ok"
+  expect state.largest_vacant_groups().join(" ") == "b d"
+  expect state.talk(reader, ["sub r"]) == "ok"
+  expect state.talk(shop, ["pub r - {"x".repeat(450)}"]) == "sent 1"
+  state.fall_behind(reader)
+  expect state.largest_vacant_groups().join(" ") == "b"
+}
+
+test "of very many groups with no members, it's the largest that are listed" {
+  var state = Bus {}
+  worker = state.connect()
+  for n in 0..5000 {
+    _ = state.talk(worker, ["join g{n + 1000} {n}", "keep 10 g{n + 1000}", "leave g{n + 1000}"])
+    _ = state.talk(worker, ["pub {n} - {"x".repeat(if n % 5 == 0 { 0 } else { 10 })}"])
+  }
+
+  listed = state.largest_vacant_groups()
+  expect listed.size == 4096
+  expect listed[..4000].all(name => not name.ends_with("0") and not name.ends_with("5"))
+}
+
 test "the commands that are still run during a shutdown find no group that's kept" {
   var state = Bus {}, tx = Tx.for_test()
   (worker, busy) = (state.connect(), state.connect())

@@ -14,6 +14,9 @@ import ./message { Message }
 import ./subject { Name, Pattern, Subject, matches }
 import ./timetable { Ending, Timetable }
 
+// The most groups that `largest_vacant_groups` lists, so that it needs little memory.
+const max_ranked = 4096
+
 // One client's own lists.
 type Subscriber {
   patterns: KeySet<Pattern> = KeySet(),  // what it subscribes to alone
@@ -519,6 +522,26 @@ pub fn Subscriptions.largest_backlog(self) -> (Name, Size)? {
 
   largest
 }
+
+// Groups with no members whose backlogs are over `size`, and as large as any that isn't listed. The
+// largest is first.
+pub fn Subscriptions.largest_vacant_groups(self, size: Size) -> List<Name> {
+  if @endings.first() is none { return [] }
+  var least = size + 1, found = Heap<(Size, Name)>()
+  @groups.each((name, team) => {
+    own = team.largest_backlog_size()
+    if not team.is_vacant() {
+      least = max(least, own)
+    } else if own >= least and (found.size < max_ranked or own > (found.peek()?.0 else 0)) {
+      found.push((own, copy name), is_smaller)
+      if found.size > max_ranked { _ = found.pop(is_smaller) }
+    }
+  })
+
+  found.unordered().filter(each => each.0 >= least).sorted_by(each => -each.0).map(each => each.1)
+}
+
+fn is_smaller(a: (Size, Name), b: (Size, Name)) -> Bool { a.0 < b.0 }
 
 spec fn keeps_other_groups(before: Subscriptions, after: Subscriptions, changed: Name) -> Bool {
   every name: Name {

@@ -112,6 +112,8 @@ fn run_line(id: ClientId, line: [u8]) fails NotACommand | Refusal {
   has_room = has_spare and make_room_to_keep(needs.to_keep) and make_room(needs.to_route)
   now = Clock.monotonic()
   end_overdue_groups(now)  // Making room may have taken a while.
+
+  // allow(slow-guard): it only goes down one side of a balanced tree, which is usually empty.
   change_bus((edit state, edit tx) => state.run(edit tx, id, request, now, has_room))
 }
 
@@ -152,6 +154,14 @@ fn change_bus<R: Owned, E>(change: fn(edit Bus, edit Tx) -> R fails E) -> R fail
 // false if that isn't enough.
 fn make_room(bytes: Int) -> Bool {
   while not is_free(bytes) {
+    // It may take thousands of these. Ending one changes no other backlog, so they're ranked once.
+    vacant = shared_state.read(Shared, state => state.largest_vacant_groups())
+    for name in vacant {
+      change_bus((edit state, edit _) => state.drop_largest_backlog(name))
+      if is_free(bytes) { return true }
+    }
+
+    if not vacant.is_empty() { continue }
     largest = largest_backlog()
     for (id, remedy) in shared_state.read(Shared, state => state.remedies(largest?.1 else 0)) {
       change_bus((edit state, edit tx) => state.apply(edit tx, id, remedy, Clock.monotonic()))

@@ -1,15 +1,17 @@
 #!/usr/bin/env python3
 # Checks the limit, memory and speed of groups that have no members, on the built server.
+import time
+
 from harness import Client, new_server, publish, run, status
 
 
 # Starts these groups, each given as its name and patterns, and leaves them with no members.
 def keep(groups, ms=60_000):
-    client = Client()
+    commands = []
     for group in groups:
         name = group.split()[0]
-        client.do(f"join {group}", f"keep {ms} {name}", f"leave {name}")
-    return client
+        commands += [f"join {group}", f"keep {ms} {name}", f"leave {name}"]
+    return Client(*commands)
 
 
 def a_kept_group_ends_past_its_limit():
@@ -50,9 +52,27 @@ def a_kept_group_is_ranked_by_all_that_it_holds():
                 assert publish(publisher, ["nothing -"]) == {"sent 1"}
 
 
+# The kept groups share their messages, so each has a large backlog but frees very little.
+def many_kept_groups_give_way_quickly():
+    with new_server("512M"):
+        start = time.monotonic()
+        publisher = keep([f"g{n} j" for n in range(50_000)] + [f"idle{n} i" for n in range(50_000)])
+        time_to_start = time.monotonic() - start
+        _workers = Client(*(f"work 0 w{n} s{n}" for n in range(60)))
+        assert publish(publisher, ["j - " + "j" * 1_000_000] * 8, 1) == {"sent 50000"}
+
+        # The workers' backlogs stay smaller, so they're only dropped once all of those have gone.
+        start, jobs = time.monotonic(), (f"s{n % 60} - " + "s" * 1_000_000 for n in range(7 * 60))
+        assert any(publish(publisher, [job]) == {"sent 0"} for job in jobs)
+        ratio = (time.monotonic() - start) / time_to_start
+        assert publish(publisher, ["j -"]) == {"sent 0"}
+        assert ratio < 5, f"ending them took {ratio:.0f} times as long as starting them"
+
+
 def main():
     run(a_kept_group_ends_past_its_limit)
     run(a_kept_group_is_ranked_by_all_that_it_holds)
+    run(many_kept_groups_give_way_quickly)
 
 
 main()
