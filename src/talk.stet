@@ -126,6 +126,14 @@ fn close_overdue_questions() {
   }
 }
 
+// Commands end the groups that are overdue. This frees their memory even if no command comes.
+pub fn tidy_up() {
+  while tasks.sleep(1s) is :woke {
+    tasks.isolated(() => end_overdue_groups()) catch why { Log.line("couldn't end a group: {why}") }
+    free_what_was_removed()
+  }
+}
+
 // Without `now`, this only reads the clock if some group has no members.
 fn end_overdue_groups(now: MonotonicTime? = none) {
   while shared_state.read(Shared, state => state.next_group_end()) is some(due) {
@@ -184,8 +192,13 @@ fn largest_backlog() -> (Name, Size)? {
 
 fn is_free(bytes: Int) -> Bool {
   if config.has_memory_for_growth(bytes) { return true }
-  shared_state.change(Shared, (_, _) => {})  // What one change removes is freed by the next.
+  free_what_was_removed()
   config.has_memory_for_growth(bytes)
+}
+
+// What one change removes is freed by the next.
+fn free_what_was_removed() {
+  shared_state.change(Shared, (_, _) => {})
 }
 
 // Returns false if keeping this many bytes would take from the room for messages.

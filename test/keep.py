@@ -1,5 +1,6 @@
 #!/usr/bin/env python3
 # Checks the limit, memory and speed of groups that have no members, on the built server.
+import os
 import time
 
 from harness import Client, new_server, publish, run, status
@@ -69,10 +70,28 @@ def many_kept_groups_give_way_quickly():
         assert ratio < 5, f"ending them took {ratio:.0f} times as long as starting them"
 
 
+def resident_mb(server):
+    with open(f"/proc/{server.pid}/statm") as numbers:
+        return int(numbers.read().split()[1]) * os.sysconf("SC_PAGE_SIZE") >> 20
+
+
+def an_idle_bus_frees_what_a_group_held():
+    with new_server() as server:
+        worker = Client("work 0 w jobs", "keep 500 w")
+        assert publish(worker, ["jobs - " + "j" * 1000] * 30_000) == {"sent 1"}
+        assert resident_mb(server) > 30
+        worker.do("leave w")
+        deadline = time.monotonic() + 20
+        while resident_mb(server) > 15:
+            assert time.monotonic() < deadline, "the memory wasn't freed"
+            time.sleep(0.1)
+
+
 def main():
     run(a_kept_group_ends_past_its_limit)
     run(a_kept_group_is_ranked_by_all_that_it_holds)
     run(many_kept_groups_give_way_quickly)
+    run(an_idle_bus_frees_what_a_group_held)
 
 
 main()
