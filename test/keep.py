@@ -87,11 +87,21 @@ def an_idle_bus_frees_what_a_group_held():
             time.sleep(0.1)
 
 
+def workers_that_come_and_go_use_up_no_memory():
+    with new_server() as server:
+        name = "w" * 255
+        worker = keep([f"{name} jobs"])
+        for _ in range(100):
+            worker.do(*[f"join {name} jobs", f"leave {name}"] * 1000)
+        assert resident_mb(server) < 15
+
+
 def main():
     run(a_kept_group_ends_past_its_limit)
     run(a_kept_group_is_ranked_by_all_that_it_holds)
     run(many_kept_groups_give_way_quickly)
     run(an_idle_bus_frees_what_a_group_held)
+    run(workers_that_come_and_go_use_up_no_memory)
 
 
 main()

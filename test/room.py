@@ -1,6 +1,7 @@
 #!/usr/bin/env python3
 # Checks that subscriptions and open questions leave room for messages in the built server's memory.
 import itertools
+import time
 
 from harness import MAX_BODY, Client, new_server, run, starry
 
@@ -267,6 +268,35 @@ def make_costliest_groups(client_count):
     ]
 
 
+# Each of the clients that `fill` returned asks for its groups to be kept, and goes.
+def abandon(clients, name_for, ms):
+    for at, client in enumerate(clients):
+        commands = [f"keep {ms} {name_for(at * 10_000 + n)}" for n in range(10_000)]
+        assert set(responses_to(client, commands)) <= {"ok", "error not_a_member"}
+    for client in clients:
+        client.send("goodbye")
+        client.expect("bye bad_command")
+
+
+def groups_with_no_members_leave_room_and_can_be_taken_over():
+    for command_for in [short_group, costliest_group]:
+        with new_server():
+            hearer, publisher = Client("sub q"), Client()
+            slow = Client("join w jobs", has_small_window=True)
+            assert responses_to(publisher, ["ask 600000 q -"], [hearer]) == ["asked 1 1"]
+            abandon(fill(command_for), lambda n: command_for(n).split()[1], 60_000)
+            _others = fill(long_pattern) + fill(lambda _: "ask 600000 q - hi", [hearer])
+            _heirs = [Client(*(command_for(at * 10_000 + n) for n in range(10_000))) for at in range(2)]
+            expect_room_for_messages(publisher, hearer, slow)
+
+
+def groups_that_have_ended_give_their_room_back():
+    with new_server():
+        abandon(fill(costliest_group), longest, 1000)
+        time.sleep(1)
+        Client(*(long_pattern(n) for n in range(10_000)))
+
+
 def more_memory_holds_more():
     expect_room_after(lambda: make_costliest_groups(5) + fill(short_group), memory="256M")
 
@@ -284,6 +314,8 @@ def main():
     run(filling_the_bus_beside_a_backlog_cuts_nobody_off)
     run(commands_that_keep_nothing_cut_nobody_off)
     run(slow_clients_are_cut_off_before_a_subscription_is_refused)
+    run(groups_with_no_members_leave_room_and_can_be_taken_over)
+    run(groups_that_have_ended_give_their_room_back)
     run(more_memory_holds_more)
 
 
