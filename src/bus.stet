@@ -377,12 +377,25 @@ fn is_live(questions: Table<QuestionId, Question>, held: Held, now: MonotonicTim
 
 // Once this time has come, call `end_next_group` before the next command.
 pub fn Bus.next_group_end(self) -> MonotonicTime? {
+  claim every name: Name {
+    if subscriptions.end_of(@subscriptions.groups, name) is some(end) {
+      result is some(due) and due <= end
+    }
+  }
+
   due = (try @subscriptions.next_ending()).due
   if @is_shutting_down { MonotonicTime.distant_past() } else { due }
 }
 
 // There may only be memory in one change to end one group.
 pub fn Bus.end_next_group(edit self) {
+  // Until a shutdown, no group is touched but one with no members that's due at `next_group_end`.
+  claim @is_shutting_down or every name: Name {
+    identical(@subscriptions.groups.get(name), (old @subscriptions).groups.get(name))
+      or (subscriptions.end_of((old @subscriptions).groups, name) is some(end)
+        and end == (old self).next_group_end())
+  }
+
   if @subscriptions.next_ending() is some(next) { @subscriptions.end_group(next.group.value) }
 }
 
@@ -455,6 +468,7 @@ pub fn Bus.run(
   now: MonotonicTime,
   has_room: Bool,
 ) fails Refusal {
+  // No command finds a group that has outlasted its time.
   require if @next_group_end() is some(due) { now < due }
   claim if not is_present(old @clients, id) { succeeds and identical(self, old self) }
   claim if is_present(old @clients, id) and command is :ask(_, sent) {
@@ -567,6 +581,12 @@ fn Bus.carry_out(
   }
 
   claim if command is :leave(name) { succeeds == (old @subscriptions).is_member(id, name) }
+  claim if command is :keep(_, name) { succeeds == (old @subscriptions).is_member(id, name) }
+  claim if command is :join(name, _, _)
+      and subscriptions.end_of((old @subscriptions).groups, name) is not none {
+    never fails :out_of_memory
+  }
+
   claim if command is :status(_) { succeeds }
   claim subscriptions.keeps_other_clients(old @subscriptions, @subscriptions, id)
   claim if fails or command is not (:publish(_) | :ask(_, _) | :reply(_, _)) {

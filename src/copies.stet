@@ -97,6 +97,7 @@ pub spec fn group_copies(recipients: [Recipient], name: Name) -> Int {
 spec fn is_same_group(before: Group?, after: Group?) -> Bool {
   match (before, after) {
     (some(was), some(now)) => identical(now.patterns, was.patterns)
+      and now.ends_at == was.ends_at
       and (if was.nothing_can_go() { now.nothing_can_go() })
       and every id: Int { now.has(id) == was.has(id) }
     (none, none) => true

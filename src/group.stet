@@ -69,6 +69,7 @@ pub fn Group.has_room(self, id: Int) -> Bool {
 pub fn Group.new(take patterns: Set<Pattern>, founder: Int, limit: Limit?) -> Group {
   claim identical(result.patterns.value, old patterns)
   claim result.limit_of(founder) == limit and result.nothing_can_go()
+  claim result.keep_time == 0s and result.ends_at is none
   claim every id: Int {
     result.burden_of(id) == if id == founder { 0 } else { none }
   }
@@ -79,7 +80,7 @@ pub fn Group.new(take patterns: Set<Pattern>, founder: Int, limit: Limit?) -> Gr
 }
 
 pub fn Group.visit_tables(edit self, edit visitor: Visitor) {
-  claim identical(@patterns, old @patterns)
+  claim identical(@patterns, old @patterns) and @ends_at == old @ends_at
   claim if (old self).nothing_can_go() { @nothing_can_go() }
   claim every id: Int { @burden_of(id) == (old self).burden_of(id) }
 
@@ -91,6 +92,7 @@ pub fn Group.join(edit self, id: Int, limit: Limit?) {
   claim @burden_of(id) == ((old self).burden_of(id) else 0)
   claim @limit_of(id) == (limit else (old self).limit_of(id))
   claim keeps_other_members(old self, self, id)
+  claim @ends_at is none and @keep_time == old @keep_time
 
   if not @has(id) {
     is_alone = @is_vacant()
@@ -122,6 +124,10 @@ pub fn Group.keep_for(edit self, time: Duration) { @keep_time = time }
 // Takes off the last member, and returns when the group is to end if nobody comes. Its waiting
 // copies stay where they are until somebody does.
 pub fn Group.vacate(edit self, now: MonotonicTime) -> MonotonicTime {
+  claim result == now + @keep_time and @ends_at == result
+  claim identical(@held, old @held) and @nothing_can_go()
+  claim every id: Int { not @has(id) }
+
   due = now + @keep_time
   @members = Table()
   @ends_at = due

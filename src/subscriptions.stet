@@ -52,6 +52,10 @@ pub type Subscriptions {
   }
   // No group is overlooked while it has a copy that could go.
   claim every name: Name { nothing_can_go_in(@groups, name) or @unsettled.has(name) }
+  // Each group that has no members is listed to end at its own time, and nothing else is.
+  claim every each: Ending {
+    @endings.has(each) == (end_of(@groups, each.group.value) == each.due)
+  }
   // A group's patterns last as long as it does.
   claim every method { keeps_group_patterns(old @groups, @groups) }
 
@@ -73,6 +77,11 @@ spec fn has_pattern(groups: Table<Name, Group>, name: Name, pattern: Pattern) ->
 
 pub spec fn nothing_can_go_in(groups: Table<Name, Group>, name: Name) -> Bool {
   if groups.get(name) is some(team) { team.nothing_can_go() } else { true }
+}
+
+// This is none unless the group exists and has no members.
+pub spec fn end_of(groups: Table<Name, Group>, name: Name) -> MonotonicTime? {
+  (try groups.get(name)).ends_at
 }
 
 spec fn burden_in(groups: Table<Name, Group>, name: Name, id: Int) -> Int? {
@@ -120,6 +129,7 @@ fn visit_subscribers(edit subscribers: Table<Int, Subscriber>, edit visitor: Vis
 fn visit_groups(edit groups: Table<Name, Group>, edit visitor: Visitor) {
   claim every name: Name { groups.has(name) == (old groups).has(name) }
   claim keeps_group_patterns(old groups, groups)
+  claim every name: Name { end_of(groups, name) == end_of(old groups, name) }
   claim every name: Name {
     if nothing_can_go_in(old groups, name) { nothing_can_go_in(groups, name) }
   }
@@ -342,6 +352,7 @@ pub fn Subscriptions.join(
   claim if fails :out_of_memory { (old self).cost_to_join(joined, patterns) > room }
   claim succeeds or fails :patterns_differ or fails :over_quota or fails :out_of_memory
   claim if (old self).is_member(client, joined) { succeeds or fails :patterns_differ }
+  claim if end_of(old @groups, joined) is not none { never fails :out_of_memory }
   claim @size <= old @size + room
   claim every id: Int {
     every name: Name {
@@ -384,6 +395,12 @@ pub fn Subscriptions.join(
 }
 
 pub fn Subscriptions.keep(edit self, client: Int, name: Name, time: Duration) fails Refusal {
+  claim succeeds == (old self).is_member(client, name)
+  claim if succeeds { @groups.get(name) is some(team) and team.keep_time == time }
+  claim if fails { identical(self, old self) }
+  claim keeps_patterns(old self, self) and keeps_members(old self, self)
+  claim keeps_other_groups(old self, self, name)
+
   if not @is_member(client, name) { fail :not_a_member }
   @groups.at_to_edit(name).keep_for(time)
 }
@@ -400,6 +417,15 @@ pub fn Subscriptions.leave(edit self, client: Int, left: Name, now: MonotonicTim
   claim keeps_other_burdens(old self, self, client)
   claim if @groups.has(left) { (old @groups).has(left) }
   claim @size <= old @size
+
+  // The last member leaves the group with all that it holds, for just the time that was set.
+  claim if (old @groups).get(left) is some(was) and was.has(client) and not was.has_others(client) {
+    due = now + was.keep_time
+    match @groups.get(left) {
+      some(kept) => now < due and kept.ends_at == due and identical(kept.held, was.held)
+      none => due <= now
+    }
+  }
 
   if not @is_member(client, left) { return }
   edit own = @subscribers.at_to_edit(client)
@@ -419,10 +445,30 @@ pub fn Subscriptions.leave(edit self, client: Int, left: Name, now: MonotonicTim
 }
 
 // Of the groups that have no members, the one that's due to end first.
-pub fn Subscriptions.next_ending(self) -> Ending? { @endings.first() }
+pub fn Subscriptions.next_ending(self) -> Ending? {
+  claim if result is some(next) { end_of(@groups, next.group.value) == next.due }
+  claim every name: Name {
+    if end_of(@groups, name) is some(due) { result is some(next) and next.due <= due }
+  }
+
+  prove every name: Name {
+    if end_of(@groups, name) is some(due) { @endings.has(Ending { due, group: Frozen.of(name) }) }
+  }
+
+  @endings.first()
+}
 
 // Does nothing unless the group exists and has no members.
 pub fn Subscriptions.end_group(edit self, ended: Name) {
+  claim if end_of(old @groups, ended) is none {
+    identical(self, old self)
+  } else {
+    not @groups.has(ended)
+  }
+
+  claim keeps_patterns(old self, self) and keeps_members(old self, self)
+  claim keeps_other_groups(old self, self, ended) and @size <= old @size
+
   team = @groups.get(ended) else return
   due = team.ends_at else return
   @size -= memory.for_place(ended) + memory.for_group(ended, team.patterns.value)

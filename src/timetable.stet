@@ -7,19 +7,55 @@ import ./subject { Name }
 pub data Ending { due: MonotonicTime, group: Frozen<Name> }
 
 type Node { left: Tree, ending: Ending, right: Tree, height: Size }
+  claim is_in_order(@left, @ending, @right)
 
 type Tree = Frozen<Node>?
 
 pub type Timetable { root: Tree = none }
 
-pub fn Timetable.new() -> Timetable { Timetable {} }
+spec fn lists(tree: Tree, ending: Ending) -> Bool {
+  top = tree else return false
+  top.ending == ending or lists(top.left, ending) or lists(top.right, ending)
+}
 
-pub fn Timetable.first(self) -> Ending? { first_of(try @root) }
+spec fn is_in_order(left: Tree, middle: Ending, right: Tree) -> Bool {
+  every each: Ending {
+    (if lists(left, each) { is_before(each, middle) })
+      and if lists(right, each) { is_before(middle, each) }
+  }
+}
 
-pub fn Timetable.add(edit self, added: Ending) { @root = including(@root, added) }
+pub spec fn Timetable.has(self, ending: Ending) -> Bool {
+  opaque
+  lists(@root, ending)
+}
 
-// Does nothing if there's no such entry.
-pub fn Timetable.remove(edit self, removed: Ending) { @root = without(@root, removed) }
+pub fn Timetable.new() -> Timetable {
+  claim every each: Ending { not result.has(each) }
+
+  Timetable {}
+}
+
+pub fn Timetable.first(self) -> Ending? {
+  claim if result is some(first) { @has(first) }
+  claim every each: Ending {
+    if @has(each) { result is some(first) and first.due <= each.due }
+  }
+
+  first_of(try @root)
+}
+
+pub fn Timetable.add(edit self, added: Ending) {
+  claim every each: Ending { @has(each) == (each == added or (old self).has(each)) }
+
+  @root = including(@root, added)
+}
+
+pub fn Timetable.remove(edit self, removed: Ending) {
+  claim every each: Ending { @has(each) == (each != removed and (old self).has(each)) }
+
+  @root = without(@root, removed)
+}
 
 fn is_before(a: Ending, b: Ending) -> Bool {
   a.due < b.due or (a.due == b.due and a.group.value < b.group.value)
@@ -28,11 +64,18 @@ fn is_before(a: Ending, b: Ending) -> Bool {
 fn height_of(tree: Tree) -> Size { tree?.height else 0 }
 
 fn node(left: Tree, ending: Ending, right: Tree) -> Frozen<Node> {
+  proved require is_in_order(left, ending, right)
+
   Frozen.of(Node { left, ending, right, height: max(height_of(left), height_of(right)) + 1 })
 }
 
 // Like `node`, for sides whose heights may differ by two.
 fn balanced(left: Tree, ending: Ending, right: Tree) -> Frozen<Node> {
+  proved require is_in_order(left, ending, right)
+  claim every each: Ending {
+    lists(result, each) == (each == ending or lists(left, each) or lists(right, each))
+  }
+
   if left is some(tall) and tall.height > height_of(right) + 1 {
     if tall.right is some(inner) and inner.height > height_of(tall.left) {
       lower = node(tall.left, tall.ending, inner.left)
@@ -54,10 +97,20 @@ fn balanced(left: Tree, ending: Ending, right: Tree) -> Frozen<Node> {
   node(left, ending, right)
 }
 
-fn first_of(top: Frozen<Node>) -> Ending { first_of(top.left else return top.ending) }
+fn first_of(top: Frozen<Node>) -> Ending {
+  claim lists(top, result)
+  claim every each: Ending {
+    if lists(top, each) { each == result or is_before(result, each) }
+  }
+
+  first_of(top.left else return top.ending)
+}
 
 fn including(tree: Tree, added: Ending) -> Frozen<Node> {
+  claim every each: Ending { lists(result, each) == (each == added or lists(tree, each)) }
+
   top = tree else return node(none, added, none)
+  if top.ending == added { return top }
   if is_before(added, top.ending) {
     balanced(including(top.left, added), top.ending, top.right)
   } else {
@@ -66,18 +119,20 @@ fn including(tree: Tree, added: Ending) -> Frozen<Node> {
 }
 
 fn without(tree: Tree, removed: Ending) -> Tree {
+  claim every each: Ending {
+    lists(result, each) == (each != removed and lists(tree, each))
+  }
+
   top = try tree
   if top.ending == removed {
     right = top.right else return top.left
-    balanced(top.left, first_of(right), without_first(right))
+    next = first_of(right)
+
+    // allow(may-not-terminate): it goes down the tree, which is balanced.
+    balanced(top.left, next, without(right, next))
   } else if is_before(removed, top.ending) {
     balanced(without(top.left, removed), top.ending, top.right)
   } else {
     balanced(top.left, top.ending, without(top.right, removed))
   }
-}
-
-fn without_first(top: Frozen<Node>) -> Tree {
-  left = top.left else return top.right
-  balanced(without_first(left), top.ending, top.right)
 }
