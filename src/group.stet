@@ -5,7 +5,7 @@ import xxh
 import ./backlog { Held }
 import ./event { GroupStatus, QuestionId }
 import ./holding { Holding, Owner }
-import ./key_set { keys_of }
+import ./key_set { has_other_keys, keys_of }
 import ./message { Message }
 import ./subject { Name, Pattern }
 
@@ -107,7 +107,7 @@ pub fn Group.join(edit self, id: Int, limit: Limit?) {
 pub fn Group.has_others(self, id: Int) -> Bool {
   claim result == any other: Int { other != id and @has(other) }
 
-  @members.any((other, _) => other != id)
+  has_other_keys(@members, id)
 }
 
 // Its waiting copies stay where they are until `hand_out`. For the last member, call `vacate`.

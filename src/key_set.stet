@@ -68,6 +68,12 @@ pub fn has_no_rows<K: Key + Copy + Owned, V: Copy + Owned>(rows: Table<K, V>) ->
   rows.is_empty() and not rows.any((_, _) => true)
 }
 
+pub fn has_other_keys<V: Copy + Owned>(rows: Table<Int, V>, key: Int) -> Bool {
+  claim result == any other: Int { other != key and rows.has(other) }
+
+  rows.any((other, _) => other != key)
+}
+
 // In no particular order.
 pub fn keys_of<K: Key + Copy + Owned, V: Copy + Owned>(rows: Table<K, V>) -> List<K> {
   claim every key: K { result.has(key) == rows.has(key) }
