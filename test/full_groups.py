@@ -38,16 +38,6 @@ def expect_workers_to_manage_on_a_full_bus(memory, group, count):
         third.expect(*(f"msg {group} {job}" for job in jobs), "ok")
         third.do(f"ack {group}")
 
-    # The group is kept, and its next member takes over every copy.
-    with new_server(memory):
-        workers, publisher = [Client(f"work 0 {group} j") for _ in range(3)], Client(*ballast)
-        assert fill(publisher, too_many - 80) is None
-        for worker in workers:
-            worker.do(f"keep 60000 {group}", f"leave {group}")
-        assert status(publisher, group) == f"group 0 0 {count}"
-        workers[0].send(f"join {group} j")
-        workers[0].expect(*(f"msg {group} {job}" for job in jobs), "ok")
-
 
 def workers_can_leave_and_take_everything_however_full_the_bus_is():
     expect_workers_to_manage_on_a_full_bus("128M", "w", 300_000)

@@ -70,6 +70,38 @@ def many_kept_groups_give_way_quickly():
         assert ratio < 5, f"ending them took {ratio:.0f} times as long as starting them"
 
 
+# The copies, each with its own key, nearly fill the group or the memory. Ballast takes the rest.
+def expect_takeover_on_a_full_bus(memory, group, count):
+    # Returns how much ballast it took for the group to end, if it did.
+    def fill(ballast_count):
+        workers = [Client(f"work 0 {group} j", f"keep 60000 {group}") for _ in range(3)]
+        assert publish(publisher, jobs) == {"sent 1"}
+        for worker in workers:
+            worker.do(f"leave {group}")
+        for n in range(ballast_count):
+            publish(publisher, [f"b{n % 8} - " + "b" * 100_000])
+            if status(publisher, group) != f"group 0 0 {count}":
+                return n
+
+    jobs = [f"j {n:x}" for n in range(count)]
+    ballast = [f"work 0 b{n} b{n}" for n in range(8)]
+    with new_server(memory):
+        publisher = Client(*ballast)
+        too_many = fill(5000)
+
+    with new_server(memory):
+        publisher, heir = Client(*ballast), Client()
+        assert fill(too_many - 10) is None
+        heir.send(f"join {group} j")
+        heir.expect(*(f"msg {group} {job}" for job in jobs), "ok")
+
+
+def the_next_worker_gets_everything_however_full_the_bus_is():
+    expect_takeover_on_a_full_bus("128M", "w", 300_000)
+    expect_takeover_on_a_full_bus("128M", "w" * 255, 103_000)
+    expect_takeover_on_a_full_bus("192M", "w", 470_000)
+
+
 def resident_mb(server):
     with open(f"/proc/{server.pid}/statm") as numbers:
         return int(numbers.read().split()[1]) * os.sysconf("SC_PAGE_SIZE") >> 20
@@ -100,6 +132,7 @@ def main():
     run(a_kept_group_ends_past_its_limit)
     run(a_kept_group_is_ranked_by_all_that_it_holds)
     run(many_kept_groups_give_way_quickly)
+    run(the_next_worker_gets_everything_however_full_the_bus_is)
     run(an_idle_bus_frees_what_a_group_held)
     run(workers_that_come_and_go_use_up_no_memory)
 
