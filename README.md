@@ -44,6 +44,7 @@ A line is UTF-8, ends with LF or CR LF, and has single spaces between its fields
 | `unsub PATTERN` | `ok` | Ends that subscription. |
 | `join GROUP PATTERN...` | `ok` | Joins a group. All its members have to give the same patterns. |
 | `work LIMIT GROUP PATTERN...` | `ok` | Joins a group, with a limit on your unacknowledged copies. From a member, it changes just the limit. |
+| `keep MS GROUP` | `ok` | From a member, sets how long the group outlives its last member. |
 | `leave GROUP` | `ok` | Leaves a group. |
 | `ack GROUP` | `ok` | Says that you've finished one `msg` or `question` from that group. |
 | `status GROUP` | `group MEMBERS UNACKNOWLEDGED WAITING` | Counts any group's members, their unacknowledged copies and the copies that it holds. All are 0 if there's no such group. |
@@ -71,10 +72,10 @@ A command that's refused changes nothing, and its response is `error REASON`:
 | Reason | Cause |
 |-|-|
 | `bad_subject`, `bad_pattern`, `bad_group`, `bad_key`, `bad_body`, `bad_number` | That field isn't valid, or is over its limit. |
-| `not_subscribed`, `not_a_member`, `nothing_to_ack` | There's nothing to end or to acknowledge. |
+| `not_subscribed`, `not_a_member`, `nothing_to_ack` | There's nothing to end, to keep or to acknowledge. |
 | `patterns_differ` | The group exists, and has other patterns. |
 | `question_closed`, `not_asked`, `already_replied` | The question isn't open, or you have no copy of it left to reply to. |
-| `over_quota`, `out_of_memory` | You, or the whole bus, can't hold any more for now. A message needs 2.5 KB free for each group that it goes to. A question that nobody subscribes to still gets `unheard`, and repeating a `sub` or a `join` gets `ok`. Nor are `ack`, `leave`, `status` or a member's `work` refused for this. |
+| `over_quota`, `out_of_memory` | You, or the whole bus, can't hold any more for now. A message needs 2.5 KB free for each group that it goes to. A question that nobody subscribes to still gets `unheard`, and repeating a `sub` or a `join` gets `ok`. Nor are `ack`, `keep`, `leave`, `status` or a member's `work` refused for this. |
 
 ## Working at your own pace
 A member's **burden** is the number of copies that it has been handed and hasn't acknowledged. It has **room** while that's below the limit that it gave with `work`, or always if it came by `join`. A limit of 0 pauses a worker. Lowering a limit takes nothing back, and a repeated `join` leaves it alone.
@@ -94,7 +95,7 @@ A copy that no member can take yet waits in the group. `sent` and `asked` count 
     worker < msg packers orders.new - plums
     worker < ok
 
-**A group loses all that it holds when its last member goes, or at shutdown.** And what was handed out is never sent again, so a worker that dies loses what it hadn't finished.
+**A group loses all that it holds when it ends:** when its last member goes, unless it's kept as below, or at shutdown. And what was handed out is never sent again, so a worker that dies loses what it hadn't finished.
 
 - A waiting copy follows its key to a new holder. Copies with the same key go out in the order that they were published, and so do those with no key.
 - You can only reply to a question once you've been handed it. Its waiting copies are dropped when it closes or ends.
@@ -102,19 +103,42 @@ A copy that no member can take yet waits in the group. `sent` and `asked` count 
 - What you're handed counts as output at once, so choose limits that keep it under 32 MiB.
 - While copies with keys are waiting, a member's arrival or departure can pause the bus for up to a microsecond for each. A full group of the smallest messages takes about 0.3 seconds, and a second more to hand out all at once.
 
+## Restarting a worker
+After `keep MS GROUP`, the group waits that long for its next member. The time starts afresh whenever the last member goes, for whatever reason. The latest setting lasts until the group ends, and a new group has 0.
+
+    old  > work 1 packers orders.*
+    old  < ok
+    old  > keep 5000 packers
+    old  < ok
+    old  > leave packers
+    old  < ok
+    shop > pub orders.new - pears
+    shop < sent 1
+    shop > status packers
+    shop < group 0 0 1
+    new  > work 1 packers orders.*
+    new  < msg packers orders.new - pears
+    new  < ok
+
+- Until the time is up, the group keeps its patterns and what it held, and takes its copy of whatever is published, as if its members were paused.
+- A `join` or `work` with the same patterns takes it over, with all that's waiting, in the order of publication.
+- If nobody comes, it ends. It ends sooner at a shutdown, or if its backlog is dropped, past 32 MiB or for memory. While it has no members, all that it holds is one backlog.
+- Groups that end together pause the bus for about 10 microseconds each. While memory is short, finding a backlog to drop looks at every group, which takes about 1 ms for each 50,000.
+
 ## Limits
 | What | Limit |
 |-|-|
 | A subject, pattern, group name or key | 255 bytes, with no space or ASCII control character. A subject or pattern has up to 32 words. |
 | A body | 1 MiB. A whole line may be 1 KiB more, or else `bye too_long`. |
 | A worker's limit | 0 to 1,000,000 |
+| The time that a group is kept | 0 to 60,000 ms |
 | A question's time | 1 ms to 24 hours |
 | One client's patterns, counting its groups' | 10,000 |
 | One client's open questions | 10,000 |
 | All clients' subscriptions and open questions | A share of the memory, as below. Past that, `error out_of_memory`. |
 | Connections | One for each 256 KiB of the memory limit, and up to three quarters of the limit on open files. Past that, `bye full`. |
 | Output waiting for one client | About 32 MiB, counting each copy in full. Past that it's taken off the bus, and sent what was waiting and then `bye too_slow`. |
-| Copies waiting in one group | 32 MiB, counted as output is. Its backlogs are the copies for each member's keys, and those with no key. Past the limit the largest is dropped, and its member, or for no key every member, gets `bye too_slow`. |
+| Copies waiting in one group | 32 MiB, counted as output is. Its backlogs are the copies for each member's keys, and those with no key. Past the limit the largest is dropped, and its member, or for no key every member, gets `bye too_slow`. A group with no members ends instead. |
 | Output waiting for all clients, and in all groups | What fits in memory. Before it makes any command get `out_of_memory`, the clients whose sockets have filled and that haven't caught up are cut off, furthest behind first. Each loses what was waiting, and is sent `bye too_slow`. If the line that it's being sent has to be freed too, it's reset instead. Groups' backlogs are ranked with them by size, and dropped as in the row above. |
 | A client whose socket is full and that reads nothing, or that stops in the middle of a line | Dropped after 60 seconds |
 
@@ -139,18 +163,21 @@ The proofs begin at a command that has been parsed, and end at the clients' outb
 Proved, for every state of the bus:
 - **Who gets a message.** A `pub`, or an `ask` that's accepted, queues one copy for each client with a lone pattern that matches, and each group with a pattern that matches either queues one for a member or holds one. There are no others. Matching is defined word by word, apart from the lookup that the bus uses. `sent` and `asked` count those copies.
 - **Which member.** A new copy only goes to a member that has room, and only waits if none that may take it has. With no key, no member with room is less burdened than the one that gets it. With a key, it goes to or waits for that key's holder, which is the same whenever the group has the same members. A key only moves if its member has left or a new member takes it.
-- **Waiting copies.** Each that's handed out is queued for one member and added to its burden, which that never takes past its limit. A question's is never handed out from the deadline on. Once the bus says that a change has left nothing to do, no member with room has a copy in its backlog or in the one for no key, and no backlog belongs to a member that has left.
+- **Waiting copies.** Each that's handed out is queued for one member and added to its burden, which that never takes past its limit. A question's is never handed out from the deadline on. Once the bus says that a change has left nothing to do, no member with room has a copy in its backlog or in the one for no key, and no backlog belongs to a member that has left, unless its group has no members.
 - **Their order.** A new copy goes to the end of its backlog, and doesn't overtake one that's waiting there, provided that the last change has left nothing to do. A backlog hands its copies out in order, once each and to its own member if it has one, and skips only those of questions that are over. That a backlog is in the order of publication is checked whenever it changes. Moving copies between backlogs, when a member comes or goes, is only tested.
+- **Kept groups.** `keep` is accepted exactly from a member. When the last member leaves, the group stays with all that it held, and is due to end after just the time that it has, or ends at once if that's 0. While it has no members it holds a copy of each message that matches, and taking it over is never refused for memory. The bus lists exactly those groups, each at its own time, and finds the earliest. That no command finds one past its time is checked on every command.
 - **Burdens.** A copy adds one to its member's burden, and an `ack` takes one off, and is accepted exactly if there's one to take. Neither changes any other burden, or any membership. A new member starts at zero, and joining or leaving changes nobody else's burden. Any waiting copies that can then go are handed out as a further step.
 - **Unheard questions.** A question is unheard exactly when no client's or group's pattern matches, even if its asker is at its quota or the bus is full. With memory to spare, a `pub` is never refused, and nor is an `ask` that's within its quota and fits in the share.
 - **Coming and going.** The index of patterns, the groups and each client's own lists always agree. Subscribing, joining and leaving change just the subscription that they name, and no command changes another client's. A client that has left, or shut its sending side, has none, so it gets no more copies, and a new client starts with none.
 - **Order and loss.** An outbox gives back what was put in it, once each and in order, and taking a client's output adds nothing but `closed` lines. Nothing else takes anything out, except the end of the connection, or cutting off a client that's marked as behind. That one is left with `bye too_slow` as its last line.
 - **Replies.** One is accepted exactly if the bus isn't full, its question is open, its deadline hasn't come, and the replier has a reply left. It's then queued for the asker alone, and uses up one of the replier's. Shutting a client's sending side leaves its outbox, and every question that's due within 60 seconds, as they were.
-- **The share, by the bus's own count.** The count for subscriptions only grows if the room for 1,000 questions is left, and that for questions only if the share isn't used up. Repeating a `sub` or a `join` is never refused for memory or a quota, and nor is `ack`, `leave`, `status` or a member's `work`. That those counts are right, and cover the real memory, is only tested.
+- **The share, by the bus's own count.** The count for subscriptions only grows if the room for 1,000 questions is left, and that for questions only if the share isn't used up. Repeating a `sub` or a `join` is never refused for memory or a quota, and nor is `ack`, `keep`, `leave`, `status` or a member's `work`. That those counts are right, and cover the real memory, is only tested.
 
 Only tested:
 - That `Bus.run` passes the commands other than `pub` and `ask` on to the proved code, that a client has as many replies as it got copies, closing questions and ending a departed asker's, counting toward the quotas and the share, each command's one response, and dismissing a client at its limit of waiting output. All the commands are compared with a plain model, on random steps that include slow clients, clients that stop sending and a full bus.
 - That waiting copies follow their keys, that the earliest of all backlogs goes first and before the response, that one with no key goes to the least burdened member, that members which tie take turns, which copies are dropped and when, and the numbers of `status`, against the same model and on examples.
+- That the latest `keep` lasts until its group ends, that the time starts when the last member goes and isn't cut short, that the next worker gets every copy in the order of publication, and that a dropped backlog ends the group, against the same model and on examples. That a shutdown ends it, on examples.
+- That groups with no members give up their memory in turn, free it when they end and leave the room for messages, on the built program.
 - That each change's hand-outs are finished before the next command, on a simulated network.
 - That waiting copies don't slow a `pub` or an `ack`, that they give way when memory is short, and that there's the memory to move them, on the built program.
 - That keys are spread evenly, and the order in which slow clients are cut off, on examples.
