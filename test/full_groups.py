@@ -67,9 +67,14 @@ def a_message_waits_in_as_many_groups_as_it_could_be_sent_to():
             names = [str(n).ljust(255 if verb == "pub" else 1, "w") for n in range(15_000)]
             workers = [Client(*(f"work 0 {name} j" for name in names[n::15])) for n in range(15)]
             publisher = Client()
-            for n in range(100 if verb == "pub" else 10):
+            for n in range(200):
                 publisher.send(f"{verb} j -")
                 copies = int(publisher.read().split()[-1])
+
+                # If a message leaves memory short, the next line drops a backlog. Don't stop at that one.
+                if n + 1 >= (100 if verb == "pub" else 10):
+                    if sum(status(publisher, name) != "group 0 0 0" for name in names[:15]) * 1000 >= copies:
+                        break
             outcomes = [status(worker, name) for worker, name in zip(workers, names)]
             assert outcomes.count(f"group 1 0 {n + 1}") * 1000 == copies > 0
             assert outcomes.count("bye too_slow") * 1000 == len(names) - copies
