@@ -158,23 +158,26 @@ The bus holds roughly this many of any one kind:
 A client that shares a pattern or a group takes under half as much as its first did. After many subscriptions have come and gone the bus may hold fewer, since not all of their memory can be freed.
 
 ## What's proved, and what's only tested
-The proofs begin at a command that has been parsed, and end at the clients' outboxes. They're about calls that return, so they don't rule out a panic or running out of memory, which would undo that change and end its connection. They assume the claims of Stet's libraries.
+The proofs cover what the bus does with a command, up to putting lines in each client's queue of output. They assume that Stet's libraries are right. These gaps apply to every rule below:
+- **Who is too slow, and what's dropped, is only tested.** So is judging whether memory is short. Any command, even one that's then refused, may first cut off other clients, drop backlogs or end kept groups to make room.
+- **A command's time is when the bus runs it,** and not when it arrives. A busy bus may get to it after a deadline, or after a kept group has ended.
+- **A panic or running out of memory isn't ruled out.** Either would undo that change and end its connection.
 
 Proved, for every state of the bus:
-- **Who gets a message.** A `pub`, or an `ask` that's accepted, queues one copy for each client with a lone pattern that matches, and each group with a pattern that matches either queues one for a member or holds one. There are no others. Matching is defined word by word, apart from the lookup that the bus uses. `sent` and `asked` count those copies.
-- **Which member.** A new copy only goes to a member that has room, and only waits if none that may take it has. With no key, no member with room is less burdened than the one that gets it. With a key, it goes to or waits for that key's holder, which is the same whenever the group has the same members. A key only moves if its member has left or a new member takes it.
-- **Waiting copies.** Each that's handed out is queued for one member and added to its burden, which that never takes past its limit. A question's is never handed out from the deadline on. Once the bus says that a change has left nothing to do, no member with room has a copy in its backlog or in the one for no key, and no backlog belongs to a member that has left, unless its group has no members.
-- **Their order.** A new copy goes to the end of its backlog, and doesn't overtake one that's waiting there, provided that the last change has left nothing to do. A backlog hands its copies out in order, once each and to its own member if it has one, and skips only those of questions that are over. That a backlog is in the order of publication is checked whenever it changes. Moving copies between backlogs, when a member comes or goes, is only tested.
-- **Kept groups.** `keep` is accepted exactly from a member. When the last member leaves, the group stays with all that it held, and is due to end after just the time that it has, or ends at once if that's 0. While it has no members it holds a copy of each message that matches, and taking it over is never refused for memory. The bus lists exactly those groups, each at its own time, and finds the earliest. That no command finds one past its time is checked on every command.
-- **Burdens.** A copy adds one to its member's burden, and an `ack` takes one off, and is accepted exactly if there's one to take. Neither changes any other burden, or any membership. A new member starts at zero, and joining or leaving changes nobody else's burden. Any waiting copies that can then go are handed out as a further step.
-- **Unheard questions.** A question is unheard exactly when no client's or group's pattern matches, even if its asker is at its quota or the bus is full. With memory to spare, a `pub` is never refused, and nor is an `ask` that's within its quota and fits in the share.
-- **Coming and going.** The index of patterns, the groups and each client's own lists always agree. Subscribing, joining and leaving change just the subscription that they name, and no command changes another client's. A client that has left, or shut its sending side, has none, so it gets no more copies, and a new client starts with none.
-- **Order and loss.** An outbox gives back what was put in it, once each and in order, and taking a client's output adds nothing but `closed` lines. Nothing else takes anything out, except the end of the connection, or cutting off a client that's marked as behind. That one is left with `bye too_slow` as its last line.
-- **Replies.** One is accepted exactly if the bus isn't full, its question is open, its deadline hasn't come, and the replier has a reply left. It's then queued for the asker alone, and uses up one of the replier's. Shutting a client's sending side leaves its outbox, and every question that's due within 60 seconds, as they were.
-- **The share, by the bus's own count.** The count for subscriptions only grows if the room for 1,000 questions is left, and that for questions only if the share isn't used up. Repeating a `sub` or a `join` is never refused for memory or a quota, and nor is `ack`, `keep`, `leave`, `status` or a member's `work`. That those counts are right, and cover the real memory, is only tested.
+- **Who gets a message.** An accepted `pub` or `ask` makes one copy for each client with a lone pattern that matches, one for each group with a pattern that matches, and no others. A group's copy is queued for a member, or waits. `sent` and `asked` count those copies.
+- **Which member.** A new copy only goes to a member that has room, and only waits if none that may take it has. With no key, it goes to the least burdened member that has room. With a key, it goes to or waits for that key's holder. A key only moves if its holder has left or a new member takes it.
+- **Waiting copies.** Each that's handed out is queued for one member, and never takes that member past its limit. A question's is never handed out from the deadline on. Once the bus has finished with a command, no copy is waiting for a member that has room, or for one that has left while others remain. That a waiting copy is never lost on the way is only tested.
+- **Their order.** A new copy doesn't overtake one that's waiting with the same key, and likewise with no key. Each backlog's copies go out in order and none twice, and a member's backlog goes only to that member. That a backlog is in the order of publication is checked whenever it changes. Moving copies between backlogs, when a member comes or goes, is only tested.
+- **Kept groups.** `keep` is accepted from a member, and from nobody else. When the last member sends `leave`, the group keeps all that it held and is due to end after the time that was set, or ends at once if that's 0. That the same happens when its connection ends is only tested. A group with no members holds a copy of each message that matches, and while it lasts, taking it over is never refused for memory. That no command finds one past its time is checked on every command.
+- **Burdens.** Handing out a copy adds one to its member's burden. An `ack` takes one off, and is accepted exactly if there's one to take. A new member starts at zero. None of these, nor leaving, changes another member's burden, except by letting waiting copies go out.
+- **Unheard questions.** A question is unheard exactly when no client's or group's pattern matches, even if its asker is at its quota or the bus is full.
+- **Coming and going.** Subscribing, joining and leaving change just the subscription that they name, and never another client's. A client that has gone, or shut its sending side, has no subscriptions, so it gets no more copies. A new client starts with none.
+- **Order and loss.** Lines leave a client's queue once each, in the order that they were put in. None is thrown away unless the connection ends, or the bus cuts off a client that it has marked as behind. Then `bye too_slow` is left as the last line.
+- **Replies.** One is accepted exactly if the bus isn't full, its question is open, its deadline hasn't come, and the replier has a reply left. It's then queued for the asker alone, and uses up one of the replier's. Shutting a client's sending side keeps its queue, and each of its questions that's due within 60 seconds.
+- **Room, by the bus's own count.** A new subscription always leaves room for 1,000 questions, and a question is only opened if the share isn't used up. Unless memory is short, a `pub` is never refused, and nor is an `ask` that's within its quota and fits in the share. Repeating a `sub` or a `join` is never refused for memory or a quota, and nor is `ack`, `keep`, `leave`, `status` or a member's `work`. That the counts are right, and cover the real memory, is only tested.
 
 Only tested:
-- That `Bus.run` passes the commands other than `pub` and `ask` on to the proved code, that a client has as many replies as it got copies, closing questions and ending a departed asker's, counting toward the quotas and the share, each command's one response, and dismissing a client at its limit of waiting output. All the commands are compared with a plain model, on random steps that include slow clients, clients that stop sending and a full bus.
+- That commands other than `pub` and `ask` reach the proved code, and that each gets one response. That a client may reply once for each copy that it got, that questions close at the time that was asked for, and that they end when their asker goes. Counting toward the quotas and the share, and cutting off a client at its limit of waiting output. All the commands are compared with a plain model, on random steps that include slow clients, clients that stop sending and a full bus.
 - That waiting copies follow their keys, that the earliest of all backlogs goes first and before the response, that one with no key goes to the least burdened member, that members which tie take turns, which copies are dropped and when, and the numbers of `status`, against the same model and on examples.
 - That the latest `keep` lasts until its group ends, that the time starts when the last member goes and isn't cut short, that the next worker gets every copy in the order of publication, and that a dropped backlog ends the group, against the same model and on examples. That a shutdown ends it, on examples.
 - That groups with no members give up their memory in turn, free it when they end and leave the room for messages, on the built program.
@@ -184,6 +187,6 @@ Only tested:
 - Parsing and writing lines, waking the writer, racing clients, stalled clients, piped questions and shutdown, on examples and a simulated network.
 - That slow clients don't hold up the others. Telling that a client is behind and freeing its memory are tested on the built program, as are the largest sizes, floods and clients that close early.
 - That subscriptions and questions leave the room for messages, on the built program, filled in many ways.
-- That a client which keeps up outlasts many publishers, that subscriptions don't slow the short subjects that they don't match, and that there's the memory to route a message or remove a client, all on the built program.
+- That a subscriber which keeps reading outlasts many publishers, that subscriptions don't slow the short subjects that they don't match, and that there's the memory to route a message or remove a client, all on the built program. The first of those isn't tested for a worker with a limit.
 
-Sizes and the form of each field are checked as a line is read.
+Sizes and the form of each field are checked as a line is read. REVIEWS.md lists the known bugs.
