@@ -608,10 +608,16 @@ fn job_numbers(text: Str) -> List<Int> {
 
 // Clients that shut their sending side
 
-// Sends text on a new connection, and shuts its sending side, as a line client on a pipe does.
-fn pipe(text: Str) -> net.Conn {
+// Sends text on a new connection, which only reads when the test does.
+fn open(text: Str) -> net.Conn {
   :ok(socket) = Net.connect("127.0.0.1", 8090) else panic("the server isn't listening")
   expect Net.write(socket, text) is :sent
+  socket
+}
+
+// Sends text on a new connection, and shuts its sending side, as a line client on a pipe does.
+fn pipe(text: Str) -> net.Conn {
+  socket = open(text)
   Net.shutdown(socket)
   wait(50ms)
   socket
@@ -730,6 +736,43 @@ test "a client that reads nothing for a minute is dropped" {
     expect send("shop", "pub big -\n") == "sent 1\n"
     wait(20s)
     expect send("shop", "pub big -\n") == "sent 0\n"
+  })
+}
+
+// Leaves w with no members and this many jobs of 1,000 bytes, and returns their lines.
+fn keep_jobs(count: Int) -> Text {
+  expect send("a", "work 0 w jobs\nkeep 60000 w\nleave w\n") == "ok\nok\nok\n"
+  lines = List.filled_by(count, n => "jobs - {n.zero_pad(1000)}\n")
+  expect send("p", lines.map(line => "pub {line}").join("")) == "sent 1\n".repeat(count)
+  lines.map(line => "msg w {line}").join("")
+}
+
+// It works from its own buffers, so the bus sees no reading.
+test "a worker that steadily acknowledges isn't dropped, and gets all of its jobs" {
+  with_server(() => {
+    waiting = keep_jobs(300)
+    worker = open("join w jobs\n")
+    for _ in 0..130 {
+      wait(1s)
+      expect Net.write(worker, "ack w\n") is :sent
+    }
+
+    expect status() == "group 1 170 0"
+    Net.shutdown(worker)
+    expect read_to_end(worker, 1s) == waiting + "ok\n".repeat(131)
+  })
+}
+
+test "a worker that only pings is dropped" {
+  with_server(() => {
+    _ = keep_jobs(300)
+    worker = open("join w jobs\n")
+    for _ in 0..70 {
+      wait(1s)
+      _ = Net.write(worker, "ping\n")
+    }
+
+    expect status() == "group 0 0 0"
   })
 }
 
