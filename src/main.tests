@@ -776,6 +776,43 @@ test "a worker that only pings is dropped" {
   })
 }
 
+table Sign    | sent: Str {
+  ack         | "ack w\n"
+  refused_ack | "ack other\n"
+  ping        | "ping\n"
+  publish     | "pub results -\n"
+  read        | ""
+}
+
+// No sum of these is within a second of a minute.
+table Pause | seconds: Int {
+  short     | 7
+  medium    | 28
+  long      | 56
+}
+
+test "a worker is dropped exactly if it neither reads nor has an ack accepted for a minute" (
+  steps: [(Pause, Sign); 6],
+) {
+  with_server(() => {
+    worker = open("join w big\n")
+    wait(10ms)
+    expect send("p", "pub big - {"x".repeat(100_000)}\n".repeat(10)) == "sent 1\n".repeat(10)
+
+    var silence = 0, input = List<u8>()
+    for (pause, sign) in steps {
+      wait(1s * pause.seconds)
+      silence += pause.seconds
+      expect status().starts_with("group 1") == (silence < 60)
+      if silence >= 60 { break }
+
+      expect Net.write(worker, sign.sent) is :sent
+      if sign is :read { expect Net.read(worker, edit input, 64 << 10) is :ok(_) }
+      if sign is :ack | :read { silence = 0 }
+    }
+  })
+}
+
 test "a member that dies in the middle of a message leaves its group at once" {
   with_server(() => {
     expect send("dies", "join g big\n") == "ok\n"
