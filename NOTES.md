@@ -11,7 +11,7 @@ None.
 5. A question that nobody subscribes to is reported as unheard at once, even if its asker is at its quota or the bus is full.
 6. An asker gets every reply that is accepted, none is accepted from the deadline on, and then the asker is told that the question has closed.
 7. A slow or dead client never holds up the others, and no client silently misses a message while it stays connected.
-8. A client is only too slow if it's behind in reading or in acknowledging, and never because the server was busy with publishers.
+8. A client is only too slow if it's behind in reading or in acknowledging, and never because the server was busy with publishers. Within the limits on size and memory, a worker isn't cut off as slow or stalled because the bus overlooked its acknowledgments.
 9. A client can always leave, however full the bus is. `ack`, `status`, and a member's `work` and `keep` always succeed too.
 10. Subscriptions and open questions never take the room that's kept for messages and replies.
 11. An asker that shuts its sending side, and keeps reading, gets every accepted reply to the questions that stay open, and then `closed` for each.

@@ -140,7 +140,9 @@ After `keep MS GROUP`, the group waits that long for its next member. The time s
 | Output waiting for one client | About 32 MiB, counting each copy in full. Past that it's taken off the bus, and sent what was waiting and then `bye too_slow`. |
 | Copies waiting in one group | 32 MiB, counted as output is. Its backlogs are the copies for each member's keys, and those with no key. Past the limit the largest is dropped, and its member, or for no key every member, gets `bye too_slow`. A group with no members ends instead. |
 | Output waiting for all clients, and in all groups | What fits in memory. Before it makes any command get `out_of_memory`, the clients whose sockets have filled and that haven't caught up are cut off, furthest behind first. Each loses what was waiting, and is sent `bye too_slow`. If the line that it's being sent has to be freed too, it's reset instead. Groups' backlogs are ranked with them by size, and dropped as in the row above. |
-| A client whose socket is full and that reads nothing, or that stops in the middle of a line | Dropped after 60 seconds |
+| A client whose socket is full and that reads nothing, or that stops in the middle of a line | Dropped after 60 seconds. An accepted `ack` counts as reading. |
+
+**The bus can't see very slow reading,** since a client's system only reports it in steps, which grow with its receive buffer. A client with a backlog that reads 2 KB a second is dropped, unless it has an `ack` accepted at least once a minute. With no `ack`s, 50 KB a second is safe with Linux's default buffers.
 
 ### Room for messages
 As subscriptions and open questions fill the bus, a new `sub`, `join` or `work` is refused first. That leaves room for 1,000 open questions with one hearer each, and then `ask` is refused too. Running out of that share cuts nobody off. It always leaves room for the largest message or reply, while another 4 MiB of output waits. Output counts as 64 bytes a line, and its names and body. That includes the copies that wait in groups, and a question's waiting copy also counts as a hearer.

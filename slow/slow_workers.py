@@ -24,15 +24,18 @@ with new_server("1G"):
     observer = Client()
     jobs, steady = take_over("steady", 8000)
     _, deaf = take_over("deaf", 8000)
+    to_read, reader = take_over("reader", 20_000)
 
     for second in range(130):
         steady.expect(jobs[second])
         steady.send("ack steady")
+        reader.expect(*to_read[50 * second : 50 * (second + 1)])  # README.md calls this pace safe.
         with contextlib.suppress(ConnectionError):
             deaf.send("ping")
         time.sleep(1)
         if second == 70:
             assert status(observer, "deaf") == "group 0 0 0"
 
+    assert status(observer, "reader") == "group 1 20000 0"
     assert status(observer, "steady") == "group 1 7870 0"
     steady.expect(*jobs[130:], *["ok"] * 131)

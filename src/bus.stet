@@ -410,6 +410,11 @@ const hung_up = tasks.Notify.new()
 // What's woken when a client's write has to be abandoned.
 pub fn hang_up_signal(id: ClientId) -> tasks.Notify { hung_up.derive(id) }
 
+const acknowledged = tasks.Notify.new()
+
+// What's woken when a laggard's `ack` is accepted.
+pub fn ack_signal(id: ClientId) -> tasks.Notify { acknowledged.derive(id) }
+
 // Call this when a write to the client has to wait.
 pub fn Bus.fall_behind(edit self, id: ClientId) {
   @laggards.push_back(id)
@@ -638,7 +643,10 @@ fn Bus.carry_out(
       if not @subscriptions.is_member(id, name) { fail :not_a_member }
       @subscriptions.leave(id, name, now)
     }
-    :acknowledge(name) => @subscriptions.acknowledge(id, name)
+    :acknowledge(name) => {
+      @subscriptions.acknowledge(id, name)
+      if @laggards.has(id) { tx.wake_all(ack_signal(id)) }
+    }
   }
 
   :ok

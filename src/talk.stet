@@ -14,7 +14,8 @@ import ./event { Event, Farewell, Refusal }
 import ./memory
 import ./subject { Name }
 
-// How long a client may pause in the middle of a line, or go without reading what it's sent.
+// How long a client may pause in the middle of a line, or go without reading what it's sent. An
+// accepted `ack` counts as reading.
 const stall_timeout = 60s
 
 // A larger body is written from where it is, and not copied for each client that it goes to.
@@ -270,12 +271,22 @@ fn write(socket: net.ConnId, id: ClientId, bytes: [u8]) fails EndReason {
   if size == bytes.size { return }
 
   shared_state.change(Shared, (state, _) => state.fall_behind(id))
-  outcome = tasks.cancel_on_wake(bus.hang_up_signal(id), () => {
-    tasks.idle_write_timeout(stall_timeout, () => Net.write(socket, bytes[size..]))
-  })
-
+  outcome =
+    tasks.cancel_on_wake(bus.hang_up_signal(id), () => write_slowly(socket, id, bytes[size..]))
   if outcome is :closed { return forget_questions(id) }
   if outcome is not :sent { fail :aborted }
+}
+
+// Writes until the client stalls. Its system only reports reading in large steps, so each accepted
+// `ack` interrupts the write, and the rest is written with a fresh timeout.
+fn write_slowly(socket: net.ConnId, id: ClientId, bytes: [u8]) -> Net.write {
+  var rest = bytes
+  loop {
+    (outcome, size) =
+      tasks.cancel_on_wake(bus.ack_signal(id), () => net.write_counted(socket, rest, stall_timeout))
+    if outcome is not :canceled or tasks.is_canceled() { return outcome }
+    rest = rest[size..]
+  }
 }
 
 fn forget_questions(id: ClientId) {
