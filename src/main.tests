@@ -813,6 +813,17 @@ test "a worker is dropped exactly if it neither reads nor has an ack accepted fo
   })
 }
 
+test "dropping a stalled client costs the groups nothing" {
+  with_server(() => {
+    expect send("stuck", "sub big\n") == "ok\n"
+    expect send("p", "pub {large_line(0)}") == "sent 1\n"
+    expect send("a", "work 1 w jobs\n") == "ok\n"
+    publish_jobs([1, 2, 3])
+    wait(70s)
+    expect send("a", "ack w\n") == jobs([1, 2]) + "ok\n" and status() == "group 1 1 1"
+  })
+}
+
 test "a member that dies in the middle of a message leaves its group at once" {
   with_server(() => {
     expect send("dies", "join g big\n") == "ok\n"
