@@ -824,6 +824,38 @@ test "dropping a stalled client costs the groups nothing" {
   })
 }
 
+// Each of these is sent by a worker that has a megabyte to read, and doesn't.
+table Exit  | sent: Str {
+  stall     | ""
+  half_line | "pi"
+  bad_line  | "?\n"
+  shut      | ""
+  close     | ""
+}
+
+test "however a worker's connection ends, its group is kept and the other groups work on" {
+  way = each(Exit.all)
+  with_server(() => {
+    expect send("a", "work 1 w jobs\n") == "ok\n"
+    publish_jobs([1, 2, 3])
+    goes = open("work 1 k big\nkeep 60000 k\n")
+    wait(10ms)
+    expect send("p", "pub {large_line(0)}pub big -\n") == "sent 1\nsent 1\n"
+    expect Net.write(goes, way.sent) is :sent
+    if way is :shut { Net.shutdown(goes) }
+    if way is :close { Net.close(goes) }
+    for _ in 0..70 {
+      if send("p", "status k\n") != "group 1 1 1\n" { break }
+      wait(1s)
+    }
+
+    expect send("b", "work 0 k big\nstatus k\n") == "ok\ngroup 1 0 1\n"
+    wait(70s)
+    expect send("b", "work 1 k big\n") == "msg k big -\nok\n"
+    expect send("a", "ack w\n") == jobs([1, 2]) + "ok\n" and status() == "group 1 1 1"
+  })
+}
+
 test "a member that dies in the middle of a message leaves its group at once" {
   with_server(() => {
     expect send("dies", "join g big\n") == "ok\n"
