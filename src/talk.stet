@@ -216,12 +216,15 @@ fn make_room_to_keep(bytes: Size) -> Bool {
     and make_room(wanted - memory.assured_output)
 }
 
-table farewell_for(reason: EndReason) -> Farewell? {
-  :full                              => :full
-  :idle                              => :stalled
-  :draining                          => :shutting_down
-  :too_long                          => :too_long
-  :closed or :aborted or :stopped(_) => none
+fn farewell_for(reason: EndReason) -> Farewell? {
+  match reason {
+    :full => :full
+    :idle => :stalled
+    // A read also fails with this if it's canceled because the writer has given up.
+    :draining => if listener.is_draining() { :shutting_down } else { none }
+    :too_long => :too_long
+    :closed | :aborted | :stopped(_) => none
+  }
 }
 
 // Sends the client's events as they come, until it has been dismissed and sent the last of them.
