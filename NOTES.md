@@ -44,6 +44,7 @@ None.
 - A group with no members keeps its part of the share, and one member's place. So taking it over is never refused for memory, though it may get `over_quota`. Until then its patterns count toward nobody's quota.
 - A group with no members that holds nothing has no backlog to drop, so it lasts its time however short memory is.
 - Publishers never wait for a subscriber, so even a healthy one is cut off if a burst gets 32 MiB ahead of its network.
+- A worker's `ack`s go ahead of its groups' publishers, and so do up to 16 of its other lines for each `ack` that's accepted.
 - There's no quota on arrangements of wildcards. A subject of n words takes a lookup for each that's in use, up to 2^(n+1), so one client's 10,000 patterns can make each message with 32 words take 4 ms.
 - Which member holds a key depends on the connections, so a worker that reconnects may get different keys.
 - A question is routed like any message, so an auditor counts as hearing it. It stays open until its deadline, even if everyone has replied.

@@ -99,7 +99,8 @@ A copy that no member can take yet waits in the group. `sent` and `asked` count 
 
 - A waiting copy follows its key to a new holder. Copies with the same key go out in the order that they were published, and so do those with no key.
 - You can only reply to a question once you've been handed it. Its waiting copies are dropped when it closes or ends.
-- A publisher is never refused or delayed because a group is full, so it should pace itself by `status`.
+- A publisher is never refused or delayed because a group is full, so it should pace itself by `status`. It only waits while the bus runs `ack`s that have already arrived from a member, for up to 10 ms for each message and group.
+- A worker gets at most its limit for each round trip. To keep up with publishers that send as fast as they can, even a worker on the same machine needs a limit of about 200.
 - What you're handed counts as output at once, so choose limits that keep it under 32 MiB.
 - While copies with keys are waiting, a member's arrival or departure can pause the bus for up to a microsecond for each. A full group of the smallest messages takes about 0.3 seconds, and a second more to hand out all at once.
 

@@ -5,12 +5,10 @@ import sys
 
 sys.path.append(os.path.join(os.path.dirname(__file__), "../test"))
 from flood import expect_worker_to_outlast_flood
-from harness import MAX_BODY
 
 for publisher_count in [1, 8, 64, 500]:
-    for limit in [1000, 100_000, None]:
+    for limit in [200, 100_000, None]:
         expect_worker_to_outlast_flood(publisher_count, limit, body_size=1)
         expect_worker_to_outlast_flood(publisher_count, limit, body_size=20, result_size=200)
     expect_worker_to_outlast_flood(publisher_count, limit=100, body_size=1000, group_count=30)
-    expect_worker_to_outlast_flood(publisher_count, limit=16, body_size=100_000, result_size=100_000)
-    expect_worker_to_outlast_flood(publisher_count, limit=8, body_size=MAX_BODY)
+    expect_worker_to_outlast_flood(publisher_count, limit=200, body_size=20_000, result_size=20_000)

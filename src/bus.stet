@@ -63,7 +63,8 @@ pub type Bus {
   owed_ok: ClientId? = none,  // whose response waits for the copies that its command brings
   // Clients whose sockets have filled, and that haven't caught up since.
   laggards: KeyQueue<ClientId> = KeyQueue(),
-  laggards_due: MonotonicTime? = none,  // None of their questions has an earlier deadline.
+  laggards_due: MonotonicTime? = none,           // None of their questions has an earlier deadline.
+  catching_up: KeyQueue<ClientId> = KeyQueue(),  // workers whose acks are waiting to be run
   // Clients then leave one by one, and mustn't pass their waiting copies on to those yet to go.
   is_shutting_down: Bool = false,
 }
@@ -147,6 +148,7 @@ fn Bus.visit_tables(edit self, edit visitor: Visitor) {
   @overfull.visit(edit visitor)
   @too_slow.visit(edit visitor)
   @laggards.visit(edit visitor)
+  @catching_up.visit(edit visitor)
 }
 
 pub fn new(share: Size) -> SharedState<Bus> { shared_state.new(Bus { share }, Bus.visit_tables) }
@@ -202,6 +204,7 @@ pub fn Bus.disconnect(edit self, edit tx: Tx, id: ClientId, now: MonotonicTime) 
   @dismiss(edit tx, id, none, now)
   @too_slow.remove(id)
   @laggards.remove(id)
+  @catching_up.remove(id)
   @clients.remove(id)
 }
 
@@ -459,6 +462,24 @@ pub fn Bus.apply(edit self, edit tx: Tx, id: ClientId, remedy: Remedy, now: Mono
   outbox = Outbox()
   outbox.add(:bye(:too_slow))
   if remedy is :hang_up { tx.wake_all(hang_up_signal(id)) }
+}
+
+// Workers whose acks are waiting to be run
+
+// What's woken when one of them has caught up.
+pub const caught_up = tasks.Notify.new()
+
+pub fn Bus.set_catching_up(edit self, edit tx: Tx, id: ClientId, is_catching_up: Bool) {
+  if is_catching_up { return @catching_up.push_back(id) }
+  @catching_up.remove(id)
+  tx.wake_all(caught_up)
+}
+
+// How many of the groups that a command publishes to have such a member, besides its sender.
+pub fn Bus.groups_catching_up(self, id: ClientId, command: Command) -> Size {
+  if @catching_up.is_empty() { return 0 }
+  (:publish(sent) | :ask(_, sent)) = command else return 0
+  @subscriptions.count_groups_for(sent.subject, member => member != id and @catching_up.has(member))
 }
 
 // Commands

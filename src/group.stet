@@ -46,6 +46,10 @@ pub fn Group.is_vacant(self) -> Bool { @ends_at is not none }
 
 pub fn Group.has(self, id: Int) -> Bool { @members.has(id) }
 
+pub fn Group.any_member(self, is_such: fn(Int) -> Bool) -> Bool {
+  @members.any((id, _) => is_such(id))
+}
+
 pub fn Group.size(self) -> Size { @members.size() }
 
 pub fn Group.status(self) -> GroupStatus {

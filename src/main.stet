@@ -10,7 +10,8 @@ import tasks
 import server/listener
 import ./bus { Shared }
 import ./memory
-import ./talk { Turns }
+import ./talk
+import ./turns { GivingWay, Turns }
 
 data Options is cli.Cli {
   listen: net.Address,  // where clients connect
@@ -20,7 +21,7 @@ data Options is cli.Cli {
 fn main() {
   Options { listen: address } = cli.read<Options>("bus")
   share = memory.share_of(runtime.read(:memory_limit) else Size.largest())
-  with Shared = bus.new(share), Turns = Semaphore.new(1) {
+  with Shared = bus.new(share), Turns = Semaphore.new(1), GivingWay = Semaphore.new(1) {
     has_listened = listener.serve(
       address.host,
       address.port,

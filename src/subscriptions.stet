@@ -681,6 +681,11 @@ pub fn Subscriptions.most_groups_for(self, topic: Subject) -> Int {
   min(@group_interests.count_matches(topic), @groups.size())
 }
 
+// Counts the groups that would get a copy, and that have such a member.
+pub fn Subscriptions.count_groups_for(self, topic: Subject, is_such: fn(Int) -> Bool) -> Size {
+  @group_interests.matching(topic).count(name => @groups.at(name).any_member(is_such))
+}
+
 // Rules 1 to 4 of NOTES.md: who gets the copies of one message, and whose burdens grow.
 pub spec fn is_routed(
   before: Subscriptions,

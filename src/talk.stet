@@ -3,16 +3,16 @@
 // A single task would stop reading whenever a write had to wait. A worker with a backlog then
 // couldn't report its progress, and once it blocked on a write too, each would wait for the other.
 import net
-import semaphore { Semaphore }
 import shared_state { Tx }
 import tasks
 import server/config
 import server/listener { EndReason }
 import ./bus { Bus, ClientId, Shared }
-import ./command { NotACommand, max_line_size }
+import ./command { Command, NotACommand, max_line_size }
 import ./event { Event, Farewell, Refusal }
 import ./memory
 import ./subject { Name }
+import ./turns { Share }
 
 // How long a client may pause in the middle of a line, or go without reading what it's sent. An
 // accepted `ack` counts as reading.
@@ -33,13 +33,6 @@ pub const options: listener.Options = listener.Options {
   // it for that would only leave the rest to the next connection.
   limits: tasks.Limits { cpu: :per_slice(10m) },
 }
-
-// Connections take turns to run their commands, and the writers run between turns. Otherwise each
-// writer would get no more time than each publisher, and enough of those would bury its client.
-pub shared port Turns = Semaphore
-
-// How many bytes of commands a turn is good for. One line may be longer.
-const turn_size = 16 << 10
 
 const writer_ended = tasks.Notify.new()
 
@@ -79,17 +72,13 @@ fn wait_for_answers(id: ClientId) -> Farewell? {
 }
 
 fn loop_over_commands(edit connection: listener.Connection, id: ClientId) -> Farewell? {
-  var turn_left = turn_size
+  var share = Share.new(id)
   loop {
     connection.mark_idle()
+    share.note_input(connection.buffered())
     line = connection.read_line(max_line_size)
-    if line.size > turn_left {
-      wait_for_turn()
-      turn_left = turn_size
-    }
-
-    turn_left -= line.size
-    run_line(id, line) catch e {
+    share.wait_to_run(line)
+    run_line(id, line, edit share) catch e {
       match e {
         // This ends the connection, since the client may be speaking some other protocol.
         NotACommand(_) => return :bad_command
@@ -99,16 +88,22 @@ fn loop_over_commands(edit connection: listener.Connection, id: ClientId) -> Far
   }
 }
 
-// Once it's canceled this doesn't wait, since the commands that have arrived still have to be run.
-fn wait_for_turn() {
-  semaphore.with_permit(Turns, () => { _ = tasks.sleep(0s) }) catch _ {}
+fn run_line(id: ClientId, line: [u8], edit share: Share) fails NotACommand | Refusal {
+  var has_spare = prepare_for_line()
+  request = command.parse(line)
+  if turns.give_way_to_acks(id, request) { has_spare = prepare_for_line() }
+  run_command(id, request, has_spare)
+  if request is :acknowledge(_) { share.add_ack() }
 }
 
-fn run_line(id: ClientId, line: [u8]) fails NotACommand | Refusal {
+// Any line takes some memory, if only for its response. Returns false if there's none to spare.
+fn prepare_for_line() -> Bool {
   close_overdue_questions()
   end_overdue_groups()
-  has_spare = make_room(memory.spare)  // Any line takes some, if only for its response.
-  request = command.parse(line)
+  make_room(memory.spare)
+}
+
+fn run_command(id: ClientId, request: Command, has_spare: Bool) fails Refusal {
   needs = shared_state.read(Shared, state => state.needs(id, request))
   has_room = has_spare and make_room_to_keep(needs.to_keep) and make_room(needs.to_route)
   now = Clock.monotonic()

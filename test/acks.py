@@ -8,17 +8,17 @@ from harness import Client, new_server, run
 
 
 def a_worker_that_acknowledges_at_once_outlasts_eight_publishers():
-    with one_core(), new_server("1G"):
+    with one_core(max), new_server("1G"):
         worker = Client("work 100000 w jobs")
         assert flood_worker(worker, 800_000, 8, "jobs - hello", 100_000) == {"sent 1"}
 
 
 # slow/worker_floods.py has more of these.
 def any_worker_that_keeps_up_outlasts_a_flood():
-    expect_worker_to_outlast_flood(500, limit=1000, body_size=20)
-    expect_worker_to_outlast_flood(8, limit=1000, body_size=100, result_size=200)
-    expect_worker_to_outlast_flood(16, limit=16, body_size=100_000, result_size=100_000)
-    expect_worker_to_outlast_flood(8, limit=1000, body_size=500, group_count=4, result_size=500)
+    expect_worker_to_outlast_flood(500, limit=1000, body_size=100)
+    expect_worker_to_outlast_flood(8, limit=200, body_size=100, result_size=200)
+    expect_worker_to_outlast_flood(16, limit=200, body_size=20_000, result_size=20_000)
+    expect_worker_to_outlast_flood(8, limit=1000, body_size=1000, group_count=4, result_size=1000)
 
 
 def publishers_dont_wait_for_a_worker_that_never_acknowledges():

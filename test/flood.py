@@ -12,10 +12,11 @@ READ, WRITE = selectors.EVENT_READ, selectors.EVENT_WRITE
 
 
 # Runs this script and its server on one core, so a busy machine can't hold up just the reader.
+# Scripts that run side by side choose different cores.
 @contextlib.contextmanager
-def one_core():
+def one_core(choose=min):
     cores = os.sched_getaffinity(0)
-    os.sched_setaffinity(0, {min(cores)})
+    os.sched_setaffinity(0, {choose(cores)})
     try:
         yield
     finally:
@@ -129,7 +130,7 @@ def expect_worker_to_outlast_flood(publisher_count, limit, body_size, group_coun
     verb = "join" if limit is None else f"work {limit}"
     result = b"pub results - " + b"r" * result_size + b"\n" if result_size else b""
     count = math.ceil((64 << 20) / ((64 + body_size) * publisher_count))
-    with one_core(), new_server("1G"):
+    with one_core(max), new_server("1G"):
         worker = Client(*(f"{verb} g{n} jobs" for n in range(group_count)))
         copies = count * publisher_count * group_count
         responses = flood_worker(worker, copies, publisher_count, "jobs - " + "j" * body_size, count, result)
