@@ -1,31 +1,7 @@
 #!/usr/bin/env python3
 # Checks that the built server goes on answering while a fleet of workers comes or goes.
-import time
-
-from harness import Client, new_server, publish, run, status
-
-
-def expect_soon(client, line, *responses):
-    start = time.monotonic()
-    client.send(line)
-    client.expect(*responses)
-    assert time.monotonic() - start < 2, f"{line} took {time.monotonic() - start:.0f} s"
-
-
-def await_status(client, wanted, group="w"):
-    deadline = time.monotonic() + 120
-    while True:
-        start = time.monotonic()
-        seen = status(client, group)
-        assert time.monotonic() - start < 2, f"status took {time.monotonic() - start:.0f} s"
-        if seen == wanted:
-            return
-        assert start < deadline, f"it's still {seen}"
-
-
-def close(client):
-    client.lines.close()
-    client.socket.close()
+from fleets import await_status, close, expect_fleet_to_freeze_nobody
+from harness import Client, new_server, publish, run
 
 
 def a_fleet_comes_and_goes():
@@ -41,8 +17,16 @@ def a_fleet_comes_and_goes():
         await_status(publisher, "group 0 0 399500")
 
 
+# slow/large_fleets.py has larger ones.
+def no_fleet_freezes_the_bus_however_it_goes():
+    expect_fleet_to_freeze_nobody(200, "leave", job_count=200_000, key_count=200_000)
+    expect_fleet_to_freeze_nobody(500, "reset", job_count=100_000, key_count=100)
+    expect_fleet_to_freeze_nobody(200, "bad line", job_count=2000, key_count=2000, group_count=50)
+
+
 def main():
     run(a_fleet_comes_and_goes)
+    run(no_fleet_freezes_the_bus_however_it_goes)
 
 
 main()

@@ -1,0 +1,93 @@
+# Times other clients' commands while something else keeps the bus busy.
+import contextlib
+import socket
+import struct
+import threading
+import time
+from concurrent.futures import ThreadPoolExecutor
+
+from harness import Client, new_server, publish, status
+
+
+def expect_soon(client, line, *responses):
+    start = time.monotonic()
+    client.send(line)
+    client.expect(*responses)
+    assert time.monotonic() - start < 2, f"{line} took {time.monotonic() - start:.0f} s"
+
+
+def await_status(client, wanted, group="w"):
+    deadline = time.monotonic() + 120
+    while True:
+        start = time.monotonic()
+        seen = status(client, group)
+        assert time.monotonic() - start < 2, f"status took {time.monotonic() - start:.0f} s"
+        if seen == wanted:
+            return
+        assert start < deadline, f"it's still {seen}"
+
+
+# Meanwhile a new client keeps coming to a group with a backlog of its own, and working there.
+@contextlib.contextmanager
+def bystander():
+    def visit():
+        while not is_over.wait(0.05):
+            client = Client()
+            expect_soon(client, "work 0 other other", "ok")
+            expect_soon(client, "join solo solo", "ok")
+            expect_soon(client, "pub solo -", "msg solo solo -", "sent 1")
+            expect_soon(client, "ack solo", "ok")
+            expect_soon(client, "leave other", "ok")
+            expect_soon(client, "leave solo", "ok")
+
+    is_over, keeper = threading.Event(), Client("work 0 other other")
+    assert publish(keeper, (f"other {n}" for n in range(2000))) == {"sent 1"}
+    with ThreadPoolExecutor() as pool:
+        visits = pool.submit(visit)
+        try:
+            yield
+        finally:
+            is_over.set()
+        visits.result()
+
+
+def close(client):
+    client.lines.close()
+    client.socket.close()
+
+
+def reset(client):
+    client.socket.setsockopt(socket.SOL_SOCKET, socket.SO_LINGER, struct.pack("ii", 1, 0))
+    close(client)
+
+
+WAYS_TO_GO = {
+    "close": lambda client, _: close(client),
+    "reset": lambda client, _: reset(client),
+    "bad line": lambda client, _: client.send("goodbye"),
+    "leave": lambda client, groups: client.send(*(f"leave {group}" for group in groups)),
+}
+
+
+# A paused fleet comes to groups that are full of jobs, and all but one worker go again. That one
+# then has to get every job, in order.
+def expect_fleet_to_freeze_nobody(worker_count, way, job_count, key_count, group_count=1):
+    print(f"{worker_count} workers, {way}, {job_count} jobs, {key_count} keys, {group_count} groups")
+    groups, jobs = [f"g{n}" for n in range(group_count)], [f"j {n % key_count:x} {n}" for n in range(job_count)]
+    with new_server("2G"):
+        publisher, stayer = Client(), Client(*(f"work 0 {group} j" for group in groups))
+        assert publish(publisher, jobs) == {f"sent {group_count}"}
+        workers = [Client() for _ in range(worker_count)]
+        with bystander():
+            for worker in workers:
+                worker.send(*(f"work 0 {group} j" for group in groups))
+            for group in groups:
+                await_status(publisher, f"group {worker_count + 1} 0 {job_count}", group)
+
+            for worker in workers:
+                WAYS_TO_GO[way](worker, groups)
+            for group in groups:
+                await_status(publisher, f"group 1 0 {job_count}", group)
+
+        stayer.send(f"work 1000000 {groups[-1]} j")
+        stayer.expect(*(f"msg {groups[-1]} {job}" for job in jobs), "ok")
