@@ -11,7 +11,7 @@ import ./memory
 import ./message { Body, Message }
 import ./outbox { Outbox }
 import ./question { Question, Whereabouts }
-import ./subject { Name }
+import ./subject { Name, Pattern }
 import ./subscriptions { Subscriptions }
 
 pub shared port Shared = SharedState<Bus>
@@ -29,6 +29,9 @@ const max_linger = 60s
 
 // The most copies of ended questions that one change drops.
 const max_withdrawals = 256
+
+// The most members that come or go in one change. Each makes a draw for every key that's waiting.
+const max_moves = 128
 
 // Identifies a connection. An id is never used again.
 pub type ClientId = Int
@@ -65,6 +68,7 @@ pub type Bus {
   laggards: KeyQueue<ClientId> = KeyQueue(),
   laggards_due: MonotonicTime? = none,           // None of their questions has an earlier deadline.
   catching_up: KeyQueue<ClientId> = KeyQueue(),  // workers whose acks are waiting to be run
+  moves: Table<ClientId, Move> = Table(),        // that are waiting for `regroup`
   // Clients then leave one by one, and mustn't pass their waiting copies on to those yet to go.
   is_shutting_down: Bool = false,
 }
@@ -149,6 +153,7 @@ fn Bus.visit_tables(edit self, edit visitor: Visitor) {
   @too_slow.visit(edit visitor)
   @laggards.visit(edit visitor)
   @catching_up.visit(edit visitor)
+  @moves.visit(edit visitor)
 }
 
 pub fn new(share: Size) -> SharedState<Bus> { shared_state.new(Bus { share }, Bus.visit_tables) }
@@ -205,6 +210,7 @@ pub fn Bus.disconnect(edit self, edit tx: Tx, id: ClientId, now: MonotonicTime) 
   @too_slow.remove(id)
   @laggards.remove(id)
   @catching_up.remove(id)
+  @moves.remove(id)
   @clients.remove(id)
 }
 
@@ -482,6 +488,95 @@ pub fn Bus.groups_catching_up(self, id: ClientId, command: Command) -> Size {
   @subscriptions.count_groups_for(sent.subject, member => member != id and @catching_up.has(member))
 }
 
+// Workers that come or go together
+//
+// Passing on a group's waiting copies takes about as long for many workers as for one. So where
+// that's costly, a `join` or a `leave` is carried out in steps: `queue_move`, then `regroup` unless
+// another client's call has made the move, and then `finish`.
+
+// It's an arrival if it has patterns.
+pub data Move { group: Name, patterns: Set<Pattern>? = none, has_room: Bool = true }
+
+// How many waiting copies a command may have to move or hand out.
+pub fn Bus.cost_of(self, id: ClientId, command: Command) -> Size {
+  (:join(name, _, _) | :leave(name)) = command else return 0
+  team = @subscriptions.groups.get(name) else return 0
+  :join(_, patterns, limit) = command else return team.cost_to_leave(id)
+  if patterns != team.patterns.value or (team.has(id) and limit is none) { return 0 }
+  team.cost_to_work(id, limit)
+}
+
+// Queues the move that a command asks for, unless it only changes a member's limit.
+pub fn Bus.queue_move(edit self, id: ClientId, command: Command, has_room: Bool) {
+  if command is :leave(name) { @moves.put(id, Move { group: name }) }
+  if command is :join(name, patterns, _) and not @subscriptions.is_member(id, name) {
+    @moves.put(id, Move { group: name, patterns, has_room })
+  }
+}
+
+// The group of the client's move, and how many copies wait in it, until the move has been made.
+pub fn Bus.queued_move(self, id: ClientId) -> (Name, Size)? {
+  name = (try @moves.get(id)).group
+  (copy name, @subscriptions.groups.get(name)?.held.count() else 0)
+}
+
+// Makes this client's move, and others that are queued for the same group. Arrivals go first, so
+// that the group doesn't end before they're in. They're paused until `finish`.
+pub fn Bus.regroup(edit self, first: ClientId, now: MonotonicTime) {
+  require if @next_group_end() is some(due) { now < due }
+
+  name = (@moves.get(first) else return).group
+  ids = @moves
+    .keys_where((_, move) => move.group == name)
+    .sorted_by(id => (id != first, @moves.at(id).patterns is none, id))
+    .first_items(max_moves)
+
+  @admit(name, ids)
+  for id in ids {
+    if @moves.at(id).patterns is none { @subscriptions.leave(id, name, now) }
+    @moves.remove(id)
+  }
+}
+
+fn Bus.admit(edit self, name: Name, ids: [ClientId]) {
+  if not @subscriptions.groups.has(name) { return }
+  held = @subscriptions.set_aside(name)
+  var newcomers = List<ClientId>()
+  for id in ids {
+    Move { patterns, has_room, .. } = @moves.at(id)
+    if patterns is some(wanted) and not @clients.at(id).is_leaving {
+      room = if has_room { @room_for_subscriptions() } else { 0 }
+      @subscriptions.join(id, name, wanted, limit: 0, @quotas.patterns, room) catch _ { continue }
+      newcomers.push(id)
+    }
+  }
+
+  @subscriptions.put_back(name, held, newcomers)
+}
+
+// How many waiting copies `finish` may hand out.
+pub fn Bus.cost_to_finish(self, id: ClientId, command: Command) -> Size {
+  :join(name, _, limit) = command else return 0
+  if @subscriptions.is_member(id, name) {
+    @subscriptions.groups.at(name).cost_to_work(id, limit)
+  } else {
+    0
+  }
+}
+
+// Sets the member's limit, if the command gives it one, and responds. Returns false if the move
+// wasn't made, as when it's refused. Then pass the command to `run`.
+pub fn Bus.finish(edit self, edit tx: Tx, id: ClientId, command: Command) -> Bool {
+  if @clients.at(id).is_leaving { return false }
+  if command is :join(name, _, limit) {
+    if not @subscriptions.is_member(id, name) { return false }
+    @subscriptions.set_limit(id, name, limit)
+  }
+
+  @respond(edit tx, id, :ok)
+  true
+}
+
 // Commands
 
 // Carries out a client's command, and puts the response in that client's outbox. If it fails, the
@@ -517,6 +612,10 @@ pub fn Bus.run(
 
   if @clients.at(id).is_leaving { return }
   response = @carry_out(edit tx, id, command, now, has_room)
+  @respond(edit tx, id, response)
+}
+
+fn Bus.respond(edit self, edit tx: Tx, id: ClientId, take response: Event) {
   if response is :ok and not @subscriptions.unsettled.is_empty() {
     @owed_ok = id
   } else {

@@ -306,6 +306,75 @@ test "the commands that are still run during a shutdown find no group that's kep
     == "sent 0, ok, ok, ok, sent 0"
 }
 
+// The commands that a fleet's workers send together. Each starts as a member or not, as they need.
+table Errand | line: Str    | is_member: Bool {
+  join       | "join w q"   | false
+  work       | "work 2 w q" | false
+  pause      | "work 0 w q" | false
+  resume     | "work 3 w q" | true
+  leave      | "leave w"    | true
+}
+
+test "workers that come and go together each get just their own keys' copies, in order" (
+  errands: List<Errand>,
+) {
+  var state = Bus {}, tx = Tx.for_test()
+  now = Clock.monotonic()
+  (stayer, shop) = (state.connect(), state.connect())
+  fleet = errands.first_items(100).map(errand => (state.connect(), errand))
+  for id in [stayer] + fleet.filter(each => each.1.is_member).map(each => each.0) {
+    expect state.talk(id, ["work 0 w q"]) == "ok"
+  }
+
+  keys = List.filled_by(200, n => as_name("k{n % 60}"))
+  for n, key in keys { expect state.talk(shop, ["pub q {key} {n}"]) == "sent 1" }
+  for (id, errand) in fleet {
+    state.queue_move(id, command.parse(errand.line), has_room: true)
+  }
+
+  for (id, _) in fleet {
+    state.regroup(id, now)
+    state.do_chores(now)
+  }
+
+  for (id, errand) in fleet {
+    expect state.finish(edit tx, id, command.parse(errand.line))
+    state.do_chores(now)
+    team = state.subscriptions.groups.at("w")
+    own = List.filled_by(200, n => n).filter(n => team.holder_of(keys[n]) == id)
+    room = match errand {
+      :join => 200
+      :work => 2
+      :resume => 3
+      :pause | :leave => 0
+    }
+
+    expect team.has(id) == (errand is not :leave)
+    expect state.take_lines(id, now)
+      == own.first_items(room).map(n => "msg w q {keys[n]} {n}") + ["ok"]
+  }
+
+  expect state.moves.is_empty() and state.talk(stayer, []) == ""
+}
+
+test "an arrival that's refused, or whose group has ended, is left for `run`" {
+  var state = Bus { quotas: Quotas { patterns: 1 } }, tx = Tx.for_test()
+  (first, busy, late) = (state.connect(), state.connect(), state.connect())
+  expect state.talk(first, ["work 0 w q", "pub q k"]) == "ok, sent 1"
+  expect state.talk(busy, ["sub x"]) == "ok"
+  request = command.parse("join w q")
+  for id in [busy, late] {
+    state.queue_move(id, request, has_room: true)
+    if id == late {
+      expect state.talk(first, ["status w", "leave w"]) == "group 1 0 1, ok"
+    }
+
+    state.regroup(id, Clock.monotonic())
+    state.do_chores(Clock.monotonic())
+    expect not state.finish(edit tx, id, request) and state.talk(id, []) == ""
+  }
+}
+
 // A model of the whole bus, written from the rules in NOTES.md. There are few of each thing, so
 // that random steps often meet.
 

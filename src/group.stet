@@ -99,13 +99,58 @@ pub fn Group.join(edit self, id: Int, limit: Limit?) {
   claim @ends_at is none and @keep_time == old @keep_time
 
   if not @has(id) {
-    is_alone = @is_vacant()
     @ends_at = none
     @members.put(id, Member { limit })
-    @held.refile((holder, key) => if is_alone { id } else { winner([holder, id], xxh.xxh64(key)) })
+    @refile_for([id])
   } else if limit is not none {
     @members.at_to_edit(id).limit = limit
   }
+}
+
+// Unlike `join`, this can lift a member's limit.
+pub fn Group.set_limit(edit self, id: Int, limit: Limit?) {
+  require @has(id)
+  claim @limit_of(id) == limit and @burden_of(id) == (old self).burden_of(id)
+  claim keeps_other_members(old self, self, id)
+
+  @members.at_to_edit(id).limit = limit
+}
+
+// Each `join` goes through all the copies that have keys. So for several members to come at once,
+// call this first, and afterward pass its result to `put_back`.
+pub fn Group.set_aside(edit self) -> Holding {
+  claim identical(result, old @held) and @nothing_can_go()
+
+  replace(edit @held, Holding())
+}
+
+pub fn Group.put_back(edit self, take held: Holding, newcomers: [Int]) {
+  @held = held
+  @refile_for(newcomers)
+}
+
+// Gives new members the waiting copies whose keys they now hold.
+fn Group.refile_for(edit self, newcomers: [Int]) {
+  if newcomers.is_empty() or @held.backlogs.is_empty() { return }
+  ids = keys_of(@members)
+  @held.refile((holder, key) => {
+    hash = xxh.xxh64(key)
+    if not @members.has(holder) { return winner(ids, hash) }
+    winner([holder, winner(newcomers, hash)], hash)
+  })
+}
+
+// The most waiting copies that may have to be moved or handed out, if this client is to be a member
+// with this limit.
+pub fn Group.cost_to_work(self, id: Int, limit: Limit?) -> Size {
+  member = @members.get(id) else return @held.count()
+  available = @held.count_for(id) + @held.count_for(none)
+  min(max(Int(limit else return available) - member.burden, 0), available)
+}
+
+// The same, if it leaves. Nothing is waiting for a member that has room.
+pub fn Group.cost_to_leave(self, id: Int) -> Size {
+  if @has(id) and not @has_room(id) { @held.count() } else { 0 }
 }
 
 pub fn Group.has_others(self, id: Int) -> Bool {

@@ -38,6 +38,8 @@ pub fn Holding.first_serial(self, owner: Owner) -> Int? { @backlog_of(owner)?.fi
 
 pub fn Holding.count(self) -> Size { @backlogs.sum(each => each.copies.count) }
 
+pub fn Holding.count_for(self, owner: Owner) -> Size { @backlog_of(owner)?.count else 0 }
+
 pub fn Holding.size(self) -> Size { @backlogs.sum(each => each.copies.size) }
 
 // Of those that tie, it's the one with the earliest copy.

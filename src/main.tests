@@ -602,6 +602,32 @@ test "a kept group loses nothing, while a publisher races workers that come and 
   })
 }
 
+// There are enough jobs for each change of members to be made in steps.
+test "a long backlog goes out once and in each key's order, while a fleet is replaced" {
+  way = each("leave w\n", "?\n")
+  with_server(() => {
+    for name in ["old-1", "old-2"] { expect send(name, "work 0 w jobs\n") == "ok\n" }
+    expect send("old-1", "keep 5000 w\n") == "ok\n"
+    lines = List.filled_by(310, n => "pub jobs k{n % 7} {n}\n")
+    expect send("p", lines[..300].join("")) == "sent 1\n".repeat(300)
+    scripts = [
+      ("old-1", way),
+      ("new-1", "work 2 w jobs\nleave w\n"),
+      ("old-2", way),
+      ("new-2", "work 3 w jobs\nleave w\n"),
+      ("p", lines[300..].join("")),
+    ]
+    replies = simulate(only: [], () => tasks.map(scripts, ((name, text)) => send(name, text)))
+
+    for at in [1, 3] { expect replies[at].count("ok\n") == 2 }
+    expect status().starts_with("group 0 0")
+    early = job_numbers(replies[1] + replies[3]).sorted()
+    rest = job_numbers(send("last", "join w jobs\n"))
+    expect rest.is_sorted() and (early + rest).sorted() == List.filled_by(310, n => n)
+    expect early.all(n => n < 7 or early.has(n - 7))
+  })
+}
+
 fn job_numbers(text: Str) -> List<Int> {
   text.lines().filter_map(line => (try line.split(' ').get(4)).to_int())
 }

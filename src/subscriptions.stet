@@ -7,6 +7,7 @@ import ./backlog { Held }
 import ./copies { Recipient, group_copies, lone_copies, one_if, went_to_the_right_member }
 import ./event { Event, QuestionId, Refusal }
 import ./group { Group, Handover, Limit }
+import ./holding { Holding }
 import ./interests { Interests }
 import ./key_set { KeySet }
 import ./memory
@@ -392,6 +393,29 @@ pub fn Subscriptions.join(
   edit own = @subscribers.get_or_insert(client, Subscriber {})
   own.groups.add(joined)
   own.group_pattern_count += patterns.size
+}
+
+pub fn Subscriptions.set_limit(edit self, client: Int, name: Name, limit: Limit?) {
+  require @is_member(client, name)
+  claim keeps_patterns(old self, self) and keeps_members(old self, self)
+
+  edit team = @groups.at_to_edit(name)
+  team.set_limit(client, limit)
+  if not team.is_settled() { @unsettled.add(name) }
+}
+
+// See `Group.set_aside`. Call `put_back` in the same change, and before any member leaves.
+pub fn Subscriptions.set_aside(edit self, name: Name) -> Holding {
+  claim keeps_patterns(old self, self) and keeps_members(old self, self)
+
+  @groups.at_to_edit(name).set_aside()
+}
+
+pub fn Subscriptions.put_back(edit self, name: Name, take held: Holding, newcomers: [Int]) {
+  claim keeps_patterns(old self, self) and keeps_members(old self, self)
+
+  @groups.at_to_edit(name).put_back(held, newcomers)
+  @unsettled.add(name)
 }
 
 pub fn Subscriptions.keep(edit self, client: Int, name: Name, time: Duration) fails Refusal {

@@ -106,11 +106,44 @@ fn prepare_for_line() -> Bool {
 fn run_command(id: ClientId, request: Command, has_spare: Bool) fails Refusal {
   needs = shared_state.read(Shared, state => state.needs(id, request))
   has_room = has_spare and make_room_to_keep(needs.to_keep) and make_room(needs.to_route)
+  if is_costly(id, request) and run_in_steps(id, request, has_room) { return }
   now = Clock.monotonic()
   end_overdue_groups(now)  // Making room may have taken a while.
 
   // allow(slow-guard): it only goes down one side of a balanced tree, which is usually empty.
   change_bus((edit state, edit tx) => state.run(edit tx, id, request, now, has_room))
+}
+
+fn is_costly(id: ClientId, request: Command) -> Bool {
+  request is :join(_, _, _) | :leave(_)
+    and shared_state.read(Shared, state => state.cost_of(id, request)) > turns.max_light_cost
+}
+
+// Returns false if the command still has to be run.
+fn run_in_steps(id: ClientId, request: Command, has_room: Bool) -> Bool {
+  make_move(id, request, has_room)
+  cost = shared_state.read(Shared, state => state.cost_to_finish(id, request))
+  turns.take_step(
+    cost,
+    () => change_bus((edit state, edit tx) => state.finish(edit tx, id, request)),
+  )
+}
+
+fn make_move(id: ClientId, request: Command, has_room: Bool) {
+  shared_state.change(Shared, (state, _) => state.queue_move(id, request, has_room))
+  (name, _) = queued_move(id) else return
+  turns.wait_for_group(name, () => {
+    (_, cost) = queued_move(id) else return
+    turns.take_step(cost, () => {
+      now = Clock.monotonic()
+      end_overdue_groups(now)
+      change_bus((edit state, edit _) => state.regroup(id, now))
+    })
+  })
+}
+
+fn queued_move(id: ClientId) -> (Name, Size)? {
+  shared_state.read(Shared, state => state.queued_move(id))
 }
 
 fn close_overdue_questions() {

@@ -2,8 +2,10 @@
 import semaphore { Semaphore }
 import shared_state
 import tasks
+import server/slots
 import ./bus { ClientId, Shared }
 import ./command { Command }
+import ./subject { Name }
 
 // Connections take turns to run their commands, and the writers run between turns. Otherwise each
 // writer would get no more time than each publisher, and enough of those would bury its client.
@@ -81,4 +83,34 @@ pub fn give_way_to_acks(id: ClientId, request: Command) -> Bool {
 
 fn groups_catching_up(id: ClientId, request: Command) -> Size {
   shared_state.read(Shared, state => state.groups_catching_up(id, request))
+}
+
+// Costly work
+//
+// A cost is a count of the copies, subscriptions or questions that some work has to go through, at
+// a few µs each at most.
+
+// Work that costs no more than this is done at once.
+pub const max_light_cost = 256
+
+// Runs `step` when no other of about its cost is running, and then leaves the bus to other clients
+// for a while. Otherwise all the connections that had such work would do it before any of those was
+// answered.
+pub fn take_step<R: Owned>(cost: Size, step: fn() -> R) -> R {
+  if cost <= max_light_cost { return step() }
+  in_line("cost {cost.bit_width() / 3}", () => {
+    start = Clock.monotonic()
+    outcome = step()
+    _ = tasks.sleep((Clock.monotonic() - start) / 8)
+    outcome
+  })
+}
+
+// Runs `f` for one of a group's clients at a time, so that another group's step doesn't have to
+// wait behind a whole fleet's.
+pub fn wait_for_group(name: Name, f: fn()) { in_line("group {name}", f) }
+
+// Once it's canceled this doesn't wait.
+fn in_line<R: Owned>(key: Str, f: fn() -> R) -> R {
+  slots.run_when_free(key, () => 1, forever, f) else f()
 }
