@@ -22,6 +22,7 @@ None.
 16. A member can only reply to a copy that it has been handed, and none is handed out from its question's deadline on.
 17. Within the limits on size and memory, a worker that comes to a kept group in time gets every message that was waiting or was published meanwhile, once each and in the order of publication.
 18. A group with no members never outlasts its time.
+19. Workers that come or go together never freeze the bus for other clients.
 
 ## Other rules that a user would notice
 - A connection gets one lone copy of a message however many of its patterns match, and one more for each group that chooses it. That includes its own messages.
@@ -35,6 +36,8 @@ None.
 - Burden is counted for each group separately. A member starts at zero, even if it has been in the group before, and a `reply` doesn't stand for an `ack`.
 - Nothing is sent again when a worker dies, so what it hadn't finished is lost with it.
 - There's no time limit on `ack`. A worker that hangs keeps its place and its keys until its socket has filled or its backlog is dropped.
+- A worker that comes to a group with over 256 waiting copies is paused until its `ok`. So workers that come together share the keyed copies, and the first doesn't take them all.
+- A worker whose connection ends may stay a member of such a group for a few seconds, but only if it has no room there, so it's handed nothing. A client with over 256 patterns may keep some of them for a moment too.
 - A paused worker holds keys like any other, so one that arrives with a limit of 0 takes some of the waiting copies.
 - If a group's largest backlogs are the same size, the one with the earliest copy is dropped.
 - Any line may find that memory is short, so a worker with the largest backlog can get `bye too_slow` just as it sends a command. Moving copies to a new holder can leave about a tenth of their memory unfreed, which may bring that on.

@@ -102,7 +102,8 @@ A copy that no member can take yet waits in the group. `sent` and `asked` count 
 - A publisher is never refused or delayed because a group is full, so it should pace itself by `status`. It only waits while the bus runs `ack`s that have already arrived from a member, for up to 10 ms for each message and group.
 - A worker gets at most its limit for each round trip. To keep up with publishers that send as fast as they can, even a worker on the same machine needs a limit of about 200.
 - What you're handed counts as output at once, so choose limits that keep it under 32 MiB.
-- While copies with keys are waiting, a member's arrival or departure can pause the bus for up to a microsecond for each. A full group of the smallest messages takes about 0.3 seconds, and a second more to hand out all at once.
+- **Workers that come or go while over 256 copies are waiting do so in steps,** and other clients are served between those. With a full group of the smallest messages, a step takes up to 0.7 seconds, or a second to hand it all out, and 500 workers take about three seconds in all. Meanwhile `status` may count a newcomer that has yet to get its copies and its `ok`, or a worker that has gone.
+- A worker that's cut off as too slow goes in one step, which can pause the bus for a few microseconds for each copy that waits in its other groups.
 
 ## Restarting a worker
 After `keep MS GROUP`, the group waits that long for its next member. The time starts afresh whenever the last member goes, for whatever reason. The latest setting lasts until the group ends, and a new group has 0.

@@ -30,6 +30,13 @@ const max_linger = 60s
 // The most copies of ended questions that one change drops.
 const max_withdrawals = 256
 
+// A cost is a count of the copies, subscriptions or questions that some work has to go through, at
+// a few µs each at most. Work that costs no more than this is done at once.
+pub const max_light_cost = 256
+
+// Where costlier work can be split, it's done in steps of about this cost.
+const max_step_cost = 16_000
+
 // The most members that come or go in one change. Each makes a draw for every key that's waiting.
 const max_moves = 128
 
@@ -575,6 +582,29 @@ pub fn Bus.finish(edit self, edit tx: Tx, id: ClientId, command: Command) -> Boo
 
   @respond(edit tx, id, :ok)
   true
+}
+
+// A client that's going may have too much to give up in one change. Then call `shed` until it
+// returns true, and move it out of its `costly_groups`, before `dismiss` or `end_input`. It has no
+// room in those, so it's handed nothing meanwhile.
+
+// The cost of each call of `shed`, or none if the client can go at once.
+pub fn Bus.cost_to_shed(self, id: ClientId) -> Size? {
+  cost = @subscriptions.cost_to_shed(id, max_light_cost)
+  if cost <= max_light_cost and @costly_groups(id).is_empty() { return none }
+  min(cost, max_step_cost)
+}
+
+pub fn Bus.shed(edit self, edit tx: Tx, id: ClientId, now: MonotonicTime) -> Bool {
+  @set_catching_up(edit tx, id, false)
+  @subscriptions.shed(id, max_step_cost, max_light_cost, now)
+}
+
+pub fn Bus.costly_groups(self, id: ClientId) -> List<Name> {
+  @subscriptions.costs_to_leave(id)
+    .filter(each => each.0 > max_light_cost)
+    .map(each => each.1)
+    .sorted()
 }
 
 // Commands

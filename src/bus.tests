@@ -375,6 +375,21 @@ test "an arrival that's refused, or whose group has ended, is left for `run`" {
   }
 }
 
+test "a client that's going first gives up all that could bring it a copy" {
+  var state = Bus {}, tx = Tx.for_test()
+  (goes, heir, shop) = (state.connect(), state.connect(), state.connect())
+  expect state.talk(goes, ["sub q", "join open q", "work 0 short q", "work 0 long jobs"])
+      .count("ok")
+    == 4
+  expect state.talk(heir, ["work 0 long jobs"]) == "ok"
+  expect state.cost_to_shed(goes) is none
+  for n in 0..300 { expect state.talk(shop, ["pub jobs {n}"]) == "sent 1" }
+
+  expect state.cost_to_shed(goes) is not none and state.shed(edit tx, goes, Clock.monotonic())
+  expect state.costly_groups(goes).join(" ") == "long"
+  expect state.talk(shop, ["pub q -", "status long"]) == "sent 0, group 2 0 300"
+}
+
 // A model of the whole bus, written from the rules in NOTES.md. There are few of each thing, so
 // that random steps often meet.
 

@@ -667,6 +667,43 @@ pub fn Subscriptions.remove(edit self, client: Int, now: MonotonicTime) {
   @subscribers.remove(client)
 }
 
+// Each of a client's groups, with `Group.cost_to_leave`. The cheapest is first.
+pub fn Subscriptions.costs_to_leave(self, client: Int) -> List<(Size, Name)> {
+  own = @subscribers.get(client) else return []
+  own.groups.keys().map(name => (@groups.at(name).cost_to_leave(client), copy name)).sorted()
+}
+
+// What `shed` has to do in all.
+pub fn Subscriptions.cost_to_shed(self, client: Int, max_group_cost: Size) -> Size {
+  @pattern_count(client)
+    + @costs_to_leave(client).sum(((cost, _)) => if cost <= max_group_cost { cost } else { 0 })
+}
+
+// Ends some of a client's subscriptions, for about this cost, but none of its groups that would
+// cost more than `max_group_cost`. Returns true if only those are left.
+pub fn Subscriptions.shed(
+  edit self,
+  client: Int,
+  cost: Size,
+  max_group_cost: Size,
+  now: MonotonicTime,
+) -> Bool {
+  claim keeps_other_clients(old self, self, client) and @size <= old @size
+  claim if @includes(client) { (old self).includes(client) }
+
+  patterns = (@subscribers.get(client) else return true).patterns.keys()
+  var left = cost - patterns.size
+  for each in patterns { @unsubscribe(client, each) }
+  for (group_cost, name) in @costs_to_leave(client) {
+    if group_cost > max_group_cost { break }
+    if left < 0 { return false }
+    left -= group_cost + @groups.at(name).patterns.size
+    @leave(client, name, now)
+  }
+
+  true
+}
+
 // Messages
 
 // Whether one of the client's own patterns matches.

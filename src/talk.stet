@@ -59,12 +59,31 @@ fn read_commands(edit connection: listener.Connection, id: ClientId) {
     if reason is :closed { wait_for_answers(id) } else { farewell_for(reason) }
   }
 
+  wind_down(id)
   change_bus((edit state, edit tx) => state.dismiss(edit tx, id, farewell, Clock.monotonic()))
+}
+
+// Takes a client that's going off the bus in steps, if that's too much for one change. A stalled
+// client's task has been canceled, but it has to wait for its steps like any other.
+fn wind_down(id: ClientId) {
+  if listener.is_draining() { return }  // Nothing is passed on in a shutdown.
+  cost = shared_state.read(Shared, state => state.cost_to_shed(id)) else return
+  tasks.uncanceled(forever, () => {
+    while not turns.take_step(cost, () => shed(id)) {}
+    for name in shared_state.read(Shared, state => state.costly_groups(id)) {
+      make_move(id, :leave(name), has_room: true)
+    }
+  })
+}
+
+fn shed(id: ClientId) -> Bool {
+  change_bus((edit state, edit tx) => state.shed(edit tx, id, Clock.monotonic()))
 }
 
 // The client has shut its sending side. The writer sends it its answers, but wouldn't notice a
 // shutdown, so this waits until its questions have ended or there is one.
 fn wait_for_answers(id: ClientId) -> Farewell? {
+  wind_down(id)
   change_bus((edit state, edit tx) => state.end_input(edit tx, id, Clock.monotonic()))
   if shared_state.read(Shared, state => state.is_finished(id)) { return none }
   outcome = tasks.cancel_on_wake(writer_ended.derive(id), () => Signal.wait_for_term())
@@ -116,7 +135,7 @@ fn run_command(id: ClientId, request: Command, has_spare: Bool) fails Refusal {
 
 fn is_costly(id: ClientId, request: Command) -> Bool {
   request is :join(_, _, _) | :leave(_)
-    and shared_state.read(Shared, state => state.cost_of(id, request)) > turns.max_light_cost
+    and shared_state.read(Shared, state => state.cost_of(id, request)) > bus.max_light_cost
 }
 
 // Returns false if the command still has to be run.

@@ -86,22 +86,32 @@ fn groups_catching_up(id: ClientId, request: Command) -> Size {
 }
 
 // Costly work
-//
-// A cost is a count of the copies, subscriptions or questions that some work has to go through, at
-// a few µs each at most.
 
-// Work that costs no more than this is done at once.
-pub const max_light_cost = 256
+// Steps of about the same cost wait in one line, so that a short step needn't wait for long ones.
+type CostClass = Int
 
-// Runs `step` when no other of about its cost is running, and then leaves the bus to other clients
-// for a while. Otherwise all the connections that had such work would do it before any of those was
-// answered.
+// When the next step of each class may start.
+pub type RestEnds { times: Map<CostClass, MonotonicTime> = Map() }
+
+pub shared port Rests = RestEnds { end_of, set_end }
+
+pub fn RestEnds.new() -> RestEnds { RestEnds {} }
+
+fn RestEnds.end_of(self, class: CostClass) -> MonotonicTime? { @times.get(class) }
+
+fn RestEnds.set_end(edit self, class: CostClass, end: MonotonicTime) { @times[class] = end }
+
+// Runs `step` once the last of its class has been followed by a rest, of half the time that it
+// took. Otherwise all the connections that had such work would do it before any other was answered.
 pub fn take_step<R: Owned>(cost: Size, step: fn() -> R) -> R {
-  if cost <= max_light_cost { return step() }
-  in_line("cost {cost.bit_width() / 3}", () => {
+  if cost <= bus.max_light_cost { return step() }
+  class = cost.bit_width() / 3
+  in_line("cost {class}", () => {
+    if Rests.end_of(class) is some(end) { _ = tasks.sleep(max(end - Clock.monotonic(), 0s)) }
     start = Clock.monotonic()
     outcome = step()
-    _ = tasks.sleep((Clock.monotonic() - start) / 8)
+    now = Clock.monotonic()
+    Rests.set_end(class, now + (now - start) / 2)
     outcome
   })
 }
