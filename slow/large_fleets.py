@@ -4,7 +4,7 @@ import os
 import sys
 
 sys.path.append(os.path.join(os.path.dirname(__file__), "../test"))
-from fleets import WAYS_TO_GO, expect_fleet_to_freeze_nobody
+from fleets import WAYS_TO_GO, expect_fleet_to_freeze_nobody, expect_questions_to_freeze_nobody
 
 for way in WAYS_TO_GO:
     expect_fleet_to_freeze_nobody(500, way, job_count=400_000, key_count=400_000)
@@ -12,3 +12,8 @@ expect_fleet_to_freeze_nobody(4000, "close", job_count=400_000, key_count=400_00
 expect_fleet_to_freeze_nobody(500, "leave", job_count=400_000, key_count=3)
 expect_fleet_to_freeze_nobody(20, "close", job_count=400_000, key_count=400_000, group_count=10)
 expect_fleet_to_freeze_nobody(300, "close", job_count=10, key_count=10, group_count=3000)
+
+for way in ["close", "reset", "bad line", "deadline", "unread"]:
+    expect_questions_to_freeze_nobody(40, way, worker_count=500)
+expect_questions_to_freeze_nobody(8, "close", worker_count=4000)
+expect_questions_to_freeze_nobody(1, "close", worker_count=1, group_count=200)

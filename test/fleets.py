@@ -91,3 +91,35 @@ def expect_fleet_to_freeze_nobody(worker_count, way, job_count, key_count, group
 
         stayer.send(f"work 1000000 {groups[-1]} j")
         stayer.expect(*(f"msg {groups[-1]} {job}" for job in jobs), "ok")
+
+
+# Each asker has 10,000 questions waiting among jobs, and they all end at about the same time. The
+# jobs then have to be all that's left.
+def expect_questions_to_freeze_nobody(asker_count, way, worker_count, group_count=1):
+    print(f"{asker_count} askers, {way}, {worker_count} workers, {group_count} groups")
+    groups = [f"g{n}" for n in range(group_count)]
+    with new_server("2G"):
+        _workers = [Client(*(f"work 0 {group} j" for group in groups)) for _ in range(worker_count)]
+        publisher, askers = Client(), [Client("sub big") for _ in range(asker_count)]
+        start, due = time.monotonic(), None
+        for batch in range(20):
+            assert publish(publisher, (f"j a{batch}.{n}" for n in range(500))) == {f"sent {group_count}"}
+            for at, asker in enumerate(askers):
+                ms = 600_000
+                if way in ["deadline", "unread"]:  # The first batch shows how long they'll all take.
+                    due = due or start + 2 + (time.monotonic() - start) * 30 * (asker_count + 1)
+                    ms = max(round((due - time.monotonic()) * 1000), 1)
+                asker.send(*(f"ask {ms} j q{at}.{batch}.{n}" for n in range(500)))
+                for _ in range(500):
+                    while not (line := asker.read()).startswith("asked"):
+                        assert line.startswith("closed"), line
+
+        if way == "unread":
+            publish(publisher, ["big - " + "b" * 1_000_000] * 20)
+
+        with bystander():
+            if way in WAYS_TO_GO:
+                for asker in askers:
+                    WAYS_TO_GO[way](asker, [])
+            for group in groups:
+                await_status(publisher, f"group {worker_count} 0 10000", group)

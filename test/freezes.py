@@ -2,7 +2,7 @@
 # Checks that the built server goes on answering while many workers come or go, or questions end.
 import time
 
-from fleets import await_status, close, expect_fleet_to_freeze_nobody, expect_soon
+from fleets import await_status, close, expect_fleet_to_freeze_nobody, expect_questions_to_freeze_nobody, expect_soon
 from harness import Client, new_server, publish, run, status
 
 
@@ -19,7 +19,7 @@ def a_fleet_comes_and_goes():
         await_status(publisher, "group 0 0 399500")
 
 
-# slow/large_fleets.py has larger ones.
+# slow/large_fleets.py has larger ones, and more questions.
 def no_fleet_freezes_the_bus_however_it_goes():
     expect_fleet_to_freeze_nobody(200, "leave", job_count=200_000, key_count=200_000)
     expect_fleet_to_freeze_nobody(500, "reset", job_count=100_000, key_count=100)
@@ -44,10 +44,18 @@ def a_reply_is_in_time_though_many_waiting_questions_end():
         assert status(publisher) == "group 500 500 19500"
 
 
+def no_questions_freeze_the_bus_however_they_end():
+    expect_questions_to_freeze_nobody(4, "reset", worker_count=1000)
+    expect_questions_to_freeze_nobody(2, "deadline", worker_count=500)
+    expect_questions_to_freeze_nobody(2, "unread", worker_count=500)
+    expect_questions_to_freeze_nobody(2, "bad line", worker_count=2, group_count=30)
+
+
 def main():
     run(a_fleet_comes_and_goes)
     run(no_fleet_freezes_the_bus_however_it_goes)
     run(a_reply_is_in_time_though_many_waiting_questions_end)
+    run(no_questions_freeze_the_bus_however_they_end)
 
 
 main()
