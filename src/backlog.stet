@@ -116,18 +116,43 @@ fn joined(earlier: Frozen<Backlog>?, later: Frozen<Backlog>?) -> Frozen<Backlog>
   branch(left, right)
 }
 
-// Leaves out the copy with this serial, if there is one.
-pub fn without(tree: Frozen<Backlog>, serial: Int) -> Frozen<Backlog>? {
-  claim identical(copies_of(result), copies_of(tree).filter(each => each.serial != serial))
+// Leaves out the copies with these serials. What it doesn't change is shared, and not rebuilt.
+pub fn without(tree: Frozen<Backlog>, serials: [Int]) -> Frozen<Backlog>? {
+  proved require serials.is_sorted()
+  claim identical(copies_of(result), copies_of(tree).filter(each => not serials.has(each.serial)))
 
-  if not tree.first_serial <= serial <= tree.last_serial { return tree }
+  near = between(serials, tree.first_serial, tree.last_serial)
+  if near.is_empty() { return tree }
   match tree.node {
     :leaf(copies) => {
-      kept = copies.filter(each => each.serial != serial)
+      if not copies.any(each => is_among(near, each.serial)) { return tree }
+      kept = copies.filter(each => not is_among(near, each.serial))
       if kept.is_empty() { none } else { leaf(kept) }
     }
-    :branch(left, right) => joined(without(left, serial), without(right, serial))
+    :branch(left, right) => {
+      (earlier, later) = (without(left, near), without(right, near))
+      if earlier?.count == left.count and later?.count == right.count { return tree }
+      joined(earlier, later)
+    }
   }
+}
+
+fn between(serials: [Int], first: Int, last: Int) -> [Int] {
+  proved require serials.is_sorted()
+  claim result.is_sorted()
+  claim every serial: Int {
+    result.has(serial) == (serials.has(serial) and first <= serial <= last)
+  }
+
+  rest = serials[serials.partition_point(each => each < first)..]
+  rest[..rest.partition_point(each => each <= last)]
+}
+
+fn is_among(serials: [Int], serial: Int) -> Bool {
+  proved require serials.is_sorted()
+  claim result == serials.has(serial)
+
+  serials.get(serials.partition_point(each => each < serial)) == serial
 }
 
 // Numbers the copies of several backlogs, so that they can be sorted without being moved.

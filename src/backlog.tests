@@ -13,7 +13,8 @@ fn serials_in(backlog: Frozen<Backlog>?) -> List<Int> {
   }
 }
 
-type Step = add(count: u8) | take_first(count: u8) | remove(back: u8, count: u8)
+type Gap = Int where 1 <= it <= 40
+type Step = add(count: u8) | take_first(count: u8) | remove(back: u8, count: u8, gap: Gap)
 
 test "copies come out once each and in order, unless they're removed" (steps: List<Step>) {
   var tree: Frozen<Backlog>? = none, plain = List<Int>(), last = 0
@@ -29,9 +30,10 @@ test "copies come out once each and in order, unless they're removed" (steps: Li
         expect first.serial == plain.remove(0)
         tree = rest
       }
-      :remove(back, count) => for serial in last - back..last - back + count {
-        tree = without(tree else break, serial)
-        plain.retain(each => each != serial)
+      :remove(back, count, gap) => if tree is some(whole) {
+        serials = List.filled_by(Int(count), n => last - back + n * gap).sorted()
+        tree = without(whole, serials)
+        plain.retain(each => not serials.has(each))
       }
     }
 

@@ -27,8 +27,9 @@ pub data Quotas {
 // How long an asker that has shut its sending side is kept for its answers. It may be dead.
 const max_linger = 60s
 
-// The most copies of ended questions that one change drops.
-const max_withdrawals = 256
+// The most copies of ended questions that one change drops, and the most groups that it edits.
+const max_withdrawals = 1024
+const max_withdrawing_groups = 256
 
 // A cost is a count of the copies, subscriptions or questions that some work has to go through, at
 // a few µs each at most. Work that costs no more than this is done at once.
@@ -324,11 +325,15 @@ pub fn Bus.do_chore(edit self, edit tx: Tx, chore: Chore, now: MonotonicTime) ->
 }
 
 fn Bus.withdraw_ended_questions(edit self) {
+  var serials = Map<Name, List<Int>>()
   for _ in 0..max_withdrawals {
-    (held, done) = @ended.pop_front() else return
-    @subscriptions.withdraw(held.groups[done], held.serial)
+    if serials.size == max_withdrawing_groups { break }
+    (held, done) = @ended.pop_front() else break
+    serials.get_or_insert(held.groups[done], []).push(held.serial)
     if done + 1 < held.groups.size { @ended.push_front((held, done + 1)) }
   }
+
+  for name, own in serials { @subscriptions.withdraw(name, own) }
 }
 
 // Those who were too slow for it are then dismissed, as a chore.

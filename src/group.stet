@@ -284,11 +284,11 @@ pub spec fn is_handed(before: Group, after: Group, handed: [Handover]) -> Bool {
 
 fn is_earlier(a: (Int, Owner), b: (Int, Owner)) -> Bool { a.0 < b.0 }
 
-// Drops the waiting copy with this serial, if there is one.
-pub fn Group.withdraw(edit self, serial: Int) {
+// Drops any waiting copies that have these serials.
+pub fn Group.withdraw(edit self, serials: [Int]) {
   claim if (old self).nothing_can_go() { @nothing_can_go() }
 
-  @held.withdraw(serial)
+  @held.withdraw(serials)
 }
 
 // While it has no members, all that it holds counts as one backlog.

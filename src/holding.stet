@@ -95,17 +95,18 @@ pub fn Holding.take_first(edit self, owner: Owner) -> Frozen<Held>? {
 
 pub fn Holding.drop_backlog(edit self, owner: Owner) { @put(owner, none) }
 
-// Does nothing if there's no such copy.
-pub fn Holding.withdraw(edit self, serial: Int) {
+// Drops any copies that have these serials. It looks in each backlog, so pass many at once.
+pub fn Holding.withdraw(edit self, serials: [Int]) {
   claim every owner: Owner {
     identical(
       @copies_for(owner),
-      (old self).copies_for(owner).filter(each => each.serial != serial),
+      (old self).copies_for(owner).filter(each => not serials.has(each.serial)),
     )
   }
 
+  in_order = serials.sorted()
   @backlogs = @backlogs.filter_map(each => {
-    Entry { owner: each.owner, copies: try backlog.without(each.copies, serial) }
+    Entry { owner: each.owner, copies: try backlog.without(each.copies, in_order) }
   })
 }
 

@@ -547,13 +547,13 @@ pub spec fn is_handed_out(
     and keeps_other_groups(before, after, name)
 }
 
-// Drops a group's waiting copy with this serial, if there is one.
-pub fn Subscriptions.withdraw(edit self, name: Name, serial: Int) {
+// Drops any of a group's waiting copies that have these serials.
+pub fn Subscriptions.withdraw(edit self, name: Name, serials: [Int]) {
   claim keeps_patterns(old self, self) and keeps_members(old self, self)
 
   edit team = @groups.get_to_edit(name) else return
   @held_size -= team.held.size()
-  team.withdraw(serial)
+  team.withdraw(serials)
   @held_size += team.held.size()
 }
 
