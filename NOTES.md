@@ -22,7 +22,7 @@ None.
 16. A member can only reply to a copy that it has been handed, and none is handed out from its question's deadline on.
 17. Within the limits on size and memory, a worker that comes to a kept group in time gets every message that was waiting or was published meanwhile, once each and in the order of publication.
 18. A group with no members never outlasts its time.
-19. Workers that come or go together never freeze the bus for other clients.
+19. Workers that come or go together, and questions that end, never freeze the bus for other clients.
 
 ## Other rules that a user would notice
 - A connection gets one lone copy of a message however many of its patterns match, and one more for each group that chooses it. That includes its own messages.
@@ -50,6 +50,7 @@ None.
 - A worker's `ack`s go ahead of its groups' publishers, and so do up to 16 of its other lines for each `ack` that's accepted.
 - There's no quota on arrangements of wildcards. A subject of n words takes a lookup for each that's in use, up to 2^(n+1), so one client's 10,000 patterns can make each message with 32 words take 4 ms.
 - Which member holds a key depends on the connections, so a worker that reconnects may get different keys.
+- When very many questions end together, the last may take some seconds to get their `closed` lines and give up their waiting copies. No reply is accepted meanwhile if the deadline has come, but one may be if the asker has gone.
 - A question is routed like any message, so an auditor counts as hearing it. It stays open until its deadline, even if everyone has replied.
 - A client that shuts its sending side, or is sent `bye`, still gets what was queued for it, unless it's cut off for memory. After a `bye` its commands are ignored, and its open questions end with no `closed` line.
 - A line with an unknown command, the wrong number of fields or invalid UTF-8 ends the connection. But fields are checked in order, so one that's invalid gets its `error` first.

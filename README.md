@@ -103,7 +103,8 @@ A copy that no member can take yet waits in the group. `sent` and `asked` count 
 - A worker gets at most its limit for each round trip. To keep up with publishers that send as fast as they can, even a worker on the same machine needs a limit of about 200.
 - What you're handed counts as output at once, so choose limits that keep it under 32 MiB.
 - **Workers that come or go while over 256 copies are waiting do so in steps,** and other clients are served between those. With a full group of the smallest messages, a step takes up to 0.7 seconds, or a second to hand it all out, and 500 workers take about three seconds in all. Meanwhile `status` may count a newcomer that has yet to get its copies and its `ok`, or a worker that has gone.
-- A worker that's cut off as too slow goes in one step, which can pause the bus for a few microseconds for each copy that waits in its other groups.
+- Many questions that end together do so in steps too.
+- A client that's cut off as too slow goes in one step. That can pause the bus for a few microseconds for each copy that waits in its groups, or for its questions.
 
 ## Restarting a worker
 After `keep MS GROUP`, the group waits that long for its next member. The time starts afresh whenever the last member goes, for whatever reason. The latest setting lasts until the group ends, and a new group has 0.

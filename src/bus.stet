@@ -25,7 +25,7 @@ pub data Quotas {
 }
 
 // How long an asker that has shut its sending side is kept for its answers. It may be dead.
-const max_linger = 60s
+pub const max_linger = 60s
 
 // The most copies of ended questions that one change drops, and the most groups that it edits.
 const max_withdrawals = 1024
@@ -36,7 +36,7 @@ const max_withdrawing_groups = 256
 pub const max_light_cost = 256
 
 // Where costlier work can be split, it's done in steps of about this cost.
-const max_step_cost = 16_000
+pub const max_step_cost = 16_000
 
 // The most members that come or go in one change. Each makes a draw for every key that's waiting.
 const max_moves = 128
@@ -74,7 +74,6 @@ pub type Bus {
   owed_ok: ClientId? = none,  // whose response waits for the copies that its command brings
   // Clients whose sockets have filled, and that haven't caught up since.
   laggards: KeyQueue<ClientId> = KeyQueue(),
-  laggards_due: MonotonicTime? = none,           // None of their questions has an earlier deadline.
   catching_up: KeyQueue<ClientId> = KeyQueue(),  // workers whose acks are waiting to be run
   moves: Table<ClientId, Move> = Table(),        // that are waiting for `regroup`
   // Clients then leave one by one, and mustn't pass their waiting copies on to those yet to go.
@@ -194,7 +193,7 @@ pub fn Bus.dismiss(edit self, edit tx: Tx, id: ClientId, farewell: Farewell?, no
   tx.wake_all(output_signal(id))
 
   @subscriptions.remove(id, now)
-  @forget_questions(id)
+  _ = @forget_questions(id)
 }
 
 // Like `dismiss`, for a client that has shut its sending side. It may still be reading, so its
@@ -205,7 +204,7 @@ pub fn Bus.end_input(edit self, edit tx: Tx, id: ClientId, now: MonotonicTime) {
 
   @subscriptions.remove(id, now)
   @clients.at_to_edit(id).is_leaving = true
-  @forget_questions(id, spared_until: now + max_linger)
+  _ = @forget_questions(id, spared_until: now + max_linger)
   tx.wake_all(output_signal(id))
 }
 
@@ -227,8 +226,7 @@ pub fn Bus.disconnect(edit self, edit tx: Tx, id: ClientId, now: MonotonicTime) 
 // The next events to send to a client.
 pub data Batch {
   events: List<Event>,
-  is_last: Bool,                  // whether its connection ends after these
-  next_deadline: MonotonicTime?,  // when to call `take_output` again, even if there's no output
+  is_last: Bool,  // whether its connection ends after these
 }
 
 fn Bus.tell(edit self, edit tx: Tx, id: ClientId, take event: Event) {
@@ -250,8 +248,8 @@ pub fn Bus.has_output(self, id: ClientId) -> Bool {
 
 pub fn Bus.is_finished(self, id: ClientId) -> Bool { @clients.at(id).is_finished() }
 
-pub fn Bus.take_output(edit self, id: ClientId, now: MonotonicTime) -> Batch {
-  claim only_adds_closings(waiting(old @clients, id), result.events + waiting(@clients, id))
+pub fn Bus.take_output(edit self, id: ClientId) -> Batch {
+  claim identical(result.events + waiting(@clients, id), waiting(old @clients, id))
   claim if result.events.is_empty() { waiting(@clients, id).is_empty() }
   claim result.is_last
     == (not is_present(@clients, id)
@@ -259,22 +257,12 @@ pub fn Bus.take_output(edit self, id: ClientId, now: MonotonicTime) -> Batch {
       and @clients.at(id).deadlines.is_empty())
   claim keeps_other_output(old @clients, @clients, id)
 
-  @close_questions(id, now)
   edit client = @clients.at_to_edit(id)
   size_before = client.outbox.size
   events = client.outbox.take_batch()
   client.batch_size = size_before - client.outbox.size
   if events.is_empty() { @laggards.remove(id) }
-  Batch {
-    events,
-    is_last: client.is_finished() and client.outbox.is_empty(),
-    next_deadline: client.deadlines.first()?.0,
-  }
-}
-
-// Nothing is lost or repeated, though notices that questions have closed may follow.
-spec fn only_adds_closings(before: [Event], after: [Event]) -> Bool {
-  before.is_prefix_of(after) and every at in before.size..after.size { after[at] is :closed(_, _) }
+  Batch { events, is_last: client.is_finished() and client.outbox.is_empty() }
 }
 
 // Chores
@@ -437,10 +425,7 @@ const acknowledged = tasks.Notify.new()
 pub fn ack_signal(id: ClientId) -> tasks.Notify { acknowledged.derive(id) }
 
 // Call this when a write to the client has to wait.
-pub fn Bus.fall_behind(edit self, id: ClientId) {
-  @laggards.push_back(id)
-  @watch_deadlines(id)
-}
+pub fn Bus.fall_behind(edit self, id: ClientId) { @laggards.push_back(id) }
 
 pub fn Bus.largest_backlog(self) -> (Name, Size)? { @subscriptions.largest_backlog() }
 
@@ -984,7 +969,7 @@ fn Bus.ask(
   @questions_size += opened.size
   @questions.put(number, opened)
   @clients.at_to_edit(id).deadlines.push((deadline, number))
-  if @laggards.has(id) { @watch_deadlines(id) }
+  if @next_deadline(id) == deadline { tx.wake_all(deadline_signal(id)) }
   :asked(number, recipients.size)
 }
 
@@ -1027,47 +1012,66 @@ spec fn may_reply(
   questions.get(number) is some(asked) and now < asked.deadline and asked.replies_left(id) > 0
 }
 
-// Closes a client's questions whose deadlines have come. This may happen late if the client is slow
-// to read, but a Question refuses late replies by itself.
-fn Bus.close_questions(edit self, id: ClientId, now: MonotonicTime) {
+const deadline_added = tasks.Notify.new()
+
+// What's woken when a client's `next_deadline` comes nearer.
+pub fn deadline_signal(id: ClientId) -> tasks.Notify { deadline_added.derive(id) }
+
+// When to call `close_questions`. It may be late, since a Question refuses late replies by itself.
+pub fn Bus.next_deadline(self, id: ClientId) -> MonotonicTime? {
+  @clients.at(id).deadlines.first()?.0
+}
+
+// Closes a client's questions whose deadlines have come, up to this cost. Returns true if that's
+// all of them.
+pub fn Bus.close_questions(
+  edit self,
+  edit tx: Tx,
+  id: ClientId,
+  now: MonotonicTime,
+  max_cost: Size,
+) -> Bool {
   claim only_adds_closings(waiting(old @clients, id), waiting(@clients, id))
   claim keeps_other_output(old @clients, @clients, id)
 
+  tx.wake_all(output_signal(id))
   edit client = @clients.at_to_edit(id)
+  var left: Int = max_cost
   while client.deadlines.first() is some((deadline, number)) and deadline <= now {
     invariant only_adds_closings(waiting(old @clients, id), client.outbox.waiting())
 
     asked = @questions.at(number)
+    left -= cost_to_end(asked, @subscriptions)
+    if left < 0 { return false }
     client.outbox.add(:closed(number, asked.reply_count))
     if asked.held is some(held) { @ended.push_back((held, 0)) }
     @questions_size -= asked.size
     @questions.remove(number)
     _ = client.deadlines.pop()
   }
+
+  true
 }
 
-// A client's writer closes its questions, but a laggard's is busy. Their copies mustn't go on
-// counting against other clients. So once this time has come, pass each of `start_sweep`'s clients
-// to `sweep`, before the next command.
-pub fn Bus.next_sweep(self) -> MonotonicTime? { @laggards_due }
-
-pub fn Bus.start_sweep(edit self) -> List<ClientId> {
-  @laggards_due = none
-  @laggards.keys().filter(id => not @clients.at(id).deadlines.is_empty())
+// Nothing is lost or repeated, though notices that questions have closed may follow.
+spec fn only_adds_closings(before: [Event], after: [Event]) -> Bool {
+  before.is_prefix_of(after) and every at in before.size..after.size { after[at] is :closed(_, _) }
 }
 
-pub fn Bus.sweep(edit self, id: ClientId, now: MonotonicTime) {
-  @close_questions(id, now)
-  @watch_deadlines(id)
-}
-
-fn Bus.watch_deadlines(edit self, laggard: ClientId) {
-  (first, _) = @clients.at(laggard).deadlines.first() else return
-  @laggards_due = min(first, @laggards_due else first)
+// A question can't be split, so the costliest counts as one whole step.
+fn cost_to_end(asked: Question, all: Subscriptions) -> Size {
+  held = asked.held else return 1
+  min(held.groups.sum(name => all.groups.get(name)?.held.cost_to_withdraw() else 1), max_step_cost)
 }
 
 // Ends a client's questions with no `closed` line, except for those that are due by `spared_until`.
-pub fn Bus.forget_questions(edit self, id: ClientId, spared_until: MonotonicTime? = none) {
+// Returns false if that would cost more than `max_cost`, and then it only ends some.
+pub fn Bus.forget_questions(
+  edit self,
+  id: ClientId,
+  spared_until: MonotonicTime? = none,
+  max_cost: Size = Size.largest(),
+) -> Bool {
   claim if spared_until is some(limit) { keeps_questions(old @questions, @questions, limit) }
   claim keeps_output(old @clients, @clients)
   claim every other: ClientId {
@@ -1075,17 +1079,27 @@ pub fn Bus.forget_questions(edit self, id: ClientId, spared_until: MonotonicTime
   }
 
   edit client = @clients.at_to_edit(id)
-  var deadlines = replace(edit client.deadlines, PriorityQueue())
-  while deadlines.pop() is some((deadline, number)) {
+
+  // Even those that are spared have to be gone through.
+  if min(client.deadlines.size(), max_step_cost) > max_cost { return false }
+  var left: Int = max_cost, spared = List<(MonotonicTime, QuestionId)>()
+  while client.deadlines.first() is some((deadline, number)) {
     asked = @questions.at(number)
     if spared_until is some(limit) and asked.deadline <= limit {
-      client.deadlines.push((deadline, number))
+      spared.push((deadline, number))
     } else {
+      left -= cost_to_end(asked, @subscriptions)
+      if left < 0 { break }
       if asked.held is some(held) { @ended.push_back((held, 0)) }
       @questions_size -= asked.size
       @questions.remove(number)
     }
+
+    _ = client.deadlines.pop()
   }
+
+  for each in spared { client.deadlines.push(each) }
+  left >= 0
 }
 
 // Each question that's due by `limit` is as it was.

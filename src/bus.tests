@@ -26,9 +26,10 @@ fn line_of(sent: Event) -> Text { "{sent.head()} {sent.body()}".trim_end() }
 
 // Empties a client's outbox.
 fn Bus.take_lines(edit self, id: ClientId, now: MonotonicTime) -> List<Text> {
-  var lines = List<Text>()
+  var lines = List<Text>(), tx = Tx.for_test()
+  while not @close_questions(edit tx, id, now, max_step_cost) {}
   loop {
-    events = @take_output(id, now).events
+    events = @take_output(id).events
     @do_chores(now)
     if events.is_empty() { return lines }
     for each in events { lines.push(line_of(each)) }
@@ -131,7 +132,7 @@ test "the laggard that holds the most is cut off first, and one that keeps up ne
       expect state.talk(state.connect(), ["pub {topic} - {body}"]) == "sent 1"
     }
 
-    expect state.take_output(id, Clock.monotonic()).events.size == 1
+    expect state.take_output(id).events.size == 1
   }
 
   state.fall_behind(near)
@@ -158,6 +159,25 @@ test "a question's copies are dropped from all of its groups when its asker goes
   state.disconnect(edit tx, asker, Clock.monotonic())
   state.do_chores(Clock.monotonic())
   for n in 0..300 { expect state.talk(worker, ["status g{n}"]) == "group 1 0 1" }
+}
+
+test "questions end a few at a time, earliest first, and the spared ones stay" {
+  var state = Bus {}, tx = Tx.for_test()
+  (worker, asker) = (state.connect(), state.connect())
+  now = Clock.monotonic()
+  for n in 0..4 { expect state.talk(worker, ["work 0 g{n} q"]) == "ok" }
+  for ms in [50, 10, 40, 20, 30, 60, 70] { state.run_line(asker, "ask {ms} q -", now) }
+  _ = state.talk(asker, [])
+
+  expect not state.close_questions(edit tx, asker, now + 30ms, max_cost: 11)
+  state.do_chores(now)
+  expect state.talk(asker, ["status g3"]) == "closed 2 0, closed 4 0, group 1 0 5"
+  expect not state.forget_questions(asker, now + 40ms, max_cost: 8)
+  state.do_chores(now)
+  expect state.talk(asker, ["status g0"]) == "group 1 0 3"
+  expect state.forget_questions(asker, now + 40ms, max_cost: 8)
+  expect state.take_lines(asker, now + 1s).join(", ") == "closed 5 0, closed 3 0"
+  expect state.talk(worker, ["status g0"]) == "group 1 0 0"
 }
 
 test "no copy is handed out from the deadline on, even if the question has yet to be closed" {
@@ -965,7 +985,7 @@ test "the bus agrees with the model, and is empty once everyone has gone" (
 
     for each in Who.all.filter(each => plain.connections[each].is_reading) {
       expect state.take_lines(plain.ids[each], now) == plain.read(each)
-      expect state.take_output(plain.ids[each], now).is_last == plain.is_finished(each)
+      expect state.take_output(plain.ids[each]).is_last == plain.is_finished(each)
       if plain.is_finished(each) {
         state.disconnect(edit tx, plain.ids[each], now)
         plain.ids[each] = state.connect()

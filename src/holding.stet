@@ -95,6 +95,9 @@ pub fn Holding.take_first(edit self, owner: Owner) -> Frozen<Held>? {
 
 pub fn Holding.drop_backlog(edit self, owner: Owner) { @put(owner, none) }
 
+// For one copy. Looking in a backlog takes far less than removing from it.
+pub fn Holding.cost_to_withdraw(self) -> Size { 1 + @backlogs.size / 16 }
+
 // Drops any copies that have these serials. It looks in each backlog, so pass many at once.
 pub fn Holding.withdraw(edit self, serials: [Int]) {
   claim every owner: Owner {

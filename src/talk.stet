@@ -1,4 +1,5 @@
-// Handles one connection, with one task that reads its commands and one that writes its outbox.
+// Handles one connection, with one task that reads its commands, one that writes its outbox and one
+// that closes its questions.
 //
 // A single task would stop reading whenever a write had to wait. A worker with a backlog then
 // couldn't report its progress, and once it blocked on a write too, each would wait for the other.
@@ -47,7 +48,10 @@ pub fn handle_connection(edit connection: listener.Connection) fails EndReason {
   session = Session { id: shared_state.change(Shared, (state, _) => state.connect()) }
   socket = connection.socket
   _ = tasks.all(
-    () => read_commands(edit connection, session.id),
+    () => tasks.cancel_when(
+      () => read_commands(edit connection, session.id),
+      () => close_questions_on_time(session.id),
+    ),
     // A shutdown cancels the connection. This gives the writer 5 s more to empty the outbox.
     () => as_cleanup(() => write_events(socket, session.id)),
   )
@@ -56,20 +60,28 @@ pub fn handle_connection(edit connection: listener.Connection) fails EndReason {
 // Runs the client's commands until its input ends, and then dismisses it.
 fn read_commands(edit connection: listener.Connection, id: ClientId) {
   farewell: Farewell? = loop_over_commands(edit connection, id) catch reason {
-    if reason is :closed { wait_for_answers(id) } else { farewell_for(reason) }
+    if reason is :closed { return dismiss(id, wait_for_answers(id)) }
+    farewell_for(reason)
   }
 
   wind_down(id)
+  dismiss(id, farewell)
+}
+
+fn dismiss(id: ClientId, farewell: Farewell?) {
   change_bus((edit state, edit tx) => state.dismiss(edit tx, id, farewell, Clock.monotonic()))
 }
 
 // Takes a client that's going off the bus in steps, if that's too much for one change. A stalled
 // client's task has been canceled, but it has to wait for its steps like any other.
-fn wind_down(id: ClientId) {
+fn wind_down(id: ClientId, spared_until: MonotonicTime? = none) {
   if listener.is_draining() { return }  // Nothing is passed on in a shutdown.
-  cost = shared_state.read(Shared, state => state.cost_to_shed(id)) else return
   tasks.uncanceled(forever, () => {
-    while not turns.take_step(cost, () => shed(id)) {}
+    if shared_state.read(Shared, state => state.cost_to_shed(id)) is some(cost) {
+      while not turns.take_step(cost, () => shed(id)) {}
+    }
+
+    forget_questions(id, spared_until)
     for name in shared_state.read(Shared, state => state.costly_groups(id)) {
       make_move(id, :leave(name), has_room: true)
     }
@@ -83,7 +95,7 @@ fn shed(id: ClientId) -> Bool {
 // The client has shut its sending side. The writer sends it its answers, but wouldn't notice a
 // shutdown, so this waits until its questions have ended or there is one.
 fn wait_for_answers(id: ClientId) -> Farewell? {
-  wind_down(id)
+  wind_down(id, spared_until: Clock.monotonic() + bus.max_linger)
   change_bus((edit state, edit tx) => state.end_input(edit tx, id, Clock.monotonic()))
   if shared_state.read(Shared, state => state.is_finished(id)) { return none }
   outcome = tasks.cancel_on_wake(writer_ended.derive(id), () => Signal.wait_for_term())
@@ -117,7 +129,6 @@ fn run_line(id: ClientId, line: [u8], edit share: Share) fails NotACommand | Ref
 
 // Any line takes some memory, if only for its response. Returns false if there's none to spare.
 fn prepare_for_line() -> Bool {
-  close_overdue_questions()
   end_overdue_groups()
   make_room(memory.spare)
 }
@@ -165,12 +176,19 @@ fn queued_move(id: ClientId) -> (Name, Size)? {
   shared_state.read(Shared, state => state.queued_move(id))
 }
 
-fn close_overdue_questions() {
-  due = shared_state.read(Shared, state => state.next_sweep()) else return
-  now = Clock.monotonic()
-  if now < due { return }
-  for id in shared_state.change(Shared, (state, _) => state.start_sweep()) {
-    change_bus((edit state, edit _) => state.sweep(id, now))
+// The writer can't do this, since it may be stuck. Overdue questions' copies would then go on
+// counting against workers.
+fn close_questions_on_time(id: ClientId) {
+  while not tasks.is_canceled() {
+    due = shared_state.read(Shared, state => state.next_deadline(id))
+    timeout = if due is some(time) { time - Clock.monotonic() } else { forever }
+    if timeout > 0s {
+      _ = bus.deadline_signal(id).wait(timeout)
+    } else {
+      change_in_steps((edit state, edit tx, cost) => {
+        state.close_questions(edit tx, id, Clock.monotonic(), cost)
+      })
+    }
   }
 }
 
@@ -204,6 +222,20 @@ fn change_bus<R: Owned, E>(change: fn(edit Bus, edit Tx) -> R fails E) -> R fail
   }
 
   outcome
+}
+
+// Repeats a change until it returns true, and tells it what it may cost. That starts low, so a
+// little work doesn't wait in line with a lot.
+fn change_in_steps(change: fn(edit Bus, edit Tx, Size) -> Bool) {
+  var cost: Size = bus.max_light_cost
+  loop {
+    is_done = turns.take_step(cost, () => {
+      change_bus((edit state, edit tx) => change(edit state, edit tx, cost))
+    })
+
+    if is_done { return }
+    cost = min(cost * 8, bus.max_step_cost)
+  }
 }
 
 // Drops laggards' and groups' backlogs, largest first, until this many bytes are free. Returns
@@ -279,15 +311,14 @@ fn farewell_for(reason: EndReason) -> Farewell? {
 // never the server's doing. Nothing is added meanwhile, so that's at most one outbox's worth.
 fn write_events(socket: net.ConnId, id: ClientId) fails EndReason {
   loop {
-    batch = change_bus((edit state, edit _) => state.take_output(id, Clock.monotonic()))
+    batch = change_bus((edit state, edit _) => state.take_output(id))
     write_lines(socket, id, batch.events)
     if batch.is_last {
       writer_ended.derive(id).wake_all()
       return Net.shutdown(socket)
     }
 
-    timeout = if batch.next_deadline is some(due) { due - Clock.monotonic() } else { forever }
-    _ = bus.output_signal(id).wait_until(timeout, () => has_output(id))
+    _ = bus.output_signal(id).wait_until(forever, () => has_output(id))
     if tasks.is_canceled() { fail :aborted }
   }
 }
@@ -339,8 +370,8 @@ fn write_slowly(socket: net.ConnId, id: ClientId, bytes: [u8]) -> Net.write {
   }
 }
 
-fn forget_questions(id: ClientId) {
-  change_bus((edit state, edit _) => state.forget_questions(id))
+fn forget_questions(id: ClientId, spared_until: MonotonicTime? = none) {
+  change_in_steps((edit state, edit _, cost) => state.forget_questions(id, spared_until, cost))
 }
 
 // The listener calls this if it turns a client away, or if handle_connection doesn't return.
