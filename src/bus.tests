@@ -71,6 +71,25 @@ test "a question is unheard even if its asker is at its quota, or the bus is ful
     == "error out_of_memory, unheard"
 }
 
+test "so is one that only groups with no members match, and nobody is cut off for it" {
+  var state = Bus {}
+  (paused, asker, worker) = (state.connect(), state.connect(), state.connect())
+  expect state.talk(paused, ["work 0 v other"]) == "ok"
+  expect state.talk(worker, [
+    "work 0 w jobs", "keep 60000 w", "work 0 k kept", "keep 60000 k", "leave k",
+  ]) == "ok, ok, ok, ok, ok"
+  expect state.needs(asker, command.parse("ask 3000 kept - x")) == Needs {}
+  expect state.talk(asker, ["ask 3000 kept - x"], has_room: false) == "unheard"
+
+  for n in 1..=10_000 {
+    expect state.talk(asker, ["ask 600000 other - x"]) == "asked {n} 1"
+  }
+
+  expect state.talk(asker, ["ask 3000 jobs - x"]) == "error over_quota"
+  expect state.talk(worker, ["leave w"]) == "ok"
+  expect state.talk(asker, ["ask 3000 jobs - x"]) == "unheard"
+}
+
 test "subscriptions are refused first, then questions, and messages never" {
   var state = Bus { share: 1 << 20 }, tx = Tx.for_test()
   (worker, hoarder, asker) = (state.connect(), state.connect(), state.connect())

@@ -573,6 +573,17 @@ test "a question waits in a kept group until it closes" {
   })
 }
 
+test "a question that only a group with no members matches is unheard, and leaves no copy" {
+  with_server(() => {
+    expect send("a", "work 0 w jobs\nkeep 60000 w\nleave w\n") == "ok\nok\nok\n"
+    expect send("p", "ask 3000 jobs - anyone?\n") == "unheard\n" and status() == "group 0 0 0"
+    publish_jobs([1])
+    expect send("l", "sub jobs\n") == "ok\n"
+    expect send("p", "ask 9000 jobs - now?\n") == "asked 1 2\n"
+    expect send("b", "join w jobs\n") == "msg w jobs - 1\nquestion 1 w jobs - now?\nok\n"
+  })
+}
+
 test "a shutdown doesn't wait for a kept group" {
   with_server(() => {
     expect send("a", "join w jobs\nkeep 60000 w\nleave w\n") == "ok\nok\nok\n"
