@@ -614,7 +614,14 @@ pub fn Bus.run(
   claim if not is_present(old @clients, id) { succeeds and identical(self, old self) }
   claim if is_present(old @clients, id) and command is :ask(_, sent) {
     (succeeds and waiting(@clients, id).last() is some(:unheard))
-      == (old @subscriptions).nobody_wants(sent.subject)
+      == (old @subscriptions).nobody_hears(sent.subject)
+  }
+
+  // An unheard question leaves no copy.
+  claim if is_present(old @clients, id)
+      and command is :ask(_, sent)
+      and (old @subscriptions).nobody_hears(sent.subject) {
+    identical(@subscriptions, old @subscriptions) and is_told(old @clients, @clients, id, :unheard)
   }
 
   claim if is_present(old @clients, id) and command is :publish(sent) and has_room {
@@ -676,7 +683,8 @@ fn Bus.carry_out(
 ) -> Event fails Refusal {
   proved require is_present(@clients, id)
   claim if command is :ask(_, sent) {
-    (succeeds and result is :unheard) == (old @subscriptions).nobody_wants(sent.subject)
+    (succeeds and result is :unheard) == (old @subscriptions).nobody_hears(sent.subject)
+      and if (old @subscriptions).nobody_hears(sent.subject) { identical(self, old self) }
   }
 
   claim if command is :publish(sent) and has_room {

@@ -772,7 +772,9 @@ fn Model.can_hold(self, listeners: [(Who, Text)], workers: [Worker]) -> Bool {
 
 // Carries out a command, and returns the response to it.
 fn Model.respond(edit self, who: Who, action: Action) -> Text {
-  if action is :ask(topic, _, _) and @listeners_to(topic).size + @teams_on(topic).size == 0 {
+  if action is :ask(topic, _, _)
+      and @listeners_to(topic).is_empty()
+      and not @workers.any(each => @teams_on(topic).has(each.team)) {
     return "unheard"
   }
 

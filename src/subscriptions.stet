@@ -722,6 +722,14 @@ pub spec fn Subscriptions.nobody_wants(self, topic: Subject) -> Bool {
     and every name: Name { not @group_wants(name, topic) }
 }
 
+// Rule 5 of NOTES.md: no client subscribes to it, alone or in a group.
+pub spec fn Subscriptions.nobody_hears(self, topic: Subject) -> Bool {
+  every id: Int {
+    not @client_wants(id, topic)
+      and every name: Name { not (@is_member(id, name) and @group_wants(name, topic)) }
+  }
+}
+
 fn Subscriptions.audience(self, topic: Subject) -> (Set<Int>, Set<Name>) {
   claim every id: Int { result.0.has(id) == @client_wants(id, topic) }
   claim every name: Name { result.1.has(name) == @group_wants(name, topic) }
@@ -731,7 +739,7 @@ fn Subscriptions.audience(self, topic: Subject) -> (Set<Int>, Set<Name>) {
 }
 
 pub fn Subscriptions.is_unheard(self, topic: Subject) -> Bool {
-  claim result == @nobody_wants(topic)
+  claim result == @nobody_hears(topic)
 
   (listeners, names) = @audience(topic)
   listeners.is_empty() and names.is_empty()
