@@ -5,10 +5,10 @@ None.
 
 ## Rules that must always hold
 1. Every lone subscriber gets each message that matches, once, in the order it was published, and gets no other.
-2. Each matching group gets exactly one copy of a message.
+2. Each matching group gets exactly one copy of a message, and of a question that anyone hears.
 3. A message with no key goes to the least burdened member of a group that has room.
 4. Messages with the same key stay with the same member while the group's membership is unchanged.
-5. A question that nobody subscribes to is reported as unheard at once, even if its asker is at its quota or the bus is full.
+5. A question that no connected client subscribes to, alone or in a group, is reported as unheard at once and leaves no copy, even if its asker is at its quota or the bus is full.
 6. An asker gets every reply that is accepted, none is accepted from the deadline on, and then the asker is told that the question has closed.
 7. A slow or dead client never holds up the others, and no client silently misses a message while it stays connected.
 8. A client is only too slow if it's behind in reading or in acknowledging, and never because the server was busy with publishers. Within the limits on size and memory, a worker isn't cut off as slow or stalled because the bus overlooked its acknowledgments.

@@ -124,6 +124,7 @@ After `keep MS GROUP`, the group waits that long for its next member. The time s
     new  < ok
 
 - Until the time is up, the group keeps its patterns and what it held, and takes its copy of whatever is published, as if its members were paused.
+- But an `ask` that only groups with no members match gets `unheard`, and leaves no copy. If a lone subscriber or a group with a member hears it, paused or not, every matching group gets its copy.
 - A `join` or `work` with the same patterns takes it over, with all that's waiting, in the order of publication.
 - If nobody comes, it ends. It ends sooner at a shutdown, or if its backlog is dropped, past 32 MiB or for memory. While it has no members, all that it holds is one backlog.
 - Groups that end together pause the bus for about 10 microseconds each. While memory is short, finding a backlog to drop looks at every group, which takes about 1 ms for each 50,000.
@@ -169,13 +170,13 @@ The proofs cover what the bus does with a command, up to putting lines in each c
 - **A panic or running out of memory isn't ruled out.** Either would undo that change and end its connection.
 
 Proved, for every state of the bus:
-- **Who gets a message.** An accepted `pub` or `ask` makes one copy for each client with a lone pattern that matches, one for each group with a pattern that matches, and no others. A group's copy is queued for a member, or waits. `sent` and `asked` count those copies.
+- **Who gets a message.** An accepted `pub`, or an `ask` that's heard, makes one copy for each client with a lone pattern that matches, one for each group with a pattern that matches, and no others. A group's copy is queued for a member, or waits. `sent` and `asked` count those copies.
 - **Which member.** A new copy only goes to a member that has room, and only waits if none that may take it has. With no key, it goes to the least burdened member that has room. With a key, it goes to or waits for that key's holder. A key only moves if its holder has left or a new member takes it.
 - **Waiting copies.** Each that's handed out is queued for one member, and never takes that member past its limit. A question's is never handed out from the deadline on. Once the bus has finished with a command, no copy is waiting for a member that has room, or for one that has left while others remain. That a waiting copy is never lost on the way is only tested.
 - **Their order.** A new copy doesn't overtake one that's waiting with the same key, and likewise with no key. Each backlog's copies go out in order and none twice, and a member's backlog goes only to that member. That a backlog is in the order of publication is checked whenever it changes. Moving copies between backlogs, when a member comes or goes, is only tested.
-- **Kept groups.** `keep` is accepted from a member, and from nobody else. When the last member sends `leave`, the group keeps all that it held and is due to end after the time that was set, or ends at once if that's 0. That the same happens when its connection ends is only tested. A group with no members holds a copy of each message that matches, and while it lasts, taking it over is never refused for memory. That no command finds one past its time is checked on every command.
+- **Kept groups.** `keep` is accepted from a member, and from nobody else. When the last member sends `leave`, the group keeps all that it held and is due to end after the time that was set, or ends at once if that's 0. That the same happens when its connection ends is only tested. A group with no members holds a copy of each message and each heard question that matches, and while it lasts, taking it over is never refused for memory. That no command finds one past its time is checked on every command.
 - **Burdens.** Handing out a copy adds one to its member's burden. An `ack` takes one off, and is accepted exactly if there's one to take. A new member starts at zero. None of these, nor leaving, changes another member's burden, except by letting waiting copies go out.
-- **Unheard questions.** A question is unheard exactly when no client's or group's pattern matches, even if its asker is at its quota or the bus is full.
+- **Unheard questions.** A question is unheard exactly when it matches no client's lone pattern and no group that has a member, even if its asker is at its quota or the bus is full. It then leaves no copy.
 - **Coming and going.** Subscribing, joining and leaving change just the subscription that they name, and never another client's. A client that has gone, or shut its sending side, has no subscriptions, so it gets no more copies. A new client starts with none.
 - **Order and loss.** Lines leave a client's queue once each, in the order that they were put in. None is thrown away unless the connection ends, or the bus cuts off a client that it has marked as behind. Then `bye too_slow` is left as the last line.
 - **Replies.** One is accepted exactly if the bus isn't full, its question is open, its deadline hasn't come, and the replier has a reply left. It's then queued for the asker alone, and uses up one of the replier's. Shutting a client's sending side keeps its queue, and each of its questions that's due within 60 seconds.

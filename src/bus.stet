@@ -765,11 +765,9 @@ fn Bus.carry_out(
         ))
   }
 
-  if @shortage(id, command, has_room) is some(why) {
-    // A question that nobody hears takes up nothing.
-    if command is :ask(_, sent) and @subscriptions.is_unheard(sent.subject) { return :unheard }
-    fail why
-  }
+  // A question that nobody hears takes up nothing.
+  if command is :ask(_, sent) and @subscriptions.is_unheard(sent.subject) { return :unheard }
+  if @shortage(id, command, has_room) is some(why) { fail why }
 
   room = if has_room { @room_for_subscriptions() } else { 0 }
   match command {
@@ -833,7 +831,8 @@ pub fn Bus.needs(self, id: ClientId, command: Command) -> Needs {
     :publish(sent) => Needs { to_route: @memory_to_route(sent) }
     :ask(_, sent) => {
       if @shortage(id, command, has_room: true) is not none { return Needs {} }
-      Needs { to_route: @memory_to_route(sent), to_keep: @memory_to_keep_question(sent) }
+      if @subscriptions.is_unheard(sent.subject) { return Needs {} }
+      Needs { to_route: @memory_to_route(sent), to_keep: @memory_to_keep_question() }
     }
     :subscribe(pattern) => {
       needs_to_subscribe(@subscriptions.memory_to_subscribe(id, pattern, @quotas.patterns, room))
@@ -854,9 +853,8 @@ fn Bus.memory_to_route(self, sent: Frozen<Message>) -> Size {
   @subscriptions.most_groups_for(sent.subject) * memory.per_group_copy
 }
 
-fn Bus.memory_to_keep_question(self, sent: Frozen<Message>) -> Size {
+fn Bus.memory_to_keep_question(self) -> Size {
   if @questions_size < memory.question_room { return 0 }  // Subscriptions have left this free.
-  if @subscriptions.is_unheard(sent.subject) { return 0 }
   memory.for_question(hearers: @clients.size()) + memory.for_doubling(@questions.size(), added: 1)
 }
 
@@ -955,11 +953,9 @@ fn Bus.ask(
   sent: Frozen<Message>,
   deadline: MonotonicTime,
 ) -> Event {
-  claim (result is :unheard) == (old @subscriptions).nobody_wants(sent.subject)
-  claim result is :unheard
-    or result is :asked(number, count) and any recipients: List<Recipient> {
-      recipients.size == count and is_delivered(old self, self, sent, number, recipients)
-    }
+  claim result is :asked(number, count) and any recipients: List<Recipient> {
+    recipients.size == count and is_delivered(old self, self, sent, number, recipients)
+  }
 
   claim subscriptions.keeps_other_clients(old @subscriptions, @subscriptions, id)
   claim if result is :asked(number, _) { not (old @questions).has(number) }
@@ -969,8 +965,6 @@ fn Bus.ask(
 
   number = @last_question + 1
   recipients = @deliver(edit tx, sent, number)
-  if recipients.is_empty() { return :unheard }
-
   @last_question = number
   held = whereabouts(@subscriptions.last_serial, recipients)
   opened = Question.new(id, deadline, recipients.filter_map(each => each.client), held)

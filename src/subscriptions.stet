@@ -742,7 +742,7 @@ pub fn Subscriptions.is_unheard(self, topic: Subject) -> Bool {
   claim result == @nobody_hears(topic)
 
   (listeners, names) = @audience(topic)
-  listeners.is_empty() and names.is_empty()
+  listeners.is_empty() and names.all(name => @groups.at(name).is_vacant())
 }
 
 // No more groups than this would get a copy.
