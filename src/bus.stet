@@ -76,6 +76,7 @@ pub type Bus {
   laggards: KeyQueue<ClientId> = KeyQueue(),
   catching_up: KeyQueue<ClientId> = KeyQueue(),  // workers whose acks are waiting to be run
   moves: Table<ClientId, Move> = Table(),        // that are waiting for `regroup`
+  pub readonly hand_outs: Int = 0,               // how often a group has handed out waiting copies
   // Clients then leave one by one, and mustn't pass their waiting copies on to those yet to go.
   is_shutting_down: Bool = false,
 }
@@ -296,6 +297,7 @@ pub fn Bus.do_chore(edit self, edit tx: Tx, chore: Chore, now: MonotonicTime) ->
     // One backlog is enough, since the largest is no smaller than the copy that filled the group.
     :trim => if @overfull.pop_front() is some(name) { @drop_largest_backlog(name.value) }
     :hand_out => {
+      @hand_outs += 1
       if @subscriptions.unsettled.any_key() is some(name) { @hand_out(edit tx, name, now) }
       if @subscriptions.unsettled.is_empty() and @owed_ok.take() is some(id) {
         if @clients.has(id) { @tell(edit tx, id, :ok) }  // A panic may have ended its connection.

@@ -18,9 +18,9 @@ pub shared port GivingWay = Semaphore
 // How many bytes of commands a turn is good for. One line may be longer.
 const turn_size = 16 << 10
 
-// A turn of short lines has to end before the next begins, or several publishers would send more
-// between a worker's acks than one does.
-const min_line_size = 256
+// While waiting copies are going out, a turn is only good for this many lines. It has to end before
+// the next begins, or several publishers would send more between a worker's acks than one does.
+const lines_in_short_turn = 64
 
 // A worker's acks may be behind other lines, such as its results. Each that's accepted lets this
 // many lines go ahead of publishers, so a worker that's behind gains little by sending more.
@@ -34,6 +34,8 @@ const max_wait_per_group = 10ms
 pub type Share {
   id: ClientId,
   turn_left: Int = turn_size,
+  lines_left: Int = lines_in_short_turn,
+  hand_outs: Int = 0,  // the bus's count, when the turn began
   lines_ahead: Size = 0,
   is_catching_up: Bool = false,
 }
@@ -53,14 +55,17 @@ fn Share.set_catching_up(edit self, is_catching_up: Bool) {
 
 // Once it's canceled this doesn't wait, since the commands that have arrived still have to be run.
 pub fn Share.wait_to_run(edit self, line: [u8]) {
-  size = max(line.size, min_line_size)
-  if size > @turn_left {
+  if line.size > @turn_left or @lines_left == 0 {
     @set_catching_up(@lines_ahead > 0)
     semaphore.with_permit(Turns, () => { _ = tasks.sleep(0s) }) catch _ {}
+    hand_outs = shared_state.read(Shared, state => state.hand_outs)
     @turn_left = turn_size
+    @lines_left = if hand_outs == @hand_outs { turn_size } else { lines_in_short_turn }
+    @hand_outs = hand_outs
   }
 
-  @turn_left -= size
+  @turn_left -= line.size
+  @lines_left -= 1
   if @lines_ahead > 0 { @lines_ahead -= 1 }
 }
 
