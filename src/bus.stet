@@ -38,9 +38,6 @@ pub const max_light_cost = 256
 // Where costlier work can be split, it's done in steps of about this cost.
 pub const max_step_cost = 16_000
 
-// The most members that come or go in one change. Each makes a draw for every key that's waiting.
-const max_moves = 128
-
 // Identifies a connection. An id is never used again.
 pub type ClientId = Int
 
@@ -74,9 +71,7 @@ pub type Bus {
   owed_ok: ClientId? = none,  // whose response waits for the copies that its command brings
   // Clients whose sockets have filled, and that haven't caught up since.
   laggards: KeyQueue<ClientId> = KeyQueue(),
-  catching_up: KeyQueue<ClientId> = KeyQueue(),  // workers whose acks are waiting to be run
-  moves: Table<ClientId, Move> = Table(),        // that are waiting for `regroup`
-  pub readonly hand_outs: Int = 0,               // how often a group has handed out waiting copies
+  pub readonly hand_outs: Int = 0,  // how often a group has handed out waiting copies
   // Clients then leave one by one, and mustn't pass their waiting copies on to those yet to go.
   is_shutting_down: Bool = false,
 }
@@ -160,8 +155,6 @@ fn Bus.visit_tables(edit self, edit visitor: Visitor) {
   @overfull.visit(edit visitor)
   @too_slow.visit(edit visitor)
   @laggards.visit(edit visitor)
-  @catching_up.visit(edit visitor)
-  @moves.visit(edit visitor)
 }
 
 pub fn new(share: Size) -> SharedState<Bus> { shared_state.new(Bus { share }, Bus.visit_tables) }
@@ -217,8 +210,6 @@ pub fn Bus.disconnect(edit self, edit tx: Tx, id: ClientId, now: MonotonicTime) 
   @dismiss(edit tx, id, none, now)
   @too_slow.remove(id)
   @laggards.remove(id)
-  @catching_up.remove(id)
-  @moves.remove(id)
   @clients.remove(id)
 }
 
@@ -469,32 +460,19 @@ pub fn Bus.apply(edit self, edit tx: Tx, id: ClientId, remedy: Remedy, now: Mono
   if remedy is :hang_up { tx.wake_all(hang_up_signal(id)) }
 }
 
-// Workers whose acks are waiting to be run
-
-// What's woken when one of them has caught up.
-pub const caught_up = tasks.Notify.new()
-
-pub fn Bus.set_catching_up(edit self, edit tx: Tx, id: ClientId, is_catching_up: Bool) {
-  if is_catching_up { return @catching_up.push_back(id) }
-  @catching_up.remove(id)
-  tx.wake_all(caught_up)
-}
-
-// How many of the groups that a command publishes to have such a member, besides its sender.
-pub fn Bus.groups_catching_up(self, id: ClientId, command: Command) -> Size {
-  if @catching_up.is_empty() { return 0 }
-  (:publish(sent) | :ask(_, sent)) = command else return 0
-  @subscriptions.count_groups_for(sent.subject, member => member != id and @catching_up.has(member))
-}
-
 // Workers that come or go together
 //
 // Passing on a group's waiting copies takes about as long for many workers as for one. So where
-// that's costly, a `join` or a `leave` is carried out in steps: `queue_move`, then `regroup` unless
-// another client's call has made the move, and then `finish`.
+// that's costly, a `join` or a `leave` is carried out in two steps. `regroup` makes its move along
+// with other clients', and then `finish` does the rest.
 
 // It's an arrival if it has patterns.
-pub data Move { group: Name, patterns: Set<Pattern>? = none, has_room: Bool = true }
+pub data Move {
+  client: ClientId,
+  group: Name,
+  patterns: Set<Pattern>? = none,
+  has_room: Bool = true,
+}
 
 // How many waiting copies a command may have to move or hand out.
 pub fn Bus.cost_of(self, id: ClientId, command: Command) -> Size {
@@ -505,52 +483,46 @@ pub fn Bus.cost_of(self, id: ClientId, command: Command) -> Size {
   team.cost_to_work(id, limit)
 }
 
-// Queues the move that a command asks for, unless it only changes a member's limit.
-pub fn Bus.queue_move(edit self, id: ClientId, command: Command, has_room: Bool) {
-  if command is :leave(name) { @moves.put(id, Move { group: name }) }
-  if command is :join(name, patterns, _) and not @subscriptions.is_member(id, name) {
-    @moves.put(id, Move { group: name, patterns, has_room })
-  }
+// This is none if the command only changes a member's limit.
+pub fn Bus.move_for(self, id: ClientId, command: Command, has_room: Bool) -> Move? {
+  if command is :leave(name) { return Move { client: id, group: name } }
+  :join(name, patterns, _) = command else return none
+  if @subscriptions.is_member(id, name) { return none }
+  Move { client: id, group: name, patterns, has_room }
 }
 
-// The group of the client's move, and how many copies wait in it, until the move has been made.
-pub fn Bus.queued_move(self, id: ClientId) -> (Name, Size)? {
-  name = (try @moves.get(id)).group
-  (copy name, @subscriptions.groups.get(name)?.held.count() else 0)
+pub fn Bus.cost_to_regroup(self, name: Name) -> Size {
+  @subscriptions.groups.get(name)?.held.count() else 0
 }
 
-// Makes this client's move, and others that are queued for the same group. Arrivals go first, so
-// that the group doesn't end before they're in. They're paused until `finish`.
-pub fn Bus.regroup(edit self, first: ClientId, now: MonotonicTime) {
+// Arrivals go first, so that the group doesn't end before they're in. They're paused until
+// `finish`.
+pub fn Bus.regroup(edit self, name: Name, moves: [Move], now: MonotonicTime) {
   require if @next_group_end() is some(due) { now < due }
 
-  name = (@moves.get(first) else return).group
-  ids = @moves
-    .keys_where((_, move) => move.group == name)
-    .sorted_by(id => (id != first, @moves.at(id).patterns is none, id))
-    .first_items(max_moves)
-
-  @admit(name, ids)
-  for id in ids {
-    if @moves.at(id).patterns is none { @subscriptions.leave(id, name, now) }
-    @moves.remove(id)
-  }
-}
-
-fn Bus.admit(edit self, name: Name, ids: [ClientId]) {
   if not @subscriptions.groups.has(name) { return }
   held = @subscriptions.set_aside(name)
   var newcomers = List<ClientId>()
-  for id in ids {
-    Move { patterns, has_room, .. } = @moves.at(id)
-    if patterns is some(wanted) and not @clients.at(id).is_leaving {
-      room = if has_room { @room_for_subscriptions() } else { 0 }
-      @subscriptions.join(id, name, wanted, limit: 0, @quotas.patterns, room) catch _ { continue }
-      newcomers.push(id)
-    }
+  for each in moves {
+    if @admit(each) { newcomers.push(each.client) }
   }
 
   @subscriptions.put_back(name, held, newcomers)
+  for each in moves {
+    if each.patterns is none { @subscriptions.leave(each.client, name, now) }
+  }
+}
+
+// Returns false for a departure, or if it's refused.
+fn Bus.admit(edit self, move: Move) -> Bool {
+  patterns = move.patterns else return false
+  if @clients.get(move.client)?.is_leaving else true { return false }
+  room = if move.has_room { @room_for_subscriptions() } else { 0 }
+  @subscriptions.join(move.client, move.group, patterns, limit: 0, @quotas.patterns, room) catch _ {
+    return false
+  }
+
+  true
 }
 
 // How many waiting copies `finish` may hand out.
@@ -572,6 +544,8 @@ pub fn Bus.finish(edit self, edit tx: Tx, id: ClientId, command: Command) -> Boo
     @subscriptions.set_limit(id, name, limit)
   }
 
+  if command is :leave(name) and @subscriptions.is_member(id, name) { return false }
+
   @respond(edit tx, id, :ok)
   true
 }
@@ -587,8 +561,7 @@ pub fn Bus.cost_to_shed(self, id: ClientId) -> Size? {
   min(cost, max_step_cost)
 }
 
-pub fn Bus.shed(edit self, edit tx: Tx, id: ClientId, now: MonotonicTime) -> Bool {
-  @set_catching_up(edit tx, id, false)
+pub fn Bus.shed(edit self, id: ClientId, now: MonotonicTime) -> Bool {
   @subscriptions.shed(id, max_step_cost, max_light_cost, now)
 }
 
@@ -600,6 +573,11 @@ pub fn Bus.costly_groups(self, id: ClientId) -> List<Name> {
 }
 
 // Commands
+
+// Counts the groups that a message would go to, and that have one of these members.
+pub fn Bus.count_groups_with(self, members: Set<ClientId>, sent: Frozen<Message>) -> Size {
+  @subscriptions.count_groups_for(sent.subject, id => members.has(id))
+}
 
 // Carries out a client's command, and puts the response in that client's outbox. If it fails, the
 // caller passes the reason to `refuse`. `has_room` says whether there's memory for more data.

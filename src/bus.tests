@@ -367,14 +367,12 @@ test "workers that come and go together each get just their own keys' copies, in
 
   keys = List.filled_by(200, n => as_name("k{n % 60}"))
   for n, key in keys { expect state.talk(shop, ["pub q {key} {n}"]) == "sent 1" }
-  for (id, errand) in fleet {
-    state.queue_move(id, command.parse(errand.line), has_room: true)
-  }
+  moves = fleet.filter_map(((id, errand)) => {
+    state.move_for(id, command.parse(errand.line), has_room: true)
+  })
 
-  for (id, _) in fleet {
-    state.regroup(id, now)
-    state.do_chores(now)
-  }
+  state.regroup("w", moves, now)
+  state.do_chores(now)
 
   for (id, errand) in fleet {
     expect state.finish(edit tx, id, command.parse(errand.line))
@@ -393,7 +391,7 @@ test "workers that come and go together each get just their own keys' copies, in
       == own.first_items(room).map(n => "msg w q {keys[n]} {n}") + ["ok"]
   }
 
-  expect state.moves.is_empty() and state.talk(stayer, []) == ""
+  expect state.talk(stayer, []) == ""
 }
 
 test "an arrival that's refused, or whose group has ended, is left for `run`" {
@@ -403,19 +401,19 @@ test "an arrival that's refused, or whose group has ended, is left for `run`" {
   expect state.talk(busy, ["sub x"]) == "ok"
   request = command.parse("join w q")
   for id in [busy, late] {
-    state.queue_move(id, request, has_room: true)
+    move = state.move_for(id, request, has_room: true) else panic("it's an arrival")
     if id == late {
       expect state.talk(first, ["status w", "leave w"]) == "group 1 0 1, ok"
     }
 
-    state.regroup(id, Clock.monotonic())
+    state.regroup("w", [move], Clock.monotonic())
     state.do_chores(Clock.monotonic())
     expect not state.finish(edit tx, id, request) and state.talk(id, []) == ""
   }
 }
 
 test "a client that's going first gives up all that could bring it a copy" {
-  var state = Bus {}, tx = Tx.for_test()
+  var state = Bus {}
   (goes, heir, shop) = (state.connect(), state.connect(), state.connect())
   expect state.talk(goes, ["sub q", "join open q", "work 0 short q", "work 0 long jobs"])
       .count("ok")
@@ -424,7 +422,7 @@ test "a client that's going first gives up all that could bring it a copy" {
   expect state.cost_to_shed(goes) is none
   for n in 0..300 { expect state.talk(shop, ["pub jobs {n}"]) == "sent 1" }
 
-  expect state.cost_to_shed(goes) is not none and state.shed(edit tx, goes, Clock.monotonic())
+  expect state.cost_to_shed(goes) is not none and state.shed(goes, Clock.monotonic())
   expect state.costly_groups(goes).join(" ") == "long"
   expect state.talk(shop, ["pub q -", "status long"]) == "sent 0, group 2 0 300"
 }

@@ -11,7 +11,7 @@ import server/listener
 import ./bus { Shared }
 import ./memory
 import ./talk
-import ./turns { GivingWay, RestEnds, Rests, Turns }
+import ./turns { GivingWay, Schedule, Turns, Waiting }
 
 data Options is cli.Cli {
   listen: net.Address,  // where clients connect
@@ -24,7 +24,7 @@ fn main() {
   with Shared = bus.new(share),
       Turns = Semaphore.new(1),
       GivingWay = Semaphore.new(1),
-      Rests = RestEnds() {
+      Waiting = Schedule() {
     has_listened = listener.serve(
       address.host,
       address.port,

@@ -8,12 +8,12 @@ import shared_state { Tx }
 import tasks
 import server/config
 import server/listener { EndReason }
-import ./bus { Bus, ClientId, Shared }
+import ./bus { Bus, ClientId, Move, Shared }
 import ./command { Command, NotACommand, max_line_size }
 import ./event { Event, Farewell, Refusal }
 import ./memory
 import ./subject { Name }
-import ./turns { Share }
+import ./turns { Pacer, Waiting }
 
 // How long a client may pause in the middle of a line, or go without reading what it's sent. An
 // accepted `ack` counts as reading.
@@ -41,6 +41,7 @@ const writer_ended = tasks.Notify.new()
 unique type Session { id: ClientId } cleanup disconnect(id)
 
 fn disconnect(id: ClientId) {
+  Waiting.forget(id)
   change_bus((edit state, edit tx) => state.disconnect(edit tx, id, Clock.monotonic()))
 }
 
@@ -75,6 +76,7 @@ fn dismiss(id: ClientId, farewell: Farewell?) {
 // Takes a client that's going off the bus in steps, if that's too much for one change. A stalled
 // client's task has been canceled, but it has to wait for its steps like any other.
 fn wind_down(id: ClientId, spared_until: MonotonicTime? = none) {
+  Waiting.forget(id)
   if listener.is_draining() { return }  // Nothing is passed on in a shutdown.
   tasks.uncanceled(forever, () => {
     if shared_state.read(Shared, state => state.cost_to_shed(id)) is some(cost) {
@@ -83,13 +85,13 @@ fn wind_down(id: ClientId, spared_until: MonotonicTime? = none) {
 
     forget_questions(id, spared_until)
     for name in shared_state.read(Shared, state => state.costly_groups(id)) {
-      make_move(id, :leave(name), has_room: true)
+      turns.move_together(Move { client: id, group: name }, regroup)
     }
   })
 }
 
 fn shed(id: ClientId) -> Bool {
-  change_bus((edit state, edit tx) => state.shed(edit tx, id, Clock.monotonic()))
+  change_bus((edit state, edit _) => state.shed(id, Clock.monotonic()))
 }
 
 // The client has shut its sending side. The writer sends it its answers, but wouldn't notice a
@@ -103,13 +105,13 @@ fn wait_for_answers(id: ClientId) -> Farewell? {
 }
 
 fn loop_over_commands(edit connection: listener.Connection, id: ClientId) -> Farewell? {
-  var share = Share.new(id)
+  var pacer = Pacer.new(id)
   loop {
     connection.mark_idle()
-    share.note_input(connection.buffered())
+    pacer.note_input(connection.buffered())
     line = connection.read_line(max_line_size)
-    share.wait_to_run(line)
-    run_line(id, line, edit share) catch e {
+    pacer.wait_to_run(line)
+    run_line(id, line, edit pacer) catch e {
       match e {
         // This ends the connection, since the client may be speaking some other protocol.
         NotACommand(_) => return :bad_command
@@ -119,12 +121,12 @@ fn loop_over_commands(edit connection: listener.Connection, id: ClientId) -> Far
   }
 }
 
-fn run_line(id: ClientId, line: [u8], edit share: Share) fails NotACommand | Refusal {
+fn run_line(id: ClientId, line: [u8], edit pacer: Pacer) fails NotACommand | Refusal {
   var has_spare = prepare_for_line()
   request = command.parse(line)
   if turns.give_way_to_acks(id, request) { has_spare = prepare_for_line() }
   run_command(id, request, has_spare)
-  if request is :acknowledge(_) { share.add_ack() }
+  if request is :acknowledge(_) { pacer.add_ack() }
 }
 
 // Any line takes some memory, if only for its response. Returns false if there's none to spare.
@@ -151,7 +153,10 @@ fn is_costly(id: ClientId, request: Command) -> Bool {
 
 // Returns false if the command still has to be run.
 fn run_in_steps(id: ClientId, request: Command, has_room: Bool) -> Bool {
-  make_move(id, request, has_room)
+  if shared_state.read(Shared, state => state.move_for(id, request, has_room)) is some(move) {
+    turns.move_together(move, regroup)
+  }
+
   cost = shared_state.read(Shared, state => state.cost_to_finish(id, request))
   turns.take_step(
     cost,
@@ -159,21 +164,10 @@ fn run_in_steps(id: ClientId, request: Command, has_room: Bool) -> Bool {
   )
 }
 
-fn make_move(id: ClientId, request: Command, has_room: Bool) {
-  shared_state.change(Shared, (state, _) => state.queue_move(id, request, has_room))
-  (name, _) = queued_move(id) else return
-  turns.wait_for_group(name, () => {
-    (_, cost) = queued_move(id) else return
-    turns.take_step(cost, () => {
-      now = Clock.monotonic()
-      end_overdue_groups(now)
-      change_bus((edit state, edit _) => state.regroup(id, now))
-    })
-  })
-}
-
-fn queued_move(id: ClientId) -> (Name, Size)? {
-  shared_state.read(Shared, state => state.queued_move(id))
+fn regroup(name: Name, moves: [Move]) {
+  now = Clock.monotonic()
+  end_overdue_groups(now)
+  change_bus((edit state, edit _) => state.regroup(name, moves, now))
 }
 
 // The writer can't do this, since it may be stuck. Overdue questions' copies would then go on

@@ -3,7 +3,7 @@ import semaphore { Semaphore }
 import shared_state
 import tasks
 import server/slots
-import ./bus { ClientId, Shared }
+import ./bus { ClientId, Move, Shared }
 import ./command { Command }
 import ./subject { Name }
 
@@ -30,8 +30,76 @@ const max_lines_ahead = 100_000
 // How long one message waits for each of its groups at most, so no worker can stop publishers.
 const max_wait_per_group = 10ms
 
-// One connection's claim on the bus's time.
-pub type Share {
+// The most members that come or go in one step. Each makes a draw for every key that's waiting.
+const max_moves = 128
+
+const caught_up = tasks.Notify.new()
+
+// Steps of about the same cost wait in one line, so that a short step needn't wait for long ones.
+type CostClass = Int
+
+// This is kept apart from the bus, since each table there slows every change.
+pub type Schedule {
+  catching_up: Set<ClientId> = Set(),                // workers whose acks are waiting to be run
+  moves: Map<ClientId, Move> = Map(),                // that are waiting for a step
+  rest_ends: Map<CostClass, MonotonicTime> = Map(),  // when the next step may start
+}
+
+pub shared port Waiting = Schedule {
+  set_catching_up,
+  others_catching_up,
+  add_move,
+  has_move,
+  take_moves,
+  rest_end,
+  set_rest_end,
+  forget,
+}
+
+pub fn Schedule.new() -> Schedule { Schedule {} }
+
+fn Schedule.set_catching_up(edit self, id: ClientId, is_catching_up: Bool) {
+  if is_catching_up {
+    @catching_up.add(id)
+  } else if @catching_up.swap_remove(id) {
+    caught_up.wake_all()
+  }
+}
+
+fn Schedule.others_catching_up(self, id: ClientId) -> Set<ClientId>? {
+  if @catching_up.all(each => each == id) { return none }
+  @catching_up.filter(each => each != id)
+}
+
+fn Schedule.add_move(edit self, take move: Move) { @moves[move.client] = move }
+
+fn Schedule.has_move(self, id: ClientId) -> Bool { @moves.has(id) }
+
+// Takes this client's move, and others for the same group, with arrivals in preference.
+fn Schedule.take_moves(edit self, first: ClientId, name: Name) -> List<Move> {
+  ranked = @moves.filter_map((id, move) => {
+    if move.group == name { (id != first, move.patterns is none, id) } else { none }
+  })
+
+  ranked.sorted().first_items(max_moves).filter_map(each => @moves.swap_remove(each.2))
+}
+
+fn Schedule.rest_end(self, class: CostClass) -> MonotonicTime? { @rest_ends.get(class) }
+
+fn Schedule.set_rest_end(edit self, class: CostClass, end: MonotonicTime) {
+  @rest_ends[class] = end
+}
+
+// Call this when a client will run no more commands.
+pub fn Schedule.forget(edit self, id: ClientId) {
+  @set_catching_up(id, false)
+  @moves.swap_remove(id)
+}
+
+// Commands
+
+// When one connection's lines may be run.
+pub type Pacer {
   id: ClientId,
   turn_left: Int = turn_size,
   lines_left: Int = lines_in_short_turn,
@@ -40,21 +108,21 @@ pub type Share {
   is_catching_up: Bool = false,
 }
 
-pub fn Share.new(id: ClientId) -> Share { Share { id } }
+pub fn Pacer.new(id: ClientId) -> Pacer { Pacer { id } }
 
 // Call this before reading a line. Publishers only give way to lines that have arrived.
-pub fn Share.note_input(edit self, input: [u8]) {
+pub fn Pacer.note_input(edit self, input: [u8]) {
   @set_catching_up(@lines_ahead > 0 and input.has('\n'))
 }
 
-fn Share.set_catching_up(edit self, is_catching_up: Bool) {
+fn Pacer.set_catching_up(edit self, is_catching_up: Bool) {
   if is_catching_up == @is_catching_up { return }
   @is_catching_up = is_catching_up
-  shared_state.change(Shared, (state, tx) => state.set_catching_up(edit tx, @id, is_catching_up))
+  Waiting.set_catching_up(@id, is_catching_up)
 }
 
 // Once it's canceled this doesn't wait, since the commands that have arrived still have to be run.
-pub fn Share.wait_to_run(edit self, line: [u8]) {
+pub fn Pacer.wait_to_run(edit self, line: [u8]) {
   if line.size > @turn_left or @lines_left == 0 {
     @set_catching_up(@lines_ahead > 0)
     semaphore.with_permit(Turns, () => { _ = tasks.sleep(0s) }) catch _ {}
@@ -69,7 +137,7 @@ pub fn Share.wait_to_run(edit self, line: [u8]) {
   if @lines_ahead > 0 { @lines_ahead -= 1 }
 }
 
-pub fn Share.add_ack(edit self) {
+pub fn Pacer.add_ack(edit self) {
   @lines_ahead = min(@lines_ahead + lines_per_ack, max_lines_ahead)
 }
 
@@ -80,31 +148,19 @@ pub fn give_way_to_acks(id: ClientId, request: Command) -> Bool {
   if count == 0 { return false }
   timeout = max_wait_per_group * count
   semaphore.with_permit(GivingWay, () => {
-    _ = bus.caught_up.wait_until(timeout, () => groups_catching_up(id, request) == 0)
+    _ = caught_up.wait_until(timeout, () => groups_catching_up(id, request) == 0)
   }) catch _ {}
 
   true
 }
 
 fn groups_catching_up(id: ClientId, request: Command) -> Size {
-  shared_state.read(Shared, state => state.groups_catching_up(id, request))
+  (:publish(sent) | :ask(_, sent)) = request else return 0
+  others = Waiting.others_catching_up(id) else return 0
+  shared_state.read(Shared, state => state.count_groups_with(others, sent))
 }
 
 // Costly work
-
-// Steps of about the same cost wait in one line, so that a short step needn't wait for long ones.
-type CostClass = Int
-
-// When the next step of each class may start.
-pub type RestEnds { times: Map<CostClass, MonotonicTime> = Map() }
-
-pub shared port Rests = RestEnds { end_of, set_end }
-
-pub fn RestEnds.new() -> RestEnds { RestEnds {} }
-
-fn RestEnds.end_of(self, class: CostClass) -> MonotonicTime? { @times.get(class) }
-
-fn RestEnds.set_end(edit self, class: CostClass, end: MonotonicTime) { @times[class] = end }
 
 // Runs `step` once the last of its class has been followed by a rest, of half the time that it
 // took. Otherwise all the connections that had such work would do it before any other was answered.
@@ -112,18 +168,26 @@ pub fn take_step<R: Owned>(cost: Size, step: fn() -> R) -> R {
   if cost <= bus.max_light_cost { return step() }
   class = cost.bit_width() / 3
   in_line("cost {class}", () => {
-    if Rests.end_of(class) is some(end) { _ = tasks.sleep(max(end - Clock.monotonic(), 0s)) }
+    if Waiting.rest_end(class) is some(end) { _ = tasks.sleep(max(end - Clock.monotonic(), 0s)) }
     start = Clock.monotonic()
     outcome = step()
     now = Clock.monotonic()
-    Rests.set_end(class, now + (now - start) / 2)
+    Waiting.set_rest_end(class, now + (now - start) / 2)
     outcome
   })
 }
 
-// Runs `f` for one of a group's clients at a time, so that another group's step doesn't have to
-// wait behind a whole fleet's.
-pub fn wait_for_group(name: Name, f: fn()) { in_line("group {name}", f) }
+// Returns once the move has been passed to `regroup`, here or by another client. Only one of a
+// group's clients waits for a step at a time, so another group's needn't wait behind a whole fleet.
+pub fn move_together(take move: Move, regroup: fn(Name, [Move])) {
+  (id, name) = (move.client, copy move.group)
+  Waiting.add_move(move)
+  in_line("group {name}", () => {
+    if not Waiting.has_move(id) { return }
+    cost = shared_state.read(Shared, state => state.cost_to_regroup(name))
+    take_step(cost, () => regroup(name, Waiting.take_moves(id, name)))
+  })
+}
 
 // Once it's canceled this doesn't wait.
 fn in_line<R: Owned>(key: Str, f: fn() -> R) -> R {
