@@ -121,38 +121,47 @@ pub fn without(tree: Frozen<Backlog>, serials: [Int]) -> Frozen<Backlog>? {
   proved require serials.is_sorted()
   claim identical(copies_of(result), copies_of(tree).filter(each => not serials.has(each.serial)))
 
-  near = between(serials, tree.first_serial, tree.last_serial)
-  if near.is_empty() { return tree }
+  if not has_between(serials, tree.first_serial, tree.last_serial) { return tree }
   match tree.node {
     :leaf(copies) => {
-      if not copies.any(each => is_among(near, each.serial)) { return tree }
-      kept = copies.filter(each => not is_among(near, each.serial))
+      if not copies.any(each => is_among(serials, each.serial)) { return tree }
+      kept = not_among(copies, serials)
       if kept.is_empty() { none } else { leaf(kept) }
     }
     :branch(left, right) => {
-      (earlier, later) = (without(left, near), without(right, near))
+      (earlier, later) = (without(left, serials), without(right, serials))
       if earlier?.count == left.count and later?.count == right.count { return tree }
       joined(earlier, later)
     }
   }
 }
 
-fn between(serials: [Int], first: Int, last: Int) -> [Int] {
+fn not_among(copies: [Frozen<Held>], serials: [Int]) -> List<Frozen<Held>> {
   proved require serials.is_sorted()
-  claim result.is_sorted()
-  claim every serial: Int {
-    result.has(serial) == (serials.has(serial) and first <= serial <= last)
+  claim identical(result, copies.filter(each => not serials.has(each.serial)))
+
+  var kept = List<Frozen<Held>>()
+  for at, held in copies {
+    invariant identical(kept, copies[..at].filter(each => not serials.has(each.serial)))
+
+    if not is_among(serials, held.serial) { kept.push(held) }
   }
 
-  rest = serials[serials.partition_point(each => each < first)..]
-  rest[..rest.partition_point(each => each <= last)]
+  kept
 }
 
 fn is_among(serials: [Int], serial: Int) -> Bool {
   proved require serials.is_sorted()
   claim result == serials.has(serial)
 
-  serials.get(serials.partition_point(each => each < serial)) == serial
+  has_between(serials, serial, serial)
+}
+
+fn has_between(serials: [Int], first: Int, last: Int) -> Bool {
+  proved require serials.is_sorted()
+  claim result == serials.any(each => first <= each <= last)
+
+  serials.get(serials.partition_point(each => each < first)) is some(next) and next <= last
 }
 
 // Numbers the copies of several backlogs, so that they can be sorted without being moved.

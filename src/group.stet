@@ -286,6 +286,7 @@ fn is_earlier(a: (Int, Owner), b: (Int, Owner)) -> Bool { a.0 < b.0 }
 
 // Drops any waiting copies that have these serials.
 pub fn Group.withdraw(edit self, serials: [Int]) {
+  proved require serials.is_sorted()
   claim if (old self).nothing_can_go() { @nothing_can_go() }
 
   @held.withdraw(serials)

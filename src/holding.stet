@@ -100,6 +100,7 @@ pub fn Holding.cost_to_withdraw(self) -> Size { 1 + @backlogs.size / 16 }
 
 // Drops any copies that have these serials. It looks in each backlog, so pass many at once.
 pub fn Holding.withdraw(edit self, serials: [Int]) {
+  proved require serials.is_sorted()
   claim every owner: Owner {
     identical(
       @copies_for(owner),
@@ -107,10 +108,23 @@ pub fn Holding.withdraw(edit self, serials: [Int]) {
     )
   }
 
-  in_order = serials.sorted()
-  @backlogs = @backlogs.filter_map(each => {
-    Entry { owner: each.owner, copies: try backlog.without(each.copies, in_order) }
-  })
+  entries = copy @backlogs
+  for at, entry in entries {
+    invariant every later in at..entries.size {
+      identical(@backlog_of(entries[later].owner), entries[later].copies)
+    }
+
+    invariant every owner: Owner {
+      entries[at..].any(each => each.owner == owner)
+        or identical(
+          @copies_for(owner),
+          (old self).copies_for(owner).filter(each => not serials.has(each.serial)),
+        )
+    }
+
+    rest = backlog.without(entry.copies, serials)
+    if rest?.count != entry.copies.count { @put(entry.owner, rest) }
+  }
 }
 
 // Moves each copy that has a key to the backlog of `new_holder(its holder so far, its key)`.

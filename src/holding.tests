@@ -28,7 +28,7 @@ test "copies that follow their key take their places among the new holder's" {
 test "the largest backlog is the earliest of those that tie, and a withdrawn copy doesn't count" {
   var held = holding_of([(1, "a"), (2, "b"), (none, "-"), (none, "-"), (2, "b")])
   expect held.largest() is some(first) and first.owner == 2
-  held.withdraw([4, 0, 99])
+  held.withdraw([0, 4, 99])
   expect held.largest() is some(second) and second.owner is none
   expect held.count() == 3 and not held.has(1)
 }

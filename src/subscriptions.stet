@@ -553,7 +553,7 @@ pub fn Subscriptions.withdraw(edit self, name: Name, serials: [Int]) {
 
   edit team = @groups.get_to_edit(name) else return
   @held_size -= team.held.size()
-  team.withdraw(serials)
+  team.withdraw(serials.sorted())
   @held_size += team.held.size()
 }
 
