@@ -36,7 +36,7 @@ A line is UTF-8, ends with LF or CR LF, and has single spaces between its fields
 
 **Read your responses before you close.** If you close a socket that has responses coming, your own system resets it, and throws away the commands that it hadn't yet sent. The bus runs the ones that reached it, but only a response tells you which those were. So wait for the last response, or shut down just your sending side and read until the connection ends. Unread responses also count toward your limit on waiting output.
 
-**A script can pipe in an `ask`.** When you shut your sending side, you lose your subscriptions and groups at once, but each of your questions whose deadline is at most 60 seconds away stays open. You get their `answer` and `closed` lines, and the connection ends after the last. Your other questions end at once, with no `closed` line, and so do all of them if you're sent `bye` or the connection is found to be broken. The bus only finds that by writing, so a reply's `ok` doesn't show that the asker is alive.
+**A script can pipe in an `ask`.** When you shut your sending side, you lose your subscriptions and groups, but each of your questions whose deadline is at most 60 seconds away stays open. You get their `answer` and `closed` lines, and the connection ends after the last. Your other questions end at once, with no `closed` line, and so do all of them if you're sent `bye` or the connection is found to be broken. The bus only finds that by writing, so a reply's `ok` doesn't show that the asker is alive.
 
 | Command | Response | What it does |
 |-|-|-|
@@ -177,7 +177,7 @@ Proved, for every state of the bus:
 - **Kept groups.** `keep` is accepted from a member, and from nobody else. When the last member sends `leave`, the group keeps all that it held and is due to end after the time that was set, or ends at once if that's 0. That the same happens when its connection ends is only tested. A group with no members holds a copy of each message and each heard question that matches, and while it lasts, taking it over is never refused for memory. That no command finds one past its time is checked on every command.
 - **Burdens.** Handing out a copy adds one to its member's burden. An `ack` takes one off, and is accepted exactly if there's one to take. A new member starts at zero. None of these, nor leaving, changes another member's burden, except by letting waiting copies go out.
 - **Unheard questions.** A question is unheard exactly when it matches no client's lone pattern and no group that has a member, even if its asker is at its quota or the bus is full. It then leaves no copy.
-- **Coming and going.** Subscribing, joining and leaving change just the subscription that they name, and never another client's. A client that has gone, or shut its sending side, has no subscriptions, so it gets no more copies. A new client starts with none.
+- **Coming and going.** Subscribing, joining and leaving change just the subscription that they name, and never another client's. A client that has gone, or shut its sending side, has no subscriptions once the bus has taken it off, so it gets no more copies. What happens before that, if it goes in steps, is only tested. A new client starts with none.
 - **Order and loss.** Lines leave a client's queue once each, in the order that they were put in. None is thrown away unless the connection ends, or the bus cuts off a client that it has marked as behind. Then `bye too_slow` is left as the last line.
 - **Replies.** One is accepted exactly if the bus isn't full, its question is open, its deadline hasn't come, and the replier has a reply left. It's then queued for the asker alone, and uses up one of the replier's. Shutting a client's sending side keeps its queue, and each of its questions that's due within 60 seconds.
 - **Room, by the bus's own count.** A new subscription always leaves room for 1,000 questions, and a question is only opened if the share isn't used up. Unless memory is short, a `pub` is never refused, and nor is an `ask` that's within its quota and fits in the share. Repeating a `sub` or a `join` is never refused for memory or a quota, and nor is `ack`, `keep`, `leave`, `status` or a member's `work`. That the counts are right, and cover the real memory, is only tested.
@@ -193,6 +193,8 @@ Only tested:
 - Parsing and writing lines, waking the writer, racing clients, stalled clients, piped questions and shutdown, on examples and a simulated network.
 - That slow clients don't hold up the others. Telling that a client is behind and freeing its memory are tested on the built program, as are the largest sizes, floods and clients that close early.
 - That subscriptions and questions leave the room for messages, on the built program, filled in many ways.
-- That a subscriber which keeps reading outlasts many publishers, that subscriptions don't slow the short subjects that they don't match, and that there's the memory to route a message or remove a client, all on the built program. The first of those isn't tested for a worker with a limit.
+- That a subscriber which keeps reading outlasts many publishers, that subscriptions don't slow the short subjects that they don't match, and that there's the memory to route a message or remove a client, all on the built program.
+- That a worker which acknowledges at once outlasts many publishers, and that they don't wait for one that's behind, on the built program. That an accepted `ack` counts as reading, on a simulated network with random pauses, and on the built program.
+- That other clients are answered within two seconds while up to 4,000 workers come or go, or 400,000 waiting questions end, on the built program. That workers who come or go in steps get their own keys' copies, once and in order, on random fleets and a simulated network.
 
-Sizes and the form of each field are checked as a line is read. REVIEWS.md lists the known bugs.
+Sizes and the form of each field are checked as a line is read. REVIEWS.md lists the known bugs, and says which have been fixed.

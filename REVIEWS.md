@@ -1,4 +1,5 @@
 # Reviews
+Bugs 1, 3 and 5 have been fixed since, and so has the freeze when a fleet of workers stops. The other findings still stand.
 
 ## 2027-01-07, of commit fd62cef
 I read the code and its claims, and ran the built program over loopback. I tried odd and cut-short lines, numbers at their edges, the largest lines, floods, slow workers, a full bus, and takeovers of nearly full groups by a worker that acknowledges as it reads. 1,043 workers that came and went beside a publisher got its 30,000 jobs once each and in order. I found no fault in matching, parsing or order. I saw four bugs, each more than once, and each loses messages.
