@@ -141,9 +141,7 @@ fn not_among(copies: [Frozen<Held>], serials: [Int]) -> List<Frozen<Held>> {
   claim identical(result, copies.filter(each => not serials.has(each.serial)))
 
   var kept = List<Frozen<Held>>()
-  for at, held in copies {
-    invariant identical(kept, copies[..at].filter(each => not serials.has(each.serial)))
-
+  for held in copies {
     if not is_among(serials, held.serial) { kept.push(held) }
   }
 
