@@ -37,7 +37,7 @@ None.
 - Nothing is sent again when a worker dies, so what it hadn't finished is lost with it.
 - There's no time limit on `ack`. A worker that hangs keeps its place and its keys until its socket has filled or its backlog is dropped.
 - A worker that comes to a group with over 256 waiting copies is paused until its `ok`. So workers that come together share the keyed copies, and the first doesn't take them all.
-- A worker whose connection ends may stay a member of such a group for a few seconds, but only if it has no room there, so it's handed nothing. If a client's patterns and its other groups' waiting copies come to over 256, the bus only gets to the end of its input when its step comes, and it may be handed copies until then.
+- A worker whose connection ends may stay a member of such a group for a few seconds, but only if it has no room there, so it's handed nothing. If a client has over 256 patterns, the bus only gets to the end of its input when its step comes, and it may be handed copies until then.
 - A paused worker holds keys like any other, so one that arrives with a limit of 0 takes some of the waiting copies.
 - If a group's largest backlogs are the same size, the one with the earliest copy is dropped.
 - Any line may find that memory is short, so a worker with the largest backlog can get `bye too_slow` just as it sends a command. Moving copies to a new holder can leave about a tenth of their memory unfreed, which may bring that on.

@@ -99,7 +99,7 @@ A copy that no member can take yet waits in the group. `sent` and `asked` count 
 
 - A waiting copy follows its key to a new holder. Copies with the same key go out in the order that they were published, and so do those with no key.
 - You can only reply to a question once you've been handed it. Its waiting copies are dropped when it closes or ends.
-- A publisher is never refused or delayed because a group is full, so it should pace itself by `status`. It only waits while the bus runs `ack`s that have already arrived from a member, for up to 10 ms for each message and group.
+- A publisher is never refused or delayed because a group is full, so it should pace itself by `status`. It only waits while the bus runs `ack`s that have already arrived from a member. Even then a message is let through every 10 ms, or that for each group if it goes to several.
 - A worker gets at most its limit for each round trip. To keep up with publishers that send as fast as they can, even a worker on the same machine needs a limit of about 200.
 - What you're handed counts as output at once, so choose limits that keep it under 32 MiB.
 - **Workers that come or go while over 256 copies are waiting do so in steps,** and other clients are served between those. With a full group of the smallest messages, a step takes up to 0.7 seconds, or a second to hand it all out, and 500 workers take about three seconds in all. Meanwhile `status` may count a newcomer that has yet to get its copies and its `ok`, or a worker that has gone.

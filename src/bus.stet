@@ -561,6 +561,13 @@ pub fn Bus.cost_to_shed(self, id: ClientId) -> Size? {
   min(cost, max_step_cost)
 }
 
+// Call this first, without waiting. Unless the client has many patterns, it then gets no more
+// copies.
+pub fn Bus.stop_copies(edit self, id: ClientId, now: MonotonicTime) {
+  if @subscriptions.cost_to_shed(id, max_group_cost: 0) > max_light_cost { return }
+  _ = @subscriptions.shed(id, max_light_cost, max_group_cost: 0, now)
+}
+
 pub fn Bus.shed(edit self, id: ClientId, now: MonotonicTime) -> Bool {
   @subscriptions.shed(id, max_step_cost, max_light_cost, now)
 }

@@ -422,9 +422,13 @@ test "a client that's going first gives up all that could bring it a copy" {
   expect state.cost_to_shed(goes) is none
   for n in 0..300 { expect state.talk(shop, ["pub jobs {n}"]) == "sent 1" }
 
-  expect state.cost_to_shed(goes) is not none and state.shed(goes, Clock.monotonic())
-  expect state.costly_groups(goes).join(" ") == "long"
-  expect state.talk(shop, ["pub q -", "status long"]) == "sent 0, group 2 0 300"
+  expect state.talk(goes, ["work 0 medium other"]) == "ok"
+    and state.talk(shop, ["pub other -"]) == "sent 1"
+  expect state.cost_to_shed(goes) is not none
+  state.stop_copies(goes, Clock.monotonic())
+  expect state.talk(shop, ["pub q -", "status medium"]) == "sent 0, group 1 0 1"
+  expect state.shed(goes, Clock.monotonic()) and state.costly_groups(goes).join(" ") == "long"
+  expect state.talk(shop, ["status medium", "status long"]) == "group 0 0 0, group 2 0 300"
 }
 
 // A model of the whole bus, written from the rules in NOTES.md. There are few of each thing, so

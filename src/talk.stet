@@ -80,6 +80,7 @@ fn wind_down(id: ClientId, spared_until: MonotonicTime? = none) {
   if listener.is_draining() { return }  // Nothing is passed on in a shutdown.
   tasks.uncanceled(forever, () => {
     if shared_state.read(Shared, state => state.cost_to_shed(id)) is some(cost) {
+      change_bus((edit state, edit _) => state.stop_copies(id, Clock.monotonic()))
       while not turns.take_step(cost, () => shed(id)) {}
     }
 
