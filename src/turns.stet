@@ -123,18 +123,25 @@ fn Pacer.set_catching_up(edit self, is_catching_up: Bool) {
 
 // Once it's canceled this doesn't wait, since the commands that have arrived still have to be run.
 pub fn Pacer.wait_to_run(edit self, line: [u8]) {
-  if line.size > @turn_left or @lines_left == 0 {
+  if line.size > @turn_left or @lines_left <= 0 {
     @set_catching_up(@lines_ahead > 0)
-    semaphore.with_permit(Turns, () => { _ = tasks.sleep(0s) }) catch _ {}
-    hand_outs = shared_state.read(Shared, state => state.hand_outs)
-    @turn_left = turn_size
-    @lines_left = if hand_outs == @hand_outs { turn_size } else { lines_in_short_turn }
-    @hand_outs = hand_outs
+    semaphore.with_permit(Turns, () => @start_turn()) catch _ {}
   }
 
   @turn_left -= line.size
   @lines_left -= 1
   if @lines_ahead > 0 { @lines_ahead -= 1 }
+}
+
+fn Pacer.start_turn(edit self) {
+  hand_outs = shared_state.read(Shared, state => state.hand_outs)
+  is_short = hand_outs != @hand_outs
+  @hand_outs = hand_outs
+  @turn_left = turn_size
+  @lines_left = if is_short { lines_in_short_turn } else { turn_size }
+
+  // A sleep of 0s lets other tasks run, but a worker's new acks may go unnoticed for many of those.
+  _ = tasks.sleep(if is_short { 1us } else { 0s })
 }
 
 pub fn Pacer.add_ack(edit self) {
