@@ -554,22 +554,25 @@ pub fn Bus.finish(edit self, edit tx: Tx, id: ClientId, command: Command) -> Boo
 // returns true, and move it out of its `costly_groups`, before `dismiss` or `end_input`. It has no
 // room in those, so it's handed nothing meanwhile.
 
-// The cost of each call of `shed`, or none if the client can go at once.
+// The cost to pass to `shed`, or none if the client can go at once. For one with many patterns,
+// even finding the whole cost would be costly.
 pub fn Bus.cost_to_shed(self, id: ClientId) -> Size? {
-  cost = @subscriptions.cost_to_shed(id, max_light_cost)
-  if cost <= max_light_cost and @costly_groups(id).is_empty() { return none }
-  min(cost, max_step_cost)
+  patterns = @subscriptions.pattern_count(id)
+  if patterns > max_light_cost { return patterns }
+  costs = @subscriptions.costs_to_leave(id).map(each => each.0)
+  if patterns + costs.sum() <= max_light_cost { return none }
+  min(patterns + costs.filter(cost => cost <= max_light_cost).sum(), max_step_cost)
 }
 
 // Call this first, without waiting. Unless the client has many patterns, it then gets no more
 // copies.
 pub fn Bus.stop_copies(edit self, id: ClientId, now: MonotonicTime) {
-  if @subscriptions.cost_to_shed(id, max_group_cost: 0) > max_light_cost { return }
+  if @subscriptions.pattern_count(id) > max_light_cost { return }
   _ = @subscriptions.shed(id, max_light_cost, max_group_cost: 0, now)
 }
 
-pub fn Bus.shed(edit self, id: ClientId, now: MonotonicTime) -> Bool {
-  @subscriptions.shed(id, max_step_cost, max_light_cost, now)
+pub fn Bus.shed(edit self, id: ClientId, cost: Size, now: MonotonicTime) -> Bool {
+  @subscriptions.shed(id, cost, max_light_cost, now)
 }
 
 pub fn Bus.costly_groups(self, id: ClientId) -> List<Name> {

@@ -427,7 +427,7 @@ test "a client that's going first gives up all that could bring it a copy" {
   expect state.cost_to_shed(goes) is not none
   state.stop_copies(goes, Clock.monotonic())
   expect state.talk(shop, ["pub q -", "status medium"]) == "sent 0, group 1 0 1"
-  expect state.shed(goes, Clock.monotonic()) and state.costly_groups(goes).join(" ") == "long"
+  expect state.shed(goes, 10, Clock.monotonic()) and state.costly_groups(goes).join(" ") == "long"
   expect state.talk(shop, ["status medium", "status long"]) == "group 0 0 0, group 2 0 300"
 }
 

@@ -215,7 +215,7 @@ pub spec fn keeps_other_burdens(before: Subscriptions, after: Subscriptions, cha
 }
 
 // Counts those of its groups too.
-fn Subscriptions.pattern_count(self, id: Int) -> Int {
+pub fn Subscriptions.pattern_count(self, id: Int) -> Size {
   own = @subscribers.get(id) else return 0
   own.patterns.size() + own.group_pattern_count
 }
@@ -671,12 +671,6 @@ pub fn Subscriptions.remove(edit self, client: Int, now: MonotonicTime) {
 pub fn Subscriptions.costs_to_leave(self, client: Int) -> List<(Size, Name)> {
   own = @subscribers.get(client) else return []
   own.groups.keys().map(name => (@groups.at(name).cost_to_leave(client), copy name)).sorted()
-}
-
-// What `shed` has to do in all.
-pub fn Subscriptions.cost_to_shed(self, client: Int, max_group_cost: Size) -> Size {
-  @pattern_count(client)
-    + @costs_to_leave(client).sum(((cost, _)) => if cost <= max_group_cost { cost } else { 0 })
 }
 
 // Ends some of a client's subscriptions, for about this cost, but none of its groups that would

@@ -81,7 +81,7 @@ fn wind_down(id: ClientId, spared_until: MonotonicTime? = none) {
   tasks.uncanceled(forever, () => {
     if shared_state.read(Shared, state => state.cost_to_shed(id)) is some(cost) {
       change_bus((edit state, edit _) => state.stop_copies(id, Clock.monotonic()))
-      while not turns.take_step(cost, () => shed(id)) {}
+      while not turns.take_step(cost, () => shed(id, cost)) {}
     }
 
     forget_questions(id, spared_until)
@@ -91,8 +91,8 @@ fn wind_down(id: ClientId, spared_until: MonotonicTime? = none) {
   })
 }
 
-fn shed(id: ClientId) -> Bool {
-  change_bus((edit state, edit _) => state.shed(id, Clock.monotonic()))
+fn shed(id: ClientId, cost: Size) -> Bool {
+  change_bus((edit state, edit _) => state.shed(id, cost, Clock.monotonic()))
 }
 
 // The client has shut its sending side. The writer sends it its answers, but wouldn't notice a
