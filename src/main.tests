@@ -746,6 +746,60 @@ test "piped questions get exactly the replies that were accepted, as those race 
   })
 }
 
+// Workers that feed each other
+
+// Returns the last of them.
+fn read_lines(socket: net.Conn, count: Size) -> Text {
+  var input = List<u8>()
+  while input.count(byte => byte == '\n') < count {
+    expect Net.read(socket, edit input, 64 << 10) is :ok(_)
+  }
+
+  expect not input.contains("error")
+  input.utf8_lossy().lines()[count - 1]
+}
+
+// Connects a paused worker that has this many jobs to acknowledge.
+fn burdened_worker(group: Str, count: Size) -> net.Conn {
+  socket = open("work {count} {group} {group}\n")
+  expect read_lines(socket, 1) == "ok"
+  for _ in 0..count / 100 {
+    expect Net.write(socket, "pub {group} -\n".repeat(100)) is :sent
+    _ = read_lines(socket, 200)
+  }
+
+  expect Net.write(socket, "work 0 {group} {group}\n") is :sent
+  expect read_lines(socket, 1) == "ok"
+  socket
+}
+
+// Four workers feed three groups in every way that they can, beside a plain publisher. Work takes
+// no time here, so all but the network's 2 ms would be spent with the bus idle.
+test "the bus is never idle while lines wait, whoever feeds whom" {
+  set_time_limit(120s)
+  (verb, megabytes_waiting) = (each("pub", "ask 600000"), each(0, 17))
+  (groups, homes) = (["a", "b", "c"], ["a", "a", "b", "c"])
+  with_server(() => {
+    var sockets = homes.map(group => burdened_worker(group, 3300))
+    sockets.push(open(""))
+    for group in groups {
+      _ = send("p", "pub {group} - {"x".repeat(max_body_size)}\n".repeat(megabytes_waiting))
+    }
+
+    for way in 0..3.pow(homes.size) {
+      start = Clock.monotonic()
+      _ = tasks.map_index(sockets.size, at => {
+        job = "{verb} {groups[way / 3.pow(at) % 3]} - {"x".repeat(1000)}\n"
+        next: Text = if homes.get(at) is some(group) { "ack {group}\n" } else { "ping\n" }
+        expect Net.write(sockets[at], (job + next).repeat(40)) is :sent
+        expect read_lines(sockets[at], 80) == if at < homes.size { "ok" } else { "pong" }
+      })
+
+      expect Clock.monotonic() - start < 5ms
+    }
+  })
+}
+
 // Slow clients
 
 fn large_line(n: Int) -> Text { "big - {n} {"x".repeat(max_body_size - 10)}\n" }

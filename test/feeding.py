@@ -4,7 +4,7 @@ import time
 from concurrent.futures import ThreadPoolExecutor
 
 from harness import Client, new_server, publish, run, status
-from rings import Worker, work_for
+from rings import Worker, expect_worker_to_outlast_workers, jobs_done_by_ring, work_for
 
 
 # Each client sends its lines in one write, all at the same time. Returns their responses.
@@ -73,11 +73,28 @@ def two_crawlers_do_at_least_half_as_much_as_one():
     assert together >= alone / 2, f"{together} jobs, and {alone} alone"
 
 
+# They usually do more than one worker alone. The fault that this looks for cost far more than a
+# busy machine does.
+def every_ring_keeps_its_pace_and_lets_an_outsider_in():
+    alone = jobs_done_by_ring(1, 1, 1000)
+    for ring in [(1, 8, 1000), (1, 100, 300_000), (2, 1, 2000, None), (2, 20, 300_000), (3, 1, 1000), (200, 1, 300)]:
+        done = jobs_done_by_ring(*ring)
+        assert done >= alone / 4, f"{ring} did {done} jobs, and one worker {alone}"
+
+
+def a_worker_outlasts_the_workers_that_feed_it():
+    expect_worker_to_outlast_workers(10_000)
+    expect_worker_to_outlast_workers(450_000, "pub third -", "pub third -")
+    expect_worker_to_outlast_workers(10_000, "pub first -")
+
+
 def main():
     run(two_workers_feed_their_own_group)
     run(two_workers_feed_each_others_groups)
     run(a_reply_behind_such_lines_is_in_time)
     run(two_crawlers_do_at_least_half_as_much_as_one)
+    run(every_ring_keeps_its_pace_and_lets_an_outsider_in)
+    run(a_worker_outlasts_the_workers_that_feed_it)
 
 
 main()

@@ -1,8 +1,10 @@
 # Workers that publish jobs for each other.
 import selectors
 import time
+from concurrent.futures import ThreadPoolExecutor
 
-from harness import Client
+from flood import one_core
+from harness import Client, new_server, publish
 
 READ, WRITE = selectors.EVENT_READ, selectors.EVENT_WRITE
 
@@ -48,3 +50,33 @@ def work_for(workers, seconds):
     before, end = sum(worker.jobs for worker in workers), time.monotonic() + seconds
     work_until(workers, lambda: time.monotonic() > end)
     return sum(worker.jobs for worker in workers) - before
+
+
+# Each group feeds the next, and starts with `job_count` jobs. Returns how many they do in two
+# seconds. After that an outsider has to get 1,000 more jobs in, within two seconds.
+def jobs_done_by_ring(group_count, size, job_count, limit=100, body="x"):
+    groups = [f"g{n}" for n in range(group_count)]
+    with ThreadPoolExecutor() as pool, new_server("2G"):
+        pairs = zip(groups, groups[1:] + groups[:1])
+        workers = [Worker(own, f"pub {fed} - {body}", limit=limit) for own, fed in pairs for _ in range(size)]
+        outsider = Client()
+        assert publish(outsider, [f"{group} - {body}" for group in groups] * job_count) == {"sent 1"}
+        done = work_for(workers, 2)
+
+        responses, end = pool.submit(publish, outsider, [f"g0 - {body}"] * 1000), time.monotonic() + 2
+        work_until(workers, lambda: responses.done() or time.monotonic() > end)
+        assert responses.done() and responses.result() == {"sent 1"}, "the outsider was held up"
+        return done
+
+
+# Eight workers turn each of their jobs into ten large ones for a ninth, until it has had three times
+# what may wait for it. They start with `backlog` jobs. For each of its own, it sends `lines`.
+def expect_worker_to_outlast_workers(backlog, *lines, limit=200):
+    print(f"a backlog of {backlog}, limit {limit}, {lines}")
+    with one_core(max), new_server("1G"):
+        feeders = [Worker("first", *["pub second - " + "j" * 1000] * 10) for _ in range(8)]
+        worker, last = Worker("second", *lines, limit=limit), Worker("third")
+        assert publish(Client(), ["first -"] * backlog) == {"sent 1"}
+        end = time.monotonic() + 60
+        work_until([*feeders, worker, last], lambda: worker.jobs >= 100_000 or time.monotonic() > end)
+        assert worker.jobs >= 100_000, f"it only got {worker.jobs}"
