@@ -23,6 +23,7 @@ None.
 17. Within the limits on size and memory, a worker that comes to a kept group in time gets every message that was waiting or was published meanwhile, once each and in the order of publication.
 18. A group with no members never outlasts its time.
 19. Workers that come or go together, and questions that end, never freeze the bus for other clients.
+20. Workers that publish to each other's groups, or to their own, never stall each other or anyone else.
 
 ## Other rules that a user would notice
 - A connection gets one lone copy of a message however many of its patterns match, and one more for each group that chooses it. That includes its own messages.
@@ -47,7 +48,8 @@ None.
 - A group with no members keeps its part of the share, and one member's place. So taking it over is never refused for memory, though it may get `over_quota`. Until then its patterns count toward nobody's quota.
 - A group with no members that holds nothing has no backlog to drop, so it lasts its time however short memory is.
 - Publishers never wait for a subscriber, so even a healthy one is cut off if a burst gets 32 MiB ahead of its network.
-- A worker's `ack`s go ahead of its groups' publishers, and so do up to 16 of its other lines for each `ack` that's accepted.
+- Once a worker lags, its `ack`s go ahead of its groups' publishers, and so do up to 16 of its other lines for each `ack` that's accepted. It lags if about 1 MiB is waiting for it or 16,000 copies are unacknowledged, or less on a bus with many groups for its memory. A publisher that finds such a worker gives way to any worker for the next second.
+- A worker that other workers feed only gives way to one that lags 1 MiB more than it does, or by 28 MiB. So backlogs tend to even out around a ring, and along a pipeline from its second stage on. No worker waits for one that's waiting for it.
 - There's no quota on arrangements of wildcards. A subject of n words takes a lookup for each that's in use, up to 2^(n+1), so one client's 10,000 patterns can make each message with 32 words take 4 ms.
 - Which member holds a key depends on the connections, so a worker that reconnects may get different keys.
 - When very many questions end together, the last may take some seconds to get their `closed` lines and give up their waiting copies. No reply is accepted meanwhile if the deadline has come, but one may be if the asker has gone.

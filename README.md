@@ -99,7 +99,8 @@ A copy that no member can take yet waits in the group. `sent` and `asked` count 
 
 - A waiting copy follows its key to a new holder. Copies with the same key go out in the order that they were published, and so do those with no key.
 - You can only reply to a question once you've been handed it. Its waiting copies are dropped when it closes or ends.
-- A publisher is never refused or delayed because a group is full, so it should pace itself by `status`. It only waits while the bus runs `ack`s that have already arrived from a member. Even then a message is let through every 10 ms, or that for each group if it goes to several.
+- A publisher is never refused or delayed because a group is full, so it should pace itself by `status`. It only waits while the bus runs `ack`s that have already arrived from a member, and only once it has found a worker to be behind. Even then the group's publishers get a message through for every four of those, and at least one every 10 ms, or that for each group if it goes to several.
+- Workers may publish or ask in their own group or in one another's, in a ring of any length, and don't hold each other up. But if such a group has over 28 MiB waiting, other publishers may get little more than that one message every 10 ms.
 - A worker gets at most its limit for each round trip. To keep up with publishers that send as fast as they can, even a worker on the same machine needs a limit of about 200.
 - What you're handed counts as output at once, so choose limits that keep it under 32 MiB.
 - **Workers that come or go while over 256 copies are waiting do so in steps,** and other clients are served between those. With a full group of the smallest messages, a step takes up to 0.7 seconds, or a second to hand it all out, and 500 workers take about three seconds in all. Meanwhile `status` may count a newcomer that has yet to get its copies and its `ok`, or a worker that has gone.
@@ -195,6 +196,7 @@ Only tested:
 - That subscriptions and questions leave the room for messages, on the built program, filled in many ways.
 - That a subscriber which keeps reading outlasts many publishers, that subscriptions don't slow the short subjects that they don't match, and that there's the memory to route a message or remove a client, all on the built program.
 - That a worker which acknowledges at once outlasts many publishers, and that they don't wait for one that's behind, on the built program. That an accepted `ack` counts as reading, on a simulated network with random pauses, and on the built program.
+- That workers which feed each other never leave the bus idle, in every arrangement of four workers and three groups, on a simulated network. That rings of up to 200 keep their pace and let other publishers in, and that a worker outlasts the workers that feed it, on the built program.
 - That other clients are answered within two seconds while up to 4,000 workers come or go, or 400,000 waiting questions end, on the built program. That workers who come or go in steps get their own keys' copies, once and in order, on random fleets and a simulated network.
 
 Sizes and the form of each field are checked as a line is read. REVIEWS.md lists the known bugs, and says which have been fixed.

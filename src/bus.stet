@@ -38,6 +38,8 @@ pub const max_light_cost = 256
 // Where costlier work can be split, it's done in steps of about this cost.
 pub const max_step_cost = 16_000
 
+const max_lag_margin = 1 << 20
+
 // Identifies a connection. An id is never used again.
 pub type ClientId = Int
 
@@ -584,9 +586,32 @@ pub fn Bus.costly_groups(self, id: ClientId) -> List<Name> {
 
 // Commands
 
-// Counts the groups that a message would go to, and that have one of these members.
-pub fn Bus.count_groups_with(self, members: Set<ClientId>, sent: Frozen<Message>) -> Size {
-  @subscriptions.count_groups_for(sent.subject, id => members.has(id))
+// A lag that's too small to matter, even if every group has it.
+pub fn Bus.lag_margin(self) -> Size {
+  min(@share / 8 / max(@subscriptions.groups.size(), 1), max_lag_margin)
+}
+
+// How far behind a member is, in bytes: what's waiting in this group, and what it has been handed.
+pub fn Bus.lag_of(self, id: ClientId, name: Name) -> Size {
+  team = @subscriptions.groups.get(name) else return 0
+  team.held.size() + @own_lag(id, team.burden_of(id) else 0)
+}
+
+// A large burden shows that acks may be waiting, but takes no memory, so only some of it counts. An
+// outbox is about to be emptied unless it's a laggard's.
+fn Bus.own_lag(self, id: ClientId, burden: Size) -> Size {
+  unsent = if @laggards.has(id) { @clients.at(id).outbox.size } else { 0 }
+  min(64 * burden, max_lag_margin) + unsent
+}
+
+// The members that have at least this lag, for each group that has some and would get a copy.
+pub fn Bus.members_for(self, sent: Frozen<Message>, lag: Size) -> List<List<ClientId>> {
+  @subscriptions.groups_for(sent.subject).filter_map(name => {
+    team = @subscriptions.groups.at(name)
+    held = team.held.size()
+    members = team.members_where((id, burden) => held + @own_lag(id, burden) >= lag)
+    if members.is_empty() { none } else { members }
+  })
 }
 
 // Carries out a client's command, and puts the response in that client's outbox. If it fails, the

@@ -46,8 +46,9 @@ pub fn Group.is_vacant(self) -> Bool { @ends_at is not none }
 
 pub fn Group.has(self, id: Int) -> Bool { @members.has(id) }
 
-pub fn Group.any_member(self, is_such: fn(Int) -> Bool) -> Bool {
-  @members.any((id, _) => is_such(id))
+// `is_such` is given each one's id and burden.
+pub fn Group.members_where(self, is_such: fn(Int, Size) -> Bool) -> List<Int> {
+  @members.keys_where((id, member) => is_such(id, member.burden))
 }
 
 pub fn Group.size(self) -> Size { @members.size() }
@@ -58,7 +59,7 @@ pub fn Group.status(self) -> GroupStatus {
 }
 
 // This is none for a client that isn't a member.
-pub spec fn Group.burden_of(self, id: Int) -> Int? { @members.get(id)?.burden }
+pub fn Group.burden_of(self, id: Int) -> Int? { @members.get(id)?.burden }
 
 // This is none for a member with no limit too.
 pub spec fn Group.limit_of(self, id: Int) -> Limit? { (try @members.get(id)).limit }

@@ -11,7 +11,7 @@ import server/listener
 import ./bus { Shared }
 import ./memory
 import ./talk
-import ./turns { GivingWay, Schedule, Turns, Waiting }
+import ./turns { Schedule, Turns, Waiting }
 
 data Options is cli.Cli {
   listen: net.Address,  // where clients connect
@@ -21,10 +21,7 @@ data Options is cli.Cli {
 fn main() {
   Options { listen: address } = cli.read<Options>("bus")
   share = memory.share_of(runtime.read(:memory_limit) else Size.largest())
-  with Shared = bus.new(share),
-      Turns = Semaphore.new(1),
-      GivingWay = Semaphore.new(1),
-      Waiting = Schedule() {
+  with Shared = bus.new(share), Turns = Semaphore.new(1), Waiting = Schedule() {
     has_listened = listener.serve(
       address.host,
       address.port,

@@ -748,7 +748,7 @@ test "piped questions get exactly the replies that were accepted, as those race 
 
 // Workers that feed each other
 
-// Returns the last of them.
+// Reads this many lines, and returns the last.
 fn read_lines(socket: net.Conn, count: Size) -> Text {
   var input = List<u8>()
   while input.count(byte => byte == '\n') < count {
@@ -761,41 +761,42 @@ fn read_lines(socket: net.Conn, count: Size) -> Text {
 
 // Connects a paused worker that has this many jobs to acknowledge.
 fn burdened_worker(group: Str, count: Size) -> net.Conn {
-  socket = open("work {count} {group} {group}\n")
+  socket = open("work {count} {group} {group} all\n")
   expect read_lines(socket, 1) == "ok"
   for _ in 0..count / 100 {
     expect Net.write(socket, "pub {group} -\n".repeat(100)) is :sent
     _ = read_lines(socket, 200)
   }
 
-  expect Net.write(socket, "work 0 {group} {group}\n") is :sent
+  expect Net.write(socket, "work 0 {group} {group} all\n") is :sent
   expect read_lines(socket, 1) == "ok"
   socket
 }
 
 // Four workers feed three groups in every way that they can, beside a plain publisher. Work takes
-// no time here, so all but the network's 2 ms would be spent with the bus idle.
+// no time here, but the network takes 2 ms, and even the shortest pause 1 ms. So a round only takes
+// 10 ms if a message has waited that long for a worker that wasn't running.
 test "the bus is never idle while lines wait, whoever feeds whom" {
   set_time_limit(120s)
-  (verb, megabytes_waiting) = (each("pub", "ask 600000"), each(0, 17))
+  (verb, megabytes_waiting) = (each("pub", "ask 600000"), each(0, 2, 28))
   (groups, homes) = (["a", "b", "c"], ["a", "a", "b", "c"])
   with_server(() => {
-    var sockets = homes.map(group => burdened_worker(group, 3300))
+    var sockets = homes.map(group => burdened_worker(group, 500))
     sockets.push(open(""))
-    for group in groups {
-      _ = send("p", "pub {group} - {"x".repeat(max_body_size)}\n".repeat(megabytes_waiting))
+    for _ in 0..megabytes_waiting {
+      expect send("p", "pub all - {"x".repeat(max_body_size)}\n") == "sent 3\n"
     }
 
     for way in 0..3.pow(homes.size) {
       start = Clock.monotonic()
       _ = tasks.map_index(sockets.size, at => {
-        job = "{verb} {groups[way / 3.pow(at) % 3]} - {"x".repeat(1000)}\n"
+        job = "{verb} {groups[way / 3.pow(at % homes.size) % 3]} - {"x".repeat(4000)}\n"
         next: Text = if homes.get(at) is some(group) { "ack {group}\n" } else { "ping\n" }
-        expect Net.write(sockets[at], (job + next).repeat(40)) is :sent
-        expect read_lines(sockets[at], 80) == if at < homes.size { "ok" } else { "pong" }
+        expect Net.write(sockets[at], (job + next).repeat(6)) is :sent
+        expect read_lines(sockets[at], 12) == if at < homes.size { "ok" } else { "pong" }
       })
 
-      expect Clock.monotonic() - start < 5ms
+      expect Clock.monotonic() - start < 10ms
     }
   })
 }

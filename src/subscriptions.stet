@@ -744,9 +744,9 @@ pub fn Subscriptions.most_groups_for(self, topic: Subject) -> Int {
   min(@group_interests.count_matches(topic), @groups.size())
 }
 
-// Counts the groups that would get a copy, and that have such a member.
-pub fn Subscriptions.count_groups_for(self, topic: Subject, is_such: fn(Int) -> Bool) -> Size {
-  @group_interests.matching(topic).count(name => @groups.at(name).any_member(is_such))
+// The groups that would get a copy.
+pub fn Subscriptions.groups_for(self, topic: Subject) -> Set<Name> {
+  @group_interests.matching(topic)
 }
 
 // Rules 1 to 4 of NOTES.md: who gets the copies of one message, and whose burdens grow.

@@ -125,9 +125,9 @@ fn loop_over_commands(edit connection: listener.Connection, id: ClientId) -> Far
 fn run_line(id: ClientId, line: [u8], edit pacer: Pacer) fails NotACommand | Refusal {
   var has_spare = prepare_for_line()
   request = command.parse(line)
-  if turns.give_way_to_acks(id, request) { has_spare = prepare_for_line() }
+  if pacer.give_way(request) { has_spare = prepare_for_line() }
   run_command(id, request, has_spare)
-  if request is :acknowledge(_) { pacer.add_ack() }
+  if request is :acknowledge(name) { pacer.add_ack(name) }
 }
 
 // Any line takes some memory, if only for its response. Returns false if there's none to spare.

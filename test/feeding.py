@@ -4,7 +4,7 @@ import time
 from concurrent.futures import ThreadPoolExecutor
 
 from harness import Client, new_server, publish, run, status
-from rings import Worker, expect_worker_to_outlast_workers, jobs_done_by_ring, work_for
+from rings import Worker, expect_worker_to_outlast_workers, jobs_done_by_ring, work_for, work_until
 
 
 # Each client sends its lines in one write, all at the same time. Returns their responses.
@@ -82,6 +82,16 @@ def every_ring_keeps_its_pace_and_lets_an_outsider_in():
         assert done >= alone / 4, f"{ring} did {done} jobs, and one worker {alone}"
 
 
+def another_group_gets_its_share_beside_eight_crawlers():
+    with ThreadPoolExecutor() as pool, new_server("1G"):
+        crawlers, publisher = [Worker("w", "pub w - x") for _ in range(8)], Client()
+        other = Worker("other", limit=None)
+        assert publish(publisher, ["w - x"] * 1000) == {"sent 1"}
+        responses = pool.submit(publish, publisher, ["other - x"] * 50_000)
+        work_until([*crawlers, other], lambda: responses.done())
+        assert responses.result() == {"sent 1"} and other.jobs > max(each.jobs for each in crawlers)
+
+
 def a_worker_outlasts_the_workers_that_feed_it():
     expect_worker_to_outlast_workers(10_000)
     expect_worker_to_outlast_workers(450_000, "pub third -", "pub third -")
@@ -94,6 +104,7 @@ def main():
     run(a_reply_behind_such_lines_is_in_time)
     run(two_crawlers_do_at_least_half_as_much_as_one)
     run(every_ring_keeps_its_pace_and_lets_an_outsider_in)
+    run(another_group_gets_its_share_beside_eight_crawlers)
     run(a_worker_outlasts_the_workers_that_feed_it)
 
 

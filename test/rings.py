@@ -61,7 +61,9 @@ def jobs_done_by_ring(group_count, size, job_count, limit=100, body="x"):
         workers = [Worker(own, f"pub {fed} - {body}", limit=limit) for own, fed in pairs for _ in range(size)]
         outsider = Client()
         assert publish(outsider, [f"{group} - {body}" for group in groups] * job_count) == {"sent 1"}
-        done = work_for(workers, 2)
+        done, halfway = work_for(workers, 1), [worker.jobs for worker in workers]
+        done += work_for(workers, 1)
+        assert all(worker.jobs > jobs for worker, jobs in zip(workers, halfway)), "a worker stalled"
 
         responses, end = pool.submit(publish, outsider, [f"g0 - {body}"] * 1000), time.monotonic() + 2
         work_until(workers, lambda: responses.done() or time.monotonic() > end)
