@@ -4,7 +4,8 @@ import os
 import sys
 
 sys.path.append(os.path.join(os.path.dirname(__file__), "../test"))
-from fleets import WAYS_TO_GO, expect_fleet_to_freeze_nobody, expect_questions_to_freeze_nobody
+from fleets import LOADS, WAYS_TO_GO, expect_fleet_to_be_handed_nothing
+from fleets import expect_fleet_to_freeze_nobody, expect_questions_to_freeze_nobody
 
 for way in WAYS_TO_GO:
     expect_fleet_to_freeze_nobody(500, way, job_count=400_000, key_count=400_000)
@@ -17,3 +18,7 @@ for way in ["close", "reset", "bad line", "deadline", "unread"]:
     expect_questions_to_freeze_nobody(40, way, worker_count=500)
 expect_questions_to_freeze_nobody(8, "close", worker_count=4000)
 expect_questions_to_freeze_nobody(1, "close", worker_count=1, group_count=200)
+
+for load in LOADS:
+    for way in ["close", "reset", "shut", "bad line"]:
+        expect_fleet_to_be_handed_nothing(200, load, way)

@@ -90,6 +90,19 @@ pub type Bus {
   }
   // Subscriptions stay within the share, and leave some of it for questions.
   claim @subscriptions.size <= max(@share - memory.question_room, 0)
+  // Rule 12 of NOTES.md lasts, and no other client is taken to have gone.
+  claim every method except [connect] {
+    every id: ClientId {
+      if may_get_copies(@clients, @subscriptions, id) {
+        may_get_copies(old @clients, old @subscriptions, id)
+      }
+    }
+  }
+  claim every method except [stop_copies] {
+    every id: ClientId {
+      if @subscriptions.is_going(id) { (old @subscriptions).is_going(id) }
+    }
+  }
   // Nothing that's queued is lost or overtaken. The exceptions have claims of their own.
   claim every method except [take_output, disconnect, apply] {
     only_adds_output(old @clients, @clients)
@@ -97,6 +110,10 @@ pub type Bus {
 
 spec fn is_present(clients: Table<ClientId, Client>, id: ClientId) -> Bool {
   clients.get(id) is some(client) and not client.is_leaving
+}
+
+spec fn may_get_copies(clients: Table<ClientId, Client>, all: Subscriptions, id: ClientId) -> Bool {
+  is_present(clients, id) and not all.is_going(id)
 }
 
 // What a client has yet to be sent.
@@ -224,6 +241,8 @@ pub data Batch {
 }
 
 fn Bus.tell(edit self, edit tx: Tx, id: ClientId, take event: Event) {
+  // Rule 12 of NOTES.md. No copy reaches an outbox in any other way.
+  proved require not is_copy(event) or may_get_copies(@clients, @subscriptions, id)
   claim is_told(old @clients, @clients, id, old event)
 
   edit outbox = @clients.at_to_edit(id).outbox
@@ -231,6 +250,8 @@ fn Bus.tell(edit self, edit tx: Tx, id: ClientId, take event: Event) {
   outbox.add(event)
   if outbox.size > @quotas.outbox_size { @too_slow.push_back(id) }
 }
+
+spec fn is_copy(event: Event) -> Bool { event is :message(_, _) | :question(_, _, _) }
 
 // Whether it's time to call `take_output`. A laggard has to, since that's how it catches up.
 pub fn Bus.has_output(self, id: ClientId) -> Bool {
@@ -569,6 +590,13 @@ pub fn Bus.cost_to_shed(self, id: ClientId) -> Size? {
 // Call this first, without waiting. Unless the client has many patterns, it then gets no more
 // copies.
 pub fn Bus.stop_copies(edit self, id: ClientId, now: MonotonicTime) {
+  claim not may_get_copies(@clients, @subscriptions, id)
+  claim every other: ClientId {
+    other == id or @subscriptions.is_going(other) == (old @subscriptions).is_going(other)
+  }
+
+  if @clients.at(id).is_leaving { return }
+  @subscriptions.mark_as_going(id)
   if @subscriptions.pattern_count(id) > max_light_cost { return }
   _ = @subscriptions.shed(id, max_light_cost, max_group_cost: 0, now)
 }
@@ -658,6 +686,8 @@ pub fn Bus.run(
 }
 
 fn Bus.respond(edit self, edit tx: Tx, id: ClientId, take response: Event) {
+  proved require not is_copy(response)
+
   if response is :ok and not @subscriptions.unsettled.is_empty() {
     @owed_ok = id
   } else {
@@ -756,6 +786,7 @@ fn Bus.carry_out(
   }
 
   claim if command is :status(_) { succeeds }
+  claim if succeeds { not is_copy(result) }
   claim subscriptions.keeps_other_clients(old @subscriptions, @subscriptions, id)
   claim if fails or command is not (:publish(_) | :ask(_, _) | :reply(_, _)) {
     identical(@clients, old @clients)

@@ -35,6 +35,9 @@ pub type Subscriptions {
   pub readonly last_serial: Int = 0,
   pub readonly unsettled: KeySet<Name> = KeySet(),  // the groups that are due a `hand_out`
   endings: Timetable = Timetable(),                 // of the groups that have no members
+  // Clients that are to get no more copies, but have yet to be removed. A table would slow every
+  // change.
+  going: Frozen<Set<Int>> = Frozen.of(Set()),
 }
   claim every id: Int {
     every pattern: Pattern {
@@ -619,6 +622,16 @@ spec fn keeps_other_groups(before: Subscriptions, after: Subscriptions, changed:
   }
 }
 
+// Clients that are going
+
+pub fn Subscriptions.is_going(self, id: Int) -> Bool { @going.has(id) }
+
+pub fn Subscriptions.mark_as_going(edit self, client: Int) {
+  claim every id: Int { @is_going(id) == (id == client or (old self).is_going(id)) }
+
+  _ = @going.edit_value(ids => ids.add(client))
+}
+
 // Ends all of a client's subscriptions, and nobody else's.
 pub fn Subscriptions.remove(edit self, client: Int, now: MonotonicTime) {
   claim every id: Int {
@@ -634,7 +647,9 @@ pub fn Subscriptions.remove(edit self, client: Int, now: MonotonicTime) {
   }
 
   claim keeps_other_burdens(old self, self, client) and @size <= old @size
+  claim every id: Int { @is_going(id) == (id != client and (old self).is_going(id)) }
 
+  if @is_going(client) { _ = @going.edit_value(ids => ids.swap_remove(client)) }
   own = @subscribers.get(client) else return
   patterns = own.patterns.keys()
   names = own.groups.keys()

@@ -123,3 +123,47 @@ def expect_questions_to_freeze_nobody(asker_count, way, worker_count, group_coun
                     WAYS_TO_GO[way](asker, [])
             for group in groups:
                 await_status(publisher, f"group {worker_count} 0 10000", group)
+
+
+# What may make a client costly to take off, given its place in the fleet.
+LOADS = {
+    "patterns": lambda at: [f"sub device.{at}.{n}" for n in range(2000)],
+    "own groups": lambda at: [f"join own.{at}.{n} own.{at}.{n}" for n in range(1000)],
+    "shared groups": lambda at: [f"join shared.{n} shared.{n}" for n in range(1000)],
+    "short backlogs": lambda at: [f"work 0 short.{n} short" for n in range(200)],
+    "questions": lambda at: [f"ask 600000 unanswered - {n}" for n in range(2000)],
+}
+
+
+# A fleet goes, with that load besides its group and its lone subscription. From then on nothing may
+# count it as a hearer or a member, and the worker that stays has to get every job.
+def expect_fleet_to_be_handed_nothing(worker_count, load, way):
+    print(f"{worker_count} workers, {load}, {way}")
+    jobs = [f"jobs {'-' if n % 2 else n} {n}" for n in range(1000)]
+    with new_server("2G"):
+        stayer, publisher = Client("join w jobs"), Client()
+        _paused = Client("work 0 unanswered unanswered")
+        workers = [Client("join w jobs", "sub health", "work 0 paused health") for _ in range(worker_count)]
+        for at, worker in enumerate(workers):
+            lines = LOADS[load](at)
+            worker.send(*lines)
+            assert all(worker.read().startswith(("ok", "asked")) for _ in lines)
+        publish(publisher, [f"short {n}" for n in range(100)] + ["health -"])
+        for worker in workers:
+            worker.expect("msg - health -")
+
+        for worker in workers:
+            if way == "shut":
+                worker.socket.shutdown(socket.SHUT_WR)
+            else:
+                WAYS_TO_GO[way](worker, [])
+        time.sleep(0.05)
+        for subject in ["health", "short", "shared.999", f"own.{worker_count - 1}.999"]:
+            expect_soon(publisher, f"ask 1000 {subject} -", "unheard")
+        expect_soon(publisher, "status w", "group 1 0 0")
+        assert publish(publisher, jobs) == {"sent 1"}
+        stayer.send("ping")
+        stayer.expect(*(f"msg w {job}" for job in jobs), "pong")
+        for worker in workers:
+            if way in ["shut", "bad line"]:
+                assert worker.lines.read() == (b"" if way == "shut" else b"bye bad_command\n")

@@ -3,7 +3,7 @@
 import socket
 import time
 
-from fleets import close, expect_soon
+from fleets import LOADS, close, expect_fleet_to_be_handed_nothing, expect_soon
 from harness import Client, new_server, publish, run
 
 JOBS = [f"jobs - {n}" for n in range(1000)]
@@ -44,9 +44,16 @@ def nor_are_workers_that_have_shut_their_sending_sides():
             worker.expect_end()
 
 
+# slow/large_fleets.py has larger ones, and each way for each load.
+def no_fleet_is_handed_anything_whatever_it_had():
+    for load, way in zip(LOADS, ["bad line", "reset", "close", "shut", "bad line"]):
+        expect_fleet_to_be_handed_nothing(100, load, way)
+
+
 def main():
     run(workers_that_have_closed_are_handed_nothing)
     run(nor_are_workers_that_have_shut_their_sending_sides)
+    run(no_fleet_is_handed_anything_whatever_it_had)
 
 
 main()
