@@ -8,14 +8,14 @@ None.
 2. Each matching group gets exactly one copy of a message, and of a question that anyone hears.
 3. A message with no key goes to the least burdened member of a group that has room.
 4. Messages with the same key stay with the same member while the group's membership is unchanged.
-5. A question that no connected client subscribes to, alone or in a group, is reported as unheard at once and leaves no copy, even if its asker is at its quota or the bus is full.
+5. A question that no connected client subscribes to, alone or in a group, is reported as unheard at once and leaves no copy, even if its asker is at its quota or the bus is full. The one exception is that a worker that has gone, and has no room in a group with over 256 waiting copies, may count as a member there for a few seconds.
 6. An asker gets every reply that is accepted, none is accepted from the deadline on, and then the asker is told that the question has closed.
 7. A slow or dead client never holds up the others, and no client silently misses a message while it stays connected.
 8. A client is only too slow if it's behind in reading or in acknowledging, and never because the server was busy with publishers. Within the limits on size and memory, a worker isn't cut off as slow or stalled because the bus overlooked its acknowledgments.
 9. A client can always leave, however full the bus is. `ack`, `status`, and a member's `work` and `keep` always succeed too.
 10. Subscriptions and open questions never take the room that's kept for messages and replies.
 11. An asker that shuts its sending side, and keeps reading, gets every accepted reply to the questions that stay open, and then `closed` for each.
-12. A client that has shut its sending side is given no new `msg` or `question`.
+12. A client whose input has ended, or that has been sent `bye`, is given no new `msg` or `question`, however many patterns it has and however many go with it.
 13. A member is never handed a copy while it has no room, and no copy waits while a member that may take it has room.
 14. A group's copy is handed out once at most. It's only dropped if its question has closed or ended, its group has ended, or its backlog is the largest when the group is over its limit or memory is short.
 15. A group hands out copies with the same key in the order that they were published, and likewise those with no key.
@@ -38,7 +38,8 @@ None.
 - Nothing is sent again when a worker dies, so what it hadn't finished is lost with it.
 - There's no time limit on `ack`. A worker that hangs keeps its place and its keys until its socket has filled or its backlog is dropped.
 - A worker that comes to a group with over 256 waiting copies is paused until its `ok`. So workers that come together share the keyed copies, and the first doesn't take them all.
-- A worker whose connection ends may stay a member of such a group for a few seconds, but only if it has no room there, so it's handed nothing. If a client has over 256 patterns, the bus only gets to the end of its input when its step comes, and it may be handed copies until then.
+- A client's input ends when the bus has run the lines that came before the end. So one that closes while its `leave` or `join` is waiting for a step may be handed copies until then.
+- When many clients go together, or ones with many patterns, taking them off may last some seconds. Until then their subscriptions count toward the share, their questions stay open, and a `bye` waits. Copies that were waiting for one are passed on then, or sooner if a command uses their group and it holds no more than 256.
 - A paused worker holds keys like any other, so one that arrives with a limit of 0 takes some of the waiting copies.
 - If a group's largest backlogs are the same size, the one with the earliest copy is dropped.
 - Any line may find that memory is short, so a worker with the largest backlog can get `bye too_slow` just as it sends a command. Moving copies to a new holder can leave about a tenth of their memory unfreed, which may bring that on.

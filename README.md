@@ -103,7 +103,8 @@ A copy that no member can take yet waits in the group. `sent` and `asked` count 
 - Workers may publish or ask in their own group or in one another's, in a ring of any length, and don't hold each other up. But if such a group has over 28 MiB waiting, other publishers may get little more than that one message every 10 ms.
 - A worker gets at most its limit for each round trip. To keep up with publishers that send as fast as they can, even a worker on the same machine needs a limit of about 200.
 - What you're handed counts as output at once, so choose limits that keep it under 32 MiB.
-- **Workers that come or go while over 256 copies are waiting do so in steps,** and other clients are served between those. With a full group of the smallest messages, a step takes up to 0.7 seconds, or a second to hand it all out, and 500 workers take about three seconds in all. Meanwhile `status` may count a newcomer that has yet to get its copies and its `ok`, or a worker that has gone.
+- **Workers that come or go while over 256 copies are waiting do so in steps,** and other clients are served between those. With a full group of the smallest messages, a step takes up to 0.7 seconds, or a second to hand it all out, and 500 workers take about three seconds in all. Meanwhile `status` may count a newcomer that has yet to get its copies and its `ok`, or a worker that has gone and has no room there. That worker is handed nothing, but for those few seconds an `ask` that only its group matches gets `asked`, and not `unheard`.
+- Otherwise **a client stops counting as soon as its input ends,** or it sends a line that earns a `bye`, however many patterns it has and however many go with it. A command that uses their groups first waits for them to be taken off those. That takes 2 to 8 microseconds for each place in a group, so it's only seconds if one message goes to thousands of a large fleet's groups. Other clients are served meanwhile, unless it's a waiting copy being passed on that needs them off.
 - Many questions that end together do so in steps too.
 - A client that's cut off as too slow goes in one step. That can pause the bus for a few microseconds for each copy that waits in its groups, or for its questions.
 
@@ -171,14 +172,15 @@ The proofs cover what the bus does with a command, up to putting lines in each c
 - **A panic or running out of memory isn't ruled out.** Either would undo that change and end its connection.
 
 Proved, for every state of the bus:
-- **Who gets a message.** An accepted `pub`, or an `ask` that's heard, makes one copy for each client with a lone pattern that matches, one for each group with a pattern that matches, and no others. A group's copy is queued for a member, or waits. `sent` and `asked` count those copies.
+- **Who gets a message.** An accepted `pub`, or an `ask` that's heard, makes one copy for each client with a lone pattern that matches, unless it's going, one for each group with a pattern that matches, and no others. A group's copy is queued for a member, or waits. `sent` and `asked` count those copies.
 - **Which member.** A new copy only goes to a member that has room, and only waits if none that may take it has. With no key, it goes to the least burdened member that has room. With a key, it goes to or waits for that key's holder. A key only moves if its holder has left or a new member takes it.
 - **Waiting copies.** Each that's handed out is queued for one member, and never takes that member past its limit. A question's is never handed out from the deadline on. Once the bus has finished with a command, no copy is waiting for a member that has room, or for one that has left while others remain. That a waiting copy is never lost on the way is only tested.
 - **Their order.** A new copy doesn't overtake one that's waiting with the same key, and likewise with no key. Each backlog's copies go out in order and none twice, and a member's backlog goes only to that member. That a backlog is in the order of publication is checked whenever it changes. Moving copies between backlogs, when a member comes or goes, is only tested.
 - **Kept groups.** `keep` is accepted from a member, and from nobody else. When the last member sends `leave`, the group keeps all that it held and is due to end after the time that was set, or ends at once if that's 0. That the same happens when its connection ends is only tested. A group with no members holds a copy of each message and each heard question that matches, and while it lasts, taking it over is never refused for memory. That no command finds one past its time is checked on every command.
 - **Burdens.** Handing out a copy adds one to its member's burden. An `ack` takes one off, and is accepted exactly if there's one to take. A new member starts at zero. None of these, nor leaving, changes another member's burden, except by letting waiting copies go out.
-- **Unheard questions.** A question is unheard exactly when it matches no client's lone pattern and no group that has a member, even if its asker is at its quota or the bus is full. It then leaves no copy.
-- **Coming and going.** Subscribing, joining and leaving change just the subscription that they name, and never another client's. A client that has gone, or shut its sending side, has no subscriptions once the bus has taken it off, so it gets no more copies. What happens before that, if it goes in steps, is only tested. A new client starts with none.
+- **Unheard questions.** A question is unheard exactly when it matches no group that has a member, and no lone pattern of a client that isn't going, even if its asker is at its quota or the bus is full. It then leaves no copy. That a member which is going is taken off first is checked on every command, and the exception for over 256 waiting copies is only tested.
+- **Coming and going.** Subscribing, joining and leaving change just the subscription that they name, and never another client's. A new client starts with none, and one that the bus has taken off has none.
+- **Clients that have gone.** From the moment that the bus notes that a client is going, or sends it `bye`, no message or question is queued for it. That relies on the check of every command, above. That the bus notes it as soon as the input ends is only tested.
 - **Order and loss.** Lines leave a client's queue once each, in the order that they were put in. None is thrown away unless the connection ends, or the bus cuts off a client that it has marked as behind. Then `bye too_slow` is left as the last line.
 - **Replies.** One is accepted exactly if the bus isn't full, its question is open, its deadline hasn't come, and the replier has a reply left. It's then queued for the asker alone, and uses up one of the replier's. Shutting a client's sending side keeps its queue, and each of its questions that's due within 60 seconds.
 - **Room, by the bus's own count.** A new subscription always leaves room for 1,000 questions, and a question is only opened if the share isn't used up. Unless memory is short, a `pub` is never refused, and nor is an `ask` that's within its quota and fits in the share. Repeating a `sub` or a `join` is never refused for memory or a quota, and nor is `ack`, `keep`, `leave`, `status` or a member's `work`. That the counts are right, and cover the real memory, is only tested.
@@ -198,5 +200,6 @@ Only tested:
 - That a worker which acknowledges at once outlasts many publishers, and that they don't wait for one that's behind, on the built program. That an accepted `ack` counts as reading, on a simulated network with random pauses, and on the built program.
 - That workers which feed each other never leave the bus idle, in every arrangement of four workers and three groups, on a simulated network. That rings of up to 200 keep their pace and let other publishers in, and that a worker outlasts the workers that feed it, on the built program.
 - That other clients are answered within two seconds while up to 4,000 workers come or go, or 400,000 waiting questions end, on the built program. That workers who come or go in steps get their own keys' copies, once and in order, on random fleets and a simulated network.
+- That no command can tell a client that's going from one that has been taken off, on random steps. That fleets with many patterns, groups, backlogs or questions are handed nothing once they've gone, and that the worker who stays gets every job, on the built program.
 
 Sizes and the form of each field are checked as a line is read. REVIEWS.md lists the known bugs, and says which have been fixed.

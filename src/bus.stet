@@ -312,7 +312,14 @@ pub fn Bus.do_chore(edit self, edit tx: Tx, chore: Chore, now: MonotonicTime) ->
     :trim => if @overfull.pop_front() is some(name) { @drop_largest_backlog(name.value) }
     :hand_out => {
       @hand_outs += 1
-      if @subscriptions.unsettled.any_key() is some(name) { @hand_out(edit tx, name, now) }
+      if @subscriptions.unsettled.any_key() is some(name) {
+        if @subscriptions.stragglers(name, max_cost: 0).is_empty() {
+          @hand_out(edit tx, name, now)
+        } else {
+          @clear(name, now)
+        }
+      }
+
       if @subscriptions.unsettled.is_empty() and @owed_ok.take() is some(id) {
         if @clients.has(id) { @tell(edit tx, id, :ok) }  // A panic may have ended its connection.
       }
@@ -346,6 +353,8 @@ pub fn Bus.drop_largest_backlog(edit self, name: Name) {
 }
 
 fn Bus.hand_out(edit self, edit tx: Tx, name: Name, now: MonotonicTime) {
+  proved require @subscriptions.spares_going(name)
+
   // Each copy that adds to a burden is queued for that member, and no question's is late.
   claim @is_shutting_down or any handed: List<Handover> {
     subscriptions.is_handed_out(old @subscriptions, @subscriptions, name, handed)
@@ -573,9 +582,15 @@ pub fn Bus.finish(edit self, edit tx: Tx, id: ClientId, command: Command) -> Boo
   true
 }
 
-// A client that's going may have too much to give up in one change. Then call `shed` until it
-// returns true, and move it out of its `costly_groups`, before `dismiss` or `end_input`. It has no
-// room in those, so it's handed nothing meanwhile.
+// Clients that are going
+//
+// A client may have too much to give up in one change, and thousands may go together. So call
+// `stop_copies` at once, which takes almost no time. Then call `shed` until it returns true, and
+// move it out of its `costly_groups`, before `dismiss` or `end_input`.
+//
+// Meanwhile its lone patterns are ignored, and it's a straggler in each of its groups but the
+// costly ones, where it has no room. Before a command uses a group, `clear` takes its stragglers
+// off.
 
 // The cost to pass to `shed`, or none if the client can go at once. For one with many patterns,
 // even finding the whole cost would be costly.
@@ -587,18 +602,13 @@ pub fn Bus.cost_to_shed(self, id: ClientId) -> Size? {
   min(patterns + costs.filter(cost => cost <= max_light_cost).sum(), max_step_cost)
 }
 
-// Call this first, without waiting. Unless the client has many patterns, it then gets no more
-// copies.
-pub fn Bus.stop_copies(edit self, id: ClientId, now: MonotonicTime) {
+pub fn Bus.stop_copies(edit self, id: ClientId) {
   claim not may_get_copies(@clients, @subscriptions, id)
   claim every other: ClientId {
     other == id or @subscriptions.is_going(other) == (old @subscriptions).is_going(other)
   }
 
-  if @clients.at(id).is_leaving { return }
-  @subscriptions.mark_as_going(id)
-  if @subscriptions.pattern_count(id) > max_light_cost { return }
-  _ = @subscriptions.shed(id, max_light_cost, max_group_cost: 0, now)
+  if not @clients.at(id).is_leaving { @subscriptions.mark_as_going(id) }
 }
 
 pub fn Bus.shed(edit self, id: ClientId, cost: Size, now: MonotonicTime) -> Bool {
@@ -610,6 +620,57 @@ pub fn Bus.costly_groups(self, id: ClientId) -> List<Name> {
     .filter(each => each.0 > max_light_cost)
     .map(each => each.1)
     .sorted()
+}
+
+// The groups whose members a command depends on.
+fn Bus.groups_in(self, command: Command) -> Set<Name> {
+  match command {
+    :publish(sent) | :ask(_, sent) => @subscriptions.groups_for(sent.subject)
+    :join(name, _, _) | :keep(_, name) | :leave(name) | :acknowledge(name) | :status(name) => {
+      Set.of([name])
+    }
+    :ping | :subscribe(_) | :unsubscribe(_) | :reply(_, _) => Set()
+  }
+}
+
+pub fn Bus.meets_stragglers(self, command: Command) -> Bool {
+  claim result or spares_going(@subscriptions, command)
+
+  @subscriptions.is_anyone_going()
+    and @groups_in(command)
+      .any(name => not @subscriptions.stragglers(name, max_light_cost).is_empty())
+}
+
+spec fn spares_going(all: Subscriptions, command: Command) -> Bool {
+  if command is :publish(sent) | :ask(_, sent) { all.spares_going_on(sent.subject) } else { true }
+}
+
+// One step's worth of the groups in which a command meets stragglers, and the cost of clearing
+// them.
+pub fn Bus.groups_to_clear(self, command: Command) -> (List<Name>, Size) {
+  var names = List<Name>(), cost: Size = 0
+  for name in @groups_in(command) {
+    if cost >= max_step_cost { break }
+    count = @subscriptions.stragglers(name, max_light_cost).size
+    if count == 0 { continue }
+    team = @subscriptions.groups.at(name)
+    cost += count + team.patterns.size + min(team.held.count(), max_light_cost)
+    names.push(name)
+  }
+
+  (names, cost)
+}
+
+pub fn Bus.clear(edit self, name: Name, now: MonotonicTime) {
+  claim subscriptions.keeps_patterns(old @subscriptions, @subscriptions)
+  claim every id: ClientId {
+    every each: Name {
+      (each == name and @subscriptions.is_going(id))
+        or @subscriptions.is_member(id, each) == (old @subscriptions).is_member(id, each)
+    }
+  }
+
+  for id in @subscriptions.stragglers(name, max_light_cost) { @subscriptions.leave(id, name, now) }
 }
 
 // Commands
@@ -654,6 +715,7 @@ pub fn Bus.run(
 ) fails Refusal {
   // No command finds a group that has outlasted its time.
   require if @next_group_end() is some(due) { now < due }
+  require not @meets_stragglers(command)
   claim if not is_present(old @clients, id) { succeeds and identical(self, old self) }
   claim if is_present(old @clients, id) and command is :ask(_, sent) {
     (succeeds and waiting(@clients, id).last() is some(:unheard))
@@ -726,7 +788,7 @@ fn Bus.carry_out(
   now: MonotonicTime,
   has_room: Bool,
 ) -> Event fails Refusal {
-  proved require is_present(@clients, id)
+  proved require is_present(@clients, id), spares_going(@subscriptions, command)
   claim if command is :ask(_, sent) {
     (succeeds and result is :unheard) == (old @subscriptions).nobody_hears(sent.subject)
       and if (old @subscriptions).nobody_hears(sent.subject) { identical(self, old self) }
@@ -924,6 +986,7 @@ fn Bus.deliver(
   sent: Frozen<Message>,
   number: QuestionId?,
 ) -> List<Recipient> {
+  proved require @subscriptions.spares_going_on(sent.subject)
   claim is_delivered(old self, self, sent, number, result)
   claim every each in result {
     if each.client is some(id) { is_present(old @clients, id) }
@@ -999,6 +1062,7 @@ fn Bus.ask(
   sent: Frozen<Message>,
   deadline: MonotonicTime,
 ) -> Event {
+  proved require @subscriptions.spares_going_on(sent.subject)
   claim result is :asked(number, count) and any recipients: List<Recipient> {
     recipients.size == count and is_delivered(old self, self, sent, number, recipients)
   }

@@ -8,6 +8,11 @@ import ./subject { Pattern }
 fn Bus.run_line(edit self, id: ClientId, line: Str, now: MonotonicTime, has_room: Bool = true) {
   var tx = Tx.for_test()
   request = command.parse(line) catch e { panic("the test has a bad line") }
+  for name in @groups_to_clear(request).0 {
+    @clear(name, now)
+    @do_chores(now)
+  }
+
   @end_overdue_groups(now)
   @run(edit tx, id, request, now, has_room) catch why { @refuse(edit tx, id, why) }
   @do_chores(now)
@@ -412,7 +417,7 @@ test "an arrival that's refused, or whose group has ended, is left for `run`" {
   }
 }
 
-test "a client that's going first gives up all that could bring it a copy" {
+test "a client that's going only counts as a member where it has no room and over 256 copies wait" {
   var state = Bus {}
   (goes, heir, shop) = (state.connect(), state.connect(), state.connect())
   expect state.talk(goes, ["sub q", "join open q", "work 0 short q", "work 0 long jobs"])
@@ -425,10 +430,33 @@ test "a client that's going first gives up all that could bring it a copy" {
   expect state.talk(goes, ["work 0 medium other"]) == "ok"
     and state.talk(shop, ["pub other -"]) == "sent 1"
   expect state.cost_to_shed(goes) is not none
-  state.stop_copies(goes, Clock.monotonic())
-  expect state.talk(shop, ["pub q -", "status medium"]) == "sent 0, group 1 0 1"
+  state.stop_copies(goes)
+  expect state.talk(shop, ["pub q -", "status long"]) == "sent 0, group 2 0 300"
   expect state.shed(goes, 10, Clock.monotonic()) and state.costly_groups(goes).join(" ") == "long"
   expect state.talk(shop, ["status medium", "status long"]) == "group 0 0 0, group 2 0 300"
+}
+
+test "a question is only heard by a group of workers that have gone if over 256 copies wait there" {
+  var state = Bus {}
+  (goes, shop) = (state.connect(), state.connect())
+  (count, response) = each((256, "unheard"), (257, "asked 1 1"))
+  expect state.talk(goes, ["work 0 w jobs"]) == "ok"
+  for _ in 0..count { expect state.talk(shop, ["pub jobs -"]) == "sent 1" }
+  state.stop_copies(goes)
+  expect state.talk(shop, ["ask 10 jobs -"]) == response and state.talk(goes, []) == ""
+}
+
+test "a worker that's going doesn't inherit the copies of one that's cut off" {
+  var state = Bus {}, tx = Tx.for_test()
+  (slow, goes, stays, shop) = (state.connect(), state.connect(), state.connect(), state.connect())
+  expect state.talk(slow, ["work 0 w jobs"]) == "ok"
+  for id in [goes, stays] { expect state.talk(id, ["join w jobs"]) == "ok" }
+  for n in 0..50 { expect state.talk(shop, ["pub jobs {n}"]) == "sent 1" }
+  early = state.talk(goes, []).count("msg")
+  state.stop_copies(goes)
+  state.dismiss(edit tx, slow, :too_slow, Clock.monotonic())
+  state.do_chores(Clock.monotonic())
+  expect state.talk(goes, []) == "" and state.talk(stays, []).count("msg") == 50 - early
 }
 
 // A model of the whole bus, written from the rules in NOTES.md. There are few of each thing, so
@@ -1026,4 +1054,57 @@ test "the bus agrees with the model, and is empty once everyone has gone" (
   state.end_overdue_groups(end + Duration.from_ms(Grace.ample.ms))
   expect state.clients.is_empty() and state.subscriptions.is_empty()
   expect state.questions.is_empty() and state.laggards.is_empty()
+}
+
+// After a command its client may begin to go, or the last that began may be taken off.
+type Departure = begin | finish
+
+// One bus takes each client off as soon as it goes, and the other only notes that until later. The
+// order of different groups' copies may differ.
+test "no command can tell that a client which is going has yet to be taken off" (
+  runs: [List<(Who, Action, Departure?)>; 8],
+) {
+  var (prompt, tardy) = (Bus {}, Bus {})
+  var tx = Tx.for_test(), going = List<ClientId>(), plain = Model { ids: Map() }
+  now = Clock.monotonic()
+  for who in Who.all { plain.ids[who] = max(prompt.connect(), tardy.connect()) }
+  for (who, action, departure) in runs.flat_map(steps => steps).first_items(200) {
+    plain.now += 1
+    id = plain.ids[who]
+    if plain.line_for(who, action) is some(line) {
+      prompt.run_line(id, line, now)
+      tardy.run_line(id, line, now)
+    }
+
+    if departure is some(:begin) {
+      // Copies that wait for an earlier one are only passed on once their group is used.
+      for team in Team.all {
+        prompt.run_line(id, "status {team.name}", now)
+        tardy.run_line(id, "status {team.name}", now)
+      }
+
+      prompt.end_input(edit tx, id, now)
+      tardy.stop_copies(id)
+      _ = tardy.forget_questions(id, now + max_linger)
+      going.push(id)
+      plain.ids[who] = max(prompt.connect(), tardy.connect())
+    } else if departure is some(:finish) and going.pop() is some(last) {
+      tardy.end_input(edit tx, last, now)
+    }
+
+    prompt.do_chores(now)
+    tardy.do_chores(now)
+  }
+
+  for id in going {
+    tardy.end_input(edit tx, id, now)
+    tardy.do_chores(now)
+  }
+
+  for id in 1..=prompt.last_client {
+    (wanted, seen) = (prompt.take_lines(id, now), tardy.take_lines(id, now))
+    expect seen.sorted() == wanted.sorted()
+  }
+
+  expect not tardy.subscriptions.is_anyone_going()
 }

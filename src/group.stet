@@ -48,6 +48,10 @@ pub fn Group.has(self, id: Int) -> Bool { @members.has(id) }
 
 // `is_such` is given each one's id and burden.
 pub fn Group.members_where(self, is_such: fn(Int, Size) -> Bool) -> List<Int> {
+  claim every id: Int {
+    if @burden_of(id) is some(burden) and is_such(id, burden) { result.has(id) }
+  }
+
   @members.keys_where((id, member) => is_such(id, member.burden))
 }
 
@@ -59,7 +63,7 @@ pub fn Group.status(self) -> GroupStatus {
 }
 
 // This is none for a client that isn't a member.
-pub fn Group.burden_of(self, id: Int) -> Int? { @members.get(id)?.burden }
+pub fn Group.burden_of(self, id: Int) -> Size? { @members.get(id)?.burden }
 
 // This is none for a member with no limit too.
 pub spec fn Group.limit_of(self, id: Int) -> Limit? { (try @members.get(id)).limit }

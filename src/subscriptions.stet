@@ -632,6 +632,30 @@ pub fn Subscriptions.mark_as_going(edit self, client: Int) {
   _ = @going.edit_value(ids => ids.add(client))
 }
 
+pub fn Subscriptions.is_anyone_going(self) -> Bool {
+  claim result or every id: Int { not @is_going(id) }
+
+  not @going.is_empty()
+}
+
+// Whether a group has no member that's going and could be handed a copy.
+pub spec fn Subscriptions.spares_going(self, name: Name) -> Bool {
+  every id: Int {
+    not (@is_going(id) and @groups.get(name) is some(team) and team.has_room(id))
+  }
+}
+
+// A group's members that are going, and whose `Group.cost_to_leave` is no more than this.
+pub fn Subscriptions.stragglers(self, name: Name, max_cost: Size) -> List<Int> {
+  claim if result.is_empty() { @spares_going(name) }
+  claim every id in result { @is_going(id) }
+
+  if not @is_anyone_going() { return [] }
+  team = @groups.get(name) else return []
+  is_cheap = team.held.count() <= max_cost
+  team.members_where((id, _) => is_cheap or team.has_room(id)).filter(id => @is_going(id))
+}
+
 // Ends all of a client's subscriptions, and nobody else's.
 pub fn Subscriptions.remove(edit self, client: Int, now: MonotonicTime) {
   claim every id: Int {
@@ -715,9 +739,10 @@ pub fn Subscriptions.shed(
 
 // Messages
 
-// Whether one of the client's own patterns matches.
+// Whether one of the client's own patterns matches, and it isn't going.
 pub spec fn Subscriptions.client_wants(self, id: Int, topic: Subject) -> Bool {
-  any pattern: Pattern { @is_subscribed(id, pattern) and matches(pattern, topic) }
+  not @is_going(id)
+    and any pattern: Pattern { @is_subscribed(id, pattern) and matches(pattern, topic) }
 }
 
 pub spec fn Subscriptions.group_wants(self, name: Name, topic: Subject) -> Bool {
@@ -744,7 +769,12 @@ fn Subscriptions.audience(self, topic: Subject) -> (Set<Int>, Set<Name>) {
   claim every name: Name { result.1.has(name) == @group_wants(name, topic) }
   claim (result.0.is_empty() and result.1.is_empty()) == @nobody_wants(topic)
 
-  (@lone_interests.matching(topic), @group_interests.matching(topic))
+  var listeners = @lone_interests.matching(topic)
+  if @is_anyone_going() { listeners.retain(id => not @is_going(id)) }
+  names = @groups_for(topic)
+  prove if not listeners.is_empty() { @client_wants(listeners.keys()[0], topic) }
+  prove if not names.is_empty() { @group_wants(names.keys()[0], topic) }
+  (listeners, names)
 }
 
 pub fn Subscriptions.is_unheard(self, topic: Subject) -> Bool {
@@ -761,6 +791,8 @@ pub fn Subscriptions.most_groups_for(self, topic: Subject) -> Int {
 
 // The groups that would get a copy.
 pub fn Subscriptions.groups_for(self, topic: Subject) -> Set<Name> {
+  claim every name: Name { result.has(name) == @group_wants(name, topic) }
+
   @group_interests.matching(topic)
 }
 
@@ -787,6 +819,13 @@ pub spec fn is_routed(
     }
 }
 
+// Whether each group that would get a copy `spares_going`.
+pub spec fn Subscriptions.spares_going_on(self, topic: Subject) -> Bool {
+  every name: Name {
+    if @group_wants(name, topic) { @spares_going(name) }
+  }
+}
+
 // Decides who gets a message, or the question with this number. Each group adds it to the burden of
 // the member that's chosen, or holds it.
 pub fn Subscriptions.route(
@@ -796,6 +835,12 @@ pub fn Subscriptions.route(
 ) -> List<Recipient> {
   claim is_routed(old self, self, sent, number, result)
   claim result.is_empty() == (old self).nobody_wants(sent.subject)
+  claim if (old self).spares_going_on(sent.subject) {
+    every each in result {
+      if each.client is some(id) { not @is_going(id) }
+    }
+  }
+
   claim keeps_patterns(old self, self) and keeps_members(old self, self)
 
   (listeners, names) = @audience(sent.subject)

@@ -73,14 +73,15 @@ fn dismiss(id: ClientId, farewell: Farewell?) {
   change_bus((edit state, edit tx) => state.dismiss(edit tx, id, farewell, Clock.monotonic()))
 }
 
-// Takes a client that's going off the bus in steps, if that's too much for one change. A stalled
-// client's task has been canceled, but it has to wait for its steps like any other.
+// Stops a client's copies at once, and takes it off the bus in steps if that's too much for one
+// change. A stalled client's task has been canceled, but it has to wait for its steps like any
+// other.
 fn wind_down(id: ClientId, spared_until: MonotonicTime? = none) {
   Waiting.forget(id)
+  change_bus((edit state, edit _) => state.stop_copies(id))
   if listener.is_draining() { return }  // Nothing is passed on in a shutdown.
   tasks.uncanceled(forever, () => {
     if shared_state.read(Shared, state => state.cost_to_shed(id)) is some(cost) {
-      change_bus((edit state, edit _) => state.stop_copies(id, Clock.monotonic()))
       while not turns.take_step(cost, () => shed(id, cost)) {}
     }
 
@@ -88,6 +89,8 @@ fn wind_down(id: ClientId, spared_until: MonotonicTime? = none) {
     for name in shared_state.read(Shared, state => state.costly_groups(id)) {
       turns.move_together(Move { client: id, group: name }, regroup)
     }
+
+    turns.wait_to_go()
   })
 }
 
@@ -125,7 +128,8 @@ fn loop_over_commands(edit connection: listener.Connection, id: ClientId) -> Far
 fn run_line(id: ClientId, line: [u8], edit pacer: Pacer) fails NotACommand | Refusal {
   var has_spare = prepare_for_line()
   request = command.parse(line)
-  if pacer.give_way(request) { has_spare = prepare_for_line() }
+  has_given_way = pacer.give_way(request)
+  if clear_stragglers(request) or has_given_way { has_spare = prepare_for_line() }
   run_command(id, request, has_spare)
   if request is :acknowledge(name) { pacer.add_ack(name) }
 }
@@ -140,11 +144,30 @@ fn run_command(id: ClientId, request: Command, has_spare: Bool) fails Refusal {
   needs = shared_state.read(Shared, state => state.needs(id, request))
   has_room = has_spare and make_room_to_keep(needs.to_keep) and make_room(needs.to_route)
   if is_costly(id, request) and run_in_steps(id, request, has_room) { return }
+
+  // Making room may have taken a while.
+  _ = clear_stragglers(request)
   now = Clock.monotonic()
-  end_overdue_groups(now)  // Making room may have taken a while.
+  end_overdue_groups(now)
 
   // allow(slow-guard): it only goes down one side of a balanced tree, which is usually empty.
   change_bus((edit state, edit tx) => state.run(edit tx, id, request, now, has_room))
+}
+
+// Takes clients that are going off the groups that a command uses. Returns whether there were any.
+fn clear_stragglers(request: Command) -> Bool {
+  var were_any = false
+  while shared_state.read(Shared, state => state.meets_stragglers(request)) {
+    were_any = true
+    (names, cost) = shared_state.read(Shared, state => state.groups_to_clear(request))
+    turns.take_urgent_step(cost, () => {
+      for name in names {
+        change_bus((edit state, edit _) => state.clear(name, Clock.monotonic()))
+      }
+    })
+  }
+
+  were_any
 }
 
 fn is_costly(id: ClientId, request: Command) -> Bool {

@@ -53,6 +53,8 @@ const way_cleared = tasks.Notify.new()
 // Steps of about the same cost wait in one line, so that a short step needn't wait for long ones.
 type CostClass = Int
 
+const urgent_class = -1
+
 // This is kept apart from the bus, since each table there slows every change.
 pub type Schedule {
   catching_up: Set<ClientId> = Set(),  // workers whose acks are waiting to be run
@@ -280,8 +282,15 @@ fn wait_for_acks(worker: ClientId) -> Bool {
 // Runs `step` once the last of its class has been followed by a rest, of half the time that it
 // took. Otherwise all the connections that had such work would do it before any other was answered.
 pub fn take_step<R: Owned>(cost: Size, step: fn() -> R) -> R {
-  if cost <= bus.max_light_cost { return step() }
-  class = cost.bit_width() / 3
+  if cost <= bus.max_light_cost { step() } else { step_in_class(cost.bit_width() / 3, step) }
+}
+
+// The same, for a step that mustn't wait behind those of the clients that are going.
+pub fn take_urgent_step(cost: Size, step: fn()) {
+  if cost <= bus.max_light_cost { step() } else { step_in_class(urgent_class, step) }
+}
+
+fn step_in_class<R: Owned>(class: CostClass, step: fn() -> R) -> R {
   in_line("cost {class}", () => {
     if Waiting.rest_end(class) is some(end) { _ = tasks.sleep(max(end - Clock.monotonic(), 0s)) }
     start = Clock.monotonic()
@@ -290,6 +299,12 @@ pub fn take_step<R: Owned>(cost: Size, step: fn() -> R) -> R {
     Waiting.set_rest_end(class, now + (now - start) / 2)
     outcome
   })
+}
+
+// What's left of a client's departure is light, but thousands of those add up. So they go one at a
+// time, and other clients are served in between.
+pub fn wait_to_go() {
+  in_line("going", () => { _ = tasks.sleep(0s) })
 }
 
 // Returns once the move has been passed to `regroup`, here or by another client. Only one of a

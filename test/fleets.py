@@ -130,6 +130,7 @@ LOADS = {
     "patterns": lambda at: [f"sub device.{at}.{n}" for n in range(2000)],
     "own groups": lambda at: [f"join own.{at}.{n} own.{at}.{n}" for n in range(1000)],
     "shared groups": lambda at: [f"join shared.{n} shared.{n}" for n in range(1000)],
+    "few groups": lambda at: [f"join own.{at}.{n} own.{at}.{n}" for n in range(240)],
     "short backlogs": lambda at: [f"work 0 short.{n} short" for n in range(200)],
     "questions": lambda at: [f"ask 600000 unanswered - {n}" for n in range(2000)],
 }

@@ -46,7 +46,7 @@ def nor_are_workers_that_have_shut_their_sending_sides():
 
 # slow/large_fleets.py has larger ones, and each way for each load.
 def no_fleet_is_handed_anything_whatever_it_had():
-    for load, way in zip(LOADS, ["bad line", "reset", "close", "shut", "bad line"]):
+    for load, way in zip(LOADS, ["bad line", "reset", "close", "close", "shut", "bad line"]):
         expect_fleet_to_be_handed_nothing(100, load, way)
 
 
