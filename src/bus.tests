@@ -417,6 +417,17 @@ test "an arrival that's refused, or whose group has ended, is left for `run`" {
   }
 }
 
+test "an arrival that's made in steps has to leave room for questions, counting those that are open" {
+  var state = Bus { share: memory.question_room + 10_000 }
+  (first, asker, late) = (state.connect(), state.connect(), state.connect())
+  (count, is_admitted) = each((0, true), (30, false))
+  expect state.talk(first, ["work 0 w q", "sub all"]) == "ok, ok"
+  for n in 1..=count { expect state.talk(asker, ["ask 10 all -"]) == "asked {n} 1" }
+  move = state.move_for(late, command.parse("work 0 w q"), has_room: true) else panic("it's new")
+  state.regroup("w", [move], Clock.monotonic())
+  expect state.subscriptions.is_member(late, "w") == is_admitted
+}
+
 test "a client that's going only counts as a member where it has no room and over 256 copies wait" {
   var state = Bus {}
   (goes, heir, shop) = (state.connect(), state.connect(), state.connect())

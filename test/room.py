@@ -301,6 +301,15 @@ def more_memory_holds_more():
     expect_room_after(lambda: make_costliest_groups(5) + fill(short_group), memory="256M")
 
 
+# With over 256 copies waiting, it comes in steps.
+def a_worker_that_comes_in_steps_leaves_room_for_questions():
+    with new_server():
+        _worker, hearer, publisher = Client("work 0 w jobs"), Client("sub all"), Client()
+        assert set(responses_to(publisher, ["pub jobs - x"] * 300)) == {"sent 1"}
+        _askers = fill(lambda _: "ask 600000 all - x", [hearer])
+        assert responses_to(Client(), ["work 0 w jobs", "status w"]) == [FULL, "group 1 0 300"]
+
+
 def main():
     run(a_bus_full_of_subscriptions_still_serves)
     run(every_kind_of_subscription_leaves_room)
@@ -316,6 +325,7 @@ def main():
     run(slow_clients_are_cut_off_before_a_subscription_is_refused)
     run(groups_with_no_members_leave_room_and_can_be_taken_over)
     run(groups_that_have_ended_give_their_room_back)
+    run(a_worker_that_comes_in_steps_leaves_room_for_questions)
     run(more_memory_holds_more)
 
 
