@@ -176,14 +176,14 @@ Proved, for every state of the bus:
 - **Which member.** A new copy only goes to a member that has room, and only waits if none that may take it has. With no key, it goes to the least burdened member that has room. With a key, it goes to or waits for that key's holder. A key only moves if its holder has left or a new member takes it.
 - **Waiting copies.** Each that's handed out is queued for one member, and never takes that member past its limit. A question's is never handed out from the deadline on. Once the bus has finished with a command, no copy is waiting for a member that has room, or for one that has left while others remain. That a waiting copy is never lost on the way is only tested.
 - **Their order.** A new copy doesn't overtake one that's waiting with the same key, and likewise with no key. Each backlog's copies go out in order and none twice, and a member's backlog goes only to that member. That a backlog is in the order of publication is checked whenever it changes. Moving copies between backlogs, when a member comes or goes, is only tested.
-- **Kept groups.** `keep` is accepted from a member, and from nobody else. When the last member sends `leave`, the group keeps all that it held and is due to end after the time that was set, or ends at once if that's 0. That the same happens when its connection ends is only tested. A group with no members holds a copy of each message and each heard question that matches, and while it lasts, taking it over is never refused for memory. That no command finds one past its time is checked on every command.
+- **Kept groups.** `keep` is accepted from a member, and from nobody else. When the last member sends `leave`, the group keeps all that it held and is due to end after the time that was set, or ends at once if that's 0. That the same happens when it leaves in steps, or its connection ends, is only tested. A group with no members holds a copy of each message and each heard question that matches, and while it lasts, taking it over is never refused for memory. That no command finds one past its time is checked on every command.
 - **Burdens.** Handing out a copy adds one to its member's burden. An `ack` takes one off, and is accepted exactly if there's one to take. A new member starts at zero. None of these, nor leaving, changes another member's burden, except by letting waiting copies go out.
 - **Unheard questions.** A question is unheard exactly when it matches no group that has a member, and no lone pattern of a client that isn't going, even if its asker is at its quota or the bus is full. It then leaves no copy. That a member which is going is taken off first is checked on every command, and the exception for over 256 waiting copies is only tested.
-- **Coming and going.** Subscribing, joining and leaving change just the subscription that they name, and never another client's. A new client starts with none, and one that the bus has taken off has none.
+- **Coming and going.** Subscribing, joining and leaving change just the subscription that they name, and never another client's. That includes the commands that are made in steps. A new client starts with none, and one that the bus has taken off has none.
 - **Clients that have gone.** From the moment that the bus notes that a client is going, or sends it `bye`, no message or question is queued for it. That relies on the check of every command, above. That the bus notes it as soon as the input ends is only tested.
 - **Order and loss.** Lines leave a client's queue once each, in the order that they were put in. None is thrown away unless the connection ends, or the bus cuts off a client that it has marked as behind. Then `bye too_slow` is left as the last line.
 - **Replies.** One is accepted exactly if the bus isn't full, its question is open, its deadline hasn't come, and the replier has a reply left. It's then queued for the asker alone, and uses up one of the replier's. Shutting a client's sending side keeps its queue, and each of its questions that's due within 60 seconds.
-- **Room, by the bus's own count.** A new subscription always leaves room for 1,000 questions, and a question is only opened if the share isn't used up. Unless memory is short, a `pub` is never refused, and nor is an `ask` that's within its quota and fits in the share. Repeating a `sub` or a `join` is never refused for memory or a quota, and nor is `ack`, `keep`, `leave`, `status` or a member's `work`. That the counts are right, and cover the real memory, is only tested.
+- **Room, by the bus's own count.** A new subscription always leaves room for 1,000 questions besides those that are open, even if it's made in steps, and a question is only opened if the share isn't used up. Unless memory is short, a `pub` is never refused, and nor is an `ask` that's within its quota and fits in the share. Repeating a `sub` or a `join` is never refused for memory or a quota, and nor is `ack`, `keep`, `leave`, `status` or a member's `work`. That the counts are right, and cover the real memory, is only tested.
 
 Only tested:
 - That commands other than `pub` and `ask` reach the proved code, and that each gets one response. That a client may reply once for each copy that it got, that questions close at the time that was asked for, and that they end when their asker goes. Counting toward the quotas and the share, and cutting off a client at its limit of waiting output. All the commands are compared with a plain model, on random steps that include slow clients, clients that stop sending and a full bus.

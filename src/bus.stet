@@ -90,6 +90,12 @@ pub type Bus {
   }
   // Subscriptions stay within the share, and leave some of it for questions.
   claim @subscriptions.size <= max(@share - memory.question_room, 0)
+  // Whatever adds a subscription leaves that room, besides what the open questions take.
+  claim every method {
+    if @subscriptions.size > (old @subscriptions).size {
+      @subscriptions.size + @questions_size + memory.question_room <= @share
+    }
+  }
   // Rule 12 of NOTES.md lasts, and no other client is taken to have gone.
   claim every method except [connect] {
     every id: ClientId {
@@ -517,6 +523,15 @@ pub fn Bus.cost_of(self, id: ClientId, command: Command) -> Size {
 
 // This is none if the command only changes a member's limit.
 pub fn Bus.move_for(self, id: ClientId, command: Command, has_room: Bool) -> Move? {
+  claim if result is some(move) {
+    move.client == id and match command {
+      :join(name, patterns, _) =>
+        move.group == name and move.patterns == patterns and move.has_room == has_room
+      :leave(name) => move.group == name and move.patterns is none
+      else => false
+    }
+  }
+
   if command is :leave(name) { return Move { client: id, group: name } }
   :join(name, patterns, _) = command else return none
   if @subscriptions.is_member(id, name) { return none }
@@ -531,22 +546,63 @@ pub fn Bus.cost_to_regroup(self, name: Name) -> Size {
 // `finish`.
 pub fn Bus.regroup(edit self, name: Name, moves: [Move], now: MonotonicTime) {
   require if @next_group_end() is some(due) { now < due }
+  require moves.all(each => each.group == name)
+  claim makes_only(old @subscriptions, @subscriptions, moves)
+  claim subscriptions.carries_burdens(old @subscriptions, @subscriptions)
+  claim if @subscriptions.size > (old @subscriptions).size { moves.any(each => each.has_room) }
+  claim identical(@clients, old @clients)
 
   if not @subscriptions.groups.has(name) { return }
   held = @subscriptions.set_aside(name)
   var newcomers = List<ClientId>()
   for each in moves {
+    invariant makes_only(old @subscriptions, @subscriptions, moves)
+    invariant subscriptions.carries_burdens(old @subscriptions, @subscriptions)
+    invariant every id: ClientId {
+      every group: Name {
+        if (old @subscriptions).is_member(id, group) { @subscriptions.is_member(id, group) }
+      }
+    }
+
     if @admit(each) { newcomers.push(each.client) }
   }
 
   @subscriptions.put_back(name, held, newcomers)
   for each in moves {
+    invariant makes_only(old @subscriptions, @subscriptions, moves)
+    invariant subscriptions.carries_burdens(old @subscriptions, @subscriptions)
+
     if each.patterns is none { @subscriptions.leave(each.client, name, now) }
+  }
+}
+
+// No subscription has begun or ended, unless one of these moves asked for just that.
+spec fn makes_only(before: Subscriptions, after: Subscriptions, moves: [Move]) -> Bool {
+  subscriptions.keeps_patterns(before, after) and every id: ClientId {
+    every name: Name {
+      is_in = after.is_member(id, name)
+      is_in == before.is_member(id, name) or any move in moves {
+        move.client == id and move.group == name and is_in == (move.patterns is not none)
+      }
+    }
   }
 }
 
 // Returns false for a departure, or if it's refused.
 fn Bus.admit(edit self, move: Move) -> Bool {
+  claim subscriptions.keeps_patterns(old @subscriptions, @subscriptions)
+  claim every id: ClientId {
+    every name: Name {
+      @subscriptions.is_member(id, name)
+        == ((old @subscriptions).is_member(id, name)
+          or (result and id == move.client and name == move.group))
+    }
+  }
+
+  claim subscriptions.carries_burdens(old @subscriptions, @subscriptions)
+  claim if result { move.patterns is not none }
+  claim if @subscriptions.size > (old @subscriptions).size { move.has_room }
+
   patterns = move.patterns else return false
   if @clients.get(move.client)?.is_leaving else true { return false }
   room = if move.has_room { @room_for_subscriptions() } else { 0 }
@@ -570,6 +626,13 @@ pub fn Bus.cost_to_finish(self, id: ClientId, command: Command) -> Size {
 // Sets the member's limit, if the command gives it one, and responds. Returns false if the move
 // wasn't made, as when it's refused. Then pass the command to `run`.
 pub fn Bus.finish(edit self, edit tx: Tx, id: ClientId, command: Command) -> Bool {
+  claim subscriptions.keeps_patterns(old @subscriptions, @subscriptions)
+  claim subscriptions.keeps_members(old @subscriptions, @subscriptions)
+  claim subscriptions.carries_burdens(old @subscriptions, @subscriptions)
+  claim if result and command is :join(name, _, _) { @subscriptions.is_member(id, name) }
+  claim if result and command is :leave(name) { not @subscriptions.is_member(id, name) }
+  claim result or identical(self, old self)
+
   if @clients.at(id).is_leaving { return false }
   if command is :join(name, _, limit) {
     if not @subscriptions.is_member(id, name) { return false }
@@ -850,6 +913,16 @@ fn Bus.carry_out(
   claim if command is :status(_) { succeeds }
   claim if succeeds { not is_copy(result) }
   claim subscriptions.keeps_other_clients(old @subscriptions, @subscriptions, id)
+  claim every name: Name {
+    @subscriptions.is_member(id, name) == (old @subscriptions).is_member(id, name)
+      or (command is :join(named, _, _) | :leave(named) and named == name)
+  }
+
+  claim every pattern: Pattern {
+    @subscriptions.is_subscribed(id, pattern) == (old @subscriptions).is_subscribed(id, pattern)
+      or (command is :subscribe(named) | :unsubscribe(named) and named == pattern)
+  }
+
   claim if fails or command is not (:publish(_) | :ask(_, _) | :reply(_, _)) {
     identical(@clients, old @clients)
   }
@@ -1067,7 +1140,8 @@ fn Bus.ask(
     recipients.size == count and is_delivered(old self, self, sent, number, recipients)
   }
 
-  claim subscriptions.keeps_other_clients(old @subscriptions, @subscriptions, id)
+  claim subscriptions.keeps_patterns(old @subscriptions, @subscriptions)
+  claim subscriptions.keeps_members(old @subscriptions, @subscriptions)
   claim if result is :asked(number, _) { not (old @questions).has(number) }
   claim if result is :asked(number, _) {
     @questions.get(number) is some(asked) and asked.asker == id and asked.deadline == deadline

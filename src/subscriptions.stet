@@ -217,6 +217,15 @@ pub spec fn keeps_other_burdens(before: Subscriptions, after: Subscriptions, cha
   }
 }
 
+// Each member's burden is as it was, or zero if it's new.
+pub spec fn carries_burdens(before: Subscriptions, after: Subscriptions) -> Bool {
+  every id: Int {
+    every name: Name {
+      if after.burden_of(id, name) is some(burden) { burden == (before.burden_of(id, name) else 0) }
+    }
+  }
+}
+
 // Counts those of its groups too.
 pub fn Subscriptions.pattern_count(self, id: Int) -> Size {
   own = @subscribers.get(id) else return 0
@@ -372,7 +381,7 @@ pub fn Subscriptions.join(
   }
 
   claim keeps_patterns(old self, self) and keeps_other_groups(old self, self, joined)
-  claim keeps_other_burdens(old self, self, client)
+  claim keeps_other_burdens(old self, self, client) and carries_burdens(old self, self)
   claim if succeeds {
     @burden_of(client, joined) == ((old self).burden_of(client, joined) else 0)
   }
@@ -401,6 +410,7 @@ pub fn Subscriptions.join(
 pub fn Subscriptions.set_limit(edit self, client: Int, name: Name, limit: Limit?) {
   require @is_member(client, name)
   claim keeps_patterns(old self, self) and keeps_members(old self, self)
+  claim carries_burdens(old self, self)
 
   edit team = @groups.at_to_edit(name)
   team.set_limit(client, limit)
@@ -410,12 +420,14 @@ pub fn Subscriptions.set_limit(edit self, client: Int, name: Name, limit: Limit?
 // See `Group.set_aside`. Call `put_back` in the same change, and before any member leaves.
 pub fn Subscriptions.set_aside(edit self, name: Name) -> Holding {
   claim keeps_patterns(old self, self) and keeps_members(old self, self)
+  claim carries_burdens(old self, self)
 
   @groups.at_to_edit(name).set_aside()
 }
 
 pub fn Subscriptions.put_back(edit self, name: Name, take held: Holding, newcomers: [Int]) {
   claim keeps_patterns(old self, self) and keeps_members(old self, self)
+  claim carries_burdens(old self, self)
 
   @groups.at_to_edit(name).put_back(held, newcomers)
   @unsettled.add(name)
@@ -441,7 +453,7 @@ pub fn Subscriptions.leave(edit self, client: Int, left: Name, now: MonotonicTim
   }
 
   claim keeps_patterns(old self, self) and keeps_other_groups(old self, self, left)
-  claim keeps_other_burdens(old self, self, client)
+  claim keeps_other_burdens(old self, self, client) and carries_burdens(old self, self)
   claim if @groups.has(left) { (old @groups).has(left) }
   claim @size <= old @size
 
