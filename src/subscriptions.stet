@@ -793,6 +793,16 @@ pub fn Subscriptions.is_unheard(self, topic: Subject) -> Bool {
   claim result == @nobody_hears(topic)
 
   (listeners, names) = @audience(topic)
+  prove every name: Name {
+    if @groups.get(name) is some(team) and not team.is_vacant() {
+      any id: Int { @is_member(id, name) }
+    }
+  }
+
+  prove every name: Name {
+    if names.has(name) and not @groups.at(name).is_vacant() { not @nobody_hears(topic) }
+  }
+
   listeners.is_empty() and names.all(name => @groups.at(name).is_vacant())
 }
 
