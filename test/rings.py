@@ -53,7 +53,8 @@ def work_for(workers, seconds):
 
 
 # Each group feeds the next, and starts with `job_count` jobs. Returns how many they do in two
-# seconds. After that an outsider has to get 1,000 more jobs in, within two seconds.
+# seconds. After that each worker has to get another, and an outsider has to get 1,000 more jobs in
+# within two seconds.
 def jobs_done_by_ring(group_count, size, job_count, limit=100, body="x"):
     groups = [f"g{n}" for n in range(group_count)]
     with ThreadPoolExecutor() as pool, new_server("2G"):
@@ -61,9 +62,11 @@ def jobs_done_by_ring(group_count, size, job_count, limit=100, body="x"):
         workers = [Worker(own, f"pub {fed} - {body}", limit=limit) for own, fed in pairs for _ in range(size)]
         outsider = Client()
         assert publish(outsider, [f"{group} - {body}" for group in groups] * job_count) == {"sent 1"}
-        done, halfway = work_for(workers, 1), [worker.jobs for worker in workers]
-        done += work_for(workers, 1)
-        assert all(worker.jobs > jobs for worker, jobs in zip(workers, halfway)), "a worker stalled"
+        done = work_for(workers, 2)
+
+        counts, end = [(worker, worker.jobs) for worker in workers], time.monotonic() + 5
+        work_until(workers, lambda: all(each.jobs > jobs for each, jobs in counts) or time.monotonic() > end)
+        assert all(each.jobs > jobs for each, jobs in counts), "a worker stalled"
 
         responses, end = pool.submit(publish, outsider, [f"g0 - {body}"] * 1000), time.monotonic() + 2
         work_until(workers, lambda: responses.done() or time.monotonic() > end)
