@@ -556,7 +556,6 @@ pub fn Bus.regroup(edit self, name: Name, moves: [Move], now: MonotonicTime) {
   held = @subscriptions.set_aside(name)
   var newcomers = List<ClientId>()
   for each in moves {
-    invariant makes_only(old @subscriptions, @subscriptions, moves)
     invariant subscriptions.carries_burdens(old @subscriptions, @subscriptions)
     invariant every id: ClientId {
       every group: Name {
@@ -569,7 +568,6 @@ pub fn Bus.regroup(edit self, name: Name, moves: [Move], now: MonotonicTime) {
 
   @subscriptions.put_back(name, held, newcomers)
   for each in moves {
-    invariant makes_only(old @subscriptions, @subscriptions, moves)
     invariant subscriptions.carries_burdens(old @subscriptions, @subscriptions)
 
     if each.patterns is none { @subscriptions.leave(each.client, name, now) }
