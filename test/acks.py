@@ -5,6 +5,7 @@ from concurrent.futures import ThreadPoolExecutor
 
 from flood import expect_worker_to_outlast_flood, flood_worker, one_core
 from harness import Client, new_server, run
+from rings import expect_worker_to_outlast_workers
 
 
 def a_worker_that_acknowledges_at_once_outlasts_eight_publishers():
@@ -19,6 +20,12 @@ def any_worker_that_keeps_up_outlasts_a_flood():
     expect_worker_to_outlast_flood(8, limit=200, body_size=100, result_size=200)
     expect_worker_to_outlast_flood(16, limit=200, body_size=20_000, result_size=20_000)
     expect_worker_to_outlast_flood(8, limit=1000, body_size=1000, group_count=4, result_size=1000)
+
+
+def a_worker_outlasts_the_workers_that_feed_it():
+    expect_worker_to_outlast_workers(10_000)
+    expect_worker_to_outlast_workers(450_000, "pub third -", "pub third -")
+    expect_worker_to_outlast_workers(10_000, "pub first -")
 
 
 def publishers_dont_wait_for_a_worker_that_never_acknowledges():
@@ -46,6 +53,7 @@ def publishers_dont_wait_for_a_slow_worker_that_keeps_sending():
 def main():
     run(a_worker_that_acknowledges_at_once_outlasts_eight_publishers)
     run(any_worker_that_keeps_up_outlasts_a_flood)
+    run(a_worker_outlasts_the_workers_that_feed_it)
     run(publishers_dont_wait_for_a_worker_that_never_acknowledges)
     run(publishers_dont_wait_for_a_slow_worker_that_keeps_sending)
 

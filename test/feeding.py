@@ -4,7 +4,7 @@ import time
 from concurrent.futures import ThreadPoolExecutor
 
 from harness import Client, new_server, publish, run, status
-from rings import Worker, expect_worker_to_outlast_workers, jobs_done_by_ring, work_for, work_until
+from rings import Worker, jobs_done_by_ring, work_for, work_until
 
 
 # Each client sends its lines in one write, all at the same time. Returns their responses.
@@ -92,12 +92,6 @@ def another_group_gets_its_share_beside_eight_crawlers():
         assert responses.result() == {"sent 1"} and other.jobs > max(each.jobs for each in crawlers)
 
 
-def a_worker_outlasts_the_workers_that_feed_it():
-    expect_worker_to_outlast_workers(10_000)
-    expect_worker_to_outlast_workers(450_000, "pub third -", "pub third -")
-    expect_worker_to_outlast_workers(10_000, "pub first -")
-
-
 def main():
     run(two_workers_feed_their_own_group)
     run(two_workers_feed_each_others_groups)
@@ -105,7 +99,6 @@ def main():
     run(two_crawlers_do_at_least_half_as_much_as_one)
     run(every_ring_keeps_its_pace_and_lets_an_outsider_in)
     run(another_group_gets_its_share_beside_eight_crawlers)
-    run(a_worker_outlasts_the_workers_that_feed_it)
 
 
 main()
