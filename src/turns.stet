@@ -15,10 +15,10 @@ pub shared port Turns = Semaphore
 // How many bytes of commands a turn is good for. One line may be longer.
 const turn_size = 16 << 10
 
-// While waiting copies are going out, a turn is only good for this many messages to workers that
-// lag. It has to end before the next begins, or several publishers would send more between a
-// worker's acks than one does.
-const messages_in_short_turn = 64
+// While waiting copies are going out, a turn is only good for this many lines, not counting acks,
+// or messages to workers that keep up. It has to end before the next begins, or several publishers
+// would send more between a worker's acks than one does.
+const lines_in_short_turn = 64
 
 // A worker's acks may be behind other lines, such as its results. Each that's accepted lets this
 // many lines go ahead of publishers, so a worker that's behind gains little by sending more.
@@ -173,7 +173,7 @@ pub type Pacer {
   id: ClientId,
   turn_left: Int = turn_size,
   is_short: Bool = true,
-  messages_left: Int = messages_in_short_turn,
+  lines_left: Int = lines_in_short_turn,
   hand_outs: Int = 0,  // the bus's count, when the turn began
   lines_ahead: Size = 0,
   last_group: Name? = none,  // that it has acknowledged a copy from
@@ -196,7 +196,7 @@ fn Pacer.set_catching_up(edit self, is_catching_up: Bool) {
 
 // Once it's canceled this doesn't wait, since the commands that have arrived still have to be run.
 pub fn Pacer.wait_to_run(edit self, line: [u8]) {
-  if line.size > @turn_left or @messages_left <= 0 {
+  if line.size > @turn_left or @lines_left <= 0 {
     @set_catching_up(@lines_ahead > 0)
     semaphore.with_permit(Turns, () => @start_turn()) catch _ {}
   }
@@ -210,7 +210,7 @@ fn Pacer.start_turn(edit self) {
   @is_short = hand_outs != @hand_outs
   @hand_outs = hand_outs
   @turn_left = turn_size
-  @messages_left = messages_in_short_turn
+  @lines_left = lines_in_short_turn
 
   _ = tasks.sleep(if @is_short { time_to_notice_input } else { 0s })
 }
@@ -225,11 +225,19 @@ pub fn Pacer.add_ack(edit self, group: Name) {
 // that would get no more time than each publisher, and be cut off for the bus's delay. Returns
 // whether it waited.
 pub fn Pacer.give_way(edit self, request: Command) -> Bool {
-  (:publish(sent) | :ask(_, sent)) = request else return false
+  (:publish(sent) | :ask(_, sent)) = request else {
+    if request is not :acknowledge(_) { @count_line() }
+    return false
+  }
+
   if not @is_short and not Waiting.are_others_catching_up(@id) { return false }
   groups = @workers_to_wait_for(sent)
-  if @is_short and not groups.is_empty() { @messages_left -= 1 }
+  if not groups.is_empty() { @count_line() }
   groups.count(members => give_way_to(@id, members)) > 0
+}
+
+fn Pacer.count_line(edit self) {
+  if @is_short { @lines_left -= 1 }
 }
 
 // Those that lag too much for this message to go ahead of their acks, for each of its groups.
