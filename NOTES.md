@@ -1,7 +1,7 @@
 # Notes
 
 ## Open questions about the spec
-None.
+- Should the bus look ahead for the end of a client's input? It reads lines in order, so for rule 12 the input ends when the last line has been run. If that's a `leave` or a `join` that has to wait for a step, a client that closes without waiting for its `ok` may be handed its other groups' copies for those seconds.
 
 ## Rules that must always hold
 1. Every lone subscriber gets each message that matches, once, in the order it was published, and gets no other.
@@ -38,7 +38,6 @@ None.
 - Nothing is sent again when a worker dies, so what it hadn't finished is lost with it.
 - There's no time limit on `ack`. A worker that hangs keeps its place and its keys until its socket has filled or its backlog is dropped.
 - A worker that comes to a group with over 256 waiting copies is paused until its `ok`. So workers that come together share the keyed copies, and the first doesn't take them all.
-- A client's input ends when the bus has run the lines that came before the end. So one that closes while its `leave` or `join` is waiting for a step may be handed copies until then.
 - When many clients go together, or ones with many patterns, taking them off may last some seconds. Until then their subscriptions count toward the share, their questions stay open, and a `bye` waits. Copies that were waiting for one are passed on then, or sooner if a command uses their group and it holds no more than 256.
 - A paused worker holds keys like any other, so one that arrives with a limit of 0 takes some of the waiting copies.
 - If a group's largest backlogs are the same size, the one with the earliest copy is dropped.
