@@ -99,7 +99,7 @@ A copy that no member can take yet waits in the group. `sent` and `asked` count 
 
 - A waiting copy follows its key to a new holder. Copies with the same key go out in the order that they were published, and so do those with no key.
 - You can only reply to a question once you've been handed it. Its waiting copies are dropped when it closes or ends.
-- A publisher is never refused or delayed because a group is full, so it should pace itself by `status`. It only waits while the bus takes off members that have gone, or runs `ack`s that have already arrived from a member, and only once it has found a worker to be behind. Even then the group's publishers get a message through for every four of those, and at least one every 10 ms, or that for each group if it goes to several.
+- A publisher is never refused or delayed because a group is full, so it should pace itself by `status`. It only waits while the bus takes off members that have gone or, once a worker has fallen behind, runs `ack`s that have already arrived from a member. Even then the group's publishers get a message through for every four `ack`s, and at least one every 10 ms, or that for each group if it goes to several.
 - Workers may publish or ask in their own group or in one another's, in a ring of any length, and don't hold each other up. But if such a group has over 28 MiB waiting, other publishers may get little more than that one message every 10 ms.
 - A worker gets at most its limit for each round trip. To keep up with publishers that send as fast as they can, even a worker on the same machine needs a limit of about 200.
 - What you're handed counts as output at once, so choose limits that keep it under 32 MiB.

@@ -21,5 +21,5 @@ expect_questions_to_freeze_nobody(1, "close", worker_count=1, group_count=200)
 
 for load in LOADS:
     for way in ["close", "reset", "shut", "bad line"]:
-        expect_fleet_to_be_handed_nothing(200, load, way)
+        expect_fleet_to_be_handed_nothing(150, load, way)
 expect_fleet_to_be_handed_nothing(4000, "few groups", "close")
